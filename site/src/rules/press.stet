@@ -1,0 +1,147 @@
+// The press, and the rack in which early pieces wait for their partners. Each tile has a bay of
+// the rack to itself, from the moment that it's reserved until the tile is printed.
+import ./pieces { Ink, Piece, Wetness }
+
+pub const fewest_bays = 20
+pub const most_bays = 1000
+pub type RackSize = Int where fewest_bays <= it <= most_bays
+
+// A piece that has reached the rack, and how wet it was by then.
+pub data Arrival { piece: Piece, wetness: Wetness }
+
+// A bay has one shelf for each ink, in the order of `Ink.all`.
+pub data Bay { tile: Int, shelves: [Arrival?; 4] }
+
+// A printed tile keeps the pieces that the press took from its bay.
+pub type Stage = reserved(bay: Int) | printed(used: [Arrival?; 4])
+
+// `tiles` has a stage for each tile that has been given a bay. A bay that's none is free. Only the
+// first `size` bays take new tiles, and any others close as they empty.
+pub type Press {
+  pub readonly bays: List<Bay?>,
+  pub readonly tiles: List<Stage> = [],
+  pub readonly size: RackSize,
+}
+  claim @size <= @bays.size <= most_bays
+
+  // A tile that isn't printed has a bay, and a bay belongs to just one such tile.
+  claim every tile, stage in @tiles {
+    if stage is :reserved(at) { 0 <= at < @bays.size and @bays[at]?.tile == tile }
+  }
+
+  claim every at, place in @bays {
+    if place is some(bay) {
+      0 <= bay.tile < @tiles.size and @tiles[bay.tile] == :reserved(at)
+    }
+  }
+
+  // A bay holds only its own tile's pieces, and a full set is never left waiting.
+  claim every place in @bays {
+    if place is some(bay) { are_own(bay.shelves, bay.tile) and not is_full(bay.shelves) }
+  }
+
+  // A tile prints only with its own four pieces.
+  claim every tile, stage in @tiles {
+    if stage is :printed(used) {
+      every ink: Ink { used[Int(ink)]?.piece == Piece { tile, ink } }
+    }
+  }
+
+  // A printed tile is never changed, or printed again.
+  claim every method {
+    every tile, stage in old @tiles {
+      if stage is :printed(_) { @tiles.get(tile) == stage }
+    }
+  }
+
+spec fn are_own(shelves: [Arrival?; 4], tile: Int) -> Bool {
+  every ink: Ink {
+    if shelves[Int(ink)] is some(arrival) { arrival.piece == Piece { tile, ink } }
+  }
+}
+
+fn is_full(shelves: [Arrival?; 4]) -> Bool {
+  claim result == every ink: Ink { shelves[Int(ink)] is not none }
+
+  shelves.all(shelf => shelf is not none)
+}
+
+pub fn Press.new(size: RackSize) -> Press {
+  claim result.size == size and result.tiles.is_empty()
+
+  Press { bays: List.filled(size, none), size }
+}
+
+pub fn Press.is_printed(self, tile: Int) -> Bool { @tiles.get(tile) is some(:printed(_)) }
+
+// The bay that's reserved for a tile, if it's on its way.
+pub fn Press.bay_of(self, tile: Int) -> Int? {
+  if @tiles.get(tile) is some(:reserved(at)) { at } else { none }
+}
+
+// Whether an empty shelf is being kept for this piece.
+pub fn Press.awaits(self, piece: Piece) -> Bool {
+  at = @bay_of(piece.tile) else return false
+  @bays[at] is some(bay) and bay.shelves[Int(piece.ink)] is none
+}
+
+pub fn Press.has_room(self) -> Bool { @bays[..@size].has(none) }
+
+// Reserves a bay for the next tile, or returns false if there's no room.
+pub fn Press.reserve(edit self) -> Bool {
+  spec tile = old @tiles.size
+
+  claim result == old @has_room() and @size == old @size
+  claim if not result { identical(self, old self) }
+  claim if result {
+    @tiles.size == tile + 1 and @bay_of(tile) is some(at) and at < @size
+  }
+
+  claim every piece: Piece {
+    @awaits(piece) == (old @awaits(piece) or (result and piece.tile == tile))
+  }
+
+  at = @bays[..@size].find(none) else return false
+  @bays[at] = Bay { tile: @tiles.size, shelves: [none; 4] }
+  @tiles.push(:reserved(at))
+  true
+}
+
+// Puts a piece on its shelf. If it's the last of the four, this prints the tile, frees its bay and
+// returns true.
+pub fn Press.shelve(edit self, arrival: Arrival) -> Bool {
+  proved require @awaits(arrival.piece)
+  claim result == @is_printed(arrival.piece.tile)
+  claim @tiles.size == old @tiles.size and @size == old @size
+  claim every tile in 0..@tiles.size {
+    tile == arrival.piece.tile or @tiles[tile] == (old @tiles)[tile]
+  }
+
+  claim every piece: Piece {
+    @awaits(piece) == (old @awaits(piece) and piece != arrival.piece)
+  }
+
+  at = @bay_of(arrival.piece.tile) else panic("an awaited piece has a bay")
+  var bay = @bays[at] else panic("a reserved bay isn't free")
+  bay.shelves[Int(arrival.piece.ink)] = arrival
+  if not is_full(bay.shelves) {
+    @bays[at] = bay
+    return false
+  }
+
+  @tiles[bay.tile] = :printed(bay.shelves)
+  @bays[at] = none
+  true
+}
+
+// Shrinking the rack turns no tile out. Call this again to close the bays that have since emptied.
+pub fn Press.resize(edit self, size: RackSize) {
+  claim @size == size and @tiles == old @tiles
+  claim @bays.size == size or @bays[@bays.size - 1] is not none
+  claim every piece: Piece { @awaits(piece) == old @awaits(piece) }
+
+  in_use = (@bays.find_last_where(bay => bay is not none) else -1) + 1
+  kept = max(size, in_use)
+  if kept < @bays.size { @bays.truncate(kept) } else { @bays.grow_by(kept - @bays.size, none) }
+  @size = size
+}
