@@ -1,0 +1,120 @@
+// The whole line, from the gate to the press, for one picture. Other modules can change it only by
+// these methods, so its rules hold whatever a person does to the belts, the dryers and the rack.
+must only panic explicitly
+
+import ./pieces { Ink, Piece, Wetness }
+import ./press { Arrival, Press, RackSize }
+import ./trip { Conveyor, Trip, longest_trip }
+
+// `riding` has every piece that's between the gate and the rack. `released_at` has the tick at
+// which each tile passed the gate.
+pub type Line {
+  pub readonly tile_count: Size,
+  pub readonly press: Press,
+  pub readonly riding: Map<Piece, Trip> = Map(),
+  pub readonly released_at: List<Int> = [],
+  pub readonly now: Int = 0,
+}
+  // Every tile that has passed the gate was given a bay.
+  claim @released_at.size == @press.tiles.size <= @tile_count
+
+  // A shelf is kept empty for each piece on a belt, and each empty shelf's piece is on its way.
+  claim every piece: Piece { @riding.has(piece) == @press.awaits(piece) }
+  claim every piece, trip in @riding { is_on_schedule(trip, @now - @released_at[piece.tile]) }
+
+spec fn is_on_schedule(trip: Trip, waited: Int) -> Bool {
+  trip.age == waited and not trip.is_over()
+}
+
+pub fn Line.new(tile_count: Size, rack_size: RackSize) -> Line {
+  Line { tile_count, press: Press(rack_size) }
+}
+
+pub fn Line.released(self) -> Size { @released_at.size }
+
+pub fn Line.is_gate_open(self) -> Bool { @released() < @tile_count and @press.has_room() }
+
+// Lets the next tile through the gate, if the rack has a bay for it. `wetness` is in the order of
+// `Ink.all`.
+pub fn Line.release(edit self, wetness: [Wetness; 4]) -> Bool {
+  claim result == old @is_gate_open()
+  claim if result { @released() == old @released() + 1 } else { identical(self, old self) }
+
+  tile = @released_at.size
+  if tile == @tile_count or not @press.reserve() { return false }
+  @released_at.push(@now)
+  for ink in Ink.all { @riding[Piece { tile, ink }] = Trip(wetness[Int(ink)]) }
+  true
+}
+
+// Runs the belts for one tick, and returns the tiles that were printed in it. `conveyors` is in the
+// order of `Ink.all`.
+pub fn Line.tick(edit self, conveyors: [Conveyor; 4]) -> List<Int> {
+  claim @now == old @now + 1 and @released_at == old @released_at
+  claim every tile: Int {
+    result.has(tile) == (@press.is_printed(tile) and not old @press.is_printed(tile))
+  }
+
+  @now += 1
+  for piece, edit trip in @riding { trip.advance(conveyors[Int(piece.ink)]) }
+
+  var arrived = List<Piece>(), printed = List<Int>()
+  for piece, trip in @riding {
+    invariant every other, its_trip in @riding {
+      _rest.has(other) or not its_trip.is_over() or arrived.has(other)
+    }
+
+    if trip.is_over() { arrived.push(piece) }
+  }
+
+  for at, piece in arrived {
+    invariant every other, trip in @riding {
+      trip.age == @now - @released_at[other.tile]
+        and (not trip.is_over() or arrived[at..].has(other))
+    }
+
+    invariant every tile: Int {
+      printed.has(tile) == (@press.is_printed(tile) and not old @press.is_printed(tile))
+    }
+
+    invariant every tile: Int { @press.is_printed(tile) or not old @press.is_printed(tile) }
+
+    trip = @riding.swap_remove(piece) else panic("a piece arrives only once")
+    if @press.shelve(Arrival { piece, wetness: trip.wetness }) { printed.push(piece.tile) }
+  }
+
+  printed
+}
+
+pub fn Line.resize_rack(edit self, size: RackSize) { @press.resize(size) }
+
+// Nothing waits in the rack forever. Once `longest_trip` has passed, a tile has been printed.
+pub proof fn prints_in_time(line: Line, tile: Int) {
+  require 0 <= tile < line.released()
+  claim line.press.is_printed(tile) or line.now - line.released_at[tile] <= longest_trip
+
+  has_piece_coming(line, tile)
+}
+
+// The line can't come to a halt. Until the picture is done, the gate is open or a piece is moving.
+pub proof fn never_deadlocks(line: Line) {
+  claim line.is_gate_open()
+    or not line.riding.is_empty()
+    or every tile in 0..line.tile_count { line.press.is_printed(tile) }
+
+  if line.press.bays[0] is some(bay) { has_piece_coming(line, bay.tile) }
+  prove every tile in 0..line.released() {
+    line.press.is_printed(tile) or not line.riding.is_empty()
+  } by {
+    has_piece_coming(line, tile)
+  }
+}
+
+proof fn has_piece_coming(line: Line, tile: Int) {
+  require 0 <= tile < line.released()
+  claim line.press.is_printed(tile) or any ink: Ink { line.riding.has(Piece { tile, ink }) }
+
+  prove every ink: Ink {
+    line.riding.has(Piece { tile, ink }) == line.press.awaits(Piece { tile, ink })
+  }
+}

@@ -1,0 +1,70 @@
+import ./trip { BeltPlace, Pace }
+
+const evenly_wet: [Wetness; 4] = [900; 4]
+
+fn at_paces(paces: [Pace; 4]) -> [Conveyor; 4] {
+  [
+    Conveyor { pace: paces[0] },
+    Conveyor { pace: paces[1] },
+    Conveyor { pace: paces[2] },
+    Conveyor { pace: paces[3] },
+  ]
+}
+
+fn release_all(edit line: Line) -> Int {
+  var count = 0
+  while line.release(evenly_wet) { count += 1 }
+  count
+}
+
+test "the gate lets through as many tiles as the rack has bays" {
+  var line = Line(100, 20)
+  expect release_all(edit line) == 20
+  expect line.riding.size == 80
+
+  line.resize_rack(35)
+  expect release_all(edit line) == 15
+}
+
+test "three early pieces wait in the rack for the slowest one" {
+  var line = Line(1, 20)
+  expect release_all(edit line) == 1
+  conveyors = at_paces([1000, 600, 300, 1000])
+  for _ in 1..484 { expect line.tick(conveyors).is_empty() }
+  expect line.riding.keys() == [Piece { tile: 0, ink: :yellow }]
+  expect line.tick(conveyors) == [0]
+}
+
+test "each piece is printed as wet as its own belt left it" {
+  var line = Line(1, 20)
+  expect line.release([900, 800, 700, 0])
+  while line.tick(at_paces([1000, 600, 300, 1000])).is_empty() {}
+  :printed(used) = line.press.tiles[0] else panic("the tile was printed")
+  expect used.filter_map(shelf => shelf?.wetness) == [780, 600, 300, 0]
+}
+
+type FewBays = Int where 20 <= it <= 40
+type Meddling = resize(FewBays) | set_pace(Ink, Pace) | add_dryer(Ink, BeltPlace) | wait(u8)
+
+// Each tile's ink differs from its neighbors', so that dryers let some pieces overtake others.
+fn run(edit line: Line, conveyors: [Conveyor; 4], edit printed: List<Int>) {
+  _ = line.release([line.released() * 370 % 1000; 4])
+  printed.append(line.tick(conveyors))
+  expect line.released() - printed.size == line.press.bays.count(bay => bay is not none)
+}
+
+test "every tile is printed once, whatever is done meanwhile" (meddlings: List<Meddling>) {
+  var line = Line(50, 20), conveyors = at_paces([1000; 4]), printed = List<Int>()
+  for meddling in meddlings {
+    match meddling {
+      :resize(size) => line.resize_rack(size)
+      :set_pace(ink, pace) => conveyors[Int(ink)].pace = pace
+      :add_dryer(ink, place) => conveyors[Int(ink)].dryers.push(place)
+      :wait(ticks) => for _ in 0..ticks { run(edit line, conveyors, edit printed) }
+    }
+  }
+
+  for edit conveyor in conveyors { conveyor.pace = 1000 }
+  for _ in 0..2000 { run(edit line, conveyors, edit printed) }
+  expect printed.sorted() == List.filled_by(50, tile => tile)
+}
