@@ -39,7 +39,7 @@ test "each piece is printed as wet as its own belt left it" {
   var line = Line(1, 20)
   expect line.release([900, 800, 700, 0])
   while line.tick(at_paces([1000, 600, 300, 1000])).is_empty() {}
-  :printed(used) = line.press.tiles[0] else panic("the tile was printed")
+  :printed(_, used) = line.press.tiles[0] else panic("the tile was printed")
   expect used.filter_map(shelf => shelf?.wetness) == [780, 600, 300, 0]
 }
 

@@ -13,7 +13,7 @@ pub data Arrival { piece: Piece, wetness: Wetness }
 pub data Bay { tile: Int, shelves: [Arrival?; 4] }
 
 // A printed tile keeps the pieces that the press took from its bay.
-pub type Stage = reserved(bay: Int) | printed(used: [Arrival?; 4])
+pub type Stage = reserved(bay: Int) | printed(bay: Int, used: [Arrival?; 4])
 
 // `tiles` has a stage for each tile that has been given a bay. A bay that's none is free. Only the
 // first `size` bays take new tiles, and any others close as they empty.
@@ -42,7 +42,7 @@ pub type Press {
 
   // A tile prints only with its own four pieces.
   claim every tile, stage in @tiles {
-    if stage is :printed(used) {
+    if stage is :printed(_, used) {
       every ink: Ink { used[Int(ink)]?.piece == Piece { tile, ink } }
     }
   }
@@ -50,7 +50,7 @@ pub type Press {
   // A printed tile is never changed, or printed again.
   claim every method {
     every tile, stage in old @tiles {
-      if stage is :printed(_) { @tiles.get(tile) == stage }
+      if stage is :printed(_, _) { @tiles.get(tile) == stage }
     }
   }
 
@@ -72,7 +72,7 @@ pub fn Press.new(size: RackSize) -> Press {
   Press { bays: List.filled(size, none), size }
 }
 
-pub fn Press.is_printed(self, tile: Int) -> Bool { @tiles.get(tile) is some(:printed(_)) }
+pub fn Press.is_printed(self, tile: Int) -> Bool { @tiles.get(tile) is some(:printed(_, _)) }
 
 // The bay that's reserved for a tile, if it's on its way.
 pub fn Press.bay_of(self, tile: Int) -> Int? {
@@ -129,7 +129,7 @@ pub fn Press.shelve(edit self, arrival: Arrival) -> Bool {
     return false
   }
 
-  @tiles[bay.tile] = :printed(bay.shelves)
+  @tiles[bay.tile] = :printed(at, bay.shelves)
   @bays[at] = none
   true
 }

@@ -1,0 +1,35 @@
+import shading
+
+fn run(edit job: Job, conveyor: Conveyor, ticks: Int) {
+  for _ in 0..ticks { job.tick([conveyor, conveyor, conveyor, conveyor]) }
+}
+
+const quick_and_dry = Conveyor { pace: 1000, dryers: [20_000, 40_000] }
+
+test "a whole poster is printed, with one tile in every cell" {
+  set_time_limit(120s)
+  var job = Job(0, 1000)
+  run(edit job, quick_and_dry, 13_000)
+  expect job.is_done() and not job.sheet.has(blank)
+  expect job.flights.is_empty() and job.line.riding.is_empty()
+}
+
+test "the gate lets out six tiles in every three ticks, until the rack is spoken for" {
+  var job = Job(0, 40)
+  run(edit job, quick_and_dry, 4)
+  expect job.line.released() == 12
+  run(edit job, quick_and_dry, 100)
+  expect job.line.released() == 40
+}
+
+test "heavy ink smears on quick belts, unless they have dryers" {
+  var wet = Job(0, 200), dry = Job(0, 200)
+  run(edit wet, Conveyor { pace: 1000 }, 900)
+  run(edit dry, quick_and_dry, 900)
+  expect wet.smeared > wet.pasted / 2
+  expect dry.pasted > 200 and dry.smeared == 0
+
+  // The macaw's red crown has much magenta, and little cyan.
+  crown = smear_of(wet.sheet[tiling.cell_at(shading.vec2(37.5, 20))])
+  expect crown.y > 0.5 and crown.x < 0.001
+}
