@@ -1,0 +1,66 @@
+// One ink's conveyor, as it lies on the floor.
+import shading { Vec2 }
+import ../rules/pieces { Ink }
+import ../rules/trip {
+  BeltPlace, Conveyor, Pace, belt_end, fastest_pace, most_dryers, slowest_pace, ticks_per_second,
+}
+import ./plan
+import ./route { Route, Spot }
+
+// Every belt covers this much floor in a second, so the longer ones take longer.
+const speed: F32 = 20
+
+pub type Roller = Int where 0 <= it < 3
+
+// `traveled` is how far its slats have moved, and starts again after each whole length.
+pub type Belt {
+  pub readonly ink: Ink,
+  pub readonly rollers: [Vec2; 3],
+  pub readonly route: Route,
+  pub readonly dryers: List<BeltPlace> = [],
+  pub readonly traveled: BeltPlace = 0,
+}
+  claim @dryers.size <= most_dryers
+
+pub fn Belt.new(ink: Ink, rollers: [Vec2; 3]) -> Belt {
+  Belt { ink, rollers, route: route_through(ink, rollers) }
+}
+
+fn route_through(ink: Ink, rollers: [Vec2; 3]) -> Route {
+  Route.through([plan.belt_start(ink), rollers[0], rollers[1], rollers[2], plan.belt_finish(ink)])
+}
+
+pub fn Belt.move_roller(edit self, roller: Roller, to: Vec2) {
+  @rollers[roller] = plan.yard.nearest(to)
+  @route = route_through(@ink, @rollers)
+}
+
+pub fn Belt.pace(self) -> Pace {
+  ticks = @route.length / speed * F32(ticks_per_second)
+  (F32(belt_end) / ticks).to_int_clamped(slowest_pace, fastest_pace)
+}
+
+// How long a piece is on the belt, if no dryer holds it.
+pub fn Belt.seconds(self) -> F64 { F64(belt_end) / F64(@pace() * ticks_per_second) }
+
+// Moves the slats on by a tick, and says how the belt ran in it.
+pub fn Belt.run(edit self) -> Conveyor {
+  @traveled = (@traveled + @pace()) % belt_end
+  Conveyor { pace: @pace(), dryers: @dryers }
+}
+
+pub fn Belt.spot_at(self, place: Int) -> Spot { @route.at(F32(place) / F32(belt_end)) }
+
+pub fn Belt.place_nearest(self, point: Vec2) -> BeltPlace {
+  (@route.share_nearest(point) * F32(belt_end)).to_int_clamped(0, belt_end)
+}
+
+// Returns false if the belt has all the dryers that it can take.
+pub fn Belt.add_dryer(edit self, place: BeltPlace) -> Bool {
+  if @dryers.size >= most_dryers { return false }
+  @dryers.push(clear_of_ends(place))
+  true
+}
+
+// A dryer at either end would stand on the other belts, or on the rack.
+fn clear_of_ends(place: BeltPlace) -> BeltPlace { place.clamp(belt_end / 10, belt_end * 9 / 10) }

@@ -1,0 +1,84 @@
+// The curve that a belt follows through its rollers.
+import shading { Vec2, saturate, vec2 }
+
+pub const segments = 160
+const samples_per_leg = 40
+
+// A point of a route, and the way that the belt runs there.
+pub data Spot { at: Vec2, heading: Vec2 }
+
+// The spots are evenly spaced, so that pieces move at an even speed.
+pub type Route { pub readonly spots: List<Spot>, pub readonly length: F32 }
+  where spots.size == segments + 1
+
+// The route leaves its first knot, and reaches its last, running to the right.
+pub fn Route.through(knots: [Vec2; 5]) -> Route {
+  outline = trace_curve(knots)
+  var reached: List<F32> = [0]
+  for k in 1..outline.size {
+    reached.push(reached[k - 1] + (outline[k] - outline[k - 1]).length())
+  }
+
+  length = reached[reached.size - 1]
+  points = List.filled_by(segments + 1, k => {
+    goal = length * F32(k) / F32(segments)
+    next = reached.partition_point(distance => distance < goal).clamp(1, outline.size - 1)
+    share = (goal - reached[next - 1]) / max(reached[next] - reached[next - 1], 1e-6)
+    outline[next - 1].mix(outline[next], share)
+  })
+
+  spots = List.filled_by(segments + 1, k => Spot {
+    at: points[k],
+    heading: toward(points[max(k - 1, 0)], points[min(k + 1, segments)]),
+  })
+
+  Route { spots, length }
+}
+
+fn toward(from: Vec2, to: Vec2) -> Vec2 { (to - from).normalize() else vec2(1, 0) }
+
+fn trace_curve(knots: [Vec2; 5]) -> List<Vec2> {
+  var points: List<Vec2> = [knots[0]]
+  for k in 0..4 {
+    (from, to) = (knots[k], knots[k + 1])
+    (leaving, arriving) = (heading_at(knots, k), heading_at(knots, k + 1))
+    (first, second) =
+      (from + leaving * pull(leaving, to - from), to - arriving * pull(arriving, to - from))
+    for step in 1..=samples_per_leg {
+      t = F32(step) / F32(samples_per_leg)
+      middle = first.mix(second, t)
+      points.push(from.mix(first, t).mix(middle, t).mix(middle.mix(second.mix(to, t), t), t))
+    }
+  }
+
+  points
+}
+
+fn heading_at(knots: [Vec2; 5], k: Int) -> Vec2 {
+  if k == 0 or k == 4 { return vec2(1, 0) }
+  toward(Vec2.zero(), toward(knots[k - 1], knots[k]) + toward(knots[k], knots[k + 1]))
+}
+
+// How far a Bézier curve's handle has to reach for it to bend like an arc of a circle. That keeps
+// even a hairpin wide enough for a belt.
+fn pull(heading: Vec2, chord: Vec2) -> F32 {
+  chord.length() * 0.66 / (1 + max(heading.dot(chord.normalize_or_zero()), 0))
+}
+
+// `share` runs from 0 at the start of the route to 1 at its end.
+pub fn Route.at(self, share: F32) -> Spot {
+  place = saturate(share) * F32(segments)
+  k = place.to_int_clamped(0, segments - 1)
+  (before, after, t) = (@spots[k], @spots[k + 1], place - F32(k))
+  Spot { at: before.at.mix(after.at, t), heading: before.heading.mix(after.heading, t) }
+}
+
+// How far along the route it comes closest to a point, as a share of its length.
+pub fn Route.share_nearest(self, point: Vec2) -> F32 {
+  var best = 0
+  for k, spot in @spots {
+    if (spot.at - point).length_squared() < (@spots[best].at - point).length_squared() { best = k }
+  }
+
+  F32(best) / F32(segments)
+}

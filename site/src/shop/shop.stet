@@ -1,0 +1,43 @@
+// The whole print shop: its four belts, its rack, and the poster that it's working on.
+import shading { vec2 }
+import ../rules/pieces { Ink }
+import ../rules/press { RackSize }
+import ../rules/trip { ticks_per_second }
+import ./belt { Belt }
+import ./job { Job }
+
+// The belts are in the order of `Ink.all`.
+pub type Shop {
+  pub belts: [Belt; 4],
+  pub rack_size: RackSize = 700,
+  pub readonly job: Job,
+  pub readonly ticks: Int = 0,
+}
+
+pub fn Shop.new() -> Shop {
+  var belts = [
+    Belt(:cyan, [vec2(41, 17), vec2(66, 25), vec2(90, 14)]),
+    Belt(:magenta, [vec2(50, 39), vec2(69, 68), vec2(86, 42)]),
+    Belt(:yellow, [vec2(49, 68), vec2(69, 44), vec2(88, 63)]),
+    Belt(:black, [vec2(43, 98), vec2(68, 88), vec2(92, 97)]),
+  ]
+
+  _ = belts[0].add_dryer(47_000)
+  _ = belts[1].add_dryer(74_000)
+  _ = belts[2].add_dryer(18_000)
+  Shop { belts, job: Job(0, 700) }
+}
+
+pub fn Shop.belt(self, ink: Ink) -> edit Belt { @belts[Int(ink)] }
+
+// The shop's own clock, which stops while it's paused. It starts again each hour, since a GPU's
+// numbers have few digits.
+pub fn Shop.seconds(self) -> F32 {
+  F32(@ticks % (3600 * ticks_per_second)) / F32(ticks_per_second)
+}
+
+pub fn Shop.tick(edit self) {
+  @ticks += 1
+  @job.resize_rack(@rack_size)
+  @job.tick([@belts[0].run(), @belts[1].run(), @belts[2].run(), @belts[3].run()])
+}

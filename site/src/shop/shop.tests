@@ -1,0 +1,24 @@
+import ./tiling
+
+fn run(edit shop: Shop, seconds: Int) {
+  for _ in 0..seconds * ticks_per_second { shop.tick() }
+}
+
+fn pasted_in_half_a_minute(take shop: Shop) -> Int {
+  run(edit shop, 30)
+  shop.job.pasted
+}
+
+test "a smaller rack prints more slowly" {
+  var small = Shop()
+  small.rack_size = 100
+  expect 200 <= pasted_in_half_a_minute(small) <= 400
+  expect pasted_in_half_a_minute(Shop()) >= 1800
+}
+
+test "one long belt holds up all four inks" {
+  var detoured = Shop()
+  detoured.belt(:yellow).move_roller(0, vec2(100, 107))
+  detoured.belt(:yellow).move_roller(1, vec2(34, 7))
+  expect pasted_in_half_a_minute(detoured) < pasted_in_half_a_minute(Shop()) / 2
+}
