@@ -1,9 +1,8 @@
 // The page.
 import browser
 import gpu
-import graphics
-import shading { black, vec2 }
-import ./art/artwork { Artwork }
+import ./page/state
+import ./scene/painter { Painter }
 
 var screen: HTMLCanvasElement? = none
 var has_gpu: Bool? = none
@@ -24,13 +23,14 @@ task find_gpu {
 task play {
   run while @has_gpu == true and @screen is some(canvas)
 
-  picture = Artwork(:scarlet).paint()
+  painter = Painter(state.shop.job)
+  var last_frame = await Window.next_frame()
   loop {
-    _ = await Window.next_frame()
-    graphics.resize_to_display(canvas)
-    graphics.Frame.new(canvas).render_to_screen(black, (edit pass) => {
-      pass.fill(pixel => pixel.sample(picture, pixel.uv).rgb())
-    })
+    now = await Window.next_frame()
+    state.pass_time(now - last_frame)
+    last_frame = now
+    lens = state.focus_on(canvas)
+    painter.draw(canvas, state.shop, lens)
   }
 }
 

@@ -6,10 +6,12 @@ import ../rules/trip { ticks_per_second }
 import ./belt { Belt }
 import ./job { Job }
 
+const usual_rack_size = 800
+
 // The belts are in the order of `Ink.all`.
 pub type Shop {
   pub belts: [Belt; 4],
-  pub rack_size: RackSize = 700,
+  pub rack_size: RackSize,
   pub readonly job: Job,
   pub readonly ticks: Int = 0,
 }
@@ -25,7 +27,15 @@ pub fn Shop.new() -> Shop {
   _ = belts[0].add_dryer(47_000)
   _ = belts[1].add_dryer(74_000)
   _ = belts[2].add_dryer(18_000)
-  Shop { belts, job: Job(0, 700) }
+  _ = belts[3].add_dryer(66_000)
+  Shop { belts, rack_size: usual_rack_size, job: Job(0, usual_rack_size) }
+}
+
+// A shop that has been at work for a little while, so that there's something to see at once.
+pub fn Shop.opened() -> Shop {
+  var shop = Shop()
+  for _ in 0..20 * ticks_per_second { shop.tick() }
+  shop
 }
 
 pub fn Shop.belt(self, ink: Ink) -> edit Belt { @belts[Int(ink)] }

@@ -1,5 +1,3 @@
-import ./tiling
-
 fn run(edit shop: Shop, seconds: Int) {
   for _ in 0..seconds * ticks_per_second { shop.tick() }
 }

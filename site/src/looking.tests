@@ -1,0 +1,53 @@
+// Helpers for the tests that look at the canvas.
+import shading { Vec2 }
+import test_tabs { BrowserTab, TestColor, css, open_blank_tab, wait }
+import ./page/viewpoint { Viewpoint }
+
+// `viewpoint` is the same as the page's, so the test can find a point of the shop on the canvas.
+pub data Visit { tab: BrowserTab, viewpoint: Viewpoint }
+
+// Opens the page in a tab that has a GPU. A paused page shows just what `Shop.opened()` has.
+pub fn visit(is_paused: Bool = true, width: Int = 1280, height: Int = 800) -> Visit {
+  tab = open_blank_tab()
+  tab.add_gpu()
+  tab.resize(width, height)
+  tab.set_reduced_motion(is_paused)
+  tab.set_frame_rate(10)
+  tab.visit("/")
+  wait(200ms)
+  canvas = tab.bounding_box(css("canvas"))
+  tab.set_gpu_drawing(false)
+  Visit { tab, viewpoint: Viewpoint { width: canvas.width.round(), height: canvas.height.round() } }
+}
+
+// Drawing is slow, so it's off but for this, which lets time pass and then draws one frame.
+pub fn Visit.draw(self, after: Duration = 0s) {
+  wait(after)
+  @tab.set_gpu_drawing(true)
+  wait(100ms)
+  @tab.set_gpu_drawing(false)
+}
+
+pub fn Visit.color_at(self, point: Vec2) -> TestColor {
+  (x, y) = @viewpoint.place_of(point)
+  @tab.color_at(css("canvas"), x, y)
+}
+
+// The color at a point of the poster's picture.
+pub fn Visit.poster_at(self, x: F32, y: F32) -> TestColor {
+  @color_at(@viewpoint.poster().top_left + shading.vec2(x, y))
+}
+
+pub type Hue = dark | pale | red | yellow | green | cyan | magenta | other
+
+// What a person would call this color.
+pub fn hue(color: TestColor) -> Hue {
+  (r, g, b) = (color.r, color.g, color.b)
+  if max(r, max(g, b)) < 80 { return :dark }
+  if min(r, min(g, b)) > 170 { return :pale }
+  if r > g + 70 and b > g + 30 { return :magenta }
+  if r > g + 70 and r > b + 70 { return :red }
+  if min(r, g) > b + 60 { return :yellow }
+  if min(g, b) > r + 60 { return :cyan }
+  if g > max(r, b) + 30 { :green } else { :other }
+}

@@ -1,0 +1,29 @@
+// Draws the shop, from the floor up. It keeps nothing that it can't make again from a Shop, so
+// losing the GPU loses no work.
+import browser
+import gpu
+import graphics { Frame, Texture }
+import shading { black }
+import ../shop/job { Job }
+import ../shop/shop { Shop }
+import ./floor
+import ./lens { Lens }
+import ./poster
+
+// `tiles` has the tile number for each cell of the picture.
+pub type Painter { edition: Size, picture: Texture, tiles: gpu.Buffer<u32> }
+
+pub fn Painter.new(job: Job) -> Painter {
+  var tiles = List.filled(job.cells.size, u32(0))
+  for tile, cell in job.cells { tiles[cell] = u32(tile) }
+  Painter { edition: job.edition, picture: job.artwork.paint(), tiles: gpu.Buffer.of(tiles) }
+}
+
+pub fn Painter.draw(self, canvas: HTMLCanvasElement, shop: Shop, lens: Lens) {
+  Frame.new(canvas).render_to_screen(black, (edit pass) => {
+    pass.camera = lens.camera
+    pass.fill(pixel => floor.color_at(pixel.position_2d(), lens))
+    poster.draw_original(edit pass, @picture, @tiles, u32(shop.job.line.released()), lens)
+    poster.draw_sheet(edit pass, lens.poster, @picture, gpu.Buffer.of(shop.job.sheet), lens)
+  })
+}
