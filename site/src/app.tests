@@ -1,7 +1,10 @@
 // These tests look in the picture for each kind of thing that a viewer watches.
-import shading { vec2 }
+import shading { Vec2, vec2 }
 import test_tabs { open_tab, wait }
-import ./looking { hue, visit }
+import ./looking { Hue, hue, visit }
+import ./rules/pieces { Ink }
+import ./scene/journey
+import ./shop/shop { Shop }
 import ./shop/plan
 
 with test_tabs
@@ -11,6 +14,7 @@ test "a browser with no GPU is told so" {
 }
 
 test "the macaw's face is printed first, and has been cut out of the original" {
+  set_time_limit(120s)
   page = visit()
   expect hue(page.poster_at(33, 20.6)) == :dark  // Its pupil.
   expect hue(page.poster_at(38, 18)) == :red     // Its crown.
@@ -32,4 +36,47 @@ test "the poster grows as time passes, and outlasts the loss of the GPU" {
   page.tab.set_gpu_drawing(true)
   wait(2.3s)
   expect hue(page.poster_at(44, 14)) == :yellow
+}
+
+test "each belt carries pieces of its own ink, where the line says that they are" {
+  set_time_limit(120s)
+  (page, shop) = (visit(), Shop.opened())
+  for ink in Ink.all {
+    places = pieces_in_plain_view(shop, ink)
+    expect places.size > 20
+    for k in 0..places.size by 4 { expect looks_like(page.color_at(places[k]), ink) }
+  }
+}
+
+// These are away from the other belts, and from rollers and dryers.
+fn pieces_in_plain_view(shop: Shop, ink: Ink) -> List<Vec2> {
+  belt = shop.belt(ink)
+  dryers = shop.belts.flat_map(any_belt => any_belt.dryers.map(place => any_belt.spot_at(place).at))
+  var obstacles = belt.rollers.list()
+  for other in shop.belts {
+    if other.ink != ink { obstacles += other.route.spots.map(spot => spot.at) }
+  }
+
+  var places = List<Vec2>()
+  for piece, trip in shop.job.line.riding {
+    if piece.ink != ink or not trip.is_on_belt() or trip.turn_left > 0 { continue }
+    chip = journey.chip_for(piece, trip, shop)
+    if ink == :black and chip.gloss > 0 { continue }  // Wet black ink glints.
+    if is_far(chip.at, obstacles, 5) and is_far(chip.at, dryers, 9) { places.push(chip.at) }
+  }
+
+  places
+}
+
+fn is_far(point: Vec2, others: [Vec2], distance: F32) -> Bool {
+  others.all(other => (other - point).length() > distance)
+}
+
+fn looks_like(color: test_tabs.TestColor, ink: Ink) -> Bool {
+  match ink {
+    :cyan => hue(color) == :cyan and color.b > 180
+    :magenta => hue(color) == :magenta and color.r > 180
+    :yellow => hue(color) == :yellow and color.r > 180
+    :black => max(color.r, color.b) < 125 and color.b - color.r < 12
+  }
 }

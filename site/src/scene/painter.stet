@@ -6,6 +6,8 @@ import graphics { Frame, Texture }
 import shading { black }
 import ../shop/job { Job }
 import ../shop/shop { Shop }
+import ./belts { Cargo }
+import ./chips
 import ./floor
 import ./lens { Lens }
 import ./poster
@@ -20,10 +22,13 @@ pub fn Painter.new(job: Job) -> Painter {
 }
 
 pub fn Painter.draw(self, canvas: HTMLCanvasElement, shop: Shop, lens: Lens) {
+  cargo = Cargo.of(shop)
   Frame.new(canvas).render_to_screen(black, (edit pass) => {
     pass.camera = lens.camera
     pass.fill(pixel => floor.color_at(pixel.position_2d(), lens))
     poster.draw_original(edit pass, @picture, @tiles, u32(shop.job.line.released()), lens)
     poster.draw_sheet(edit pass, lens.poster, @picture, gpu.Buffer.of(shop.job.sheet), lens)
+    belts.draw(edit pass, shop, cargo, @picture, lens)
+    chips.draw(edit pass, cargo.in_dryers + cargo.in_the_air, @picture, lens)
   })
 }
