@@ -27,15 +27,15 @@ test "the macaw's face is printed first, and has been cut out of the original" {
 test "the poster grows as time passes, and outlasts the loss of the GPU" {
   set_time_limit(120s)
   page = visit(is_paused: false)
-  expect hue(page.poster_at(44, 14)) == :pale
-  page.draw(after: 20s)
-  expect hue(page.poster_at(44, 14)) == :yellow
+  expect hue(page.poster_at(49, 14)) == :pale
+  page.draw(after: 25s)
+  expect hue(page.poster_at(49, 14)) == :yellow
 
   // The artwork is painted again when the GPU is back, so drawing has to be on by then.
   page.tab.lose_gpu(missing_for: 1s)
   page.tab.set_gpu_drawing(true)
   wait(2.3s)
-  expect hue(page.poster_at(44, 14)) == :yellow
+  expect hue(page.poster_at(49, 14)) == :yellow
 }
 
 test "each belt carries pieces of its own ink, where the line says that they are" {
@@ -61,7 +61,7 @@ fn pieces_in_plain_view(shop: Shop, ink: Ink) -> List<Vec2> {
   for piece, trip in shop.job.line.riding {
     if piece.ink != ink or not trip.is_on_belt() or trip.turn_left > 0 { continue }
     chip = journey.chip_for(piece, trip, shop)
-    if ink == :black and chip.gloss > 0 { continue }  // Wet black ink glints.
+    if chip.gloss > 0 { continue }  // Wet ink glints white.
     if is_far(chip.at, obstacles, 5) and is_far(chip.at, dryers, 9) { places.push(chip.at) }
   }
 
@@ -79,4 +79,25 @@ fn looks_like(color: test_tabs.TestColor, ink: Ink) -> Bool {
     :yellow => hue(color) == :yellow and color.r > 180
     :black => max(color.r, color.b) < 125 and color.b - color.r < 12
   }
+}
+
+test "the rack shows each waiting piece on its own shelf, and tiles leave the press" {
+  set_time_limit(120s)
+  (page, shop) = (visit(), Shop.opened())
+  for ink in [Ink.cyan, Ink.magenta, Ink.yellow] {
+    var waiting = 0, seen = 0
+    for at, bay in shop.job.line.press.bays {
+      if at % 5 != 0 or bay is none or bay?.shelves[Int(ink)] is none { continue }
+      waiting += 1
+      if looks_like(page.color_at(plan.bay_center(at) + plan.shelf_offset(ink)), ink) { seen += 1 }
+    }
+
+    // A few are hidden by pieces that are flying over the rack.
+    expect waiting >= 10 and seen > waiting * 3 / 4
+  }
+
+  expect hue(page.color_at(plan.press + vec2(-8, 0))) == :cyan
+  expect hue(page.color_at(plan.press + vec2(3.2, 0))) == :yellow
+  beyond_press = List.filled_by(40, k => plan.press + vec2(15 + F32(k / 8), F32(k % 8) - 4))
+  expect beyond_press.any(point => hue(page.color_at(point)) is :red | :yellow)
 }

@@ -29,6 +29,7 @@ pub fn Artwork.new(species: Species) -> Artwork {
 // The color at one point, for the CPU. It leaves out the soft edges that `paint` gives to shapes.
 pub fn Artwork.color_at(self, point: Vec2) -> Rgb {
   for shape in reverse @shapes {
+    if not shape.may_cover(point) { continue }
     paint = shape.color_at(point, 0.01)
     if paint.a > 0.5 { return paint.rgb() }
   }

@@ -59,8 +59,15 @@ pub fn Curve.stroke(self, radius: F32, end_radius: F32, color: Rgb) -> List<Shap
   })
 }
 
-pub fn Shape.quad(self) -> Quad {
-  Quad.stroke(@from, @to, max(@radius, @end_radius) + abs(@bend) + 0.3)
+// No part of the shape is farther than this from the line between its ends.
+fn Shape.reach(self) -> F32 { max(@radius, @end_radius) + abs(@bend) + 0.3 }
+
+pub fn Shape.quad(self) -> Quad { Quad.stroke(@from, @to, @reach()) }
+
+// A quick test that rules out most points.
+pub fn Shape.may_cover(self, point: Vec2) -> Bool {
+  min(@from.y, @to.y) - @reach() < point.y < max(@from.y, @to.y) + @reach()
+    and min(@from.x, @to.x) - @reach() < point.x < max(@from.x, @to.x) + @reach()
 }
 
 // `blur` is the width over which the edge fades.

@@ -1,21 +1,22 @@
 // Tiles and pieces are drawn as chips of paper, each with its own patch of the picture.
 import gpu
 import graphics { RenderPass, Texture }
-import shading { Quad, Rgba, Vec2, black, mix, saturate, sin, smoothstep, vec2, white }
+import shading { Quad, Rgba, Vec2, black, mix, saturate, sin, smoothstep, vec2, vec4, white }
 import ../art/separation { Inks, halftone, overprint }
 import ../rules/pieces { Ink }
 import ../shop/tiling { Cell, tile_size }
 import ./lens { Lens, box, coat, shine }
 import ./poster
 
-// A piece has one `ink`, and a whole tile has none. `facing` is a vector of length 1, and `gloss`
-// is 0 unless the chip is wet enough to smear.
+// A piece has one `ink`, and a whole tile has none. In the press, `plates` has the inks that a tile
+// has been given so far. `gloss` is 0 unless the chip is wet enough to smear.
 pub data Chip {
   at: Vec2,
   facing: Vec2 = vec2(1, 0),
   size: F32,
   cell: Cell,
   ink: Ink? = none,
+  plates: Inks = vec4(1, 1, 1, 1),
   gloss: F32 = 0,
 }
 
@@ -44,7 +45,7 @@ fn Chip.color_at(self, point: Vec2, picture: Texture, lens: Lens) -> Rgba {
   in_picture = tiling.center_of(@cell) + point * tile_size
   pixel = lens.pixel / @size * tile_size
   edge = box(point, vec2(0.5, 0.5), 0.08)
-  var inks = poster.inks_at(picture, in_picture, pixel)
+  var inks = poster.inks_at(picture, in_picture, pixel) * @plates
   if @ink is some(ink) { inks = inks * separation.only(ink) }
   inks = halftone(inks, in_picture / poster.dot_size, pixel / poster.dot_size)
 

@@ -11,6 +11,8 @@ import ./chips
 import ./floor
 import ./lens { Lens }
 import ./poster
+import ./printing
+import ./rack
 
 // `tiles` has the tile number for each cell of the picture.
 pub type Painter { edition: Size, picture: Texture, tiles: gpu.Buffer<u32> }
@@ -29,6 +31,8 @@ pub fn Painter.draw(self, canvas: HTMLCanvasElement, shop: Shop, lens: Lens) {
     poster.draw_original(edit pass, @picture, @tiles, u32(shop.job.line.released()), lens)
     poster.draw_sheet(edit pass, lens.poster, @picture, gpu.Buffer.of(shop.job.sheet), lens)
     belts.draw(edit pass, shop, cargo, @picture, lens)
+    rack.draw(edit pass, shop.job, @picture, lens)
+    printing.draw(edit pass, shop.job, @picture, lens)
     chips.draw(edit pass, cargo.in_dryers + cargo.in_the_air, @picture, lens)
   })
 }

@@ -15,7 +15,7 @@ pub const lanes = 6
 const ticks_between_rows = 3
 
 // How long a printed tile takes to get from its bay, through the press, to the sheet.
-pub const flight_ticks = 84
+pub const flight_ticks = 140
 
 pub data Flight { tile: Int, left_at: Int }
 

@@ -21,7 +21,7 @@ pub fn Shop.new() -> Shop {
     Belt(:cyan, [vec2(41, 17), vec2(66, 25), vec2(90, 14)]),
     Belt(:magenta, [vec2(50, 39), vec2(69, 68), vec2(86, 42)]),
     Belt(:yellow, [vec2(49, 68), vec2(69, 44), vec2(88, 63)]),
-    Belt(:black, [vec2(43, 98), vec2(68, 88), vec2(92, 97)]),
+    Belt(:black, [vec2(41, 102), vec2(66, 85), vec2(93, 103)]),
   ]
 
   _ = belts[0].add_dryer(47_000)
@@ -34,7 +34,7 @@ pub fn Shop.new() -> Shop {
 // A shop that has been at work for a little while, so that there's something to see at once.
 pub fn Shop.opened() -> Shop {
   var shop = Shop()
-  for _ in 0..20 * ticks_per_second { shop.tick() }
+  for _ in 0..32 * ticks_per_second { shop.tick() }
   shop
 }
 

@@ -7,16 +7,17 @@ fn pasted_in_half_a_minute(take shop: Shop) -> Int {
   shop.job.pasted
 }
 
+// The black belt takes over nine seconds, so there's time to fill the rack and print it twice.
 test "a smaller rack prints more slowly" {
   var small = Shop()
   small.rack_size = 100
-  expect 200 <= pasted_in_half_a_minute(small) <= 400
-  expect pasted_in_half_a_minute(Shop()) >= 1800
+  expect pasted_in_half_a_minute(small) == 2 * 100
+  expect pasted_in_half_a_minute(Shop()) == 2 * 800
 }
 
 test "one long belt holds up all four inks" {
   var detoured = Shop()
   detoured.belt(:yellow).move_roller(0, vec2(100, 107))
   detoured.belt(:yellow).move_roller(1, vec2(34, 7))
-  expect pasted_in_half_a_minute(detoured) < pasted_in_half_a_minute(Shop()) / 2
+  expect pasted_in_half_a_minute(detoured) == 800
 }
