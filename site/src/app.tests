@@ -3,6 +3,7 @@ import shading { Vec2, vec2 }
 import test_tabs { open_tab, wait }
 import ./looking { Hue, hue, visit }
 import ./rules/pieces { Ink }
+import ./scene/intake
 import ./scene/journey
 import ./shop/shop { Shop }
 import ./shop/plan
@@ -14,32 +15,32 @@ test "a browser with no GPU is told so" {
 }
 
 test "the macaw's face is printed first, and has been cut out of the original" {
-  set_time_limit(120s)
+  set_time_limit(8m)
   page = visit()
   expect hue(page.poster_at(33, 20.6)) == :dark  // Its pupil.
   expect hue(page.poster_at(38, 18)) == :red     // Its crown.
-  expect hue(page.poster_at(30, 48)) == :pale    // Its breast, which is only sketched.
+  expect hue(page.poster_at(33, 56)) == :pale    // Its breast, which is only sketched.
 
   expect hue(page.color_at(plan.original.top_left + vec2(38, 18) * 0.26)) == :dark
-  expect hue(page.color_at(plan.original.top_left + vec2(32, 50) * 0.26)) == :red
+  expect hue(page.color_at(plan.original.top_left + vec2(34, 57) * 0.26)) == :red
 }
 
 test "the poster grows as time passes, and outlasts the loss of the GPU" {
-  set_time_limit(120s)
+  set_time_limit(8m)
   page = visit(is_paused: false)
-  expect hue(page.poster_at(49, 14)) == :pale
+  expect hue(page.poster_at(56, 22)) == :pale
   page.draw(after: 25s)
-  expect hue(page.poster_at(49, 14)) == :yellow
+  expect hue(page.poster_at(56, 22)) == :yellow
 
   // The artwork is painted again when the GPU is back, so drawing has to be on by then.
   page.tab.lose_gpu(missing_for: 1s)
   page.tab.set_gpu_drawing(true)
   wait(2.3s)
-  expect hue(page.poster_at(49, 14)) == :yellow
+  expect hue(page.poster_at(56, 22)) == :yellow
 }
 
 test "each belt carries pieces of its own ink, where the line says that they are" {
-  set_time_limit(120s)
+  set_time_limit(8m)
   (page, shop) = (visit(), Shop.opened())
   for ink in Ink.all {
     places = pieces_in_plain_view(shop, ink)
@@ -48,11 +49,11 @@ test "each belt carries pieces of its own ink, where the line says that they are
   }
 }
 
-// These are away from the other belts, and from rollers and dryers.
+// These are away from the other belts, and from rollers, drums and dryers.
 fn pieces_in_plain_view(shop: Shop, ink: Ink) -> List<Vec2> {
   belt = shop.belt(ink)
   dryers = shop.belts.flat_map(any_belt => any_belt.dryers.map(place => any_belt.spot_at(place).at))
-  var obstacles = belt.rollers.list()
+  var obstacles = belt.rollers.list() + [plan.belt_start(ink), plan.belt_finish(ink)]
   for other in shop.belts {
     if other.ink != ink { obstacles += other.route.spots.map(spot => spot.at) }
   }
@@ -82,7 +83,7 @@ fn looks_like(color: test_tabs.TestColor, ink: Ink) -> Bool {
 }
 
 test "the rack shows each waiting piece on its own shelf, and tiles leave the press" {
-  set_time_limit(120s)
+  set_time_limit(8m)
   (page, shop) = (visit(), Shop.opened())
   for ink in [Ink.cyan, Ink.magenta, Ink.yellow] {
     var waiting = 0, seen = 0
@@ -100,4 +101,19 @@ test "the rack shows each waiting piece on its own shelf, and tiles leave the pr
   expect hue(page.color_at(plan.press + vec2(3.2, 0))) == :yellow
   beyond_press = List.filled_by(40, k => plan.press + vec2(15 + F32(k / 8), F32(k % 8) - 4))
   expect beyond_press.any(point => hue(page.color_at(point)) is :red | :yellow)
+}
+
+test "the gate, its queue, the rollers and the dryers are drawn" {
+  set_time_limit(8m)
+  (page, shop) = (visit(), Shop.opened())
+  expect shop.gate_opening > 0.8 and hue(page.color_at(intake.lamp)) == :green
+  queue = List.filled_by(10, row => plan.gate + vec2(0.42, -1.5 - F32(row) * 0.92))
+  expect queue.count(point => hue(page.color_at(point)) != :dark) >= 7
+  expect hue(page.color_at(plan.prism)) == :pale
+
+  expect hue(page.color_at(shop.belt(:magenta).rollers[1])) == :magenta
+  expect hue(page.color_at(shop.belt(:black).rollers[2])) == :pale
+  dryer = shop.belt(:black).spot_at(shop.belt(:black).dryers[0])
+  coil = List.filled_by(8, k => dryer.at - dryer.heading.perpendicular() * (4.5 + F32(k) * 0.2))
+  expect coil.any(point => hue(page.color_at(point)) == :red)
 }

@@ -8,7 +8,10 @@ import ../shop/job { Job }
 import ../shop/shop { Shop }
 import ./belts { Cargo }
 import ./chips
+import ./dryers
+import ./fittings
 import ./floor
+import ./intake
 import ./lens { Lens }
 import ./poster
 import ./printing
@@ -25,14 +28,27 @@ pub fn Painter.new(job: Job) -> Painter {
 
 pub fn Painter.draw(self, canvas: HTMLCanvasElement, shop: Shop, lens: Lens) {
   cargo = Cargo.of(shop)
+  ovens = dryers.all(shop, cargo.in_dryers)
   Frame.new(canvas).render_to_screen(black, (edit pass) => {
     pass.camera = lens.camera
     pass.fill(pixel => floor.color_at(pixel.position_2d(), lens))
-    poster.draw_original(edit pass, @picture, @tiles, u32(shop.job.line.released()), lens)
+    intake.draw_chute(edit pass, shop.job, @picture, lens)
+    poster.draw_original(
+      edit pass,
+      @picture,
+      @tiles,
+      u32(shop.job.line.released() + intake.queue_length),
+      lens,
+    )
     poster.draw_sheet(edit pass, lens.poster, @picture, gpu.Buffer.of(shop.job.sheet), lens)
+    dryers.draw_plates(edit pass, ovens, lens)
     belts.draw(edit pass, shop, cargo, @picture, lens)
+    dryers.draw_rings(edit pass, ovens, lens)
+    chips.draw(edit pass, cargo.in_dryers, @picture, lens)
+    fittings.draw(edit pass, shop, lens)
     rack.draw(edit pass, shop.job, @picture, lens)
     printing.draw(edit pass, shop.job, @picture, lens)
-    chips.draw(edit pass, cargo.in_dryers + cargo.in_the_air, @picture, lens)
+    chips.draw(edit pass, cargo.in_the_air, @picture, lens)
+    intake.draw_gate(edit pass, shop.gate_opening, lens)
   })
 }

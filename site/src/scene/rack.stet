@@ -2,11 +2,9 @@
 import gpu
 import graphics { RenderPass, Texture }
 import shading { Quad, Rgb, Rgba, Vec2, srgb, transparent, vec2 }
-import ../art/artwork
 import ../rules/press { Press }
 import ../shop/job { Job }
 import ../shop/plan { bay_size }
-import ../shop/tiling { Cell }
 import ./chips { Chip }
 import ./lens { Lens, box, coat, distance_to, draw_one, lit, shadow }
 
@@ -15,8 +13,7 @@ pub const shelved_size: F32 = bay_size * 0.42
 // A bay is closing if the rack has been shrunk while it was in use, and closed once it's empty.
 type Use = free | reserved | closing | closed
 
-// A bay that's in use is faintly lit with the color of the tile that it's kept for.
-data Tray { center: Vec2, use: Use, cell: Cell }
+data Tray { center: Vec2, use: Use }
 
 pub fn draw(edit pass: RenderPass, job: Job, picture: Texture, lens: Lens) {
   press = job.line.press
@@ -31,7 +28,6 @@ pub fn draw(edit pass: RenderPass, job: Job, picture: Texture, lens: Lens) {
   trays = List.filled_by(press.bays.size, bay => Tray {
     center: plan.bay_center(bay),
     use: use_of(bay, press),
-    cell: job.cells[press.bays[bay]?.tile else 0],
   })
 
   pass.draw_quads(
@@ -40,12 +36,7 @@ pub fn draw(edit pass: RenderPass, job: Job, picture: Texture, lens: Lens) {
     tray => Quad.square(tray.center, bay_size / 2),
     (pixel, tray) => {
       edge = box(pixel.position_2d() - tray.center, vec2(0.46, 0.46) * bay_size, 0.15)
-      var color = color_of(tray.use)
-      if tray.use == :reserved {
-        color += picture.sample(tiling.center_of(tray.cell) / artwork.size).rgb() * 0.045
-      }
-
-      color.opaque() * lens.inside(edge)
+      color_of(tray.use).opaque() * lens.inside(edge)
     },
   )
 
@@ -61,7 +52,7 @@ fn use_of(bay: Int, press: Press) -> Use {
 }
 
 const free_color = srgb(0x06090e)
-const reserved_color = srgb(0x384456)
+const reserved_color = srgb(0x2c3e64)
 const closing_color = srgb(0xa84830)
 const closed_color = srgb(0x18202a)
 

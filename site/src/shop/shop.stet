@@ -1,5 +1,5 @@
 // The whole print shop: its four belts, its rack, and the poster that it's working on.
-import shading { vec2 }
+import shading { mix, vec2 }
 import ../rules/pieces { Ink }
 import ../rules/press { RackSize }
 import ../rules/trip { ticks_per_second }
@@ -8,33 +8,35 @@ import ./job { Job }
 
 const usual_rack_size = 800
 
-// The belts are in the order of `Ink.all`.
+// The belts are in the order of `Ink.all`. The gate may open and shut many times a second, so
+// `gate_opening` follows it smoothly, from 0 to 1.
 pub type Shop {
   pub belts: [Belt; 4],
   pub rack_size: RackSize,
   pub readonly job: Job,
   pub readonly ticks: Int = 0,
+  pub readonly gate_opening: F32 = 1,
 }
 
 pub fn Shop.new() -> Shop {
   var belts = [
     Belt(:cyan, [vec2(41, 17), vec2(66, 25), vec2(90, 14)]),
     Belt(:magenta, [vec2(50, 39), vec2(69, 68), vec2(86, 42)]),
-    Belt(:yellow, [vec2(49, 68), vec2(69, 44), vec2(88, 63)]),
+    Belt(:yellow, [vec2(49, 70), vec2(69, 44), vec2(89, 66)]),
     Belt(:black, [vec2(41, 102), vec2(66, 85), vec2(93, 103)]),
   ]
 
-  _ = belts[0].add_dryer(47_000)
-  _ = belts[1].add_dryer(74_000)
-  _ = belts[2].add_dryer(18_000)
-  _ = belts[3].add_dryer(66_000)
+  _ = belts[0].add_dryer(79_000)
+  _ = belts[1].add_dryer(17_000)
+  _ = belts[2].add_dryer(76_000)
+  _ = belts[3].add_dryer(45_000)
   Shop { belts, rack_size: usual_rack_size, job: Job(0, usual_rack_size) }
 }
 
 // A shop that has been at work for a little while, so that there's something to see at once.
 pub fn Shop.opened() -> Shop {
   var shop = Shop()
-  for _ in 0..32 * ticks_per_second { shop.tick() }
+  for _ in 0..52 * ticks_per_second { shop.tick() }
   shop
 }
 
@@ -50,4 +52,5 @@ pub fn Shop.tick(edit self) {
   @ticks += 1
   @job.resize_rack(@rack_size)
   @job.tick([@belts[0].run(), @belts[1].run(), @belts[2].run(), @belts[3].run()])
+  @gate_opening = mix(@gate_opening, if @job.line.is_gate_open() { 1 } else { 0 }, 0.12)
 }
