@@ -1,6 +1,7 @@
 // The page.
 import browser
 import gpu
+import ./page/readouts
 import ./page/state
 import ./scene/painter { Painter }
 
@@ -35,8 +36,19 @@ task play {
 }
 
 view Page() {
-  <main>
-    <canvas role="img" aria-label="A poster of a macaw" on.mount={@screen = element}></canvas>
-    if @has_gpu == false { <p>"This page needs WebGPU."</p> }
+  <main class="dark">
+    <header class="masthead">
+      <readouts.Title/>
+      <readouts.Figures/>
+    </header>
+    <div class="stage">
+      <canvas
+        role="img"
+        aria-label="A print shop, where four belts carry pieces of a macaw poster from a gate to a press"
+        on.mount={@screen = element}
+      ></canvas>
+      if @has_gpu == true { <readouts.Signs/> }
+      if @has_gpu == false { <p class="alert">"This page needs WebGPU."</p> }
+    </div>
   </main>
 }

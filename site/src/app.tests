@@ -1,6 +1,6 @@
 // These tests look in the picture for each kind of thing that a viewer watches.
 import shading { Vec2, vec2 }
-import test_tabs { open_tab, wait }
+import test_tabs { css, open_tab, wait }
 import ./looking { Hue, hue, visit }
 import ./rules/pieces { Ink }
 import ./scene/intake
@@ -116,4 +116,21 @@ test "the gate, its queue, the rollers and the dryers are drawn" {
   dryer = shop.belt(:black).spot_at(shop.belt(:black).dryers[0])
   coil = List.filled_by(8, k => dryer.at - dryer.heading.perpendicular() * (4.5 + F32(k) * 0.2))
   expect coil.any(point => hue(page.color_at(point)) == :red)
+}
+
+test "the figures and the signs say what the shop is doing" {
+  set_time_limit(8m)
+  (page, job) = (visit(), Shop.opened().job)
+  pasted = job.sheet.count(mark => mark != 0)
+  on_their_way = job.line.released() - pasted - job.flights.size
+  expect page.tab.texts(css("dt")) == ["Printed", "Smeared", "Tiles a second", "Time"]
+
+  // The rack holds 800 tiles, and each has its bay for a little over nine seconds.
+  expect page.tab.texts(css("dd"))
+    == ["{pasted.with_commas()} of 24,300", "{job.smeared}", "86", "0:52"]
+  expect page.tab.texts(css(".sign"))
+    == ["Original", "Gate open", "Press", "Rack: {on_their_way} of 800 reserved"]
+
+  sign = page.tab.bounding_box(css(".sign", text: "Press"))
+  expect (sign.x + sign.width / 2.0 - page.viewpoint.place_of(plan.press).0).abs() < 2.0
 }

@@ -85,6 +85,8 @@ pub fn Press.awaits(self, piece: Piece) -> Bool {
   @bays[at] is some(bay) and bay.shelves[Int(piece.ink)] is none
 }
 
+pub fn Press.reserved(self) -> Int { @bays.count(bay => bay is not none) }
+
 pub fn Press.has_room(self) -> Bool { @bays[..@size].has(none) }
 
 // Reserves a bay for the next tile, or returns false if there's no room.

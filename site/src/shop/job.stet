@@ -7,7 +7,7 @@ import ../art/separation
 import ../rules/line { Line }
 import ../rules/pieces { Wetness, soaked }
 import ../rules/press { Arrival, RackSize }
-import ../rules/trip { Conveyor, dry_enough }
+import ../rules/trip { Conveyor, dry_enough, ticks_per_second }
 import ./tiling { Cell }
 
 // The gate lets out a row of up to `lanes` tiles at a time.
@@ -58,6 +58,8 @@ pub fn Job.new(edition: Size, rack_size: RackSize) -> Job {
 }
 
 pub fn Job.species(self) -> Species { plumage.of_edition(@edition) }
+
+pub fn Job.seconds(self) -> Int { @line.now / ticks_per_second }
 
 pub fn Job.is_done(self) -> Bool { @pasted == tiling.cell_count }
 

@@ -9,13 +9,15 @@ import ./job { Job }
 const usual_rack_size = 800
 
 // The belts are in the order of `Ink.all`. The gate may open and shut many times a second, so
-// `gate_opening` follows it smoothly, from 0 to 1.
+// `gate_opening` follows it smoothly, from 0 to 1. `tallies` has the number of tiles that had been
+// pasted at each of the last few seconds.
 pub type Shop {
   pub belts: [Belt; 4],
   pub rack_size: RackSize,
   pub readonly job: Job,
   pub readonly ticks: Int = 0,
   pub readonly gate_opening: F32 = 1,
+  tallies: Deque<Int> = Deque(),
 }
 
 pub fn Shop.new() -> Shop {
@@ -53,4 +55,14 @@ pub fn Shop.tick(edit self) {
   @job.resize_rack(@rack_size)
   @job.tick([@belts[0].run(), @belts[1].run(), @belts[2].run(), @belts[3].run()])
   @gate_opening = mix(@gate_opening, if @job.line.is_gate_open() { 1 } else { 0 }, 0.12)
+  if @ticks % ticks_per_second == 0 {
+    @tallies.push_back(@job.pasted)
+    if @tallies.size > 11 { @tallies.pop_front() }
+  }
+}
+
+// Tiles come in bursts, so this is an average over ten seconds.
+pub fn Shop.tiles_per_second(self) -> Int {
+  if @tallies.size < 2 { return 0 }
+  (@tallies[@tallies.size - 1] - @tallies[0]) / (@tallies.size - 1)
 }

@@ -21,3 +21,15 @@ test "one long belt holds up all four inks" {
   detoured.belt(:yellow).move_roller(1, vec2(34, 7))
   expect pasted_in_half_a_minute(detoured) == 800
 }
+
+test "the rate is the most that the gate allows once the rack is large enough" {
+  var shop = Shop()
+  expect shop.tiles_per_second() == 0
+  shop.rack_size = 1000
+  for edit belt in shop.belts {
+    for roller in 0..3 { belt.move_roller(roller, vec2(50 + F32(roller) * 18, 55)) }
+  }
+
+  run(edit shop, 25)
+  expect 117 <= shop.tiles_per_second() <= 123
+}

@@ -1,0 +1,55 @@
+// What the page says about the shop, in its heading and on signs that stand on the floor.
+import shading { Vec2, vec2 }
+import ../shop/plan
+import ../shop/tiling
+import ./state
+
+pub view Title() {
+  <hgroup>
+    <h1>"Four Inks, One Parrot"</h1>
+    <p class="wide-only">
+      "Drag a knob to reroute a belt. Click a belt to add a dryer. Scroll to see the dots."
+    </p>
+  </hgroup>
+}
+
+pub view Figures() {
+  <dl class="figures">
+    <Figure label="Printed">
+      "{state.shop.job.pasted.with_commas()} of {tiling.cell_count.with_commas()}"
+    </Figure>
+    <Figure label="Smeared">{state.shop.job.smeared.with_commas()}</Figure>
+    <Figure label="Tiles a second">"{state.shop.tiles_per_second()}"</Figure>
+    <Figure label="Time">{minutes_and_seconds(state.shop.job.seconds())}</Figure>
+  </dl>
+}
+
+view Figure(label: Str, children: view()) {
+  <div><dt>{label}</dt><dd>children()</dd></div>
+}
+
+pub fn minutes_and_seconds(seconds: Int) -> Text { "{seconds / 60}:{(seconds % 60).zero_pad(2)}" }
+
+pub view Signs() {
+  live reserved = state.shop.job.line.press.reserved()
+  live gate = if state.shop.job.line.released() == tiling.cell_count {
+    "All sent"
+  } else if state.shop.gate_opening > 0.5 {
+    "Gate open"
+  } else {
+    "Gate shut"
+  }
+
+  <Sign at={plan.original.center() - vec2(0, 16.5)}>"Original"</Sign>
+  <Sign at={plan.gate + vec2(-7.5, -4.6)}>{@gate}</Sign>
+  <Sign at={plan.press - vec2(0, 11)}>"Press"</Sign>
+  <Sign at={plan.rack_corner + vec2(14.5, -3.4)}>
+    "Rack: {@reserved} of {state.shop.rack_size} reserved"
+  </Sign>
+}
+
+view Sign(at: Vec2, children: view()) {
+  live place = state.viewpoint.place_of(at)
+
+  <span class="sign" style.left="{@place.0}px" style.top="{@place.1}px">children()</span>
+}
