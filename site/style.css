@@ -35,8 +35,26 @@ main { display: grid; grid-template: auto minmax(0, 1fr) auto / minmax(0, 1fr); 
   font-variant-numeric: tabular-nums;
   pointer-events: none;
 }
+.sign .stacked { display: block; width: min-content; line-height: 1.15; text-align: center; white-space: normal; }
+
+.bench { display: flex; flex-wrap: wrap; align-items: center; justify-content: space-between; gap: 0.4rem 1.4rem; padding: 0.55rem 1.1rem; }
+.bench .row { --gap: 0.35rem; }
+.bench .rack { flex: 0 1 12rem; gap: 0; white-space: nowrap; font-variant-numeric: tabular-nums; }
+
+.belts { display: grid; grid-template-columns: repeat(4, minmax(0, 8.6rem)); gap: 0.5rem; }
+.belt { padding: 0.25rem 0.3rem 0; border-top: 3px solid var(--ink); border-radius: 3px; background: #17222b; }
+.belt p { display: flex; align-items: center; justify-content: space-between; margin: 0; white-space: nowrap; }
+.belt b { padding-left: 0.3rem; color: var(--ink); }
+.delay { padding: 0 0.3rem; border-radius: 3px; font-variant-numeric: tabular-nums; }
+.delay.slowest { color: #1c1008; background: #ffb054; }
 
 @media (max-width: 700px) {
+  .bench { padding: 0.4rem 0.7rem; column-gap: 0.4rem; font-size: 0.75rem; }
+  .bench .rack { flex-basis: 100%; grid-template-columns: 6.4rem 1fr; align-items: center; }
+  .bench button { padding-inline: 0.45rem; font-size: inherit; }
+  .belts { width: 100%; gap: 0.25rem; }
+  .belt { padding-inline: 0; }
+  .belt button { min-width: 0; width: 1.2rem; }
   .masthead { padding: 0.4rem 0.7rem; column-gap: 0.5rem; }
   .masthead h1 { font-size: 1.2rem; }
   .figures { order: 1; width: 100%; gap: 0; justify-content: space-between; }

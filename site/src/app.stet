@@ -1,6 +1,7 @@
 // The page.
 import browser
 import gpu
+import ./page/controls
 import ./page/readouts
 import ./page/state
 import ./scene/painter { Painter }
@@ -50,5 +51,6 @@ view Page() {
       if @has_gpu == true { <readouts.Signs/> }
       if @has_gpu == false { <p class="alert">"This page needs WebGPU."</p> }
     </div>
+    <controls.Bench/>
   </main>
 }

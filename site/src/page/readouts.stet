@@ -41,10 +41,10 @@ pub view Signs() {
   }
 
   <Sign at={plan.original.center() - vec2(0, 16.5)}>"Original"</Sign>
-  <Sign at={plan.gate + vec2(-7.5, -4.6)}>{@gate}</Sign>
+  <Sign at={plan.gate + vec2(-7.6, -6.4)}><span class="stacked">{@gate}</span></Sign>
   <Sign at={plan.press - vec2(0, 11)}>"Press"</Sign>
   <Sign at={plan.rack_corner + vec2(14.5, -3.4)}>
-    "Rack: {@reserved} of {state.shop.rack_size} reserved"
+    "Rack: {@reserved} of {state.shop.rack_size}" <span class="wide-only">" reserved"</span>
   </Sign>
 }
 

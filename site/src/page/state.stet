@@ -1,11 +1,21 @@
 // The shop that the page shows, and the clock that runs it.
 import browser
 import graphics
-import ../rules/trip { ticks_per_second }
+import ../rules/pieces { Ink }
+import ../rules/press { fewest_bays, most_bays }
+import ../rules/trip { BeltPlace, ticks_per_second }
 import ../scene/lens { Lens }
+import ../shop/layouts { Layout }
 import ../shop/shop { Shop }
 import ./viewpoint { Viewpoint }
 
+pub table Speed | factor: Int {
+  usual         | 1
+  brisk         | 3
+  rushed        | 10
+}
+
+pub var speed = Speed.usual
 pub var shop = Shop.opened()
 pub var viewpoint = Viewpoint {}
 
@@ -17,8 +27,10 @@ var unspent = 0.25
 
 // A hidden tab gets no frames, so a long gap between two is cut short.
 pub fn pass_time(milliseconds: F64) {
+  seconds = min(milliseconds, 100.0) / 1000.0
+  @shop.settle_belts(F32(seconds))
   if @is_paused { return }
-  @unspent += min(milliseconds, 100.0) / 1000.0 * F64(ticks_per_second)
+  @unspent += seconds * F64(ticks_per_second * @speed.factor)
   while @unspent >= 1.0 {
     @shop.tick()
     @unspent -= 1.0
@@ -34,3 +46,18 @@ pub fn focus_on(canvas: HTMLCanvasElement) -> Lens {
   pixel = camera.size.x / F32(max(canvas.width, 1))
   Lens { camera, pixel, time: @shop.seconds(), poster: @viewpoint.poster() }
 }
+
+pub fn toggle_pause() { @is_paused = not @is_paused }
+
+pub fn set_speed(chosen: Speed) { (@speed, @is_paused) = (chosen, false) }
+
+pub fn resize_rack(size: Int) { @shop.resize_rack(size.clamp(fewest_bays, most_bays)) }
+
+pub fn lay_belts(layout: Layout) {
+  seed = Random.below(1_000_000)
+  for edit belt in @shop.belts { belt.reroute(layout.rollers(belt.ink, seed)) }
+}
+
+pub fn add_dryer(ink: Ink, place: BeltPlace) { _ = @shop.belt(ink).add_dryer(place) }
+
+pub fn remove_dryer(ink: Ink, dryer: Int) { @shop.belt(ink).remove_dryer(dryer) }

@@ -74,7 +74,7 @@ fn gate_at(point: Vec2, opening: F32, lens: Lens) -> Rgba {
   coat(edit paint, srgb(0x2c6c64), lens.inside(posts))
   coat(edit paint, srgb(0xc8a458), lens.line(posts + 0.45, 0.16))
 
-  light = stop.mix(go, opening)
+  light = if opening > 0.5 { go } else { stop }
   from_lamp = (from_middle - vec2(abs(lamp.x - plan.gate.x), 0)).length()
   coat(edit paint, light, lens.inside(from_lamp - 1.1))
   shine(edit paint, light * (exp(-from_lamp * 0.9) * 0.7 * smoothstep(6, 3, from_lamp)))

@@ -12,10 +12,12 @@ const speed: F32 = 20
 
 pub type Roller = Int where 0 <= it < 3
 
-// `traveled` is how far its slats have moved, and starts again after each whole length.
+// The rollers glide toward their `goals`. `traveled` is how far the slats have moved, and starts
+// again after each whole length.
 pub type Belt {
   pub readonly ink: Ink,
   pub readonly rollers: [Vec2; 3],
+  goals: [Vec2; 3],
   pub readonly route: Route,
   pub readonly dryers: List<BeltPlace> = [],
   pub readonly traveled: BeltPlace = 0,
@@ -23,7 +25,7 @@ pub type Belt {
   claim @dryers.size <= most_dryers
 
 pub fn Belt.new(ink: Ink, rollers: [Vec2; 3]) -> Belt {
-  Belt { ink, rollers, route: route_through(ink, rollers) }
+  Belt { ink, rollers, goals: rollers, route: route_through(ink, rollers) }
 }
 
 fn route_through(ink: Ink, rollers: [Vec2; 3]) -> Route {
@@ -32,6 +34,19 @@ fn route_through(ink: Ink, rollers: [Vec2; 3]) -> Route {
 
 pub fn Belt.move_roller(edit self, roller: Roller, to: Vec2) {
   @rollers[roller] = plan.yard.nearest(to)
+  @goals[roller] = @rollers[roller]
+  @route = route_through(@ink, @rollers)
+}
+
+pub fn Belt.reroute(edit self, goals: [Vec2; 3]) { @goals = goals }
+
+pub fn Belt.settle(edit self, seconds: F32) {
+  if @rollers == @goals { return }
+  for k, goal in @goals {
+    is_near = (goal - @rollers[k]).length() < 0.05
+    @rollers[k] = if is_near { goal } else { goal.mix(@rollers[k], (seconds * -5).exp()) }
+  }
+
   @route = route_through(@ink, @rollers)
 }
 
@@ -60,6 +75,21 @@ pub fn Belt.add_dryer(edit self, place: BeltPlace) -> Bool {
   if @dryers.size >= most_dryers { return false }
   @dryers.push(clear_of_ends(place))
   true
+}
+
+pub fn Belt.remove_dryer(edit self, dryer: Int) {
+  if 0 <= dryer < @dryers.size { _ = @dryers.remove(dryer) }
+}
+
+// The middle of the longest stretch that has no dryer.
+pub fn Belt.roomiest_place(self) -> BeltPlace {
+  var from = 0, best = 0, widest = 0
+  for to in @dryers.sorted() + [belt_end] {
+    if to - from > widest { (best, widest) = ((from + to) / 2, to - from) }
+    from = to
+  }
+
+  best
 }
 
 // A dryer at either end would stand on the other belts, or on the rack.

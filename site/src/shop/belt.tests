@@ -24,3 +24,21 @@ test "a belt takes three dryers, and none at its very ends" {
   expect not belt.add_dryer(30_000)
   expect belt.run().dryers == [12_000, 60_000, 108_000]
 }
+
+test "a new dryer goes where there's most room" {
+  var belt = Belt(:cyan, straight)
+  for _ in 0..3 { _ = belt.add_dryer(belt.roomiest_place()) }
+  expect belt.dryers == [60_000, 30_000, 90_000]
+  belt.remove_dryer(1)
+  expect belt.dryers == [60_000, 90_000]
+}
+
+test "a rerouted belt glides to its new place, and stops there" {
+  var belt = Belt(:cyan, straight)
+  goals = [vec2(40, 10), vec2(70, 90), vec2(90, 20)]
+  belt.reroute(goals)
+  belt.settle(0.1)
+  expect 45 < belt.rollers[1].y < 70
+  for _ in 0..30 { belt.settle(0.1) }
+  expect belt.rollers == goals and belt.route == Belt(:cyan, goals).route
+}

@@ -2,9 +2,10 @@
 import shading { mix, vec2 }
 import ../rules/pieces { Ink }
 import ../rules/press { RackSize }
-import ../rules/trip { ticks_per_second }
+import ../rules/trip { BeltPlace, ticks_per_second }
 import ./belt { Belt }
 import ./job { Job }
+import ./layouts { Layout }
 
 const usual_rack_size = 800
 
@@ -13,7 +14,7 @@ const usual_rack_size = 800
 // pasted at each of the last few seconds.
 pub type Shop {
   pub belts: [Belt; 4],
-  pub rack_size: RackSize,
+  pub readonly rack_size: RackSize,
   pub readonly job: Job,
   pub readonly ticks: Int = 0,
   pub readonly gate_opening: F32 = 1,
@@ -21,18 +22,17 @@ pub type Shop {
 }
 
 pub fn Shop.new() -> Shop {
-  var belts = [
-    Belt(:cyan, [vec2(41, 17), vec2(66, 25), vec2(90, 14)]),
-    Belt(:magenta, [vec2(50, 39), vec2(69, 68), vec2(86, 42)]),
-    Belt(:yellow, [vec2(49, 70), vec2(69, 44), vec2(89, 66)]),
-    Belt(:black, [vec2(41, 102), vec2(66, 85), vec2(93, 103)]),
+  belts = [
+    first_belt(:cyan, 79_000), first_belt(:magenta, 17_000), first_belt(:yellow, 76_000),
+    first_belt(:black, 45_000),
   ]
-
-  _ = belts[0].add_dryer(79_000)
-  _ = belts[1].add_dryer(17_000)
-  _ = belts[2].add_dryer(76_000)
-  _ = belts[3].add_dryer(45_000)
   Shop { belts, rack_size: usual_rack_size, job: Job(0, usual_rack_size) }
+}
+
+fn first_belt(ink: Ink, dryer: BeltPlace) -> Belt {
+  var belt = Belt(ink, Layout.winding.rollers(ink))
+  _ = belt.add_dryer(dryer)
+  belt
 }
 
 // A shop that has been at work for a little while, so that there's something to see at once.
@@ -50,9 +50,22 @@ pub fn Shop.seconds(self) -> F32 {
   F32(@ticks % (3600 * ticks_per_second)) / F32(ticks_per_second)
 }
 
+// The ink whose belt takes longest, and so keeps the others waiting.
+pub fn Shop.slowest_ink(self) -> Ink { Ink.all.min_by(ink => @belt(ink).pace()) else :black }
+
+pub fn Shop.resize_rack(edit self, size: RackSize) {
+  @rack_size = size
+  @job.resize_rack(size)
+}
+
+// Belts glide to a new route even while the shop is paused, so this goes by the viewer's time.
+pub fn Shop.settle_belts(edit self, seconds: F32) {
+  for edit belt in @belts { belt.settle(seconds) }
+}
+
 pub fn Shop.tick(edit self) {
   @ticks += 1
-  @job.resize_rack(@rack_size)
+  @job.resize_rack(@rack_size)  // This closes the bays that have emptied since the rack shrank.
   @job.tick([@belts[0].run(), @belts[1].run(), @belts[2].run(), @belts[3].run()])
   @gate_opening = mix(@gate_opening, if @job.line.is_gate_open() { 1 } else { 0 }, 0.12)
   if @ticks % ticks_per_second == 0 {

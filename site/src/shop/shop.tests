@@ -10,7 +10,7 @@ fn pasted_in_half_a_minute(take shop: Shop) -> Int {
 // The black belt takes over nine seconds, so there's time to fill the rack and print it twice.
 test "a smaller rack prints more slowly" {
   var small = Shop()
-  small.rack_size = 100
+  small.resize_rack(100)
   expect pasted_in_half_a_minute(small) == 2 * 100
   expect pasted_in_half_a_minute(Shop()) == 2 * 800
 }
@@ -25,7 +25,7 @@ test "one long belt holds up all four inks" {
 test "the rate is the most that the gate allows once the rack is large enough" {
   var shop = Shop()
   expect shop.tiles_per_second() == 0
-  shop.rack_size = 1000
+  shop.resize_rack(1000)
   for edit belt in shop.belts {
     for roller in 0..3 { belt.move_roller(roller, vec2(50 + F32(roller) * 18, 55)) }
   }

@@ -1,0 +1,53 @@
+// These tests work the controls below the shop.
+import shading { vec2 }
+import test_tabs { css, wait }
+import ./looking { hue, visit }
+import ./scene/intake
+import ./shop/plan
+
+with test_tabs
+
+test "straightening the belts shortens their delays, and redraws them" {
+  set_time_limit(8m)
+  page = visit()
+  expect page.tab.texts(css(".delay")) == ["6.2 s", "6.0 s", "5.6 s", "8.0 s"]
+  expect page.tab.texts(css(".black .slowest")) == ["8.0 s"]
+  expect hue(page.color_at(vec2(93, 103))) == :pale
+
+  page.tab.click("Straight")
+  page.draw(after: 3s)
+  expect page.tab.texts(css(".delay")) == ["3.9 s", "3.9 s", "3.9 s", "3.9 s"]
+  expect hue(page.color_at(vec2(93, 103))) == :dark
+  expect hue(page.color_at(vec2(86, 61.1))) == :pale
+}
+
+test "a belt takes from no dryers to three" {
+  set_time_limit(8m)
+  tab = visit().tab
+  tab.click("Add a yellow dryer")
+  tab.click("Add a yellow dryer")
+  tab.click("Remove a cyan dryer")
+  expect tab.texts(css(".dryers")) == ["0 dryers", "1 dryer", "3 dryers", "1 dryer"]
+  expect tab.is_disabled("Add a yellow dryer") and tab.is_disabled("Remove a cyan dryer")
+}
+
+test "shrinking the rack shuts the gate, and its extra bays close as they empty" {
+  set_time_limit(8m)
+  page = visit()
+  last_bay = plan.bay_center(799)
+  page.tab.type("Rack size", "100")
+  page.tab.click("1×")
+  page.draw(after: 1s)
+  expect page.tab.is_visible("Gate shut") and hue(page.color_at(intake.lamp)) == :red
+  expect List
+    .filled_by(20, bay => plan.bay_center(200 + bay))
+    .any(at => hue(page.color_at(at)) == :red)
+
+  page.tab.click("10×")
+  wait(1.5s)
+  page.tab.click("Pause")
+  page.draw()
+  expect page.tab.has_text(css(".stage"), "of 100 reserved")
+  expect hue(page.color_at(last_bay)) == :dark
+  expect page.tab.texts(css("dd"))[3] == "1:08"
+}

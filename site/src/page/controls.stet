@@ -1,0 +1,86 @@
+// The bench of controls below the shop. They do all that the pointer does, for a keyboard too.
+import icons { Icon }
+import ../rules/pieces { Ink }
+import ../rules/press { fewest_bays, most_bays }
+import ../rules/trip { most_dryers }
+import ../shop/layouts { Layout }
+import ../shop/plan { bays_per_row }
+import ./state { Speed }
+
+pub view Bench() {
+  <footer class="bench">
+    <div class="belts">
+      for ink in Ink.all { <BeltCard ink={ink}/> }
+    </div>
+    <label class="rack">
+      <span>"Rack " <b>"{state.shop.rack_size.with_commas()} bays"</b></span>
+      <input
+        type="range"
+        aria-label="Rack size"
+        min={fewest_bays}
+        max={most_bays}
+        step={bays_per_row}
+        value={Int(state.shop.rack_size)}
+        on.input={state.resize_rack(value)}
+      />
+    </label>
+    <div class="row" role="group" aria-label="Lay the belts">
+      for layout in Layout.all {
+        <button class="small" on.click={state.lay_belts(layout)}>{layout.label}</button>
+      }
+    </div>
+    <Clock/>
+  </footer>
+}
+
+view BeltCard(ink: Ink) {
+  live seconds = state.shop.belt(ink).seconds()
+  live dryers = state.shop.belt(ink).dryers.size
+
+  <div class="belt {ink.name}" role="group" aria-label="{ink.label} belt">
+    <p>
+      <b>{ink.label}</b>
+      <span class="delay" class.slowest={state.shop.slowest_ink() == ink}>
+        "{@seconds.to_fixed(1)} s"
+      </span>
+    </p>
+    <p>
+      <button
+        class="ghost icon small"
+        aria-label="Remove a {ink.name} dryer"
+        disabled={@dryers == 0}
+        on.click={state.remove_dryer(ink, @dryers - 1)}
+      >
+        <Icon name={icons.minus}/>
+      </button>
+      <span class="dryers">{@dryers.with_noun("dryer", "dryers")}</span>
+      <button
+        class="ghost icon small"
+        aria-label="Add a {ink.name} dryer"
+        disabled={@dryers == most_dryers}
+        on.click={state.add_dryer(ink, state.shop.belt(ink).roomiest_place())}
+      >
+        <Icon name={icons.plus}/>
+      </button>
+    </p>
+  </div>
+}
+
+view Clock() {
+  <div class="row">
+    <button
+      class="icon small"
+      aria-label={if state.is_paused { "Play" } else { "Pause" }}
+      on.click={state.toggle_pause()}
+    >
+      <Icon name={if state.is_paused { icons.play } else { icons.pause }}/>
+    </button>
+    <div class="segmented" role="group" aria-label="Speed">
+      for speed in Speed.all {
+        <button class="small" aria-pressed={state.speed == speed} on.click={state.set_speed(speed)}>
+          "{speed.factor}×"
+        </button>
+      }
+    </div>
+  </div>
+}
