@@ -1,9 +1,13 @@
 // The page.
 import browser
 import gpu
+import extra/zoomable/buttons
+import widgets/toasts
 import ./page/controls
+import ./page/pointer
 import ./page/readouts
 import ./page/state
+import ./page/viewpoint
 import ./scene/painter { Painter }
 
 var screen: HTMLCanvasElement? = none
@@ -32,7 +36,7 @@ task play {
     state.pass_time(now - last_frame)
     last_frame = now
     lens = state.focus_on(canvas)
-    painter.draw(canvas, state.shop, lens)
+    painter.draw(canvas, state.shop, pointer.handle, lens)
   }
 }
 
@@ -42,15 +46,36 @@ view Page() {
       <readouts.Title/>
       <readouts.Figures/>
     </header>
-    <div class="stage">
-      <canvas
-        role="img"
-        aria-label="A print shop, where four belts carry pieces of a macaw poster from a gate to a press"
-        on.mount={@screen = element}
-      ></canvas>
-      if @has_gpu == true { <readouts.Signs/> }
-      if @has_gpu == false { <p class="alert">"This page needs WebGPU."</p> }
-    </div>
+    <Stage/>
     <controls.Bench/>
+    <toasts.ToastList/>
   </main>
+}
+
+view Stage() {
+  live scale = state.viewpoint.zoom.scale
+
+  <div class="stage">
+    <canvas
+      role="img"
+      aria-label="A print shop, where four belts carry pieces of a macaw poster from a gate to a press"
+      style.cursor={pointer.cursor}
+      on.mount={@screen = element}
+      on.pointerdown={pointer.press(event)}
+      on.pointermove={pointer.move(event)}
+      on.pointerup={pointer.lift(event)}
+      on.pointercancel={pointer.cancel(event)}
+      on.pointerleave={pointer.leave()}
+      on.wheel={pointer.turn_wheel(event)}
+    ></canvas>
+    if @has_gpu == true {
+      <readouts.Signs/>
+      <buttons.Buttons
+        can_zoom_in={@scale < viewpoint.closest}
+        can_zoom_out={@scale > 1.0}
+        on.zoom={state.zoom(value)}
+      />
+    }
+    if @has_gpu == false { <p class="alert">"This page needs WebGPU."</p> }
+  </div>
 }

@@ -33,6 +33,20 @@ pub fn Visit.color_at(self, point: Vec2) -> TestColor {
   @tab.color_at(css("canvas"), x, y)
 }
 
+pub fn Visit.point_at(self, point: Vec2) {
+  (x, y) = @viewpoint.place_of(point)
+  @tab.point_at(css("canvas"), x, y)
+}
+
+pub fn Visit.drag(self, from: Vec2, to: Vec2) {
+  @point_at(from)
+  @tab.pointer_down()
+  @point_at(to)
+  @tab.pointer_up()
+}
+
+pub fn Visit.tap(self, point: Vec2) { @drag(point, point) }
+
 // The color at a point of the poster's picture.
 pub fn Visit.poster_at(self, x: F32, y: F32) -> TestColor {
   @color_at(@viewpoint.poster().top_left + shading.vec2(x, y))

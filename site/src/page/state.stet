@@ -1,10 +1,13 @@
 // The shop that the page shows, and the clock that runs it.
 import browser
 import graphics
+import shading { Vec2 }
+import extra/gestures { Motion }
 import ../rules/pieces { Ink }
 import ../rules/press { fewest_bays, most_bays }
 import ../rules/trip { BeltPlace, ticks_per_second }
 import ../scene/lens { Lens }
+import ../shop/handles { Handle }
 import ../shop/layouts { Layout }
 import ../shop/shop { Shop }
 import ./viewpoint { Viewpoint }
@@ -61,3 +64,14 @@ pub fn lay_belts(layout: Layout) {
 pub fn add_dryer(ink: Ink, place: BeltPlace) { _ = @shop.belt(ink).add_dryer(place) }
 
 pub fn remove_dryer(ink: Ink, dryer: Int) { @shop.belt(ink).remove_dryer(dryer) }
+
+pub fn drag(handle: Handle, to: Vec2, step: Vec2) { handle.drag(edit @shop, to, step) }
+
+pub fn tap(handle: Handle) -> Bool { handle.tap(edit @shop) }
+
+pub fn look(motion: Motion) { @viewpoint.follow(motion) }
+
+// Zooms about the middle of the canvas.
+pub fn zoom(scale: F64) {
+  look(Motion { x: @viewpoint.width / 2.0, y: @viewpoint.height / 2.0, scale })
+}

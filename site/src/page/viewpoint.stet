@@ -1,8 +1,11 @@
 // Which part of the shop the canvas shows.
 import shading { Camera2d, Vec2, vec2 }
+import extra/gestures { Motion }
 import extra/zoomable/zoom { Extent, Zoom }
 import ../art/artwork
 import ../shop/plan { Area }
+
+pub const closest = 32.0
 
 // `width` and `height` are the canvas's, in CSS pixels.
 pub data Viewpoint { width: F64 = 1280.0, height: F64 = 640.0, zoom: Zoom = Zoom() }
@@ -47,6 +50,11 @@ pub fn Viewpoint.place_of(self, point: Vec2) -> (F64, F64) {
     zoom.drawn_at(share.x, @zoom.x, @zoom.scale, across),
     zoom.drawn_at(share.y, @zoom.y, @zoom.scale, down),
   )
+}
+
+pub fn Viewpoint.follow(edit self, motion: Motion) {
+  (across, down) = @extents()
+  @zoom.follow(motion, across, down, closest)
 }
 
 pub fn Viewpoint.camera(self) -> Camera2d {

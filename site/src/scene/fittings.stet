@@ -1,4 +1,4 @@
-// The rollers that steer the belts, and the drums at their ends.
+// The rollers that steer the belts, the drums at their ends, and the grip that resizes the rack.
 import gpu
 import graphics { RenderPass }
 import shading {
@@ -26,6 +26,8 @@ pub fn draw(edit pass: RenderPass, shop: Shop, lens: Lens) {
     }
   }
 
+  grip = plan.rack_grip(shop.rack_size)
+  fittings.push(Fitting { at: grip, heading: vec2(0, 1), color: srgb(0x5c84d8), has_knob: true })
   pass.draw_quads(
     gpu.Buffer.of(fittings),
     :premultiplied,

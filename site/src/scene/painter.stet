@@ -4,6 +4,7 @@ import browser
 import gpu
 import graphics { Frame, Texture }
 import shading { black }
+import ../shop/handles { Handle }
 import ../shop/job { Job }
 import ../shop/shop { Shop }
 import ./belts { Cargo }
@@ -11,6 +12,7 @@ import ./chips
 import ./dryers
 import ./fittings
 import ./floor
+import ./highlights
 import ./intake
 import ./lens { Lens }
 import ./poster
@@ -26,7 +28,7 @@ pub fn Painter.new(job: Job) -> Painter {
   Painter { edition: job.edition, picture: job.artwork.paint(), tiles: gpu.Buffer.of(tiles) }
 }
 
-pub fn Painter.draw(self, canvas: HTMLCanvasElement, shop: Shop, lens: Lens) {
+pub fn Painter.draw(self, canvas: HTMLCanvasElement, shop: Shop, handle: Handle?, lens: Lens) {
   cargo = Cargo.of(shop)
   ovens = dryers.all(shop, cargo.in_dryers)
   Frame.new(canvas).render_to_screen(black, (edit pass) => {
@@ -45,10 +47,11 @@ pub fn Painter.draw(self, canvas: HTMLCanvasElement, shop: Shop, lens: Lens) {
     belts.draw(edit pass, shop, cargo, @picture, lens)
     dryers.draw_rings(edit pass, ovens, lens)
     chips.draw(edit pass, cargo.in_dryers, @picture, lens)
-    fittings.draw(edit pass, shop, lens)
     rack.draw(edit pass, shop.job, @picture, lens)
+    fittings.draw(edit pass, shop, lens)
     printing.draw(edit pass, shop.job, @picture, lens)
     chips.draw(edit pass, cargo.in_the_air, @picture, lens)
     intake.draw_gate(edit pass, shop.gate_opening, lens)
+    if handle is some(held) { highlights.draw_handle(edit pass, held, shop, lens) }
   })
 }

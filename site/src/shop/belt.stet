@@ -77,6 +77,10 @@ pub fn Belt.add_dryer(edit self, place: BeltPlace) -> Bool {
   true
 }
 
+pub fn Belt.move_dryer(edit self, dryer: Int, place: BeltPlace) {
+  if 0 <= dryer < @dryers.size { @dryers[dryer] = clear_of_ends(place) }
+}
+
 pub fn Belt.remove_dryer(edit self, dryer: Int) {
   if 0 <= dryer < @dryers.size { _ = @dryers.remove(dryer) }
 }

@@ -41,6 +41,12 @@ pub fn rack(bay_count: Size) -> Area {
   Area { top_left: rack_corner, size: vec2(F32(bays_per_row), F32(rows)) * bay_size }
 }
 
+// The knob below the rack, by which it's resized.
+pub fn rack_grip(bay_count: Size) -> Vec2 {
+  area = rack(bay_count)
+  area.top_left + vec2(area.size.x / 2, area.size.y + 3)
+}
+
 pub fn bay_center(bay: Int) -> Vec2 {
   rack_corner + vec2(F32(bay % bays_per_row) + 0.5, F32(bay / bays_per_row) + 0.5) * bay_size
 }

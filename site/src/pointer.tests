@@ -1,0 +1,63 @@
+// These tests work the shop with the pointer.
+import shading { vec2 }
+import test_tabs { css }
+import extra/zoomable/zoom { Zoom }
+import ./looking { hue, visit }
+import ./shop/plan
+import ./shop/shop { Shop }
+
+with test_tabs
+
+test "dragging reroutes a belt and resizes the rack" {
+  set_time_limit(8m)
+  page = visit()
+  page.drag(vec2(66, 25), vec2(66, 9))
+  page.drag(plan.rack_grip(800), plan.rack_grip(960))
+  page.point_at(vec2(66, 9))
+  page.draw()
+  expect hue(page.color_at(vec2(66, 9))) == :cyan and hue(page.color_at(vec2(64, 25))) == :dark
+  expect hue(page.color_at(vec2(69.2, 9))) == :pale  // The ring round the knob.
+  expect page.tab.texts(css(".cyan .delay")) != ["6.2 s"]
+  expect page.tab.value("Rack size") == "960"
+}
+
+test "a tap on a belt adds a dryer, up to three, and a tap on a dryer removes it" {
+  set_time_limit(8m)
+  (page, belt) = (visit(), Shop().belt(:black))
+  for place in [20_000, 70_000] { page.tap(belt.spot_at(place).at) }
+  expect page.tab.texts(css(".black .dryers")) == ["3 dryers"]
+  page.tap(belt.spot_at(100_000).at)
+  expect page.tab.is_visible("A belt takes three dryers at most.")
+
+  page.tap(belt.spot_at(45_000).at)
+  expect page.tab.texts(css(".black .dryers")) == ["2 dryers"]
+}
+
+test "close up, the sun's even orange is magenta dots on yellow" {
+  set_time_limit(8m)
+  var page = visit()
+  sun = page.viewpoint.poster().top_left + vec2(47, 17)
+  (x, y) = page.viewpoint.place_of(sun)
+  expect spread_of_green(page, x, y, 2.0) < 25
+
+  // Zoom in on the middle of the floor, drag the sun there, and then zoom in some more.
+  middle = page.viewpoint.point_under(page.viewpoint.width / 2.0, page.viewpoint.height / 2.0)
+  for _ in 0..3 { page.tab.click("Zoom in") }
+  page.viewpoint.zoom = Zoom(8.0)
+  for _ in 0..8 { page.drag(middle, middle - (sun - middle) / 8) }
+  page.tab.scroll_by(css("canvas"), 0.0, -800.0)
+  page.tab.click("Zoom in")
+  page.draw()
+  (center_x, center_y) = page.viewpoint.place_of(middle)
+  expect spread_of_green(page, center_x, center_y, 8.0) > 120
+  expect hue(page.color_at(middle)) is :yellow | :red
+}
+
+// Looks at a grid of points that are `step` pixels apart. Close up, the dots are 40 apart.
+fn spread_of_green(page: looking.Visit, x: F64, y: F64, step: F64) -> Int {
+  greens = List.filled_by(
+    36,
+    k => page.tab.color_at(css("canvas"), x + F64(k / 6) * step, y + F64(k % 6) * step).g,
+  )
+  (greens.max() else 0) - (greens.min() else 0)
+}

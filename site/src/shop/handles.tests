@@ -1,0 +1,34 @@
+test "a knob is found before the belt beneath it, and bare floor has nothing" {
+  shop = Shop()
+  expect find(shop, vec2(42, 18), 0) == :roller(:cyan, 0)
+  expect find(shop, vec2(45, 17), 0) is some(:belt(:cyan, _))
+  expect find(shop, vec2(45, 17), 2) == :roller(:cyan, 0)
+  expect find(shop, vec2(66, 108), 2) is none
+}
+
+test "a tap adds a dryer to a belt, and another tap takes it away" {
+  var shop = Shop()
+  point = shop.belt(:black).spot_at(100_000).at
+  for dryers in [2, 1] {
+    handle = find(shop, point, 0) else panic("the point is on a belt")
+    expect handle.tap(edit shop)
+    expect shop.belt(:black).dryers.size == dryers
+  }
+
+  expect shop.belt(:black).dryers == [45_000]
+}
+
+test "a dryer slides along its own belt" {
+  var shop = Shop()
+  Handle.dryer(:black, 0)
+    .drag(edit shop, shop.belt(:black).spot_at(90_000).at + vec2(1, 0), vec2(1, 0))
+  expect (shop.belt(:black).dryers[0] - 90_000).abs() <= 750
+}
+
+test "the rack follows its grip a row at a time, as far as its limits" {
+  var shop = Shop()
+  for (y, size) in [(plan.rack_grip(300).y + 0.5, 300), (-50, 20), (900, 1000)] {
+    Handle.rack_grip.drag(edit shop, vec2(0, y), Vec2.zero())
+    expect shop.rack_size == size
+  }
+}
