@@ -24,6 +24,8 @@ main { display: grid; grid-template: auto minmax(0, 1fr) auto / minmax(0, 1fr); 
 .stage canvas { position: absolute; inset: 0; width: 100%; height: 100%; touch-action: none; }
 .stage .alert { position: absolute; inset: 1rem 1rem auto; }
 
+.toasts { --toasts-inset: 5rem auto auto 1rem; }
+
 .sign {
   position: absolute;
   translate: -50% -50%;

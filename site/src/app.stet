@@ -29,7 +29,7 @@ task find_gpu {
 task play {
   run while @has_gpu == true and @screen is some(canvas)
 
-  painter = Painter(state.shop.job)
+  var painter = Painter(state.shop)
   var last_frame = await Window.next_frame()
   loop {
     now = await Window.next_frame()

@@ -1,11 +1,12 @@
 // These tests look in the picture for each kind of thing that a viewer watches.
 import shading { Vec2, vec2 }
-import test_tabs { css, open_tab, wait }
+import test_tabs { becomes_true, css, open_tab, wait }
 import ./looking { Hue, hue, visit }
 import ./rules/pieces { Ink }
 import ./scene/intake
 import ./scene/journey
 import ./shop/shop { Shop }
+import ./shop/gallery
 import ./shop/plan
 
 with test_tabs
@@ -128,9 +129,37 @@ test "the figures and the signs say what the shop is doing" {
   // The rack holds 800 tiles, and each has its bay for a little over nine seconds.
   expect page.tab.texts(css("dd"))
     == ["{pasted.with_commas()} of 24,300", "{job.smeared}", "86", "0:52"]
-  expect page.tab.texts(css(".sign"))
-    == ["Original", "Gate open", "Press", "Rack: {on_their_way} of 800 reserved"]
+  expect page.tab.texts(css(".sign")) == [
+    "Original",
+    "Gate open",
+    "Press",
+    "Rack: {on_their_way} of 800 reserved",
+    "Finished posters",
+  ]
 
   sign = page.tab.bounding_box(css(".sign", text: "Press"))
   expect (sign.x + sign.width / 2.0 - page.viewpoint.place_of(plan.press).0).abs() < 2.0
+}
+
+test "a finished poster is announced and hung up, and the next macaw is begun" {
+  set_time_limit(8m)
+  page = visit()
+  page.tab.click("Straight")
+  page.tab.click("10×")
+  expect becomes_true(40s, () => page.tab.texts(css("dd"))[0] == "24,300 of 24,300")
+  page.tab.click("Pause")
+  page.draw()
+  expect page.tab.has_text(css(".toast"), "Scarlet macaw printed in 3:")
+  expect hue(page.poster_at(33, 56)) == :red and hue(page.poster_at(2, 40)) == :cyan
+  hook = gallery.hook_for(0)
+  expect hue(page.color_at(hook.top_left + vec2(33, 56) * 0.135)) == :dark
+
+  // The next picture is painted only once, so drawing has to be on by then.
+  page.tab.click("10×")
+  wait(1s)
+  page.tab.set_gpu_drawing(true)
+  wait(600ms)
+  expect hue(page.color_at(hook.top_left + vec2(33, 56) * 0.135)) == :red
+  expect hue(page.poster_at(33, 56)) == :pale
+  expect hue(page.color_at(plan.original.top_left + vec2(33, 56) * 0.26)) == :yellow
 }

@@ -1,5 +1,7 @@
 // What the page says about the shop, in its heading and on signs that stand on the floor.
 import shading { Vec2, vec2 }
+import widgets/toasts
+import ../shop/gallery
 import ../shop/plan
 import ../shop/tiling
 import ./state
@@ -46,6 +48,30 @@ pub view Signs() {
   <Sign at={plan.rack_corner + vec2(14.5, -3.4)}>
     "Rack: {@reserved} of {state.shop.rack_size}" <span class="wide-only">" reserved"</span>
   </Sign>
+  if state.shop.gallery.is_empty() { <Sign at={vec2(15.3, 93)}>"Finished posters"</Sign> }
+  for finished in state.shop.gallery key finished.edition {
+    <Sign at={gallery.hook_for(finished.edition).center() + vec2(0, 9)}>
+      {minutes_and_seconds(finished.seconds)}
+    </Sign>
+  }
+}
+
+// Tells the viewer of each poster as it's finished.
+task announce {
+  run while state.shop.job.is_done()
+
+  job = state.shop.job
+  verdict = if job.smeared == 0 {
+    "without a smear"
+  } else {
+    "with {job.smeared.with_noun("smeared tile", "smeared tiles")}"
+  }
+
+  toasts.show(
+    "{job.species().label} printed in {minutes_and_seconds(job.seconds())}, {verdict}.",
+    kind: :success,
+    duration: 10s,
+  )
 }
 
 view Sign(at: Vec2, children: view()) {

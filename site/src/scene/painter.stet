@@ -2,16 +2,19 @@
 // losing the GPU loses no work.
 import browser
 import gpu
-import graphics { Frame, Texture }
+import graphics { Frame, RenderPass, Texture }
 import shading { black }
+import ../art/artwork { Artwork }
+import ../art/plumage
+import ../rules/trip { ticks_per_second }
 import ../shop/handles { Handle }
-import ../shop/job { Job }
 import ../shop/shop { Shop }
 import ./belts { Cargo }
 import ./chips
 import ./dryers
 import ./fittings
 import ./floor
+import ./hanging { Hung }
 import ./highlights
 import ./intake
 import ./lens { Lens }
@@ -20,38 +23,63 @@ import ./printing
 import ./rack
 
 // `tiles` has the tile number for each cell of the picture.
-pub type Painter { edition: Size, picture: Texture, tiles: gpu.Buffer<u32> }
+pub type Painter { edition: Size, picture: Texture, tiles: gpu.Buffer<u32>, gallery: List<Hung> }
 
-pub fn Painter.new(job: Job) -> Painter {
-  var tiles = List.filled(job.cells.size, u32(0))
-  for tile, cell in job.cells { tiles[cell] = u32(tile) }
-  Painter { edition: job.edition, picture: job.artwork.paint(), tiles: gpu.Buffer.of(tiles) }
+pub fn Painter.new(shop: Shop) -> Painter {
+  var tiles = List.filled(shop.job.cells.size, u32(0))
+  for tile, cell in shop.job.cells { tiles[cell] = u32(tile) }
+  gallery = shop.gallery.map(finished => Hung {
+    edition: finished.edition,
+    picture: Artwork(plumage.of_edition(finished.edition)).paint(),
+    marks: gpu.Buffer.of(finished.sheet),
+  })
+
+  Painter {
+    edition: shop.job.edition,
+    picture: shop.job.artwork.paint(),
+    tiles: gpu.Buffer.of(tiles),
+    gallery,
+  }
 }
 
-pub fn Painter.draw(self, canvas: HTMLCanvasElement, shop: Shop, handle: Handle?, lens: Lens) {
-  cargo = Cargo.of(shop)
-  ovens = dryers.all(shop, cargo.in_dryers)
+// `handle` is what the pointer is on.
+pub fn Painter.draw(edit self, canvas: HTMLCanvasElement, shop: Shop, handle: Handle?, lens: Lens) {
+  if @edition != shop.job.edition { self = Painter(shop) }
   Frame.new(canvas).render_to_screen(black, (edit pass) => {
     pass.camera = lens.camera
     pass.fill(pixel => floor.color_at(pixel.position_2d(), lens))
-    intake.draw_chute(edit pass, shop.job, @picture, lens)
-    poster.draw_original(
-      edit pass,
-      @picture,
-      @tiles,
-      u32(shop.job.line.released() + intake.queue_length),
-      lens,
-    )
-    poster.draw_sheet(edit pass, lens.poster, @picture, gpu.Buffer.of(shop.job.sheet), lens)
-    dryers.draw_plates(edit pass, ovens, lens)
-    belts.draw(edit pass, shop, cargo, @picture, lens)
-    dryers.draw_rings(edit pass, ovens, lens)
-    chips.draw(edit pass, cargo.in_dryers, @picture, lens)
-    rack.draw(edit pass, shop.job, @picture, lens)
-    fittings.draw(edit pass, shop, lens)
-    printing.draw(edit pass, shop.job, @picture, lens)
-    chips.draw(edit pass, cargo.in_the_air, @picture, lens)
-    intake.draw_gate(edit pass, shop.gate_opening, lens)
+    hanging.draw_gallery(edit pass, @gallery, lens)
+
+    // Tiles fly over the sheet, but once it's finished it's carried over everything.
+    if not shop.job.is_done() { @draw_sheet(edit pass, shop, lens) }
+    @draw_line(edit pass, shop, lens)
+    if shop.job.is_done() {
+      @draw_sheet(edit pass, shop, lens)
+      hanging.draw_confetti(edit pass, F32(shop.admired) / F32(ticks_per_second), lens)
+    }
+
     if handle is some(held) { highlights.draw_handle(edit pass, held, shop, lens) }
   })
+}
+
+fn Painter.draw_sheet(self, edit pass: RenderPass, shop: Shop, lens: Lens) {
+  area = hanging.sheet_area(shop, lens)
+  poster.draw_sheet(edit pass, area, @picture, gpu.Buffer.of(shop.job.sheet), lens)
+}
+
+fn Painter.draw_line(self, edit pass: RenderPass, shop: Shop, lens: Lens) {
+  cargo = Cargo.of(shop)
+  all_dryers = dryers.all(shop, cargo.in_dryers)
+  cut = u32(shop.job.line.released() + intake.queue_length)
+  intake.draw_chute(edit pass, shop.job, @picture, lens)
+  poster.draw_original(edit pass, @picture, @tiles, cut, lens)
+  dryers.draw_plates(edit pass, all_dryers, lens)
+  belts.draw(edit pass, shop, cargo, @picture, lens)
+  dryers.draw_rings(edit pass, all_dryers, lens)
+  chips.draw(edit pass, cargo.in_dryers, @picture, lens)
+  rack.draw(edit pass, shop.job, @picture, lens)
+  fittings.draw(edit pass, shop, lens)
+  printing.draw(edit pass, shop.job, @picture, lens)
+  chips.draw(edit pass, cargo.in_the_air, @picture, lens)
+  intake.draw_gate(edit pass, shop.gate_opening, lens)
 }

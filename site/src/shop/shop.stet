@@ -4,14 +4,19 @@ import ../rules/pieces { Ink }
 import ../rules/press { RackSize }
 import ../rules/trip { BeltPlace, ticks_per_second }
 import ./belt { Belt }
+import ./gallery { Poster }
 import ./job { Job }
 import ./layouts { Layout }
 
 const usual_rack_size = 800
 
+// A finished poster lies on the table for a while, and is then carried to the gallery.
+const admiring_ticks = 12 * ticks_per_second
+const carrying_ticks = 2 * ticks_per_second
+
 // The belts are in the order of `Ink.all`. The gate may open and shut many times a second, so
 // `gate_opening` follows it smoothly, from 0 to 1. `tallies` has the number of tiles that had been
-// pasted at each of the last few seconds.
+// pasted at each of the last few seconds. `admired` counts the ticks since the poster was finished.
 pub type Shop {
   pub belts: [Belt; 4],
   pub readonly rack_size: RackSize,
@@ -19,6 +24,8 @@ pub type Shop {
   pub readonly ticks: Int = 0,
   pub readonly gate_opening: F32 = 1,
   tallies: Deque<Int> = Deque(),
+  pub readonly gallery: List<Poster> = [],
+  pub readonly admired: Int = 0,
 }
 
 pub fn Shop.new() -> Shop {
@@ -65,14 +72,32 @@ pub fn Shop.settle_belts(edit self, seconds: F32) {
 
 pub fn Shop.tick(edit self) {
   @ticks += 1
-  @job.resize_rack(@rack_size)  // This closes the bays that have emptied since the rack shrank.
-  @job.tick([@belts[0].run(), @belts[1].run(), @belts[2].run(), @belts[3].run()])
+  conveyors = [@belts[0].run(), @belts[1].run(), @belts[2].run(), @belts[3].run()]
+
+  // This closes the bays that have emptied since the rack shrank.
+  @job.resize_rack(@rack_size)
+  if @job.is_done() { @admire() } else { @job.tick(conveyors) }
+
   @gate_opening = mix(@gate_opening, if @job.line.is_gate_open() { 1 } else { 0 }, 0.12)
   if @ticks % ticks_per_second == 0 {
     @tallies.push_back(@job.pasted)
     if @tallies.size > 11 { @tallies.pop_front() }
   }
 }
+
+fn Shop.admire(edit self) {
+  @admired += 1
+  if @admired < admiring_ticks + carrying_ticks { return }
+
+  @gallery.push(Poster.of(@job))
+  if @gallery.size > gallery.hooks { _ = @gallery.remove(0) }
+  @job = Job(@job.edition + 1, @rack_size)
+  @tallies.clear()
+  @admired = 0
+}
+
+// How far the sheet has been carried toward the gallery, from 0 to 1.
+pub fn Shop.carried(self) -> F32 { F32(max(@admired - admiring_ticks, 0)) / F32(carrying_ticks) }
 
 // Tiles come in bursts, so this is an average over ten seconds.
 pub fn Shop.tiles_per_second(self) -> Int {

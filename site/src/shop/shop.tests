@@ -33,3 +33,19 @@ test "the rate is the most that the gate allows once the rack is large enough" {
   run(edit shop, 25)
   expect 117 <= shop.tiles_per_second() <= 123
 }
+
+test "each finished poster is hung up, and the gallery keeps the last four" {
+  set_time_limit(4m)
+  var shop = Shop()
+  shop.resize_rack(1000)
+  for edit belt in shop.belts { belt.reroute(Layout.straight.rollers(belt.ink)) }
+  shop.settle_belts(10)
+  run(edit shop, 5 * 230)
+  expect shop.job.edition == 5 and shop.job.species() == :blue_and_gold
+  expect shop.gallery.map(poster => poster.edition) == [1, 2, 3, 4]
+
+  // The gate takes 202 seconds to let out 24,300 tiles, and the last of them needs about ten more.
+  expect shop.gallery.all(
+    poster => 208 <= poster.seconds <= 213 and not poster.sheet.has(job.blank)
+  )
+}
