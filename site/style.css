@@ -39,14 +39,16 @@ main { display: grid; grid-template: auto minmax(0, 1fr) auto / minmax(0, 1fr); 
 }
 .sign .stacked { display: block; width: min-content; line-height: 1.15; text-align: center; white-space: normal; }
 
-.bench { display: flex; flex-wrap: wrap; align-items: center; justify-content: space-between; gap: 0.4rem 1.4rem; padding: 0.55rem 1.1rem; }
+.bench { display: flex; flex-wrap: wrap; align-items: center; justify-content: space-between; gap: 0.4rem 1rem; padding: 0.55rem 1.1rem; }
 .bench .row { --gap: 0.35rem; }
-.bench .rack { flex: 0 1 12rem; gap: 0; white-space: nowrap; font-variant-numeric: tabular-nums; }
+.bench .rack { flex: 0 1 10rem; gap: 0; white-space: nowrap; font-variant-numeric: tabular-nums; }
+.magnifier { position: relative; width: 7.4rem; height: 3rem; margin-right: -0.5rem; }
 
 .belts { display: grid; grid-template-columns: repeat(4, minmax(0, 8.6rem)); gap: 0.5rem; }
-.belt { padding: 0.25rem 0.3rem 0; border-top: 3px solid var(--ink); border-radius: 3px; background: #17222b; }
+.belt { position: relative; padding: 0.25rem 0.3rem 0; border-top: 3px solid var(--ink); border-radius: 3px; background: #17222b; }
 .belt p { display: flex; align-items: center; justify-content: space-between; margin: 0; white-space: nowrap; }
 .belt b { padding-left: 0.3rem; color: var(--ink); }
+.wet { position: absolute; inset: auto 0 100%; border-radius: 3px 3px 0 0; font-size: 0.75rem; font-weight: 600; text-align: center; color: #10161c; background: var(--ink); }
 .delay { padding: 0 0.3rem; border-radius: 3px; font-variant-numeric: tabular-nums; }
 .delay.slowest { color: #1c1008; background: #ffb054; }
 

@@ -53,8 +53,6 @@ view Page() {
 }
 
 view Stage() {
-  live scale = state.viewpoint.zoom.scale
-
   <div class="stage">
     <canvas
       role="img"
@@ -68,14 +66,7 @@ view Stage() {
       on.pointerleave={pointer.leave()}
       on.wheel={pointer.turn_wheel(event)}
     ></canvas>
-    if @has_gpu == true {
-      <readouts.Signs/>
-      <buttons.Buttons
-        can_zoom_in={@scale < viewpoint.closest}
-        can_zoom_out={@scale > 1.0}
-        on.zoom={state.zoom(value)}
-      />
-    }
+    if @has_gpu == true { <readouts.Signs/> }
     if @has_gpu == false { <p class="alert">"This page needs WebGPU."</p> }
   </div>
 }

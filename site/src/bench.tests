@@ -17,6 +17,7 @@ test "straightening the belts shortens their delays, and redraws them" {
   page.tab.click("Straight")
   page.draw(after: 3s)
   expect page.tab.texts(css(".delay")) == ["3.9 s", "3.9 s", "3.9 s", "3.9 s"]
+  expect page.tab.count(css(".slowest")) == 0
   expect hue(page.color_at(vec2(93, 103))) == :dark
   expect hue(page.color_at(vec2(86, 61.1))) == :pale
 }
@@ -50,4 +51,23 @@ test "shrinking the rack shuts the gate, and its extra bays close as they empty"
   expect page.tab.has_text(css(".stage"), "of 100 reserved")
   expect hue(page.color_at(last_bay)) == :dark
   expect page.tab.texts(css("dd"))[3] == "1:08"
+}
+
+test "an ink that has lost its dryer smears the poster, and its card says so" {
+  set_time_limit(8m)
+  page = visit()
+  expect page.tab.count(css(".wet")) == 0
+  page.tab.click("Straight")
+  for ink in ["cyan", "magenta"] { page.tab.click("Remove a {ink} dryer") }
+  page.tab.click("Add a yellow dryer")
+  page.tab.click("Add a black dryer")
+  page.tab.click("10×")
+  page.draw(after: 4s)
+  expect page.tab.texts(css(".cyan .wet, .magenta .wet")) == ["Smearing", "Smearing"]
+  expect page.tab.count(css(".wet")) == 2
+
+  // Red has hardly any green in it, but where wet magenta has lifted off, the yellow shows.
+  on_breast = List.filled_by(30, k => page.poster_at(27.5 + F32(k) * 0.2, 44).g)
+  on_throat = List.filled_by(30, k => page.poster_at(31 + F32(k) * 0.2, 33.5).g)
+  expect on_breast.any(green => green > 130) and on_throat.all(green => green < 100)
 }

@@ -1,4 +1,5 @@
 // The bench of controls below the shop. They do all that the pointer does, for a keyboard too.
+import extra/zoomable/buttons
 import icons { Icon }
 import ../rules/pieces { Ink }
 import ../rules/press { fewest_bays, most_bays }
@@ -6,6 +7,7 @@ import ../rules/trip { most_dryers }
 import ../shop/layouts { Layout }
 import ../shop/plan { bays_per_row }
 import ./state { Speed }
+import ./viewpoint
 
 pub view Bench() {
   <footer class="bench">
@@ -30,6 +32,7 @@ pub view Bench() {
       }
     </div>
     <Clock/>
+    <Magnifier/>
   </footer>
 }
 
@@ -40,7 +43,8 @@ view BeltCard(ink: Ink) {
   <div class="belt {ink.name}" role="group" aria-label="{ink.label} belt">
     <p>
       <b>{ink.label}</b>
-      <span class="delay" class.slowest={state.shop.slowest_ink() == ink}>
+      if state.shop.job.is_smearing(ink) { <span class="wet">"Smearing"</span> }
+      <span class="delay" class.slowest={state.shop.is_slowest(ink)}>
         "{@seconds.to_fixed(1)} s"
       </span>
     </p>
@@ -82,5 +86,13 @@ view Clock() {
         </button>
       }
     </div>
+  </div>
+}
+
+view Magnifier() {
+  live scale = state.viewpoint.zoom.scale
+
+  <div class="magnifier wide-only">
+    <buttons.Buttons can_zoom_in={@scale < viewpoint.closest} can_zoom_out={@scale > 1.0} on.zoom={state.zoom(value)}/>
   </div>
 }

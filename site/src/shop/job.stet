@@ -5,7 +5,7 @@ import ../art/artwork { Artwork }
 import ../art/plumage { Species }
 import ../art/separation
 import ../rules/line { Line }
-import ../rules/pieces { Wetness, soaked }
+import ../rules/pieces { Ink, Wetness, soaked }
 import ../rules/press { Arrival, RackSize }
 import ../rules/trip { Conveyor, dry_enough, ticks_per_second }
 import ./tiling { Cell }
@@ -29,6 +29,7 @@ pub type Job {
   pub readonly sheet: List<Mark>,
   pub readonly pasted: Int = 0,
   pub readonly smeared: Int = 0,
+  last_smeared_at: [Int?; 4] = [none; 4],
 }
 
 // A mark has a byte for each ink, so that a whole sheet is quick to send to the GPU. The byte is 0
@@ -92,6 +93,14 @@ fn Job.paste(edit self, tile: Int) {
   @sheet[@cells[tile]] = mark_for(smear)
   @pasted += 1
   if smear != Vec4.zero() { @smeared += 1 }
+  for k in 0..4 {
+    if smear.component(k) > 0 { @last_smeared_at[k] = @line.now }
+  }
+}
+
+// Whether this ink has smeared a tile in the last three seconds.
+pub fn Job.is_smearing(self, ink: Ink) -> Bool {
+  @last_smeared_at[Int(ink)] is some(tick) and @line.now - tick < 3 * ticks_per_second
 }
 
 // Even a piece that's only just too wet leaves a smear that can be seen.

@@ -27,6 +27,7 @@ test "heavy ink smears on quick belts, unless they have dryers" {
   run(edit wet, Conveyor { pace: 1000 }, 900)
   run(edit dry, quick_and_dry, 900)
   expect wet.smeared > wet.pasted / 2
+  expect wet.is_smearing(:magenta) and not dry.is_smearing(:magenta)
   expect dry.pasted > 200 and dry.smeared == 0
 
   // The macaw's red crown has much magenta, and little cyan.

@@ -57,8 +57,10 @@ pub fn Shop.seconds(self) -> F32 {
   F32(@ticks % (3600 * ticks_per_second)) / F32(ticks_per_second)
 }
 
-// The ink whose belt takes longest, and so keeps the others waiting.
-pub fn Shop.slowest_ink(self) -> Ink { Ink.all.min_by(ink => @belt(ink).pace()) else :black }
+// Whether this ink's belt takes clearly the longest, and so keeps the others waiting.
+pub fn Shop.is_slowest(self, ink: Ink) -> Bool {
+  @belts.all(other => other.ink == ink or other.seconds() + 0.1 < @belt(ink).seconds())
+}
 
 pub fn Shop.resize_rack(edit self, size: RackSize) {
   @rack_size = size
