@@ -11,10 +11,10 @@ html, body { margin: 0; height: 100%; overflow: hidden; background: #0d151b; }
 
 main { display: grid; grid-template: auto minmax(0, 1fr) auto / minmax(0, 1fr); height: 100dvh; }
 
-.masthead { display: flex; flex-wrap: wrap; align-items: center; gap: 0.3rem 2rem; padding: 0.55rem 1.1rem; }
-.masthead hgroup { margin-right: auto; }
+.masthead { display: flex; flex-wrap: wrap; align-items: center; gap: 0.3rem 1.4rem; padding: 0.55rem 1.1rem; }
+.masthead hgroup { flex: 1 1 14rem; min-width: 0; }
 .masthead h1 { margin: 0; font-size: 1.6rem; line-height: 1.15; color: #fff6e4; }
-.masthead p { margin: 0; color: var(--muted-foreground); }
+.masthead p { margin: 0; overflow: hidden; white-space: nowrap; text-overflow: ellipsis; color: var(--muted-foreground); }
 
 .figures { display: flex; gap: 1.6rem; margin: 0; font-variant-numeric: tabular-nums; }
 .figures dt { font-size: 0.75rem; color: var(--muted-foreground); white-space: nowrap; }
@@ -42,7 +42,7 @@ main { display: grid; grid-template: auto minmax(0, 1fr) auto / minmax(0, 1fr); 
 .bench { display: flex; flex-wrap: wrap; align-items: center; justify-content: space-between; gap: 0.4rem 1rem; padding: 0.55rem 1.1rem; }
 .bench .row { --gap: 0.35rem; }
 .bench .rack { flex: 0 1 10rem; gap: 0; white-space: nowrap; font-variant-numeric: tabular-nums; }
-.magnifier { position: relative; width: 7.4rem; height: 3rem; margin-right: -0.5rem; }
+.magnifier { position: relative; width: 7.4rem; height: 3rem; margin-inline: -0.5rem; }
 
 .belts { display: grid; grid-template-columns: repeat(4, minmax(0, 8.6rem)); gap: 0.5rem; }
 .belt { position: relative; padding: 0.25rem 0.3rem 0; border-top: 3px solid var(--ink); border-radius: 3px; background: #17222b; }

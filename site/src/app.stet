@@ -1,13 +1,11 @@
 // The page.
 import browser
 import gpu
-import extra/zoomable/buttons
 import widgets/toasts
 import ./page/controls
 import ./page/pointer
 import ./page/readouts
 import ./page/state
-import ./page/viewpoint
 import ./scene/painter { Painter }
 
 var screen: HTMLCanvasElement? = none
@@ -45,6 +43,7 @@ view Page() {
     <header class="masthead">
       <readouts.Title/>
       <readouts.Figures/>
+      <controls.Magnifier/>
     </header>
     <Stage/>
     <controls.Bench/>

@@ -2,7 +2,8 @@
 import shading { Vec2, vec2 }
 import test_tabs { becomes_true, css, open_tab, wait }
 import ./looking { Hue, hue, visit }
-import ./rules/pieces { Ink }
+import ./rules/pieces { Ink, Piece }
+import ./scene/highlights
 import ./scene/intake
 import ./scene/journey
 import ./shop/shop { Shop }
@@ -132,6 +133,7 @@ test "the figures and the signs say what the shop is doing" {
   expect page.tab.texts(css(".sign")) == [
     "Original",
     "Gate open",
+    "Tile 4,001 has a bay, and is on its way",
     "Press",
     "Rack: {on_their_way} of 800 reserved",
     "Finished posters",
@@ -162,4 +164,20 @@ test "a finished poster is announced and hung up, and the next macaw is begun" {
   expect hue(page.color_at(hook.top_left + vec2(33, 56) * 0.135)) == :red
   expect hue(page.poster_at(33, 56)) == :pale
   expect hue(page.color_at(plan.original.top_left + vec2(33, 56) * 0.26)) == :yellow
+}
+
+test "the followed tile's pieces and its bay are ringed" {
+  set_time_limit(8m)
+  (page, shop) = (visit(), Shop.opened())
+  (line, tile) = (shop.job.line, shop.job.followed)
+  var centers: List<Vec2> = [plan.bay_center(line.press.bay_of(tile) else panic("it's on its way"))]
+  for ink in Ink.all {
+    trip = line.riding.get(Piece { tile, ink }) else panic("all four pieces are on their belts")
+    centers.push(journey.chip_for(Piece { tile, ink }, trip, shop).at)
+  }
+
+  for center in centers {
+    ring = List.filled_by(12, k => center + shading.direction(F32(k)) * highlights.followed_radius)
+    expect ring.count(point => hue(page.color_at(point)) == :pale) >= 7
+  }
 }

@@ -1,6 +1,6 @@
 // The bench of controls below the shop. They do all that the pointer does, for a keyboard too.
-import extra/zoomable/buttons
 import icons { Icon }
+import extra/zoomable/buttons
 import ../rules/pieces { Ink }
 import ../rules/press { fewest_bays, most_bays }
 import ../rules/trip { most_dryers }
@@ -32,7 +32,6 @@ pub view Bench() {
       }
     </div>
     <Clock/>
-    <Magnifier/>
   </footer>
 }
 
@@ -89,10 +88,14 @@ view Clock() {
   </div>
 }
 
-view Magnifier() {
+pub view Magnifier() {
   live scale = state.viewpoint.zoom.scale
 
   <div class="magnifier wide-only">
-    <buttons.Buttons can_zoom_in={@scale < viewpoint.closest} can_zoom_out={@scale > 1.0} on.zoom={state.zoom(value)}/>
+    <buttons.Buttons
+      can_zoom_in={@scale < viewpoint.closest}
+      can_zoom_out={@scale > 1.0}
+      on.zoom={state.zoom(value)}
+    />
   </div>
 }

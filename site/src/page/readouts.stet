@@ -1,7 +1,9 @@
 // What the page says about the shop, in its heading and on signs that stand on the floor.
 import shading { Vec2, vec2 }
 import widgets/toasts
+import ../rules/pieces { Ink, Piece }
 import ../shop/gallery
+import ../shop/job { Job }
 import ../shop/plan
 import ../shop/tiling
 import ./state
@@ -44,6 +46,7 @@ pub view Signs() {
 
   <Sign at={plan.original.center() - vec2(0, 16.5)}>"Original"</Sign>
   <Sign at={plan.gate + vec2(-7.6, -6.4)}><span class="stacked">{@gate}</span></Sign>
+  <Sign at={vec2(66, 3)}>{story_of_followed(state.shop.job)}</Sign>
   <Sign at={plan.press - vec2(0, 11)}>"Press"</Sign>
   <Sign at={plan.rack_corner + vec2(14.5, -3.4)}>
     "Rack: {@reserved} of {state.shop.rack_size}" <span class="wide-only">" reserved"</span>
@@ -53,6 +56,21 @@ pub view Signs() {
     <Sign at={gallery.hook_for(finished.edition).center() + vec2(0, 9)}>
       {minutes_and_seconds(finished.seconds)}
     </Sign>
+  }
+}
+
+fn story_of_followed(job: Job) -> Text {
+  tile = job.followed
+  if tile == tiling.cell_count { return "" }
+  name = "Tile {(tile + 1).with_commas()}"
+  if tile == job.line.released() { return "{name} is at the gate" }
+  missing = Ink.all.filter(ink => job.line.press.awaits(Piece { tile, ink })).map(ink => ink.name)
+  match missing {
+    [] => "{name} has all four pieces"
+    [only] => "{name} is waiting for {only}"
+    [first, second] => "{name} is waiting for {first} and {second}"
+    [first, second, third] => "{name} is waiting for {first}, {second} and {third}"
+    else => "{name} has a bay, and is on its way"
   }
 }
 

@@ -19,7 +19,7 @@ const chute = Area { top_left: vec2(plan.gate.x - 3, 34), size: vec2(6, plan.pri
 const surroundings = Area { top_left: vec2(0, 30), size: vec2(31, 48) }
 pub const lamp = plan.gate + vec2(-6, 0)
 
-const go = srgb(0x40ff78)
+const go = srgb(0x38f048)
 const stop = srgb(0xff3020)
 
 // What lies under the moving tiles.

@@ -58,6 +58,7 @@ pub fn Painter.draw(edit self, canvas: HTMLCanvasElement, shop: Shop, handle: Ha
       hanging.draw_confetti(edit pass, F32(shop.admired) / F32(ticks_per_second), lens)
     }
 
+    highlights.draw_followed(edit pass, shop, lens)
     if handle is some(held) { highlights.draw_handle(edit pass, held, shop, lens) }
   })
 }

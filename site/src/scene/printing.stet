@@ -36,51 +36,54 @@ pub fn draw(edit pass: RenderPass, job: Job, picture: Texture, lens: Lens) {
   draw_one(edit pass, quad, point => cylinders_at(point - plan.press, lens))
 }
 
-fn add_chips(edit moving: List<Chip>, flight: Flight, job: Job, lens: Lens) {
-  cell = job.cells[flight.tile]
-  share = F32(job.line.now - flight.left_at) / F32(flight_ticks)
+fn share_flown(flight: Flight, job: Job) -> F32 {
+  F32(job.line.now - flight.left_at) / F32(flight_ticks)
+}
+
+pub fn place_of(flight: Flight, job: Job, lens: Lens) -> Vec2 {
+  share = share_flown(flight, job)
   lane = (random(flight.tile) * 2 - 1) * (half_bed.y - 1.4)
   (entry, exit) = (plan.press + vec2(-half_bed.x, lane), plan.press + vec2(half_bed.x, lane))
-  if share >= off_bed {
-    home = lens.poster.top_left + tiling.center_of(cell)
-    moving.push(in_the_air(cell, exit, home, (share - off_bed) / (1 - off_bed)))
-    return
+  if share < on_bed {
+    :printed(bay, _) = job.line.press.tiles[flight.tile] else panic("only a printed tile flies")
+    t = share / on_bed
+    return Curve { from: plan.bay_center(bay), via: entry + vec2(-9, 3), to: entry }.at(
+      mix(t * t, t, t)
+    )
   }
 
-  :printed(bay, _) = job.line.press.tiles[flight.tile] else panic("only a printed tile flies")
-  lift = Curve { from: plan.bay_center(bay), via: entry + vec2(-9, 3), to: entry }
-  at = if share < on_bed {
-    lift.at(smoothstep(0, 1.5, share / on_bed) * 1.35)
-  } else {
-    entry.mix(exit, (share - on_bed) / (off_bed - on_bed))
+  if share < off_bed {
+    return entry.mix(exit, (share - on_bed) / (off_bed - on_bed))
   }
 
+  t = (share - off_bed) / (1 - off_bed)
+  home = lens.poster.top_left + tiling.center_of(job.cells[flight.tile])
+  Curve { from: exit, via: exit + vec2(14, lane * 2 - 3), to: home }.at(
+    mix(t, smoothstep(0, 1, t), t)
+  )
+}
+
+fn add_chips(edit moving: List<Chip>, flight: Flight, job: Job, lens: Lens) {
+  (cell, share) = (job.cells[flight.tile], share_flown(flight, job))
+  at = place_of(flight, job, lens)
   x = at.x - plan.press.x
-  if share < on_bed or x < cylinder_x(:cyan) {
+  if share >= off_bed {
+    // In the air a tile tumbles, and grows as it rises toward the viewer.
+    t = (share - off_bed) / (1 - off_bed)
+    facing = direction(smoothstep(0, 1, t) * 2 * pi * (F32(cell % 2) * 2 - 1))
+    moving.push(Chip { at, facing, size: mix(1.1, tile_size, t) + sin(t * pi) * 0.6, cell })
+  } else if share >= on_bed and x >= cylinder_x(:cyan) {
+    plates = vec4(
+      1,
+      step(cylinder_x(:magenta), x),
+      step(cylinder_x(:yellow), x),
+      step(cylinder_x(:black), x),
+    )
+    moving.push(Chip { at, size: 1.1, cell, plates })
+  } else {
     for ink in Ink.all {
       moving.push(Chip { at: at + plan.shelf_offset(ink), size: rack.shelved_size, cell, ink })
     }
-
-    return
-  }
-
-  plates = vec4(
-    1,
-    step(cylinder_x(:magenta), x),
-    step(cylinder_x(:yellow), x),
-    step(cylinder_x(:black), x),
-  )
-  moving.push(Chip { at, size: 1.1, cell, plates })
-}
-
-// A tile tumbles, and grows as it rises toward the viewer.
-fn in_the_air(cell: tiling.Cell, from: Vec2, home: Vec2, t: F32) -> Chip {
-  arc = Curve { from, via: from + vec2(14, (random(cell) - 0.7) * 16), to: home }
-  Chip {
-    at: arc.at(mix(t, smoothstep(0, 1, t), t)),
-    facing: direction(smoothstep(0, 1, t) * 2 * pi * (F32(cell % 2) * 2 - 1)),
-    size: mix(1.1, tile_size, t) + sin(t * pi) * 0.6,
-    cell,
   }
 }
 

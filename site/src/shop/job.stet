@@ -20,6 +20,7 @@ pub const flight_ticks = 140
 pub data Flight { tile: Int, left_at: Int }
 
 // `sheet` has a mark for each cell. `smeared` counts the pasted tiles that had a wet piece.
+// One tile at a time is `followed`, from the gate to the sheet, for the viewer to watch.
 pub type Job {
   pub readonly edition: Size,
   pub readonly artwork: Artwork,
@@ -29,6 +30,7 @@ pub type Job {
   pub readonly sheet: List<Mark>,
   pub readonly pasted: Int = 0,
   pub readonly smeared: Int = 0,
+  pub readonly followed: Int = 0,
   last_smeared_at: [Int?; 4] = [none; 4],
 }
 
@@ -92,6 +94,7 @@ fn Job.paste(edit self, tile: Int) {
   smear = vec4(smear_for(used[0]), smear_for(used[1]), smear_for(used[2]), smear_for(used[3]))
   @sheet[@cells[tile]] = mark_for(smear)
   @pasted += 1
+  if tile == @followed { @followed = @line.released() }
   if smear != Vec4.zero() { @smeared += 1 }
   for k in 0..4 {
     if smear.component(k) > 0 { @last_smeared_at[k] = @line.now }
