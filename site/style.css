@@ -37,6 +37,7 @@ main { display: grid; grid-template: auto minmax(0, 1fr) auto / minmax(0, 1fr); 
   font-variant-numeric: tabular-nums;
   pointer-events: none;
 }
+.sign .squawk { padding: 0.25rem 0.55rem; border-radius: 1rem; font-weight: 600; color: #1c1008; background: #ffb054; text-shadow: none; }
 .sign .stacked { display: block; width: min-content; line-height: 1.15; text-align: center; white-space: normal; }
 
 .bench { display: flex; flex-wrap: wrap; align-items: center; justify-content: space-between; gap: 0.4rem 1rem; padding: 0.55rem 1.1rem; }
@@ -44,7 +45,7 @@ main { display: grid; grid-template: auto minmax(0, 1fr) auto / minmax(0, 1fr); 
 .bench .rack { flex: 0 1 10rem; gap: 0; white-space: nowrap; font-variant-numeric: tabular-nums; }
 .magnifier { position: relative; width: 7.4rem; height: 3rem; margin-inline: -0.5rem; }
 
-.belts { display: grid; grid-template-columns: repeat(4, minmax(0, 8.6rem)); gap: 0.5rem; }
+.belts { display: grid; grid-template-columns: repeat(4, minmax(0, 8.2rem)); gap: 0.5rem; }
 .belt { position: relative; padding: 0.25rem 0.3rem 0; border-top: 3px solid var(--ink); border-radius: 3px; background: #17222b; }
 .belt p { display: flex; align-items: center; justify-content: space-between; margin: 0; white-space: nowrap; }
 .belt b { padding-left: 0.3rem; color: var(--ink); }
@@ -54,9 +55,10 @@ main { display: grid; grid-template: auto minmax(0, 1fr) auto / minmax(0, 1fr); 
 
 @media (max-width: 700px) {
   .bench { padding: 0.4rem 0.7rem; column-gap: 0.4rem; font-size: 0.75rem; }
-  .bench .rack { flex-basis: 100%; grid-template-columns: 6.4rem 1fr; align-items: center; }
+  .bench .rack { flex: 1 1 60%; grid-template-columns: 6.4rem 1fr; align-items: center; }
   .bench button { padding-inline: 0.45rem; font-size: inherit; }
-  .belts { width: 100%; gap: 0.25rem; }
+  .bench .rack, .bench .loose { order: -1; }
+  .belts { order: -2; width: 100%; gap: 0.25rem; }
   .belt { padding-inline: 0; }
   .belt button { min-width: 0; width: 1.2rem; }
   .masthead { padding: 0.4rem 0.7rem; column-gap: 0.5rem; }

@@ -147,6 +147,7 @@ test "a finished poster is announced and hung up, and the next macaw is begun" {
   set_time_limit(8m)
   page = visit()
   page.tab.click("Straight")
+  page.tab.click("Parrot")
   page.tab.click("10×")
   expect becomes_true(40s, () => page.tab.texts(css("dd"))[0] == "24,300 of 24,300")
   page.tab.click("Pause")

@@ -36,6 +36,7 @@ test "shrinking the rack shuts the gate, and its extra bays close as they empty"
   set_time_limit(8m)
   page = visit()
   last_bay = plan.bay_center(799)
+  page.tab.click("Parrot")
   page.tab.type("Rack size", "100")
   page.tab.click("1×")
   page.draw(after: 1s)

@@ -1,6 +1,6 @@
 // These tests work the shop with the pointer.
 import shading { vec2 }
-import test_tabs { css }
+import test_tabs { becomes_true, css }
 import extra/zoomable/zoom { Zoom }
 import ./looking { hue, visit }
 import ./shop/plan
@@ -60,4 +60,26 @@ fn spread_of_green(page: looking.Visit, x: F64, y: F64, step: F64) -> Int {
     k => page.tab.color_at(css("canvas"), x + F64(k / 6) * step, y + F64(k % 6) * step).g,
   )
   (greens.max() else 0) - (greens.min() else 0)
+}
+
+test "the parrot flies from its perch to a belt, and a tap sends it off again" {
+  set_time_limit(8m)
+  var page = visit(), shop = Shop.opened()
+  while shop.parrot.burdened() is none { shop.tick() }
+  for _ in 0..60 { shop.tick() }
+  nape = shading.direction(shop.parrot.heading) * 1.5
+  expect hue(page.color_at(plan.perch)) == :red
+    and hue(page.color_at(shop.parrot.at + nape)) != :red
+
+  page.tab.click("3×")
+  warning = "The parrot is on the magenta belt. Shoo it!"
+  expect becomes_true(10s, () => page.tab.is_visible(warning))
+  page.draw(after: 500ms)
+  expect hue(page.color_at(plan.perch)) != :red
+    and hue(page.color_at(shop.parrot.at + nape)) == :red
+  expect page.tab.texts(css(".magenta .slowest")) == ["50.0 s"]
+
+  page.tap(shop.parrot.at)
+  page.draw()
+  expect not page.tab.is_visible(warning) and page.tab.texts(css(".magenta .delay")) == ["6.0 s"]
 }

@@ -46,12 +46,7 @@ pub fn Artwork.paint(self) -> Texture {
     (edit pass) => {
       pass.camera = Camera2d { top_left: Vec2.zero(), size }
       pass.fill(pixel => jungle.sky(pixel.position_2d(), colors))
-      pass.draw_quads(
-        gpu.Buffer.of(@shapes),
-        :alpha,
-        shape => shape.quad(),
-        (pixel, shape) => shape.color_at(pixel.position_2d(), 0.7 / pixels_per_unit),
-      )
+      shapes.draw(edit pass, gpu.Buffer.of(@shapes), 1.0 / pixels_per_unit)
     },
     format: :rgba8,
     sampler: Sampler { repeats: false },

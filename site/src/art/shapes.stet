@@ -1,4 +1,6 @@
 // The brush strokes from which the parrots are painted. They work on the GPU and on the CPU alike.
+import gpu
+import graphics { RenderPass }
 import shading { Quad, Rgb, Rgba, Vec2, abs, mix, saturate, smoothstep, sqrt, vec2 }
 
 // A limb is flat and round at both ends, a feather is round at its tip, and a leaf is pointed.
@@ -59,6 +61,19 @@ pub fn Curve.stroke(self, radius: F32, end_radius: F32, color: Rgb) -> List<Shap
   })
 }
 
+// Turns and scales the shape about the origin, as `turn` does the x axis, and then shifts it.
+pub fn Shape.moved(self, turn: Vec2, shift: Vec2) -> Shape {
+  scale = turn.length()
+  Shape {
+    ..self,
+    from: @from.rotate(turn) + shift,
+    to: @to.rotate(turn) + shift,
+    radius: @radius * scale,
+    end_radius: @end_radius * scale,
+    bend: @bend * scale,
+  }
+}
+
 // No part of the shape is farther than this from the line between its ends.
 fn Shape.reach(self) -> F32 { max(@radius, @end_radius) + abs(@bend) + 0.3 }
 
@@ -95,4 +110,14 @@ fn Shape.half_width(self, t: F32) -> F32 {
   tip = min(0.55, 2.6 * @radius / max((@to - @from).length(), 1e-3))
   rounding = saturate((t - 1 + tip) / tip)
   @radius * mix(0.5, 1, smoothstep(0, 0.45, t)) * sqrt(max(1 - rounding * rounding, 0))
+}
+
+// Later shapes cover earlier ones. `pixel_size` is in the shapes' own units.
+pub fn draw(edit pass: RenderPass, shapes: gpu.Buffer<Shape>, pixel_size: F32) {
+  pass.draw_quads(
+    shapes,
+    :alpha,
+    shape => shape.quad(),
+    (pixel, shape) => shape.color_at(pixel.position_2d(), pixel_size * 0.7),
+  )
 }

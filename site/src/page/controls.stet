@@ -31,6 +31,15 @@ pub view Bench() {
         <button class="small" on.click={state.lay_belts(layout)}>{layout.label}</button>
       }
     </div>
+    <label class="loose">
+      <input
+        type="checkbox"
+        role="switch"
+        checked={state.shop.parrot.is_loose}
+        on.change={state.set_parrot_loose(checked)}
+      />
+      "Parrot"
+    </label>
     <Clock/>
   </footer>
 }

@@ -64,7 +64,7 @@ pub fn turn_wheel(event: PointerEvent) {
 pub live cursor: Literal = match @handle {
   none => "default"
   some(:roller(_, _)) => "grab"
-  some(:dryer(_, _)) => "pointer"
+  some(:dryer(_, _) | :parrot) => "pointer"
   some(:belt(_, _)) => "copy"
   some(:rack_grip) => "ns-resize"
 }

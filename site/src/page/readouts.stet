@@ -51,6 +51,11 @@ pub view Signs() {
   <Sign at={plan.rack_corner + vec2(14.5, -3.4)}>
     "Rack: {@reserved} of {state.shop.rack_size}" <span class="wide-only">" reserved"</span>
   </Sign>
+  if state.shop.parrot.burdened() is some(ink) {
+    <Sign at={state.shop.parrot.at - vec2(0, 10)}>
+      <span class="squawk">"The parrot is on the {ink.name} belt. Shoo it!"</span>
+    </Sign>
+  }
   if state.shop.gallery.is_empty() { <Sign at={vec2(15.3, 93)}>"Finished posters"</Sign> }
   for finished in state.shop.gallery key finished.edition {
     <Sign at={gallery.hook_for(finished.edition).center() + vec2(0, 9)}>

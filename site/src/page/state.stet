@@ -75,3 +75,5 @@ pub fn look(motion: Motion) { @viewpoint.follow(motion) }
 pub fn zoom(scale: F64) {
   look(Motion { x: @viewpoint.width / 2.0, y: @viewpoint.height / 2.0, scale })
 }
+
+pub fn set_parrot_loose(is_loose: Bool) { @shop.parrot.set_loose(is_loose) }

@@ -10,6 +10,7 @@ import ../rules/trip { ticks_per_second }
 import ../shop/handles { Handle }
 import ../shop/shop { Shop }
 import ./belts { Cargo }
+import ./bird
 import ./chips
 import ./dryers
 import ./fittings
@@ -49,6 +50,7 @@ pub fn Painter.draw(edit self, canvas: HTMLCanvasElement, shop: Shop, handle: Ha
     pass.camera = lens.camera
     pass.fill(pixel => floor.color_at(pixel.position_2d(), lens))
     hanging.draw_gallery(edit pass, @gallery, lens)
+    bird.draw_perch(edit pass, lens)
 
     // Tiles fly over the sheet, but once it's finished it's carried over everything.
     if not shop.job.is_done() { @draw_sheet(edit pass, shop, lens) }
@@ -59,6 +61,7 @@ pub fn Painter.draw(edit self, canvas: HTMLCanvasElement, shop: Shop, handle: Ha
     }
 
     highlights.draw_followed(edit pass, shop, lens)
+    bird.draw(edit pass, shop.parrot, lens)
     if handle is some(held) { highlights.draw_handle(edit pass, held, shop, lens) }
   })
 }

@@ -52,7 +52,7 @@ fn use_of(bay: Int, press: Press) -> Use {
 }
 
 const free_color = srgb(0x06090e)
-const reserved_color = srgb(0x2c3e64)
+const reserved_color = srgb(0x24365e)
 const closing_color = srgb(0xa84830)
 const closed_color = srgb(0x18202a)
 

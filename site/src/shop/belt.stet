@@ -13,7 +13,7 @@ const speed: F32 = 20
 pub type Roller = Int where 0 <= it < 3
 
 // The rollers glide toward their `goals`. `traveled` is how far the slats have moved, and starts
-// again after each whole length.
+// again after each whole length. A belt crawls while it `is_burdened` by the parrot.
 pub type Belt {
   pub readonly ink: Ink,
   pub readonly rollers: [Vec2; 3],
@@ -21,6 +21,7 @@ pub type Belt {
   pub readonly route: Route,
   pub readonly dryers: List<BeltPlace> = [],
   pub readonly traveled: BeltPlace = 0,
+  pub is_burdened: Bool = false,
 }
   claim @dryers.size <= most_dryers
 
@@ -51,6 +52,7 @@ pub fn Belt.settle(edit self, seconds: F32) {
 }
 
 pub fn Belt.pace(self) -> Pace {
+  if @is_burdened { return slowest_pace }
   ticks = @route.length / speed * F32(ticks_per_second)
   (F32(belt_end) / ticks).to_int_clamped(slowest_pace, fastest_pace)
 }

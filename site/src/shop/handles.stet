@@ -7,10 +7,15 @@ import ./belt { Roller }
 import ./plan { bay_size, bays_per_row }
 import ./shop { Shop }
 
-pub type Handle = roller(Ink, Roller) | dryer(Ink, Int) | belt(Ink, BeltPlace) | rack_grip
+pub type Handle = roller(Ink, Roller) | dryer(Ink, Int) | belt(Ink, BeltPlace) | rack_grip | parrot
 
-// Small things come first, and then whichever is drawn on top. `slack` is for a blunt finger.
+// A parrot that's in the way comes first, then small things, and then whichever is drawn on top.
+// `slack` is for a blunt finger.
 pub fn find(shop: Shop, point: Vec2, slack: F32) -> Handle? {
+  if shop.parrot.burdened() is not none and (shop.parrot.at - point).length() < 6 + slack {
+    return :parrot
+  }
+
   var knobs: List<Handle> = [:rack_grip]
   for ink in Ink.all {
     for roller in 0..3 { knobs.push(:roller(ink, roller)) }
@@ -48,6 +53,7 @@ pub fn Handle.center(self, shop: Shop) -> Vec2? {
     :dryer(ink, dryer) => shop.belt(ink).spot_at(try shop.belt(ink).dryers.get(dryer)).at
     :belt(ink, place) => shop.belt(ink).spot_at(place).at
     :rack_grip => plan.rack_grip(shop.rack_size)
+    :parrot => shop.parrot.at
   }
 }
 
@@ -65,6 +71,7 @@ pub fn Handle.drag(self, edit shop: Shop, to: Vec2, step: Vec2) {
       moved = shop.belt(ink).rollers[roller] + step
       shop.belt(ink).move_roller(roller, moved)
     }
+    :parrot => shop.parrot.shoo()
     :rack_grip => {
       rows = ((to.y - plan.rack_grip(0).y) / bay_size).round().to_int_clamped(0, most_bays)
       shop.resize_rack((rows * bays_per_row).clamp(fewest_bays, most_bays))
@@ -77,6 +84,7 @@ pub fn Handle.tap(self, edit shop: Shop) -> Bool {
   match self {
     :belt(ink, place) => return shop.belt(ink).add_dryer(place)
     :dryer(ink, dryer) => shop.belt(ink).remove_dryer(dryer)
+    :parrot => shop.parrot.shoo()
     :roller(_, _) | :rack_grip => {}
   }
 

@@ -22,6 +22,7 @@ pub const original = Area { top_left: vec2(4, 8), size: vec2(19.5, 26) }
 pub const gate = vec2(13.75, 48)
 pub const prism = vec2(13.75, 60)
 pub const press = vec2(123.5, 17)
+pub const perch = vec2(127, 105)
 
 // Rollers can be put anywhere in here.
 pub const yard = Area { top_left: vec2(34, 7), size: vec2(66, 100) }

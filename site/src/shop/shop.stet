@@ -7,6 +7,7 @@ import ./belt { Belt }
 import ./gallery { Poster }
 import ./job { Job }
 import ./layouts { Layout }
+import ./parrot { Parrot }
 
 const usual_rack_size = 800
 
@@ -19,6 +20,7 @@ const carrying_ticks = 2 * ticks_per_second
 // pasted at each of the last few seconds. `admired` counts the ticks since the poster was finished.
 pub type Shop {
   pub belts: [Belt; 4],
+  pub parrot: Parrot = Parrot(),
   pub readonly rack_size: RackSize,
   pub readonly job: Job,
   pub readonly ticks: Int = 0,
@@ -74,6 +76,8 @@ pub fn Shop.settle_belts(edit self, seconds: F32) {
 
 pub fn Shop.tick(edit self) {
   @ticks += 1
+  @parrot.tick(@belts)
+  for edit belt in @belts { belt.is_burdened = @parrot.burdened() == belt.ink }
   conveyors = [@belts[0].run(), @belts[1].run(), @belts[2].run(), @belts[3].run()]
 
   // This closes the bays that have emptied since the rack shrank.

@@ -40,6 +40,7 @@ test "each finished poster is hung up, and the gallery keeps the last four" {
   shop.resize_rack(1000)
   for edit belt in shop.belts { belt.reroute(Layout.straight.rollers(belt.ink)) }
   shop.settle_belts(10)
+  shop.parrot.set_loose(false)
   run(edit shop, 5 * 230)
   expect shop.job.edition == 5 and shop.job.species() == :blue_and_gold
   expect shop.gallery.map(poster => poster.edition) == [1, 2, 3, 4]
@@ -48,4 +49,20 @@ test "each finished poster is hung up, and the gallery keeps the last four" {
   expect shop.gallery.all(
     poster => 208 <= poster.seconds <= 213 and not poster.sheet.has(job.blank)
   )
+}
+
+test "the parrot fills the rack with three inks and shuts the gate, but printing goes on after it" {
+  var shop = Shop()
+  while shop.parrot.burdened() is none { shop.tick() }
+  run(edit shop, 7)
+  expect shop.belt(:magenta).seconds() == 50.0 and not shop.job.line.is_gate_open()
+  lacking_only_magenta = shop.job.line.press.bays.count(
+    bay => bay is some(held)
+      and held.shelves.map(shelf => shelf is none) == [false, true, false, false]
+  )
+  expect lacking_only_magenta > 100
+
+  sent = shop.job.line.released()
+  run(edit shop, 15)
+  expect shop.job.pasted >= sent
 }
