@@ -14,7 +14,7 @@ main { display: grid; grid-template: auto minmax(0, 1fr) auto / minmax(0, 1fr); 
 .masthead { display: flex; flex-wrap: wrap; align-items: center; gap: 0.3rem 1.4rem; padding: 0.55rem 1.1rem; }
 .masthead hgroup { flex: 1 1 14rem; min-width: 0; }
 .masthead h1 { margin: 0; font-size: 1.6rem; line-height: 1.15; color: #fff6e4; }
-.masthead p { margin: 0; overflow: hidden; white-space: nowrap; text-overflow: ellipsis; color: var(--muted-foreground); }
+.masthead hgroup p { margin: 0; overflow: hidden; white-space: nowrap; text-overflow: ellipsis; color: var(--muted-foreground); }
 
 .figures { display: flex; gap: 1.6rem; margin: 0; font-variant-numeric: tabular-nums; }
 .figures dt { font-size: 0.75rem; color: var(--muted-foreground); white-space: nowrap; }
@@ -48,10 +48,16 @@ main { display: grid; grid-template: auto minmax(0, 1fr) auto / minmax(0, 1fr); 
 .belts { display: grid; grid-template-columns: repeat(4, minmax(0, 8.2rem)); gap: 0.5rem; }
 .belt { position: relative; padding: 0.25rem 0.3rem 0; border-top: 3px solid var(--ink); border-radius: 3px; background: #17222b; }
 .belt p { display: flex; align-items: center; justify-content: space-between; margin: 0; white-space: nowrap; }
-.belt b { padding-left: 0.3rem; color: var(--ink); }
+.belt .plate { width: auto; padding: 0 0 0 0.3rem; font-weight: 700; color: var(--ink); }
+.belt .plate[aria-pressed="false"] { text-decoration: line-through; opacity: 0.6; }
 .wet { position: absolute; inset: auto 0 100%; border-radius: 3px 3px 0 0; font-size: 0.75rem; font-weight: 600; text-align: center; color: #10161c; background: var(--ink); }
 .delay { padding: 0 0.3rem; border-radius: 3px; font-variant-numeric: tabular-nums; }
 .delay.slowest { color: #1c1008; background: #ffb054; }
+
+.help { width: 38rem; }
+.help h2 { outline: none; }
+.help li + li { margin-top: 0.4rem; }
+.help .shortcuts { font-size: 0.85rem; }
 
 @media (max-width: 700px) {
   .bench { padding: 0.4rem 0.7rem; column-gap: 0.4rem; font-size: 0.75rem; }
@@ -60,7 +66,7 @@ main { display: grid; grid-template: auto minmax(0, 1fr) auto / minmax(0, 1fr); 
   .bench .rack, .bench .loose { order: -1; }
   .belts { order: -2; width: 100%; gap: 0.25rem; }
   .belt { padding-inline: 0; }
-  .belt button { min-width: 0; width: 1.2rem; }
+  .belt .icon { min-width: 0; width: 1.2rem; }
   .masthead { padding: 0.4rem 0.7rem; column-gap: 0.5rem; }
   .masthead h1 { font-size: 1.2rem; }
   .figures { order: 1; width: 100%; gap: 0; justify-content: space-between; }

@@ -2,7 +2,9 @@
 import browser
 import gpu
 import widgets/toasts
+import widgets/tooltips
 import ./page/controls
+import ./page/help
 import ./page/pointer
 import ./page/readouts
 import ./page/state
@@ -39,15 +41,17 @@ task play {
 }
 
 view Page() {
-  <main class="dark">
+  <main class="dark" on.keydown={help.press_key(event)}>
     <header class="masthead">
       <readouts.Title/>
       <readouts.Figures/>
       <controls.Magnifier/>
+      <help.Help/>
     </header>
     <Stage/>
     <controls.Bench/>
     <toasts.ToastList/>
+    <tooltips.Tooltips/>
   </main>
 }
 

@@ -1,6 +1,6 @@
 // These tests work the controls below the shop.
 import shading { vec2 }
-import test_tabs { css, wait }
+import test_tabs { css, open_tab, wait }
 import ./looking { hue, visit }
 import ./scene/intake
 import ./shop/plan
@@ -58,6 +58,7 @@ test "an ink that has lost its dryer smears the poster, and its card says so" {
   set_time_limit(8m)
   page = visit()
   expect page.tab.count(css(".wet")) == 0
+  page.tab.click("Parrot")  // A belt that it sat on would give the ink time to dry.
   page.tab.click("Straight")
   for ink in ["cyan", "magenta"] { page.tab.click("Remove a {ink} dryer") }
   page.tab.click("Add a yellow dryer")
@@ -71,4 +72,35 @@ test "an ink that has lost its dryer smears the poster, and its card says so" {
   on_breast = List.filled_by(30, k => page.poster_at(27.5 + F32(k) * 0.2, 44).g)
   on_throat = List.filled_by(30, k => page.poster_at(31 + F32(k) * 0.2, 33.5).g)
   expect on_breast.any(green => green > 130) and on_throat.all(green => green < 100)
+}
+
+test "hiding magenta turns the red crown yellow, and its key brings it back" {
+  set_time_limit(8m)
+  page = visit()
+  page.tab.click("Magenta")
+  page.draw()
+  expect hue(page.poster_at(38, 18)) == :yellow
+  page.tab.press("m")
+  page.draw()
+  expect hue(page.poster_at(38, 18)) == :red
+}
+
+test "the keys pause the shop and open its help" {
+  tab = open_tab("/")
+  tab.press("p")
+  expect tab.is_visible("Play")
+  tab.press("?")
+  expect tab.is_visible("Shoo the parrot")
+  tab.click("Back to the shop")
+  expect not tab.is_visible("Shoo the parrot")
+}
+
+test "on a phone, the poster is above the floor and everything fits" {
+  set_time_limit(8m)
+  page = visit(width: 390, height: 800)
+  expect page.viewpoint.poster().top_left.y < 0 and hue(page.poster_at(38, 18)) == :red
+  for control in ["How it works", "Add a black dryer", "Rack size", "Tangled", "10×"] {
+    box = page.tab.bounding_box(control)
+    expect box.x + box.width <= 390.0 and box.y + box.height <= 800.0
+  }
 }

@@ -31,7 +31,7 @@ pub view Bench() {
         <button class="small" on.click={state.lay_belts(layout)}>{layout.label}</button>
       }
     </div>
-    <label class="loose">
+    <label class="loose" data-tip="Let the parrot off its perch">
       <input
         type="checkbox"
         role="switch"
@@ -50,9 +50,20 @@ view BeltCard(ink: Ink) {
 
   <div class="belt {ink.name}" role="group" aria-label="{ink.label} belt">
     <p>
-      <b>{ink.label}</b>
+      <button
+        class="plain plate"
+        data-tip="Hide or show this ink on the poster"
+        aria-pressed={not state.hidden.has(ink)}
+        on.click={state.toggle_plate(ink)}
+      >
+        {ink.label}
+      </button>
       if state.shop.job.is_smearing(ink) { <span class="wet">"Smearing"</span> }
-      <span class="delay" class.slowest={state.shop.is_slowest(ink)}>
+      <span
+        class="delay"
+        data-tip="Time on the belt. The slowest one sets the pace."
+        class.slowest={state.shop.is_slowest(ink)}
+      >
         "{@seconds.to_fixed(1)} s"
       </span>
     </p>

@@ -1,8 +1,9 @@
 // The shop that the page shows, and the clock that runs it.
 import browser
 import graphics
-import shading { Vec2 }
+import shading { Vec2, vec4 }
 import extra/gestures { Motion }
+import ../art/separation
 import ../rules/pieces { Ink }
 import ../rules/press { fewest_bays, most_bays }
 import ../rules/trip { BeltPlace, ticks_per_second }
@@ -21,6 +22,9 @@ pub table Speed | factor: Int {
 pub var speed = Speed.usual
 pub var shop = Shop.opened()
 pub var viewpoint = Viewpoint {}
+
+// The inks that the viewer has hidden from the posters. They're still printed.
+pub var hidden: List<Ink> = []
 
 // For someone who has asked for less motion, the shop starts out paused.
 pub var is_paused = Window.matches_media("(prefers-reduced-motion: reduce)")
@@ -47,7 +51,9 @@ pub fn focus_on(canvas: HTMLCanvasElement) -> Lens {
   @viewpoint.height = F64(max(canvas.client_height, 1))
   camera = @viewpoint.camera()
   pixel = camera.size.x / F32(max(canvas.width, 1))
-  Lens { camera, pixel, time: @shop.seconds(), poster: @viewpoint.poster() }
+  var plates = vec4(1, 1, 1, 1)
+  for ink in @hidden { plates -= separation.only(ink) }
+  Lens { camera, pixel, plates, time: @shop.seconds(), poster: @viewpoint.poster() }
 }
 
 pub fn toggle_pause() { @is_paused = not @is_paused }
@@ -77,3 +83,7 @@ pub fn zoom(scale: F64) {
 }
 
 pub fn set_parrot_loose(is_loose: Bool) { @shop.parrot.set_loose(is_loose) }
+
+pub fn toggle_plate(ink: Ink) {
+  if @hidden.has(ink) { @hidden.retain(other => other != ink) } else { @hidden.push(ink) }
+}

@@ -2,10 +2,12 @@
 import gpu
 import graphics { Fragment, RenderPass }
 import shading { Camera2d, Quad, Rgb, Rgba, Vec2, abs, black, smoothstep, transparent, vec2 }
+import ../art/separation { Inks }
 import ../shop/plan { Area }
 
-// `pixel` is the width of one, in the floor's units. `time` is the shop's, in seconds.
-pub data Lens { camera: Camera2d, pixel: F32, time: F32, poster: Area }
+// `pixel` is the width of one, in the floor's units. `plates` has 1 for each ink that the posters
+// show, and 0 for the others. `time` is the shop's, in seconds.
+pub data Lens { camera: Camera2d, pixel: F32, plates: Inks, time: F32, poster: Area }
 
 // How much of a pixel is covered by a shape whose edge is this far away. Inside, that's negative.
 pub fn Lens.inside(self, distance: F32) -> F32 { smoothstep(@pixel * 0.7, @pixel * -0.7, distance) }

@@ -102,7 +102,7 @@ fn print_at(point: Vec2, picture: Texture, smear: Vec4, lens: Lens) -> Rgb {
     inks += inks_at(picture, source, lens.pixel) * separation.only(Ink.all[k]) * (1 - lifted)
   }
 
-  overprint(halftone(inks, point / dot_size, lens.pixel / dot_size))
+  overprint(halftone(inks * lens.plates, point / dot_size, lens.pixel / dot_size))
 }
 
 // The joins between tiles show only from close by.

@@ -1,0 +1,65 @@
+// The page's keys, and the dialog that explains them and the shop.
+import icons { Icon }
+import widgets/dialog
+import widgets/shortcuts { Command }
+import ../rules/pieces { Ink }
+import ./state
+
+type Action = pause | shoo | plate(Ink) | help
+
+const commands: List<Command<Action>> = [
+  Command { id: Action.pause, label: "Pause or play", keys: "p" },
+  Command { id: Action.shoo, label: "Shoo the parrot", keys: "s" },
+  Command { id: Action.plate(:cyan), label: "Hide or show cyan", keys: "c" },
+  Command { id: Action.plate(:magenta), label: "Hide or show magenta", keys: "m" },
+  Command { id: Action.plate(:yellow), label: "Hide or show yellow", keys: "y" },
+  Command { id: Action.plate(:black), label: "Hide or show black", keys: "k" },
+  Command { id: Action.help, label: "How it works", keys: "?" },
+]
+
+var listener = shortcuts.Listener()
+var is_open = false
+
+pub fn press_key(event: KeyEvent) {
+  action = @listener.press(event, commands) else return
+  match action {
+    :pause => state.toggle_pause()
+    :shoo => _ = state.tap(:parrot)
+    :plate(ink) => state.toggle_plate(ink)
+    :help => @is_open = true
+  }
+}
+
+pub view Help() {
+  <button class="icon" aria-label="How it works" on.click={@is_open = true}>
+    <Icon name={icons.circle_question_mark}/>
+  </button>
+  if @is_open {
+    <dialog.Dialog class="help" aria-label="How the shop works" on.close={@is_open = false}>
+      <h2 tabindex="-1" autofocus>"How the shop works"</h2>
+      <p>
+        "Each tile divides into four pieces, and prints only when all four have met in the rack. "
+        "The gate lets a tile go only if it can reserve a bay for it, so the press is never blocked."
+      </p>
+      <ul>
+        <li>
+          <b>"To print faster, "</b>
+          "shorten the slowest belt or enlarge the rack. Drag their knobs."
+        </li>
+        <li>
+          <b>"Wet ink smears. "</b>
+          "It dries a little on a long belt, and a lot in a dryer, which holds back only the wet pieces. Click a belt to add one, drag it along, or click it to take it away."
+        </li>
+        <li><b>"The parrot "</b>"slows any belt that it sits on. Click it to send it home."</li>
+        <li>
+          <b>"To see the separations, "</b>
+          "zoom in, or click an ink's name to hide it from the poster."
+        </li>
+      </ul>
+      <shortcuts.Sheet commands={commands}/>
+      <footer>
+        <button class="primary" on.click={@is_open = false}>"Back to the shop"</button>
+      </footer>
+    </dialog.Dialog>
+  }
+}
