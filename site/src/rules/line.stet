@@ -4,7 +4,7 @@ must only panic explicitly
 
 import ./pieces { Ink, Piece, Wetness }
 import ./press { Arrival, Press, RackSize }
-import ./trip { Conveyor, Trip, longest_trip }
+import ./trip { Conveyor, Trip, ticks_per_second }
 
 // `riding` has every piece that's between the gate and the rack. `released_at` has the tick at
 // which each tile passed the gate.
@@ -22,6 +22,13 @@ pub type Line {
   claim every piece: Piece { @riding.has(piece) == @press.awaits(piece) }
   claim every piece, trip in @riding { is_on_schedule(trip, @now - @released_at[piece.tile]) }
 
+  // What has been printed stays as it is, and so does the time at which each tile was released.
+  claim every method {
+    (old @released_at).is_prefix_of(@released_at) and every tile, stage in old @press.tiles {
+      stage is :reserved(_) or @press.tiles.get(tile) == stage
+    }
+  }
+
 spec fn is_on_schedule(trip: Trip, waited: Int) -> Bool {
   trip.age == waited and not trip.is_over()
 }
@@ -38,7 +45,7 @@ pub fn Line.is_gate_open(self) -> Bool { @released() < @tile_count and @press.ha
 // `Ink.all`.
 pub fn Line.release(edit self, wetness: [Wetness; 4]) -> Bool {
   claim result == old @is_gate_open()
-  claim if result { @released() == old @released() + 1 } else { identical(self, old self) }
+  claim if result { @released_at == old @released_at + [@now] } else { identical(self, old self) }
 
   tile = @released_at.size
   if tile == @tile_count or not @press.reserve() { return false }
@@ -50,6 +57,11 @@ pub fn Line.release(edit self, wetness: [Wetness; 4]) -> Bool {
 // Runs the belts for one tick, and returns the tiles that were printed in it. `conveyors` is in the
 // order of `Ink.all`.
 pub fn Line.tick(edit self, conveyors: [Conveyor; 4]) -> List<Int> {
+  claim terminates
+  claim every later in 0..result.size {
+    every earlier in 0..later { result[earlier] != result[later] }
+  }
+
   claim @now == old @now + 1 and @released_at == old @released_at
   claim every tile: Int {
     result.has(tile) == (@press.is_printed(tile) and not old @press.is_printed(tile))
@@ -88,10 +100,34 @@ pub fn Line.tick(edit self, conveyors: [Conveyor; 4]) -> List<Int> {
 
 pub fn Line.resize_rack(edit self, size: RackSize) { @press.resize(size) }
 
-// Nothing waits in the rack forever. Once `longest_trip` has passed, a tile has been printed.
+// No piece is lost or copied. Once its tile has been released, it's in just one place: on its way,
+// in the rack or in a printed tile. In the last two, it's with its own tile's pieces.
+pub proof fn is_in_one_place(line: Line, piece: Piece) {
+  spec is_in_rack = any place in line.press.bays {
+    place is some(bay) and holds(bay.shelves, piece)
+  }
+
+  spec is_used = any stage in line.press.tiles { stage is :printed(_, used) and holds(used, piece) }
+
+  claim Int(line.riding.has(piece)) + Int(is_in_rack) + Int(is_used)
+    == Int(0 <= piece.tile < line.released())
+  claim every place in line.press.bays {
+    if place is some(bay) and holds(bay.shelves, piece) { bay.tile == piece.tile }
+  }
+
+  claim every tile, stage in line.press.tiles {
+    if stage is :printed(_, used) and holds(used, piece) { tile == piece.tile }
+  }
+}
+
+spec fn holds(shelves: [Arrival?; 4], piece: Piece) -> Bool {
+  any ink: Ink { shelves[Int(ink)]?.piece == piece }
+}
+
+// Nothing waits in the rack forever. A tile is printed within 64 seconds of passing the gate.
 pub proof fn prints_in_time(line: Line, tile: Int) {
   require 0 <= tile < line.released()
-  claim line.press.is_printed(tile) or line.now - line.released_at[tile] <= longest_trip
+  claim line.press.is_printed(tile) or line.now - line.released_at[tile] <= 64 * ticks_per_second
 
   has_piece_coming(line, tile)
 }

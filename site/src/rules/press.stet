@@ -113,6 +113,7 @@ pub fn Press.reserve(edit self) -> Bool {
 // returns true.
 pub fn Press.shelve(edit self, arrival: Arrival) -> Bool {
   proved require @awaits(arrival.piece)
+  claim never panics
   claim result == @is_printed(arrival.piece.tile)
   claim @tiles.size == old @tiles.size and @size == old @size
   claim every tile in 0..@tiles.size {
