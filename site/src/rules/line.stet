@@ -44,6 +44,7 @@ pub fn Line.is_gate_open(self) -> Bool { @released() < @tile_count and @press.ha
 // Lets the next tile through the gate, if the rack has a bay for it. `wetness` is in the order of
 // `Ink.all`.
 pub fn Line.release(edit self, wetness: [Wetness; 4]) -> Bool {
+  claim never panics
   claim result == old @is_gate_open()
   claim if result { @released_at == old @released_at + [@now] } else { identical(self, old self) }
 
@@ -58,6 +59,7 @@ pub fn Line.release(edit self, wetness: [Wetness; 4]) -> Bool {
 // order of `Ink.all`.
 pub fn Line.tick(edit self, conveyors: [Conveyor; 4]) -> List<Int> {
   claim terminates
+  claim never panics except [clock_ran_out]
   claim every later in 0..result.size {
     every earlier in 0..later { result[earlier] != result[later] }
   }
@@ -67,13 +69,17 @@ pub fn Line.tick(edit self, conveyors: [Conveyor; 4]) -> List<Int> {
     result.has(tile) == (@press.is_printed(tile) and not old @press.is_printed(tile))
   }
 
-  @now += 1
+  @now = @now.checked_add(1) else clock_ran_out()
   for piece, edit trip in @riding { trip.advance(conveyors[Int(piece.ink)]) }
 
   var arrived = List<Piece>(), printed = List<Int>()
   for piece, trip in @riding {
     invariant every other, its_trip in @riding {
       _rest.has(other) or not its_trip.is_over() or arrived.has(other)
+    }
+
+    invariant every at, early in arrived {
+      @riding.has(early) and not _rest.has(early) and not arrived[..at].has(early)
     }
 
     if trip.is_over() { arrived.push(piece) }
@@ -91,12 +97,16 @@ pub fn Line.tick(edit self, conveyors: [Conveyor; 4]) -> List<Int> {
 
     invariant every tile: Int { @press.is_printed(tile) or not old @press.is_printed(tile) }
 
+    invariant every later in at..arrived.size { @riding.has(arrived[later]) }
+
     trip = @riding.swap_remove(piece) else panic("a piece arrives only once")
     if @press.shelve(Arrival { piece, wetness: trip.wetness }) { printed.push(piece.tile) }
   }
 
   printed
 }
+
+fn clock_ran_out() -> never { panic("the line has run for billions of years") }
 
 pub fn Line.resize_rack(edit self, size: RackSize) { @press.resize(size) }
 
