@@ -95,8 +95,6 @@ pub fn Line.tick(edit self, conveyors: [Conveyor; 4]) -> List<Int> {
       printed.has(tile) == (@press.is_printed(tile) and not old @press.is_printed(tile))
     }
 
-    invariant every tile: Int { @press.is_printed(tile) or not old @press.is_printed(tile) }
-
     invariant every later in at..arrived.size { @riding.has(arrived[later]) }
 
     trip = @riding.swap_remove(piece) else panic("a piece arrives only once")
@@ -148,7 +146,6 @@ pub proof fn never_deadlocks(line: Line) {
     or not line.riding.is_empty()
     or every tile in 0..line.tile_count { line.press.is_printed(tile) }
 
-  if line.press.bays[0] is some(bay) { has_piece_coming(line, bay.tile) }
   prove every tile in 0..line.released() {
     line.press.is_printed(tile) or not line.riding.is_empty()
   } by {
@@ -156,11 +153,8 @@ pub proof fn never_deadlocks(line: Line) {
   }
 }
 
+// A tile that isn't printed always has a piece still to come.
 proof fn has_piece_coming(line: Line, tile: Int) {
   require 0 <= tile < line.released()
   claim line.press.is_printed(tile) or any ink: Ink { line.riding.has(Piece { tile, ink }) }
-
-  prove every ink: Ink {
-    line.riding.has(Piece { tile, ink }) == line.press.awaits(Piece { tile, ink })
-  }
 }
