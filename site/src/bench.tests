@@ -40,6 +40,7 @@ test "shrinking the rack shuts the gate, and its extra bays close as they empty"
   page.tab.type("Rack size", "100")
   page.tab.click("1×")
   page.draw(after: 1s)
+  expect page.tab.is_visible("Rack: emptying to 100")
   expect page.tab.is_visible("Gate shut") and hue(page.color_at(intake.lamp)) == :red
   expect List
     .filled_by(20, bay => plan.bay_center(200 + bay))

@@ -49,7 +49,11 @@ pub view Signs() {
   <Sign at={vec2(66, 3)}>{story_of_followed(state.shop.job)}</Sign>
   <Sign at={plan.press - vec2(0, 11)}>"Press"</Sign>
   <Sign at={plan.rack_corner + vec2(14.5, -3.4)}>
-    "Rack: {@reserved} of {state.shop.rack_size}" <span class="wide-only">" reserved"</span>
+    if @reserved > state.shop.rack_size {
+      "Rack: emptying to {state.shop.rack_size}"
+    } else {
+      "Rack: {@reserved} of {state.shop.rack_size}" <span class="wide-only">" reserved"</span>
+    }
   </Sign>
   if state.shop.parrot.burdened() is some(ink) {
     <Sign at={state.shop.parrot.at - vec2(0, 10)}>
