@@ -11,10 +11,22 @@ html, body { margin: 0; height: 100%; overflow: hidden; background: #0d151b; }
 
 main { display: grid; grid-template: auto minmax(0, 1fr) auto / minmax(0, 1fr); height: 100dvh; }
 
-.masthead { display: flex; flex-wrap: wrap; align-items: center; gap: 0.3rem 1.4rem; padding: 0.55rem 1.1rem; }
+.masthead {
+  display: flex;
+  flex-wrap: wrap;
+  align-items: center;
+  gap: 0.3rem 1.4rem;
+  padding: 0.55rem 1.1rem;
+}
 .masthead hgroup { flex: 1 1 14rem; min-width: 0; }
 .masthead h1 { margin: 0; font-size: 1.6rem; line-height: 1.15; color: #fff6e4; }
-.masthead hgroup p { margin: 0; overflow: hidden; white-space: nowrap; text-overflow: ellipsis; color: var(--muted-foreground); }
+.masthead hgroup p {
+  margin: 0;
+  overflow: hidden;
+  white-space: nowrap;
+  text-overflow: ellipsis;
+  color: var(--muted-foreground);
+}
 
 .figures { display: flex; gap: 1.6rem; margin: 0; font-variant-numeric: tabular-nums; }
 .figures dt { font-size: 0.75rem; color: var(--muted-foreground); white-space: nowrap; }
@@ -37,20 +49,61 @@ main { display: grid; grid-template: auto minmax(0, 1fr) auto / minmax(0, 1fr); 
   font-variant-numeric: tabular-nums;
   pointer-events: none;
 }
-.sign .squawk { padding: 0.25rem 0.55rem; border-radius: 1rem; font-weight: 600; color: #1c1008; background: #ffb054; text-shadow: none; }
-.sign .stacked { display: block; width: min-content; line-height: 1.15; text-align: center; white-space: normal; }
+.sign .squawk {
+  padding: 0.25rem 0.55rem;
+  border-radius: 1rem;
+  font-weight: 600;
+  color: #1c1008;
+  background: #ffb054;
+  text-shadow: none;
+}
+.sign .stacked {
+  display: block;
+  width: min-content;
+  line-height: 1.15;
+  text-align: center;
+  white-space: normal;
+}
 
-.bench { display: flex; flex-wrap: wrap; align-items: center; justify-content: space-between; gap: 0.4rem 1rem; padding: 0.55rem 1.1rem; }
+.bench {
+  display: flex;
+  flex-wrap: wrap;
+  align-items: center;
+  justify-content: space-between;
+  gap: 0.4rem 1rem;
+  padding: 0.55rem 1.1rem;
+}
 .bench .row { --gap: 0.35rem; }
 .bench .rack { flex: 0 1 10rem; gap: 0; white-space: nowrap; font-variant-numeric: tabular-nums; }
 .magnifier { position: relative; width: 7.4rem; height: 3rem; margin-inline: -0.5rem; }
 
 .belts { display: grid; grid-template-columns: repeat(4, minmax(0, 8.2rem)); gap: 0.5rem; }
-.belt { position: relative; padding: 0.25rem 0.3rem 0; border-top: 3px solid var(--ink); border-radius: 3px; background: #17222b; }
-.belt p { display: flex; align-items: center; justify-content: space-between; margin: 0; white-space: nowrap; }
+.belt {
+  position: relative;
+  padding: 0.25rem 0.3rem 0;
+  border-top: 3px solid var(--ink);
+  border-radius: 3px;
+  background: #17222b;
+}
+.belt p {
+  display: flex;
+  align-items: center;
+  justify-content: space-between;
+  margin: 0;
+  white-space: nowrap;
+}
 .belt .plate { width: auto; padding: 0 0 0 0.3rem; font-weight: 700; color: var(--ink); }
 .belt .plate[aria-pressed="false"] { text-decoration: line-through; opacity: 0.6; }
-.wet { position: absolute; inset: auto 0 100%; border-radius: 3px 3px 0 0; font-size: 0.75rem; font-weight: 600; text-align: center; color: #10161c; background: var(--ink); }
+.wet {
+  position: absolute;
+  inset: auto 0 100%;
+  border-radius: 3px 3px 0 0;
+  font-size: 0.75rem;
+  font-weight: 600;
+  text-align: center;
+  color: #10161c;
+  background: var(--ink);
+}
 .delay { padding: 0 0.3rem; border-radius: 3px; font-variant-numeric: tabular-nums; }
 .delay.slowest { color: #1c1008; background: #ffb054; }
 
@@ -58,6 +111,10 @@ main { display: grid; grid-template: auto minmax(0, 1fr) auto / minmax(0, 1fr); 
 .help h2 { outline: none; }
 .help li + li { margin-top: 0.4rem; }
 .help .shortcuts { font-size: 0.85rem; }
+
+@media (max-width: 900px) {
+  .magnifier { display: none; }
+}
 
 @media (max-width: 700px) {
   .bench { padding: 0.4rem 0.7rem; column-gap: 0.4rem; font-size: 0.75rem; }
@@ -71,5 +128,12 @@ main { display: grid; grid-template: auto minmax(0, 1fr) auto / minmax(0, 1fr); 
   .masthead h1 { font-size: 1.2rem; }
   .figures { order: 1; width: 100%; gap: 0; justify-content: space-between; }
   .figures dd { font-size: 0.9rem; }
+  .sign { font-size: 0.6rem; }
+}
+
+/* A short window scrolls, so that the controls don't squeeze the shop out. */
+@media (max-height: 520px) {
+  html, body { overflow: visible; }
+  main { grid-template-rows: auto 80dvh auto; height: auto; }
   .sign { font-size: 0.6rem; }
 }

@@ -1,4 +1,4 @@
-// The page.
+// The page. It finds a GPU, and on each frame lets time pass in the shop and has it drawn.
 import browser
 import gpu
 import widgets/toasts
@@ -59,7 +59,7 @@ view Stage() {
   <div class="stage">
     <canvas
       role="img"
-      aria-label="A print shop, where four belts carry pieces of a macaw poster from a gate to a press"
+      aria-label="A print shop, where four belts carry pieces of a poster from a gate to a press"
       style.cursor={pointer.cursor}
       on.mount={@screen = element}
       on.pointerdown={pointer.press(event)}

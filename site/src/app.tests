@@ -1,7 +1,7 @@
 // These tests look in the picture for each kind of thing that a viewer watches.
-import shading { Vec2, vec2 }
+import shading { vec2 }
 import test_tabs { becomes_true, css, open_tab, wait }
-import ./looking { Hue, hue, visit }
+import ./looking { hue, visit }
 import ./scene/intake
 import ./shop/shop { Shop }
 import ./shop/gallery

@@ -105,3 +105,8 @@ test "on a phone, the poster is above the floor and everything fits" {
     expect box.x + box.width <= 390.0 and box.y + box.height <= 800.0
   }
 }
+
+test "no run of clicks and keys makes the page panic" {
+  set_time_limit(8m)
+  open_tab("/").run_random_steps(40)
+}

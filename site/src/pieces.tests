@@ -6,9 +6,7 @@ import ./rules/pieces { Ink, Piece }
 import ./rules/trip { Trip }
 import ./scene/highlights
 import ./scene/journey
-import ./scene/lens { Lens }
-import ./scene/printing
-import ./shop/job { flight_ticks }
+
 import ./shop/plan
 import ./shop/shop { Shop }
 import ./shop/tiling

@@ -1,6 +1,6 @@
 // What surrounds the macaw on the poster: the sky, the plants, its branch and the title.
 import math { pi, tau }
-import shading { Rgb, Vec2, direction, mix, random, sin, smoothstep, sqrt, srgb, vec2, white }
+import shading { Rgb, Vec2, direction, mix, random, sin, smoothstep, srgb, vec2 }
 import ./plumage { Plumage }
 import ./shapes { Curve, Shape, curve, disc, leaf, limb }
 

@@ -2,7 +2,7 @@
 // that each row covers the roots of the last.
 import shading { Rgb, Vec2, direction, mix, random, smoothstep, srgb, vec2, white }
 import ./plumage { Plumage }
-import ./shapes { Shape, curve, disc, feather, leaf, limb }
+import ./shapes { Curve, Shape, curve, disc, feather, leaf, limb }
 
 pub const eye = vec2(33, 20.5)
 const soot = srgb(0x1c1820)
@@ -48,82 +48,42 @@ fn girth(t: F32) -> F32 {
   9.4 + smoothstep(0.05, 0.45, t) * 3.6 - smoothstep(0.5, 1.15, t) * 8
 }
 
-pub fn wing(colors: Plumage) -> List<Shape> {
-  var shapes = feather_row(
-    curve(46, 56, 52, 56, 54, 50),
-    6,
-    27,
-    1.22,
-    1.9,
-    colors.flights * 0.5,
-    colors.flights * 0.7,
-  )
-  shapes += feather_row(
-    curve(40, 52, 48, 55, 54.5, 47),
-    8,
-    19,
-    1.18,
-    1.9,
-    colors.flights * 0.7,
-    colors.flights * 1.3,
-  )
-  shapes += feather_row(
-    curve(37.5, 47, 46, 52, 54, 43.5),
-    8,
-    12.5,
-    1.2,
-    1.8,
-    colors.coverts,
-    colors.covert_tips,
-  )
-  shapes += feather_row(
-    curve(37, 43, 45, 47.5, 53, 40),
-    8,
-    9.5,
-    1.24,
-    1.8,
-    colors.coverts * 0.8,
-    colors.coverts,
-  )
-  for row in 0..4 {
-    (lift, inset) = (F32(row) * 2.7, F32(row * row) * 0.35)
-    roots = curve(
-      37 + inset,
-      39.5 - lift,
-      44,
-      43.5 - lift * 1.3,
-      52 - inset - lift * 0.35,
-      37 - lift * 0.8,
-    )
-    shapes += feather_row(
-      roots,
-      8 - row,
-      7,
-      1.3,
-      1.7,
-      colors.back * 0.8,
-      colors.back.mix(colors.coverts, 0.06) * 1.2,
-    )
-  }
+// One row of the wing's feathers. `angle` is where they point, in radians clockwise from the right.
+data Row { roots: Curve, count: Size = 8, length: F32, angle: F32 }
 
+const primaries = Row { roots: curve(46, 56, 52, 56, 54, 50), count: 6, length: 27, angle: 1.22 }
+const secondaries = Row { roots: curve(40, 52, 48, 55, 54.5, 47), length: 19, angle: 1.18 }
+const long_coverts = Row { roots: curve(37.5, 47, 46, 52, 54, 43.5), length: 12.5, angle: 1.2 }
+const short_coverts = Row { roots: curve(37, 43, 45, 47.5, 53, 40), length: 9.5, angle: 1.24 }
+
+pub fn wing(colors: Plumage) -> List<Shape> {
+  var shapes = primaries.feathers(colors.flights * 0.5, colors.flights * 0.7)
+    + secondaries.feathers(colors.flights * 0.7, colors.flights * 1.3)
+    + long_coverts.feathers(colors.coverts, colors.covert_tips)
+    + short_coverts.feathers(colors.coverts * 0.8, colors.coverts)
+  sheen = colors.back.mix(colors.coverts, 0.06) * 1.2
+  for rank in 0..4 { shapes += shoulder(rank).feathers(colors.back * 0.8, sheen) }
   shapes
 }
 
-// `angle` is the way that the feathers point, in radians clockwise from the right.
-fn feather_row(
-  roots: shapes.Curve,
-  count: Size,
-  length: F32,
-  angle: F32,
-  radius: F32,
-  color: Rgb,
-  tip_color: Rgb,
-) -> List<Shape> {
-  List.filled_by(count, k => {
-    t = F32(k) / F32(count - 1)
-    tip = roots.at(t)
-      + direction(angle + (t - 0.5) * 0.16) * (length * mix(0.92, 1.06, random(k + count)))
-    feather(roots.at(t), tip, radius, color, tip_color, bend: length * -0.03)
+// The shoulder's rows get narrower as they go up.
+fn shoulder(rank: Int) -> Row {
+  (lift, inset) = (F32(rank) * 2.7, F32(rank * rank) * 0.35)
+  roots = Curve {
+    from: vec2(37 + inset, 39.5 - lift),
+    via: vec2(44, 43.5 - lift * 1.3),
+    to: vec2(52 - inset - lift * 0.35, 37 - lift * 0.8),
+  }
+
+  Row { roots, count: 8 - rank, length: 7, angle: 1.3 }
+}
+
+fn Row.feathers(self, color: Rgb, tip_color: Rgb) -> List<Shape> {
+  List.filled_by(@count, k => {
+    t = F32(k) / F32(@count - 1)
+    length = @length * mix(0.92, 1.06, random(k + @count))
+    tip = @roots.at(t) + direction(@angle + (t - 0.5) * 0.16) * length
+    feather(@roots.at(t), tip, 1.8, color, tip_color, bend: @length * -0.03)
   })
 }
 
@@ -185,6 +145,6 @@ pub fn feet() -> List<Shape> {
 }
 
 fn claw(from: Vec2, to: Vec2) -> List<Shape> {
-  toe = shapes.Curve { from, via: vec2(to.x - 1.2, from.y + 1), to }
+  toe = Curve { from, via: vec2(to.x - 1.2, from.y + 1), to }
   toe.stroke(1.15, 0.6, soot) + toe.stroke(0.9, 0.35, srgb(0x9890a0))
 }

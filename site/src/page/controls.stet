@@ -1,4 +1,4 @@
-// The bench of controls below the shop. They do all that the pointer does, for a keyboard too.
+// The bench of controls below the shop. With them, the shop can be run from a keyboard too.
 import icons { Icon }
 import extra/zoomable/buttons
 import ../rules/pieces { Ink }
@@ -111,7 +111,7 @@ view Clock() {
 pub view Magnifier() {
   live scale = state.viewpoint.zoom.scale
 
-  <div class="magnifier wide-only">
+  <div class="magnifier">
     <buttons.Buttons
       can_zoom_in={@scale < viewpoint.closest}
       can_zoom_out={@scale > 1.0}

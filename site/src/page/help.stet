@@ -39,7 +39,7 @@ pub view Help() {
       <h2 tabindex="-1" autofocus>"How the shop works"</h2>
       <p>
         "Each tile divides into four pieces, and prints only when all four have met in the rack. "
-        "The gate lets a tile go only if it can reserve a bay for it, so the press is never blocked."
+        "The gate lets a tile go only if it can reserve a bay for it, so nothing blocks the press."
       </p>
       <ul>
         <li>
@@ -48,7 +48,8 @@ pub view Help() {
         </li>
         <li>
           <b>"Wet ink smears. "</b>
-          "It dries a little on a long belt, and a lot in a dryer, which holds back only the wet pieces. Click a belt to add one, drag it along, or click it to take it away."
+          "It dries a little on a long belt, and a lot in a dryer, which holds back only the "
+          "wet pieces. Click a belt to add one, drag it along, or click it to take it away."
         </li>
         <li><b>"The parrot "</b>"slows any belt that it sits on. Click it to send it home."</li>
         <li>

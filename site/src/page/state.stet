@@ -1,4 +1,4 @@
-// The shop that the page shows, and the clock that runs it.
+// The shop that the page shows, the clock that runs it, and the changes that a viewer can make.
 import browser
 import graphics
 import shading { Vec2, vec4 }

@@ -1,7 +1,7 @@
 // The shop's parrot, seen from above. It's built facing right, and then turned to its heading.
 import gpu
 import graphics { RenderPass }
-import shading { Vec2, black, cos, direction, mix, noise, sin, srgb, vec2 }
+import shading { black, cos, direction, mix, noise, sin, srgb, vec2 }
 import ../art/plumage { Species }
 import ../art/shapes { Curve, Shape, disc, feather, leaf, limb }
 import ../shop/parrot { Parrot }

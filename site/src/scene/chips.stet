@@ -1,7 +1,7 @@
 // Tiles and pieces are drawn as chips of paper, each with its own patch of the picture.
 import gpu
 import graphics { RenderPass, Texture }
-import shading { Quad, Rgba, Vec2, black, mix, saturate, sin, smoothstep, vec2, vec4, white }
+import shading { Quad, Rgba, Vec2, black, saturate, sin, smoothstep, vec2, vec4, white }
 import ../art/separation { Inks, halftone, overprint }
 import ../rules/pieces { Ink }
 import ../shop/tiling { Cell, tile_size }

@@ -1,9 +1,7 @@
 // A dryer is a hot plate under a belt, with a ring over it that keeps the whirling pieces in.
 import gpu
 import graphics { RenderPass }
-import shading {
-  Quad, Rgb, Rgba, Vec2, abs, cos, exp, saturate, sin, smoothstep, srgb, transparent,
-}
+import shading { Quad, Rgb, Rgba, Vec2, cos, exp, saturate, sin, smoothstep, srgb, transparent }
 import ../shop/plan { dryer_radius }
 import ../shop/shop { Shop }
 import ./belts

@@ -1,14 +1,12 @@
 // The rollers that steer the belts, the drums at their ends, and the grip that resizes the rack.
 import gpu
 import graphics { RenderPass }
-import shading {
-  Quad, Rgb, Rgba, Vec2, abs, cos, exp, saturate, sin, smoothstep, srgb, transparent, vec2, white,
-}
-import ../shop/plan { belt_width, dryer_radius }
+import shading { Quad, Rgb, Rgba, Vec2, abs, srgb, vec2, white }
+import ../shop/plan { belt_width }
 import ../shop/shop { Shop }
 import ./belts
-import ./chips { Chip }
-import ./lens { Lens, box, coat, lit, shadow, shine }
+import ./chips
+import ./lens { Lens, box, coat, lit, shadow }
 
 data Fitting { at: Vec2, heading: Vec2, color: Rgb, has_knob: Bool }
 

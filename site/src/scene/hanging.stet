@@ -1,9 +1,7 @@
 // The gallery of finished posters, and the confetti that greets each one.
 import gpu
 import graphics { RenderPass, Texture }
-import shading {
-  Quad, Vec2, cos, direction, exp, random, saturate, smoothstep, srgb, transparent, vec2,
-}
+import shading { Quad, cos, direction, exp, random, saturate, smoothstep, srgb, transparent, vec2 }
 import ../art/separation
 import ../rules/pieces { Ink }
 import ../shop/gallery

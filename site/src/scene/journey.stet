@@ -1,6 +1,6 @@
 // Where a piece is on the floor, at each point of its trip.
 import math { pi }
-import shading { Vec2, direction, mix, random, saturate, sin, smoothstep, sqrt, vec2 }
+import shading { direction, mix, random, saturate, sin, smoothstep, sqrt, vec2 }
 import ../art/shapes { Curve }
 import ../rules/pieces { Ink, Piece }
 import ../rules/trip { Trip, belt_end, chute_length, dry_enough, hop_length, turn_ticks }

@@ -1,6 +1,6 @@
 // What every shader knows about the frame, and the strokes that most of them draw with.
 import gpu
-import graphics { Fragment, RenderPass }
+import graphics { RenderPass }
 import shading { Camera2d, Quad, Rgb, Rgba, Vec2, abs, black, smoothstep, transparent, vec2 }
 import ../art/separation { Inks }
 import ../shop/plan { Area }

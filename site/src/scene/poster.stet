@@ -1,9 +1,7 @@
 // The sheet on which the poster comes together, and the original that its tiles are cut from.
 import gpu
 import graphics { RenderPass, Texture }
-import shading {
-  Rgb, Rgba, Vec2, Vec4, floor, fract, noise, random, smoothstep, srgb, vec2, vec4, white,
-}
+import shading { Rgb, Rgba, Vec2, Vec4, fract, noise, smoothstep, srgb, vec2, white }
 import ../art/artwork
 import ../art/separation { Inks, halftone, overprint, separate }
 import ../rules/pieces { Ink }

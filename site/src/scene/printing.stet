@@ -3,8 +3,8 @@
 import graphics { RenderPass, Texture }
 import math { pi }
 import shading {
-  Quad, Rgba, Vec2, abs, direction, mix, random, saturate, sin, smoothstep, sqrt, srgb, step,
-  transparent, vec2, vec4, white,
+  Quad, Rgba, Vec2, abs, direction, mix, random, sin, smoothstep, sqrt, srgb, step, vec2, vec4,
+  white,
 }
 import ../art/separation
 import ../art/shapes { Curve }
@@ -12,8 +12,8 @@ import ../rules/pieces { Ink }
 import ../shop/job { Flight, Job, flight_ticks }
 import ../shop/plan
 import ../shop/tiling { tile_size }
-import ./chips { Chip, piece_size }
-import ./lens { Lens, box, coat, draw_one, lit, shadow, shine }
+import ./chips { Chip }
+import ./lens { Lens, box, coat, draw_one, lit, shadow }
 import ./rack
 
 const half_bed = vec2(14, 6.2)

@@ -1,7 +1,7 @@
 // The rack, and the pieces that wait in it.
 import gpu
 import graphics { RenderPass, Texture }
-import shading { Quad, Rgb, Rgba, Vec2, srgb, transparent, vec2 }
+import shading { Quad, Rgb, Vec2, srgb, vec2 }
 import ../rules/press { Press }
 import ../shop/job { Job }
 import ../shop/plan { bay_size }
