@@ -44,8 +44,11 @@ pub fn Line.is_gate_open(self) -> Bool { @released() < @tile_count and @press.ha
 // Lets the next tile through the gate, if the rack has a bay for it. `wetness` is in the order of
 // `Ink.all`.
 pub fn Line.release(edit self, wetness: [Wetness; 4]) -> Bool {
+  spec has_free_bay = any at in 0..old @press.size { (old @press.bays)[at] is none }
+
   claim never panics
-  claim result == old @is_gate_open()
+  claim result == (has_free_bay and old @released_at.size < @tile_count)
+  claim result == old @is_gate_open() and @tile_count == old @tile_count
   claim if result { @released_at == old @released_at + [@now] } else { identical(self, old self) }
 
   tile = @released_at.size
@@ -106,7 +109,11 @@ pub fn Line.tick(edit self, conveyors: [Conveyor; 4]) -> List<Int> {
 
 fn clock_ran_out() -> never { panic("the line has run for billions of years") }
 
-pub fn Line.resize_rack(edit self, size: RackSize) { @press.resize(size) }
+pub fn Line.resize_rack(edit self, size: RackSize) {
+  claim @press.size == size and @press.tiles == old @press.tiles and @now == old @now
+
+  @press.resize(size)
+}
 
 // No piece is lost or copied. Once its tile has been released, it's in just one place: on its way,
 // in the rack or in a printed tile. In the last two, it's with its own tile's pieces.
