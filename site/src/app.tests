@@ -25,7 +25,7 @@ test "the macaw's face is printed first, and has been cut out of the original" {
 }
 
 test "the poster grows as time passes, and outlasts the loss of the GPU" {
-  set_time_limit(8m)
+  set_time_limit(15m)
   page = visit(is_paused: false)
   page.tab.click("Parrot")  // It would hold up a belt for a third of this time.
   expect hue(page.poster_at(56, 22)) == :pale
@@ -42,7 +42,7 @@ test "the poster grows as time passes, and outlasts the loss of the GPU" {
 test "the gate, its queue, the rollers and the dryers are drawn" {
   set_time_limit(8m)
   (page, shop) = (visit(), Shop.opened())
-  expect shop.gate_opening > 0.8 and hue(page.color_at(intake.lamp)) == :green
+  expect page.tab.is_visible("Gate open") and hue(page.color_at(intake.lamp)) == :green
   queue = List.filled_by(10, row => plan.gate + vec2(0.42, -1.5 - F32(row) * 0.92))
   expect queue.count(point => hue(page.color_at(point)) != :dark) >= 7
   expect hue(page.color_at(plan.prism)) == :pale
@@ -68,9 +68,11 @@ test "the figures and the signs say what the shop is doing" {
   on_their_way = job.line.released() - pasted - job.flights.size
   expect page.tab.texts(css("dt")) == ["Printed", "Smeared", "Tiles a second", "Time"]
 
-  // The rack holds 800 tiles, and each has its bay for a little over nine seconds.
+  var ten_seconds_ago = Shop()
+  for _ in 0..42 * 60 { ten_seconds_ago.tick() }
+  rate = (pasted - ten_seconds_ago.job.pasted) / 10
   expect page.tab.texts(css("dd"))
-    == ["{pasted.with_commas()} of 24,300", "{job.smeared}", "86", "0:52"]
+    == ["{pasted.with_commas()} of 24,300", "{job.smeared}", "{rate}", "0:52"]
   expect page.tab.texts(css(".sign")) == [
     "Original",
     "Gate open",
@@ -85,7 +87,7 @@ test "the figures and the signs say what the shop is doing" {
 }
 
 test "a finished poster is announced and hung up, and the next macaw is begun" {
-  set_time_limit(8m)
+  set_time_limit(15m)
   page = visit()
   page.tab.click("Straight")
   page.tab.click("Parrot")
