@@ -7,13 +7,14 @@ import ./press { Arrival, Press, RackSize }
 import ./trip { Conveyor, Trip, ticks_per_second }
 
 // `riding` has every piece that's between the gate and the rack. `released_at` has the tick at
-// which each tile passed the gate.
+// which each tile passed the gate, and `shrunk_at` the one at which the rack last shrank.
 pub type Line {
   pub readonly tile_count: Size,
   pub readonly press: Press,
   pub readonly riding: Map<Piece, Trip> = Map(),
   pub readonly released_at: List<Int> = [],
   pub readonly now: Int = 0,
+  pub readonly shrunk_at: ProofOnly<Int?> = proof_only(none),
 }
   // Every tile that has passed the gate was given a bay.
   claim @released_at.size == @press.tiles.size <= @tile_count
@@ -21,6 +22,21 @@ pub type Line {
   // A shelf is kept empty for each piece on a belt, and each empty shelf's piece is on its way.
   claim every piece: Piece { @riding.has(piece) == @press.awaits(piece) }
   claim every piece, trip in @riding { is_on_schedule(trip, @now - @released_at[piece.tile]) }
+
+  // A tile whose bay is beyond the rack's size was on its way before the rack shrank.
+  claim every tile, stage in @press.tiles {
+    if stage is :reserved(at) and at >= @press.size {
+      @shrunk_at is some(tick) and @released_at[tile] <= tick
+    }
+  }
+
+  claim every tick in @released_at { tick <= @now }
+  claim every method {
+    @shrunk_at == if @press.size < old @press.size { @now } else { old @shrunk_at }
+  }
+  claim every method except [resize_rack] {
+    @press.size == old @press.size and @press.bays.size == old @press.bays.size
+  }
 
   // What has been printed stays as it is, and so does the time at which each tile was released.
   claim every method {
@@ -34,6 +50,9 @@ spec fn is_on_schedule(trip: Trip, waited: Int) -> Bool {
 }
 
 pub fn Line.new(tile_count: Size, rack_size: RackSize) -> Line {
+  claim result.tile_count == tile_count and result.press.size == rack_size
+  claim result.released_at.is_empty() and result.now == 0 and result.shrunk_at is none
+
   Line { tile_count, press: Press(rack_size) }
 }
 
@@ -111,7 +130,9 @@ fn clock_ran_out() -> never { panic("the line has run for billions of years") }
 
 pub fn Line.resize_rack(edit self, size: RackSize) {
   claim @press.size == size and @press.tiles == old @press.tiles and @now == old @now
+  claim @press.bays.size <= max(size, old @press.bays.size)
 
+  @shrunk_at = proof_only(if size < @press.size { @now } else { @shrunk_at })
   @press.resize(size)
 }
 
@@ -145,6 +166,25 @@ pub proof fn prints_in_time(line: Line, tile: Int) {
   claim line.press.is_printed(tile) or line.now - line.released_at[tile] <= 64 * ticks_per_second
 
   has_piece_coming(line, tile)
+}
+
+// The rack's size limits the tiles that are on their way, apart from those that a shrinking left in
+// its extra bays. Within 64 seconds, those are gone.
+pub proof fn keeps_to_rack_size(line: Line) {
+  spec press = line.press
+  spec on_their_way = press.tiles.count(stage => stage is :reserved(_))
+  spec left_over = press.bays[press.size..].count(place => place is not none)
+
+  claim on_their_way <= press.size + left_over <= press.bays.size <= 1000
+  claim on_their_way <= press.size
+    or (line.shrunk_at is some(tick) and line.now - tick <= 64 * ticks_per_second)
+
+  // The whole of that size can be used.
+  claim if on_their_way < press.size and line.released() < line.tile_count { line.is_gate_open() }
+
+  if press.bays[press.size..].first_where(place => place is not none) is some(some(bay)) {
+    prints_in_time(line, bay.tile)
+  }
 }
 
 // The line can't come to a halt. Until the picture is done, the gate is open or a piece is moving.

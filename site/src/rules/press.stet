@@ -35,6 +35,16 @@ pub type Press {
     }
   }
 
+  // As many bays are taken as there are tiles on their way.
+  claim @bays.count(place => place is not none) == @tiles.count(stage => stage is :reserved(_))
+
+  // A bay beyond the rack's size never takes a new tile.
+  claim every method {
+    every at in @size..@bays.size {
+      if @bays[at] is some(bay) { (old @tiles).get(bay.tile) == :reserved(at) }
+    }
+  }
+
   // A bay holds only its own tile's pieces, and a full set is never left waiting.
   claim every place in @bays {
     if place is some(bay) { are_own(bay.shelves, bay.tile) and not is_full(bay.shelves) }
@@ -85,7 +95,12 @@ pub fn Press.awaits(self, piece: Piece) -> Bool {
   @bays[at] is some(bay) and bay.shelves[Int(piece.ink)] is none
 }
 
-pub fn Press.reserved(self) -> Int { @bays.count(bay => bay is not none) }
+// How many tiles are on their way.
+pub fn Press.reserved(self) -> Int {
+  claim result == @tiles.count(stage => stage is :reserved(_))
+
+  @bays.count(bay => bay is not none)
+}
 
 pub fn Press.has_room(self) -> Bool { @bays[..@size].has(none) }
 
@@ -140,6 +155,7 @@ pub fn Press.shelve(edit self, arrival: Arrival) -> Bool {
 // Shrinking the rack turns no tile out. Call this again to close the bays that have since emptied.
 pub fn Press.resize(edit self, size: RackSize) {
   claim @size == size and @tiles == old @tiles
+  claim @bays.size <= max(size, old @bays.size)
   claim @bays.size == size or @bays[@bays.size - 1] is not none
   claim every piece: Piece { @awaits(piece) == old @awaits(piece) }
 
