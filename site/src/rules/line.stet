@@ -38,6 +38,18 @@ pub type Line {
     @press.size == old @press.size and @press.bays.size == old @press.bays.size
   }
 
+  // A piece stays as wet as it was when it reached the rack, through the press and after it.
+  claim every method {
+    every piece: Piece {
+      if old @press.wetness_of(piece) is some(wetness) { @press.wetness_of(piece) == wetness }
+    }
+  }
+
+  // Only time moves or dries a piece that's on its way.
+  claim every method except [tick] {
+    @now == old @now and every piece, trip in old @riding { @riding.get(piece) == trip }
+  }
+
   // What has been printed stays as it is, and so does the time at which each tile was released.
   claim every method {
     (old @released_at).is_prefix_of(@released_at) and every tile, stage in old @press.tiles {
@@ -70,6 +82,13 @@ pub fn Line.release(edit self, wetness: [Wetness; 4]) -> Bool {
   claim result == old @is_gate_open() and @tile_count == old @tile_count
   claim if result { @released_at == old @released_at + [@now] } else { identical(self, old self) }
 
+  // Each piece starts with the wetness that's given for its own ink.
+  claim if result {
+    every ink: Ink {
+      @riding.get(Piece { tile: old @released_at.size, ink }) == Trip(wetness[Int(ink)])
+    }
+  }
+
   tile = @released_at.size
   if tile == @tile_count or not @press.reserve() { return false }
   @released_at.push(@now)
@@ -91,8 +110,17 @@ pub fn Line.tick(edit self, conveyors: [Conveyor; 4]) -> List<Int> {
     result.has(tile) == (@press.is_printed(tile) and not old @press.is_printed(tile))
   }
 
+  // Each piece moves by its own ink's conveyor, and reaches the rack as wet as its trip left it.
+  claim every piece, trip in old @riding {
+    has_become(self, piece, trip.advanced(conveyors[Int(piece.ink)]))
+  }
+
   @now = @now.checked_add(1) else clock_ran_out()
   for piece, edit trip in @riding { trip.advance(conveyors[Int(piece.ink)]) }
+  spec moved = @riding
+  prove every piece, trip in old @riding {
+    moved.get(piece) == trip.advanced(conveyors[Int(piece.ink)])
+  }
 
   var arrived = List<Piece>(), printed = List<Int>()
   for piece, trip in @riding {
@@ -103,6 +131,8 @@ pub fn Line.tick(edit self, conveyors: [Conveyor; 4]) -> List<Int> {
     invariant every at, early in arrived {
       @riding.has(early) and not _rest.has(early) and not arrived[..at].has(early)
     }
+
+    invariant every early in arrived { @riding[early].is_over() }
 
     if trip.is_over() { arrived.push(piece) }
   }
@@ -118,12 +148,28 @@ pub fn Line.tick(edit self, conveyors: [Conveyor; 4]) -> List<Int> {
     }
 
     invariant every later in at..arrived.size { @riding.has(arrived[later]) }
+    invariant every other, trip in moved {
+      if @riding.has(other) {
+        @riding[other] == trip
+      } else {
+        trip.is_over() and @press.wetness_of(other) == trip.wetness
+      }
+    }
 
     trip = @riding.swap_remove(piece) else panic("a piece arrives only once")
     if @press.shelve(Arrival { piece, wetness: trip.wetness }) { printed.push(piece.tile) }
   }
 
   printed
+}
+
+// The piece has got as far as `trip` says, which may be to the rack.
+pub spec fn has_become(line: Line, piece: Piece, trip: Trip) -> Bool {
+  if trip.is_over() {
+    line.press.wetness_of(piece) == trip.wetness and not line.riding.has(piece)
+  } else {
+    line.riding.get(piece) == trip
+  }
 }
 
 fn clock_ran_out() -> never { panic("the line has run for billions of years") }

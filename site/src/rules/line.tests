@@ -43,6 +43,21 @@ test "each piece is printed as wet as its own belt left it" {
   expect used.filter_map(shelf => shelf?.wetness) == [780, 600, 300, 0]
 }
 
+test "a dryer holds and dries only the ink whose belt it's on" {
+  dried = each(Ink.cyan, Ink.magenta, Ink.yellow, Ink.black)
+  var line = Line(1, 20), conveyors = at_paces([1000; 4])
+  conveyors[Int(dried)].dryers.push(30_000)
+  expect line.release(evenly_wet)
+  for _ in 0..60 + 120 + 24 { _ = line.tick(conveyors) }
+  expect line.riding.keys() == [Piece { tile: 0, ink: dried }]
+
+  while line.tick(conveyors).is_empty() {}
+  :printed(_, used) = line.press.tiles[0] else panic("the tile was printed")
+  for ink in Ink.all {
+    expect used[Int(ink)]?.wetness == if ink == dried { 780 - 72 * 6 } else { 780 }
+  }
+}
+
 type FewBays = Int where 20 <= it <= 40
 type Meddling = resize(FewBays) | set_pace(Ink, Pace) | add_dryer(Ink, BeltPlace) | wait(u8)
 

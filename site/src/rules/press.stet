@@ -57,6 +57,13 @@ pub type Press {
     }
   }
 
+  // A piece stays as wet as it was when it reached the rack.
+  claim every method {
+    every piece: Piece {
+      if old @wetness_of(piece) is some(wetness) { @wetness_of(piece) == wetness }
+    }
+  }
+
   // A printed tile is never changed, or printed again.
   claim every method {
     every tile, stage in old @tiles {
@@ -95,6 +102,14 @@ pub fn Press.awaits(self, piece: Piece) -> Bool {
   @bays[at] is some(bay) and bay.shelves[Int(piece.ink)] is none
 }
 
+// How wet a piece is, if it's on its shelf or in its printed tile.
+pub spec fn Press.wetness_of(self, piece: Piece) -> Wetness? {
+  match try @tiles.get(piece.tile) {
+    :reserved(at) => (try @bays[at]).shelves[Int(piece.ink)]?.wetness
+    :printed(_, used) => used[Int(piece.ink)]?.wetness
+  }
+}
+
 // How many tiles are on their way.
 pub fn Press.reserved(self) -> Int {
   claim result == @tiles.count(stage => stage is :reserved(_))
@@ -130,6 +145,7 @@ pub fn Press.shelve(edit self, arrival: Arrival) -> Bool {
   proved require @awaits(arrival.piece)
   claim never panics
   claim result == @is_printed(arrival.piece.tile)
+  claim @wetness_of(arrival.piece) == arrival.wetness
   claim @tiles.size == old @tiles.size and @size == old @size
   claim every tile in 0..@tiles.size {
     tile == arrival.piece.tile or @tiles[tile] == (old @tiles)[tile]

@@ -47,6 +47,7 @@ pub type Trip {
 
 pub fn Trip.new(wetness: Wetness) -> Trip {
   claim result.age == 0 and not result.is_over()
+  claim result.wetness == wetness and result.distance == -chute_length and result.turn_left == 0
 
   Trip { wetness }
 }
@@ -56,7 +57,23 @@ pub fn Trip.is_over(self) -> Bool { @distance >= belt_end + hop_length }
 
 pub fn Trip.advance(edit self, conveyor: Conveyor) {
   proved require not @is_over()
+  spec was = old self
+  spec is_riding = was.turn_left == 0 and 0 <= was.distance < belt_end
+
   claim @age == old @age + 1 and @wetness <= old @wetness
+  claim if is_riding { @distance == was.distance + conveyor.pace }
+  claim if was.turn_left > 0 {
+    @distance == was.distance and @turn_left == was.turn_left - 1
+  }
+
+  // A dryer takes a piece just when it comes by wet, and has a turn left.
+  claim if was.turn_left == 0 {
+    (@turn_left > 0)
+      == (is_riding
+        and @wetness > dry_enough
+        and was.turns < most_dryers
+        and any place in conveyor.dryers { was.distance < place <= @distance })
+  }
 
   @age += 1
   if @turn_left > 0 {
@@ -77,4 +94,13 @@ pub fn Trip.advance(edit self, conveyor: Conveyor) {
   } else {
     @distance += off_belt_pace
   }
+}
+
+// The trip as it is a tick later. Claims use this, since they can't call what edits.
+pub fn Trip.advanced(self, conveyor: Conveyor) -> Trip {
+  proved require not @is_over()
+
+  var later = copy self
+  later.advance(conveyor)
+  later
 }
