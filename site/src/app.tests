@@ -64,15 +64,15 @@ test "the gate, its queue, the rollers and the dryers are drawn" {
 test "the figures and the signs say what the shop is doing" {
   set_time_limit(8m)
   (page, job) = (visit(), Shop.opened().job)
-  pasted = job.sheet.count(mark => mark != 0)
+  pasted = job.sheet.marks.count(mark => mark != 0)
   on_their_way = job.line.released() - pasted - job.flights.size
   expect page.tab.texts(css("dt")) == ["Printed", "Smeared", "Tiles a second", "Time"]
 
   var ten_seconds_ago = Shop()
   for _ in 0..42 * 60 { ten_seconds_ago.tick() }
-  rate = (pasted - ten_seconds_ago.job.pasted) / 10
+  rate = (pasted - ten_seconds_ago.job.sheet.pasted) / 10
   expect page.tab.texts(css("dd"))
-    == ["{pasted.with_commas()} of 24,300", "{job.smeared}", "{rate}", "0:52"]
+    == ["{pasted.with_commas()} of 24,300", "{job.sheet.smeared}", "{rate}", "0:52"]
   expect page.tab.texts(css(".sign")) == [
     "Original",
     "Gate open",

@@ -20,9 +20,9 @@ pub view Title() {
 pub view Figures() {
   <dl class="figures">
     <Figure label="Printed">
-      "{state.shop.job.pasted.with_commas()} of {tiling.cell_count.with_commas()}"
+      "{state.shop.job.sheet.pasted.with_commas()} of {tiling.cell_count.with_commas()}"
     </Figure>
-    <Figure label="Smeared">{state.shop.job.smeared.with_commas()}</Figure>
+    <Figure label="Smeared">{state.shop.job.sheet.smeared.with_commas()}</Figure>
     <Figure label="Tiles a second">"{state.shop.tiles_per_second()}"</Figure>
     <Figure label="Time">{minutes_and_seconds(state.shop.job.seconds())}</Figure>
   </dl>
@@ -88,10 +88,10 @@ task announce {
   run while state.shop.job.is_done()
 
   job = state.shop.job
-  verdict = if job.smeared == 0 {
+  verdict = if job.sheet.smeared == 0 {
     "without a smear"
   } else {
-    "with {job.smeared.with_noun("smeared tile", "smeared tiles")}"
+    "with {job.sheet.smeared.with_noun("smeared tile", "smeared tiles")}"
   }
 
   toasts.show(

@@ -4,8 +4,8 @@ import graphics { RenderPass, Texture }
 import shading { Quad, cos, direction, exp, random, saturate, smoothstep, srgb, transparent, vec2 }
 import ../art/separation
 import ../rules/pieces { Ink }
+import ../rules/sheet { Mark }
 import ../shop/gallery
-import ../shop/job { Mark }
 import ../shop/plan { Area }
 import ../shop/shop { Shop }
 import ./lens { Lens, coat, distance_to, draw_one }

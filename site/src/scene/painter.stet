@@ -32,7 +32,7 @@ pub fn Painter.new(shop: Shop) -> Painter {
   gallery = shop.gallery.map(finished => Hung {
     edition: finished.edition,
     picture: Artwork(plumage.of_edition(finished.edition)).paint(),
-    marks: gpu.Buffer.of(finished.sheet),
+    marks: gpu.Buffer.of(finished.marks),
   })
 
   Painter {
@@ -68,7 +68,7 @@ pub fn Painter.draw(edit self, canvas: HTMLCanvasElement, shop: Shop, handle: Ha
 
 fn Painter.draw_sheet(self, edit pass: RenderPass, shop: Shop, lens: Lens) {
   area = hanging.sheet_area(shop, lens)
-  poster.draw_sheet(edit pass, area, @picture, gpu.Buffer.of(shop.job.sheet), lens)
+  poster.draw_sheet(edit pass, area, @picture, gpu.Buffer.of(shop.job.sheet.marks), lens)
 }
 
 fn Painter.draw_line(self, edit pass: RenderPass, shop: Shop, lens: Lens) {

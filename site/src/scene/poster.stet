@@ -5,7 +5,8 @@ import shading { Rgb, Rgba, Vec2, Vec4, fract, noise, smoothstep, srgb, vec2, wh
 import ../art/artwork
 import ../art/separation { Inks, halftone, overprint, separate }
 import ../rules/pieces { Ink }
-import ../shop/job { Mark }
+import ../rules/sheet { Mark, blank }
+import ../shop/job
 import ../shop/plan { Area }
 import ../shop/tiling { tile_size }
 import ./lens { Lens, coat, distance_to, draw_one, lit, shadow }
@@ -35,7 +36,7 @@ pub fn draw_sheet(
     var paint = paper_at(point, close_up)
     if distance_to(whole_picture, point) < 0 {
       mark = marks.items()[tiling.cell_at(point)]
-      color = if mark == job.blank {
+      color = if mark == blank {
         sketch_at(point, picture)
       } else {
         print_at(point, picture, job.smear_of(mark), close_up)

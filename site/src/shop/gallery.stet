@@ -1,15 +1,16 @@
 // The last few posters that were finished, which hang in a corner of the floor.
 import shading { vec2 }
 import ../art/artwork
-import ./job { Job, Mark }
+import ../rules/sheet { Mark }
+import ./job { Job }
 import ./plan { Area }
 
 pub const hooks = 4
 
-pub data Poster { edition: Size, sheet: List<Mark>, seconds: Int }
+pub data Poster { edition: Size, marks: List<Mark>, seconds: Int }
 
 pub fn Poster.of(job: Job) -> Poster {
-  Poster { edition: job.edition, sheet: job.sheet, seconds: job.seconds() }
+  Poster { edition: job.edition, marks: job.sheet.marks, seconds: job.seconds() }
 }
 
 // Once every hook is taken, a new poster replaces the oldest.

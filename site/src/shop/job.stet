@@ -1,13 +1,14 @@
 // The printing of one poster. It feeds the line with the picture's tiles, and pastes each one that
 // leaves the press onto the sheet.
-import shading { Rgba, Vec4, rgba, saturate, vec4 }
+import shading { Rgba, Vec4, vec4 }
 import ../art/artwork { Artwork }
 import ../art/plumage { Species }
 import ../art/separation
 import ../rules/line { Line }
 import ../rules/pieces { Ink, Wetness, soaked }
-import ../rules/press { Arrival, RackSize }
-import ../rules/trip { Conveyor, dry_enough, ticks_per_second }
+import ../rules/press { RackSize }
+import ../rules/sheet { Mark, Sheet, blank, is_smeared, mark_for }
+import ../rules/trip { Conveyor, ticks_per_second }
 import ./tiling { Cell }
 
 // The gate lets out a row of up to `lanes` tiles at a time.
@@ -19,7 +20,7 @@ pub const flight_ticks = 140
 
 pub data Flight { tile: Int, left_at: Int }
 
-// `sheet` has a mark for each cell. `smeared` counts the pasted tiles that had a wet piece.
+// `cells` has each tile's cell, and `flights` the tiles that are between the press and the sheet.
 // One tile at a time is `followed`, from the gate to the sheet, for the viewer to watch.
 pub type Job {
   pub readonly edition: Size,
@@ -27,21 +28,52 @@ pub type Job {
   pub readonly cells: List<Cell>,
   pub readonly line: Line,
   pub readonly flights: Deque<Flight> = Deque(),
-  pub readonly sheet: List<Mark>,
-  pub readonly pasted: Int = 0,
-  pub readonly smeared: Int = 0,
+  pub readonly sheet: Sheet,
   pub readonly followed: Int = 0,
   last_smeared_at: [Int?; 4] = [none; 4],
 }
+  // Each cell has one tile, which no other cell has.
+  claim @line.tile_count == @cells.size == @sheet.marks.size == tiling.cell_count
+  claim tiling.is_one_to_one(@cells)
 
-// A mark has a byte for each ink, so that a whole sheet is quick to send to the GPU. The byte is 0
-// on bare paper, 1 where the ink is crisp, and more where it's smeared.
-pub type Mark = u32
-pub const blank: Mark = 0
+  // A cell is blank until its own tile has been printed and has landed. Then it has that tile's
+  // mark.
+  claim every tile, cell in @cells {
+    @sheet.marks[cell] == mark_due(@line, @flights.items(), tile)
+  }
 
-fn mark_for(smear: Vec4) -> Mark {
-  bytes = (smear * 254 + 1) / 255
-  rgba(bytes.x, bytes.y, bytes.z, bytes.w).to_bytes()
+  // Only printed tiles fly, each once, and they land in the order in which they left.
+  claim are_in_order(@flights.items())
+  claim every flight in @flights {
+    @line.press.is_printed(flight.tile) and 0 <= @line.now - flight.left_at < flight_ticks
+  }
+
+  // A tile that has been pasted stays as it is.
+  claim every method {
+    @edition == old @edition
+      and @cells == old @cells
+      and every cell, mark in old @sheet.marks { mark == blank or @sheet.marks[cell] == mark }
+  }
+
+spec fn mark_due(line: Line, flights: [Flight], tile: Int) -> Mark {
+  if line.press.tiles.get(tile) is some(:printed(_, used)) and not is_flying(flights, tile) {
+    mark_for(used)
+  } else {
+    blank
+  }
+}
+
+spec fn is_flying(flights: [Flight], tile: Int) -> Bool {
+  any flight in flights { flight.tile == tile }
+}
+
+spec fn are_in_order(flights: [Flight]) -> Bool {
+  every later in 0..flights.size {
+    every earlier in 0..later {
+      flights[earlier].tile != flights[later].tile
+        and flights[earlier].left_at <= flights[later].left_at
+    }
+  }
 }
 
 // How badly each ink is smeared, from 0 to 1.
@@ -51,12 +83,15 @@ pub fn smear_of(mark: Mark) -> Vec4 {
 }
 
 pub fn Job.new(edition: Size, rack_size: RackSize) -> Job {
+  claim result.edition == edition and result.line.press.size == rack_size
+  claim result.line.released_at.is_empty() and result.sheet.pasted == 0
+
   Job {
     edition,
     artwork: Artwork(plumage.of_edition(edition)),
     cells: tiling.order(tiling.pattern_of(edition)),
     line: Line(tiling.cell_count, rack_size),
-    sheet: List.filled(tiling.cell_count, blank),
+    sheet: Sheet(tiling.cell_count),
   }
 }
 
@@ -64,18 +99,45 @@ pub fn Job.species(self) -> Species { plumage.of_edition(@edition) }
 
 pub fn Job.seconds(self) -> Int { @line.now / ticks_per_second }
 
-pub fn Job.is_done(self) -> Bool { @pasted == tiling.cell_count }
+pub fn Job.is_done(self) -> Bool {
+  claim result == every mark in @sheet.marks { mark != blank }
+
+  @sheet.is_full()
+}
 
 pub fn Job.resize_rack(edit self, size: RackSize) { @line.resize_rack(size) }
 
 pub fn Job.tick(edit self, conveyors: [Conveyor; 4]) {
   if @line.now % ticks_between_rows == 0 { @release_row() }
-  for tile in @line.tick(conveyors) { @flights.push_back(Flight { tile, left_at: @line.now }) }
+  printed = @line.tick(conveyors)
+  take_off(edit @flights, printed, @line.now)
 
   while @flights.first() is some(flight) and @line.now - flight.left_at >= flight_ticks {
-    @paste(flight.tile)
+    invariant @sheet.marks.size == tiling.cell_count and are_in_order(@flights.items())
+    invariant every tile, cell in @cells {
+      @sheet.marks[cell] == mark_due(@line, @flights.items(), tile)
+    }
+
+    invariant every other in @flights {
+      @line.press.is_printed(other.tile) and 0 <= @line.now - other.left_at <= flight_ticks
+    }
+
+    invariant every cell, mark in old @sheet.marks { mark == blank or @sheet.marks[cell] == mark }
+
+    tile = flight.tile
+    :printed(_, used) = @line.press.tiles[tile] else panic("only a printed tile leaves the press")
+    mark = mark_for(used)
+    @sheet.paste(@cells[tile], mark)
     @flights.pop_front()
+    note_smears(edit @last_smeared_at, mark, @line.now)
+    if tile == @followed { @followed = @line.released() }
   }
+}
+
+fn take_off(edit flights: Deque<Flight>, tiles: [Int], now: Int) {
+  claim flights.items() == (old flights).items() + tiles.map(tile => Flight { tile, left_at: now })
+
+  for tile in tiles { flights.push_back(Flight { tile, left_at: now }) }
 }
 
 // The more ink a piece carries, the wetter it starts.
@@ -89,26 +151,13 @@ fn Job.release_row(edit self) {
 
 fn wetness(amount: F32) -> Wetness { (amount * F32(soaked)).to_int_clamped(0, soaked) }
 
-fn Job.paste(edit self, tile: Int) {
-  :printed(_, used) = @line.press.tiles[tile] else panic("only a printed tile leaves the press")
-  smear = vec4(smear_for(used[0]), smear_for(used[1]), smear_for(used[2]), smear_for(used[3]))
-  @sheet[@cells[tile]] = mark_for(smear)
-  @pasted += 1
-  if tile == @followed { @followed = @line.released() }
-  if smear != Vec4.zero() { @smeared += 1 }
-  for k in 0..4 {
-    if smear.component(k) > 0 { @last_smeared_at[k] = @line.now }
+fn note_smears(edit last_smeared_at: [Int?; 4], mark: Mark, now: Int) {
+  for ink in Ink.all {
+    if is_smeared(mark, ink) { last_smeared_at[Int(ink)] = now }
   }
 }
 
 // Whether this ink has smeared a tile in the last three seconds.
 pub fn Job.is_smearing(self, ink: Ink) -> Bool {
   @last_smeared_at[Int(ink)] is some(tick) and @line.now - tick < 3 * ticks_per_second
-}
-
-// Even a piece that's only just too wet leaves a smear that can be seen.
-fn smear_for(shelf: Arrival?) -> F32 {
-  arrival = shelf else panic("a printed tile has all four pieces")
-  if arrival.wetness <= dry_enough { return 0 }
-  saturate(0.2 + F32(arrival.wetness - dry_enough) / 450)
 }

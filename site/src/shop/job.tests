@@ -10,7 +10,7 @@ test "a whole poster is printed, with one tile in every cell" {
   set_time_limit(120s)
   var job = Job(0, 1000)
   run(edit job, quick_and_dry, 13_000)
-  expect job.is_done() and not job.sheet.has(blank)
+  expect job.is_done() and not job.sheet.marks.has(blank)
   expect job.flights.is_empty() and job.line.riding.is_empty()
 }
 
@@ -26,11 +26,11 @@ test "heavy ink smears on quick belts, unless they have dryers" {
   var wet = Job(0, 200), dry = Job(0, 200)
   run(edit wet, Conveyor { pace: 1000 }, 900)
   run(edit dry, quick_and_dry, 900)
-  expect wet.smeared > wet.pasted / 2
+  expect wet.sheet.smeared > wet.sheet.pasted / 2
   expect wet.is_smearing(:magenta) and not dry.is_smearing(:magenta)
-  expect dry.pasted > 200 and dry.smeared == 0
+  expect dry.sheet.pasted > 200 and dry.sheet.smeared == 0
 
   // The macaw's red crown has much magenta, and little cyan.
-  crown = smear_of(wet.sheet[tiling.cell_at(shading.vec2(37.5, 20))])
+  crown = smear_of(wet.sheet.marks[tiling.cell_at(shading.vec2(37.5, 20))])
   expect crown.y > 0.5 and crown.x < 0.001
 }

@@ -86,7 +86,7 @@ pub fn Shop.tick(edit self) {
 
   @gate_opening = mix(@gate_opening, if @job.line.is_gate_open() { 1 } else { 0 }, 0.12)
   if @ticks % ticks_per_second == 0 {
-    @tallies.push_back(@job.pasted)
+    @tallies.push_back(@job.sheet.pasted)
     if @tallies.size > 11 { @tallies.pop_front() }
   }
 }

@@ -1,10 +1,12 @@
+import ../rules/sheet { blank }
+
 fn run(edit shop: Shop, seconds: Int) {
   for _ in 0..seconds * ticks_per_second { shop.tick() }
 }
 
 fn pasted_in_half_a_minute(take shop: Shop) -> Int {
   run(edit shop, 30)
-  shop.job.pasted
+  shop.job.sheet.pasted
 }
 
 // The black belt takes over nine seconds, so there's time to fill the rack and print it twice.
@@ -46,9 +48,7 @@ test "each finished poster is hung up, and the gallery keeps the last four" {
   expect shop.gallery.map(poster => poster.edition) == [1, 2, 3, 4]
 
   // The gate takes 202 seconds to let out 24,300 tiles, and the last of them needs about ten more.
-  expect shop.gallery.all(
-    poster => 208 <= poster.seconds <= 213 and not poster.sheet.has(job.blank)
-  )
+  expect shop.gallery.all(poster => 208 <= poster.seconds <= 213 and not poster.marks.has(blank))
 }
 
 test "the parrot fills the rack with three inks and shuts the gate, but printing goes on after it" {
@@ -64,7 +64,7 @@ test "the parrot fills the rack with three inks and shuts the gate, but printing
 
   sent = shop.job.line.released()
   run(edit shop, 15)
-  expect shop.job.pasted >= sent
+  expect shop.job.sheet.pasted >= sent
 }
 
 fn on_their_way(shop: Shop) -> List<Int> {

@@ -31,11 +31,16 @@ pub fn pattern_of(edition: Size) -> Pattern { Pattern.all[edition % Pattern.all.
 pub fn order(pattern: Pattern) -> List<Cell> {
   // Every cell gets a tile, and none gets two.
   claim is_permutation(result, range_list(0, cell_count))
+  claim result.size == cell_count and is_one_to_one(result)
 
   turns = List.filled_by(cell_count, cell => turn_of(center_of(cell), pattern) + random(cell) * 2.5)
   var cells: List<Cell> = List.filled_by(cell_count, cell => cell)
   cells.sort_by(cell => (turns[cell] * 1000).to_int_clamped())
   cells
+}
+
+pub spec fn is_one_to_one(cells: [Cell]) -> Bool {
+  cells.all_distinct(cell => cell) and every cell: Cell { cells.has(cell) }
 }
 
 // Points that have lower numbers are printed sooner.
