@@ -61,6 +61,7 @@ pub fn Trip.advance(edit self, conveyor: Conveyor) {
   spec is_riding = was.turn_left == 0 and 0 <= was.distance < belt_end
 
   claim @age == old @age + 1 and @wetness <= old @wetness
+  claim if not is_riding and was.turn_left == 0 { @wetness == was.wetness }
   claim if is_riding { @distance == was.distance + conveyor.pace }
   claim if was.turn_left > 0 {
     @distance == was.distance and @turn_left == was.turn_left - 1

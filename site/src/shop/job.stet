@@ -4,11 +4,11 @@ import shading { Rgba, Vec4, vec4 }
 import ../art/artwork { Artwork }
 import ../art/plumage { Species }
 import ../art/separation
-import ../rules/line { Line }
-import ../rules/pieces { Ink, Wetness, soaked }
+import ../rules/line { Line, has_become }
+import ../rules/pieces { Ink, Piece, Wetness, soaked }
 import ../rules/press { RackSize }
 import ../rules/sheet { Mark, Sheet, blank, is_smeared, mark_for }
-import ../rules/trip { Conveyor, ticks_per_second }
+import ../rules/trip { Conveyor, Trip, ticks_per_second }
 import ./tiling { Cell }
 
 // The gate lets out a row of up to `lanes` tiles at a time.
@@ -105,11 +105,37 @@ pub fn Job.is_done(self) -> Bool {
   @sheet.is_full()
 }
 
-pub fn Job.resize_rack(edit self, size: RackSize) { @line.resize_rack(size) }
+pub fn Job.resize_rack(edit self, size: RackSize) {
+  claim @line.press.size == size and identical(self, Job { ..old self, line: @line })
+
+  @line.resize_rack(size)
+}
 
 pub fn Job.tick(edit self, conveyors: [Conveyor; 4]) {
+  claim @line.now == old @line.now + 1 and @line.press.size == old @line.press.size
+
+  // Each piece moves by its own ink's conveyor, and starts as wet as that ink is in its own cell.
+  claim every piece, trip in old @line.riding {
+    has_become(@line, piece, trip.advanced(conveyors[Int(piece.ink)]))
+  }
+
+  claim every tile in old @line.released()..@line.released() {
+    every ink: Ink {
+      @line.riding.get(Piece { tile, ink })?.wetness
+        == fresh_wetness(@artwork, @cells[tile])[Int(ink)]
+    }
+  }
+
   if @line.now % ticks_between_rows == 0 { @release_row() }
+  spec loaded = @line
   printed = @line.tick(conveyors)
+  prove every tile in old @line.released()..@line.released() {
+    every ink: Ink {
+      @line.riding.get(Piece { tile, ink })?.wetness
+        == loaded.riding.get(Piece { tile, ink })?.wetness
+    }
+  }
+
   take_off(edit @flights, printed, @line.now)
 
   while @flights.first() is some(flight) and @line.now - flight.left_at >= flight_ticks {
@@ -140,13 +166,31 @@ fn take_off(edit flights: Deque<Flight>, tiles: [Int], now: Int) {
   for tile in tiles { flights.push_back(Flight { tile, left_at: now }) }
 }
 
-// The more ink a piece carries, the wetter it starts.
 fn Job.release_row(edit self) {
+  spec first = old @line.released()
+
+  // A row is cut short only by the gate.
+  claim @line.released() == first + lanes
+    or (@line.released() < first + lanes and not @line.is_gate_open())
+  claim identical(self, Job { ..old self, line: @line })
+  claim @line.now == old @line.now and @line.press.size == old @line.press.size
+  claim every piece, trip in old @line.riding { @line.riding.get(piece) == trip }
+  claim every tile in first..@line.released() {
+    every ink: Ink {
+      @line.riding.get(Piece { tile, ink }) == Trip(fresh_wetness(@artwork, @cells[tile])[Int(ink)])
+    }
+  }
+
   for _ in 0..lanes {
     if not @line.is_gate_open() { return }
-    inks = separation.separate(@artwork.color_at(tiling.center_of(@cells[@line.released()])))
-    _ = @line.release([wetness(inks.x), wetness(inks.y), wetness(inks.z), wetness(inks.w)])
+    _ = @line.release(fresh_wetness(@artwork, @cells[@line.released()]))
   }
+}
+
+// The more ink a piece carries, the wetter it starts.
+fn fresh_wetness(artwork: Artwork, cell: Cell) -> [Wetness; 4] {
+  inks = separation.separate(artwork.color_at(tiling.center_of(cell)))
+  [wetness(inks.x), wetness(inks.y), wetness(inks.z), wetness(inks.w)]
 }
 
 fn wetness(amount: F32) -> Wetness { (amount * F32(soaked)).to_int_clamped(0, soaked) }
@@ -160,4 +204,32 @@ fn note_smears(edit last_smeared_at: [Int?; 4], mark: Mark, now: Int) {
 // Whether this ink has smeared a tile in the last three seconds.
 pub fn Job.is_smearing(self, ink: Ink) -> Bool {
   @last_smeared_at[Int(ink)] is some(tick) and @line.now - tick < 3 * ticks_per_second
+}
+
+// A poster is done just when every tile has been through the gate and the press, and has landed.
+pub proof fn is_done_when_all_have_landed(job: Job) {
+  claim job.is_done()
+    == (job.flights.is_empty()
+      and every tile in 0..tiling.cell_count { job.line.press.is_printed(tile) })
+  claim if job.is_done() {
+    job.sheet.pasted == 24_300 and job.line.released() == 24_300 and job.line.riding.is_empty()
+  }
+
+  if job.flights.first() is some(flight) { prove job.sheet.marks[job.cells[flight.tile]] == blank }
+  prove every tile in 0..tiling.cell_count {
+    if job.is_done() {
+      job.sheet.marks[job.cells[tile]] != blank and job.line.press.is_printed(tile)
+    }
+  }
+
+  prove every cell: Cell {
+    if job.sheet.marks[cell] == blank {
+      not job.flights.is_empty()
+        or any tile in 0..tiling.cell_count { not job.line.press.is_printed(tile) }
+    }
+  } by {
+    prove job.cells.has(cell)
+  }
+
+  if job.is_done() { prove job.line.press.is_printed(tiling.cell_count - 1) }
 }

@@ -22,6 +22,25 @@ test "the gate lets out six tiles in every three ticks, until the rack is spoken
   expect job.line.released() == 40
 }
 
+test "each piece starts as wet as its own ink is heavy, in its own tile's cell" {
+  var job = Job(each(0..4), 120)
+  run(edit job, quick_and_dry, 58)  // The first row is still in the chute, where nothing dries.
+  expect job.line.riding.size == 4 * 120
+  for piece, trip in job.line.riding {
+    inks = separation.separate(job.artwork.color_at(tiling.center_of(job.cells[piece.tile])))
+    expect (F32(trip.wetness) - inks.dot(separation.only(piece.ink)) * 1000).abs() <= 1
+  }
+}
+
+test "a smear is drawn in the ink that made it" {
+  expect smear_of(0x01_01_01_01).length() < 0.001
+  for ink in Ink.all {
+    mark: Mark = 0x01_01_01_01 | (u32(0xff) << (8 * Int(ink)))
+    expect Ink.all.filter(other => is_smeared(mark, other)) == [ink]
+    expect (smear_of(mark) - separation.only(ink)).length() < 0.001
+  }
+}
+
 test "heavy ink smears on quick belts, unless they have dryers" {
   var wet = Job(0, 200), dry = Job(0, 200)
   run(edit wet, Conveyor { pace: 1000 }, 900)
