@@ -30,7 +30,7 @@ pub type Line {
     }
   }
 
-  claim every tick in @released_at { tick <= @now }
+  claim every tick in @released_at { tick <= last_release(@released_at) <= @now }
   claim every method {
     @shrunk_at == if @press.size < old @press.size { @now } else { old @shrunk_at }
   }
@@ -60,6 +60,9 @@ pub type Line {
 spec fn is_on_schedule(trip: Trip, waited: Int) -> Bool {
   trip.age == waited and not trip.is_over()
 }
+
+// The tick at which a tile last passed the gate. Before the first, it's the line's start.
+pub spec fn last_release(released_at: [Int]) -> Int { released_at.last() else 0 }
 
 pub fn Line.new(tile_count: Size, rack_size: RackSize) -> Line {
   claim result.tile_count == tile_count and result.press.size == rack_size
@@ -231,6 +234,15 @@ pub proof fn keeps_to_rack_size(line: Line) {
   if press.bays[press.size..].first_where(place => place is not none) is some(some(bay)) {
     prints_in_time(line, bay.tile)
   }
+}
+
+// The gate is shut only for want of tiles, or while some tile that it let out is still on its way.
+pub proof fn reopens_in_time(line: Line) {
+  claim line.is_gate_open()
+    or line.released() == line.tile_count
+    or line.now - last_release(line.released_at) <= 64 * ticks_per_second
+
+  if line.press.bays[0] is some(bay) { prints_in_time(line, bay.tile) }
 }
 
 // The line can't come to a halt. Until the picture is done, the gate is open or a piece is moving.

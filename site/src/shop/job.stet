@@ -4,11 +4,11 @@ import shading { Rgba, Vec4, vec4 }
 import ../art/artwork { Artwork }
 import ../art/plumage { Species }
 import ../art/separation
-import ../rules/line { Line, has_become }
+import ../rules/line { Line, has_become, last_release, prints_in_time, reopens_in_time }
 import ../rules/pieces { Ink, Piece, Wetness, soaked }
 import ../rules/press { RackSize }
 import ../rules/sheet { Mark, Sheet, blank, is_smeared, mark_for }
-import ../rules/trip { Conveyor, Trip, ticks_per_second }
+import ../rules/trip { Conveyor, Trip, longest_trip, ticks_per_second }
 import ./tiling { Cell }
 
 // The gate lets out a row of up to `lanes` tiles at a time.
@@ -48,12 +48,22 @@ pub type Job {
     @line.press.is_printed(flight.tile) and 0 <= @line.now - flight.left_at < flight_ticks
   }
 
+  claim every flight in @flights {
+    flight.left_at - @line.released_at[flight.tile] <= longest_trip + 1
+  }
+
+  // The gate is asked for more at every third tick, so it's never left idle.
+  claim @line.released() == tiling.cell_count
+    or last_row_before(@line.now) - last_release(@line.released_at) <= longest_trip
+
   // A tile that has been pasted stays as it is.
   claim every method {
     @edition == old @edition
       and @cells == old @cells
       and every cell, mark in old @sheet.marks { mark == blank or @sheet.marks[cell] == mark }
   }
+
+spec fn last_row_before(now: Int) -> Int { now - 1 - (now - 1).floor_mod(ticks_between_rows) }
 
 spec fn mark_due(line: Line, flights: [Flight], tile: Int) -> Mark {
   if line.press.tiles.get(tile) is some(:printed(_, used)) and not is_flying(flights, tile) {
@@ -114,6 +124,11 @@ pub fn Job.resize_rack(edit self, size: RackSize) {
 pub fn Job.tick(edit self, conveyors: [Conveyor; 4]) {
   claim @line.now == old @line.now + 1 and @line.press.size == old @line.press.size
 
+  // At every third tick, an open gate lets out more tiles.
+  claim if old @line.now % 3 == 0 and old @line.is_gate_open() {
+    @line.released() > old @line.released()
+  }
+
   // Each piece moves by its own ink's conveyor, and starts as wet as that ink is in its own cell.
   claim every piece, trip in old @line.riding {
     has_become(@line, piece, trip.advanced(conveyors[Int(piece.ink)]))
@@ -128,6 +143,13 @@ pub fn Job.tick(edit self, conveyors: [Conveyor; 4]) {
 
   if @line.now % ticks_between_rows == 0 { @release_row() }
   spec loaded = @line
+  proof reopens_in_time(loaded)
+  prove every tile in 0..loaded.released() {
+    loaded.press.is_printed(tile) or loaded.now - loaded.released_at[tile] <= longest_trip
+  } by {
+    prints_in_time(loaded, tile)
+  }
+
   printed = @line.tick(conveyors)
   prove every tile in old @line.released()..@line.released() {
     every ink: Ink {
@@ -145,7 +167,9 @@ pub fn Job.tick(edit self, conveyors: [Conveyor; 4]) {
     }
 
     invariant every other in @flights {
-      @line.press.is_printed(other.tile) and 0 <= @line.now - other.left_at <= flight_ticks
+      @line.press.is_printed(other.tile)
+        and 0 <= @line.now - other.left_at <= flight_ticks
+        and other.left_at - @line.released_at[other.tile] <= longest_trip + 1
     }
 
     invariant every cell, mark in old @sheet.marks { mark == blank or @sheet.marks[cell] == mark }
@@ -173,6 +197,10 @@ fn Job.release_row(edit self) {
   claim @line.released() == first + lanes
     or (@line.released() < first + lanes and not @line.is_gate_open())
   claim identical(self, Job { ..old self, line: @line })
+  claim if old @line.is_gate_open() {
+    @line.released() > first and last_release(@line.released_at) == @line.now
+  }
+
   claim @line.now == old @line.now and @line.press.size == old @line.press.size
   claim every piece, trip in old @line.riding { @line.riding.get(piece) == trip }
   claim every tile in first..@line.released() {
@@ -232,4 +260,23 @@ pub proof fn is_done_when_all_have_landed(job: Job) {
   }
 
   if job.is_done() { prove job.line.press.is_printed(tiling.cell_count - 1) }
+}
+
+// A tile is on the sheet within 67 seconds of passing the gate.
+pub proof fn lands_in_time(job: Job, tile: Int) {
+  require 0 <= tile < job.line.released()
+  claim job.sheet.marks[job.cells[tile]] != blank
+    or job.line.now - job.line.released_at[tile] <= 67 * ticks_per_second
+
+  prints_in_time(job.line, tile)
+}
+
+// Every poster gets finished. Until it is, another of its tiles passes the gate every 67 seconds.
+pub proof fn gets_finished(job: Job) {
+  claim job.is_done() or job.line.now - last_release(job.line.released_at) <= 67 * ticks_per_second
+
+  if job.line.released() == tiling.cell_count and job.sheet.marks.find(blank) is some(cell) {
+    prove job.cells.has(cell)
+    if job.cells.find(cell) is some(tile) { lands_in_time(job, tile) }
+  }
 }
