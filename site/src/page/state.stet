@@ -62,10 +62,7 @@ pub fn set_speed(chosen: Speed) { (@speed, @is_paused) = (chosen, false) }
 
 pub fn resize_rack(size: Int) { @shop.resize_rack(size.clamp(fewest_bays, most_bays)) }
 
-pub fn lay_belts(layout: Layout) {
-  seed = Random.below(1_000_000)
-  for edit belt in @shop.belts { belt.reroute(layout.rollers(belt.ink, seed)) }
-}
+pub fn lay_belts(layout: Layout) { @shop.lay_belts(layout, seed: Random.below(1_000_000)) }
 
 pub fn add_dryer(ink: Ink, place: BeltPlace) { _ = @shop.belt(ink).add_dryer(place) }
 

@@ -60,10 +60,14 @@ pub fn Belt.pace(self) -> Pace {
 // How long a piece is on the belt, if no dryer holds it.
 pub fn Belt.seconds(self) -> F64 { F64(belt_end) / F64(@pace() * ticks_per_second) }
 
+pub fn Belt.conveyor(self) -> Conveyor { Conveyor { pace: @pace(), dryers: @dryers } }
+
 // Moves the slats on by a tick, and says how the belt ran in it.
 pub fn Belt.run(edit self) -> Conveyor {
+  claim result == @conveyor()
+
   @traveled = (@traveled + @pace()) % belt_end
-  Conveyor { pace: @pace(), dryers: @dryers }
+  @conveyor()
 }
 
 pub fn Belt.spot_at(self, place: Int) -> Spot { @route.at(F32(place) / F32(belt_end)) }

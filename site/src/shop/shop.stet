@@ -1,13 +1,16 @@
 // The whole print shop: its four belts, its rack, and the poster that it's working on.
 import shading { mix, vec2 }
+import ../rules/line { has_become }
 import ../rules/pieces { Ink }
 import ../rules/press { RackSize }
+import ../rules/sheet { blank }
 import ../rules/trip { BeltPlace, ticks_per_second }
 import ./belt { Belt }
 import ./gallery { Poster }
 import ./job { Job }
 import ./layouts { Layout }
 import ./parrot { Parrot }
+import ./tiling
 
 const usual_rack_size = 800
 
@@ -19,7 +22,7 @@ const carrying_ticks = 2 * ticks_per_second
 // `gate_opening` follows it smoothly, from 0 to 1. `tallies` has the number of tiles that had been
 // pasted at each of the last few seconds. `admired` counts the ticks since the poster was finished.
 pub type Shop {
-  pub belts: [Belt; 4],
+  pub readonly belts: [Belt; 4],
   pub parrot: Parrot = Parrot(),
   pub readonly rack_size: RackSize,
   pub readonly job: Job,
@@ -29,6 +32,28 @@ pub type Shop {
   pub readonly gallery: List<Poster> = [],
   pub readonly admired: Int = 0,
 }
+  // The size that the viewer chose is the one that the gate goes by, from one poster to the next.
+  claim @job.line.press.size == @rack_size
+  claim every method except [belt, resize_rack] { @rack_size == old @rack_size }
+
+  // Only a finished poster is admired, for 14 seconds at most, and only finished ones are hung up.
+  claim 0 <= @admired <= 14 * ticks_per_second and (@admired == 0 or @job.is_done())
+  claim every poster in @gallery {
+    poster.marks.size == tiling.cell_count and every mark in poster.marks { mark != blank }
+  }
+
+  // No pasted tile is lost. It stays on the sheet, until that's hung up and a blank one is begun.
+  claim every method except [belt] {
+    if @job.edition == old @job.edition {
+      every cell, mark in old @job.sheet.marks { mark == blank or @job.sheet.marks[cell] == mark }
+    } else {
+      @job.edition == old @job.edition + 1
+        and @job.sheet.pasted == 0
+        and @gallery.last() is some(poster)
+        and poster.edition == old @job.edition
+        and poster.marks == old @job.sheet.marks
+    }
+  }
 
 pub fn Shop.new() -> Shop {
   belts = [
@@ -65,8 +90,15 @@ pub fn Shop.is_slowest(self, ink: Ink) -> Bool {
 }
 
 pub fn Shop.resize_rack(edit self, size: RackSize) {
+  claim @rack_size == size
+
   @rack_size = size
   @job.resize_rack(size)
+}
+
+// Each `seed` gives another tangle.
+pub fn Shop.lay_belts(edit self, layout: Layout, seed: Int = 0) {
+  for edit belt in @belts { belt.reroute(layout.rollers(belt.ink, seed)) }
 }
 
 // Belts glide to a new route even while the shop is paused, so this goes by the viewer's time.
@@ -75,6 +107,18 @@ pub fn Shop.settle_belts(edit self, seconds: F32) {
 }
 
 pub fn Shop.tick(edit self) {
+  // The shop is never idle. It works on a poster until that's done, and then gets on to the next.
+  claim if old @job.is_done() {
+    @admired == old @admired + 1 or @job.edition == old @job.edition + 1
+  } else {
+    @job.edition == old @job.edition and @job.line.now == old @job.line.now + 1
+  }
+
+  // Each piece goes at the pace of its own ink's belt, and through that belt's dryers.
+  claim every piece, trip in old @job.line.riding {
+    has_become(@job.line, piece, trip.advanced(@belts[Int(piece.ink)].conveyor()))
+  }
+
   @ticks += 1
   @parrot.tick(@belts)
   for edit belt in @belts { belt.is_burdened = @parrot.burdened() == belt.ink }
@@ -82,6 +126,7 @@ pub fn Shop.tick(edit self) {
 
   // This closes the bays that have emptied since the rack shrank.
   @job.resize_rack(@rack_size)
+  proof job.is_done_when_all_have_landed(@job)
   if @job.is_done() { @admire() } else { @job.tick(conveyors) }
 
   @gate_opening = mix(@gate_opening, if @job.line.is_gate_open() { 1 } else { 0 }, 0.12)
@@ -92,6 +137,9 @@ pub fn Shop.tick(edit self) {
 }
 
 fn Shop.admire(edit self) {
+  proved require @job.is_done()
+  claim @admired == old @admired + 1 or @job.edition == old @job.edition + 1
+
   @admired += 1
   if @admired < admiring_ticks + carrying_ticks { return }
 

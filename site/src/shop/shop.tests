@@ -28,8 +28,10 @@ test "the rate is the most that the gate allows once the rack is large enough" {
   var shop = Shop()
   expect shop.tiles_per_second() == 0
   shop.resize_rack(1000)
-  for edit belt in shop.belts {
-    for roller in 0..3 { belt.move_roller(roller, vec2(50 + F32(roller) * 18, 55)) }
+  for ink in Ink.all {
+    for roller in 0..3 {
+      shop.belt(ink).move_roller(roller, vec2(50 + F32(roller) * 18, 55))
+    }
   }
 
   run(edit shop, 25)
@@ -40,7 +42,7 @@ test "each finished poster is hung up, and the gallery keeps the last four" {
   set_time_limit(4m)
   var shop = Shop()
   shop.resize_rack(1000)
-  for edit belt in shop.belts { belt.reroute(Layout.straight.rollers(belt.ink)) }
+  shop.lay_belts(:straight)
   shop.settle_belts(10)
   shop.parrot.set_loose(false)
   run(edit shop, 5 * 230)
