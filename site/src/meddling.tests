@@ -1,0 +1,232 @@
+// These tests do whatever a viewer can to the whole shop, at its most delicate moments, while an
+// inspector keeps separate books on it.
+import shading { vec2 }
+import ./rules/pieces { Ink, Piece }
+import ./rules/press { RackSize }
+import ./rules/sheet { blank, is_smeared }
+import ./rules/trip { Conveyor, Trip }
+import ./scene/belts { Cargo }
+import ./shop/handles { Handle }
+import ./shop/layouts { Layout }
+import ./shop/shop { Shop }
+
+type Meddling =
+  | resize(RackSize)
+  | lay(Layout, seed: u8)
+  | drag(Handle, x: u8, y: u8)
+  | tap(Handle)
+  | set_loose(Bool)
+  | pause
+
+// Each is followed by that many ticks, which may be none.
+type Meddlings = List<(Meddling, u8)> where it.size <= 16
+
+fn meddle(edit shop: Shop, meddling: Meddling) {
+  match meddling {
+    :resize(size) => shop.resize_rack(size)
+    :lay(layout, seed) => shop.lay_belts(layout, seed: seed)
+    :drag(handle, x, y) =>
+      handle.drag(edit shop, vec2(F32(x), F32(y)), vec2(F32(x) - 20, F32(y) - 20))
+    :tap(handle) => _ = handle.tap(edit shop)
+    :set_loose(is_loose) => shop.parrot.set_loose(is_loose)
+    :pause => shop.settle_belts(3)
+  }
+}
+
+// `trips` has the inspector's own copy of each piece of every tenth tile, and `due` the tick at
+// which each of those tiles should land. `allowed` is the most tiles that may be on their way, and
+// the tiles from `since_resize` on have been released since the rack's size was last changed.
+type Inspector {
+  shop: Shop,
+  trips: Map<Piece, Trip> = Map(),
+  due: Map<Int, Int> = Map(),
+  allowed: Int,
+  since_resize: Int,
+}
+
+fn Inspector.new(take shop: Shop) -> Inspector {
+  var inspector = Inspector { allowed: shop.rack_size, since_resize: 0, shop }
+  inspector.adopt_tiles(from: 0)
+  inspector
+}
+
+fn Inspector.adopt_tiles(edit self, from: Int = 0) {
+  line = @shop.job.line
+  for tile in from.round_up(10)..line.released() by 10 {
+    if not Ink.all.all(ink => line.riding.has(Piece { tile, ink })) { continue }
+    for ink in Ink.all {
+      @trips[Piece { tile, ink }] = line.riding[Piece { tile, ink }]
+    }
+  }
+}
+
+fn Inspector.follow(edit self, meddlings: Meddlings) {
+  for (meddling, ticks) in meddlings {
+    (size, marks) = (@shop.rack_size, copy @shop.job.sheet.marks)
+    meddle(edit @shop, meddling)
+    expect @shop.job.sheet.marks == marks
+    if @shop.rack_size != size { @since_resize = @shop.job.line.released() }
+    @allowed = max(@allowed, @shop.rack_size)
+    @audit()
+    for _ in 0..ticks { @tick() }
+  }
+
+  @audit()
+}
+
+fn Inspector.tick(edit self) {
+  if @shop.job.is_done() { return @tick_at_table() }
+
+  sent = @shop.job.line.released()
+  @shop.settle_belts(1.0 / 60)
+  @shop.tick()
+  @advance_trips()
+  @adopt_tiles(from: sent)
+  @check_landings()
+  expect @shop.job.line.press.reserved() <= @allowed
+}
+
+fn Inspector.advance_trips(edit self) {
+  conveyors = Ink.all.map(ink => conveyor_for(@shop, ink))
+  for piece, edit trip in @trips {
+    if trip.is_over() { continue }
+    trip.advance(conveyors[Int(piece.ink)])
+    if trip.is_over() {
+      @due[piece.tile] = @shop.job.line.now + 140
+    } else {
+      expect @shop.job.line.riding.get(piece) == trip
+    }
+  }
+}
+
+// A belt goes 20 units a second, or takes 50 seconds under the parrot.
+fn conveyor_for(shop: Shop, ink: Ink) -> Conveyor {
+  belt = shop.belts.first_where(belt => belt.ink == ink) else panic("each ink has a belt")
+  seconds = if shop.parrot.burdened() == ink { 50.0 } else { F64(belt.route.length) / 20.0 }
+  expect (F64(belt.pace()) - 2000.0 / seconds).abs() < 1.01
+  Conveyor { pace: belt.pace(), dryers: belt.dryers }
+}
+
+fn Inspector.check_landings(edit self) {
+  job = @shop.job
+  for tile, tick in copy @due {
+    mark = job.sheet.marks[job.cells[tile]]
+    has_landed = tick == job.line.now and Ink.all.all(ink => @trips[Piece { tile, ink }].is_over())
+    expect (mark != blank) == has_landed
+    if not has_landed { continue }
+    for ink in Ink.all {
+      trip = @trips.swap_remove(Piece { tile, ink }) else panic("it has four pieces")
+      expect is_smeared(mark, ink) == (trip.wetness > 250)
+    }
+
+    _ = @due.swap_remove(tile)
+  }
+}
+
+// A finished poster lies untouched for 14 seconds. Then it's hung up, and a blank one is begun.
+fn Inspector.tick_at_table(edit self) {
+  expect @trips.is_empty()
+  (finished, size, admired) = (copy @shop.job.sheet, @shop.rack_size, @shop.admired)
+  (edition, seconds, hung) = (@shop.job.edition, @shop.job.seconds(), @shop.gallery.size)
+  @shop.settle_belts(1.0 / 60)
+  @shop.tick()
+  job = @shop.job
+  expect job.line.press.size == size and job.line.press.bays.size == size
+  if admired + 1 < 14 * 60 {
+    expect job.edition == edition and job.seconds() == seconds and @shop.gallery.size == hung
+    return
+  }
+
+  poster = @shop.gallery[hung]
+  expect (poster.edition, poster.seconds) == (edition, seconds) and poster.marks == finished.marks
+  expect job.edition == edition + 1 and job.line.released() == 0 and job.sheet.pasted == 0
+  (@allowed, @since_resize) = (size, 0)
+}
+
+// Counts everything afresh.
+fn Inspector.audit(self) {
+  (job, line) = (@shop.job, @shop.job.line)
+  filled = job.sheet.marks.filter(mark => mark != blank)
+  expect job.sheet.pasted == filled.size and job.is_done() == (filled.size == 24_300)
+  expect job.sheet.smeared == filled.count(mark => mark != 0x01_01_01_01)
+
+  waiting = line.press.bays.filter_map(place => place?.tile)
+  expect waiting.size + job.flights.size + filled.size == line.released()
+  expect waiting.count(tile => tile >= @since_resize) <= @shop.rack_size
+  expect @shop.tiles_per_second() >= 0
+
+  // Whatever is drawn on the belts has a place.
+  cargo = Cargo.of(@shop)
+  chips = cargo.stretches.flat_map(chips => chips) + cargo.in_dryers + cargo.in_the_air
+  expect chips.all(chip => chip.at.is_finite())
+}
+
+// Leaves the shop alone until all that it has released so far is on the sheet.
+fn Inspector.see_through(edit self) {
+  (edition, sent) = (@shop.job.edition, @shop.job.line.released())
+  for _ in 0..67 * 60 {
+    job = @shop.job
+    if job.edition > edition or job.cells[..sent].all(cell => job.sheet.marks[cell] != blank) {
+      return @audit()
+    }
+
+    @tick()
+  }
+
+  panic("a tile is still not on the sheet")
+}
+
+fn Inspector.see_next_begun(edit self) {
+  for _ in 0..14 * 60 {
+    if @shop.job.edition == 0 { @tick() }
+  }
+
+  for _ in 0..12 { @tick() }
+  expect @shop.job.edition == 1 and @shop.job.line.released() >= 20
+  @see_through()
+}
+
+fn run_until(take shop: Shop, is_ready: fn(Shop) -> Bool) -> Shop {
+  while not is_ready(shop) { shop.tick() }
+  shop
+}
+
+test "changes while the parrot is on a belt lose nothing" (meddlings: Meddlings) {
+  set_time_limit(10m)
+  var inspector = Inspector(run_until(Shop(), shop => shop.parrot.burdened() is not none))
+  inspector.follow(meddlings)
+  inspector.see_through()
+}
+
+// It takes a whole poster to get to these three moments, so they share one test.
+test "changes as a poster is finished, lies on the table and is replaced lose nothing" (
+  finishing: Meddlings,
+  admiring: Meddlings,
+  replacing: Meddlings,
+) {
+  set_time_limit(20m)
+  last_tiles = run_until(Shop(), shop => shop.job.line.released() > 24_280)
+  var inspector = Inspector(last_tiles)
+  inspector.follow(finishing)
+  for _ in 0..2 { inspector.see_through() }  // The first makes room for any tiles that are left.
+  expect inspector.shop.job.is_done() or inspector.shop.gallery.size == 1
+
+  on_table = run_until(last_tiles, shop => shop.job.is_done())
+  inspector = Inspector(on_table)
+  inspector.follow(admiring)
+  inspector.see_next_begun()
+
+  inspector = Inspector(run_until(on_table, shop => shop.admired == 14 * 60 - 2))
+  inspector.follow(replacing)
+  inspector.see_next_begun()
+}
+
+test "the rack can be resized at the last tick of one poster, or the first of the next" {
+  set_time_limit(2m)
+  about_to_change = run_until(Shop(), shop => shop.admired == 14 * 60 - 1)
+  for ticks in 0..3 {
+    var inspector = Inspector(about_to_change)
+    inspector.follow([(:resize(1000), u8(ticks)), (:resize(20), 100)])
+    expect inspector.shop.job.edition == 1 and inspector.shop.job.line.released() == 20
+  }
+}
