@@ -229,8 +229,10 @@ fn note_smears(edit last_smeared_at: [Int?; 4], mark: Mark, now: Int) {
   }
 }
 
-// Whether this ink has smeared a tile in the last three seconds.
+// Whether this ink has smeared a tile in the last three seconds. The line's clock stops when the
+// poster is done, and so does the smearing.
 pub fn Job.is_smearing(self, ink: Ink) -> Bool {
+  if @is_done() { return false }
   @last_smeared_at[Int(ink)] is some(tick) and @line.now - tick < 3 * ticks_per_second
 }
 

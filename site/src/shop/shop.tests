@@ -69,6 +69,24 @@ test "the parrot fills the rack with three inks and shuts the gate, but printing
   expect shop.job.sheet.pasted >= sent
 }
 
+test "no ink is said to be smearing while a finished poster lies on the table" {
+  set_time_limit(2m)
+  var shop = Shop()
+  shop.lay_belts(:straight)
+  shop.settle_belts(10)
+  shop.parrot.set_loose(false)
+  for ink in Ink.all { shop.belt(ink).remove_dryer(0) }
+  var was_smearing = false
+  while not shop.job.is_done() {
+    was_smearing = Ink.all.any(ink => shop.job.is_smearing(ink))
+    shop.tick()
+  }
+
+  expect was_smearing
+  run(edit shop, 10)
+  expect shop.job.is_done() and not Ink.all.any(ink => shop.job.is_smearing(ink))
+}
+
 fn on_their_way(shop: Shop) -> List<Int> {
   line = shop.job.line
   List.filled_by(line.released(), tile => tile).filter(tile => not line.press.is_printed(tile))
