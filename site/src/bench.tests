@@ -1,9 +1,10 @@
 // These tests work the controls below the shop.
 import shading { vec2 }
-import test_tabs { css, open_tab, wait }
+import test_tabs { becomes_true, css, open_tab, wait }
 import ./looking { hue, visit }
 import ./scene/intake
 import ./shop/plan
+import ./shop/shop { Shop }
 
 with test_tabs
 
@@ -109,4 +110,38 @@ test "on a phone, the poster is above the floor and everything fits" {
 test "no run of clicks and keys makes the page panic" {
   set_time_limit(8m)
   open_tab("/").run_random_steps(40)
+}
+
+test "what's changed while a poster lies on the table leaves it alone, and holds for the next" {
+  set_time_limit(15m)
+  var shop = Shop.opened()
+  shop.lay_belts(:straight)
+  shop.settle_belts(10)
+  shop.parrot.set_loose(false)
+  while not shop.job.is_done() { shop.tick() }
+  smeared = shop.job.sheet.marks.count(mark => mark != 0x01_01_01_01).with_commas()
+  time = "3:{(shop.job.line.now / 60 - 180).zero_pad(2)}"
+  expect smeared != "0"
+
+  tab = visit().tab
+  tab.click("Straight")
+  tab.click("Parrot")
+  wait(3s)
+  tab.click("10×")
+  expect becomes_true(40s, () => tab.texts(css("dd"))[0] == "24,300 of 24,300")
+  tab.click("1×")
+  tab.type("Rack size", "40")
+  tab.click("Winding")
+  tab.click("Add a cyan dryer")
+  wait(1s)
+  expect tab.texts(css("dd"))[..2] == ["24,300 of 24,300", smeared]
+  expect tab.has_text(css(".toast"), "printed in {time}, with {smeared} smeared tiles.")
+  expect tab.is_visible("All sent") and tab.is_visible("Rack: 0 of 40 reserved")
+
+  expect becomes_true(15s, () => tab.texts(css("dd"))[..2] == ["0 of 24,300", "0"])
+  wait(2s)
+  expect tab.is_visible("Gate shut") and tab.is_visible("Rack: 40 of 40 reserved")
+  expect tab.texts(css(".sign")).last() == time
+  expect tab.texts(css(".delay")) == ["6.2 s", "6.0 s", "5.6 s", "8.0 s"]
+  expect tab.texts(css(".cyan .dryers")) == ["2 dryers"]
 }
