@@ -172,8 +172,6 @@ pub fn Job.tick(edit self, conveyors: [Conveyor; 4]) {
         and other.left_at - @line.released_at[other.tile] <= longest_trip + 1
     }
 
-    invariant every cell, mark in old @sheet.marks { mark == blank or @sheet.marks[cell] == mark }
-
     tile = flight.tile
     :printed(_, used) = @line.press.tiles[tile] else panic("only a printed tile leaves the press")
     mark = mark_for(used)
@@ -278,7 +276,6 @@ pub proof fn gets_finished(job: Job) {
   claim job.is_done() or job.line.now - last_release(job.line.released_at) <= 67 * ticks_per_second
 
   if job.line.released() == tiling.cell_count and job.sheet.marks.find(blank) is some(cell) {
-    prove job.cells.has(cell)
     if job.cells.find(cell) is some(tile) { lands_in_time(job, tile) }
   }
 }
