@@ -71,7 +71,11 @@ pub fn Line.new(tile_count: Size, rack_size: RackSize) -> Line {
   Line { tile_count, press: Press(rack_size) }
 }
 
-pub fn Line.released(self) -> Size { @released_at.size }
+pub fn Line.released(self) -> Size {
+  claim result == @press.tiles.size
+
+  @released_at.size
+}
 
 pub fn Line.is_gate_open(self) -> Bool { @released() < @tile_count and @press.has_room() }
 
@@ -175,7 +179,7 @@ pub spec fn has_become(line: Line, piece: Piece, trip: Trip) -> Bool {
   }
 }
 
-fn clock_ran_out() -> never { panic("the line has run for billions of years") }
+pub fn clock_ran_out() -> never { panic("the line has run for billions of years") }
 
 pub fn Line.resize_rack(edit self, size: RackSize) {
   claim @press.size == size and @press.tiles == old @press.tiles and @now == old @now

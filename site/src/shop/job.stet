@@ -4,7 +4,9 @@ import shading { Rgba, Vec4, vec4 }
 import ../art/artwork { Artwork }
 import ../art/plumage { Species }
 import ../art/separation
-import ../rules/line { Line, has_become, last_release, prints_in_time, reopens_in_time }
+import ../rules/line {
+  Line, clock_ran_out, has_become, last_release, prints_in_time, reopens_in_time,
+}
 import ../rules/pieces { Ink, Piece, Wetness, soaked }
 import ../rules/press { RackSize }
 import ../rules/sheet { Mark, Sheet, blank, is_smeared, mark_for }
@@ -45,11 +47,7 @@ pub type Job {
   // Only printed tiles fly, each once, and they land in the order in which they left.
   claim are_in_order(@flights.items())
   claim every flight in @flights {
-    @line.press.is_printed(flight.tile) and 0 <= @line.now - flight.left_at < flight_ticks
-  }
-
-  claim every flight in @flights {
-    flight.left_at - @line.released_at[flight.tile] <= longest_trip + 1
+    left_in_time(@line, flight) and @line.now - flight.left_at < flight_ticks
   }
 
   // The gate is asked for more at every third tick, so it's never left idle.
@@ -75,6 +73,13 @@ spec fn mark_due(line: Line, flights: [Flight], tile: Int) -> Mark {
 
 spec fn is_flying(flights: [Flight], tile: Int) -> Bool {
   any flight in flights { flight.tile == tile }
+}
+
+// The tile has left the press, and no later than the slowest piece could have come.
+spec fn left_in_time(line: Line, flight: Flight) -> Bool {
+  line.press.is_printed(flight.tile)
+    and flight.left_at <= line.now
+    and flight.left_at - line.released_at[flight.tile] <= longest_trip + 1
 }
 
 spec fn are_in_order(flights: [Flight]) -> Bool {
@@ -122,6 +127,8 @@ pub fn Job.resize_rack(edit self, size: RackSize) {
 }
 
 pub fn Job.tick(edit self, conveyors: [Conveyor; 4]) {
+  claim terminates
+  claim never panics except [clock_ran_out]
   claim @line.now == old @line.now + 1 and @line.press.size == old @line.press.size
 
   // At every third tick, an open gate lets out more tiles.
@@ -143,14 +150,10 @@ pub fn Job.tick(edit self, conveyors: [Conveyor; 4]) {
 
   if @line.now % ticks_between_rows == 0 { @release_row() }
   spec loaded = @line
-  proof reopens_in_time(loaded)
-  prove every tile in 0..loaded.released() {
-    loaded.press.is_printed(tile) or loaded.now - loaded.released_at[tile] <= longest_trip
-  } by {
-    prints_in_time(loaded, tile)
-  }
-
+  proof is_not_overdue(loaded)
   printed = @line.tick(conveyors)
+
+  // The new pieces are still in the chute, where nothing dries.
   prove every tile in old @line.released()..@line.released() {
     every ink: Ink {
       @line.riding.get(Piece { tile, ink })?.wetness
@@ -167,9 +170,7 @@ pub fn Job.tick(edit self, conveyors: [Conveyor; 4]) {
     }
 
     invariant every other in @flights {
-      @line.press.is_printed(other.tile)
-        and 0 <= @line.now - other.left_at <= flight_ticks
-        and other.left_at - @line.released_at[other.tile] <= longest_trip + 1
+      left_in_time(@line, other) and @line.now - other.left_at <= flight_ticks
     }
 
     tile = flight.tile
@@ -180,6 +181,19 @@ pub fn Job.tick(edit self, conveyors: [Conveyor; 4]) {
     note_smears(edit @last_smeared_at, mark, @line.now)
     if tile == @followed { @followed = @line.released() }
   }
+}
+
+proof fn is_not_overdue(line: Line) {
+  claim line.is_gate_open()
+    or line.released() == line.tile_count
+    or line.now - last_release(line.released_at) <= longest_trip
+  claim every tile in 0..line.released() {
+    line.press.is_printed(tile) or line.now - line.released_at[tile] <= longest_trip
+  } by {
+    prints_in_time(line, tile)
+  }
+
+  reopens_in_time(line)
 }
 
 fn take_off(edit flights: Deque<Flight>, tiles: [Int], now: Int) {
@@ -243,6 +257,7 @@ pub proof fn is_done_when_all_have_landed(job: Job) {
     job.sheet.pasted == 24_300 and job.line.released() == 24_300 and job.line.riding.is_empty()
   }
 
+  // A tile that's flying or unprinted has a blank cell, and each blank cell has such a tile.
   if job.flights.first() is some(flight) { prove job.sheet.marks[job.cells[flight.tile]] == blank }
   prove every tile in 0..tiling.cell_count {
     if job.is_done() {
