@@ -13,19 +13,33 @@ A print shop, seen from above and drawn by WebGPU. A macaw poster is cut into 24
 - Pause, or speed up. The `?` button lists the keys.
 
 ## Its rules
-These are **proved,** in site/src/rules, for any changes to the belts, the dryers and the rack's size, at any moment:
+These are **proved,** for any changes to the belts, the dryers and the rack's size, at any moment. Times are by the shop's clock.
+
+From the gate to the press, in site/src/rules:
 - **A tile prints only with its own four pieces,** one of each ink.
 - **Each piece is used once.** Once its tile has passed the gate, a piece is in exactly one place: on its way, in its tile's bay, or in its printed tile. A printed tile is never changed or printed again.
-- **The gate releases a tile only with a bay reserved for it,** and a shelf there is kept empty for each of its pieces until that arrives. Asked for the next tile, the gate refuses only if no bay is free or no tile is left. Shrinking the rack turns no tile out: the extra bays take no new ones.
-- **The rack's size limits the tiles on their way.** There are never more of them than that size, plus those that are still in the extra bays after a shrinking. The gate doesn't wait for those, so the total can be over the size for up to 64 seconds after the rack last shrank, and never for longer.
-- **Nothing blocks the press.** Every tile is printed within 64 seconds of passing the gate, by the shop's clock. Until the poster is done, either the gate is open or some piece is on its way. This rests on two limits of the world: a belt can crawl but never stops, and dryers hold one piece for three turns at most.
+- **The gate releases a tile only with a bay reserved for it,** and a shelf there is kept empty for each of its pieces until that arrives. Asked for the next tile, the gate refuses only if no bay within the rack's size is free, or no tile is left. Shrinking the rack turns no tile out: the extra bays take no new ones.
+- **The rack's size limits the tiles on their way.** There are never more of them than that size, plus those that are still in the extra bays after a shrinking. The gate doesn't wait for those, so the total can be over the size for up to 64 seconds after the rack last shrank, and never for longer. While fewer are on their way than the size, the gate is open to any tile that's left.
+- **Nothing blocks the press.** Every tile is printed within 64 seconds of passing the gate. Until the poster is done, either the gate is open or some piece is on its way. This rests on two limits of the world: a belt can crawl but never stops, and dryers hold one piece for three turns at most.
+- **A piece goes by its own ink.** It starts with the wetness that's given for that ink, moves at the pace of that ink's conveyor, and reaches the press as wet as its trip left it. Only that conveyor's dryers take it, and only while it's wet enough to smear.
 
-It's also proved that the tiles cover the picture's cells once each, and that a belt has at most three dryers.
+From the press to the gallery, in rules/sheet.stet, shop/job.stet and shop/shop.stet:
+- **Each printed tile is pasted once, in its own cell,** within 67 seconds of passing the gate. Each of the 24,300 cells has one tile, and stays blank until that lands. Nothing is pasted over.
+- **The counts are true.** The number behind "Printed" is that of the filled cells, and the one behind "Smeared" is that of the cells whose tile had a wet piece. An ink is marked as smeared just when its own piece was too wet.
+- **A poster is done just when every cell is filled,** and then no piece or tile is still on its way.
+- **Every poster gets finished,** as long as the clock runs. Until then, 67 seconds never go by without another of its tiles passing the gate. That's a worst case: a poster usually takes minutes.
+- **Only whole posters are hung up,** as they were finished, after 14 seconds at most. The next one starts on a blank sheet.
+- **The line gets what the viewer chose.** The gate goes by the shop's rack size, from one poster to the next, and each ink's conveyor is taken from that ink's place among the four belts. A belt has at most three dryers.
+
+The proofs stop at the Shop, and are about calls that return. A tick of the print job is proved to end without a panic, for billions of years. The rest of the shop's tick, which moves the parrot and the belts and starts a new poster, isn't.
 
 These are **only tested:**
-- That the shop keeps asking the gate for tiles, and pastes each printed tile in its cell, so that whole posters get finished.
-- How long a belt takes, how ink dries and smears, the parrot's comings and goings, and the controls.
-- All that's drawn or written on the page. Tests open it on a software GPU and look for each kind of thing in the picture. In the rules, a piece is just its tile's number, its ink and its wetness. The patch of picture that's drawn on it, and on the poster, is looked up from the artwork.
+- How wet each ink of a tile is at first, which is worked out from the artwork. How quickly it dries, and how bad a smear is.
+- A belt's pace, given its length and the parrot, and that the four belts are in the order of their inks.
+- The parrot's comings and goings, the controls, and that the page keeps the clock running.
+- All that's drawn or written on the page, including that it shows the counts above. Tests open it on a software GPU and look for each kind of thing in the picture. In the rules, a piece is just its tile's number, its ink and its wetness. The patch of picture that's drawn on it, and on the poster, is looked up from the artwork.
+
+site/src/meddling.tests also makes random changes to the whole shop, and checks it against separate books: while the parrot is on a belt, among a poster's last tiles, while it lies on the table, and across the change to the next.
 
 It hasn't been run on a real GPU, and nothing is saved when the page is closed.
 
@@ -34,7 +48,7 @@ It's in site/src. Run its tests with `stet test`, and its proofs with `stet prov
 
 | Folder | What it has |
 |-|-|
-| rules | The gate, the trips, the rack and the press, in whole numbers. Start with line.stet |
+| rules | The gate, the trips, the rack, the press and the sheet, in whole numbers. Start with line.stet |
 | art | The macaws, which are painted from feathers and leaves, and their separation into inks |
 | shop | The floor plan, the belts, the print job and the parrot |
 | scene | The shaders. painter.stet draws the shop in order |
