@@ -35,7 +35,7 @@ The proofs stop at the Shop, and are about calls that return. A tick of the prin
 
 These are **only tested:**
 - How wet each ink of a tile is at first, which is worked out from the artwork. How quickly it dries, and how bad a smear is.
-- A belt's pace, given its length and the parrot, and that the four belts are in the order of their inks.
+- A belt's pace, given its length and the parrot, that its conveyor has the dryers that stand on it, and that the four belts are in the order of their inks.
 - The parrot's comings and goings, the controls, and that the page keeps the clock running.
 - All that's drawn or written on the page, including that it shows the counts above. Tests open it on a software GPU and look for each kind of thing in the picture. In the rules, a piece is just its tile's number, its ink and its wetness. The patch of picture that's drawn on it, and on the poster, is looked up from the artwork.
 
