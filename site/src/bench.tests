@@ -56,6 +56,17 @@ test "shrinking the rack shuts the gate, and its extra bays close as they empty"
   expect page.tab.texts(css("dd"))[3] == "1:08"
 }
 
+test "the gate shuts and opens as the rack is resized, even while the shop is paused" {
+  set_time_limit(8m)
+  page = visit()
+  page.tab.type("Rack size", "20")
+  page.draw(after: 1s)
+  expect page.tab.is_visible("Gate shut") and hue(page.color_at(intake.lamp)) == :red
+  page.tab.type("Rack size", "1000")
+  page.draw(after: 1s)
+  expect page.tab.is_visible("Gate open") and hue(page.color_at(intake.lamp)) == :green
+}
+
 test "an ink that has lost its dryer smears the poster, and its card says so" {
   set_time_limit(8m)
   page = visit()

@@ -114,3 +114,21 @@ test "after the rack shrinks, only the tiles that were already on their way exce
 
   expect most == 400
 }
+
+test "the gate opens for a small rack's second batch of tiles, and shuts behind it" {
+  var shop = Shop(), openings = List<Bool>()
+  shop.resize_rack(20)
+  for sent in [20, 21] {
+    while shop.job.line.released() < sent { play_frame(edit shop) }
+    openings.push(shop.gate_opening > 0.5)
+    for _ in 0..3 * ticks_per_second { play_frame(edit shop) }
+    openings.push(shop.gate_opening > 0.5)
+  }
+
+  expect openings == [true, false, true, false]
+}
+
+fn play_frame(edit shop: Shop) {
+  shop.settle_belts(1.0 / 60)
+  shop.tick()
+}
