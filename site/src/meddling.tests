@@ -65,6 +65,7 @@ fn Inspector.follow(edit self, meddlings: Meddlings) {
     (size, marks) = (@shop.rack_size, copy @shop.job.sheet.marks)
     meddle(edit @shop, meddling)
     expect @shop.job.sheet.marks == marks
+    if meddling is :pause { @check_gate_at_rest() }
     if @shop.rack_size != size { @since_resize = @shop.job.line.released() }
     @allowed = max(@allowed, @shop.rack_size)
     @audit()
@@ -72,6 +73,13 @@ fn Inspector.follow(edit self, meddlings: Meddlings) {
   }
 
   @audit()
+}
+
+// Given a moment, the gate stands open just if it would let a tile through.
+fn Inspector.check_gate_at_rest(self) {
+  line = @shop.job.line
+  can_release = line.released() < 24_300 and line.press.bays[..@shop.rack_size].has(none)
+  expect @shop.gate_opening == if can_release { 1 } else { 0 }
 }
 
 fn Inspector.tick(edit self) {

@@ -36,6 +36,11 @@ pub type Shop {
   claim @job.line.press.size == @rack_size
   claim every method except [belt, resize_rack] { @rack_size == old @rack_size }
 
+  // Whenever a tile passes the gate, that's seen to be wide open.
+  claim every method except [belt] {
+    if @job.line.released() > old @job.line.released() { @gate_opening == 1 }
+  }
+
   // Only a finished poster is admired, for 14 seconds at most, and only finished ones are hung up.
   claim 0 <= @admired <= 14 * ticks_per_second and (@admired == 0 or @job.is_done())
   claim every poster in @gallery {
