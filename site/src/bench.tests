@@ -127,7 +127,7 @@ test "what's changed while a poster lies on the table leaves it alone, and holds
   set_time_limit(15m)
   var shop = Shop.opened()
   shop.lay_belts(:straight)
-  shop.settle_belts(10)
+  shop.settle(10)
   shop.parrot.set_loose(false)
   while not shop.job.is_done() { shop.tick() }
   smeared = shop.job.sheet.marks.count(mark => mark != 0x01_01_01_01).with_commas()

@@ -29,7 +29,7 @@ fn meddle(edit shop: Shop, meddling: Meddling) {
       handle.drag(edit shop, vec2(F32(x), F32(y)), vec2(F32(x) - 20, F32(y) - 20))
     :tap(handle) => _ = handle.tap(edit shop)
     :set_loose(is_loose) => shop.parrot.set_loose(is_loose)
-    :pause => shop.settle_belts(3)
+    :pause => shop.settle(3)
   }
 }
 
@@ -86,7 +86,7 @@ fn Inspector.tick(edit self) {
   if @shop.job.is_done() { return @tick_at_table() }
 
   sent = @shop.job.line.released()
-  @shop.settle_belts(1.0 / 60)
+  @shop.settle(1.0 / 60)
   @shop.tick()
   @advance_trips()
   @adopt_tiles(from: sent)
@@ -136,7 +136,7 @@ fn Inspector.tick_at_table(edit self) {
   expect @trips.is_empty()
   (finished, size, admired) = (copy @shop.job.sheet, @shop.rack_size, @shop.admired)
   (edition, seconds, hung) = (@shop.job.edition, @shop.job.seconds(), @shop.gallery.size)
-  @shop.settle_belts(1.0 / 60)
+  @shop.settle(1.0 / 60)
   @shop.tick()
   job = @shop.job
   expect job.line.press.size == size and job.line.press.bays.size == size

@@ -35,7 +35,7 @@ var unspent = 0.25
 // A hidden tab gets no frames, so a long gap between two is cut short.
 pub fn pass_time(milliseconds: F64) {
   seconds = min(milliseconds, 100.0) / 1000.0
-  @shop.settle_belts(F32(seconds))
+  @shop.settle(F32(seconds))
   if @is_paused { return }
   @unspent += seconds * F64(ticks_per_second * @speed.factor)
   while @unspent >= 1.0 {

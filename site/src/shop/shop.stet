@@ -1,5 +1,5 @@
 // The whole print shop: its four belts, its rack, and the poster that it's working on.
-import shading { mix, vec2 }
+import shading { saturate }
 import ../rules/line { has_become }
 import ../rules/pieces { Ink }
 import ../rules/press { RackSize }
@@ -18,9 +18,9 @@ const usual_rack_size = 800
 const admiring_ticks = 12 * ticks_per_second
 const carrying_ticks = 2 * ticks_per_second
 
-// The belts are in the order of `Ink.all`. The gate may open and shut many times a second, so
-// `gate_opening` follows it smoothly, from 0 to 1. `tallies` has the number of tiles that had been
-// pasted at each of the last few seconds. `admired` counts the ticks since the poster was finished.
+// The belts are in the order of `Ink.all`. `gate_opening` is how wide the gate looks, from 0 to 1.
+// `tallies` has the number of tiles that had been pasted at each of the last few seconds. `admired`
+// counts the ticks since the poster was finished.
 pub type Shop {
   pub readonly belts: [Belt; 4],
   pub parrot: Parrot = Parrot(),
@@ -106,9 +106,15 @@ pub fn Shop.lay_belts(edit self, layout: Layout, seed: Int = 0) {
   for edit belt in @belts { belt.reroute(layout.rollers(belt.ink, seed)) }
 }
 
-// Belts glide to a new route even while the shop is paused, so this goes by the viewer's time.
-pub fn Shop.settle_belts(edit self, seconds: F32) {
+// The belts and the gate answer a change even while the shop is paused, so this goes by the
+// viewer's time.
+pub fn Shop.settle(edit self, seconds: F32) {
   for edit belt in @belts { belt.settle(seconds) }
+
+  // A busy rack is full again after each row of tiles. The gate takes a second to slide, so that it
+  // doesn't flicker.
+  @gate_opening =
+    saturate(@gate_opening + if @job.line.is_gate_open() { seconds } else { -seconds })
 }
 
 pub fn Shop.tick(edit self) {
@@ -132,9 +138,10 @@ pub fn Shop.tick(edit self) {
   // This closes the bays that have emptied since the rack shrank.
   @job.resize_rack(@rack_size)
   proof job.is_done_when_all_have_landed(@job)
+  sent = @job.line.released()
   if @job.is_done() { @admire() } else { @job.tick(conveyors) }
+  if @job.line.released() > sent { @gate_opening = 1 }
 
-  @gate_opening = mix(@gate_opening, if @job.line.is_gate_open() { 1 } else { 0 }, 0.12)
   if @ticks % ticks_per_second == 0 {
     @tallies.push_back(@job.sheet.pasted)
     if @tallies.size > 11 { @tallies.pop_front() }

@@ -1,3 +1,4 @@
+import shading { vec2 }
 import ../rules/sheet { blank }
 
 fn run(edit shop: Shop, seconds: Int) {
@@ -43,7 +44,7 @@ test "each finished poster is hung up, and the gallery keeps the last four" {
   var shop = Shop()
   shop.resize_rack(1000)
   shop.lay_belts(:straight)
-  shop.settle_belts(10)
+  shop.settle(10)
   shop.parrot.set_loose(false)
   run(edit shop, 5 * 230)
   expect shop.job.edition == 5 and shop.job.species() == :blue_and_gold
@@ -73,7 +74,7 @@ test "no ink is said to be smearing while a finished poster lies on the table" {
   set_time_limit(2m)
   var shop = Shop()
   shop.lay_belts(:straight)
-  shop.settle_belts(10)
+  shop.settle(10)
   shop.parrot.set_loose(false)
   for ink in Ink.all { shop.belt(ink).remove_dryer(0) }
   var was_smearing = false
@@ -129,6 +130,6 @@ test "the gate opens for a small rack's second batch of tiles, and shuts behind 
 }
 
 fn play_frame(edit shop: Shop) {
-  shop.settle_belts(1.0 / 60)
+  shop.settle(1.0 / 60)
   shop.tick()
 }
