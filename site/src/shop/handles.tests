@@ -1,3 +1,5 @@
+import ../rules/trip { Trip }
+
 test "a knob is found before the belt beneath it, and bare floor has nothing" {
   shop = Shop()
   expect find(shop, vec2(42, 18), 0) == :roller(:cyan, 0)
@@ -16,6 +18,24 @@ test "a tap adds a dryer to a belt, and another tap takes it away" {
   }
 
   expect shop.belt(:black).dryers == [45_000]
+}
+
+test "two taps near a belt's start add two dryers, where the ring says, and both dry the ink" {
+  var shop = Shop()
+  shop.lay_belts(:straight)
+  shop.settle(10)
+  shop.belt(:black).remove_dryer(0)
+  var promised = List<Vec2?>()
+  for _ in 0..2 {
+    handle = find(shop, plan.belt_start(:black), 0) else panic("the point is on a belt")
+    promised.push(handle.center(shop))
+    expect handle.tap(edit shop)
+  }
+
+  var trip = Trip(1000)
+  while not trip.is_over() { trip.advance(shop.belt(:black).conveyor()) }
+  expect trip.wetness == 0
+  expect promised == [0, 1].map(dryer => Handle.dryer(:black, dryer).center(shop))
 }
 
 test "a dryer slides along its own belt" {
