@@ -25,6 +25,11 @@ pub type Belt {
 }
   claim @dryers.size <= most_dryers
 
+  // No piece can pass two dryers in one tick, and so miss its turn in one of them.
+  claim every later in 0..@dryers.size {
+    every earlier in 0..later { (@dryers[earlier] - @dryers[later]).abs() >= fastest_pace }
+  }
+
 pub fn Belt.new(ink: Ink, rollers: [Vec2; 3]) -> Belt {
   Belt { ink, rollers, goals: rollers, route: route_through(ink, rollers) }
 }
@@ -78,6 +83,9 @@ pub fn Belt.place_nearest(self, point: Vec2) -> BeltPlace {
 
 // Returns false if the belt has all the dryers that it can take.
 pub fn Belt.add_dryer(edit self, place: BeltPlace) -> Bool {
+  claim result == (old @dryers.size < 3)
+  claim @dryers.size == old @dryers.size + Int(result) and (old @dryers).is_prefix_of(@dryers)
+
   if @dryers.size >= most_dryers { return false }
   @dryers.push(clear_of_ends(place))
   true
