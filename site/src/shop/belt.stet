@@ -10,6 +10,12 @@ import ./route { Route, Spot }
 // Every belt covers this much floor in a second, so the longer ones take longer.
 const speed: F32 = 20
 
+// A dryer at either end would stand on the other belts, or on the rack. Two that were closer than
+// the gap would look like one.
+const first_dryer_place = belt_end / 10
+const last_dryer_place = belt_end * 9 / 10
+const dryer_gap = belt_end / 20
+
 pub type Roller = Int where 0 <= it < 3
 
 // The rollers glide toward their `goals`. `traveled` is how far the slats have moved, and starts
@@ -81,18 +87,28 @@ pub fn Belt.place_nearest(self, point: Vec2) -> BeltPlace {
   (@route.share_nearest(point) * F32(belt_end)).to_int_clamped(0, belt_end)
 }
 
+// How far a point is from the belt's middle line.
+pub fn Belt.distance_to(self, point: Vec2) -> F32 {
+  (@spot_at(@place_nearest(point)).at - point).length()
+}
+
+// Where a new dryer would stand, if one were asked for at this place.
+pub fn Belt.place_for_dryer(self, place: BeltPlace) -> BeltPlace { free_place_near(place, @dryers) }
+
 // Returns false if the belt has all the dryers that it can take.
 pub fn Belt.add_dryer(edit self, place: BeltPlace) -> Bool {
   claim result == (old @dryers.size < 3)
   claim @dryers.size == old @dryers.size + Int(result) and (old @dryers).is_prefix_of(@dryers)
 
   if @dryers.size >= most_dryers { return false }
-  @dryers.push(clear_of_ends(place))
+  @dryers.push(@place_for_dryer(place))
   true
 }
 
 pub fn Belt.move_dryer(edit self, dryer: Int, place: BeltPlace) {
-  if 0 <= dryer < @dryers.size { @dryers[dryer] = clear_of_ends(place) }
+  if not (0 <= dryer < @dryers.size) { return }
+  _ = @dryers.remove(dryer)
+  @dryers.insert(dryer, @place_for_dryer(place))
 }
 
 pub fn Belt.remove_dryer(edit self, dryer: Int) {
@@ -110,5 +126,17 @@ pub fn Belt.roomiest_place(self) -> BeltPlace {
   best
 }
 
-// A dryer at either end would stand on the other belts, or on the rack.
-fn clear_of_ends(place: BeltPlace) -> BeltPlace { place.clamp(belt_end / 10, belt_end * 9 / 10) }
+// That's the place itself, or else the nearest edge of whatever is in the way.
+fn free_place_near(wanted: BeltPlace, dryers: [BeltPlace]) -> BeltPlace {
+  claim is_free(result, dryers)
+
+  var places: List<Int> = [wanted, first_dryer_place, last_dryer_place]
+  for dryer in dryers { places += [dryer - dryer_gap, dryer + dryer_gap] }
+  places.retain(place => is_free(place, dryers))
+  places.min_by(place => (place - wanted).abs()) else panic("three dryers can't fill a belt")
+}
+
+fn is_free(place: Int, dryers: [BeltPlace]) -> Bool {
+  first_dryer_place <= place <= last_dryer_place
+    and dryers.all(dryer => (dryer - place).abs() >= dryer_gap)
+}

@@ -25,6 +25,15 @@ test "a belt takes three dryers, and none at its very ends" {
   expect belt.run().dryers == [12_000, 60_000, 108_000]
 }
 
+test "a dryer that's dragged stops beside another, and then jumps over it" {
+  var belt = Belt(:cyan, straight)
+  expect belt.add_dryer(60_000) and belt.add_dryer(30_000) and belt.add_dryer(105_000)
+  for (to, place) in [(31_000, 31_000), (59_000, 54_000), (61_000, 66_000), (belt_end, 99_000)] {
+    belt.move_dryer(1, to)
+    expect belt.dryers == [60_000, place, 105_000]
+  }
+}
+
 test "a new dryer goes where there's most room" {
   var belt = Belt(:cyan, straight)
   for _ in 0..3 { _ = belt.add_dryer(belt.roomiest_place()) }

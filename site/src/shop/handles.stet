@@ -34,8 +34,9 @@ pub fn find(shop: Shop, point: Vec2, slack: F32) -> Handle? {
   }
 
   for belt in reverse shop.belts {
-    handle = Handle.belt(belt.ink, belt.place_nearest(point))
-    if handle.distance(shop, point) < plan.belt_width / 2 + slack / 2 { return handle }
+    if belt.distance_to(point) < plan.belt_width / 2 + slack / 2 {
+      return :belt(belt.ink, belt.place_nearest(point))
+    }
   }
 
   none
@@ -46,12 +47,13 @@ fn Handle.distance(self, shop: Shop, point: Vec2) -> F32 {
   (center - point).length()
 }
 
-// It's none for a dryer that has since been removed.
+// For a belt, it's where a tap would put a dryer. It's none for a dryer that has since been
+// removed.
 pub fn Handle.center(self, shop: Shop) -> Vec2? {
   match self {
     :roller(ink, roller) => shop.belt(ink).rollers[roller]
     :dryer(ink, dryer) => shop.belt(ink).spot_at(try shop.belt(ink).dryers.get(dryer)).at
-    :belt(ink, place) => shop.belt(ink).spot_at(place).at
+    :belt(ink, place) => shop.belt(ink).spot_at(shop.belt(ink).place_for_dryer(place)).at
     :rack_grip => plan.rack_grip(shop.rack_size)
     :parrot => shop.parrot.at
   }

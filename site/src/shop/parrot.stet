@@ -78,9 +78,7 @@ fn clearance(belt: Belt, place: BeltPlace, belts: [Belt; 4]) -> F32 {
   at = belt.spot_at(place).at
   var least: F32 = 1000
   for other in belts {
-    if other.ink != belt.ink {
-      least = min(least, (other.spot_at(other.place_nearest(at)).at - at).length())
-    }
+    if other.ink != belt.ink { least = min(least, other.distance_to(at)) }
   }
 
   least
