@@ -67,6 +67,17 @@ test "the gate shuts and opens as the rack is resized, even while the shop is pa
   expect page.tab.is_visible("Gate open") and hue(page.color_at(intake.lamp)) == :green
 }
 
+test "a belt's card shows its own delay again when the parrot is shooed during a pause" {
+  set_time_limit(8m)
+  tab = visit().tab
+  tab.click("10×")
+  expect becomes_true(5s, () => tab.texts(css(".magenta .slowest")) == ["50.0 s"])
+  tab.click("Pause")
+  tab.press("s")
+  expect tab.texts(css(".delay")) == ["6.2 s", "6.0 s", "5.6 s", "8.0 s"]
+  expect tab.texts(css(".slowest")) == ["8.0 s"]
+}
+
 test "an ink that has lost its dryer smears the poster, and its card says so" {
   set_time_limit(8m)
   page = visit()
