@@ -163,6 +163,9 @@ fn Inspector.audit(self) {
   expect waiting.count(tile => tile >= @since_resize) <= @shop.rack_size
   expect @shop.tiles_per_second() >= 0
 
+  // Each belt's pace is up to date, even if there has been no tick since the last change.
+  for ink in Ink.all { _ = conveyor_for(@shop, ink) }
+
   // Whatever is drawn on the belts has a place.
   cargo = Cargo.of(@shop)
   chips = cargo.stretches.flat_map(chips => chips) + cargo.in_dryers + cargo.in_the_air
