@@ -111,8 +111,9 @@ fn Inspector.advance_trips(edit self) {
 fn conveyor_for(shop: Shop, ink: Ink) -> Conveyor {
   belt = shop.belts.first_where(belt => belt.ink == ink) else panic("each ink has a belt")
   seconds = if shop.parrot.burdened() == ink { 50.0 } else { F64(belt.route.length) / 20.0 }
-  expect (F64(belt.pace()) - 2000.0 / seconds).abs() < 1.01
-  Conveyor { pace: belt.pace(), dryers: belt.dryers }
+  pace = shop.conveyor(ink).pace
+  expect (F64(pace) - 2000.0 / seconds).abs() < 1.01
+  Conveyor { pace, dryers: belt.dryers }
 }
 
 fn Inspector.check_landings(edit self) {

@@ -45,7 +45,7 @@ pub view Bench() {
 }
 
 view BeltCard(ink: Ink) {
-  live seconds = state.shop.belt(ink).seconds()
+  live seconds = state.shop.delay(ink)
   live dryers = state.shop.belt(ink).dryers.size
 
   <div class="belt {ink.name}" role="group" aria-label="{ink.label} belt">

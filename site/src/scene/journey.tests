@@ -6,7 +6,7 @@ test "a piece moves smoothly from the gate to its own shelf" {
     var trip = Trip(1000), last = chip_for(piece, trip, shop).at
     expect (last - plan.gate).length() < 3
 
-    conveyor = shop.belt(ink).run()
+    conveyor = shop.conveyor(ink)
     while not trip.is_over() {
       trip.advance(conveyor)
       at = chip_for(piece, trip, shop).at

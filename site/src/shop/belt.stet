@@ -19,7 +19,7 @@ const dryer_gap = belt_end / 20
 pub type Roller = Int where 0 <= it < 3
 
 // The rollers glide toward their `goals`. `traveled` is how far the slats have moved, and starts
-// again after each whole length. A belt crawls while it `is_burdened` by the parrot.
+// again after each whole length.
 pub type Belt {
   pub readonly ink: Ink,
   pub readonly rollers: [Vec2; 3],
@@ -27,7 +27,6 @@ pub type Belt {
   pub readonly route: Route,
   pub readonly dryers: List<BeltPlace> = [],
   pub readonly traveled: BeltPlace = 0,
-  pub is_burdened: Bool = false,
 }
   claim @dryers.size <= most_dryers
 
@@ -62,24 +61,16 @@ pub fn Belt.settle(edit self, seconds: F32) {
   @route = route_through(@ink, @rollers)
 }
 
-pub fn Belt.pace(self) -> Pace {
-  if @is_burdened { return slowest_pace }
+// Its pace when the parrot isn't on it.
+pub fn Belt.usual_pace(self) -> Pace {
   ticks = @route.length / speed * F32(ticks_per_second)
   (F32(belt_end) / ticks).to_int_clamped(slowest_pace, fastest_pace)
 }
 
-// How long a piece is on the belt, if no dryer holds it.
-pub fn Belt.seconds(self) -> F64 { F64(belt_end) / F64(@pace() * ticks_per_second) }
+// How many seconds a piece is on a belt that has this pace, if no dryer holds it.
+pub fn delay_at(pace: Pace) -> F64 { F64(belt_end) / F64(pace * ticks_per_second) }
 
-pub fn Belt.conveyor(self) -> Conveyor { Conveyor { pace: @pace(), dryers: @dryers } }
-
-// Moves the slats on by a tick, and says how the belt ran in it.
-pub fn Belt.run(edit self) -> Conveyor {
-  claim result == @conveyor()
-
-  @traveled = (@traveled + @pace()) % belt_end
-  @conveyor()
-}
+pub fn Belt.move_slats(edit self, pace: Pace) { @traveled = (@traveled + pace) % belt_end }
 
 pub fn Belt.spot_at(self, place: Int) -> Spot { @route.at(F32(place) / F32(belt_end)) }
 

@@ -5,11 +5,11 @@ const straight = [vec2(48, 46.375), vec2(67, 43.25), vec2(86, 40.125)]
 
 test "a belt's delay is its length at 20 units a second" {
   var belt = Belt(:cyan, straight)
-  expect 3.8 < belt.seconds() < 3.9
+  expect 3.8 < delay_at(belt.usual_pace()) < 3.9
 
   belt.move_roller(1, vec2(67, 100))
   expect belt.route.length > 160
-  expect (belt.seconds() - F64(belt.route.length) / 20.0).abs() < 0.05
+  expect (delay_at(belt.usual_pace()) - F64(belt.route.length) / 20.0).abs() < 0.05
 }
 
 test "a roller can't be dragged out of the yard" {
@@ -22,7 +22,7 @@ test "a belt takes three dryers, and none at its very ends" {
   var belt = Belt(:cyan, straight)
   expect belt.add_dryer(0) and belt.add_dryer(60_000) and belt.add_dryer(belt_end)
   expect not belt.add_dryer(30_000)
-  expect belt.run().dryers == [12_000, 60_000, 108_000]
+  expect belt.dryers == [12_000, 60_000, 108_000]
 }
 
 test "a dryer that's dragged stops beside another, and then jumps over it" {

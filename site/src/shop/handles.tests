@@ -33,7 +33,7 @@ test "two taps near a belt's start add two dryers, where the ring says, and both
   }
 
   var trip = Trip(1000)
-  while not trip.is_over() { trip.advance(shop.belt(:black).conveyor()) }
+  while not trip.is_over() { trip.advance(shop.conveyor(:black)) }
   expect trip.wetness == 0
   expect promised == [0, 1].map(dryer => Handle.dryer(:black, dryer).center(shop))
 }

@@ -4,8 +4,8 @@ import ../rules/line { has_become }
 import ../rules/pieces { Ink }
 import ../rules/press { RackSize }
 import ../rules/sheet { blank }
-import ../rules/trip { BeltPlace, ticks_per_second }
-import ./belt { Belt }
+import ../rules/trip { BeltPlace, Conveyor, slowest_pace, ticks_per_second }
+import ./belt { Belt, delay_at }
 import ./gallery { Poster }
 import ./job { Job }
 import ./layouts { Layout }
@@ -89,9 +89,17 @@ pub fn Shop.seconds(self) -> F32 {
   F32(@ticks % (3600 * ticks_per_second)) / F32(ticks_per_second)
 }
 
+// How this ink's belt is running. It crawls while the parrot is on it.
+pub fn Shop.conveyor(self, ink: Ink) -> Conveyor {
+  pace = if @parrot.burdened() == ink { slowest_pace } else { @belt(ink).usual_pace() }
+  Conveyor { pace, dryers: @belt(ink).dryers }
+}
+
+pub fn Shop.delay(self, ink: Ink) -> F64 { delay_at(@conveyor(ink).pace) }
+
 // Whether this ink's belt takes clearly the longest, and so keeps the others waiting.
 pub fn Shop.is_slowest(self, ink: Ink) -> Bool {
-  @belts.all(other => other.ink == ink or other.seconds() + 0.1 < @belt(ink).seconds())
+  Ink.all.all(other => other == ink or @delay(other) + 0.1 < @delay(ink))
 }
 
 pub fn Shop.resize_rack(edit self, size: RackSize) {
@@ -127,13 +135,13 @@ pub fn Shop.tick(edit self) {
 
   // Each piece goes at the pace of its own ink's belt, and through that belt's dryers.
   claim every piece, trip in old @job.line.riding {
-    has_become(@job.line, piece, trip.advanced(@belts[Int(piece.ink)].conveyor()))
+    has_become(@job.line, piece, trip.advanced(@conveyor(piece.ink)))
   }
 
   @ticks += 1
   @parrot.tick(@belts)
-  for edit belt in @belts { belt.is_burdened = @parrot.burdened() == belt.ink }
-  conveyors = [@belts[0].run(), @belts[1].run(), @belts[2].run(), @belts[3].run()]
+  conveyors = [@conveyor(:cyan), @conveyor(:magenta), @conveyor(:yellow), @conveyor(:black)]
+  for k, edit belt in @belts { belt.move_slats(conveyors[k].pace) }
 
   // This closes the bays that have emptied since the rack shrank.
   @job.resize_rack(@rack_size)

@@ -58,7 +58,7 @@ test "the parrot fills the rack with three inks and shuts the gate, but printing
   var shop = Shop()
   while shop.parrot.burdened() is none { shop.tick() }
   run(edit shop, 7)
-  expect shop.belt(:magenta).seconds() == 50.0 and not shop.job.line.is_gate_open()
+  expect shop.delay(:magenta) == 50.0 and not shop.job.line.is_gate_open()
   lacking_only_magenta = shop.job.line.press.bays.count(
     bay => bay is some(held)
       and held.shelves.map(shelf => shelf is none) == [false, true, false, false]
