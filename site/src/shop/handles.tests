@@ -1,4 +1,5 @@
 import ../rules/trip { Trip }
+import ./layouts { Layout }
 
 test "a knob is found before the belt beneath it, and bare floor has nothing" {
   shop = Shop()
@@ -21,9 +22,7 @@ test "a tap adds a dryer to a belt, and another tap takes it away" {
 }
 
 test "two taps near a belt's start add two dryers, where the ring says, and both dry the ink" {
-  var shop = Shop()
-  shop.lay_belts(:straight)
-  shop.settle(10)
+  var shop = laid(:straight)
   shop.belt(:black).remove_dryer(0)
   var promised = List<Vec2?>()
   for _ in 0..2 {
@@ -50,5 +49,41 @@ test "the rack follows its grip a row at a time, as far as its limits" {
   for (y, size) in [(plan.rack_grip(300).y + 0.5, 300), (-50, 20), (900, 1000)] {
     Handle.rack_grip.drag(edit shop, vec2(0, y), Vec2.zero())
     expect shop.rack_size == size
+  }
+}
+
+fn laid(layout: Layout, seed: Int = 0) -> Shop {
+  var shop = Shop()
+  shop.lay_belts(layout, seed: seed)
+  shop.settle(10)
+  shop
+}
+
+test "a tap on a dryer takes that one, and not a neighbor whose rim reaches over it" {
+  var shop = laid(:straight)
+  expect shop.belt(:magenta).add_dryer(79_000) and shop.belt(:black).add_dryer(52_000)
+  expect find(shop, shop.belt(:cyan).spot_at(79_000).at + vec2(0, 1), 0) == :dryer(:cyan, 0)
+  expect find(shop, shop.belt(:black).spot_at(52_000).at, 0) == :dryer(:black, 1)
+}
+
+test "a finger that's on one belt doesn't find the belt beside it" {
+  shop = laid(:straight)
+  point = shop.belt(:cyan).spot_at(105_000).at + vec2(0, 2.4)
+  expect find(shop, point, 4) is some(:belt(:cyan, _))
+}
+
+test "of two knobs in one corner, the one that can be seen is found" {
+  var shop = Shop()
+  for ink in [Ink.cyan, Ink.black] { shop.belt(ink).move_roller(0, Vec2.zero()) }
+  expect find(shop, plan.yard.top_left, 0) == :roller(:black, 0)
+}
+
+test "a double click on the parrot leaves the belt beneath it alone" {
+  var shop = Shop()
+  while shop.parrot.burdened() is none { shop.parrot.tick(shop.belts) }
+  point = shop.parrot.at
+  for _ in 0..2 {
+    expect find(shop, point, 0) == :parrot and Handle.parrot.tap(edit shop)
+    for _ in 0..12 { shop.tick() }
   }
 }
