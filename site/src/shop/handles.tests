@@ -87,3 +87,59 @@ test "a double click on the parrot leaves the belt beneath it alone" {
     for _ in 0..12 { shop.tick() }
   }
 }
+
+// A shop in which things may overlap. `strays` has a new place for each belt's middle roller.
+data Jumble {
+  layout: Layout,
+  seed: u8,
+  strays: [(u8, u8)?; 4],
+  dryers: [[BeltPlace; 2]; 4],
+  parrot_ticks: u16,
+}
+
+fn Jumble.shop(self) -> Shop {
+  var shop = laid(@layout, seed: @seed)
+  for k, ink in Ink.all {
+    if @strays[k] is some((x, y)) { shop.belt(ink).move_roller(1, vec2(F32(x), F32(y))) }
+    for place in @dryers[k] { _ = shop.belt(ink).add_dryer(place) }
+  }
+
+  // Its first outing begins after 62 seconds.
+  for _ in 0..62 * 60 + Int(@parrot_ticks) % (16 * 60) { shop.parrot.tick(shop.belts) }
+  shop
+}
+
+test "the pointer finds what it's aimed at, unless that's covered" (
+  jumble: Jumble,
+  is_finger: Bool,
+) {
+  shop = jumble.shop()
+  slack: F32 = if is_finger { 4 } else { 0 }
+  if plan.yard.nearest(shop.parrot.at) == shop.parrot.at {
+    expect find(shop, shop.parrot.at, slack) == :parrot
+  }
+
+  for belt in shop.belts {
+    for point in belt.rollers {
+      found = find(shop, point, slack) else panic("there's a knob here")
+      expect found is :parrot
+        or (found is :roller(ink, _) and Int(ink) >= Int(belt.ink) and found.center(shop) == point)
+    }
+
+    for place in belt.dryers {
+      point = belt.spot_at(place).at
+      found = find(shop, point, slack) else panic("there's a dryer here")
+      expect found is :parrot | :roller(_, _)
+        or (found is :dryer(_, _) and found.center(shop) == point)
+    }
+
+    for k in 0..belt.route.spots.size by 8 {
+      spot = belt.route.spots[k]
+      point = spot.at + spot.heading.perpendicular() * 2.5
+      found = find(shop, point, slack) else panic("there's a belt here")
+      if found is :belt(ink, place) {
+        expect (shop.belt(ink).spot_at(place).at - point).length() <= plan.belt_width / 2
+      }
+    }
+  }
+}
