@@ -1,6 +1,6 @@
 // These tests work the shop with the pointer.
 import shading { vec2 }
-import test_tabs { becomes_true, css }
+import test_tabs { becomes_true, css, wait }
 import extra/zoomable/zoom { Zoom }
 import ./looking { hue, visit }
 import ./shop/plan
@@ -82,4 +82,19 @@ test "the parrot flies from its perch to a belt, and a tap sends it off again" {
   page.tap(shop.parrot.at)
   page.draw()
   expect not page.tab.is_visible(warning) and page.tab.texts(css(".magenta .delay")) == ["6.0 s"]
+}
+
+test "a double click on the parrot adds no dryer, though it has flown by the second click" {
+  set_time_limit(8m)
+  var page = visit(), shop = Shop.opened()
+  while shop.parrot.burdened() is none { shop.tick() }
+  page.tab.click("10×")
+  expect becomes_true(5s, () => page.tab.count(css(".squawk")) == 1)
+  for _ in 0..2 {
+    page.tap(shop.parrot.at)
+    wait(150ms)
+  }
+
+  expect page.tab.count(css(".squawk")) == 0
+  expect page.tab.texts(css(".dryers")) == ["1 dryer", "1 dryer", "1 dryer", "1 dryer"]
 }

@@ -1,10 +1,11 @@
 // Turns the pointer's events into drags and taps on the shop, or else into panning and zooming.
-import extra/gestures { Motion, Pointers }
+import extra/gestures { Motion, Pointers, Taps }
 import widgets/toasts
 import ../shop/handles { Handle }
 import ./state
 
 var pointers = Pointers()
+var taps = Taps()
 
 // What the pointer is holding, or else what it's over.
 pub var handle: Handle? = none
@@ -40,7 +41,9 @@ fn drag(held: Handle, motion: Motion) {
 }
 
 pub fn lift(event: PointerEvent) {
-  if @pointers.lift(event) and @handle is some(held) and not state.tap(held) {
+  // The second half of a double click would land on whatever the first had uncovered.
+  is_tap = @pointers.lift(event) and not @taps.is_double(event)
+  if is_tap and @handle is some(held) and not state.tap(held) {
     toasts.show("A belt takes three dryers at most.")
   }
 

@@ -9,37 +9,33 @@ import ./shop { Shop }
 
 pub type Handle = roller(Ink, Roller) | dryer(Ink, Int) | belt(Ink, BeltPlace) | rack_grip | parrot
 
-// A parrot that's in the way comes first, then small things, and then whichever is drawn on top.
-// `slack` is for a blunt finger.
+// A parrot that's in the way comes first, then knobs, dryers and belts. Of each kind the nearest
+// wins, or in a tie the one that's drawn on top. `slack` is for a blunt finger.
 pub fn find(shop: Shop, point: Vec2, slack: F32) -> Handle? {
-  if shop.parrot.burdened() is not none and (shop.parrot.at - point).length() < 6 + slack {
-    return :parrot
-  }
+  if shop.parrot.is_out() and (shop.parrot.at - point).length() < 6 + slack { return :parrot }
 
-  var knobs: List<Handle> = [:rack_grip]
-  for ink in Ink.all {
-    for roller in 0..3 { knobs.push(:roller(ink, roller)) }
-  }
-
-  if knobs.min_by(knob => knob.distance(shop, point)) is some(knob)
-      and knob.distance(shop, point) < 3 + slack {
-    return knob
-  }
-
+  var knobs: List<Handle> = [:rack_grip], dryers = List<Handle>()
   for belt in reverse shop.belts {
-    for dryer in 0..belt.dryers.size {
-      handle = Handle.dryer(belt.ink, dryer)
-      if handle.distance(shop, point) < plan.dryer_radius { return handle }
-    }
+    for roller in reverse 0..3 { knobs.push(:roller(belt.ink, roller)) }
+    for dryer in reverse 0..belt.dryers.size { dryers.push(:dryer(belt.ink, dryer)) }
   }
 
-  for belt in reverse shop.belts {
-    if belt.distance_to(point) < plan.belt_width / 2 + slack / 2 {
-      return :belt(belt.ink, belt.place_nearest(point))
-    }
-  }
+  if nearest(knobs, shop, point, reach: 3 + slack) is some(knob) { return knob }
+  if nearest(dryers, shop, point, reach: plan.dryer_radius) is some(dryer) { return dryer }
+  nearest_belt(shop, point, reach: plan.belt_width / 2 + slack / 2)
+}
 
-  none
+fn nearest(handles: [Handle], shop: Shop, point: Vec2, reach: F32) -> Handle? {
+  found = try handles.min_by(handle => handle.distance(shop, point))
+  if found.distance(shop, point) < reach { found } else { none }
+}
+
+// All the belts that lie right under the point are equally near.
+fn nearest_belt(shop: Shop, point: Vec2, reach: F32) -> Handle? {
+  from_top = Ink.all.reversed()
+  found = try from_top.min_by(ink => max(shop.belt(ink).distance_to(point), plan.belt_width / 2))
+  belt = shop.belt(found)
+  if belt.distance_to(point) < reach { :belt(found, belt.place_nearest(point)) } else { none }
 }
 
 fn Handle.distance(self, shop: Shop, point: Vec2) -> F32 {
@@ -48,14 +44,14 @@ fn Handle.distance(self, shop: Shop, point: Vec2) -> F32 {
 }
 
 // For a belt, it's where a tap would put a dryer. It's none for a dryer that has since been
-// removed.
+// removed, and for a parrot that isn't on a belt.
 pub fn Handle.center(self, shop: Shop) -> Vec2? {
   match self {
     :roller(ink, roller) => shop.belt(ink).rollers[roller]
     :dryer(ink, dryer) => shop.belt(ink).spot_at(try shop.belt(ink).dryers.get(dryer)).at
     :belt(ink, place) => shop.belt(ink).spot_at(shop.belt(ink).place_for_dryer(place)).at
     :rack_grip => plan.rack_grip(shop.rack_size)
-    :parrot => shop.parrot.at
+    :parrot => if shop.parrot.burdened() is none { none } else { shop.parrot.at }
   }
 }
 

@@ -78,14 +78,21 @@ test "of two knobs in one corner, the one that can be seen is found" {
   expect find(shop, plan.yard.top_left, 0) == :roller(:black, 0)
 }
 
-test "a double click on the parrot leaves the belt beneath it alone" {
+test "a parrot that's taking off is still found before the belt beneath it" {
   var shop = Shop()
   while shop.parrot.burdened() is none { shop.parrot.tick(shop.belts) }
-  point = shop.parrot.at
   for _ in 0..2 {
-    expect find(shop, point, 0) == :parrot and Handle.parrot.tap(edit shop)
+    expect find(shop, shop.parrot.at, 0) == :parrot and Handle.parrot.tap(edit shop)
     for _ in 0..12 { shop.tick() }
   }
+}
+
+test "where belts cross, the upper one is found, and a perched parrot isn't in the grip's way" {
+  var shop = Shop()
+  shop.resize_rack(1000)
+  crossing = shop.belt(:magenta).spot_at(shop.belt(:magenta).place_nearest(vec2(59.5, 52))).at
+  expect find(shop, crossing, 0) is some(:belt(:yellow, _))
+  expect find(shop, plan.rack_grip(1000), 0) == :rack_grip
 }
 
 // A shop in which things may overlap. `strays` has a new place for each belt's middle roller.

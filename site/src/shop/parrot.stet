@@ -33,6 +33,8 @@ pub fn Parrot.burdened(self) -> Ink? {
   if not @is_flying and @seat is :belt(ink, _) { ink } else { none }
 }
 
+pub fn Parrot.is_out(self) -> Bool { @is_flying or @seat != :perch }
+
 pub fn Parrot.shoo(edit self) {
   if @seat != :perch { @fly_to(:perch, ticks_on_perch) }
 }
