@@ -119,6 +119,23 @@ test "the keys pause the shop and open its help" {
   expect not tab.is_visible("Shoo the parrot")
 }
 
+test "the keyboard alone can zoom in on the poster, even in a window that has no zoom buttons" {
+  set_time_limit(8m)
+  page = visit(width: 880, height: 700)
+  expect not page.tab.is_visible("Zoom in")
+  page.tab.focus("How it works")
+  for key in ["tab", "+", "+", "+"] { page.tab.press(key) }
+  for _ in 0..30 { page.tab.press("right") }
+
+  // The middle of the canvas began on the rack, and is now on the poster's bare paper.
+  middle = page.viewpoint.point_under(page.viewpoint.width / 2.0, page.viewpoint.height / 2.0)
+  page.draw()
+  expect hue(page.color_at(middle)) == :pale and hue(page.poster_at(38, 18)) == :pale
+  page.tab.press("0")
+  page.draw()
+  expect hue(page.color_at(middle)) != :pale and hue(page.poster_at(38, 18)) == :red
+}
+
 test "on a phone, the poster is above the floor and everything fits" {
   set_time_limit(8m)
   page = visit(width: 390, height: 800)
