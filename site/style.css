@@ -34,6 +34,7 @@ main { display: grid; grid-template: auto minmax(0, 1fr) auto / minmax(0, 1fr); 
 
 .stage { position: relative; overflow: hidden; border-block: 1px solid #26343e; }
 .stage canvas { position: absolute; inset: 0; width: 100%; height: 100%; touch-action: none; }
+.stage canvas:focus-visible { outline-offset: -2px; }
 .stage .alert { position: absolute; inset: 1rem 1rem auto; }
 
 .toasts { --toasts-inset: 5rem auto auto 1rem; }

@@ -1,6 +1,7 @@
 // The page. It finds a GPU, and on each frame lets time pass in the shop and has it drawn.
 import browser
 import gpu
+import extra/gestures
 import widgets/toasts
 import widgets/tooltips
 import ./page/controls
@@ -55,11 +56,18 @@ view Page() {
   </main>
 }
 
+fn look_by_key(event: KeyEvent) {
+  motion = gestures.key(event, state.viewpoint.width, state.viewpoint.height) else return
+  event.prevent_default()
+  state.look(motion)
+}
+
 view Stage() {
   <div class="stage">
     <canvas
       role="img"
       aria-label="A print shop, where four belts carry pieces of a poster from a gate to a press"
+      tabindex="0"
       style.cursor={pointer.cursor}
       on.mount={@screen = element}
       on.pointerdown={pointer.press(event)}
@@ -68,6 +76,7 @@ view Stage() {
       on.pointercancel={pointer.cancel(event)}
       on.pointerleave={pointer.leave()}
       on.wheel={pointer.turn_wheel(event)}
+      on.keydown={look_by_key(event)}
     ></canvas>
     if @has_gpu == true { <readouts.Signs/> }
     if @has_gpu == false { <p class="alert">"This page needs WebGPU."</p> }

@@ -56,6 +56,10 @@ pub view Help() {
           <b>"To see the separations, "</b>
           "zoom in, or click an ink's name to hide it from the poster."
         </li>
+        <li>
+          <b>"To look around by keyboard, "</b>
+          "tab to the shop. Then + and - zoom, the arrows move, and 0 shows it all."
+        </li>
       </ul>
       <shortcuts.Sheet commands={commands}/>
       <footer>
