@@ -83,23 +83,25 @@ pub fn Belt.distance_to(self, point: Vec2) -> F32 {
   (@spot_at(@place_nearest(point)).at - point).length()
 }
 
-// Where a new dryer would stand, if one were asked for at this place.
-pub fn Belt.place_for_dryer(self, place: BeltPlace) -> BeltPlace { free_place_near(place, @dryers) }
+// Where a new dryer would stand, if one were asked for at this place and the belt can take it.
+pub fn Belt.place_for_dryer(self, place: BeltPlace) -> BeltPlace? {
+  if @dryers.size < most_dryers { free_place_near(place, @dryers) } else { none }
+}
 
 // Returns false if the belt has all the dryers that it can take.
 pub fn Belt.add_dryer(edit self, place: BeltPlace) -> Bool {
   claim result == (old @dryers.size < 3)
   claim @dryers.size == old @dryers.size + Int(result) and (old @dryers).is_prefix_of(@dryers)
 
-  if @dryers.size >= most_dryers { return false }
-  @dryers.push(@place_for_dryer(place))
+  free = @place_for_dryer(place) else return false
+  @dryers.push(free)
   true
 }
 
 pub fn Belt.move_dryer(edit self, dryer: Int, place: BeltPlace) {
   if not (0 <= dryer < @dryers.size) { return }
   _ = @dryers.remove(dryer)
-  @dryers.insert(dryer, @place_for_dryer(place))
+  @dryers.insert(dryer, free_place_near(place, @dryers))
 }
 
 pub fn Belt.remove_dryer(edit self, dryer: Int) {

@@ -43,13 +43,13 @@ fn Handle.distance(self, shop: Shop, point: Vec2) -> F32 {
   (center - point).length()
 }
 
-// For a belt, it's where a tap would put a dryer. It's none for a dryer that has since been
-// removed, and for a parrot that isn't on a belt.
+// For a belt, it's where a tap would put a dryer. It's none for a belt that's full, for a dryer
+// that has since been removed, and for a parrot that isn't on a belt.
 pub fn Handle.center(self, shop: Shop) -> Vec2? {
   match self {
     :roller(ink, roller) => shop.belt(ink).rollers[roller]
     :dryer(ink, dryer) => shop.belt(ink).spot_at(try shop.belt(ink).dryers.get(dryer)).at
-    :belt(ink, place) => shop.belt(ink).spot_at(shop.belt(ink).place_for_dryer(place)).at
+    :belt(ink, place) => shop.belt(ink).spot_at(try shop.belt(ink).place_for_dryer(place)).at
     :rack_grip => plan.rack_grip(shop.rack_size)
     :parrot => if shop.parrot.burdened() is none { none } else { shop.parrot.at }
   }

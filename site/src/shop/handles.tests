@@ -35,6 +35,9 @@ test "two taps near a belt's start add two dryers, where the ring says, and both
   while not trip.is_over() { trip.advance(shop.conveyor(:black)) }
   expect trip.wetness == 0
   expect promised == [0, 1].map(dryer => Handle.dryer(:black, dryer).center(shop))
+
+  // A full belt promises no more.
+  expect shop.belt(:black).add_dryer(0) and Handle.belt(:black, 0).center(shop) is none
 }
 
 test "a dryer slides along its own belt" {
