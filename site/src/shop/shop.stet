@@ -14,6 +14,9 @@ import ./tiling
 
 const usual_rack_size = 800
 
+// A busy rack is full again after each row of tiles, so a gate that shut at once would flicker.
+const gate_sliding_seconds: F32 = 0.5
+
 // A finished poster lies on the table for a while, and is then carried to the gallery.
 const admiring_ticks = 12 * ticks_per_second
 const carrying_ticks = 2 * ticks_per_second
@@ -119,10 +122,8 @@ pub fn Shop.lay_belts(edit self, layout: Layout, seed: Int = 0) {
 pub fn Shop.settle(edit self, seconds: F32) {
   for edit belt in @belts { belt.settle(seconds) }
 
-  // A busy rack is full again after each row of tiles. The gate takes a second to slide, so that it
-  // doesn't flicker.
-  @gate_opening =
-    saturate(@gate_opening + if @job.line.is_gate_open() { seconds } else { -seconds })
+  slid = seconds / gate_sliding_seconds
+  @gate_opening = saturate(@gate_opening + if @job.line.is_gate_open() { slid } else { -slid })
 }
 
 pub fn Shop.tick(edit self) {
