@@ -94,6 +94,11 @@ pub fn Shop.seconds(self) -> F32 {
 
 // How this ink's belt is running. It crawls while the parrot is on it.
 pub fn Shop.conveyor(self, ink: Ink) -> Conveyor {
+  spec own = @belts[Int(ink)]
+
+  claim result.dryers == own.dryers
+  claim result.pace == own.usual_pace() or @parrot.burdened() == ink
+
   pace = if @parrot.burdened() == ink { slowest_pace } else { @belt(ink).usual_pace() }
   Conveyor { pace, dryers: @belt(ink).dryers }
 }
