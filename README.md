@@ -1,16 +1,24 @@
 # Four Inks, One Parrot
 
-A print shop, seen from above and drawn by WebGPU. A macaw poster is cut into 24,300 tiles. A prism divides each tile into cyan, magenta, yellow and black pieces, which ride four belts of different lengths. Early pieces wait in a rack for their partners, and a full set goes through the press and flies to its place on the sheet. Finished posters are hung up with their times, and the shop goes on to another kind of macaw.
+A print shop, seen from above and drawn by WebGPU. A macaw poster is cut into 24,300 tiles. A prism divides each tile into cyan, magenta, yellow and black pieces, which ride four belts of different lengths. Early pieces wait in a rack for their partners, and a full set goes through the press and flies to its place on the sheet. The last four finished posters are hung up with their times, and the shop goes on to another kind of macaw.
 
     stet run    # builds it, and serves it at http://127.0.0.1:8080
 
+## Open questions for the owner
+- **Should a third dryer do anything?** Two dry even the wettest piece, so a belt's third never takes one. Dryers could be weaker, or the limit could be two.
+- **Should the gate wait after the rack shrinks?** It refills the remaining bays while the extra ones empty, so the number of tiles on their way can rise while it's over the new size. Each still has a bay. Waiting would enforce the size sooner, and print more slowly.
+- **Should anything be kept?** A reload loses the posters and the belts, a fifth poster replaces the oldest, and a ready-made layout replaces your own with no undo.
+- **Should a keyboard move one knob or dryer?** It can lay all four belts in a ready-made way, and add and remove dryers, but only a pointer can place them.
+
 ## What you can do
 - **Reroute a belt** by dragging its knobs. The slowest belt sets the pace.
-- **Add a dryer** by clicking a belt, slide it along, or click it to take it away. Heavy ink is wet, and smears the poster unless a long belt or a dryer has dried it. A dryer holds back only the wet pieces, so the others overtake them.
+- **Add a dryer** by clicking a belt, slide it along, or click it to take it away. Heavy ink is wet, and smears the poster unless a long belt or a dryer has dried it. A dryer holds back only the wet pieces, so the others overtake them. It stands clear of the belt's ends and its other dryers, and a ring shows where.
 - **Resize the rack,** from 20 bays to 1,000. That's how many tiles can be on their way at once, apart from any that a shrinking has left in the extra bays.
 - **Shoo the parrot,** which now and then sits on a belt and slows it to a crawl. A switch keeps it on its perch.
 - **Zoom in** to see the halftone dots, or click an ink's name to see the poster without it.
-- Pause, or speed up. The `?` button lists the keys.
+- Pause, or speed up. The `?` button lists the keys, which can also zoom and pan.
+
+Where things overlap, a click goes to the parrot, or else to the nearest knob, dryer or belt, in that order. A double click counts as one.
 
 ## Its rules
 These are **proved,** for any changes to the belts, the dryers and the rack's size, at any moment. Times are by the shop's clock.
@@ -29,13 +37,16 @@ From the press to the gallery, in rules/sheet.stet, shop/job.stet and shop/shop.
 - **A poster is done just when every cell is filled,** and then no piece or tile is still on its way.
 - **Every poster gets finished,** as long as the clock runs. Until then, 67 seconds never go by without another of its tiles passing the gate. That's a worst case: a poster usually takes minutes.
 - **Only whole posters are hung up,** as they were finished, after 14 seconds at most. The next one starts on a blank sheet.
-- **The line gets what the viewer chose.** The gate goes by the shop's rack size, from one poster to the next, and each ink's conveyor is taken from that ink's place among the four belts. A belt has at most three dryers.
+- **The line gets what the viewer chose.** The gate goes by the shop's rack size, from one poster to the next, and each ink's conveyor is taken from that ink's place among the four belts.
+- **A belt takes up to three dryers,** and no two are so close that a piece could pass both at once and miss a turn.
+- **No tile passes a gate that looks shut.** The gate is set wide open whenever one goes through. That it shuts again is only tested.
 
 The proofs stop at the Shop, and are about calls that return. A tick of the print job is proved to end without a panic, for billions of years. The rest of the shop's tick, which moves the parrot and the belts and starts a new poster, isn't.
 
 These are **only tested:**
 - How wet each ink of a tile is at first, which is worked out from the artwork. How quickly it dries, and how bad a smear is.
-- A belt's pace, given its length and the parrot, that its conveyor has the dryers that stand on it, and that the four belts are in the order of their inks.
+- A belt's pace, given its length and the parrot, and that the four belts are in the order of their inks.
+- That a poster stays in the gallery until four more have been hung, and the time that's written under it.
 - The parrot's comings and goings, the controls, and that the page keeps the clock running.
 - All that's drawn or written on the page, including that it shows the counts above. Tests open it on a software GPU and look for each kind of thing in the picture. In the rules, a piece is just its tile's number, its ink and its wetness. The patch of picture that's drawn on it, and on the poster, is looked up from the artwork.
 
