@@ -121,12 +121,14 @@ pub fn Belt.roomiest_place(self) -> BeltPlace {
 
 // That's the place itself, or else the nearest edge of whatever is in the way.
 fn free_place_near(wanted: BeltPlace, dryers: [BeltPlace]) -> BeltPlace {
+  proved require dryers.size < most_dryers
+  claim never panics
   claim is_free(result, dryers)
 
   var places: List<Int> = [wanted, first_dryer_place, last_dryer_place]
   for dryer in dryers { places += [dryer - dryer_gap, dryer + dryer_gap] }
   places.retain(place => is_free(place, dryers))
-  places.min_by(place => (place - wanted).abs()) else panic("three dryers can't fill a belt")
+  places.min_by(place => (place - wanted).abs()) else panic("two dryers can't fill a belt")
 }
 
 fn is_free(place: Int, dryers: [BeltPlace]) -> Bool {
