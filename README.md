@@ -4,21 +4,21 @@ A print shop, seen from above and drawn by WebGPU. A macaw poster is cut into 24
 
     stet run    # builds it, and serves it at http://127.0.0.1:8080
 
-## Open questions for the owner
-- **Should a third dryer do anything?** Two dry even the wettest piece, so a belt's third never takes one. Dryers could be weaker, or the limit could be two.
-- **Should the gate wait after the rack shrinks?** It refills the remaining bays while the extra ones empty, so the number of tiles on their way can rise while it's over the new size. Each still has a bay. Waiting would enforce the size sooner, and print more slowly.
-- **Should anything be kept?** A reload loses the posters and the belts, a fifth poster replaces the oldest, and a ready-made layout replaces your own with no undo.
-- **Should a keyboard move one knob or dryer?** It can lay all four belts in a ready-made way, and add and remove dryers, but only a pointer can place them.
-
 ## What you can do
 - **Reroute a belt** by dragging its knobs. The slowest belt sets the pace.
-- **Add a dryer** by clicking a belt, slide it along, or click it to take it away. Heavy ink is wet, and smears the poster unless a long belt or a dryer has dried it. A dryer holds back only the wet pieces, so the others overtake them. It stands clear of the belt's ends and its other dryers, and a ring shows where.
-- **Resize the rack,** from 20 bays to 1,000. That's how many tiles can be on their way at once, apart from any that a shrinking has left in the extra bays.
+- **Add a dryer** by clicking a belt, slide it along, or click it to take it away. Heavy ink is wet, and smears the poster unless a long belt or a dryer has dried it. A dryer holds back only the wet pieces, so the others overtake them. A belt takes two at most, since two dry any piece. Each stands clear of the belt's ends and of the other, and a ring shows where.
+- **Resize the rack,** from 20 bays to 1,000. That's how many tiles can be on their way at once. If a shrinking leaves more than that, the gate waits until there are fewer.
 - **Shoo the parrot,** which now and then sits on a belt and slows it to a crawl. A switch keeps it on its perch.
 - **Zoom in** to see the halftone dots, or click an ink's name to see the poster without it.
 - Pause, or speed up. The `?` button lists the keys, which can also zoom and pan.
 
 Where things overlap, a click goes to the parrot, or else to the nearest knob, dryer or belt, in that order. A double click counts as one.
+
+## Its limits
+- Nothing is saved, so a reload starts afresh.
+- The gallery keeps four posters, and a fifth replaces the oldest.
+- A ready-made layout replaces your own, with no undo.
+- Only a pointer places a single knob or dryer. A keyboard can lay all four belts in a ready-made way, and add and remove dryers.
 
 ## Its rules
 These are **proved,** for any changes to the belts, the dryers and the rack's size, at any moment. Times are by the shop's clock.
@@ -26,9 +26,9 @@ These are **proved,** for any changes to the belts, the dryers and the rack's si
 From the gate to the press, in site/src/rules:
 - **A tile prints only with its own four pieces,** one of each ink.
 - **Each piece is used once.** Once its tile has passed the gate, a piece is in exactly one place: on its way, in its tile's bay, or in its printed tile. A printed tile is never changed or printed again.
-- **The gate releases a tile only with a bay reserved for it,** and a shelf there is kept empty for each of its pieces until that arrives. Asked for the next tile, the gate refuses only if no bay within the rack's size is free, or no tile is left. Shrinking the rack turns no tile out: the extra bays take no new ones.
-- **The rack's size limits the tiles on their way.** There are never more of them than that size, plus those that are still in the extra bays after a shrinking. The gate doesn't wait for those, so the total can be over the size for up to 64 seconds after the rack last shrank, and never for longer. While fewer are on their way than the size, the gate is open to any tile that's left.
-- **Nothing blocks the press.** Every tile is printed within 64 seconds of passing the gate. Until the poster is done, either the gate is open or some piece is on its way. This rests on two limits of the world: a belt can crawl but never stops, and dryers hold one piece for three turns at most.
+- **The gate releases a tile only with a bay reserved for it,** and a shelf there is kept empty for each of its pieces until that arrives. Shrinking the rack turns no tile out: the extra bays take no new ones.
+- **The gate is open just when a tile is left and fewer are on their way than the rack's size,** counting those in the extra bays. So only a shrinking can put their number over the size. It then never rises, and within 64 seconds it's down to the size.
+- **Nothing blocks the press.** Every tile is printed within 64 seconds of passing the gate. Until the poster is done, either the gate is open or some piece is on its way. This rests on two limits of the world: a belt can crawl but never stops, and dryers hold one piece for two turns at most.
 - **A piece goes by its own ink.** It starts with the wetness that's given for that ink, moves at the pace of that ink's conveyor, and reaches the press as wet as its trip left it. Only that conveyor's dryers take it, and only while it's wet enough to smear.
 
 From the press to the gallery, in rules/sheet.stet, shop/job.stet and shop/shop.stet:
@@ -38,7 +38,7 @@ From the press to the gallery, in rules/sheet.stet, shop/job.stet and shop/shop.
 - **Every poster gets finished,** as long as the clock runs. Until then, 67 seconds never go by without another of its tiles passing the gate. That's a worst case: a poster usually takes minutes.
 - **Only whole posters are hung up,** as they were finished, after 14 seconds at most. The next one starts on a blank sheet.
 - **The line gets what the viewer chose.** The gate goes by the shop's rack size, from one poster to the next, and each ink's conveyor is taken from that ink's place among the four belts.
-- **A belt takes up to three dryers,** and no two are so close that a piece could pass both at once and miss a turn.
+- **A belt takes up to two dryers,** and they're never so close that a piece could pass both at once and miss a turn.
 - **No tile passes a gate that looks shut.** The gate is set wide open whenever one goes through. That it shuts again is only tested.
 
 The proofs stop at the Shop, and are about calls that return. A tick of the print job is proved to end without a panic, for billions of years. The rest of the shop's tick, which moves the parrot and the belts and starts a new poster, isn't.
@@ -52,7 +52,7 @@ These are **only tested:**
 
 site/src/meddling.tests also makes random changes to the whole shop, and checks it against separate books: while the parrot is on a belt, among a poster's last tiles, while it lies on the table, and across the change to the next.
 
-It hasn't been run on a real GPU, and nothing is saved when the page is closed.
+It hasn't been run on a real GPU.
 
 ## The code
 It's in site/src. Run its tests with `stet test`, and its proofs with `stet prove`.
