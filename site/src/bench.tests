@@ -56,6 +56,26 @@ test "shrinking the rack shuts the gate, and its extra bays close as they empty"
   expect page.tab.texts(css("dd"))[3] == "1:08"
 }
 
+test "the gate stays shut while the rack is emptying, which then keeps to its new size" {
+  set_time_limit(8m)
+  tab = visit().tab
+  tab.type("Rack size", "400")
+  wait(1s)
+  tab.click("Play")
+  var frames = 0
+  while tab.is_visible("Rack: emptying to 400") {
+    expect tab.is_visible("Gate shut")  // A single tile would have thrown it open.
+    wait(100ms)
+    frames += 1
+  }
+
+  expect frames > 20
+  for _ in 0..30 {
+    wait(500ms)
+    expect tab.has_text(css(".stage"), " of 400 reserved")
+  }
+}
+
 test "the gate shuts and opens as the rack is resized, even while the shop is paused" {
   set_time_limit(8m)
   page = visit()

@@ -77,17 +77,21 @@ fn Inspector.follow(edit self, meddlings: Meddlings) {
 
 // Given a moment, the gate stands open just if it would let a tile through.
 fn Inspector.check_gate_at_rest(self) {
-  line = @shop.job.line
-  can_release = line.released() < 24_300 and line.press.bays[..@shop.rack_size].has(none)
+  can_release = @shop.job.line.released() < 24_300 and @on_their_way() < @shop.rack_size
   expect @shop.gate_opening == if can_release { 1 } else { 0 }
+}
+
+fn Inspector.on_their_way(self) -> Int {
+  @shop.job.line.released() - @shop.job.flights.size - @shop.job.sheet.pasted
 }
 
 fn Inspector.tick(edit self) {
   if @shop.job.is_done() { return @tick_at_table() }
 
-  sent = @shop.job.line.released()
+  (sent, room) = (@shop.job.line.released(), max(@shop.rack_size - @on_their_way(), 0))
   @shop.settle(1.0 / 60)
   @shop.tick()
+  expect @shop.job.line.released() - sent <= room
   @advance_trips()
   @adopt_tiles(from: sent)
   @check_landings()

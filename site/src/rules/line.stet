@@ -38,6 +38,9 @@ pub type Line {
     @press.size == old @press.size and @press.bays.size == old @press.bays.size
   }
 
+  // No tile passes the gate while as many are on their way as the rack's size, or more.
+  claim every method { has_kept_to_rack(old self, self) }
+
   // A piece stays as wet as it was when it reached the rack, through the press and after it.
   claim every method {
     every piece: Piece {
@@ -61,6 +64,14 @@ spec fn is_on_schedule(trip: Trip, waited: Int) -> Bool {
   trip.age == waited and not trip.is_over()
 }
 
+// The gate has let out no more tiles than would bring those on their way up to the rack's size, and
+// nothing else has added to them.
+pub spec fn has_kept_to_rack(before: Line, after: Line) -> Bool {
+  sent = after.released_at.size - before.released_at.size
+  sent <= max(before.press.size - before.press.on_their_way(), 0)
+    and after.press.on_their_way() <= before.press.on_their_way() + sent
+}
+
 // The tick at which a tile last passed the gate. Before the first, it's the line's start.
 pub spec fn last_release(released_at: [Int]) -> Int { released_at.last() else 0 }
 
@@ -77,15 +88,16 @@ pub fn Line.released(self) -> Size {
   @released_at.size
 }
 
-pub fn Line.is_gate_open(self) -> Bool { @released() < @tile_count and @press.has_room() }
+pub fn Line.is_gate_open(self) -> Bool {
+  claim result == (@released_at.size < @tile_count and @press.on_their_way() < @press.size)
 
-// Lets the next tile through the gate, if the rack has a bay for it. `wetness` is in the order of
+  @released() < @tile_count and @press.has_room()
+}
+
+// Lets the next tile through the gate, if the rack has room for it. `wetness` is in the order of
 // `Ink.all`.
 pub fn Line.release(edit self, wetness: [Wetness; 4]) -> Bool {
-  spec has_free_bay = any at in 0..old @press.size { (old @press.bays)[at] is none }
-
   claim never panics
-  claim result == (has_free_bay and old @released_at.size < @tile_count)
   claim result == old @is_gate_open() and @tile_count == old @tile_count
   claim if result { @released_at == old @released_at + [@now] } else { identical(self, old self) }
 
@@ -225,7 +237,7 @@ pub proof fn prints_in_time(line: Line, tile: Int) {
 // its extra bays. Within 64 seconds, those are gone.
 pub proof fn keeps_to_rack_size(line: Line) {
   spec press = line.press
-  spec on_their_way = press.tiles.count(stage => stage is :reserved(_))
+  spec on_their_way = press.on_their_way()
   spec left_over = press.bays[press.size..].count(place => place is not none)
 
   claim on_their_way <= press.size + left_over <= press.bays.size <= 1000
@@ -246,7 +258,9 @@ pub proof fn reopens_in_time(line: Line) {
     or line.released() == line.tile_count
     or line.now - last_release(line.released_at) <= 64 * ticks_per_second
 
-  if line.press.bays[0] is some(bay) { prints_in_time(line, bay.tile) }
+  if line.press.bays.first_where(place => place is not none) is some(some(bay)) {
+    prints_in_time(line, bay.tile)
+  }
 }
 
 // The line can't come to a halt. Until the picture is done, the gate is open or a piece is moving.

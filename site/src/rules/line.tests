@@ -26,6 +26,24 @@ test "the gate lets through as many tiles as the rack has bays" {
   expect release_all(edit line) == 15
 }
 
+test "after the rack shrinks, the gate counts the tiles in the extra bays too" {
+  var line = Line(100, 40)
+  conveyors = at_paces([1000; 4])
+
+  // These fill the bays in order, and will be printed in three batches.
+  for batch in [20, 1, 19] {
+    for _ in 0..batch { expect line.release(evenly_wet) }
+    _ = line.tick(conveyors)
+  }
+
+  line.resize_rack(20)
+  while not line.press.is_printed(19) { _ = line.tick(conveyors) }
+  expect line.press.reserved() == 20 and not line.is_gate_open() and release_all(edit line) == 0
+
+  expect line.tick(conveyors) == [20]
+  expect release_all(edit line) == 1 and line.press.bay_of(40) == 0
+}
+
 test "three early pieces wait in the rack for the slowest one" {
   var line = Line(1, 20)
   expect release_all(edit line) == 1
@@ -63,7 +81,8 @@ type Meddling = resize(FewBays) | set_pace(Ink, Pace) | add_dryer(Ink, BeltPlace
 
 // Each tile's ink differs from its neighbors', so that dryers let some pieces overtake others.
 fn run(edit line: Line, conveyors: [Conveyor; 4], edit printed: List<Int>) {
-  _ = line.release([line.released() * 370 % 1000; 4])
+  should_open = line.released() < 50 and line.released() - printed.size < line.press.size
+  expect line.release([line.released() * 370 % 1000; 4]) == should_open
   printed.append(line.tick(conveyors))
   expect line.released() - printed.size == line.press.bays.count(bay => bay is not none)
 }

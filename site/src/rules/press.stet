@@ -38,6 +38,11 @@ pub type Press {
   // As many bays are taken as there are tiles on their way.
   claim @bays.count(place => place is not none) == @tiles.count(stage => stage is :reserved(_))
 
+  // No tile is added to as many as the rack's size, or more.
+  claim every method {
+    @tiles.size == old @tiles.size or old @on_their_way() < @on_their_way() <= @size
+  }
+
   // A bay beyond the rack's size never takes a new tile.
   claim every method {
     every at in @size..@bays.size {
@@ -110,14 +115,17 @@ pub spec fn Press.wetness_of(self, piece: Piece) -> Wetness? {
   }
 }
 
-// How many tiles are on their way.
+// The tiles that have been given a bay, and aren't yet printed.
+pub spec fn Press.on_their_way(self) -> Int { @tiles.count(stage => stage is :reserved(_)) }
+
 pub fn Press.reserved(self) -> Int {
-  claim result == @tiles.count(stage => stage is :reserved(_))
+  claim result == @on_their_way()
 
   @bays.count(bay => bay is not none)
 }
 
-pub fn Press.has_room(self) -> Bool { @bays[..@size].has(none) }
+// The tiles in a shrunken rack's extra bays count too, so a bay can be free while there's no room.
+pub fn Press.has_room(self) -> Bool { @reserved() < @size }
 
 // Reserves a bay for the next tile, or returns false if there's no room.
 pub fn Press.reserve(edit self) -> Bool {
@@ -133,7 +141,9 @@ pub fn Press.reserve(edit self) -> Bool {
     @awaits(piece) == (old @awaits(piece) or (result and piece.tile == tile))
   }
 
-  at = @bays[..@size].find(none) else return false
+  if not @has_room() { return false }
+  prove @bays[..@size].count(bay => bay is not none) < @size
+  at = @bays[..@size].find(none) else panic("fewer tiles than bays leave one free")
   @bays[at] = Bay { tile: @tiles.size, shelves: [none; 4] }
   @tiles.push(:reserved(at))
   true

@@ -4,6 +4,10 @@ fn shelve(edit press: Press, tile: Int, ink: Ink) -> Bool {
   press.shelve(Arrival { piece, wetness: 0 })
 }
 
+fn print(edit press: Press, tile: Int) {
+  for ink in Ink.all { _ = shelve(edit press, tile, ink) }
+}
+
 fn full_press(size: RackSize) -> Press {
   var press = Press(size)
   for _ in 0..size { expect press.reserve() }
@@ -32,8 +36,19 @@ test "a rack that shrinks keeps a bay until its tile is printed" {
   press.resize(20)
   expect press.bays.size == 22
 
-  for ink in Ink.all { _ = shelve(edit press, 21, ink) }
+  print(edit press, 21)
   expect not press.reserve()
   press.resize(20)
   expect press.bays.size == 21
+}
+
+test "a rack of 40 that's shrunk to 20 has no room until 21 tiles have printed" {
+  var press = full_press(40)
+  press.resize(20)
+  for tile in 0..20 { print(edit press, tile) }
+  expect press.bays[..20].all(bay => bay is none) and not press.reserve()
+
+  print(edit press, 33)
+  expect press.reserve() and not press.reserve()
+  expect press.bay_of(40) == 0
 }

@@ -5,7 +5,7 @@ import ../art/artwork { Artwork }
 import ../art/plumage { Species }
 import ../art/separation
 import ../rules/line {
-  Line, clock_ran_out, has_become, last_release, prints_in_time, reopens_in_time,
+  Line, clock_ran_out, has_become, has_kept_to_rack, last_release, prints_in_time, reopens_in_time,
 }
 import ../rules/pieces { Ink, Piece, Wetness, soaked }
 import ../rules/press { RackSize }
@@ -53,6 +53,9 @@ pub type Job {
   // The gate is asked for more at every third tick, so it's never left idle.
   claim @line.released() == tiling.cell_count
     or last_row_before(@line.now) - last_release(@line.released_at) <= longest_trip
+
+  // No tile passes the gate while as many are on their way as the rack's size, or more.
+  claim every method { has_kept_to_rack(old @line, @line) }
 
   // A tile that has been pasted stays as it is.
   claim every method {
@@ -222,6 +225,10 @@ fn Job.release_row(edit self) {
   }
 
   for _ in 0..lanes {
+    invariant has_kept_to_rack(old @line, @line)
+    invariant @line.press.on_their_way()
+      == old @line.press.on_their_way() + @line.released() - first
+
     if not @line.is_gate_open() { return }
     _ = @line.release(fresh_wetness(@artwork, @cells[@line.released()]))
   }

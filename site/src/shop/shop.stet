@@ -1,6 +1,6 @@
 // The whole print shop: its four belts, its rack, and the poster that it's working on.
 import shading { saturate }
-import ../rules/line { has_become }
+import ../rules/line { has_become, has_kept_to_rack }
 import ../rules/pieces { Ink }
 import ../rules/press { RackSize }
 import ../rules/sheet { blank }
@@ -38,6 +38,15 @@ pub type Shop {
   // The size that the viewer chose is the one that the gate goes by, from one poster to the next.
   claim @job.line.press.size == @rack_size
   claim every method except [belt, resize_rack] { @rack_size == old @rack_size }
+
+  // No tile passes the gate while as many are on their way as that size, or more.
+  claim every method except [belt] {
+    if @job.edition == old @job.edition {
+      has_kept_to_rack(old @job.line, @job.line)
+    } else {
+      @job.line.released() == 0
+    }
+  }
 
   // Whenever a tile passes the gate, that's seen to be wide open.
   claim every method except [belt] {

@@ -93,20 +93,22 @@ fn on_their_way(shop: Shop) -> List<Int> {
   List.filled_by(line.released(), tile => tile).filter(tile => not line.press.is_printed(tile))
 }
 
-// The gate fills each of the first 400 bays as it empties, and doesn't wait for the others.
-test "after the rack shrinks, only the tiles that were already on their way exceed its size" {
-  var shop = Shop.opened(), sent_while_over = 0
+test "after the rack shrinks, no tile passes until fewer than its size are on their way" {
+  var shop = Shop.opened()
   sent_before = shop.job.line.released()
   shop.resize_rack(400)
-  while shop.job.line.press.bays.size > 400 {
-    (sent, was_over) = (shop.job.line.released(), on_their_way(shop).size >= 400)
+  expect on_their_way(shop).size > 700
+  while on_their_way(shop).size >= 400 {
     shop.tick()
-    if was_over { sent_while_over += shop.job.line.released() - sent }
-    expect on_their_way(shop).size <= 800
-    expect on_their_way(shop).count(tile => tile >= sent_before) <= 400
+    expect shop.job.line.released() == sent_before
   }
 
-  expect sent_while_over > 0 and shop.job.seconds() < 52 + 64
+  while shop.job.line.press.bays.size > 400 {
+    shop.tick()
+    expect on_their_way(shop).size <= 400
+  }
+
+  expect shop.job.line.released() > sent_before and shop.job.seconds() < 52 + 64
   var most = 0
   for _ in 0..10 * ticks_per_second {
     shop.tick()
