@@ -23,14 +23,13 @@ test "straightening the belts shortens their delays, and redraws them" {
   expect hue(page.color_at(vec2(86, 61.1))) == :pale
 }
 
-test "a belt takes from no dryers to three" {
+test "a belt takes from no dryers to two" {
   set_time_limit(8m)
   tab = visit().tab
-  tab.click("Add a yellow dryer")
-  tab.click("Add a yellow dryer")
-  tab.click("Remove a cyan dryer")
-  expect tab.texts(css(".dryers")) == ["0 dryers", "1 dryer", "3 dryers", "1 dryer"]
-  expect tab.is_disabled("Add a yellow dryer") and tab.is_disabled("Remove a cyan dryer")
+  tab.click("Add a cyan dryer")
+  tab.click("Remove a yellow dryer")
+  expect tab.texts(css(".dryers")) == ["2 dryers", "1 dryer", "0 dryers", "1 dryer"]
+  expect tab.is_disabled("Add a cyan dryer") and tab.is_disabled("Remove a yellow dryer")
 }
 
 test "shrinking the rack shuts the gate, and its extra bays close as they empty" {

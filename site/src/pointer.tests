@@ -1,5 +1,5 @@
 // These tests work the shop with the pointer.
-import shading { vec2 }
+import shading { Vec2, vec2 }
 import test_tabs { becomes_true, css, wait }
 import extra/zoomable/zoom { Zoom }
 import ./looking { hue, visit }
@@ -21,16 +21,30 @@ test "dragging reroutes a belt and resizes the rack" {
   expect page.tab.value("Rack size") == "960"
 }
 
-test "a tap on a belt adds a dryer, up to three, and a tap on a dryer removes it" {
+test "a tap on a belt adds a dryer, up to two, and a tap on a dryer removes it" {
   set_time_limit(8m)
-  (page, belt) = (visit(), Shop().belt(:black))
-  for place in [20_000, 70_000] { page.tap(belt.spot_at(place).at) }
-  expect page.tab.texts(css(".black .dryers")) == ["3 dryers"]
-  page.tap(belt.spot_at(100_000).at)
-  expect page.tab.is_visible("A belt takes three dryers at most.")
+  (page, belt) = (visit(), Shop().belt(:cyan))
+  bare = belt.spot_at(45_000).at
+  page.point_at(bare)
+  expect is_ringed(page, bare)
 
-  page.tap(belt.spot_at(45_000).at)
-  expect page.tab.texts(css(".black .dryers")) == ["2 dryers"]
+  page.tap(belt.spot_at(108_000).at)
+  expect page.tab.texts(css(".cyan .dryers")) == ["2 dryers"]
+  page.point_at(bare)
+  expect not is_ringed(page, bare)
+  page.tap(bare)
+  expect page.tab.is_visible("A belt takes two dryers at most.")
+  expect page.tab.texts(css(".cyan .dryers")) == ["2 dryers"]
+
+  page.tap(belt.spot_at(79_000).at)
+  expect page.tab.texts(css(".cyan .dryers")) == ["1 dryer"]
+}
+
+// Whether there's a ring the size of a dryer round this point.
+fn is_ringed(page: looking.Visit, center: Vec2) -> Bool {
+  page.draw()
+  ring = List.filled_by(12, k => center + shading.direction(F32(k)) * (plan.dryer_radius + 1.3))
+  ring.count(point => hue(page.color_at(point)) == :pale) >= 6
 }
 
 test "close up, the sun's even orange is magenta dots on yellow" {

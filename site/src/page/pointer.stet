@@ -44,7 +44,7 @@ pub fn lift(event: PointerEvent) {
   // The second half of a double click would land on whatever the first had uncovered.
   is_tap = @pointers.lift(event) and not @taps.is_double(event)
   if is_tap and @handle is some(held) and not state.tap(held) {
-    toasts.show("A belt takes three dryers at most.")
+    toasts.show("A belt takes two dryers at most.")
   }
 
   @handle = if event.touch or @pointers.count() > 0 { none } else { handle_under(event) }

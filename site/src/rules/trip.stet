@@ -1,6 +1,6 @@
 // One piece's trip from the gate to the rack. It goes down a chute as part of its tile, rides its
 // own ink's belt, and hops from the end of that to its shelf. Time is counted in ticks.
-import ./pieces { Wetness }
+import ./pieces { Wetness, soaked }
 
 pub const ticks_per_second = 60
 
@@ -16,7 +16,8 @@ pub const fastest_pace = 1000
 pub type Pace = Int where slowest_pace <= it <= fastest_pace
 pub type BeltPlace = Int where 0 <= it <= belt_end
 
-pub const most_dryers = 3
+// Two turns in a dryer leave even a soaked piece dry enough.
+pub const most_dryers = 2
 pub const turn_ticks = 72
 const dried_by_air = 1
 const dried_by_dryer = 6
@@ -39,6 +40,7 @@ pub type Trip {
   turns: Int = 0,
 }
   claim 0 <= @turns <= most_dryers and 0 <= @turn_left <= turn_ticks
+  claim @wetness <= soaked - (@turns * turn_ticks - @turn_left) * dried_by_dryer
   claim @distance < belt_end + hop_length + fastest_pace
 
   // Each tick that isn't spent in a dryer brings a piece nearer to the rack.
@@ -67,12 +69,11 @@ pub fn Trip.advance(edit self, conveyor: Conveyor) {
     @distance == was.distance and @turn_left == was.turn_left - 1
   }
 
-  // A dryer takes a piece just when it comes by wet, and has a turn left.
+  // A dryer takes a piece just when it comes by wet.
   claim if was.turn_left == 0 {
     (@turn_left > 0)
       == (is_riding
         and @wetness > dry_enough
-        and was.turns < most_dryers
         and any place in conveyor.dryers { was.distance < place <= @distance })
   }
 

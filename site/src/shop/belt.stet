@@ -90,7 +90,7 @@ pub fn Belt.place_for_dryer(self, place: BeltPlace) -> BeltPlace? {
 
 // Returns false if the belt has all the dryers that it can take.
 pub fn Belt.add_dryer(edit self, place: BeltPlace) -> Bool {
-  claim result == (old @dryers.size < 3)
+  claim result == (old @dryers.size < 2)
   claim @dryers.size == old @dryers.size + Int(result) and (old @dryers).is_prefix_of(@dryers)
 
   free = @place_for_dryer(place) else return false
@@ -128,7 +128,7 @@ fn free_place_near(wanted: BeltPlace, dryers: [BeltPlace]) -> BeltPlace {
   var places: List<Int> = [wanted, first_dryer_place, last_dryer_place]
   for dryer in dryers { places += [dryer - dryer_gap, dryer + dryer_gap] }
   places.retain(place => is_free(place, dryers))
-  places.min_by(place => (place - wanted).abs()) else panic("two dryers can't fill a belt")
+  places.min_by(place => (place - wanted).abs()) else panic("one dryer can't fill a belt")
 }
 
 fn is_free(place: Int, dryers: [BeltPlace]) -> Bool {

@@ -18,28 +18,33 @@ test "a roller can't be dragged out of the yard" {
   expect belt.rollers[0] == vec2(34, 107)
 }
 
-test "a belt takes three dryers, and none at its very ends" {
+test "a belt takes two dryers, and none at its very ends" {
   var belt = Belt(:cyan, straight)
-  expect belt.add_dryer(0) and belt.add_dryer(60_000) and belt.add_dryer(belt_end)
+  expect belt.add_dryer(0) and belt.add_dryer(belt_end)
   expect not belt.add_dryer(30_000)
-  expect belt.dryers == [12_000, 60_000, 108_000]
+  expect belt.dryers == [12_000, 108_000]
 }
 
 test "a dryer that's dragged stops beside another, and then jumps over it" {
   var belt = Belt(:cyan, straight)
-  expect belt.add_dryer(60_000) and belt.add_dryer(30_000) and belt.add_dryer(105_000)
-  for (to, place) in [(31_000, 31_000), (59_000, 54_000), (61_000, 66_000), (belt_end, 99_000)] {
+  expect belt.add_dryer(105_000) and belt.add_dryer(30_000)
+  for (to, place) in [(31_000, 31_000), (104_000, 99_000), (belt_end, 99_000)] {
     belt.move_dryer(1, to)
-    expect belt.dryers == [60_000, place, 105_000]
+    expect belt.dryers == [105_000, place]
+  }
+
+  for (to, place) in [(98_000, 93_000), (100_000, 105_000)] {
+    belt.move_dryer(0, to)
+    expect belt.dryers == [place, 99_000]
   }
 }
 
 test "a new dryer goes where there's most room" {
   var belt = Belt(:cyan, straight)
-  for _ in 0..3 { _ = belt.add_dryer(belt.roomiest_place()) }
-  expect belt.dryers == [60_000, 30_000, 90_000]
-  belt.remove_dryer(1)
-  expect belt.dryers == [60_000, 90_000]
+  for _ in 0..2 { _ = belt.add_dryer(belt.roomiest_place()) }
+  expect belt.dryers == [60_000, 30_000]
+  belt.remove_dryer(0)
+  expect belt.add_dryer(belt.roomiest_place()) and belt.dryers == [30_000, 75_000]
 }
 
 test "a rerouted belt glides to its new place, and stops there" {

@@ -37,7 +37,7 @@ test "two taps near a belt's start add two dryers, where the ring says, and both
   expect promised == [0, 1].map(dryer => Handle.dryer(:black, dryer).center(shop))
 
   // A full belt promises no more.
-  expect shop.belt(:black).add_dryer(0) and Handle.belt(:black, 0).center(shop) is none
+  expect not shop.belt(:black).add_dryer(0) and Handle.belt(:black, 0).center(shop) is none
 }
 
 test "a dryer slides along its own belt" {
@@ -111,7 +111,8 @@ fn Jumble.shop(self) -> Shop {
   var shop = laid(@layout, seed: @seed)
   for k, ink in Ink.all {
     if @strays[k] is some((x, y)) { shop.belt(ink).move_roller(1, vec2(F32(x), F32(y))) }
-    for place in @dryers[k] { _ = shop.belt(ink).add_dryer(place) }
+    shop.belt(ink).remove_dryer(0)
+    for place in @dryers[k] { expect shop.belt(ink).add_dryer(place) }
   }
 
   // Its first outing begins after 62 seconds.

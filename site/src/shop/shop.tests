@@ -54,6 +54,18 @@ test "each finished poster is hung up, and the gallery keeps the last four" {
   expect shop.gallery.all(poster => 208 <= poster.seconds <= 213 and not poster.marks.has(blank))
 }
 
+test "on straight belts with two dryers each, no poster of any macaw has a smear" {
+  set_time_limit(4m)
+  var shop = Shop.opened()
+  for edit belt in shop.belts { expect belt.add_dryer(belt.roomiest_place()) }
+  shop.lay_belts(:straight)
+  shop.resize_rack(1000)
+  while shop.gallery.size < 4 { play_frame(edit shop) }
+  for poster in shop.gallery {
+    expect poster.marks.count(mark => mark != 0x01_01_01_01) == 0
+  }
+}
+
 test "the parrot fills the rack with three inks and shuts the gate, but printing goes on after it" {
   var shop = Shop()
   while shop.parrot.burdened() is none { shop.tick() }
