@@ -21,6 +21,20 @@ test "dragging reroutes a belt and resizes the rack" {
   expect page.tab.value("Rack size") == "960"
 }
 
+test "a belt that's pulled brings its nearest knob along, and leaves the others" {
+  set_time_limit(8m)
+  page = visit()
+  page.drag(vec2(48, 16.6), vec2(48, 21.6))
+  page.drag(vec2(88.2, 103.5), vec2(88.2, 98.5))
+  page.draw()
+  for knob in [
+    vec2(41, 22), vec2(66, 25), vec2(90, 14), vec2(41, 102), vec2(66, 85), vec2(93, 98),
+  ] {
+    rim = List.filled_by(6, k => knob + shading.direction(F32(k)) * 1.75)
+    expect rim.all(point => hue(page.color_at(point)) == :pale)
+  }
+}
+
 test "a tap on a belt adds a dryer, up to two, and a tap on a dryer removes it" {
   set_time_limit(8m)
   (page, belt) = (visit(), Shop().belt(:cyan))

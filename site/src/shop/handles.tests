@@ -40,6 +40,22 @@ test "two taps near a belt's start add two dryers, where the ring says, and both
   expect not shop.belt(:black).add_dryer(0) and Handle.belt(:black, 0).center(shop) is none
 }
 
+// Takes hold of whatever is at `from`, and drags it in ten steps.
+fn pull(edit shop: Shop, from: Vec2, by: Vec2) {
+  handle = find(shop, from, 0) else panic("there's something to pull")
+  for step in 1..=10 {
+    handle.drag(edit shop, from + by * (F32(step) / 10), by / 10)
+  }
+}
+
+test "pulling a belt just past its first knob, or just before its last, moves that knob" {
+  var shop = Shop()
+  pull(edit shop, vec2(48, 16.6), vec2(0, 5))
+  expect shop.belt(:cyan).rollers == [vec2(41, 22), vec2(66, 25), vec2(90, 14)]
+  pull(edit shop, vec2(88.2, 103.5), vec2(0, -5))
+  expect shop.belt(:black).rollers == [vec2(41, 102), vec2(66, 85), vec2(93, 98)]
+}
+
 test "a dryer slides along its own belt" {
   var shop = Shop()
   Handle.dryer(:black, 0)
