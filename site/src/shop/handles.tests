@@ -56,6 +56,34 @@ test "pulling a belt just past its first knob, or just before its last, moves th
   expect shop.belt(:black).rollers == [vec2(41, 102), vec2(66, 85), vec2(93, 98)]
 }
 
+// A long pull changes the belt's shape, and with it which knob is nearest to any place on it.
+test "however far a belt is pulled, only the knob that was nearest along it moves" (
+  layout: Layout,
+  seed: u8,
+  goal: (u8, u8),
+) {
+  shop = laid(layout, seed: seed)
+  for belt in shop.belts {
+    knobs = belt.rollers.map(knob => belt.place_nearest(knob))
+    for place in 0..=belt_end by 3000 {
+      point = belt.spot_at(place).at
+      if find(shop, point, 0) is not some(:belt(ink, _)) or ink != belt.ink { continue }
+
+      // These places are only good to a step of the route, which is 750.
+      ranked = [0, 1, 2].sorted_by(knob => (knobs[knob] - place).abs())
+      if (knobs[ranked[1]] - place).abs() - (knobs[ranked[0]] - place).abs() <= 750 { continue }
+
+      by = plan.yard.nearest(vec2(F32(goal.0), F32(goal.1))) - belt.rollers[ranked[0]]
+      var pulled = copy shop
+      pull(edit pulled, point, by)
+      for knob, at in pulled.belt(ink).rollers {
+        moved = if knob == ranked[0] { by } else { Vec2.zero() }
+        expect (at - belt.rollers[knob] - moved).length() < 0.001
+      }
+    }
+  }
+}
+
 test "a dryer slides along its own belt" {
   var shop = Shop()
   Handle.dryer(:black, 0)
