@@ -68,6 +68,6 @@ pub live cursor: Literal = match @handle {
   none => "default"
   some(:roller(_, _)) => "grab"
   some(:dryer(_, _) | :parrot) => "pointer"
-  some(:belt(_, _)) => "copy"
+  some(:belt(_, _, _)) => "copy"
   some(:rack_grip) => "ns-resize"
 }

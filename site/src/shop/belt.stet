@@ -74,8 +74,30 @@ pub fn Belt.move_slats(edit self, pace: Pace) { @traveled = (@traveled + pace) %
 
 pub fn Belt.spot_at(self, place: Int) -> Spot { @route.at(F32(place) / F32(belt_end)) }
 
-pub fn Belt.place_nearest(self, point: Vec2) -> BeltPlace {
-  (@route.share_nearest(point) * F32(belt_end)).to_int_clamped(0, belt_end)
+pub fn Belt.place_nearest(self, point: Vec2) -> BeltPlace { place_at(@route.share_nearest(point)) }
+
+fn place_at(share: F32) -> BeltPlace { (share * F32(belt_end)).to_int_clamped(0, belt_end) }
+
+// The roller that's nearest along the belt to a point on it.
+pub fn Belt.roller_nearest(self, point: Vec2) -> Roller {
+  shares = @route.knot_shares
+  rollers = [place_at(shares[1]), place_at(shares[2]), place_at(shares[3])]
+  first_nearest(rollers, place_at(@route.share_beside(point)))
+}
+
+fn first_nearest(rollers: [BeltPlace; 3], place: BeltPlace) -> Roller {
+  spec least = (rollers[result] - place).abs()
+
+  // None is nearer, and of two that are as near it's the earlier.
+  claim every other in 0..3 { (rollers[other] - place).abs() >= least }
+  claim every earlier in 0..result { (rollers[earlier] - place).abs() > least }
+
+  var best: Roller = 0
+  for roller in 1..3 {
+    if (rollers[roller] - place).abs() < (rollers[best] - place).abs() { best = roller }
+  }
+
+  best
 }
 
 // How far a point is from the belt's middle line.

@@ -1,4 +1,5 @@
 import shading { vec2 }
+import ./layouts
 
 // The cyan belt's ends are 77 apart, and these are on the line between them.
 const straight = [vec2(48, 46.375), vec2(67, 43.25), vec2(86, 40.125)]
@@ -16,6 +17,34 @@ test "a roller can't be dragged out of the yard" {
   var belt = Belt(:cyan, straight)
   belt.move_roller(0, vec2(-500, 500))
   expect belt.rollers[0] == vec2(34, 107)
+}
+
+test "the nearest roller changes halfway from one to the next" {
+  belt = Belt(:cyan, straight)
+  (from, to) = (straight[1], straight[2])
+  expect belt.roller_nearest(from.mix(to, 0.495)) == 1
+  expect belt.roller_nearest(from.mix(to, 0.505)) == 2
+}
+
+test "the nearest roller is measured along the belt, and not across the floor" {
+  belt = Belt(:cyan, [vec2(60, 10), vec2(90, 100), vec2(34, 55)])
+  expect belt.roller_nearest(plan.belt_start(:cyan)) == 0
+}
+
+test "a belt that loops back under its first roller is still nearest to its last there" {
+  belt = Belt(:yellow, layouts.Layout.tangled.rollers(:yellow, 40))
+  expect belt.place_nearest(belt.rollers[0]) == 97_500
+  expect belt.roller_nearest(belt.spot_at(93_000).at) == 2
+}
+
+test "of two rollers in one spot, the earlier is the nearer from either side" (x: u8, y: u8) {
+  spot = plan.yard.nearest(vec2(F32(x), F32(y)))
+  (first_two, last_two) =
+    (Belt(:cyan, [spot, spot, vec2(90, 5)]), Belt(:cyan, [vec2(40, 5), spot, spot]))
+  for place in 0..=belt_end by 2000 {
+    expect first_two.roller_nearest(first_two.spot_at(place).at) != 1
+    expect last_two.roller_nearest(last_two.spot_at(place).at) != 2
+  }
 }
 
 test "a belt takes two dryers, and none at its very ends" {

@@ -2,12 +2,18 @@
 import shading { Vec2, vec2 }
 import ../rules/pieces { Ink }
 import ../rules/press { fewest_bays, most_bays }
-import ../rules/trip { BeltPlace, belt_end }
+import ../rules/trip { BeltPlace }
 import ./belt { Roller }
 import ./plan { bay_size, bays_per_row }
 import ./shop { Shop }
 
-pub type Handle = roller(Ink, Roller) | dryer(Ink, Int) | belt(Ink, BeltPlace) | rack_grip | parrot
+// A belt's handle has the roller that a pull brings along, which is chosen as it's taken hold of.
+pub type Handle =
+  | roller(Ink, Roller)
+  | dryer(Ink, Int)
+  | belt(Ink, BeltPlace, Roller)
+  | rack_grip
+  | parrot
 
 // A parrot that's in the way comes first, then knobs, dryers and belts. Of each kind the nearest
 // wins, or in a tie the one that's drawn on top. `slack` is for a blunt finger.
@@ -35,7 +41,8 @@ fn nearest_belt(shop: Shop, point: Vec2, reach: F32) -> Handle? {
   from_top = Ink.all.reversed()
   found = try from_top.min_by(ink => max(shop.belt(ink).distance_to(point), plan.belt_width / 2))
   belt = shop.belt(found)
-  if belt.distance_to(point) < reach { :belt(found, belt.place_nearest(point)) } else { none }
+  if belt.distance_to(point) >= reach { return none }
+  :belt(found, belt.place_nearest(point), belt.roller_nearest(point))
 }
 
 fn Handle.distance(self, shop: Shop, point: Vec2) -> F32 {
@@ -49,7 +56,7 @@ pub fn Handle.center(self, shop: Shop) -> Vec2? {
   match self {
     :roller(ink, roller) => shop.belt(ink).rollers[roller]
     :dryer(ink, dryer) => shop.belt(ink).spot_at(try shop.belt(ink).dryers.get(dryer)).at
-    :belt(ink, place) => shop.belt(ink).spot_at(try shop.belt(ink).place_for_dryer(place)).at
+    :belt(ink, place, _) => shop.belt(ink).spot_at(try shop.belt(ink).place_for_dryer(place)).at
     :rack_grip => plan.rack_grip(shop.rack_size)
     :parrot => if shop.parrot.burdened() is none { none } else { shop.parrot.at }
   }
@@ -63,9 +70,7 @@ pub fn Handle.drag(self, edit shop: Shop, to: Vec2, step: Vec2) {
       place = shop.belt(ink).place_nearest(to)
       shop.belt(ink).move_dryer(dryer, place)
     }
-    :belt(ink, place) => {
-      // Pulling on the belt itself brings along the roller that's in the same third of it.
-      roller = min(place * 3 / belt_end, 2)
+    :belt(ink, _, roller) => {
       moved = shop.belt(ink).rollers[roller] + step
       shop.belt(ink).move_roller(roller, moved)
     }
@@ -80,7 +85,7 @@ pub fn Handle.drag(self, edit shop: Shop, to: Vec2, step: Vec2) {
 // Returns false if the tap asks for a dryer that the belt can't take.
 pub fn Handle.tap(self, edit shop: Shop) -> Bool {
   match self {
-    :belt(ink, place) => return shop.belt(ink).add_dryer(place)
+    :belt(ink, place, _) => return shop.belt(ink).add_dryer(place)
     :dryer(ink, dryer) => shop.belt(ink).remove_dryer(dryer)
     :parrot => shop.parrot.shoo()
     :roller(_, _) | :rack_grip => {}

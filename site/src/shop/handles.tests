@@ -1,10 +1,10 @@
-import ../rules/trip { Trip }
+import ../rules/trip { Trip, belt_end }
 import ./layouts { Layout }
 
 test "a knob is found before the belt beneath it, and bare floor has nothing" {
   shop = Shop()
   expect find(shop, vec2(42, 18), 0) == :roller(:cyan, 0)
-  expect find(shop, vec2(45, 17), 0) is some(:belt(:cyan, _))
+  expect find(shop, vec2(45, 17), 0) is some(:belt(:cyan, _, _))
   expect find(shop, vec2(45, 17), 2) == :roller(:cyan, 0)
   expect find(shop, vec2(66, 108), 2) is none
 }
@@ -37,7 +37,7 @@ test "two taps near a belt's start add two dryers, where the ring says, and both
   expect promised == [0, 1].map(dryer => Handle.dryer(:black, dryer).center(shop))
 
   // A full belt promises no more.
-  expect not shop.belt(:black).add_dryer(0) and Handle.belt(:black, 0).center(shop) is none
+  expect not shop.belt(:black).add_dryer(0) and Handle.belt(:black, 0, 0).center(shop) is none
 }
 
 // Takes hold of whatever is at `from`, and drags it in ten steps.
@@ -64,20 +64,17 @@ test "however far a belt is pulled, only the knob that was nearest along it move
 ) {
   shop = laid(layout, seed: seed)
   for belt in shop.belts {
-    knobs = belt.rollers.map(knob => belt.place_nearest(knob))
+    knobs = belt.route.knot_shares[1..4].map(share => (share * 120_000).to_int_clamped())
     for place in 0..=belt_end by 3000 {
       point = belt.spot_at(place).at
-      if find(shop, point, 0) is not some(:belt(ink, _)) or ink != belt.ink { continue }
+      if find(shop, point, 0) is not some(:belt(ink, _, _)) or ink != belt.ink { continue }
 
-      // These places are only good to a step of the route, which is 750.
-      ranked = [0, 1, 2].sorted_by(knob => (knobs[knob] - place).abs())
-      if (knobs[ranked[1]] - place).abs() - (knobs[ranked[0]] - place).abs() <= 750 { continue }
-
-      by = plan.yard.nearest(vec2(F32(goal.0), F32(goal.1))) - belt.rollers[ranked[0]]
+      nearest = [0, 1, 2].sorted_by(knob => (knobs[knob] - place).abs())[0]
+      by = plan.yard.nearest(vec2(F32(goal.0), F32(goal.1))) - belt.rollers[nearest]
       var pulled = copy shop
       pull(edit pulled, point, by)
       for knob, at in pulled.belt(ink).rollers {
-        moved = if knob == ranked[0] { by } else { Vec2.zero() }
+        moved = if knob == nearest { by } else { Vec2.zero() }
         expect (at - belt.rollers[knob] - moved).length() < 0.001
       }
     }
@@ -116,7 +113,7 @@ test "a tap on a dryer takes that one, and not a neighbor whose rim reaches over
 test "a finger that's on one belt doesn't find the belt beside it" {
   shop = laid(:straight)
   point = shop.belt(:cyan).spot_at(105_000).at + vec2(0, 2.4)
-  expect find(shop, point, 4) is some(:belt(:cyan, _))
+  expect find(shop, point, 4) is some(:belt(:cyan, _, _))
 }
 
 test "of two knobs in one corner, the one that can be seen is found" {
@@ -138,7 +135,7 @@ test "where belts cross, the upper one is found, and a perched parrot isn't in t
   var shop = Shop()
   shop.resize_rack(1000)
   crossing = shop.belt(:magenta).spot_at(shop.belt(:magenta).place_nearest(vec2(59.5, 52))).at
-  expect find(shop, crossing, 0) is some(:belt(:yellow, _))
+  expect find(shop, crossing, 0) is some(:belt(:yellow, _, _))
   expect find(shop, plan.rack_grip(1000), 0) == :rack_grip
 }
 
@@ -192,7 +189,7 @@ test "the pointer finds what it's aimed at, unless that's covered" (
       spot = belt.route.spots[k]
       point = spot.at + spot.heading.perpendicular() * 2.5
       found = find(shop, point, slack) else panic("there's a belt here")
-      if found is :belt(ink, place) {
+      if found is :belt(ink, place, _) {
         expect (shop.belt(ink).spot_at(place).at - point).length() <= plan.belt_width / 2
       }
     }

@@ -7,9 +7,13 @@ const samples_per_leg = 40
 // A point of a route, and the way that the belt runs there.
 pub data Spot { at: Vec2, heading: Vec2 }
 
-// The spots are evenly spaced, so that pieces move at an even speed.
-pub type Route { pub readonly spots: List<Spot>, pub readonly length: F32 }
-  where spots.size == segments + 1
+// The spots are evenly spaced, so that pieces move at an even speed. `knot_shares` has how far
+// along the route each knot is, as a share of its length.
+pub type Route {
+  pub readonly spots: List<Spot>,
+  pub readonly length: F32,
+  pub readonly knot_shares: List<F32>,
+} where spots.size == segments + 1
 
 // The route leaves its first knot, and reaches its last, running to the right.
 pub fn Route.through(knots: [Vec2; 5]) -> Route {
@@ -32,7 +36,8 @@ pub fn Route.through(knots: [Vec2; 5]) -> Route {
     heading: toward(points[max(k - 1, 0)], points[min(k + 1, segments)]),
   })
 
-  Route { spots, length }
+  knot_shares = List.filled_by(knots.size, k => reached[k * samples_per_leg] / length)
+  Route { spots, length, knot_shares }
 }
 
 fn toward(from: Vec2, to: Vec2) -> Vec2 { (to - from).normalize() else vec2(1, 0) }
@@ -73,7 +78,7 @@ pub fn Route.at(self, share: F32) -> Spot {
   Spot { at: before.at.mix(after.at, t), heading: before.heading.mix(after.heading, t) }
 }
 
-// How far along the route it comes closest to a point, as a share of its length.
+// How far along the route its closest spot to a point is, as a share of its length.
 pub fn Route.share_nearest(self, point: Vec2) -> F32 {
   var best = 0
   for k, spot in @spots {
@@ -81,4 +86,11 @@ pub fn Route.share_nearest(self, point: Vec2) -> F32 {
   }
 
   F32(best) / F32(segments)
+}
+
+// The same, but it may fall between two spots.
+pub fn Route.share_beside(self, point: Vec2) -> F32 {
+  share = @share_nearest(point)
+  spot = @at(share)
+  share + (point - spot.at).dot(spot.heading) / @length
 }

@@ -25,5 +25,10 @@ test "rollers may be put anywhere, even on top of each other" (places: [(u8, u8)
   route = Route.through([vec2(0, 0), rollers[0], rollers[1], rollers[2], vec2(80, 0)])
   expect route.length >= 79.99
   expect route.spots.all(spot => spot.at.is_finite() and (spot.heading.length() - 1).abs() < 0.01)
+  for k, roller in rollers {
+    expect route.knot_shares[k] <= route.knot_shares[k + 1]
+    expect (route.at(route.knot_shares[k + 1]).at - roller).length() < route.length / F32(segments)
+  }
+
   expect (route.at(1).at - vec2(80, 0)).length() < 0.01
 }
