@@ -61,6 +61,19 @@ test "the gate, its queue, the rollers and the dryers are drawn" {
   expect coil.any(point => hue(page.color_at(point)) == :red)
 }
 
+test "the parrot and its perch stand clear of the largest rack, and of its knob" {
+  set_time_limit(8m)
+  page = visit()
+  page.tab.type("Rack size", "1000")
+  page.draw()
+  expect hue(page.color_at(plan.perch)) == :red
+
+  // The last bays are empty, and the knob has a white rim.
+  for bay in 900..1000 { expect hue(page.color_at(plan.bay_center(bay))) == :dark }
+  rim = List.filled_by(12, k => plan.rack_grip(1000) + shading.direction(F32(k)) * 1.75)
+  expect rim.all(point => hue(page.color_at(point)) == :pale)
+}
+
 test "the figures and the signs say what the shop is doing" {
   set_time_limit(8m)
   (page, job) = (visit(), Shop.opened().job)

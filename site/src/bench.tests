@@ -78,12 +78,25 @@ test "the gate stays shut while the rack is emptying, which then keeps to its ne
 test "the gate shuts and opens as the rack is resized, even while the shop is paused" {
   set_time_limit(8m)
   page = visit()
-  page.tab.type("Rack size", "20")
-  page.draw(after: 1s)
-  expect page.tab.is_visible("Gate shut") and hue(page.color_at(intake.lamp)) == :red
-  page.tab.type("Rack size", "1000")
-  page.draw(after: 1s)
-  expect page.tab.is_visible("Gate open") and hue(page.color_at(intake.lamp)) == :green
+  for size in [20, 400] {
+    page.tab.type("Rack size", "{size}")
+    page.draw(after: 1s)
+    expect page.tab.is_visible("Gate shut") and hue(page.color_at(intake.lamp)) == :red
+    expect page.tab.is_visible("Rack: emptying to {size}")
+    page.tab.type("Rack size", "1000")
+    page.draw(after: 1s)
+    expect page.tab.is_visible("Gate open") and hue(page.color_at(intake.lamp)) == :green
+    expect page.tab.is_visible("Rack: 794 of 1,000 reserved")
+  }
+}
+
+test "the sign on a full rack writes 1,000 as the slider does" {
+  set_time_limit(8m)
+  tab = visit().tab
+  tab.type("Rack size", "1000")
+  tab.click("3×")
+  expect becomes_true(10s, () => tab.is_visible("Rack: 1,000 of 1,000 reserved"))
+  expect tab.is_visible("1,000 bays")
 }
 
 test "a belt's card shows its own delay again when the parrot is shooed during a pause" {
