@@ -12,13 +12,9 @@ const colors = Species.scarlet.plumage()
 const soot = srgb(0x1c1820)
 
 pub fn draw(edit pass: RenderPass, parrot: Parrot, lens: Lens) {
-  var body = tail(parrot.spread) + trunk()
-  for side in [F32(-1), F32(1)] { body += wing(side, parrot.spread, lens.time * 13) }
-  body += head((noise(vec2(lens.time * 0.9, 0)) - 0.5) * 1.8 * (1 - parrot.spread))
+  placed = gpu.Buffer.of(figure(parrot, lens.time))
 
-  // It looks larger as it rises, and its shadow falls farther away.
-  turn = direction(parrot.heading) * (1.3 + parrot.spread * 0.2)
-  placed = gpu.Buffer.of(body.map(shape => shape.moved(turn, parrot.at)))
+  // Its shadow falls farther away as it rises.
   fall = vec2(0.6, 1) * (0.8 + parrot.spread * 6)
 
   pass.draw_quads(
@@ -30,6 +26,16 @@ pub fn draw(edit pass: RenderPass, parrot: Parrot, lens: Lens) {
     ),
   )
   shapes.draw(edit pass, placed, lens.pixel)
+}
+
+fn figure(parrot: Parrot, time: F32) -> List<Shape> {
+  var body = tail(parrot.spread) + trunk()
+  for side in [F32(-1), F32(1)] { body += wing(side, parrot.spread, time * 13) }
+  body += head((noise(vec2(time * 0.9, 0)) - 0.5) * 1.8 * (1 - parrot.spread))
+
+  // It looks larger as it rises.
+  turn = direction(parrot.heading) * (1.3 + parrot.spread * 0.2)
+  body.map(shape => shape.moved(turn, parrot.at))
 }
 
 pub fn draw_perch(edit pass: RenderPass, lens: Lens) {
