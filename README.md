@@ -8,7 +8,7 @@ A print shop, seen from above and drawn by WebGPU. A macaw poster is cut into 24
 - **Reroute a belt** by dragging its knobs. Pulling the belt itself moves the knob that's nearest along it, or the earlier in a tie. The slowest belt sets the pace.
 - **Add a dryer** by clicking a belt, slide it along, or click it to take it away. Heavy ink is wet, and smears the poster unless a long belt or a dryer has dried it. A dryer holds back only the wet pieces, so the others overtake them. A belt takes two at most, since two dry any piece. Each stands clear of the belt's ends and of the other, and a ring shows where.
 - **Resize the rack,** from 20 bays to 1,000. That's how many tiles can be on their way at once. If a shrinking leaves more than that, the gate waits until there are fewer.
-- **Shoo the parrot,** which now and then sits on a belt and slows it to a crawl. A switch keeps it on its perch.
+- **Shoo the parrot,** which now and then sits on a belt and slows it to a crawl. A switch keeps it on its perch, which is clear of even the largest rack.
 - **Zoom in** to see the halftone dots, or click an ink's name to see the poster without it.
 - Pause, or speed up. The `?` button lists the keys, which can also zoom and pan.
 

@@ -54,7 +54,7 @@ test "the gate, its queue, the rollers and the dryers are drawn" {
   // These are the cyan belt's rail, and the rack's frame.
   spot = shop.belt(:cyan).spot_at(25_000)
   expect hue(page.color_at(spot.at + spot.heading.perpendicular() * 2.8)) == :cyan
-  expect page.color_at(plan.rack_corner + vec2(29.8, 10)).b > 90
+  expect page.color_at(plan.rack_corner + vec2(25.8, 10)).b > 90
 
   dryer = shop.belt(:black).spot_at(shop.belt(:black).dryers[0])
   coil = List.filled_by(8, k => dryer.at - dryer.heading.perpendicular() * (4.5 + F32(k) * 0.2))

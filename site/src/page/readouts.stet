@@ -48,11 +48,11 @@ pub view Signs() {
   <Sign at={plan.gate + vec2(-7.6, -6.4)}><span class="stacked">{@gate}</span></Sign>
   <Sign at={vec2(66, 3)}>{story_of_followed(state.shop.job)}</Sign>
   <Sign at={plan.press - vec2(0, 11)}>"Press"</Sign>
-  <Sign at={plan.rack_corner + vec2(14.5, -3.4)}>
+  <Sign at={plan.rack_corner + vec2(12.5, -3.4)}>
     if @reserved > state.shop.rack_size {
-      "Rack: emptying to {state.shop.rack_size}"
+      "Rack: emptying to {state.shop.rack_size.with_commas()}"
     } else {
-      "Rack: {@reserved} of {state.shop.rack_size}" <span class="wide-only">" reserved"</span>
+      "Rack: {@reserved.with_commas()} of {state.shop.rack_size.with_commas()}" <span class="wide-only">" reserved"</span>
     }
   </Sign>
   if state.shop.parrot.burdened() is some(ink) {

@@ -45,9 +45,9 @@ pub fn draw_perch(edit pass: RenderPass, lens: Lens) {
 // A leafy branch, which lies on the floor.
 fn perch() -> List<Shape> {
   bough = Curve {
-    from: plan.perch + vec2(-5, 7),
+    from: plan.perch + vec2(-5, 5),
     via: plan.perch + vec2(0, 1),
-    to: plan.perch + vec2(7, -6),
+    to: plan.perch + vec2(8, -3.5),
   }
 
   leaves = List.filled_by(7, k => {

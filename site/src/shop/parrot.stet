@@ -1,6 +1,7 @@
 // The shop's own parrot, who sat for the poster. Now and then it leaves its perch to ride a belt,
 // which can barely move under its weight.
-import shading { Vec2, direction, mix }
+import math { pi }
+import shading { Vec2, direction, mix, vec2 }
 import extra/space { signed_angle_between }
 import ../rules/pieces { Ink }
 import ../rules/trip { BeltPlace, belt_end, ticks_per_second }
@@ -17,7 +18,7 @@ pub type Seat = perch | belt(Ink, BeltPlace)
 // `spread` runs from 0 when its wings are folded to 1 in flight.
 pub type Parrot {
   pub readonly at: Vec2 = plan.perch,
-  pub readonly heading: F32 = 3.45,
+  pub readonly heading: F32 = pi,
   pub readonly spread: F32 = 0,
   pub readonly is_loose: Bool = true,
   seat: Seat = :perch,
@@ -61,9 +62,16 @@ pub fn Parrot.tick(edit self, belts: [Belt; 4]) {
   }
 
   @at = @at.mix(goal, 0.3)
+  if @seat == :perch { @turn_sideways() }
   if @is_loose { @patience -= 1 }
   if @patience > 0 { return }
   if @seat != :perch { @shoo() } else { @go_out(belts) }
+}
+
+// Below the rack, there's only room for its tail to the left or the right.
+fn Parrot.turn_sideways(edit self) {
+  facing = direction(@heading)
+  @heading += signed_angle_between(facing, vec2(if facing.x < 0 { -1 } else { 1 }, 0)) * 0.15
 }
 
 // It takes the four belts in turn, and lands where it's plain which one it's on.

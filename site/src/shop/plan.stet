@@ -22,7 +22,7 @@ pub const original = Area { top_left: vec2(4, 8), size: vec2(19.5, 26) }
 pub const gate = vec2(13.75, 48)
 pub const prism = vec2(13.75, 60)
 pub const press = vec2(123.5, 17)
-pub const perch = vec2(127, 105)
+pub const perch = vec2(124, 108)
 
 // Rollers can be put anywhere in here.
 pub const yard = Area { top_left: vec2(34, 7), size: vec2(66, 100) }
@@ -33,9 +33,10 @@ pub const dryer_radius: F32 = 7
 pub fn belt_start(ink: Ink) -> Vec2 { vec2(29, 49.5 + F32(Int(ink)) * 7) }
 pub fn belt_finish(ink: Ink) -> Vec2 { vec2(105, 37 + F32(Int(ink)) * 7) }
 
-pub const rack_corner = vec2(109, 33)
+// The largest rack leaves room below it for its knob, and below that for the perch.
+pub const rack_corner = vec2(111, 33)
 pub const bays_per_row = 20
-pub const bay_size: F32 = 1.45
+pub const bay_size: F32 = 1.25
 
 pub fn rack(bay_count: Size) -> Area {
   rows = bay_count.ceil_div(bays_per_row)
