@@ -20,6 +20,13 @@ pub fn visit(is_paused: Bool = true, width: Int = 1280, height: Int = 800) -> Vi
   Visit { tab, viewpoint: Viewpoint { width: canvas.width.round(), height: canvas.height.round() } }
 }
 
+pub fn Visit.resize(edit self, width: Int, height: Int) {
+  @tab.resize(width, height)
+  wait(200ms)
+  canvas = @tab.bounding_box(css("canvas"))
+  (@viewpoint.width, @viewpoint.height) = (canvas.width.round(), canvas.height.round())
+}
+
 // Drawing is slow, so it's off but for this, which lets time pass and then draws one frame.
 pub fn Visit.draw(self, after: Duration = 0s) {
   wait(after)

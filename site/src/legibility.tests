@@ -1,0 +1,94 @@
+// These tests measure the signs and the cards, as the browser lays them out.
+import shading { vec2 }
+import test_tabs { BoundingBox, becomes_true, css, wait }
+import ./looking { Visit, visit }
+import ./shop/plan
+
+with test_tabs
+
+const usual_windows = [(320, 568), (390, 800), (844, 390), (1440, 900)]
+
+fn is_within(inner: BoundingBox, outer: BoundingBox) -> Bool {
+  inner.x >= outer.x
+    and inner.y >= outer.y
+    and inner.x + inner.width <= outer.x + outer.width
+    and inner.y + inner.height <= outer.y + outer.height
+}
+
+fn expect_apart(boxes: [BoundingBox]) {
+  for later, box in boxes {
+    expect boxes[..later].filter(other => other.overlaps(box)) == []
+  }
+}
+
+fn expect_legible_signs(page: Visit) {
+  (canvas, signs) = (page.tab.bounding_box(css("canvas")), page.tab.bounding_boxes(css(".sign")))
+  expect signs.filter(sign => not is_within(sign, canvas)) == []
+  expect_apart(signs)
+  expect page.tab.texts(css(".sign")).count(text => text.starts_with("Rack: ")) == 1
+
+  // The gate's two lamps are 6 to each side of it, and 2.2 across.
+  (left, top) = page.viewpoint.place_of(plan.gate - vec2(7.1, 1.1))
+  (right, bottom) = page.viewpoint.place_of(plan.gate + vec2(7.1, 1.1))
+  lamps = BoundingBox {
+    x: canvas.x + left,
+    y: canvas.y + top,
+    width: right - left,
+    height: bottom - top,
+  }
+
+  expect not page.tab.bounding_box(css(".stacked")).overlaps(lamps)
+}
+
+fn expect_whole_cards(page: Visit) {
+  for ink in ["cyan", "magenta", "yellow", "black"] {
+    card = page.tab.bounding_box(css(".belt.{ink}"))
+    parts = page.tab.bounding_boxes(css(".belt.{ink} :is(button, .delay, .dryers)"))
+    expect parts.size == 5 and parts.filter(part => not is_within(part, card)) == []
+    expect card.x + card.width <= page.viewpoint.width
+    expect_apart(parts)
+  }
+
+  expect not page.tab.overflows_horizontally(css(".belt p, .plate, .delay, .dryers"))
+}
+
+test "as the page opens, no sign covers another or the gate's lamps, or is cut off" {
+  set_time_limit(8m)
+  var page = visit()
+  for (width, height) in usual_windows {
+    page.resize(width, height)
+    expect_legible_signs(page)
+  }
+}
+
+test "as the page opens, each card is whole" {
+  set_time_limit(8m)
+  var page = visit()
+  for (width, height) in usual_windows {
+    page.resize(width, height)
+    expect page.tab.texts(css(".magenta .delay")) == ["6.0 s"]
+    expect_whole_cards(page)
+  }
+}
+
+test "the signs can be read with four posters hung, and the parrot at the top of the yard" {
+  set_time_limit(20m)
+  var page = visit()
+  page.tab.click("Straight")
+  page.tab.type("Rack size", "1000")
+  wait(3s)
+  for knob in [vec2(48, 46.4), vec2(67, 43.3), vec2(86, 40.1)] { page.drag(knob, vec2(knob.x, 3)) }
+  page.tab.click("Parrot")
+  page.tab.click("10×")
+  wait(88s)
+  expect page.tab.texts(css(".sign")).count(text => text.starts_with("3:")) == 4
+  page.tab.click("Parrot")
+  expect becomes_true(30s, () => page.tab.is_visible("The parrot is on the cyan belt. Shoo it!"))
+  page.tab.click("Pause")
+
+  for (width, height) in usual_windows {
+    page.resize(width, height)
+    expect_legible_signs(page)
+    expect page.tab.count(css(".squawk")) == 1
+  }
+}
