@@ -92,3 +92,43 @@ test "the signs can be read with four posters hung, and the parrot at the top of
     expect page.tab.count(css(".squawk")) == 1
   }
 }
+
+// These are on both sides of each size at which the style sheet changes.
+const widths = [320, 345, 380, 381, 420, 470, 471, 568, 700, 701, 900, 901, 1300, 2400]
+const heights = [100, 240, 320, 520, 521, 600, 740, 1000, 1400]
+
+// The cards are at their fullest, and the parrot is on the belt whose name is longest.
+fn crowded_page() -> Visit {
+  page = visit()
+  page.tab.click("Straight")
+  page.tab.click("Remove a yellow dryer")
+  page.tab.click("Add a magenta dryer")
+  page.tab.click("3×")
+  expect becomes_true(10s, () => page.tab.count(css(".squawk")) == 1)
+  page.tab.click("Pause")
+  page.tab.type("Rack size", "400")
+  expect page.tab.texts(css(".magenta .slowest, .yellow .wet")) == ["50.0 s", "Smearing"]
+  page
+}
+
+test "in any window from 320 pixels wide, the signs can be read" {
+  set_time_limit(15m)
+  var page = crowded_page()
+  for width in widths {
+    for height in heights {
+      page.resize(width, height)
+      expect_legible_signs(page)
+      expect page.tab.count(css(".squawk")) == 1
+    }
+  }
+}
+
+test "in any window from 320 pixels wide, each card is whole" {
+  set_time_limit(8m)
+  var page = crowded_page()
+  for width in widths {
+    page.resize(width, 800)
+    expect_whole_cards(page)
+    expect_apart(page.tab.bounding_boxes(css(".wet, .belt p")))
+  }
+}
