@@ -101,6 +101,7 @@ main { display: grid; grid-template: auto minmax(0, 1fr) auto / minmax(0, 1fr); 
   border-radius: 3px 3px 0 0;
   font-size: 0.75rem;
   font-weight: 600;
+  line-height: 1;
   text-align: center;
   color: #10161c;
   background: var(--ink);
@@ -118,7 +119,7 @@ main { display: grid; grid-template: auto minmax(0, 1fr) auto / minmax(0, 1fr); 
 }
 
 @media (max-width: 700px) {
-  .bench { padding: 0.4rem 0.7rem; column-gap: 0.4rem; font-size: 0.75rem; }
+  .bench { padding: 0.55rem 0.7rem 0.4rem; column-gap: 0.4rem; font-size: 0.75rem; }
   .bench .rack { flex: 1 1 60%; grid-template-columns: 6.4rem 1fr; align-items: center; }
   .bench button { padding-inline: 0.45rem; font-size: inherit; }
   .bench .rack, .bench .loose { order: -1; }
@@ -130,6 +131,16 @@ main { display: grid; grid-template: auto minmax(0, 1fr) auto / minmax(0, 1fr); 
   .figures { order: 1; width: 100%; gap: 0; justify-content: space-between; }
   .figures dd { font-size: 0.9rem; }
   .sign { font-size: 0.6rem; }
+}
+
+/* A card needs room for "Magenta" and "50.0 s", so they're stacked, or else the cards are. */
+@media (380px < width <= 470px) {
+  .belt p:first-child { flex-direction: column; line-height: 1.25; }
+  .belt .plate { padding: 0; }
+}
+
+@media (max-width: 380px) {
+  .belts { grid-template-columns: 1fr 1fr; row-gap: 0.6rem; }
 }
 
 /* A short window scrolls, so that the controls don't squeeze the shop out. */

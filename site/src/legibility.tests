@@ -129,6 +129,6 @@ test "in any window from 320 pixels wide, each card is whole" {
   for width in widths {
     page.resize(width, 800)
     expect_whole_cards(page)
-    expect_apart(page.tab.bounding_boxes(css(".wet, .belt p")))
+    expect_apart(page.tab.bounding_boxes(css(".wet, .belt p, canvas")))
   }
 }
