@@ -14,6 +14,8 @@ A print shop, seen from above and drawn by WebGPU. A macaw poster is cut into 24
 
 Where things overlap, a click goes to the parrot, or else to the nearest knob, dryer or belt, in that order. A double click counts as one.
 
+With the whole shop in view, in any window from 320 pixels wide, no sign covers another or is cut off, and each belt's card is whole. A sign also keeps off the gate's lamps and the poster. Where there's no room it moves a little, is shortened or is left out, but the gate's, the rack's and the parrot's always stay.
+
 ## Its limits
 - Nothing is saved, so a reload starts afresh.
 - The gallery keeps four posters, and a fifth replaces the oldest.

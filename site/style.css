@@ -41,8 +41,8 @@ main { display: grid; grid-template: auto minmax(0, 1fr) auto / minmax(0, 1fr); 
 
 .sign {
   position: absolute;
-  translate: -50% -50%;
   font-size: 0.74rem;
+  line-height: 1.15;
   letter-spacing: 0.04em;
   white-space: nowrap;
   color: #b4c6d2;
@@ -50,7 +50,7 @@ main { display: grid; grid-template: auto minmax(0, 1fr) auto / minmax(0, 1fr); 
   font-variant-numeric: tabular-nums;
   pointer-events: none;
 }
-.sign .squawk {
+.sign.squawk {
   padding: 0.25rem 0.55rem;
   border-radius: 1rem;
   font-weight: 600;
@@ -58,13 +58,7 @@ main { display: grid; grid-template: auto minmax(0, 1fr) auto / minmax(0, 1fr); 
   background: #ffb054;
   text-shadow: none;
 }
-.sign .stacked {
-  display: block;
-  width: min-content;
-  line-height: 1.15;
-  text-align: center;
-  white-space: normal;
-}
+.sign.stacked { width: min-content; text-align: center; white-space: normal; }
 
 .bench {
   display: flex;
@@ -99,9 +93,9 @@ main { display: grid; grid-template: auto minmax(0, 1fr) auto / minmax(0, 1fr); 
   position: absolute;
   inset: auto 0 100%;
   border-radius: 3px 3px 0 0;
-  font-size: 0.75rem;
+  font-size: 0.7rem;
   font-weight: 600;
-  line-height: 1;
+  line-height: 0.75rem;
   text-align: center;
   color: #10161c;
   background: var(--ink);
@@ -146,6 +140,6 @@ main { display: grid; grid-template: auto minmax(0, 1fr) auto / minmax(0, 1fr); 
 /* A short window scrolls, so that the controls don't squeeze the shop out. */
 @media (max-height: 520px) {
   html, body { overflow: visible; }
-  main { grid-template-rows: auto 80dvh auto; height: auto; }
+  main { grid-template-rows: auto max(80dvh, 8rem) auto; height: auto; }
   .sign { font-size: 0.6rem; }
 }

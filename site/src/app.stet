@@ -8,6 +8,7 @@ import ./page/controls
 import ./page/help
 import ./page/pointer
 import ./page/readouts
+import ./page/signage
 import ./page/state
 import ./scene/painter { Painter }
 
@@ -37,6 +38,7 @@ task play {
     state.pass_time(now - last_frame)
     last_frame = now
     lens = state.focus_on(canvas)
+    signage.update(canvas)
     painter.draw(canvas, state.shop, pointer.handle, lens)
   }
 }
@@ -78,7 +80,7 @@ view Stage() {
       on.wheel={pointer.turn_wheel(event)}
       on.keydown={look_by_key(event)}
     ></canvas>
-    if @has_gpu == true { <readouts.Signs/> }
+    if @has_gpu == true { <signage.Signs/> }
     if @has_gpu == false { <p class="alert">"This page needs WebGPU."</p> }
   </div>
 }

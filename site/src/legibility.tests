@@ -58,6 +58,7 @@ test "as the page opens, no sign covers another or the gate's lamps, or is cut o
   for (width, height) in usual_windows {
     page.resize(width, height)
     expect_legible_signs(page)
+    expect page.tab.count(css(".sign")) == 6
   }
 }
 
@@ -80,7 +81,7 @@ test "the signs can be read with four posters hung, and the parrot at the top of
   for knob in [vec2(48, 46.4), vec2(67, 43.3), vec2(86, 40.1)] { page.drag(knob, vec2(knob.x, 3)) }
   page.tab.click("Parrot")
   page.tab.click("10×")
-  wait(88s)
+  wait(90s)
   expect page.tab.texts(css(".sign")).count(text => text.starts_with("3:")) == 4
   page.tab.click("Parrot")
   expect becomes_true(30s, () => page.tab.is_visible("The parrot is on the cyan belt. Shoo it!"))
@@ -89,7 +90,7 @@ test "the signs can be read with four posters hung, and the parrot at the top of
   for (width, height) in usual_windows {
     page.resize(width, height)
     expect_legible_signs(page)
-    expect page.tab.count(css(".squawk")) == 1
+    expect page.tab.count(css(".squawk")) == 1 and page.tab.count(css(".sign")) == 10
   }
 }
 

@@ -17,7 +17,7 @@ pub fn Viewpoint.poster(self) -> Area {
   Area { top_left: if @is_tall() { vec2(33.5, -105) } else { vec2(148, 7) }, size: artwork.size }
 }
 
-fn Viewpoint.stage(self) -> Area {
+pub fn Viewpoint.stage(self) -> Area {
   if @is_tall() {
     Area { top_left: vec2(0, -112), size: plan.floor.size + vec2(0, 112) }
   } else {

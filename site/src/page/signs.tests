@@ -1,0 +1,62 @@
+import extra/gestures { Motion }
+import ../rules/trip { Conveyor }
+
+test "the followed tile's story names the pieces that it still lacks" {
+  var job = Job(0, 20), stories = List<Text>()
+  while job.followed == 0 {
+    if stories.last() != story_of_followed(job) { stories.push(story_of_followed(job)) }
+    job.tick([
+      Conveyor { pace: 500 },
+      Conveyor { pace: 1000 },
+      Conveyor { pace: 400 },
+      Conveyor { pace: 750 },
+    ])
+  }
+
+  expect stories == [
+    "Tile 1 is at the gate",
+    "Tile 1 has a bay, and is on its way",
+    "Tile 1 is waiting for cyan, yellow and black",
+    "Tile 1 is waiting for cyan and yellow",
+    "Tile 1 is waiting for yellow",
+    "Tile 1 has all four pieces",
+  ]
+}
+
+// Letters may be smaller than the style sheet's, or half as large again.
+type LetterWidth = Int where 4 <= it <= 8
+
+fn measure(kind: Kind, text: Str, letter: LetterWidth) -> (Int, Int) {
+  match kind {
+    :gate => (letter * 5, letter * 5)
+    :parrot => (letter * text.size + 18, letter * 2 + 10)
+    else => (letter * text.size, letter * 2 + 2)
+  }
+}
+
+test "in any canvas, wherever the parrot lands, its sign stays, with the gate's and the rack's" (
+  wider: u8,
+  taller: u8,
+  knobs: [(u8, u8); 3],
+  letter: LetterWidth,
+) {
+  var shop = Shop()
+  for k, (x, y) in knobs { shop.belt(:magenta).move_roller(k, vec2(F32(x), F32(y))) }
+  while shop.parrot.burdened() is none { shop.parrot.tick(shop.belts) }
+
+  (width, height) = (320 + Int(wider) * 6, 126 + Int(taller) * 4)
+  viewpoint = Viewpoint { width: F64(width), height: F64(height) }
+  placed = arrange(shop, viewpoint, (kind, text) => measure(kind, text, letter))
+  for kind in [Kind.gate, :rack, :parrot] { expect placed.count(sign => sign.kind == kind) == 1 }
+  for sign in placed {
+    expect 0 <= sign.rect.left and sign.rect.right <= width
+    expect 0 <= sign.rect.top and sign.rect.bottom <= height
+  }
+}
+
+test "close up, a sign goes off the canvas with the thing that it names" {
+  var viewpoint = Viewpoint {}
+  viewpoint.follow(Motion { x: 1200.0, y: 320.0, scale: 4.0 })
+  placed = arrange(Shop(), viewpoint, (kind, text) => measure(kind, text, 6))
+  expect placed.size == 6 and placed.all(sign => sign.rect.right < 0)
+}
