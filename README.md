@@ -46,7 +46,8 @@ From the press to the gallery, in rules/sheet.stet, shop/job.stet and shop/shop.
 The proofs stop at the Shop, and are about calls that return. A tick of the print job is proved to end without a panic, for billions of years. The rest of the shop's tick, which moves the parrot and the belts and starts a new poster, isn't.
 
 These are **only tested:**
-- How wet each ink of a tile is at first, which is worked out from the artwork. How quickly it dries, and how bad a smear is.
+- That a piece starts as wet as its ink is heavy in the drawn picture, to within 50 in 1,000. For each kind of macaw, site/src/wetness.tests checks every cell against the shapes as they're blended, and every thirteenth against each ink of the poster on the page. **A cell on the edge between two shapes may differ,** since the wetness is taken at its very middle, and the picture blends the two. The rim of the sun, and a feather's shaft and dark rim, count as edges.
+- How quickly ink dries, and how bad a smear is.
 - A belt's pace, given its length and the parrot, and that the four belts are in the order of their inks.
 - That a poster stays in the gallery until four more have been hung, and the time that's written under it.
 - The parrot's comings and goings, the controls, and that the page keeps the clock running.

@@ -1,5 +1,19 @@
 import ./plumage
 
+// The color that `paint` should give a point, with every shape laid softly over the sky in turn.
+pub fn blended_at(picture: Artwork, point: Vec2) -> Rgb {
+  var color = jungle.sky(point, picture.colors)
+  for shape in picture.shapes {
+    reach = shape.radius + shape.end_radius + shape.bend.abs()
+    if point.y < min(shape.from.y, shape.to.y) - reach { continue }
+    if point.y > max(shape.from.y, shape.to.y) + reach { continue }
+    paint = shape.color_at(point, 0.05)
+    color = color.mix(paint.rgb(), paint.a)
+  }
+
+  color
+}
+
 test "the eye's pupil is dark, and the sun is bright" (species: Species) {
   picture = Artwork(species)
   expect picture.color_at(macaw.eye).r < 0.02
