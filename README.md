@@ -43,14 +43,18 @@ From the press to the gallery, in rules/sheet.stet, shop/job.stet and shop/shop.
 - **A belt takes up to two dryers,** and they're never so close that a piece could pass both at once and miss a turn.
 - **No tile passes a gate that looks shut.** The gate is set wide open whenever one goes through. That it shuts again is only tested.
 
-The proofs stop at the Shop, and are about calls that return. A tick of the print job is proved to end without a panic, for billions of years. The rest of the shop's tick, which moves the parrot and the belts and starts a new poster, isn't.
+For the pointer and the signs, in shop/belt.stet and page/board.stet:
+- **A pull picks the nearest knob,** or the earlier in a tie, given how far along the belt the knobs and the pointer are. Working those out, and moving that knob, are only tested.
+- **A place that's found for a sign is within the bounds, and covers no earlier sign.** Measuring the signs, giving the bounds, drawing each in its place, and that the three that must stay always find one, are only tested.
+
+Apart from those two, the proofs stop at the Shop. All are about calls that return. A tick of the print job is proved to end without a panic, for billions of years. The rest of the shop's tick, which moves the parrot and the belts and starts a new poster, isn't.
 
 These are **only tested:**
 - That a piece starts as wet as its ink is heavy in the drawn picture, to within 50 in 1,000. For each kind of macaw, site/src/wetness.tests checks every cell against the shapes as they're blended, and every thirteenth against each ink of the poster on the page. **A cell on the edge between two shapes may differ,** since the wetness is taken at its very middle, and the picture blends the two. The rim of the sun, and a feather's shaft and dark rim, count as edges.
 - How quickly ink dries, and how bad a smear is.
 - A belt's pace, given its length and the parrot, and that the four belts are in the order of their inks.
 - That a poster stays in the gallery until four more have been hung, and the time that's written under it.
-- The parrot's comings and goings, the controls, and that the page keeps the clock running.
+- The parrot's comings and goings, that it's clear of the rack once it has settled at home, the controls, and that the page keeps the clock running.
 - All that's drawn or written on the page, including that it shows the counts above. Tests open it on a software GPU and look for each kind of thing in the picture. In the rules, a piece is just its tile's number, its ink and its wetness. The patch of picture that's drawn on it, and on the poster, is looked up from the artwork.
 
 site/src/meddling.tests also makes random changes to the whole shop, and checks it against separate books: while the parrot is on a belt, among a poster's last tiles, while it lies on the table, and across the change to the next.
@@ -66,6 +70,6 @@ It's in site/src. Run its tests with `stet test`, and its proofs with `stet prov
 | art | The macaws, which are painted from feathers and leaves, and their separation into inks |
 | shop | The floor plan, the belts, the print job and the parrot |
 | scene | The shaders. painter.stet draws the shop in order |
-| page | The page's state, controls and pointer |
+| page | The page's state, controls, pointer and signs |
 
 The page uses Stet's look, icons, dialog, toasts, tooltips, shortcuts and extra/gestures. From extra/zoomable it takes the zoom's rules and its buttons, but not the `Zoomable` frame, which enlarges markup. The canvas has to be drawn again at each scale to show the dots, and needs the drags for its belts.
