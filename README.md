@@ -50,7 +50,7 @@ For the pointer and the signs, in shop/belt.stet and page/board.stet:
 Apart from those two, the proofs stop at the Shop. All are about calls that return. A tick of the print job is proved to end without a panic, for billions of years. The rest of the shop's tick, which moves the parrot and the belts and starts a new poster, isn't.
 
 These are **only tested:**
-- That a piece starts as wet as its ink is heavy in the drawn picture, to within 50 in 1,000. For each kind of macaw, site/src/wetness.tests checks every cell against the shapes as they're blended, and every thirteenth against each ink of the poster on the page. **A cell on the edge between two shapes may differ,** since the wetness is taken at its very middle, and the picture blends the two. The rim of the sun, and a feather's shaft and dark rim, count as edges.
+- That a piece starts as wet as its ink is heavy in the drawn picture, to within 50 in 1,000. For each kind of macaw, site/src/wetness.tests checks every cell against the shapes as they're blended, and every thirteenth against each ink of the poster on the page. **A cell on the edge between two shapes may differ,** since the wetness is taken at its very middle, and the picture blends the two. The sun's rim and rays, and a feather's shaft and dark rim, count as edges too.
 - How quickly ink dries, and how bad a smear is.
 - A belt's pace, given its length and the parrot, and that the four belts are in the order of their inks.
 - That a poster stays in the gallery until four more have been hung, and the time that's written under it.
