@@ -1,26 +1,35 @@
 # Four Inks, One Parrot
 
-A print shop, seen from above and drawn by WebGPU. A macaw poster is cut into 24,300 tiles. A prism divides each tile into cyan, magenta, yellow and black pieces, which ride four belts of different lengths. Early pieces wait in a rack for their partners, and a full set goes through the press and flies to its place on the sheet. The last four finished posters are hung up with their times, and the shop goes on to another kind of macaw.
+A print shop, seen from above and drawn by WebGPU. A macaw poster is cut into 24,300 tiles. A prism divides each tile into cyan, magenta, yellow and black pieces, which ride four belts of different lengths. Early pieces wait in a rack for their partners, and a full set goes through the press and flies to its place on the sheet. The last four finished posters are hung up with their times and their smears, and the shop goes on to another kind of macaw.
 
     stet run    # builds it, and serves it at http://127.0.0.1:8080
 
 ## What you can do
-- **Reroute a belt** by dragging its knobs. Pulling the belt itself moves the knob that's nearest along it, or the earlier in a tie. The slowest belt sets the pace.
+- **Reroute a belt** by dragging its knobs. Pulling the belt itself moves the knob that's nearest along it, or the earlier in a tie. The slowest belt sets the pace. Tangled lays all four at random, with their knobs at least 6 floor units apart.
 - **Add a dryer** by clicking a belt, slide it along, or click it to take it away. Heavy ink is wet, and smears the poster unless a long belt or a dryer has dried it. A dryer holds back only the wet pieces, so the others overtake them. A belt takes two at most, since two dry any piece. Each stands clear of the belt's ends and of the other, and a ring shows where.
+- **Pull smeared tiles, and print them again.** Reprint, or the key r, pulls all that are on the sheet. A click on one pulls its patch: the smeared tiles that are joined to it side to side.
 - **Resize the rack,** from 20 bays to 1,000. That's how many tiles can be on their way at once. If a shrinking leaves more than that, the gate waits until there are fewer.
 - **Shoo the parrot,** which now and then sits on a belt and slows it to a crawl. A switch keeps it on its perch, which is clear of even the largest rack.
 - **Zoom in** to see the halftone dots, or click an ink's name to see the poster without it.
 - Pause, or speed up. The `?` button lists the keys, which can also zoom and pan.
 
-Where things overlap, a click goes to the parrot, or else to the nearest knob, dryer or belt, in that order. A double click counts as one.
+Where things overlap, a click goes to the parrot, or else to the nearest knob, dryer or belt, in that order, and last to the sheet. A double click counts as one.
 
-With the whole shop in view, in any window from 320 pixels wide, no sign covers another or is cut off, and each belt's card is whole. A sign also keeps off the gate's lamps and the poster. Where there's no room it moves a little, is shortened or is left out, but the gate's, the rack's and the parrot's always stay.
+With the whole shop in view, in any window from 320 pixels wide, no sign covers another or is cut off, and each belt's card is whole. A sign also keeps off the gate's lamps and the poster. Where there's no room it moves a little, is shortened or is left out, but the gate's, the rack's, the bin's and the parrot's always stay. The gallery's signs give the smears only if there's room for all of them to, and otherwise just the times.
+
+## Reprints
+- Pulling works in a pause, and a smear in a hidden ink counts. It never touches a crisp tile, or one that hasn't landed. Corners don't join a patch, nor do the sheet's opposite edges.
+- A pulled tile's cell is blank at once, and is tinted until its reprint lands. "Printed" and "Smeared" each fall by one. "Tiles a second" counts tiles as they land, so it doesn't.
+- The tile flies to the spoils bin, even in a pause. The bin has a sign once there's a spoil in it, and each poster starts with an empty one.
+- The cell gets a new tile, as wet as its first. Reprints queue at the gate ahead of all first prints, and behind earlier reprints. Those that are pulled together go in the order in which their spoiled tiles passed the gate.
+- From there a reprint is like any tile, and can smear and be pulled again. Tiles are numbered as they pass the gate, so the numbers can go beyond 24,300.
+- A finished poster lies on the table for 12 seconds. A pull in that time makes it unfinished, and "Time" goes on from where it stopped. When it's finished again, it's announced again, with the number of spoiled tiles, and gets a new 12 seconds. Nothing can be pulled once it's being carried.
 
 ## Its limits
 - Nothing is saved, so a reload starts afresh.
 - The gallery keeps four posters, and a fifth replaces the oldest.
 - A ready-made layout replaces your own, with no undo.
-- Only a pointer places a single knob or dryer. A keyboard can lay all four belts in a ready-made way, and add and remove dryers.
+- Only a pointer places a single knob or dryer, or pulls a single patch. A keyboard can lay all four belts in a ready-made way, add and remove dryers, and pull every smear.
 
 ## Its rules
 These are **proved,** for any changes to the belts, the dryers and the rack's size, at any moment. Times are by the shop's clock.
