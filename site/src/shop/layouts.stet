@@ -15,7 +15,10 @@ pub fn Layout.rollers(self, ink: Ink, seed: Int = 0) -> [Vec2; 3] {
   match self {
     :winding => winding(ink)
     :straight => [start.mix(finish, 0.25), start.mix(finish, 0.5), start.mix(finish, 0.75)]
-    :tangled => tangled(seed *% 64 +% Int(ink) * 16)
+    :tangled => {
+      (knobs, first) = (tangle(seed), Int(ink) * 3)
+      [knobs[first], knobs[first + 1], knobs[first + 2]]
+    }
   }
 }
 
@@ -26,14 +29,32 @@ table winding(ink: Ink) -> [Vec2; 3] {
   :black   => [vec2(41, 102), vec2(66, 85), vec2(93, 103)]
 }
 
-// The belt swings from one half of the yard to the other, so its bends are never too tight.
-fn tangled(seed: Int) -> [Vec2; 3] {
-  is_high = random(seed) < 0.5
-  [
-    anywhere(seed +% 1, 0, is_high),
-    anywhere(seed +% 3, 0.25, not is_high),
-    anywhere(seed +% 5, 0.5, is_high),
-  ]
+const knob_gap: F32 = 6
+
+// The knobs of all four belts. Each belt swings from one half of the yard to the other, so its
+// bends are never too tight.
+fn tangle(seed: Int) -> List<Vec2> {
+  var knobs = List<Vec2>()
+  for ink in Ink.all {
+    own_seed = seed *% 64 +% Int(ink) * 16
+    starts_high = random(own_seed) < 0.5
+    for k in 0..3 {
+      is_high = starts_high == (k != 1)
+      knobs.push(clear_of(knobs, own_seed +% (1 + k * 2), F32(k) * 0.25, is_high))
+    }
+  }
+
+  knobs
+}
+
+// At most seven other knobs are in this half of the yard, so a third of the places are free.
+fn clear_of(knobs: [Vec2], seed: Int, left: F32, is_high: Bool) -> Vec2 {
+  var tries = 0
+  loop {
+    place = anywhere(seed +% tries *% 1_000_003, left, is_high)
+    if knobs.all(knob => (knob - place).length() >= knob_gap) { return place }
+    tries += 1
+  }
 }
 
 fn anywhere(seed: Int, left: F32, is_high: Bool) -> Vec2 {
