@@ -54,6 +54,11 @@ pub fn Visit.drag(self, from: Vec2, to: Vec2) {
 
 pub fn Visit.tap(self, point: Vec2) { @drag(point, point) }
 
+pub fn Visit.cursor(self) -> Text {
+  style = @tab.attribute(css("canvas"), "style") else panic("the canvas has a cursor")
+  style.replace("cursor:", "").replace(";", "").trim()
+}
+
 // The color at a point of the poster's picture.
 pub fn Visit.poster_at(self, x: F32, y: F32) -> TestColor {
   @color_at(@viewpoint.poster().top_left + shading.vec2(x, y))

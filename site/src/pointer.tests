@@ -54,6 +54,19 @@ test "a tap on a belt adds a dryer, up to two, and a tap on a dryer removes it" 
   expect page.tab.texts(css(".cyan .dryers")) == ["1 dryer"]
 }
 
+test "the cursor offers a dryer only over a belt that can take one, and otherwise a drag" {
+  set_time_limit(8m)
+  page = visit()
+  page.point_at(Shop().belt(:cyan).spot_at(45_000).at)
+  expect page.cursor() == "copy"
+
+  // The keyboard fills the belt, and makes room again, under a pointer that stays where it is.
+  page.tab.press_in("Add a cyan dryer", "enter")
+  expect page.cursor() == "grab"
+  page.tab.press_in("Remove a cyan dryer", "enter")
+  expect page.cursor() == "copy"
+}
+
 // Whether there's a ring the size of a dryer round this point.
 fn is_ringed(page: looking.Visit, center: Vec2) -> Bool {
   page.draw()

@@ -68,6 +68,7 @@ pub live cursor: Literal = match @handle {
   none => "default"
   some(:roller(_, _)) => "grab"
   some(:dryer(_, _) | :parrot) => "pointer"
+  some(:belt(ink, place, _)) if state.shop.belt(ink).place_for_dryer(place) is none => "grab"
   some(:belt(_, _, _)) => "copy"
   some(:rack_grip) => "ns-resize"
 }
