@@ -123,7 +123,7 @@ fn conveyor_for(shop: Shop, ink: Ink) -> Conveyor {
 fn Inspector.check_landings(edit self) {
   job = @shop.job
   for tile, tick in copy @due {
-    mark = job.sheet.marks[job.cells[tile]]
+    mark = job.sheet.marks[job.ledger.cells[tile]]
     has_landed = tick == job.line.now and Ink.all.all(ink => @trips[Piece { tile, ink }].is_over())
     expect (mark != blank) == has_landed
     if not has_landed { continue }
@@ -182,7 +182,8 @@ fn Inspector.see_through(edit self) {
   (edition, sent) = (@shop.job.edition, @shop.job.line.released())
   for _ in 0..67 * 60 {
     job = @shop.job
-    if job.edition > edition or job.cells[..sent].all(cell => job.sheet.marks[cell] != blank) {
+    if job.edition > edition
+        or job.ledger.cells[..sent].all(cell => job.sheet.marks[cell] != blank) {
       return @audit()
     }
 

@@ -19,7 +19,7 @@ fn first_wetness(edition: Size) -> List<Inks> {
     for tile in sent..job.line.released() {
       for ink in Ink.all {
         wetness = job.line.riding[Piece { tile, ink }].wetness
-        cells[job.cells[tile]] += only(ink) * (F32(wetness) / 1000)
+        cells[job.ledger.cells[tile]] += only(ink) * (F32(wetness) / 1000)
       }
     }
   }

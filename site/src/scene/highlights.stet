@@ -39,7 +39,7 @@ pub fn draw_followed(edit pass: RenderPass, shop: Shop, lens: Lens) {
     }
 
     if places.is_empty() { return }
-    goal = lens.poster.top_left + tiling.center_of(job.cells[tile])
+    goal = lens.poster.top_left + tiling.center_of(job.ledger.cells[tile])
   }
 
   draw_threads(edit pass, places, goal, lens)

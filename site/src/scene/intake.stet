@@ -27,11 +27,12 @@ pub fn draw_chute(edit pass: RenderPass, job: Job, picture: Texture, lens: Lens)
   draw_one(edit pass, surroundings.quad(), point => chute_at(point, lens))
 
   first = job.line.released()
-  queue = List.filled_by(min(queue_length, job.cells.size - first), k => Chip {
-    at: plan.gate + vec2(journey.lane_offset(first + k), -1.5 - F32(k / lanes) * 0.92),
-    size: piece_size,
-    cell: job.cells[first + k],
-  })
+  var queue = List<Chip>()
+  for k in 0..queue_length {
+    cell = job.ledger.queued(k) else break
+    at = plan.gate + vec2(journey.lane_offset(first + k), -1.5 - F32(k / lanes) * 0.92)
+    queue.push(Chip { at, size: piece_size, cell })
+  }
 
   chips.draw(edit pass, queue, picture, lens)
 }

@@ -41,7 +41,7 @@ pub fn chip_for(piece: Piece, trip: Trip, shop: Shop) -> Chip {
     at: spot.at,
     facing: spot.heading,
     size: piece_size,
-    cell: shop.job.cells[piece.tile],
+    cell: shop.job.ledger.cells[piece.tile],
     ink: if is_divided(trip) { piece.ink } else { none },
     gloss: saturate(F32(trip.wetness - dry_enough) / 200),
   }

@@ -23,12 +23,12 @@ import ./poster
 import ./printing
 import ./rack
 
-// `tiles` has the tile number for each cell of the picture.
+// `tiles` has each cell's place among the first prints.
 pub type Painter { edition: Size, picture: Texture, tiles: gpu.Buffer<u32>, gallery: List<Hung> }
 
 pub fn Painter.new(shop: Shop) -> Painter {
-  var tiles = List.filled(shop.job.cells.size, u32(0))
-  for tile, cell in shop.job.cells { tiles[cell] = u32(tile) }
+  var tiles = List.filled(shop.job.ledger.first_prints.size, u32(0))
+  for tile, cell in shop.job.ledger.first_prints { tiles[cell] = u32(tile) }
   gallery = shop.gallery.map(finished => Hung {
     edition: finished.edition,
     picture: Artwork(plumage.of_edition(finished.edition)).paint(),
@@ -74,7 +74,7 @@ fn Painter.draw_sheet(self, edit pass: RenderPass, shop: Shop, lens: Lens) {
 fn Painter.draw_line(self, edit pass: RenderPass, shop: Shop, lens: Lens) {
   cargo = Cargo.of(shop)
   all_dryers = dryers.all(shop, cargo.in_dryers)
-  cut = u32(shop.job.line.released() + intake.queue_length)
+  cut = u32(shop.job.ledger.first_prints_sent + intake.queue_length)
   intake.draw_chute(edit pass, shop.job, @picture, lens)
   poster.draw_original(edit pass, @picture, @tiles, cut, lens)
   dryers.draw_plates(edit pass, all_dryers, lens)

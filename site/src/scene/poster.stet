@@ -110,7 +110,7 @@ fn seam_at(point: Vec2, lens: Lens) -> F32 {
   lens.line(min(offset.x, offset.y), 0.02) * smoothstep(0.12, 0.03, lens.pixel) * 0.4
 }
 
-// `tiles` has each cell's tile number, and the first `cut` tiles have been cut out.
+// `tiles` has each cell's place among the first prints, and the first `cut` have been cut out.
 pub fn draw_original(
   edit pass: RenderPass,
   picture: Texture,

@@ -57,14 +57,14 @@ pub fn place_of(flight: Flight, job: Job, lens: Lens) -> Vec2 {
   }
 
   t = (share - off_bed) / (1 - off_bed)
-  home = lens.poster.top_left + tiling.center_of(job.cells[flight.tile])
+  home = lens.poster.top_left + tiling.center_of(job.ledger.cells[flight.tile])
   Curve { from: exit, via: exit + vec2(14, lane * 2 - 3), to: home }.at(
     mix(t, smoothstep(0, 1, t), t)
   )
 }
 
 fn add_chips(edit moving: List<Chip>, flight: Flight, job: Job, lens: Lens) {
-  (cell, share) = (job.cells[flight.tile], share_flown(flight, job))
+  (cell, share) = (job.ledger.cells[flight.tile], share_flown(flight, job))
   at = place_of(flight, job, lens)
   x = at.x - plan.press.x
   if share >= off_bed {

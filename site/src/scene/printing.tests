@@ -16,5 +16,6 @@ test "a printed tile flies from its own bay, through the press, to its own cell"
 
   expect (way[0] - plan.bay_center(bay)).length() < 0.01
   expect way.any(at => (at - plan.press).length() < 5)
-  expect (way[flight_ticks] - poster.top_left - tiling.center_of(job.cells[tile])).length() < 0.01
+  expect (way[flight_ticks] - poster.top_left - tiling.center_of(job.ledger.cells[tile])).length()
+    < 0.01
 }

@@ -72,7 +72,7 @@ fn waiting_pieces(job: Job) -> List<Chip> {
       waiting.push(Chip {
         at: plan.bay_center(at) + plan.shelf_offset(piece.ink),
         size: shelved_size,
-        cell: job.cells[piece.tile],
+        cell: job.ledger.cells[piece.tile],
         ink: piece.ink,
       })
     }

@@ -11,6 +11,7 @@ import ../rules/pieces { Ink, Piece, Wetness, soaked }
 import ../rules/press { RackSize }
 import ../rules/sheet { Mark, Sheet, blank, is_smeared, mark_for }
 import ../rules/trip { Conveyor, Trip, longest_trip, ticks_per_second }
+import ./ledger { Ledger }
 import ./tiling { Cell }
 
 // The gate lets out a row of up to `lanes` tiles at a time.
@@ -22,27 +23,25 @@ pub const flight_ticks = 140
 
 pub data Flight { tile: Int, left_at: Int }
 
-// `cells` has each tile's cell, and `flights` the tiles that are between the press and the sheet.
-// One tile at a time is `followed`, from the gate to the sheet, for the viewer to watch.
+// `flights` has the tiles that are between the press and the sheet. One tile at a time is
+// `followed`, from the gate to the sheet, for the viewer to watch.
 pub type Job {
   pub readonly edition: Size,
   pub readonly artwork: Artwork,
-  pub readonly cells: List<Cell>,
+  pub readonly ledger: Ledger,
   pub readonly line: Line,
   pub readonly flights: Deque<Flight> = Deque(),
   pub readonly sheet: Sheet,
   pub readonly followed: Int = 0,
   last_smeared_at: [Int?; 4] = [none; 4],
 }
-  // Each cell has one tile, which no other cell has.
-  claim @line.tile_count == @cells.size == @sheet.marks.size == tiling.cell_count
-  claim tiling.is_one_to_one(@cells)
+  // The ledger's tiles are the line's, and its cells are the sheet's.
+  claim @line.released() == @ledger.cells.size and @sheet.marks.size == tiling.cell_count
+  claim @line.tile_count == tiling.cell_count + @ledger.bin.size
 
   // A cell is blank until its own tile has been printed and has landed. Then it has that tile's
   // mark.
-  claim every tile, cell in @cells {
-    @sheet.marks[cell] == mark_due(@line, @flights.items(), tile)
-  }
+  claim shows_own_tiles(@sheet, @ledger, @line, @flights.items())
 
   // Only printed tiles fly, each once, and they land in the order in which they left.
   claim are_in_order(@flights.items())
@@ -51,7 +50,7 @@ pub type Job {
   }
 
   // The gate is asked for more at every third tick, so it's never left idle.
-  claim @line.released() == tiling.cell_count
+  claim @line.released() == @line.tile_count
     or last_row_before(@line.now) - last_release(@line.released_at) <= longest_trip
 
   // No tile passes the gate while as many are on their way as the rack's size, or more.
@@ -60,11 +59,18 @@ pub type Job {
   // A tile that has been pasted stays as it is.
   claim every method {
     @edition == old @edition
-      and @cells == old @cells
+      and (old @ledger.cells).is_prefix_of(@ledger.cells)
       and every cell, mark in old @sheet.marks { mark == blank or @sheet.marks[cell] == mark }
   }
 
 spec fn last_row_before(now: Int) -> Int { now - 1 - (now - 1).floor_mod(ticks_between_rows) }
+
+spec fn shows_own_tiles(sheet: Sheet, ledger: Ledger, line: Line, flights: [Flight]) -> Bool {
+  every cell: Cell {
+    sheet.marks[cell]
+      == if ledger.tiles[cell] is some(tile) { mark_due(line, flights, tile) } else { blank }
+  }
+}
 
 spec fn mark_due(line: Line, flights: [Flight], tile: Int) -> Mark {
   if line.press.tiles.get(tile) is some(:printed(_, used)) and not is_flying(flights, tile) {
@@ -107,7 +113,7 @@ pub fn Job.new(edition: Size, rack_size: RackSize) -> Job {
   Job {
     edition,
     artwork: Artwork(plumage.of_edition(edition)),
-    cells: tiling.order(tiling.pattern_of(edition)),
+    ledger: Ledger(tiling.order(tiling.pattern_of(edition))),
     line: Line(tiling.cell_count, rack_size),
     sheet: Sheet(tiling.cell_count),
   }
@@ -147,7 +153,7 @@ pub fn Job.tick(edit self, conveyors: [Conveyor; 4]) {
   claim every tile in old @line.released()..@line.released() {
     every ink: Ink {
       @line.riding.get(Piece { tile, ink })?.wetness
-        == fresh_wetness(@artwork, @cells[tile])[Int(ink)]
+        == fresh_wetness(@artwork, @ledger.cells[tile])[Int(ink)]
     }
   }
 
@@ -168,10 +174,7 @@ pub fn Job.tick(edit self, conveyors: [Conveyor; 4]) {
 
   while @flights.first() is some(flight) and @line.now - flight.left_at >= flight_ticks {
     invariant @sheet.marks.size == tiling.cell_count and are_in_order(@flights.items())
-    invariant every tile, cell in @cells {
-      @sheet.marks[cell] == mark_due(@line, @flights.items(), tile)
-    }
-
+    invariant shows_own_tiles(@sheet, @ledger, @line, @flights.items())
     invariant every other in @flights {
       left_in_time(@line, other) and @line.now - other.left_at <= flight_ticks
     }
@@ -179,7 +182,7 @@ pub fn Job.tick(edit self, conveyors: [Conveyor; 4]) {
     tile = flight.tile
     :printed(_, used) = @line.press.tiles[tile] else panic("only a printed tile leaves the press")
     mark = mark_for(used)
-    @sheet.paste(@cells[tile], mark)
+    @sheet.paste(@ledger.cells[tile], mark)
     @flights.pop_front()
     note_smears(edit @last_smeared_at, mark, @line.now)
     if tile == @followed { @followed = @line.released() }
@@ -211,7 +214,7 @@ fn Job.release_row(edit self) {
   // A row is cut short only by the gate.
   claim @line.released() == first + lanes
     or (@line.released() < first + lanes and not @line.is_gate_open())
-  claim identical(self, Job { ..old self, line: @line })
+  claim identical(self, Job { ..old self, line: @line, ledger: @ledger })
   claim if old @line.is_gate_open() {
     @line.released() > first and last_release(@line.released_at) == @line.now
   }
@@ -220,7 +223,8 @@ fn Job.release_row(edit self) {
   claim every piece, trip in old @line.riding { @line.riding.get(piece) == trip }
   claim every tile in first..@line.released() {
     every ink: Ink {
-      @line.riding.get(Piece { tile, ink }) == Trip(fresh_wetness(@artwork, @cells[tile])[Int(ink)])
+      @line.riding.get(Piece { tile, ink })
+        == Trip(fresh_wetness(@artwork, @ledger.cells[tile])[Int(ink)])
     }
   }
 
@@ -230,7 +234,8 @@ fn Job.release_row(edit self) {
       == old @line.press.on_their_way() + @line.released() - first
 
     if not @line.is_gate_open() { return }
-    _ = @line.release(fresh_wetness(@artwork, @cells[@line.released()]))
+    cell = @ledger.send()
+    _ = @line.release(fresh_wetness(@artwork, cell))
   }
 }
 
@@ -265,10 +270,13 @@ pub proof fn is_done_when_all_have_landed(job: Job) {
   }
 
   // A tile that's flying or unprinted has a blank cell, and each blank cell has such a tile.
-  if job.flights.first() is some(flight) { prove job.sheet.marks[job.cells[flight.tile]] == blank }
+  if job.flights.first() is some(flight) {
+    prove job.sheet.marks[job.ledger.cells[flight.tile]] == blank
+  }
+
   prove every tile in 0..tiling.cell_count {
     if job.is_done() {
-      job.sheet.marks[job.cells[tile]] != blank and job.line.press.is_printed(tile)
+      job.sheet.marks[job.ledger.cells[tile]] != blank and job.line.press.is_printed(tile)
     }
   }
 
@@ -278,7 +286,7 @@ pub proof fn is_done_when_all_have_landed(job: Job) {
         or any tile in 0..tiling.cell_count { not job.line.press.is_printed(tile) }
     }
   } by {
-    prove job.cells.has(cell)
+    prove job.ledger.cells.has(cell)
   }
 
   if job.is_done() { prove job.line.press.is_printed(tiling.cell_count - 1) }
@@ -287,7 +295,7 @@ pub proof fn is_done_when_all_have_landed(job: Job) {
 // A tile is on the sheet within 67 seconds of passing the gate.
 pub proof fn lands_in_time(job: Job, tile: Int) {
   require 0 <= tile < job.line.released()
-  claim job.sheet.marks[job.cells[tile]] != blank
+  claim job.sheet.marks[job.ledger.cells[tile]] != blank
     or job.line.now - job.line.released_at[tile] <= 67 * ticks_per_second
 
   prints_in_time(job.line, tile)
@@ -298,6 +306,6 @@ pub proof fn gets_finished(job: Job) {
   claim job.is_done() or job.line.now - last_release(job.line.released_at) <= 67 * ticks_per_second
 
   if job.line.released() == tiling.cell_count and job.sheet.marks.find(blank) is some(cell) {
-    if job.cells.find(cell) is some(tile) { lands_in_time(job, tile) }
+    if job.ledger.cells.find(cell) is some(tile) { lands_in_time(job, tile) }
   }
 }

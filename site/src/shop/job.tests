@@ -27,7 +27,7 @@ test "each piece starts as wet as its own ink is heavy, in its own tile's cell" 
   run(edit job, quick_and_dry, 58)  // The first row is still in the chute, where nothing dries.
   expect job.line.riding.size == 4 * 120
   for piece, trip in job.line.riding {
-    inks = separation.separate(job.artwork.color_at(tiling.center_of(job.cells[piece.tile])))
+    inks = separation.separate(job.artwork.color_at(tiling.center_of(job.ledger.cells[piece.tile])))
     expect (F32(trip.wetness) - inks.dot(separation.only(piece.ink)) * 1000).abs() <= 1
   }
 }
