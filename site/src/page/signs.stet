@@ -7,7 +7,6 @@ import ../shop/gallery
 import ../shop/job { Job }
 import ../shop/plan { Area }
 import ../shop/shop { Shop }
-import ../shop/tiling
 import ./board { Board, Rect }
 import ./readouts { minutes_and_seconds }
 import ./viewpoint { Viewpoint }
@@ -37,7 +36,7 @@ fn all(shop: Shop, is_wide: Bool) -> List<Sign> {
     Sign { kind: :gate, at: plan.gate + vec2(-7.6, -6.4), wordings: [state_of_gate(shop)] },
   ]
 
-  if shop.job.followed < tiling.cell_count {
+  if shop.job.followed < shop.job.line.tile_count {
     wordings: List<Text> = [story_of_followed(shop.job), name_of(shop.job.followed)]
     signs.push(Sign { kind: :story, at: vec2(66, 3), wordings })
   }
@@ -63,7 +62,7 @@ fn all(shop: Shop, is_wide: Bool) -> List<Sign> {
 }
 
 fn state_of_gate(shop: Shop) -> Text {
-  if shop.job.line.released() == tiling.cell_count { return "All sent" }
+  if shop.job.ledger.queued(0) is none { return "All sent" }
   if shop.gate_opening > 0.5 { "Gate open" } else { "Gate shut" }
 }
 

@@ -193,6 +193,17 @@ pub spec fn has_become(line: Line, piece: Piece, trip: Trip) -> Bool {
 
 pub fn clock_ran_out() -> never { panic("the line has run for billions of years") }
 
+// One more tile is to pass the gate.
+pub fn Line.add_tile(edit self) {
+  claim @tile_count == old @tile_count + 1 and has_only_more_tiles(old self, self)
+
+  @tile_count += 1
+}
+
+pub spec fn has_only_more_tiles(before: Line, after: Line) -> Bool {
+  identical(after, Line { ..before, tile_count: after.tile_count })
+}
+
 pub fn Line.resize_rack(edit self, size: RackSize) {
   claim @press.size == size and @press.tiles == old @press.tiles and @now == old @now
   claim @press.bays.size <= max(size, old @press.bays.size)

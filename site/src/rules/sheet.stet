@@ -18,11 +18,14 @@ pub type Sheet {
   claim @pasted == @marks.count(mark => mark != blank)
   claim @smeared == @marks.count(mark => mark != blank and mark != crisp)
 
-  // Nothing is ever pasted over a tile, and no tile comes off again.
-  claim every method {
-    @marks.size == old @marks.size
-      and every cell, mark in old @marks { mark == blank or @marks[cell] == mark }
+  claim every method { has_lost_only_smears(old @marks, @marks) }
+
+// Nothing is ever pasted over a tile, and only a smeared one comes off again.
+pub spec fn has_lost_only_smears(before: [Mark], after: [Mark]) -> Bool {
+  after.size == before.size and every cell, mark in before {
+    mark == blank or after[cell] == mark or (mark != crisp and after[cell] == blank)
   }
+}
 
 pub fn Sheet.new(cell_count: Size) -> Sheet {
   claim result.marks.size == cell_count and every mark in result.marks { mark == blank }
@@ -45,6 +48,18 @@ pub fn Sheet.paste(edit self, cell: Int, mark: Mark) {
   @pasted += 1
   if mark != crisp { @smeared += 1 }
 }
+
+pub fn Sheet.pull(edit self, cell: Int) {
+  proved require 0 <= cell < @marks.size and has_smear(@marks[cell])
+  claim @marks == (old @marks).with_item_at(cell, blank)
+  claim @pasted == old @pasted - 1 and @smeared == old @smeared - 1
+
+  @marks[cell] = blank
+  @pasted -= 1
+  @smeared -= 1
+}
+
+pub fn has_smear(mark: Mark) -> Bool { mark != blank and mark != crisp }
 
 // The mark that a tile leaves, given the pieces that it was printed with.
 pub fn mark_for(used: [Arrival?; 4]) -> Mark {

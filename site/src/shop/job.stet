@@ -1,15 +1,16 @@
 // The printing of one poster. It feeds the line with the picture's tiles, and pastes each one that
-// leaves the press onto the sheet.
+// leaves the press onto the sheet. A smeared one can be pulled off again, and is then reprinted.
 import shading { Rgba, Vec4, vec4 }
 import ../art/artwork { Artwork }
 import ../art/plumage { Species }
 import ../art/separation
 import ../rules/line {
-  Line, clock_ran_out, has_become, has_kept_to_rack, last_release, prints_in_time, reopens_in_time,
+  Line, clock_ran_out, has_become, has_kept_to_rack, has_only_more_tiles, last_release,
+  prints_in_time, reopens_in_time,
 }
 import ../rules/pieces { Ink, Piece, Wetness, soaked }
 import ../rules/press { RackSize }
-import ../rules/sheet { Mark, Sheet, blank, is_smeared, mark_for }
+import ../rules/sheet { Mark, Sheet, blank, has_lost_only_smears, has_smear, is_smeared, mark_for }
 import ../rules/trip { Conveyor, Trip, longest_trip, ticks_per_second }
 import ./ledger { Ledger }
 import ./tiling { Cell }
@@ -43,6 +44,9 @@ pub type Job {
   // mark.
   claim shows_own_tiles(@sheet, @ledger, @line, @flights.items())
 
+  // Only a tile that has landed with a smear is ever in the bin.
+  claim are_spoiled(@ledger.bin, @line, @flights.items())
+
   // Only printed tiles fly, each once, and they land in the order in which they left.
   claim are_in_order(@flights.items())
   claim every flight in @flights {
@@ -56,10 +60,18 @@ pub type Job {
   // No tile passes the gate while as many are on their way as the rack's size, or more.
   claim every method { has_kept_to_rack(old @line, @line) }
 
-  // A tile that has been pasted stays as it is.
+  // The picture stays the same, a tile keeps its cell, and none leaves the bin.
   claim every method {
     @edition == old @edition
+      and identical(@artwork, old @artwork)
       and (old @ledger.cells).is_prefix_of(@ledger.cells)
+      and (old @ledger.bin).is_prefix_of(@ledger.bin)
+  }
+
+  // A crisp tile stays on the sheet, and so does a smeared one until it's pulled.
+  claim every method { has_lost_only_smears(old @sheet.marks, @sheet.marks) }
+  claim every method except [pull, pull_tile] {
+    @ledger.bin == old @ledger.bin
       and every cell, mark in old @sheet.marks { mark == blank or @sheet.marks[cell] == mark }
   }
 
@@ -70,6 +82,10 @@ spec fn shows_own_tiles(sheet: Sheet, ledger: Ledger, line: Line, flights: [Flig
     sheet.marks[cell]
       == if ledger.tiles[cell] is some(tile) { mark_due(line, flights, tile) } else { blank }
   }
+}
+
+spec fn are_spoiled(tiles: [Int], line: Line, flights: [Flight]) -> Bool {
+  every tile in tiles { has_smear(mark_due(line, flights, tile)) }
 }
 
 spec fn mark_due(line: Line, flights: [Flight], tile: Int) -> Mark {
@@ -127,6 +143,49 @@ pub fn Job.is_done(self) -> Bool {
   claim result == every mark in @sheet.marks { mark != blank }
 
   @sheet.is_full()
+}
+
+// How many tiles have landed on the sheet, including those that have since been pulled.
+pub fn Job.landed(self) -> Int { @sheet.pasted + @ledger.bin.size }
+
+// Pulls the smeared tiles that are in these cells, and queues a reprint for each.
+pub fn Job.pull(edit self, cells: [Cell]) {
+  spec spoiled = old @ledger.bin.size
+
+  claim every cell, mark in old @sheet.marks {
+    @sheet.marks[cell] == if cells.has(cell) and has_smear(mark) { blank } else { mark }
+  }
+
+  // Each is counted in the bin, and no longer as printed or smeared.
+  claim @sheet.pasted + @ledger.bin.size == old @sheet.pasted + spoiled
+  claim @sheet.smeared + @ledger.bin.size == old @sheet.smeared + spoiled
+
+  // The reprints go behind any others, in the order in which their spoiled tiles passed the gate.
+  claim every k in spoiled + 1..@ledger.bin.size { @ledger.bin[k - 1] < @ledger.bin[k] }
+  claim @ledger.reprints.items()
+    == (old @ledger.reprints).items() + @ledger.bin[spoiled..].map(tile => @ledger.cells[tile])
+
+  // Nothing that hasn't landed is touched.
+  claim has_only_more_tiles(old @line, @line) and identical(@flights, old @flights)
+
+  chosen = Set.of(cells)
+  for tile in 0..@line.released() {
+    cell = @ledger.cells[tile]
+    if chosen.has(cell) and @ledger.tiles[cell] == tile and has_smear(@sheet.marks[cell]) {
+      @pull_tile(tile)
+    }
+  }
+}
+
+fn Job.pull_tile(edit self, tile: Int) {
+  proved require 0 <= tile < @line.released() and @ledger.tiles[@ledger.cells[tile]] == tile
+  proved require has_smear(@sheet.marks[@ledger.cells[tile]])
+
+  // The smearing stopped when the poster was finished, and doesn't start again with its clock.
+  if @is_done() { @last_smeared_at = [none; 4] }
+  @sheet.pull(@ledger.cells[tile])
+  @ledger.spoil(tile)
+  @line.add_tile()
 }
 
 pub fn Job.resize_rack(edit self, size: RackSize) {

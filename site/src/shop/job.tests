@@ -53,3 +53,25 @@ test "heavy ink smears on quick belts, unless they have dryers" {
   crown = smear_of(wet.sheet.marks[tiling.cell_at(shading.vec2(37.5, 20))])
   expect crown.y > 0.5 and crown.x < 0.001
 }
+
+test "reprints wait for room in a full rack, and are then the next to pass" {
+  var job = Job(0, 20)
+  wet = Conveyor { pace: 1000 }
+  while job.sheet.smeared < 3 { run(edit job, wet, 1) }
+  smeared = job.ledger.cells.filter(cell => has_smear(job.sheet.marks[cell]))[..3].list()
+  sent = job.line.released()
+  job.pull(smeared.reversed())
+  expect job.line.press.reserved() == 20 and job.ledger.bin.size == 3
+
+  while job.line.press.reserved() == 20 {
+    expect job.line.released() == sent
+    run(edit job, wet, 1)
+  }
+
+  for _ in 0..1000 {
+    run(edit job, wet, 1)
+    expect job.line.press.reserved() <= 20
+  }
+
+  expect job.ledger.cells[sent..sent + 4] == smeared + [job.ledger.first_prints[sent]]
+}

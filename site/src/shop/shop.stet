@@ -3,14 +3,14 @@ import shading { saturate }
 import ../rules/line { has_become, has_kept_to_rack }
 import ../rules/pieces { Ink }
 import ../rules/press { RackSize }
-import ../rules/sheet { blank }
+import ../rules/sheet { blank, has_lost_only_smears, has_smear }
 import ../rules/trip { BeltPlace, Conveyor, slowest_pace, ticks_per_second }
 import ./belt { Belt, delay_at }
 import ./gallery { Poster }
 import ./job { Job }
 import ./layouts { Layout }
 import ./parrot { Parrot }
-import ./tiling
+import ./tiling { Cell }
 
 const usual_rack_size = 800
 
@@ -22,8 +22,8 @@ const admiring_ticks = 12 * ticks_per_second
 const carrying_ticks = 2 * ticks_per_second
 
 // The belts are in the order of `Ink.all`. `gate_opening` is how wide the gate looks, from 0 to 1.
-// `tallies` has the number of tiles that had been pasted at each of the last few seconds. `admired`
-// counts the ticks since the poster was finished.
+// `tallies` has the number of tiles that had landed at each of the last few seconds. `admired`
+// counts the ticks since the poster was last finished.
 pub type Shop {
   pub readonly belts: [Belt; 4],
   pub parrot: Parrot = Parrot(),
@@ -59,13 +59,24 @@ pub type Shop {
     poster.marks.size == tiling.cell_count and every mark in poster.marks { mark != blank }
   }
 
-  // No pasted tile is lost. It stays on the sheet, until that's hung up and a blank one is begun.
+  // No pasted tile is lost. It stays on the sheet, until that's hung up and a blank one is begun,
+  // unless it's smeared and the viewer pulls it.
+  claim every method except [belt, pull, pull_all] {
+    if @job.edition == old @job.edition {
+      @job.ledger.bin == old @job.ledger.bin and every cell, mark in old @job.sheet.marks {
+        mark == blank or @job.sheet.marks[cell] == mark
+      }
+    }
+  }
+
   claim every method except [belt] {
     if @job.edition == old @job.edition {
-      every cell, mark in old @job.sheet.marks { mark == blank or @job.sheet.marks[cell] == mark }
+      has_lost_only_smears(old @job.sheet.marks, @job.sheet.marks)
+        and (old @job.ledger.bin).is_prefix_of(@job.ledger.bin)
     } else {
       @job.edition == old @job.edition + 1
         and @job.sheet.pasted == 0
+        and @job.ledger.bin.is_empty()
         and @gallery.last() is some(poster)
         and poster.edition == old @job.edition
         and poster.marks == old @job.sheet.marks
@@ -126,6 +137,34 @@ pub fn Shop.resize_rack(edit self, size: RackSize) {
   @job.resize_rack(size)
 }
 
+// Whether there's a smeared tile on the sheet, and that isn't yet being carried off.
+pub fn Shop.can_pull(self) -> Bool {
+  claim result
+    == (@admired < 12 * ticks_per_second and any mark in @job.sheet.marks { has_smear(mark) })
+
+  @admired < admiring_ticks and @job.sheet.smeared > 0
+}
+
+pub fn Shop.pull_all(edit self) {
+  claim if old @can_pull() { @job.sheet.smeared == 0 } else { identical(self, old self) }
+
+  @pull(tiling.all_cells())
+}
+
+// Pulls the smeared tiles that are in these cells.
+fn Shop.pull(edit self, cells: [Cell]) {
+  claim if not old @can_pull() { identical(self, old self) }
+  claim @job.edition == old @job.edition and @job.line.now == old @job.line.now
+  claim every cell, mark in old @job.sheet.marks {
+    @job.sheet.marks[cell]
+      == if old @can_pull() and cells.has(cell) and has_smear(mark) { blank } else { mark }
+  }
+
+  if not @can_pull() { return }
+  @job.pull(cells)
+  if not @job.is_done() { @admired = 0 }
+}
+
 // Each `seed` gives another tangle.
 pub fn Shop.lay_belts(edit self, layout: Layout, seed: Int = 0) {
   for edit belt in @belts { belt.reroute(layout.rollers(belt.ink, seed)) }
@@ -166,7 +205,7 @@ pub fn Shop.tick(edit self) {
   if @job.line.released() > sent { @gate_opening = 1 }
 
   if @ticks % ticks_per_second == 0 {
-    @tallies.push_back(@job.sheet.pasted)
+    @tallies.push_back(@job.landed())
     if @tallies.size > 11 { @tallies.pop_front() }
   }
 }

@@ -12,6 +12,8 @@ pub const tile_size: F32 = artwork.size.x / F32(columns)
 // A tile's place in the picture. Cells are counted along the rows, from the top left.
 pub type Cell = Int where 0 <= it < cell_count
 
+pub fn all_cells() -> List<Cell> { List.filled_by(cell_count, cell => cell) }
+
 pub fn center_of(cell: Cell) -> Vec2 {
   vec2(F32(cell % columns) + 0.5, F32(cell / columns) + 0.5) * tile_size
 }
@@ -34,7 +36,7 @@ pub fn order(pattern: Pattern) -> List<Cell> {
   claim result.size == cell_count and is_one_to_one(result)
 
   turns = List.filled_by(cell_count, cell => turn_of(center_of(cell), pattern) + random(cell) * 2.5)
-  var cells: List<Cell> = List.filled_by(cell_count, cell => cell)
+  var cells = all_cells()
   cells.sort_by(cell => (turns[cell] * 1000).to_int_clamped())
   cells
 }

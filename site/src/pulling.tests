@@ -1,0 +1,130 @@
+// These tests pull smeared tiles from a whole shop's poster, and follow their reprints.
+import ./rules/pieces { Ink }
+import ./rules/sheet { blank }
+import ./shop/shop { Shop }
+
+// It hasn't started yet. Its belts lie straight, it has 1,000 bays, and its parrot stays at home.
+fn straight_shop(dryers: Int) -> Shop {
+  var shop = Shop()
+  shop.lay_belts(:straight)
+  shop.settle(10)
+  shop.resize_rack(1000)
+  shop.parrot.set_loose(false)
+  if dryers == 0 {
+    for ink in Ink.all { shop.belt(ink).remove_dryer(0) }
+  }
+
+  shop
+}
+
+fn run(edit shop: Shop, ticks: Int) {
+  for _ in 0..ticks { shop.tick() }
+}
+
+fn finish(edit shop: Shop) {
+  while not shop.job.is_done() { shop.tick() }
+}
+
+// The shop as the wet run finishes.
+fn wet_run() -> Shop {
+  var shop = straight_shop(1)
+  finish(edit shop)
+  expect shop.job.seconds() == 3 * 60 + 31 and counts(shop) == (24_300, 4704, 0)
+  shop
+}
+
+// The tiles that are printed, smeared and spoiled.
+fn counts(shop: Shop) -> (Int, Int, Int) {
+  (shop.job.sheet.pasted, shop.job.sheet.smeared, shop.job.ledger.bin.size)
+}
+
+const crisp: u32 = 0x01_01_01_01
+
+test "with a second dryer on each belt, the wet run's reprints leave it clean" {
+  set_time_limit(2m)
+  var shop = wet_run()
+  for ink in Ink.all {
+    place = shop.belt(ink).roomiest_place()
+    expect shop.belt(ink).add_dryer(place)
+  }
+
+  shop.pull_all()
+  expect counts(shop) == (19_596, 0, 4704) and not shop.can_pull() and shop.job.line.is_gate_open()
+
+  finish(edit shop)
+  expect shop.job.seconds() == 4 * 60 + 20 and counts(shop) == (24_300, 0, 4704)
+  expect shop.job.line.released() == 29_004
+
+  run(edit shop, 14 * 60)
+  expect shop.gallery[0].marks.all(mark => mark == crisp) and shop.gallery[0].seconds == 260
+  expect shop.job.edition == 1 and counts(shop) == (0, 0, 0)
+}
+
+test "with nothing changed, the reprints smear just as before, and can be pulled again" {
+  set_time_limit(2m)
+  var shop = wet_run()
+  first_marks = copy shop.job.sheet.marks
+  shop.pull_all()
+  finish(edit shop)
+  expect shop.job.seconds() == 4 * 60 + 19 and shop.job.sheet.marks == first_marks
+
+  run(edit shop, 11 * 60)
+  shop.pull_all()
+  expect counts(shop) == (19_596, 0, 9408)
+  finish(edit shop)
+  run(edit shop, 12 * 60)
+  expect shop.carried() == 0
+  run(edit shop, 2 * 60)
+  expect shop.gallery[0].marks == first_marks
+}
+
+test "a pull in the middle of a poster leaves the tiles on their way, and holds up the rest" {
+  set_time_limit(2m)
+  var shop = straight_shop(0)
+  run(edit shop, 60 * 60)
+  expect shop.job.line.released() == 7200 and counts(shop) == (6294, 5773, 0)
+  var left_alone = copy shop
+  (sent, marks) = (copy shop.job.ledger.cells, copy shop.job.sheet.marks)
+  smeared = sent.filter(cell => marks[cell] != blank and marks[cell] != crisp)
+  not_landed = sent.filter(cell => marks[cell] == blank)
+
+  for _ in 0..2 { shop.pull_all() }
+  expect counts(shop) == (521, 0, 5773) and not_landed.size == 906
+  expect shop.tiles_per_second() == left_alone.tiles_per_second()
+
+  while shop.job.line.released() <= 7200 + 5773 {
+    shop.tick()
+    left_alone.tick()
+    expect 110 < shop.tiles_per_second() < 130
+    expect not_landed.all(cell => shop.job.sheet.marks[cell] == left_alone.job.sheet.marks[cell])
+  }
+
+  expect shop.job.ledger.cells[7200..][..5774] == smeared + [left_alone.job.ledger.cells[7200]]
+}
+
+test "a poster can be pulled from until it's carried off" {
+  set_time_limit(2m)
+  var shop = wet_run()
+  run(edit shop, 714)
+  var in_time = copy shop
+  in_time.pull_all()
+  expect counts(in_time) == (19_596, 0, 4704) and in_time.job.seconds() == 3 * 60 + 31
+
+  run(edit shop, 12)
+  expect not shop.can_pull()
+  shop.pull_all()
+  run(edit shop, 114)
+  expect shop.gallery[0].marks.count(mark => mark != crisp) == 4704
+}
+
+test "no ink is said to be smearing just because a finished poster has been pulled from" {
+  set_time_limit(2m)
+  var shop = straight_shop(0), was_smearing = false
+  while not shop.job.is_done() {
+    was_smearing = Ink.all.any(ink => shop.job.is_smearing(ink))
+    shop.tick()
+  }
+
+  shop.pull_all()
+  expect was_smearing and not Ink.all.any(ink => shop.job.is_smearing(ink))
+}
