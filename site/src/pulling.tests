@@ -78,6 +78,30 @@ test "with nothing changed, the reprints smear just as before, and can be pulled
   expect shop.gallery[0].marks == first_marks
 }
 
+test "a patch is pulled by itself, and is reprinted before one that's pulled later" {
+  set_time_limit(2m)
+  var shop = wet_run()
+  (sent, marks) = (copy shop.job.ledger.cells, copy shop.job.sheet.marks)
+  run(edit shop, 60)
+  shop.pull_patch(80 * 135 + 67)
+  expect counts(shop) == (24_300, 4704, 0) and shop.admired == 60
+
+  shop.pull_patch(50 * 135 + 50)
+  first = sent.filter(cell => shop.job.sheet.marks[cell] == blank)
+  expect first.size == 201 and shop.can_pull_at(61 * 135 + 34)
+
+  shop.pull_patch(158 * 135 + 3)
+  second = sent.filter(cell => shop.job.sheet.marks[cell] == blank and not first.has(cell))
+  expect second.size == 2677 and counts(shop) == (21_422, 1826, 2878)
+
+  finish(edit shop)
+  expect shop.job.ledger.cells[24_300..] == first + second and shop.job.sheet.marks == marks
+
+  // Tiles are pulled in the order in which they passed the gate, which has now changed.
+  shop.pull_all()
+  expect shop.job.ledger.reprints.into_list()[1826..] == first + second
+}
+
 test "a pull in the middle of a poster leaves the tiles on their way, and holds up the rest" {
   set_time_limit(2m)
   var shop = straight_shop(0)
@@ -111,8 +135,9 @@ test "a poster can be pulled from until it's carried off" {
   expect counts(in_time) == (19_596, 0, 4704) and in_time.job.seconds() == 3 * 60 + 31
 
   run(edit shop, 12)
-  expect not shop.can_pull()
+  expect not shop.can_pull() and not shop.can_pull_at(50 * 135 + 50)
   shop.pull_all()
+  shop.pull_patch(50 * 135 + 50)
   run(edit shop, 114)
   expect shop.gallery[0].marks.count(mark => mark != crisp) == 4704
 }

@@ -10,6 +10,7 @@ import ./gallery { Poster }
 import ./job { Job }
 import ./layouts { Layout }
 import ./parrot { Parrot }
+import ./patch
 import ./tiling { Cell }
 
 const usual_rack_size = 800
@@ -61,7 +62,7 @@ pub type Shop {
 
   // No pasted tile is lost. It stays on the sheet, until that's hung up and a blank one is begun,
   // unless it's smeared and the viewer pulls it.
-  claim every method except [belt, pull, pull_all] {
+  claim every method except [belt, pull, pull_all, pull_patch] {
     if @job.edition == old @job.edition {
       @job.ledger.bin == old @job.ledger.bin and every cell, mark in old @job.sheet.marks {
         mark == blank or @job.sheet.marks[cell] == mark
@@ -143,6 +144,20 @@ pub fn Shop.can_pull(self) -> Bool {
     == (@admired < 12 * ticks_per_second and any mark in @job.sheet.marks { has_smear(mark) })
 
   @admired < admiring_ticks and @job.sheet.smeared > 0
+}
+
+pub fn Shop.can_pull_at(self, cell: Cell) -> Bool {
+  @can_pull() and has_smear(@job.sheet.marks[cell])
+}
+
+pub fn Shop.pull_patch(edit self, start: Cell) {
+  spec cells = patch.around(start, old @job.sheet.marks)
+
+  claim every cell, mark in old @job.sheet.marks {
+    @job.sheet.marks[cell] == if old @can_pull() and cells.has(cell) { blank } else { mark }
+  }
+
+  @pull(patch.around(start, @job.sheet.marks))
 }
 
 pub fn Shop.pull_all(edit self) {
