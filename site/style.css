@@ -108,6 +108,11 @@ main { display: grid; grid-template: auto minmax(0, 1fr) auto / minmax(0, 1fr); 
 .help li + li { margin-top: 0.4rem; }
 .help .shortcuts { font-size: 0.85rem; }
 
+@media (max-width: 960px) {
+  .masthead { column-gap: 0.6rem; }
+  .figures { gap: 0.8rem; }
+}
+
 @media (max-width: 900px) {
   .magnifier { display: none; }
 }
@@ -121,6 +126,7 @@ main { display: grid; grid-template: auto minmax(0, 1fr) auto / minmax(0, 1fr); 
   .belt { padding-inline: 0; }
   .belt .icon { min-width: 0; width: 1.2rem; }
   .masthead { padding: 0.4rem 0.7rem; column-gap: 0.5rem; }
+  .masthead hgroup { flex-basis: 10rem; }
   .masthead h1 { font-size: 1.2rem; }
   .figures { order: 1; width: 100%; gap: 0; justify-content: space-between; }
   .figures dd { font-size: 0.9rem; }

@@ -146,7 +146,7 @@ test "the keys pause the shop and open its help" {
   tab.press("p")
   expect tab.is_visible("Play")
   tab.press("?")
-  expect tab.is_visible("Shoo the parrot")
+  expect tab.is_visible("Shoo the parrot") and tab.is_visible("Reprint every smeared tile")
   tab.click("Back to the shop")
   expect not tab.is_visible("Shoo the parrot")
 }

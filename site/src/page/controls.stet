@@ -1,4 +1,5 @@
-// The bench of controls below the shop. With them, the shop can be run from a keyboard too.
+// The controls, most of which are on a bench below the shop. With them, the shop can be run from a
+// keyboard too.
 import icons { Icon }
 import extra/zoomable/buttons
 import ../rules/pieces { Ink }
@@ -106,6 +107,17 @@ view Clock() {
       }
     </div>
   </div>
+}
+
+pub view Reprint() {
+  <button
+    class="primary small reprint"
+    data-tip="Pull every smeared tile, and print it again"
+    disabled={not state.shop.can_pull()}
+    on.click={state.pull_all()}
+  >
+    "Reprint"
+  </button>
 }
 
 pub view Magnifier() {

@@ -5,10 +5,11 @@ import widgets/shortcuts { Command }
 import ../rules/pieces { Ink }
 import ./state
 
-type Action = pause | shoo | plate(Ink) | help
+type Action = pause | reprint | shoo | plate(Ink) | help
 
 const commands: List<Command<Action>> = [
   Command { id: Action.pause, label: "Pause or play", keys: "p" },
+  Command { id: Action.reprint, label: "Reprint every smeared tile", keys: "r" },
   Command { id: Action.shoo, label: "Shoo the parrot", keys: "s" },
   Command { id: Action.plate(:cyan), label: "Hide or show cyan", keys: "c" },
   Command { id: Action.plate(:magenta), label: "Hide or show magenta", keys: "m" },
@@ -24,6 +25,7 @@ pub fn press_key(event: KeyEvent) {
   action = @listener.press(event, commands) else return
   match action {
     :pause => state.toggle_pause()
+    :reprint => state.pull_all()
     :shoo => _ = state.tap(:parrot)
     :plate(ink) => state.toggle_plate(ink)
     :help => @is_open = true
@@ -50,6 +52,13 @@ pub view Help() {
           <b>"Wet ink smears. "</b>
           "It dries a little on a long belt, and a lot in a dryer, which holds back only the "
           "wet pieces. Click a belt to add one, drag it along, or click it to take it away."
+        </li>
+        <li>
+          <b>"To mend a smear, "</b>
+          "click it to pull its patch, or press Reprint to pull them all. They go in the spoils "
+          "bin, and their cells are tinted until the reprints land. Those go to the front of the "
+          "queue, so dry the ink first. A finished poster can be mended for 12 seconds, until "
+          "it's carried off."
         </li>
         <li><b>"The parrot "</b>"slows any belt that it sits on. Click it to send it home."</li>
         <li>

@@ -40,8 +40,10 @@ task announce {
     "with {job.sheet.smeared.with_noun("smeared tile", "smeared tiles")}"
   }
 
+  spoiled = job.ledger.bin.size
+  waste = if spoiled == 0 { "" } else { " {spoiled.with_noun("tile was", "tiles were")} spoiled." }
   toasts.show(
-    "{job.species().label} printed in {minutes_and_seconds(job.seconds())}, {verdict}.",
+    "{job.species().label} printed in {minutes_and_seconds(job.seconds())}, {verdict}.{waste}",
     kind: :success,
     duration: 10s,
   )

@@ -72,6 +72,8 @@ pub fn drag(handle: Handle, to: Vec2, step: Vec2) { handle.drag(edit @shop, to, 
 
 pub fn tap(handle: Handle) -> Bool { handle.tap(edit @shop) }
 
+pub fn pull_all() { @shop.pull_all() }
+
 pub fn look(motion: Motion) { @viewpoint.follow(motion) }
 
 // Zooms about the middle of the canvas.
