@@ -1,6 +1,9 @@
 // These tests pull smeared tiles on the page.
+import shading { Vec2, vec2 }
 import test_tabs { becomes_true, css, wait }
+import extra/gestures { Motion }
 import ./looking { Visit, visit }
+import ./shop/gallery
 
 with test_tabs
 
@@ -29,6 +32,11 @@ fn finish(page: Visit) {
   page.tab.click("10×")
   expect becomes_true(30s, () => figures(page)[0] == "24,300 of 24,300")
   page.tab.click("Pause")
+}
+
+// The middle of a cell of the sheet that's on the table.
+fn cell(page: Visit, column: F32, row: F32) -> Vec2 {
+  page.viewpoint.poster().top_left + vec2(column + 0.5, row + 0.5) * (75.0 / 135.0)
 }
 
 // The newest comes first.
@@ -79,5 +87,64 @@ test "r pulls every smear, as often as it's pressed, until the poster is carried
   wait(1.2s)
   expect page.tab.is_disabled("Reprint")
   page.tab.press("r")
-  expect figures(page)[..2] == ["24,300 of 24,300", "4,704"]
+  page.tap(cell(page, 50, 50))
+  expect figures(page)[..2] == ["24,300 of 24,300", "4,704"] and page.cursor() == "default"
+
+  // The next poster has smears of its own by now, which a click in the gallery leaves too.
+  wait(20s)
+  page.tab.click("Pause")
+  before = figures(page)
+  page.tap(gallery.hook_for(4).top_left + vec2(50.5, 50.5) * (75.0 / 135.0 * 0.135))
+  expect figures(page) == before and before[1] != "0"
+}
+
+fn expect_patches_pulled(page: Visit) {
+  page.tap(cell(page, 67, 80))
+  expect figures(page)[1] == "4,704" and page.cursor() == "default"
+
+  // This goes there and back, so that the view is left as it was.
+  page.point_at(cell(page, 50, 50))
+  expect page.cursor() == "pointer"
+  page.tab.pointer_down()
+  for column in [F32(70), 50] { page.point_at(cell(page, column, 50)) }
+  page.tab.pointer_up()
+  expect figures(page)[1] == "4,704"
+
+  page.tap(cell(page, 50, 50))
+  expect figures(page)[..2] == ["24,099 of 24,300", "4,503"] and page.cursor() == "default"
+  page.point_at(cell(page, 34, 61))
+  expect page.cursor() == "pointer"
+  page.tap(cell(page, 3, 158))
+  expect figures(page)[..2] == ["21,422 of 24,300", "1,826"]
+}
+
+// The reprints smear the same cells again, so each round starts from the same sheet.
+test "a click pulls a patch, with the inks hidden, in a tall window and zoomed in too" {
+  set_time_limit(20m)
+  var page = wet_run()
+  expect_patches_pulled(page)
+
+  finish(page)
+  for key in ["c", "m", "y", "k"] { page.tab.press(key) }
+  expect_patches_pulled(page)
+
+  finish(page)
+  wait(11s)  // The announcements go.
+  page.resize(800, 1300)
+  expect page.viewpoint.poster().top_left.y < 0
+  expect_patches_pulled(page)
+
+  finish(page)
+  page.resize(1280, 1200)
+  page.tab.press_in(css("canvas"), "+")
+  middle = Motion { x: page.viewpoint.width / 2.0, y: page.viewpoint.height / 2.0, scale: 2.0 }
+  page.viewpoint.follow(middle)
+
+  // A drag from a smear pans, which brings the rest of the sheet into view.
+  (from, to) = (cell(page, 34, 61), cell(page, -30, 61))
+  page.drag(from, to)
+  (x, y) = page.viewpoint.place_of(from)
+  (to_x, to_y) = page.viewpoint.place_of(to)
+  page.viewpoint.follow(Motion { x: to_x, y: to_y, dx: to_x - x, dy: to_y - y })
+  expect_patches_pulled(page)
 }

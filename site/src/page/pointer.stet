@@ -2,6 +2,7 @@
 import extra/gestures { Motion, Pointers, Taps }
 import widgets/toasts
 import ../shop/handles { Handle }
+import ../shop/tiling { Cell }
 import ./state
 
 var pointers = Pointers()
@@ -9,6 +10,22 @@ var taps = Taps()
 
 // What the pointer is holding, or else what it's over.
 pub var handle: Handle? = none
+
+// Where on the canvas a click would land. There's no such place during a drag.
+var aim: (F64, F64)? = none
+
+// The smeared tile whose patch a click would pull. The sheet can change under a still pointer.
+live smear = smear_under(@aim)
+
+fn smear_under(place: (F64, F64)?) -> Cell? {
+  (x, y) = try place
+  cell = try state.viewpoint.cell_under(x, y)
+  if state.shop.can_pull_at(cell) { cell } else { none }
+}
+
+fn aim_at(event: PointerEvent) { (@handle, @aim) = (handle_under(event), (event.x, event.y)) }
+
+fn let_go() { (@handle, @aim) = (none, none) }
 
 fn handle_under(event: PointerEvent) -> Handle? {
   point = state.viewpoint.point_under(event.x, event.y)
@@ -21,16 +38,17 @@ pub fn press(event: PointerEvent) {
   @pointers.press(event)
 
   // A second finger turns a drag into a pinch.
-  @handle = if @pointers.count() == 1 { handle_under(event) } else { none }
+  if @pointers.count() == 1 { aim_at(event) } else { let_go() }
 }
 
 pub fn move(event: PointerEvent) {
   if @pointers.count() == 0 {
-    @handle = handle_under(event)
+    aim_at(event)
     return
   }
 
   motion = @pointers.move(event) else return
+  @aim = none
   if @handle is some(held) { drag(held, motion) } else { state.look(motion) }
 }
 
@@ -42,21 +60,25 @@ fn drag(held: Handle, motion: Motion) {
 
 pub fn lift(event: PointerEvent) {
   // The second half of a double click would land on whatever the first had uncovered.
-  is_tap = @pointers.lift(event) and not @taps.is_double(event)
-  if is_tap and @handle is some(held) and not state.tap(held) {
-    toasts.show("A belt takes two dryers at most.")
-  }
+  if @pointers.lift(event) and not @taps.is_double(event) { tap() }
+  if event.touch or @pointers.count() > 0 { let_go() } else { aim_at(event) }
+}
 
-  @handle = if event.touch or @pointers.count() > 0 { none } else { handle_under(event) }
+fn tap() {
+  if @handle is some(held) {
+    if not state.tap(held) { toasts.show("A belt takes two dryers at most.") }
+  } else if @smear is some(cell) {
+    state.pull_patch(cell)
+  }
 }
 
 pub fn cancel(event: PointerEvent) {
   @pointers.cancel(event)
-  @handle = none
+  let_go()
 }
 
 pub fn leave() {
-  if @pointers.count() == 0 { @handle = none }
+  if @pointers.count() == 0 { let_go() }
 }
 
 pub fn turn_wheel(event: PointerEvent) {
@@ -65,7 +87,7 @@ pub fn turn_wheel(event: PointerEvent) {
 }
 
 pub live cursor: Literal = match @handle {
-  none => "default"
+  none => if @smear is none { "default" } else { "pointer" }
   some(:roller(_, _)) => "grab"
   some(:dryer(_, _) | :parrot) => "pointer"
   some(:belt(ink, place, _)) if state.shop.belt(ink).place_for_dryer(place) is none => "grab"

@@ -11,6 +11,7 @@ import ../scene/lens { Lens }
 import ../shop/handles { Handle }
 import ../shop/layouts { Layout }
 import ../shop/shop { Shop }
+import ../shop/tiling { Cell }
 import ./viewpoint { Viewpoint }
 
 pub table Speed | factor: Int {
@@ -73,6 +74,8 @@ pub fn drag(handle: Handle, to: Vec2, step: Vec2) { handle.drag(edit @shop, to, 
 pub fn tap(handle: Handle) -> Bool { handle.tap(edit @shop) }
 
 pub fn pull_all() { @shop.pull_all() }
+
+pub fn pull_patch(start: Cell) { @shop.pull_patch(start) }
 
 pub fn look(motion: Motion) { @viewpoint.follow(motion) }
 

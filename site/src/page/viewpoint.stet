@@ -4,6 +4,7 @@ import extra/gestures { Motion }
 import extra/zoomable/zoom { Extent, Zoom }
 import ../art/artwork
 import ../shop/plan { Area }
+import ../shop/tiling { Cell }
 
 pub const closest = 32.0
 
@@ -40,6 +41,12 @@ pub fn Viewpoint.point_under(self, x: F64, y: F64) -> Vec2 {
     F32(zoom.point_at(y, @zoom.y, @zoom.scale, down)),
   )
   @stage().top_left + share * @stage().size
+}
+
+// The cell of the sheet on the table that's under a point of the canvas.
+pub fn Viewpoint.cell_under(self, x: F64, y: F64) -> Cell? {
+  point = @point_under(x, y)
+  if @poster().nearest(point) == point { tiling.cell_at(point - @poster().top_left) } else { none }
 }
 
 // Where a point of the shop is on the canvas.
