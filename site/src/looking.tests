@@ -35,6 +35,14 @@ pub fn Visit.draw(self, after: Duration = 0s) {
   @tab.set_gpu_drawing(false)
 }
 
+// A poster's picture is painted only once. If drawing was off then, this has it painted again.
+pub fn Visit.repaint(self) {
+  @tab.lose_gpu(missing_for: 1s)
+  @tab.set_gpu_drawing(true)
+  wait(2.3s)
+  @tab.set_gpu_drawing(false)
+}
+
 pub fn Visit.color_at(self, point: Vec2) -> TestColor {
   (x, y) = @viewpoint.place_of(point)
   @tab.color_at(css("canvas"), x, y)

@@ -1,9 +1,14 @@
 // These tests pull smeared tiles on the page.
-import shading { Vec2, vec2 }
+import shading { Vec2, vec2, vec4 }
 import test_tabs { becomes_true, css, wait }
 import extra/gestures { Motion }
-import ./looking { Visit, visit }
+import ./looking { Visit, hue, visit }
+import ./rules/pieces { Ink }
+import ./scene/lens { Lens }
+import ./scene/printing
 import ./shop/gallery
+import ./shop/shop { Shop }
+import ./shop/tiling { Cell }
 
 with test_tabs
 
@@ -39,6 +44,11 @@ fn cell(page: Visit, column: F32, row: F32) -> Vec2 {
   page.viewpoint.poster().top_left + vec2(column + 0.5, row + 0.5) * (75.0 / 135.0)
 }
 
+fn is_tinted(page: Visit, point: Vec2) -> Bool {
+  color = page.color_at(point)
+  color.b > 200 and color.r > color.g + 15 and color.b > color.r
+}
+
 // The newest comes first.
 fn announcement(page: Visit) -> Text {
   toast = page.tab.texts(css(".toast")).first() else panic("there's no toast")
@@ -65,6 +75,14 @@ test "Reprint pulls every smear, and with more dryers the poster is finished cle
   finish(page)
   expect figures(page) == ["24,300 of 24,300", "0", "4:20"] and page.tab.is_visible("All sent")
   expect announcement(page).ends_with("in 4:20, without a smear. 4,704 tiles were spoiled.")
+
+  page.tab.click("10×")
+  expect becomes_true(3s, () => figures(page)[2] == "0:02")
+  page.tab.click("Pause")
+  page.repaint()
+  for point in [cell(page, 50, 50), cell(page, 3, 158)] {
+    expect hue(page.color_at(point)) == :pale and not is_tinted(page, point)
+  }
 }
 
 test "r pulls every smear, as often as it's pressed, until the poster is carried off" {
@@ -147,4 +165,55 @@ test "a click pulls a patch, with the inks hidden, in a tall window and zoomed i
   (to_x, to_y) = page.viewpoint.place_of(to)
   page.viewpoint.follow(Motion { x: to_x, y: to_y, dx: to_x - x, dy: to_y - y })
   expect_patches_pulled(page)
+}
+
+// The first poster has been smearing for a while, and is paused. So is a shop that's just like it.
+fn smearing() -> (Visit, Shop) {
+  var page = visit(), shop = Shop.opened()
+  page.tab.click("Parrot")
+  shop.parrot.set_loose(false)
+  for ink in Ink.all {
+    page.tab.click("Remove a {ink.name} dryer")
+    shop.belt(ink).remove_dryer(0)
+  }
+
+  page.tab.click("10×")
+  wait(3s)
+  page.tab.click("Pause")
+  for _ in 0..30 * 60 { shop.tick() }
+  expect figures(page)[1] == shop.job.sheet.smeared.with_commas()
+  (page, shop)
+}
+
+// Every 97th cell, apart from those that a tile is flying over.
+fn cells_in_plain_view(page: Visit, shop: Shop) -> List<Cell> {
+  (camera, poster) = (page.viewpoint.camera(), page.viewpoint.poster())
+  lens = Lens { camera, pixel: 0.2, plates: vec4(1, 1, 1, 1), time: 0, poster }
+  flying =
+    shop.job.flights.map(flight => printing.place_of(flight, shop.job, lens) - poster.top_left)
+  sample = tiling.all_cells().filter(at => at % 97 == 0)
+  sample.filter(at => flying.all(tile => (tile - tiling.center_of(at)).length() > 1.5))
+}
+
+fn tinted_cells(page: Visit, among: [Cell]) -> List<Cell> {
+  among.filter(at => is_tinted(page, page.viewpoint.poster().top_left + tiling.center_of(at)))
+}
+
+test "a pulled tile's cell is tinted until its reprint lands, and no other is" {
+  set_time_limit(10m)
+  (page, shop) = smearing()
+  page.draw()
+  sample = cells_in_plain_view(page, shop)
+  pulled = sample.filter(at => shop.can_pull_at(at))
+  expect pulled.size > 10 and tinted_cells(page, sample).is_empty()
+
+  page.tab.click("Reprint")
+  page.draw(after: 3s)
+  expect tinted_cells(page, sample) == pulled
+  page.repaint()
+  expect tinted_cells(page, sample) == pulled
+
+  page.tab.click("10×")
+  page.draw(after: 5s)
+  expect tinted_cells(page, sample).is_empty()
 }

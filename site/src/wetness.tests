@@ -117,12 +117,7 @@ fn finish_poster(page: Visit) {
   expect becomes_true(10s, () => page.tab.texts(css("dd"))[..2] == ["24,300 of 24,300", "0"])
   wait(600ms)
   page.tab.click("Pause")
-
-  // Drawing was off when this picture was painted, so have it painted again.
-  page.tab.lose_gpu(missing_for: 1s)
-  page.tab.set_gpu_drawing(true)
-  wait(2.3s)
-  page.tab.set_gpu_drawing(false)
+  page.repaint()
 }
 
 // The poster is showing only this ink, so its color lies between bare paper's and the solid ink's.

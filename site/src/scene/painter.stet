@@ -8,6 +8,7 @@ import ../art/artwork { Artwork }
 import ../art/plumage
 import ../rules/trip { ticks_per_second }
 import ../shop/handles { Handle }
+import ../shop/ledger { Ledger }
 import ../shop/shop { Shop }
 import ./belts { Cargo }
 import ./bird
@@ -23,8 +24,16 @@ import ./poster
 import ./printing
 import ./rack
 
-// `tiles` has each cell's place among the first prints.
-pub type Painter { edition: Size, picture: Texture, tiles: gpu.Buffer<u32>, gallery: List<Hung> }
+// `tiles` has each cell's place among the first prints. `pulls` has how many of the `spoiled` tiles
+// came from each cell.
+pub type Painter {
+  edition: Size,
+  picture: Texture,
+  tiles: gpu.Buffer<u32>,
+  spoiled: Size,
+  pulls: gpu.Buffer<u32>,
+  gallery: List<Hung>,
+}
 
 pub fn Painter.new(shop: Shop) -> Painter {
   var tiles = List.filled(shop.job.ledger.first_prints.size, u32(0))
@@ -39,13 +48,26 @@ pub fn Painter.new(shop: Shop) -> Painter {
     edition: shop.job.edition,
     picture: shop.job.artwork.paint(),
     tiles: gpu.Buffer.of(tiles),
+    spoiled: shop.job.ledger.bin.size,
+    pulls: count_pulls(shop.job.ledger),
     gallery,
   }
+}
+
+fn count_pulls(ledger: Ledger) -> gpu.Buffer<u32> {
+  var pulls = List.filled(ledger.tiles.size, u32(0))
+  for tile in ledger.bin { pulls[ledger.cells[tile]] += 1 }
+  gpu.Buffer.of(pulls)
 }
 
 // `handle` is what the pointer is on.
 pub fn Painter.draw(edit self, canvas: HTMLCanvasElement, shop: Shop, handle: Handle?, lens: Lens) {
   if @edition != shop.job.edition { self = Painter(shop) }
+  if @spoiled != shop.job.ledger.bin.size {
+    @spoiled = shop.job.ledger.bin.size
+    @pulls = count_pulls(shop.job.ledger)
+  }
+
   Frame.new(canvas).render_to_screen(black, (edit pass) => {
     pass.camera = lens.camera
     pass.fill(pixel => floor.color_at(pixel.position_2d(), lens))
@@ -67,8 +89,9 @@ pub fn Painter.draw(edit self, canvas: HTMLCanvasElement, shop: Shop, handle: Ha
 }
 
 fn Painter.draw_sheet(self, edit pass: RenderPass, shop: Shop, lens: Lens) {
-  area = hanging.sheet_area(shop, lens)
-  poster.draw_sheet(edit pass, area, @picture, gpu.Buffer.of(shop.job.sheet.marks), lens)
+  (area, marks) = (hanging.sheet_area(shop, lens), gpu.Buffer.of(shop.job.sheet.marks))
+  poster.draw_sheet(edit pass, area, @picture, marks, lens)
+  if @spoiled > 0 { poster.draw_tint(edit pass, area, marks, @pulls) }
 }
 
 fn Painter.draw_line(self, edit pass: RenderPass, shop: Shop, lens: Lens) {
