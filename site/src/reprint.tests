@@ -7,6 +7,7 @@ import ./rules/pieces { Ink }
 import ./scene/lens { Lens }
 import ./scene/printing
 import ./shop/gallery
+import ./shop/plan
 import ./shop/shop { Shop }
 import ./shop/tiling { Cell }
 
@@ -49,6 +50,17 @@ fn is_tinted(page: Visit, point: Vec2) -> Bool {
   color.b > 200 and color.r > color.g + 15 and color.b > color.r
 }
 
+// Looks at 20 points in the bin, about this far from its near end.
+fn scraps_seen(page: Visit, level: F32) -> Int {
+  corner = plan.bin.top_left + vec2(2, plan.bin.size.y - 2 - level)
+  points = List.filled_by(20, k => corner + vec2(F32(k % 5) * 0.5, F32(k / 5) * -0.5))
+  points.count(point => is_colorful(page, point))
+}
+
+fn is_colorful(page: Visit, point: Vec2) -> Bool {
+  hue(page.color_at(point)) is not (:dark | :other)
+}
+
 // The newest comes first.
 fn announcement(page: Visit) -> Text {
   toast = page.tab.texts(css(".toast")).first() else panic("there's no toast")
@@ -66,6 +78,7 @@ test "Reprint pulls every smear, and with more dryers the poster is finished cle
   wait(1s)
   expect figures(page) == ["19,596 of 24,300", "0", "3:31"] and page.tab.is_disabled("Reprint")
   expect page.tab.texts(css("dd"))[2] == rate and page.tab.count(css(".wet")) == 0
+  expect page.tab.is_visible("Spoiled: 4,704")
   expect page.tab.is_visible("Gate open") and page.tab.is_visible("Tile 24,301 is at the gate")
 
   // The keys still work, though the button that had the focus is disabled.
@@ -80,6 +93,7 @@ test "Reprint pulls every smear, and with more dryers the poster is finished cle
   expect becomes_true(3s, () => figures(page)[2] == "0:02")
   page.tab.click("Pause")
   page.repaint()
+  expect page.tab.count(css(".plaque")) == 0 and scraps_seen(page, 0) == 0
   for point in [cell(page, 50, 50), cell(page, 3, 158)] {
     expect hue(page.color_at(point)) == :pale and not is_tinted(page, point)
   }
@@ -96,6 +110,8 @@ test "r pulls every smear, as often as it's pressed, until the poster is carried
   wait(10.9s)
   page.tab.press("r")
   expect figures(page) == ["19,596 of 24,300", "0", "4:19"]
+  wait(100ms)
+  expect page.tab.is_visible("Spoiled: 9,408")
   finish(page)
   expect announcement(page).ends_with("with 4,704 smeared tiles. 9,408 tiles were spoiled.")
 
@@ -141,6 +157,8 @@ test "a click pulls a patch, with the inks hidden, in a tall window and zoomed i
   set_time_limit(20m)
   var page = wet_run()
   expect_patches_pulled(page)
+  wait(100ms)
+  expect page.tab.is_visible("Spoiled: 2,878")
 
   finish(page)
   for key in ["c", "m", "y", "k"] { page.tab.press(key) }
@@ -216,4 +234,28 @@ test "a pulled tile's cell is tinted until its reprint lands, and no other is" {
   page.tab.click("10×")
   page.draw(after: 5s)
   expect tinted_cells(page, sample).is_empty()
+}
+
+test "pulled tiles are seen to fly to the bin and fill it, even in a pause" {
+  set_time_limit(10m)
+  (page, shop) = smearing()
+  beside_rack = List.filled_by(100, k => vec2(138.5 + F32(k % 4), 35 + F32(k / 4) * 1.5))
+  page.draw()
+  expect scraps_seen(page, 0) == 0 and not beside_rack.any(point => is_colorful(page, point))
+  expect page.tab.count(css(".plaque")) == 0
+
+  page.tab.press("r")
+  page.draw(after: 300ms)
+  expect beside_rack.count(point => is_colorful(page, point)) > 20
+  expect page.tab.texts(css(".plaque")) == ["Spoiled: {shop.job.sheet.smeared.with_commas()}"]
+
+  page.draw(after: 2s)
+  expect not beside_rack.any(point => is_colorful(page, point))
+  expect scraps_seen(page, 0) > 10 and scraps_seen(page, 11) == 0
+
+  page.tab.click("10×")
+  wait(10s)
+  page.tab.click("Reprint")
+  page.draw(after: 2s)
+  expect scraps_seen(page, 11) > 10 and scraps_seen(page, 22) == 0
 }

@@ -16,6 +16,7 @@ import ./viewpoint { Viewpoint }
 pub table Kind | look: Literal | reach: F32 | must_stay: Bool {
   gate         | "stacked"     | 10         | true
   rack         | ""            | 10         | true
+  bin          | "plaque"      | 10         | true
   parrot       | "squawk"      | 30         | true
   label        | ""            | 5          | false
   story        | ""            | 30         | false
@@ -44,8 +45,21 @@ fn all(shop: Shop, is_wide: Bool) -> List<Sign> {
   above_rack = plan.rack(0).center() - vec2(0, 3.4)
   signs.push(Sign { kind: :label, at: plan.press - vec2(0, 11), wordings: ["Press"] })
   signs.push(Sign { kind: :rack, at: above_rack, wordings: [state_of_rack(shop, is_wide)] })
+  if not shop.job.ledger.bin.is_empty() {
+    at = plan.bin.center() + vec2(2, plan.bin.size.y / 2 + 2.4)
+    signs.push(Sign {
+      kind: :bin,
+      at,
+      wordings: ["Spoiled: {shop.job.ledger.bin.size.with_commas()}"],
+    })
+  }
+
   if shop.parrot.burdened() is some(ink) {
-    wordings: List<Text> = ["The parrot is on the {ink.name} belt. Shoo it!", "Shoo the parrot!"]
+    wordings: List<Text> = [
+      "The parrot is on the {ink.name} belt. Shoo it!",
+      "Shoo the parrot!",
+      "Shoo it!",
+    ]
     signs.push(Sign { kind: :parrot, at: shop.parrot.at - vec2(0, 10), wordings })
   }
 

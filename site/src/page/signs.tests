@@ -30,6 +30,7 @@ fn measure(kind: Kind, text: Str, letter: LetterWidth) -> (Int, Int) {
   match kind {
     :gate => (letter * 5, letter * 5)
     :parrot => (letter * text.size + 18, letter * 2 + 10)
+    :bin => (letter * text.size + 8, letter * 2 + 2)
     else => (letter * text.size, letter * 2 + 2)
   }
 }
@@ -51,6 +52,28 @@ test "in any canvas, wherever the parrot lands, its sign stays, with the gate's 
   for sign in placed {
     expect 0 <= sign.rect.left and sign.rect.right <= width
     expect 0 <= sign.rect.top and sign.rect.bottom <= height
+  }
+}
+
+test "so does the bin's, once there's a spoil" (wider: u8, taller: u8, letter: LetterWidth) {
+  set_time_limit(5m)
+  var shop = Shop()
+  for ink in Ink.all { shop.belt(ink).remove_dryer(0) }
+  while shop.job.sheet.smeared < 1000 { shop.tick() }
+  shop.pull_all()
+  while shop.parrot.burdened() is none { shop.parrot.tick(shop.belts) }
+
+  // The parrot stays on its belt as that's dragged all over the yard.
+  for spot in 0..100 {
+    to = plan.yard.top_left + plan.yard.size * vec2(F32(spot % 10), F32(spot / 10)) / 9
+    for k in 0..3 { shop.belt(:magenta).move_roller(k, to) }
+    for _ in 0..4 { shop.parrot.tick(shop.belts) }
+    for (width, height) in [(320, 126), (320 + Int(wider) * 6, 126 + Int(taller) * 4)] {
+      viewpoint = Viewpoint { width: F64(width), height: F64(height) }
+      placed = arrange(shop, viewpoint, (kind, text) => measure(kind, text, letter))
+      expect placed.map(sign => sign.kind).filter(kind => kind.must_stay)
+        == [Kind.gate, :rack, :bin, :parrot]
+    }
   }
 }
 

@@ -3,9 +3,9 @@ import ../shop/layouts { Layout }
 import ../shop/plan { Area, bays_per_row, belt_width }
 import ../shop/shop { Shop }
 
-// The rack with its frame and its knob, at every size, and wherever a belt's knob can be.
+// The rack with its frame and its knob, at every size, the bin, and wherever a belt's knob can be.
 fn things_to_avoid() -> List<Area> {
-  var areas: List<Area> = [plan.yard.grown(2)]
+  var areas: List<Area> = [plan.yard.grown(2), plan.bin]
   half_knob = vec2(belt_width / 2 + 0.55, 2)
   for size in fewest_bays..=most_bays by bays_per_row {
     areas.push(plan.rack(size).grown(1))
@@ -23,7 +23,7 @@ fn expect_clear(shapes: [Shape]) {
   expect shapes.all(shape => [shape.from, shape.to].all(end => plan.floor.nearest(end) == end))
 }
 
-test "the perch is on the floor, and clear of the rack at every size" { expect_clear(perch()) }
+test "the perch is on the floor, and clear of the bin and any rack" { expect_clear(perch()) }
 
 // It first takes off after 62 seconds, and is shooed at any moment of its first few outings.
 test "so is the parrot at home, wherever it has come from" (layout: Layout, seed: u8, ticks: u16) {

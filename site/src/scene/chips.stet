@@ -31,17 +31,18 @@ pub fn draw(edit pass: RenderPass, chips: [Chip], picture: Texture, lens: Lens) 
     gpu.Buffer.of(chips),
     :premultiplied,
     chip => chip.quad(),
-    (pixel, chip) => chip.color_at((pixel.uv - 0.5) * reach, picture, lens),
+    (pixel, chip) => chip.color_at(pixel.uv, picture, lens),
   )
 }
 
-fn Chip.quad(self) -> Quad {
+pub fn Chip.quad(self) -> Quad {
   across = @facing * (@size * reach / 2)
   Quad { center: @at, across, down: across.perpendicular() }
 }
 
-// `point` runs from -0.5 to 0.5 across the chip.
-fn Chip.color_at(self, point: Vec2, picture: Texture, lens: Lens) -> Rgba {
+// `uv` runs from 0 to 1 across the chip's quad.
+pub fn Chip.color_at(self, uv: Vec2, picture: Texture, lens: Lens) -> Rgba {
+  point = (uv - 0.5) * reach
   in_picture = tiling.center_of(@cell) + point * tile_size
   pixel = lens.pixel / @size * tile_size
   edge = box(point, vec2(0.5, 0.5), 0.08)

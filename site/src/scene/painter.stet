@@ -23,6 +23,7 @@ import ./lens { Lens }
 import ./poster
 import ./printing
 import ./rack
+import ./spoils
 
 // `tiles` has each cell's place among the first prints. `pulls` has how many of the `spoiled` tiles
 // came from each cell.
@@ -73,6 +74,7 @@ pub fn Painter.draw(edit self, canvas: HTMLCanvasElement, shop: Shop, handle: Ha
     pass.fill(pixel => floor.color_at(pixel.position_2d(), lens))
     hanging.draw_gallery(edit pass, @gallery, lens)
     bird.draw_perch(edit pass, lens)
+    spoils.draw_bin(edit pass, shop, @picture, lens)
 
     // Tiles fly over the sheet, but once it's finished it's carried over everything.
     if not shop.job.is_done() { @draw_sheet(edit pass, shop, lens) }
@@ -82,6 +84,7 @@ pub fn Painter.draw(edit self, canvas: HTMLCanvasElement, shop: Shop, handle: Ha
       hanging.draw_confetti(edit pass, F32(shop.admired) / F32(ticks_per_second), lens)
     }
 
+    spoils.draw_tosses(edit pass, shop, @picture, lens)
     highlights.draw_followed(edit pass, shop, lens)
     bird.draw(edit pass, shop.parrot, lens)
     if handle is some(held) { highlights.draw_handle(edit pass, held, shop, lens) }

@@ -14,7 +14,7 @@ import ./lens { Lens, coat, distance_to, draw_one, lit, shadow }
 pub const margin: F32 = 3.6
 pub const dot_size: F32 = tile_size / 2.4
 const sketch_blue = srgb(0x8cc4e8)
-const pulled_lilac = srgb(0xdc9cff)
+const pulled_lilac = srgb(0xe4b4ff)
 
 // The inks of the picture at one of its points. `pixel` is how much of it one pixel covers.
 pub fn inks_at(picture: Texture, point: Vec2, pixel: F32) -> Inks {
@@ -51,13 +51,23 @@ pub fn draw_sheet(
 }
 
 // Tints the cells that are waiting for a reprint. `pulls` has how often each has been pulled.
-pub fn draw_tint(edit pass: RenderPass, area: Area, marks: gpu.Buffer<Mark>, pulls: gpu.Buffer<u32>) {
+pub fn draw_tint(
+  edit pass: RenderPass,
+  area: Area,
+  marks: gpu.Buffer<Mark>,
+  pulls: gpu.Buffer<u32>,
+) {
   scale = area.size.x / artwork.size.x
-  pass.draw_quads(gpu.Buffer.of([area.quad()]), :multiply, quad => quad, (pixel, _) => {
-    cell = tiling.cell_at((pixel.position_2d() - area.top_left) / scale)
-    is_waiting = marks.items()[cell] == blank and pulls.items()[cell] > 0
-    (if is_waiting { pulled_lilac } else { white }).opaque()
-  })
+  pass.draw_quads(
+    gpu.Buffer.of([area.quad()]),
+    :multiply,
+    quad => quad,
+    (pixel, _) => {
+      cell = tiling.cell_at((pixel.position_2d() - area.top_left) / scale)
+      is_waiting = marks.items()[cell] == blank and pulls.items()[cell] > 0
+      (if is_waiting { pulled_lilac } else { white }).opaque()
+    },
+  )
 }
 
 const whole_picture = Area { top_left: Vec2.zero(), size: artwork.size }

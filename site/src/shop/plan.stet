@@ -24,6 +24,9 @@ pub const prism = vec2(13.75, 60)
 pub const press = vec2(123.5, 17)
 pub const perch = vec2(124, 108)
 
+// The spoils bin stands between the yard and the rack.
+pub const bin = Area { top_left: vec2(103, 68), size: vec2(6, 30) }
+
 // Rollers can be put anywhere in here.
 pub const yard = Area { top_left: vec2(34, 7), size: vec2(66, 100) }
 

@@ -12,6 +12,7 @@ import ./layouts { Layout }
 import ./parrot { Parrot }
 import ./patch
 import ./tiling { Cell }
+import ./toss { Toss }
 
 const usual_rack_size = 800
 
@@ -35,6 +36,7 @@ pub type Shop {
   tallies: Deque<Int> = Deque(),
   pub readonly gallery: List<Poster> = [],
   pub readonly admired: Int = 0,
+  pub readonly tosses: List<Toss> = [],
 }
   // The size that the viewer chose is the one that the gate goes by, from one poster to the next.
   claim @job.line.press.size == @rack_size
@@ -176,8 +178,12 @@ fn Shop.pull(edit self, cells: [Cell]) {
   }
 
   if not @can_pull() { return }
+  spoiled = @job.ledger.bin.size
   @job.pull(cells)
-  if not @job.is_done() { @admired = 0 }
+  if @job.ledger.bin.size == spoiled { return }
+
+  @admired = 0
+  @tosses.push(Toss { cells: @job.ledger.bin[spoiled..].map(tile => @job.ledger.cells[tile]) })
 }
 
 // Each `seed` gives another tangle.
@@ -185,10 +191,12 @@ pub fn Shop.lay_belts(edit self, layout: Layout, seed: Int = 0) {
   for edit belt in @belts { belt.reroute(layout.rollers(belt.ink, seed)) }
 }
 
-// The belts and the gate answer a change even while the shop is paused, so this goes by the
-// viewer's time.
+// The belts, the gate and pulled tiles answer a change even while the shop is paused, so this goes
+// by the viewer's time.
 pub fn Shop.settle(edit self, seconds: F32) {
   for edit belt in @belts { belt.settle(seconds) }
+  for edit toss in @tosses { toss.seconds += seconds }
+  @tosses.retain(toss => not toss.is_over())
 
   slid = seconds / gate_sliding_seconds
   @gate_opening = saturate(@gate_opening + if @job.line.is_gate_open() { slid } else { -slid })
@@ -236,6 +244,7 @@ fn Shop.admire(edit self) {
   if @gallery.size > gallery.hooks { _ = @gallery.remove(0) }
   @job = Job(@job.edition + 1, @rack_size)
   @tallies.clear()
+  @tosses.clear()
   @admired = 0
 }
 
