@@ -60,6 +60,7 @@ main { display: grid; grid-template: auto minmax(0, 1fr) auto / minmax(0, 1fr); 
 }
 /* The bin's sign can lie over the pale black belt. */
 .sign.plaque { padding: 0 0.25rem; border-radius: 3px; color: #ecd4ff; background: #2c1c3c; }
+.sign.caption { line-height: 1; letter-spacing: -0.02em; text-align: center; white-space: pre; }
 .sign.stacked { width: min-content; text-align: center; white-space: normal; }
 
 .bench {

@@ -212,7 +212,7 @@ test "what's changed while a poster lies on the table leaves it alone, and holds
   expect becomes_true(15s, () => tab.texts(css("dd"))[..2] == ["0 of 24,300", "0"])
   wait(2s)
   expect tab.is_visible("Gate shut") and tab.is_visible("Rack: 40 of 40 reserved")
-  expect tab.texts(css(".sign")).last() == time
+  expect tab.texts(css(".sign")).last() == "{time} {smeared} smeared"
   expect tab.texts(css(".delay")) == ["6.2 s", "6.0 s", "5.6 s", "8.0 s"]
   expect tab.texts(css(".cyan .dryers")) == ["2 dryers"]
 }

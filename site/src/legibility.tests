@@ -94,11 +94,52 @@ test "the signs can be read with four posters hung, and the parrot at the top of
   }
 }
 
+test "the signs and Reprint can be read with a full bin, and four smeared posters hung" {
+  set_time_limit(20m)
+  var page = visit()
+  page.tab.click("Straight")
+  page.tab.click("Parrot")
+  page.tab.type("Rack size", "1000")
+  for ink in ["cyan", "magenta", "yellow", "black"] { page.tab.click("Remove a {ink} dryer") }
+  page.tab.click("10×")
+  wait(90s)
+
+  // Digits are all as wide, so any more than 24,300 will do as well.
+  while spoiled(page) < 24_300 {
+    wait(2s)
+    page.tab.press("r")
+  }
+
+  page.tab.click("Pause")
+  for (width, height) in usual_windows {
+    page.resize(width, height)
+    expect_legible_signs(page)
+    expect_whole_reprint_button(page, width, height)
+    expect page.tab.count(css(".plaque")) == 1 and page.tab.count(css(".caption")) == 4
+  }
+
+  expect page.tab.texts(css(".caption"))
+    == ["3:44 19,671 smeared", "3:30 18,631 smeared", "3:30 20,813 smeared", "3:30 21,013 smeared"]
+}
+
+fn spoiled(page: Visit) -> Int {
+  sign = page.tab.texts(css(".plaque")).first() else return 0
+  sign.replace("Spoiled: ", "").replace(",", "").to_int() else panic("the sign has a number")
+}
+
+fn expect_whole_reprint_button(page: Visit, width: Int, height: Int) {
+  window = BoundingBox { x: 0.0, y: 0.0, width: F64(width), height: F64(height) }
+  expect is_within(page.tab.bounding_box("Reprint"), window)
+  expect not page.tab.overflows_horizontally(css(".reprint, h1"))
+  expect_apart(page.tab.bounding_boxes(css(".masthead > :is(hgroup, dl, button), canvas")))
+}
+
 // These are on both sides of each size at which the style sheet changes.
-const widths = [320, 345, 380, 381, 420, 470, 471, 568, 700, 701, 900, 901, 1300, 2400]
+const widths = [320, 345, 380, 381, 420, 470, 471, 568, 700, 701, 900, 901, 960, 961, 1300, 2400]
 const heights = [100, 240, 320, 520, 521, 600, 740, 1000, 1400]
 
-// The cards are at their fullest, and the parrot is on the belt whose name is longest.
+// The cards are at their fullest, the bin has a sign, and the parrot is on the belt whose name is
+// longest.
 fn crowded_page() -> Visit {
   page = visit()
   page.tab.click("Straight")
@@ -107,6 +148,7 @@ fn crowded_page() -> Visit {
   page.tab.click("3×")
   expect becomes_true(10s, () => page.tab.count(css(".squawk")) == 1)
   page.tab.click("Pause")
+  page.tab.click("Reprint")
   page.tab.type("Rack size", "400")
   expect page.tab.texts(css(".magenta .slowest, .yellow .wet")) == ["50.0 s", "Smearing"]
   page
@@ -119,17 +161,18 @@ test "in any window from 320 pixels wide, the signs can be read" {
     for height in heights {
       page.resize(width, height)
       expect_legible_signs(page)
-      expect page.tab.count(css(".squawk")) == 1
+      expect page.tab.count(css(".squawk")) == 1 and page.tab.count(css(".plaque")) == 1
     }
   }
 }
 
-test "in any window from 320 pixels wide, each card is whole" {
+test "in any window from 320 pixels wide, each card is whole, and so is Reprint" {
   set_time_limit(8m)
   var page = crowded_page()
   for width in widths {
     page.resize(width, 800)
     expect_whole_cards(page)
+    expect_whole_reprint_button(page, width, 800)
     expect_apart(page.tab.bounding_boxes(css(".wet, .belt p, canvas")))
   }
 }

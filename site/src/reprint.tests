@@ -93,6 +93,7 @@ test "Reprint pulls every smear, and with more dryers the poster is finished cle
   expect becomes_true(3s, () => figures(page)[2] == "0:02")
   page.tab.click("Pause")
   page.repaint()
+  expect page.tab.texts(css(".caption")).last() == "4:20 clean"
   expect page.tab.count(css(".plaque")) == 0 and scraps_seen(page, 0) == 0
   for point in [cell(page, 50, 50), cell(page, 3, 158)] {
     expect hue(page.color_at(point)) == :pale and not is_tinted(page, point)
@@ -127,6 +128,7 @@ test "r pulls every smear, as often as it's pressed, until the poster is carried
   // The next poster has smears of its own by now, which a click in the gallery leaves too.
   wait(20s)
   page.tab.click("Pause")
+  expect page.tab.texts(css(".caption")).last() == "5:07 4,704 smeared"
   before = figures(page)
   page.tap(gallery.hook_for(4).top_left + vec2(50.5, 50.5) * (75.0 / 135.0 * 0.135))
   expect figures(page) == before and before[1] != "0"

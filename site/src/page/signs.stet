@@ -3,7 +3,7 @@ import shading { Vec2, vec2 }
 import ../rules/pieces { Ink, Piece }
 import ../scene/intake
 import ../scene/poster
-import ../shop/gallery
+import ../shop/gallery { Poster }
 import ../shop/job { Job }
 import ../shop/plan { Area }
 import ../shop/shop { Shop }
@@ -19,6 +19,7 @@ pub table Kind | look: Literal | reach: F32 | must_stay: Bool {
   bin          | "plaque"      | 10         | true
   parrot       | "squawk"      | 30         | true
   label        | ""            | 5          | false
+  caption      | "caption"     | 5          | false
   story        | ""            | 30         | false
 }
 
@@ -31,7 +32,7 @@ pub data Placed { key number: Int, kind: Kind, text: Text, rect: Rect }
 // A canvas that's narrower than this, in CSS pixels, is a phone's.
 const wide = 768.0
 
-fn all(shop: Shop, is_wide: Bool) -> List<Sign> {
+fn all(shop: Shop, is_wide: Bool, gives_smears: Bool) -> List<Sign> {
   var signs: List<Sign> = [
     Sign { kind: :label, at: plan.original.center() - vec2(0, 16.5), wordings: ["Original"] },
     Sign { kind: :gate, at: plan.gate + vec2(-7.6, -6.4), wordings: [state_of_gate(shop)] },
@@ -46,7 +47,7 @@ fn all(shop: Shop, is_wide: Bool) -> List<Sign> {
   signs.push(Sign { kind: :label, at: plan.press - vec2(0, 11), wordings: ["Press"] })
   signs.push(Sign { kind: :rack, at: above_rack, wordings: [state_of_rack(shop, is_wide)] })
   if not shop.job.ledger.bin.is_empty() {
-    at = plan.bin.center() + vec2(2, plan.bin.size.y / 2 + 2.4)
+    at = plan.bin.center() + vec2(-1, plan.bin.size.y / 2 + 2.4)
     signs.push(Sign {
       kind: :bin,
       at,
@@ -58,7 +59,7 @@ fn all(shop: Shop, is_wide: Bool) -> List<Sign> {
     wordings: List<Text> = [
       "The parrot is on the {ink.name} belt. Shoo it!",
       "Shoo the parrot!",
-      "Shoo it!",
+      "Shoo!",
     ]
     signs.push(Sign { kind: :parrot, at: shop.parrot.at - vec2(0, 10), wordings })
   }
@@ -68,11 +69,21 @@ fn all(shop: Shop, is_wide: Bool) -> List<Sign> {
   }
 
   for finished in shop.gallery {
-    at = gallery.hook_for(finished.edition).center() + vec2(0, 9)
-    signs.push(Sign { kind: :label, at, wordings: [minutes_and_seconds(finished.seconds)] })
+    at = gallery.hook_for(finished.edition).center() + vec2(0, 9.3)
+    signs.push(Sign { kind: :caption, at, wordings: [caption_for(finished, gives_smears)] })
   }
 
   signs
+}
+
+fn caption_for(finished: Poster, gives_smears: Bool) -> Text {
+  time = minutes_and_seconds(finished.seconds)
+  if not gives_smears { return time }
+  if finished.smeared == 0 {
+    "{time}\nclean"
+  } else {
+    "{time}\n{finished.smeared.with_commas()} smeared"
+  }
 }
 
 fn state_of_gate(shop: Shop) -> Text {
@@ -109,7 +120,19 @@ pub fn arrange(
   viewpoint: Viewpoint,
   measure: fn(Kind, Str) -> (Int, Int),
 ) -> List<Placed> {
-  signs = all(shop, viewpoint.width >= wide)
+  // The captions are shortened together, or one poster's smears could crowd out another's time.
+  is_wide = viewpoint.width >= wide
+  placed = place_all(all(shop, is_wide, true), shop, viewpoint, measure)
+  if placed.count(sign => sign.kind == :caption) == shop.gallery.size { return placed }
+  place_all(all(shop, is_wide, false), shop, viewpoint, measure)
+}
+
+fn place_all(
+  signs: [Sign],
+  shop: Shop,
+  viewpoint: Viewpoint,
+  measure: fn(Kind, Str) -> (Int, Int),
+) -> List<Placed> {
   var board = board_for(shop, viewpoint), placed = List<Placed>()
   for kind in Kind.all {
     reach = whole(viewpoint.place_of(vec2(kind.reach, 0)).0 - viewpoint.place_of(Vec2.zero()).0)

@@ -1,4 +1,5 @@
 import extra/gestures { Motion }
+import ../rules/press { RackSize }
 import ../rules/trip { Conveyor }
 
 test "the followed tile's story names the pieces that it still lacks" {
@@ -55,12 +56,12 @@ test "in any canvas, wherever the parrot lands, its sign stays, with the gate's 
   }
 }
 
-test "so does the bin's, once there's a spoil" (wider: u8, taller: u8, letter: LetterWidth) {
-  set_time_limit(5m)
+fn expect_four_stay(width: Int, height: Int, letter: LetterWidth, rack_size: RackSize) {
   var shop = Shop()
   for ink in Ink.all { shop.belt(ink).remove_dryer(0) }
   while shop.job.sheet.smeared < 1000 { shop.tick() }
   shop.pull_all()
+  shop.resize_rack(rack_size)
   while shop.parrot.burdened() is none { shop.parrot.tick(shop.belts) }
 
   // The parrot stays on its belt as that's dragged all over the yard.
@@ -68,13 +69,25 @@ test "so does the bin's, once there's a spoil" (wider: u8, taller: u8, letter: L
     to = plan.yard.top_left + plan.yard.size * vec2(F32(spot % 10), F32(spot / 10)) / 9
     for k in 0..3 { shop.belt(:magenta).move_roller(k, to) }
     for _ in 0..4 { shop.parrot.tick(shop.belts) }
-    for (width, height) in [(320, 126), (320 + Int(wider) * 6, 126 + Int(taller) * 4)] {
-      viewpoint = Viewpoint { width: F64(width), height: F64(height) }
-      placed = arrange(shop, viewpoint, (kind, text) => measure(kind, text, letter))
-      expect placed.map(sign => sign.kind).filter(kind => kind.must_stay)
-        == [Kind.gate, :rack, :bin, :parrot]
-    }
+    viewpoint = Viewpoint { width: F64(width), height: F64(height) }
+    placed = arrange(shop, viewpoint, (kind, text) => measure(kind, text, letter))
+    expect placed.map(sign => sign.kind).filter(kind => kind.must_stay)
+      == [Kind.gate, :rack, :bin, :parrot]
   }
+}
+
+test "so does the bin's, once there's a spoil" (
+  wider: u8,
+  taller: u8,
+  letter: LetterWidth,
+  rack_size: RackSize,
+) {
+  set_time_limit(5m)
+  expect_four_stay(320 + Int(wider) * 6, 126 + Int(taller) * 4, letter, rack_size)
+}
+
+test "all four stay in the smallest canvas, with the largest letters" {
+  expect_four_stay(320, 126, 8, each(20, 1000))
 }
 
 test "close up, a sign goes off the canvas with the thing that it names" {

@@ -62,6 +62,8 @@ pub type Shop {
     poster.marks.size == tiling.cell_count and every mark in poster.marks { mark != blank }
   }
 
+  claim every poster in @gallery { poster.smeared == poster.marks.count(has_smear) }
+
   // No pasted tile is lost. It stays on the sheet, until that's hung up and a blank one is begun,
   // unless it's smeared and the viewer pulls it.
   claim every method except [belt, pull, pull_all, pull_patch] {
