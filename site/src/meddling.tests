@@ -9,6 +9,7 @@ import ./scene/belts { Cargo }
 import ./shop/handles { Handle }
 import ./shop/layouts { Layout }
 import ./shop/shop { Shop }
+import ./shop/tiling { Cell }
 
 type Meddling =
   | resize(RackSize)
@@ -36,18 +37,32 @@ fn meddle(edit shop: Shop, meddling: Meddling) {
 // `trips` has the inspector's own copy of each piece of every tenth tile, and `due` the tick at
 // which each of those tiles should land. `allowed` is the most tiles that may be on their way, and
 // the tiles from `since_resize` on have been released since the rack's size was last changed.
+// `passed` has the cells that have passed the gate, `queue` those that should follow, of which the
+// first `reprints` are that, and `spoiled` the tiles that have been pulled.
 type Inspector {
   shop: Shop,
   trips: Map<Piece, Trip> = Map(),
   due: Map<Int, Int> = Map(),
   allowed: Int,
   since_resize: Int,
+  passed: List<Cell> = [],
+  queue: Deque<Cell> = Deque(),
+  reprints: Int = 0,
+  spoiled: Set<Int> = Set(),
 }
 
 fn Inspector.new(take shop: Shop) -> Inspector {
   var inspector = Inspector { allowed: shop.rack_size, since_resize: 0, shop }
   inspector.adopt_tiles(from: 0)
+  inspector.open_books()
   inspector
+}
+
+// Nothing has been pulled from this poster yet.
+fn Inspector.open_books(edit self) {
+  (order, sent) = (tiling.order(tiling.pattern_of(@shop.job.edition)), @shop.job.line.released())
+  (@passed, @queue) = (order[..sent].list(), Deque.of(order[sent..].list()))
+  (@reprints, @spoiled) = (0, Set())
 }
 
 fn Inspector.adopt_tiles(edit self, from: Int = 0) {
@@ -75,14 +90,46 @@ fn Inspector.follow(edit self, meddlings: Meddlings) {
   @audit()
 }
 
+// With no `click`, it's the button that's pressed.
+fn Inspector.pull(edit self, click: Cell?) {
+  var marks = copy @shop.job.sheet.marks
+  (admired, rate) = (@shop.admired, @shop.tiles_per_second())
+  smeared =
+    Set.of(tiling.all_cells().filter(cell => marks[cell] != blank and marks[cell] != 0x01_01_01_01))
+  var pulled = if click is some(cell) { patch_of(cell, smeared) } else { smeared }
+  if admired >= 12 * 60 { pulled.clear() }
+  for tile, cell in @passed {
+    if not pulled.has(cell) or not @spoiled.add(tile) { continue }
+    marks[cell] = blank
+    @queue.insert(@reprints, cell)
+    @reprints += 1
+  }
+
+  if click is some(cell) { @shop.pull_patch(cell) } else { @shop.pull_all() }
+  expect @shop.job.sheet.marks == marks and @shop.tiles_per_second() == rate
+  expect @shop.admired == if pulled.is_empty() { admired } else { 0 }
+  @audit()
+}
+
+fn patch_of(start: Cell, smeared: Set<Cell>) -> Set<Cell> {
+  var patch = Set<Cell>(), to_try: List<(Int, Int)> = [(start % 135, start / 135)]
+  while to_try.pop() is some((column, row)) {
+    if not (0 <= column < 135 and 0 <= row < 180) { continue }
+    if not smeared.has(row * 135 + column) or not patch.add(row * 135 + column) { continue }
+    to_try += [(column - 1, row), (column + 1, row), (column, row - 1), (column, row + 1)]
+  }
+
+  patch
+}
+
 // Given a moment, the gate stands open just if it would let a tile through.
 fn Inspector.check_gate_at_rest(self) {
-  can_release = @shop.job.line.released() < 24_300 and @on_their_way() < @shop.rack_size
+  can_release = not @queue.is_empty() and @on_their_way() < @shop.rack_size
   expect @shop.gate_opening == if can_release { 1 } else { 0 }
 }
 
 fn Inspector.on_their_way(self) -> Int {
-  @shop.job.line.released() - @shop.job.flights.size - @shop.job.sheet.pasted
+  @shop.job.line.released() - @shop.job.flights.size - @shop.job.sheet.pasted - @spoiled.size
 }
 
 fn Inspector.tick(edit self) {
@@ -92,6 +139,12 @@ fn Inspector.tick(edit self) {
   @shop.settle(1.0 / 60)
   @shop.tick()
   expect @shop.job.line.released() - sent <= room
+  for tile in sent..@shop.job.line.released() {
+    @passed.push(@queue.pop_front() else panic("no tile was left to pass"))
+    @reprints = max(@reprints - 1, 0)
+    expect @shop.job.ledger.cells[tile] == @passed[tile]
+  }
+
   @advance_trips()
   @adopt_tiles(from: sent)
   @check_landings()
@@ -153,7 +206,9 @@ fn Inspector.tick_at_table(edit self) {
   poster = @shop.gallery[hung]
   expect (poster.edition, poster.seconds) == (edition, seconds) and poster.marks == finished.marks
   expect job.edition == edition + 1 and job.line.released() == 0 and job.sheet.pasted == 0
+  expect poster.smeared == finished.smeared
   (@allowed, @since_resize) = (size, 0)
+  @open_books()
 }
 
 // Counts everything afresh.
@@ -164,7 +219,8 @@ fn Inspector.audit(self) {
   expect job.sheet.smeared == filled.count(mark => mark != 0x01_01_01_01)
 
   waiting = line.press.bays.filter_map(place => place?.tile)
-  expect waiting.size + job.flights.size + filled.size == line.released()
+  expect waiting.size + job.flights.size + filled.size + @spoiled.size == line.released()
+  expect job.ledger.bin == @spoiled.keys() and line.tile_count == @passed.size + @queue.size
   expect waiting.count(tile => tile >= @since_resize) <= @shop.rack_size
   expect @shop.tiles_per_second() >= 0
 
@@ -236,6 +292,58 @@ test "changes as a poster is finished, lies on the table and is replaced lose no
   inspector = Inspector(run_until(on_table, shop => shop.admired == 14 * 60 - 2))
   inspector.follow(replacing)
   inspector.see_next_begun()
+}
+
+// A click is aimed at the cell of a tile that has passed the gate, since that may be smeared.
+type Pull = reprint | click(tile: u16)
+type Pulls = List<(Pull, Meddling, u8)> where it.size <= 8
+
+fn Inspector.follow_pulls(edit self, pulls: Pulls) {
+  for (pull, meddling, ticks) in pulls {
+    match pull {
+      :reprint => @pull(none)
+      :click(tile) => @pull(@passed.get(Int(tile) * 97 % max(@passed.size, 1)) else 0)
+    }
+
+    @follow([(meddling, ticks)])
+    for _ in 0..ticks { @tick() }
+  }
+}
+
+test "pulls among other changes lose nothing, and reprints keep their order" (pulls: Pulls) {
+  set_time_limit(10m)
+  var shop = Shop()
+  for ink in Ink.all { shop.belt(ink).remove_dryer(0) }
+  var inspector = Inspector(run_until(shop, smearing => smearing.job.sheet.smeared > 100))
+  inspector.follow_pulls(pulls)
+
+  // This is long enough for reprints to land, and be pulled in their turn.
+  for _ in 0..15 * 60 { inspector.tick() }
+  inspector.follow_pulls(pulls)
+  inspector.audit()
+}
+
+test "a poster that's pulled from as it's finished or carried off is still hung whole" (
+  pulls: Pulls,
+) {
+  set_time_limit(20m)
+  var shop = run_until(Shop(), dry => dry.job.line.released() > 23_000)
+  for ink in Ink.all { shop.belt(ink).remove_dryer(0) }
+  shop = run_until(shop, wet => wet.job.sheet.pasted > 24_280)
+  expect shop.job.sheet.smeared > 100
+
+  for admired in [0, 1, 12 * 60 - 1, 12 * 60] {
+    shop = run_until(shop, waiting => waiting.admired == admired)
+    var inspector = Inspector(shop)
+    inspector.follow_pulls(pulls)
+    inspector.follow([(:resize(1000), 0), (:lay(:straight, 0), 0)])
+    for _ in 0..5 * 60 * 60 {
+      if inspector.shop.gallery.is_empty() { inspector.tick() }
+    }
+
+    expect not inspector.shop.gallery[0].marks.has(blank)
+    inspector.audit()
+  }
 }
 
 test "the rack can be resized at the last tick of one poster, or the first of the next" {
