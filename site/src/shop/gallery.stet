@@ -10,7 +10,12 @@ pub const hooks = 4
 pub data Poster { edition: Size, marks: List<Mark>, smeared: Int, seconds: Int }
 
 pub fn Poster.of(job: Job) -> Poster {
-  Poster { edition: job.edition, marks: job.sheet.marks, smeared: job.sheet.smeared, seconds: job.seconds() }
+  Poster {
+    edition: job.edition,
+    marks: job.sheet.marks,
+    smeared: job.sheet.smeared,
+    seconds: job.seconds(),
+  }
 }
 
 // Once every hook is taken, a new poster replaces the oldest.

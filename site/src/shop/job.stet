@@ -12,7 +12,7 @@ import ../rules/pieces { Ink, Piece, Wetness, soaked }
 import ../rules/press { RackSize }
 import ../rules/sheet { Mark, Sheet, blank, has_lost_only_smears, has_smear, is_smeared, mark_for }
 import ../rules/trip { Conveyor, Trip, longest_trip, ticks_per_second }
-import ./ledger { Ledger }
+import ./ledger { Ledger, is_own_or_spoiled }
 import ./tiling { Cell }
 
 // The gate lets out a row of up to `lanes` tiles at a time.
@@ -21,6 +21,9 @@ const ticks_between_rows = 3
 
 // How long a printed tile takes to get from its bay, through the press, to the sheet.
 pub const flight_ticks = 140
+
+// No tile takes longer than this from the gate to the sheet.
+const longest_way = longest_trip + flight_ticks
 
 pub data Flight { tile: Int, left_at: Int }
 
@@ -53,9 +56,9 @@ pub type Job {
     left_in_time(@line, flight) and @line.now - flight.left_at < flight_ticks
   }
 
-  // The gate is asked for more at every third tick, so it's never left idle.
-  claim @line.released() == @line.tile_count
-    or last_row_before(@line.now) - last_release(@line.released_at) <= longest_trip
+  // The gate is asked for more at every third tick, so it's never left idle. The longest wait is
+  // for the last tile to land, if that's then pulled.
+  claim last_row_before(@line.now) - last_release(@line.released_at) <= longest_way
 
   // No tile passes the gate while as many are on their way as the rack's size, or more.
   claim every method { has_kept_to_rack(old @line, @line) }
@@ -167,9 +170,32 @@ pub fn Job.pull(edit self, cells: [Cell]) {
 
   // Nothing that hasn't landed is touched.
   claim has_only_more_tiles(old @line, @line) and identical(@flights, old @flights)
+  claim @ledger.first_prints_sent == old @ledger.first_prints_sent
 
   chosen = Set.of(cells)
   for tile in 0..@line.released() {
+    invariant has_only_more_tiles(old @line, @line) and @ledger.cells == old @ledger.cells
+    invariant every cell: Cell {
+      spec mark = (old @sheet.marks)[cell]
+      if cells.has(cell)
+          and has_smear(mark)
+          and (old @ledger.tiles)[cell] is some(own)
+          and own < tile {
+        @sheet.marks[cell] == blank
+      } else {
+        @sheet.marks[cell] == mark and @ledger.tiles[cell] == (old @ledger.tiles)[cell]
+      }
+    }
+
+    invariant @sheet.pasted + @ledger.bin.size == old @sheet.pasted + spoiled
+    invariant @sheet.smeared + @ledger.bin.size == old @sheet.smeared + spoiled
+    invariant spoiled <= @ledger.bin.size
+      and every k in spoiled..@ledger.bin.size { @ledger.bin[k] < tile }
+    invariant every k in spoiled + 1..@ledger.bin.size { @ledger.bin[k - 1] < @ledger.bin[k] }
+    invariant @ledger.reprints.items()
+      == (old @ledger.reprints).items()
+        + @ledger.bin[spoiled..].map(pulled => (old @ledger.cells)[pulled])
+
     cell = @ledger.cells[tile]
     if chosen.has(cell) and @ledger.tiles[cell] == tile and has_smear(@sheet.marks[cell]) {
       @pull_tile(tile)
@@ -194,7 +220,9 @@ pub fn Job.resize_rack(edit self, size: RackSize) {
   @line.resize_rack(size)
 }
 
+// The clock stands still while the poster is done.
 pub fn Job.tick(edit self, conveyors: [Conveyor; 4]) {
+  proved require not @is_done()
   claim terminates
   claim never panics except [clock_ran_out]
   claim @line.now == old @line.now + 1 and @line.press.size == old @line.press.size
@@ -203,6 +231,9 @@ pub fn Job.tick(edit self, conveyors: [Conveyor; 4]) {
   claim if old @line.now % 3 == 0 and old @line.is_gate_open() {
     @line.released() > old @line.released()
   }
+
+  // They're taken from the head of the queue, in its order.
+  claim old @ledger.queue() == @ledger.cells[old @line.released()..] + @ledger.queue()
 
   // Each piece moves by its own ink's conveyor, and starts as wet as that ink is in its own cell.
   claim every piece, trip in old @line.riding {
@@ -216,6 +247,7 @@ pub fn Job.tick(edit self, conveyors: [Conveyor; 4]) {
     }
   }
 
+  proof is_not_idle(self)
   if @line.now % ticks_between_rows == 0 { @release_row() }
   spec loaded = @line
   proof is_not_overdue(loaded)
@@ -230,10 +262,14 @@ pub fn Job.tick(edit self, conveyors: [Conveyor; 4]) {
   }
 
   take_off(edit @flights, printed, @line.now)
+  prove every tile in 0..@line.released() {
+    mark_due(@line, @flights.items(), tile) == mark_due(loaded, (old @flights).items(), tile)
+  }
 
   while @flights.first() is some(flight) and @line.now - flight.left_at >= flight_ticks {
     invariant @sheet.marks.size == tiling.cell_count and are_in_order(@flights.items())
     invariant shows_own_tiles(@sheet, @ledger, @line, @flights.items())
+    invariant are_spoiled(@ledger.bin, @line, @flights.items())
     invariant every other in @flights {
       left_in_time(@line, other) and @line.now - other.left_at <= flight_ticks
     }
@@ -241,24 +277,29 @@ pub fn Job.tick(edit self, conveyors: [Conveyor; 4]) {
     tile = flight.tile
     :printed(_, used) = @line.press.tiles[tile] else panic("only a printed tile leaves the press")
     mark = mark_for(used)
+
+    // A tile in the bin has landed before, so this one is still its cell's own.
+    prove mark_due(@line, @flights.items(), tile) == blank
+    prove not @ledger.bin.has(tile)
+    proof is_own_or_spoiled(@ledger, tile)
+    spec flying = @flights.items()
     @sheet.paste(@ledger.cells[tile], mark)
     @flights.pop_front()
+    prove every other: Int {
+      is_flying(@flights.items(), other) == (other != tile and is_flying(flying, other))
+    }
+
     note_smears(edit @last_smeared_at, mark, @line.now)
     if tile == @followed { @followed = @line.released() }
   }
 }
 
 proof fn is_not_overdue(line: Line) {
-  claim line.is_gate_open()
-    or line.released() == line.tile_count
-    or line.now - last_release(line.released_at) <= longest_trip
   claim every tile in 0..line.released() {
     line.press.is_printed(tile) or line.now - line.released_at[tile] <= longest_trip
   } by {
     prints_in_time(line, tile)
   }
-
-  reopens_in_time(line)
 }
 
 fn take_off(edit flights: Deque<Flight>, tiles: [Int], now: Int) {
@@ -274,6 +315,7 @@ fn Job.release_row(edit self) {
   claim @line.released() == first + lanes
     or (@line.released() < first + lanes and not @line.is_gate_open())
   claim identical(self, Job { ..old self, line: @line, ledger: @ledger })
+  claim old @ledger.queue() == @ledger.cells[first..] + @ledger.queue()
   claim if old @line.is_gate_open() {
     @line.released() > first and last_release(@line.released_at) == @line.now
   }
@@ -289,6 +331,7 @@ fn Job.release_row(edit self) {
 
   for _ in 0..lanes {
     invariant has_kept_to_rack(old @line, @line)
+    invariant old @ledger.queue() == @ledger.cells[first..] + @ledger.queue()
     invariant @line.press.on_their_way()
       == old @line.press.on_their_way() + @line.released() - first
 
@@ -319,52 +362,88 @@ pub fn Job.is_smearing(self, ink: Ink) -> Bool {
   @last_smeared_at[Int(ink)] is some(tick) and @line.now - tick < 3 * ticks_per_second
 }
 
+// Each cell has exactly one tile that's still to pass the gate, on its way or on the sheet. Every
+// other tile that has passed the gate is in the bin, once.
+pub proof fn has_one_tile(job: Job, cell: Cell) {
+  spec ledger = job.ledger
+  spec queued = ledger.queue().count(other => other == cell)
+
+  claim queued + Int(ledger.tiles[cell] is not none) == 1
+  claim if queued == 1 { job.sheet.marks[cell] == blank }
+
+  // The cell is blank just while that tile is on its way, from the gate to the sheet.
+  claim if ledger.tiles[cell] is some(tile) {
+    ledger.cells[tile] == cell
+      and not ledger.bin.has(tile)
+      and (job.sheet.marks[cell] == blank)
+        == (job.line.press.bay_of(tile) is not none or is_flying(job.flights.items(), tile))
+  }
+
+  claim every tile, its_cell in ledger.cells {
+    if its_cell == cell and ledger.tiles[cell] != tile {
+      ledger.bin.count(other => other == tile) == 1
+        and job.line.press.is_printed(tile)
+        and not is_flying(job.flights.items(), tile)
+    }
+  }
+
+  claim job.line.released() + ledger.queue().size == 24_300 + ledger.bin.size
+}
+
 // A poster is done just when every tile has been through the gate and the press, and has landed.
 pub proof fn is_done_when_all_have_landed(job: Job) {
   claim job.is_done()
     == (job.flights.is_empty()
-      and every tile in 0..tiling.cell_count { job.line.press.is_printed(tile) })
+      and every tile in 0..job.line.tile_count { job.line.press.is_printed(tile) })
   claim if job.is_done() {
-    job.sheet.pasted == 24_300 and job.line.released() == 24_300 and job.line.riding.is_empty()
+    job.sheet.pasted == 24_300
+      and job.line.released() == 24_300 + job.ledger.bin.size
+      and job.line.riding.is_empty()
   }
 
-  // A tile that's flying or unprinted has a blank cell, and each blank cell has such a tile.
+  // A tile that's queued, flying or unprinted has a blank cell, and each blank cell has such a
+  // tile.
+  if job.ledger.queue().first() is some(cell) { prove job.sheet.marks[cell] == blank }
   if job.flights.first() is some(flight) {
     prove job.sheet.marks[job.ledger.cells[flight.tile]] == blank
   }
 
-  prove every tile in 0..tiling.cell_count {
-    if job.is_done() {
-      job.sheet.marks[job.ledger.cells[tile]] != blank and job.line.press.is_printed(tile)
-    }
+  prove every tile in 0..job.line.released() {
+    job.line.press.is_printed(tile) or job.sheet.marks[job.ledger.cells[tile]] == blank
   }
 
-  prove every cell: Cell {
-    if job.sheet.marks[cell] == blank {
-      not job.flights.is_empty()
-        or any tile in 0..tiling.cell_count { not job.line.press.is_printed(tile) }
+  if job.sheet.marks.find(blank) is some(cell) {
+    if job.ledger.tiles[cell] is some(tile) {
+      prove not job.flights.is_empty() or not job.line.press.is_printed(tile)
+    } else {
+      prove not job.line.press.is_printed(job.line.released())
     }
-  } by {
-    prove job.ledger.cells.has(cell)
   }
-
-  if job.is_done() { prove job.line.press.is_printed(tiling.cell_count - 1) }
 }
 
-// A tile is on the sheet within 67 seconds of passing the gate.
+// A tile is on the sheet within 67 seconds of passing the gate, unless it has since been pulled.
 pub proof fn lands_in_time(job: Job, tile: Int) {
   require 0 <= tile < job.line.released()
-  claim job.sheet.marks[job.ledger.cells[tile]] != blank
-    or job.line.now - job.line.released_at[tile] <= 67 * ticks_per_second
+  claim job.ledger.bin.has(tile)
+    or (job.ledger.tiles[job.ledger.cells[tile]] == tile
+      and job.sheet.marks[job.ledger.cells[tile]] != blank)
+    or job.line.now - job.line.released_at[tile] <= longest_way < 67 * ticks_per_second
 
   prints_in_time(job.line, tile)
 }
 
-// Every poster gets finished. Until it is, another of its tiles passes the gate every 67 seconds.
+// Every poster gets finished, since only a pull adds to its tiles. Until it is, another of them
+// passes the gate every 67 seconds.
 pub proof fn gets_finished(job: Job) {
-  claim job.is_done() or job.line.now - last_release(job.line.released_at) <= 67 * ticks_per_second
+  claim job.line.now - last_release(job.line.released_at) <= 67 * ticks_per_second
+}
 
-  if job.line.released() == tiling.cell_count and job.sheet.marks.find(blank) is some(cell) {
-    if job.ledger.cells.find(cell) is some(tile) { lands_in_time(job, tile) }
+proof fn is_not_idle(job: Job) {
+  require not job.is_done()
+  claim job.line.is_gate_open() or job.line.now - last_release(job.line.released_at) <= longest_way
+
+  reopens_in_time(job.line)
+  if job.sheet.marks.find(blank) is some(cell) {
+    if job.ledger.tiles[cell] is some(tile) { lands_in_time(job, tile) }
   }
 }

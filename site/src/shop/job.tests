@@ -1,7 +1,9 @@
 import shading
 
 fn run(edit job: Job, conveyor: Conveyor, ticks: Int) {
-  for _ in 0..ticks { job.tick([conveyor, conveyor, conveyor, conveyor]) }
+  for _ in 0..ticks {
+    if not job.is_done() { job.tick([conveyor, conveyor, conveyor, conveyor]) }
+  }
 }
 
 const quick_and_dry = Conveyor { pace: 1000, dryers: [20_000, 40_000] }

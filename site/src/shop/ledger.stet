@@ -84,3 +84,8 @@ pub fn Ledger.spoil(edit self, tile: Int) {
   @bin.push(tile)
   @reprints.push_back(@cells[tile])
 }
+
+pub proof fn is_own_or_spoiled(ledger: Ledger, tile: Int) {
+  require 0 <= tile < ledger.cells.size
+  claim ledger.bin.has(tile) == (ledger.tiles[ledger.cells[tile]] != tile)
+}

@@ -88,6 +88,13 @@ pub type Shop {
     }
   }
 
+  // Nothing comes off a poster that has had its 12 seconds on the table.
+  claim every method except [belt] {
+    if old @admired >= 12 * ticks_per_second and @job.edition == old @job.edition {
+      @job.sheet.marks == old @job.sheet.marks and @admired >= old @admired
+    }
+  }
+
 pub fn Shop.new() -> Shop {
   belts = [
     first_belt(:cyan, 79_000), first_belt(:magenta, 17_000), first_belt(:yellow, 76_000),
@@ -168,6 +175,9 @@ pub fn Shop.pull_all(edit self) {
   claim if old @can_pull() { @job.sheet.smeared == 0 } else { identical(self, old self) }
 
   @pull(tiling.all_cells())
+  prove if old @can_pull() {
+    every mark in @job.sheet.marks { not has_smear(mark) }
+  }
 }
 
 // Pulls the smeared tiles that are in these cells.

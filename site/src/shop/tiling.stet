@@ -12,7 +12,11 @@ pub const tile_size: F32 = artwork.size.x / F32(columns)
 // A tile's place in the picture. Cells are counted along the rows, from the top left.
 pub type Cell = Int where 0 <= it < cell_count
 
-pub fn all_cells() -> List<Cell> { List.filled_by(cell_count, cell => cell) }
+pub fn all_cells() -> List<Cell> {
+  claim every cell: Cell { result[cell] == cell and result.has(cell) }
+
+  List.filled_by(cell_count, cell => cell)
+}
 
 pub fn center_of(cell: Cell) -> Vec2 {
   vec2(F32(cell % columns) + 0.5, F32(cell / columns) + 0.5) * tile_size
