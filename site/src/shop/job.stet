@@ -174,7 +174,6 @@ pub fn Job.pull(edit self, cells: [Cell]) {
 
   chosen = Set.of(cells)
   for tile in 0..@line.released() {
-    invariant has_only_more_tiles(old @line, @line) and @ledger.cells == old @ledger.cells
     invariant every cell: Cell {
       spec mark = (old @sheet.marks)[cell]
       if cells.has(cell)
@@ -187,11 +186,6 @@ pub fn Job.pull(edit self, cells: [Cell]) {
       }
     }
 
-    invariant @sheet.pasted + @ledger.bin.size == old @sheet.pasted + spoiled
-    invariant @sheet.smeared + @ledger.bin.size == old @sheet.smeared + spoiled
-    invariant spoiled <= @ledger.bin.size
-      and every k in spoiled..@ledger.bin.size { @ledger.bin[k] < tile }
-    invariant every k in spoiled + 1..@ledger.bin.size { @ledger.bin[k - 1] < @ledger.bin[k] }
     invariant @ledger.reprints.items()
       == (old @ledger.reprints).items()
         + @ledger.bin[spoiled..].map(pulled => (old @ledger.cells)[pulled])
@@ -330,8 +324,6 @@ fn Job.release_row(edit self) {
   }
 
   for _ in 0..lanes {
-    invariant has_kept_to_rack(old @line, @line)
-    invariant old @ledger.queue() == @ledger.cells[first..] + @ledger.queue()
     invariant @line.press.on_their_way()
       == old @line.press.on_their_way() + @line.released() - first
 

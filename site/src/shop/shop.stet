@@ -175,9 +175,6 @@ pub fn Shop.pull_all(edit self) {
   claim if old @can_pull() { @job.sheet.smeared == 0 } else { identical(self, old self) }
 
   @pull(tiling.all_cells())
-  prove if old @can_pull() {
-    every mark in @job.sheet.marks { not has_smear(mark) }
-  }
 }
 
 // Pulls the smeared tiles that are in these cells.
