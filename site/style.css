@@ -39,6 +39,11 @@ main { display: grid; grid-template: auto minmax(0, 1fr) auto / minmax(0, 1fr); 
 
 .toasts { --toasts-inset: 5rem auto auto 1rem; }
 
+/* Here the poster is at the top, and its smears can be clicked while it's being announced. */
+@media (orientation: portrait) {
+  .toasts { --toasts-inset: 52dvh auto auto 1rem; }
+}
+
 .sign {
   position: absolute;
   font-size: 0.74rem;
@@ -131,6 +136,7 @@ main { display: grid; grid-template: auto minmax(0, 1fr) auto / minmax(0, 1fr); 
   .masthead { padding: 0.4rem 0.7rem; column-gap: 0.5rem; }
   .masthead hgroup { flex-basis: 10rem; }
   .masthead h1 { font-size: 1.2rem; }
+  .masthead .reprint { padding-inline: 0.4rem; font-size: 0.8rem; }
   .figures { order: 1; width: 100%; gap: 0; justify-content: space-between; }
   .figures dd { font-size: 0.9rem; }
   .sign { font-size: 0.6rem; }

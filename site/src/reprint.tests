@@ -1,6 +1,6 @@
 // These tests pull smeared tiles on the page.
 import shading { Vec2, vec2, vec4 }
-import test_tabs { becomes_true, css, wait }
+import test_tabs { BoundingBox, becomes_true, css, wait }
 import extra/gestures { Motion }
 import ./looking { Visit, hue, visit }
 import ./rules/pieces { Ink }
@@ -260,4 +260,33 @@ test "pulled tiles are seen to fly to the bin and fill it, even in a pause" {
   page.tab.click("Reprint")
   page.draw(after: 2s)
   expect scraps_seen(page, 11) > 10 and scraps_seen(page, 22) == 0
+}
+
+test "the announcement leaves the poster clear, and a finger can pull a patch from that" {
+  set_time_limit(10m)
+  var page = visit(width: 390, height: 800, has_touch: true)
+  page.tab.click("Straight")
+  page.tab.click("Parrot")
+  finish(page)
+  for (width, height) in [(320, 568), (844, 390), (1440, 900), (800, 1300), (390, 800)] {
+    page.resize(width, height)
+    (canvas, toast) = (page.tab.bounding_box(css("canvas")), page.tab.bounding_box(css(".toast")))
+    (left, top) = page.viewpoint.place_of(cell(page, 0, 0))
+    (right, bottom) = page.viewpoint.place_of(cell(page, 134, 179))
+    sheet = BoundingBox {
+      x: canvas.x + left,
+      y: canvas.y + top,
+      width: right - left,
+      height: bottom - top,
+    }
+
+    expect not toast.overlaps(sheet) and not toast.overlaps(page.tab.bounding_box("Reprint"))
+    expect page.tab.bounding_box(css("h1")).height < 30.0  // It's on one line.
+  }
+
+  (x, y) = page.viewpoint.place_of(cell(page, 3, 158))
+  page.tab.finger_down(css("canvas"), x, y)
+  page.tab.finger_up()
+  wait(100ms)
+  expect page.tab.is_visible("Spoiled: 2,677")
 }
