@@ -27,12 +27,13 @@ With the whole shop in view, in any window from 320 pixels wide, no sign covers 
 
 ## Its limits
 - Nothing is saved, so a reload starts afresh.
+- The heap in the bin looks full at about 36,000 tiles, though its sign goes on counting. Each spoiled tile takes a little memory until its poster is hung.
 - The gallery keeps four posters, and a fifth replaces the oldest.
 - A ready-made layout replaces your own, with no undo.
 - Only a pointer places a single knob or dryer, or pulls a single patch. A keyboard can lay all four belts in a ready-made way, add and remove dryers, and pull every smear.
 
 ## Its rules
-These are **proved,** for any changes to the belts, the dryers and the rack's size, at any moment. Times are by the shop's clock.
+These are **proved,** for any changes to the belts, the dryers and the rack's size, and any pulls, at any moment. Times are by the shop's clock.
 
 From the gate to the press, in site/src/rules:
 - **A tile prints only with its own four pieces,** one of each ink.
@@ -42,31 +43,40 @@ From the gate to the press, in site/src/rules:
 - **Nothing blocks the press.** Every tile is printed within 64 seconds of passing the gate. Until the poster is done, either the gate is open or some piece is on its way. This rests on two limits of the world: a belt can crawl but never stops, and dryers hold one piece for two turns at most.
 - **A piece goes by its own ink.** It starts with the wetness that's given for that ink, moves at the pace of that ink's conveyor, and reaches the press as wet as its trip left it. Only that conveyor's dryers take it, and only while it's wet enough to smear.
 
-From the press to the gallery, in rules/sheet.stet, shop/job.stet and shop/shop.stet:
-- **Each printed tile is pasted once, in its own cell,** within 67 seconds of passing the gate. Each of the 24,300 cells has one tile, and stays blank until that lands. Nothing is pasted over.
-- **The counts are true.** The number behind "Printed" is that of the filled cells, and the one behind "Smeared" is that of the cells whose tile had a wet piece. An ink is marked as smeared just when its own piece was too wet.
-- **A poster is done just when every cell is filled,** and then no piece or tile is still on its way.
-- **Every poster gets finished,** as long as the clock runs. Until then, 67 seconds never go by without another of its tiles passing the gate. That's a worst case: a poster usually takes minutes.
-- **Only whole posters are hung up,** as they were finished, after 14 seconds at most. The next one starts on a blank sheet.
+From the press to the gallery, in rules/sheet.stet, and in the shop's ledger.stet, job.stet and shop.stet:
+- **Each of the 24,300 cells has exactly one tile** that's still to pass the gate, on its way or on the sheet. Every other tile that has passed the gate is in the bin, once.
+- **Each printed tile is pasted once, in its own cell,** within 67 seconds of passing the gate. The cell is blank until then. Nothing is pasted over.
+- **A crisp tile never comes off the sheet, and a pulled one never goes back.** Only a tile that has landed with a smear is ever in the bin, and only a pull puts it there.
+- **The counts are true.** The number behind "Printed" is that of the filled cells, and the one behind "Smeared" is that of the cells whose tile had a wet piece, as is the one that's kept with a hung poster. An ink is marked as smeared just when its own piece was too wet.
+- **A poster is done just when every cell is filled,** and then no piece or tile is still queued or on its way.
+- **A shop that's left alone finishes every poster,** as long as the clock runs. Only a pull adds to a poster's tiles, and its own clock never runs for more than 67 seconds without another of them passing the gate. That's a worst case: a poster usually takes minutes.
+- **Only whole posters are hung up,** as they were last finished, after 14 seconds at most. Nothing comes off one after the first 12. The next one starts with a blank sheet and an empty bin.
 - **The line gets what the viewer chose.** The gate goes by the shop's rack size, from one poster to the next, and each ink's conveyor is taken from that ink's place among the four belts.
 - **A belt takes up to two dryers,** and they're never so close that a piece could pass both at once and miss a turn.
 - **No tile passes a gate that looks shut.** The gate is set wide open whenever one goes through. That it shuts again is only tested.
 
-For the pointer and the signs, in shop/belt.stet and page/board.stet:
-- **A pull picks the nearest knob,** or the earlier in a tie, given how far along the belt the knobs and the pointer are. Working those out, and moving that knob, are only tested.
-- **A place that's found for a sign is within the bounds, and covers no earlier sign.** Measuring the signs, giving the bounds, drawing each in its place, and that the three that must stay always find one, are only tested.
+For reprints, in those files and shop/patch.stet:
+- **Reprint pulls every smeared tile, and a click just one patch,** given the cell that was clicked. The patch has every smeared tile that's joined to that one side to side, and no other. Neither changes a piece or a tile that's on its way.
+- **Reprints queue ahead of first prints, and behind earlier reprints.** Those of one pull are in the order in which their spoiled tiles passed the gate, and the gate takes tiles in the queue's order.
+- **A reprint is a new tile,** with a number and four pieces of its own, so all the rules from the gate to the press hold for it. Its pieces start as wet as its cell's first ones did.
 
-Apart from those two, the proofs stop at the Shop. All are about calls that return. A tick of the print job is proved to end without a panic, for billions of years. The rest of the shop's tick, which moves the parrot and the belts and starts a new poster, isn't.
+For the pointer and the signs, in shop/belt.stet and page/board.stet:
+- **Pulling a belt picks the nearest knob,** or the earlier in a tie, given how far along the belt the knobs and the pointer are. Working those out, and moving that knob, are only tested.
+- **A place that's found for a sign is within the bounds, and covers no earlier sign.** Measuring the signs, giving the bounds, drawing each in its place, and that the four that must stay always find one, are only tested.
+
+Apart from those two, the proofs stop at the Shop. All are about calls that return. A tick of the print job is proved to end without a panic, for billions of years. The rest of the shop's tick, which moves the parrot and the belts and starts a new poster, isn't, and nor is a pull.
 
 These are **only tested:**
 - That a piece starts as wet as its ink is heavy in the drawn picture, to within 50 in 1,000. For each kind of macaw, site/src/wetness.tests checks every cell against the shapes as they're blended, and every thirteenth against each ink of the poster on the page. **A cell on the edge between two shapes may differ,** since the wetness is taken at its very middle, and the picture blends the two. The sun's rim and rays, and a feather's shaft and dark rim, count as edges too.
 - How quickly ink dries, and how bad a smear is.
 - A belt's pace, given its length and the parrot, and that the four belts are in the order of their inks.
-- That a poster stays in the gallery until four more have been hung, and the time that's written under it.
+- That a poster stays in the gallery until four more have been hung, and the time and the smears that are written under it.
+- Which cell is under the pointer, and the cursor there. That a pull leaves "Tiles a second" alone, and that a poster which is finished again is announced again and lies for all of its 12 seconds.
+- That the bin is clear of the rack, the perch and the poster, and that Tangled's knobs are 6 apart.
 - The parrot's comings and goings, that it's clear of the rack once it has settled at home, the controls, and that the page keeps the clock running.
 - All that's drawn or written on the page, including that it shows the counts above. Tests open it on a software GPU and look for each kind of thing in the picture. In the rules, a piece is just its tile's number, its ink and its wetness. The patch of picture that's drawn on it, and on the poster, is looked up from the artwork.
 
-site/src/meddling.tests also makes random changes to the whole shop, and checks it against separate books: while the parrot is on a belt, among a poster's last tiles, while it lies on the table, and across the change to the next.
+site/src/meddling.tests also makes random changes to the whole shop, and checks it against separate books: while the parrot is on a belt, among a poster's last tiles, while it lies on the table, and across the change to the next. It pulls tiles at random too, and checks them against a queue and patches of its own.
 
 It hasn't been run on a real GPU.
 
@@ -77,7 +87,7 @@ It's in site/src. Run its tests with `stet test`, and its proofs with `stet prov
 |-|-|
 | rules | The gate, the trips, the rack, the press and the sheet, in whole numbers. Start with line.stet |
 | art | The macaws, which are painted from feathers and leaves, and their separation into inks |
-| shop | The floor plan, the belts, the print job and the parrot |
+| shop | The floor plan, the belts, the print job with its ledger of tiles, and the parrot |
 | scene | The shaders. painter.stet draws the shop in order |
 | page | The page's state, controls, pointer and signs |
 
