@@ -7,7 +7,12 @@ import ./page/viewpoint { Viewpoint }
 pub data Visit { tab: BrowserTab, viewpoint: Viewpoint }
 
 // Opens the page in a tab that has a GPU. A paused page shows just what `Shop.opened()` has.
-pub fn visit(is_paused: Bool = true, width: Int = 1280, height: Int = 800, has_touch: Bool = false) -> Visit {
+pub fn visit(
+  is_paused: Bool = true,
+  width: Int = 1280,
+  height: Int = 800,
+  has_touch: Bool = false,
+) -> Visit {
   tab = open_blank_tab()
   tab.add_gpu()
   if has_touch { tab.add_touch_screen() }
