@@ -8,6 +8,7 @@ A print shop, seen from above and drawn by WebGPU. A macaw poster is cut into 24
 - **Reroute a belt** by dragging its knobs. Pulling the belt itself moves the knob that's nearest along it, or the earlier in a tie. The slowest belt sets the pace. Tangled lays all four at random, with their knobs at least 6 floor units apart.
 - **Add a dryer** by clicking a belt, slide it along, or click it to take it away. Heavy ink is wet, and smears the poster unless a long belt or a dryer has dried it. A dryer holds back only the wet pieces, so the others overtake them. A belt takes two at most, since two dry any piece. Each stands clear of the belt's ends and of the other, and a ring shows where.
 - **Pull smeared tiles, and print them again.** Reprint, or the key r, pulls all that are on the sheet. A click on one pulls its patch: the smeared tiles that are joined to it side to side.
+- **Have smears pulled as they land,** by the Auto-pull switch or the key a.
 - **Resize the rack,** from 20 bays to 1,000. That's how many tiles can be on their way at once. If a shrinking leaves more than that, the gate waits until there are fewer.
 - **Shoo the parrot,** which now and then sits on a belt and slows it to a crawl. A switch keeps it on its perch, which is clear of even the largest rack.
 - **Zoom in** to see the halftone dots, or click an ink's name to see the poster without it.
@@ -24,6 +25,15 @@ With the whole shop in view, in any window from 320 pixels wide, no sign covers 
 - The cell gets a new tile, as wet as its first. Reprints queue at the gate ahead of all first prints, and behind earlier reprints. Those that are pulled together go in the order in which their spoiled tiles passed the gate.
 - From there a reprint is like any tile, and can smear and be pulled again. Tiles are numbered as they pass the gate, so the numbers can go beyond 24,300.
 - A finished poster lies on the table for 12 seconds. A pull in that time makes it unfinished, and "Time" goes on from where it stopped. When it's finished again, it's announced again, with the number of spoiled tiles, and gets a new 12 seconds. Nothing can be pulled once it's being carried.
+
+## Auto-pull
+- The switch is off when the page opens, and keeps its setting from one poster to the next. It can be flipped at any time.
+- While it's on, a tile that lands smeared is pulled as it lands, just as if you had pulled that one tile. Tiles that land together queue in the order in which they passed the gate. The speed makes no difference.
+- Such a tile counts in "Tiles a second" and "Spoiled", but not in "Printed" or "Smeared". Its belt's card still says "Smearing". If it was the poster's last, the poster isn't finished or announced until the reprint has landed.
+- Turning it on leaves the smears that are on the sheet, and turning it off leaves the reprints that are queued.
+- **It pulls each cell only once while the belts stay as they are.** If that cell smears again, the smear is left on the sheet, where Reprint or a click can pull it. Changing a belt's delay or its dryers, or turning the switch off and on, lets it pull every cell once more. The parrot's visits don't.
+
+**A question for the owner:** is that last rule the one that you want? The ticket asks for every smear to be pulled. But on belts that are left too wet, each reprint smears as the tile before it did and goes back to the head of the queue, so the poster would never be finished. A shop that's left alone has to finish every poster, and that rule was kept.
 
 ## Its limits
 - Nothing is saved, so a reload starts afresh.
