@@ -172,28 +172,10 @@ pub fn Job.pull(edit self, cells: [Cell]) {
   claim has_only_more_tiles(old @line, @line) and identical(@flights, old @flights)
   claim @ledger.first_prints_sent == old @ledger.first_prints_sent
 
-  chosen = Set.of(cells)
-  for tile in 0..@line.released() {
-    invariant every cell: Cell {
-      spec mark = (old @sheet.marks)[cell]
-      if cells.has(cell)
-          and has_smear(mark)
-          and (old @ledger.tiles)[cell] is some(own)
-          and own < tile {
-        @sheet.marks[cell] == blank
-      } else {
-        @sheet.marks[cell] == mark and @ledger.tiles[cell] == (old @ledger.tiles)[cell]
-      }
-    }
-
-    invariant @ledger.reprints.items()
-      == (old @ledger.reprints).items()
-        + @ledger.bin[spoiled..].map(pulled => (old @ledger.cells)[pulled])
-
-    cell = @ledger.cells[tile]
-    if chosen.has(cell) and @ledger.tiles[cell] == tile and has_smear(@sheet.marks[cell]) {
-      @pull_tile(tile)
-    }
+  smeared = cells.filter(cell => has_smear(@sheet.marks[cell]))
+  for tile in smeared.filter_map(cell => @ledger.tiles[cell]).sorted() {
+    // A cell may be given twice.
+    if @ledger.tiles[@ledger.cells[tile]] == tile { @pull_tile(tile) }
   }
 }
 

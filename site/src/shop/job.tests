@@ -77,3 +77,13 @@ test "reprints wait for room in a full rack, and are then the next to pass" {
 
   expect job.ledger.cells[sent..sent + 4] == smeared + [job.ledger.first_prints[sent]]
 }
+
+test "a pull takes each smeared tile once, in the gate's order, whatever cells it's given" {
+  var job = Job(0, 200)
+  run(edit job, Conveyor { pace: 1000 }, 900)
+  smeared = job.ledger.cells.filter(cell => has_smear(job.sheet.marks[cell]))
+  expect 0 < smeared.size < job.sheet.pasted < job.line.released()
+
+  job.pull(tiling.all_cells() + smeared.reversed())
+  expect job.ledger.reprints.into_list() == smeared and job.sheet.smeared == 0
+}
