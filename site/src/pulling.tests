@@ -4,7 +4,7 @@ import ./rules/sheet { blank }
 import ./shop/shop { Shop }
 
 // It hasn't started yet. Its belts lie straight, it has 1,000 bays, and its parrot stays at home.
-fn straight_shop(dryers: Int) -> Shop {
+pub fn straight_shop(dryers: Int) -> Shop {
   var shop = Shop()
   shop.lay_belts(:straight)
   shop.settle(10)
@@ -17,16 +17,16 @@ fn straight_shop(dryers: Int) -> Shop {
   shop
 }
 
-fn run(edit shop: Shop, ticks: Int) {
+pub fn run(edit shop: Shop, ticks: Int) {
   for _ in 0..ticks { shop.tick() }
 }
 
-fn finish(edit shop: Shop) {
+pub fn finish(edit shop: Shop) {
   while not shop.job.is_done() { shop.tick() }
 }
 
 // The shop as the wet run finishes.
-fn wet_run() -> Shop {
+pub fn wet_run() -> Shop {
   var shop = straight_shop(1)
   finish(edit shop)
   expect shop.job.seconds() == 3 * 60 + 31 and counts(shop) == (24_300, 4704, 0)
@@ -34,7 +34,7 @@ fn wet_run() -> Shop {
 }
 
 // The tiles that are printed, smeared and spoiled.
-fn counts(shop: Shop) -> (Int, Int, Int) {
+pub fn counts(shop: Shop) -> (Int, Int, Int) {
   (shop.job.sheet.pasted, shop.job.sheet.smeared, shop.job.ledger.bin.size)
 }
 

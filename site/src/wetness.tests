@@ -15,7 +15,7 @@ fn first_wetness(edition: Size) -> List<Inks> {
   quick = Conveyor { pace: 1000 }
   while job.line.released() < 24_300 {
     sent = job.line.released()
-    job.tick([quick, quick, quick, quick])
+    _ = job.tick([quick, quick, quick, quick])
     for tile in sent..job.line.released() {
       for ink in Ink.all {
         wetness = job.line.riding[Piece { tile, ink }].wetness

@@ -6,7 +6,7 @@ test "the followed tile's story names the pieces that it still lacks" {
   var job = Job(0, 20), stories = List<Text>()
   while job.followed == 0 {
     if stories.last() != story_of_followed(job) { stories.push(story_of_followed(job)) }
-    job.tick([
+    _ = job.tick([
       Conveyor { pace: 500 },
       Conveyor { pace: 1000 },
       Conveyor { pace: 400 },

@@ -183,8 +183,6 @@ fn Job.pull_tile(edit self, tile: Int) {
   proved require 0 <= tile < @line.released() and @ledger.tiles[@ledger.cells[tile]] == tile
   proved require has_smear(@sheet.marks[@ledger.cells[tile]])
 
-  // The smearing stopped when the poster was finished, and doesn't start again with its clock.
-  if @is_done() { @last_smeared_at = [none; 4] }
   @sheet.pull(@ledger.cells[tile])
   @ledger.spoil(tile)
   @line.add_tile()
@@ -196,8 +194,9 @@ pub fn Job.resize_rack(edit self, size: RackSize) {
   @line.resize_rack(size)
 }
 
-// The clock stands still while the poster is done.
-pub fn Job.tick(edit self, conveyors: [Conveyor; 4]) {
+// Returns the cells in which a tile has landed with a smear. The clock stands still while the
+// poster is done.
+pub fn Job.tick(edit self, conveyors: [Conveyor; 4]) -> List<Cell> {
   proved require not @is_done()
   claim terminates
   claim never panics except [clock_ran_out]
@@ -242,6 +241,7 @@ pub fn Job.tick(edit self, conveyors: [Conveyor; 4]) {
     mark_due(@line, @flights.items(), tile) == mark_due(loaded, (old @flights).items(), tile)
   }
 
+  var smears = List<Cell>()
   while @flights.first() is some(flight) and @line.now - flight.left_at >= flight_ticks {
     invariant @sheet.marks.size == tiling.cell_count and are_in_order(@flights.items())
     invariant shows_own_tiles(@sheet, @ledger, @line, @flights.items())
@@ -265,9 +265,12 @@ pub fn Job.tick(edit self, conveyors: [Conveyor; 4]) {
       is_flying(@flights.items(), other) == (other != tile and is_flying(flying, other))
     }
 
+    if has_smear(mark) { smears.push(@ledger.cells[tile]) }
     note_smears(edit @last_smeared_at, mark, @line.now)
     if tile == @followed { @followed = @line.released() }
   }
+
+  smears
 }
 
 proof fn is_not_overdue(line: Line) {
@@ -329,10 +332,10 @@ fn note_smears(edit last_smeared_at: [Int?; 4], mark: Mark, now: Int) {
   }
 }
 
-// Whether this ink has smeared a tile in the last three seconds. The line's clock stops when the
-// poster is done, and so does the smearing.
+pub fn Job.stop_smearing(edit self) { @last_smeared_at = [none; 4] }
+
+// Whether this ink has smeared a tile in the last three seconds.
 pub fn Job.is_smearing(self, ink: Ink) -> Bool {
-  if @is_done() { return false }
   @last_smeared_at[Int(ink)] is some(tick) and @line.now - tick < 3 * ticks_per_second
 }
 

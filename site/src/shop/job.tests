@@ -2,7 +2,7 @@ import shading
 
 fn run(edit job: Job, conveyor: Conveyor, ticks: Int) {
   for _ in 0..ticks {
-    if not job.is_done() { job.tick([conveyor, conveyor, conveyor, conveyor]) }
+    if not job.is_done() { _ = job.tick([conveyor, conveyor, conveyor, conveyor]) }
   }
 }
 

@@ -37,6 +37,7 @@ pub type Shop {
   pub readonly gallery: List<Poster> = [],
   pub readonly admired: Int = 0,
   pub readonly tosses: List<Toss> = [],
+  pub readonly is_auto_pulling: Bool = false,
 }
   // The size that the viewer chose is the one that the gate goes by, from one poster to the next.
   claim @job.line.press.size == @rack_size
@@ -65,12 +66,13 @@ pub type Shop {
   claim every poster in @gallery { poster.smeared == poster.marks.count(has_smear) }
 
   // No pasted tile is lost. It stays on the sheet, until that's hung up and a blank one is begun,
-  // unless it's smeared and the viewer pulls it.
+  // unless it's smeared and the viewer pulls it. Auto-pull takes a tile only as it lands.
   claim every method except [belt, pull, pull_all, pull_patch] {
     if @job.edition == old @job.edition {
-      @job.ledger.bin == old @job.ledger.bin and every cell, mark in old @job.sheet.marks {
-        mark == blank or @job.sheet.marks[cell] == mark
-      }
+      (old @is_auto_pulling or @job.ledger.bin == old @job.ledger.bin)
+        and every cell, mark in old @job.sheet.marks {
+          mark == blank or @job.sheet.marks[cell] == mark
+        }
     }
   }
 
@@ -149,6 +151,8 @@ pub fn Shop.resize_rack(edit self, size: RackSize) {
   @job.resize_rack(size)
 }
 
+pub fn Shop.set_auto_pull(edit self, is_on: Bool) { @is_auto_pulling = is_on }
+
 // Whether there's a smeared tile on the sheet, and that isn't yet being carried off.
 pub fn Shop.can_pull(self) -> Bool {
   claim result
@@ -192,7 +196,7 @@ fn Shop.pull(edit self, cells: [Cell]) {
   if @job.ledger.bin.size == spoiled { return }
 
   @admired = 0
-  @tosses.push(Toss { cells: @job.ledger.bin[spoiled..].map(tile => @job.ledger.cells[tile]) })
+  toss.throw(edit @tosses, @job.ledger.bin[spoiled..].map(tile => @job.ledger.cells[tile]))
 }
 
 // Each `seed` gives another tangle.
@@ -232,14 +236,24 @@ pub fn Shop.tick(edit self) {
   // This closes the bays that have emptied since the rack shrank.
   @job.resize_rack(@rack_size)
   proof job.is_done_when_all_have_landed(@job)
-  sent = @job.line.released()
-  if @job.is_done() { @admire() } else { @job.tick(conveyors) }
-  if @job.line.released() > sent { @gate_opening = 1 }
+  if @job.is_done() { @admire() } else { @work(conveyors) }
 
   if @ticks % ticks_per_second == 0 {
     @tallies.push_back(@job.landed())
     if @tallies.size > 11 { @tallies.pop_front() }
   }
+}
+
+fn Shop.work(edit self, conveyors: [Conveyor; 4]) {
+  proved require not @job.is_done()
+
+  sent = @job.line.released()
+  smears = @job.tick(conveyors)
+  if @job.line.released() > sent { @gate_opening = 1 }
+  if @is_auto_pulling { @pull(smears) }
+
+  // The line's clock stops here, and a later pull mustn't bring the smearing back with it.
+  if @job.is_done() { @job.stop_smearing() }
 }
 
 fn Shop.admire(edit self) {

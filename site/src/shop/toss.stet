@@ -9,6 +9,15 @@ const slowest: F32 = 1.6
 
 pub data Toss { cells: List<Cell>, seconds: F32 = 0 }
 
+// Each toss is drawn by itself, so tiles that are pulled between the same two frames share one.
+pub fn throw(edit tosses: List<Toss>, take cells: List<Cell>) {
+  if tosses.last() is some(last) and last.seconds == 0 {
+    tosses[tosses.size - 1].cells.append(cells)
+  } else {
+    tosses.push(Toss { cells })
+  }
+}
+
 pub fn Toss.is_over(self) -> Bool { @seconds >= slowest }
 
 // About how many haven't yet come down.

@@ -1,0 +1,138 @@
+// These tests have a whole shop pull its smears as they land.
+import ./pulling { counts, finish, run, straight_shop, wet_run }
+import ./rules/pieces { Ink }
+import ./rules/sheet { blank, has_smear }
+import ./shop/shop { Shop }
+
+// This is what each card's + button does.
+fn add_dryers(edit shop: Shop) {
+  for ink in Ink.all {
+    place = shop.belt(ink).roomiest_place()
+    expect shop.belt(ink).add_dryer(place)
+  }
+}
+
+fn mended_line() -> Shop {
+  var shop = straight_shop(0)
+  run(edit shop, 60 * 60)
+  for _ in 0..2 { add_dryers(edit shop) }
+  expect counts(shop) == (6294, 5773, 0) and not shop.is_auto_pulling
+  shop
+}
+
+fn is_smearing(shop: Shop) -> Bool { Ink.all.any(ink => shop.job.is_smearing(ink)) }
+
+test "on a mended line, the switch pulls the wet tiles that were on their way, and no others" {
+  set_time_limit(2m)
+  var shop = mended_line()
+  (marks, rate) = (copy shop.job.sheet.marks, shop.tiles_per_second())
+  shop.set_auto_pull(true)
+  expect counts(shop) == (6294, 5773, 0)
+
+  run(edit shop, 60)
+  expect counts(shop) == (6294, 5773, 120) and shop.job.sheet.marks == marks
+  expect shop.tiles_per_second() == rate
+  run(edit shop, 3 * 60)
+  expect is_smearing(shop)
+
+  finish(edit shop)
+  expect shop.job.seconds() == 3 * 60 + 37 and counts(shop) == (24_300, 5773, 564)
+}
+
+test "the switch and one Reprint leave the mended line's poster clean" {
+  set_time_limit(2m)
+  var shop = mended_line()
+  shop.set_auto_pull(true)
+  shop.pull_all()
+  while not shop.job.is_done() {
+    shop.tick()
+    expect shop.job.sheet.smeared == 0
+  }
+
+  expect shop.job.seconds() == 4 * 60 + 25 and counts(shop) == (24_300, 0, 6337)
+  expect shop.job.line.released() == 30_637
+  run(edit shop, 14 * 60)
+  expect shop.gallery[0].smeared == 0
+}
+
+test "turning the switch off leaves the reprints that it has queued" {
+  set_time_limit(2m)
+  var shop = mended_line()
+  shop.set_auto_pull(true)
+  run(edit shop, 60)
+  shop.set_auto_pull(false)
+  finish(edit shop)
+  expect shop.job.seconds() == 3 * 60 + 33 and counts(shop) == (24_300, 6217, 120)
+}
+
+test "a poster whose last tiles are pulled as they land isn't finished until their reprints are" {
+  set_time_limit(2m)
+  var shop = straight_shop(1)
+  run(edit shop, 210 * 60)
+  expect counts(shop) == (24_150, 4554, 0) and shop.job.ledger.queued(0) is none
+  add_dryers(edit shop)
+  shop.set_auto_pull(true)
+  while shop.job.ledger.bin.size < 150 { shop.tick() }
+  expect shop.job.seconds() == 3 * 60 + 31 and counts(shop) == (24_150, 4554, 150)
+  expect is_smearing(shop) and shop.admired == 0
+
+  finish(edit shop)
+  expect shop.job.seconds() == 3 * 60 + 41 and counts(shop) == (24_300, 4554, 150)
+}
+
+test "the switch leaves a poster that's on the table, and stays on for the next" {
+  set_time_limit(2m)
+  var shop = wet_run()
+  add_dryers(edit shop)
+  shop.set_auto_pull(true)
+  run(edit shop, 14 * 60 - 1)
+  expect counts(shop) == (24_300, 4704, 0)
+  shop.tick()
+  expect shop.gallery[0].smeared == 4704 and shop.is_auto_pulling
+}
+
+test "with two dryers on each belt, the switch has nothing to pull" {
+  set_time_limit(2m)
+  var shop = straight_shop(0)
+  for _ in 0..2 { add_dryers(edit shop) }
+  shop.set_auto_pull(true)
+  finish(edit shop)
+  expect shop.job.seconds() == 3 * 60 + 32 and counts(shop) == (24_300, 0, 0)
+}
+
+test "the switch does what pulling each tile by hand would, in the gate's order" {
+  set_time_limit(2m)
+  var shop = mended_line()
+  var by_hand = copy shop.job, was_out_of_order = false
+  shop.set_auto_pull(true)
+  conveyors = [
+    shop.conveyor(:cyan), shop.conveyor(:magenta), shop.conveyor(:yellow), shop.conveyor(:black),
+  ]
+
+  for _ in 0..10 * 60 {
+    flying = by_hand.flights.map(flight => flight.tile)
+    _ = by_hand.tick(conveyors)
+    landed = flying.filter(tile => by_hand.sheet.marks[by_hand.ledger.cells[tile]] != blank)
+    smeared = landed.filter(tile => has_smear(by_hand.sheet.marks[by_hand.ledger.cells[tile]]))
+    if smeared != smeared.sorted() { was_out_of_order = true }
+    for cell in smeared.sorted().map(tile => by_hand.ledger.cells[tile]) { by_hand.pull([cell]) }
+
+    shop.tick()
+    expect shop.job.ledger == by_hand.ledger and shop.job.sheet == by_hand.sheet
+  }
+
+  expect was_out_of_order and by_hand.ledger.bin.size == 564
+}
+
+test "the tiles that are pulled in one frame fly to the bin together, however many ticks it has" {
+  set_time_limit(2m)
+  var shop = mended_line()
+  shop.set_auto_pull(true)
+  for _ in 0..2 {
+    shop.settle(0.1)
+    run(edit shop, 60)
+  }
+
+  pulled = shop.job.ledger.bin.map(tile => shop.job.ledger.cells[tile])
+  expect shop.tosses.map(toss => toss.cells) == [pulled[..120].list(), pulled[120..].list()]
+}
