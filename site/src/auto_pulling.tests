@@ -1,4 +1,5 @@
 // These tests have a whole shop pull its smears as they land.
+import shading { vec2 }
 import ./pulling { counts, finish, run, straight_shop, wet_run }
 import ./rules/pieces { Ink }
 import ./rules/sheet { blank, has_smear }
@@ -16,7 +17,7 @@ fn mended_line() -> Shop {
   var shop = straight_shop(0)
   run(edit shop, 60 * 60)
   for _ in 0..2 { add_dryers(edit shop) }
-  expect counts(shop) == (6294, 5773, 0) and not shop.is_auto_pulling
+  expect counts(shop) == (6294, 5773, 0) and not shop.auto_pull.is_on
   shop
 }
 
@@ -88,7 +89,7 @@ test "the switch leaves a poster that's on the table, and stays on for the next"
   run(edit shop, 14 * 60 - 1)
   expect counts(shop) == (24_300, 4704, 0)
   shop.tick()
-  expect shop.gallery[0].smeared == 4704 and shop.is_auto_pulling
+  expect shop.gallery[0].smeared == 4704 and shop.auto_pull.is_on
 }
 
 test "with two dryers on each belt, the switch has nothing to pull" {
@@ -135,4 +136,73 @@ test "the tiles that are pulled in one frame fly to the bin together, however ma
 
   pulled = shop.job.ledger.bin.map(tile => shop.job.ledger.cells[tile])
   expect shop.tosses.map(toss => toss.cells) == [pulled[..120].list(), pulled[120..].list()]
+}
+
+// This fails, where `finish` would wait for ever.
+fn finish_within(edit shop: Shop, minutes: Int) {
+  while not shop.job.is_done() {
+    shop.tick()
+    expect shop.job.seconds() < minutes * 60
+  }
+}
+
+test "left alone on wet belts, the switch pulls each smear once, and every poster is finished" {
+  set_time_limit(4m)
+  var shop = straight_shop(1), without = straight_shop(1)
+  shop.set_auto_pull(true)
+
+  // The fifth poster's smears are in the same cells as the first's.
+  for _ in 0..5 {
+    finish_within(edit shop, 8)
+    finish(edit without)
+    expect shop.job.sheet == without.job.sheet
+    expect shop.job.ledger.bin.size == without.job.sheet.smeared > 0
+    run(edit shop, 14 * 60)
+    run(edit without, 14 * 60)
+  }
+}
+
+test "the parrot's visits don't have a cell pulled again" {
+  set_time_limit(4m)
+  var shop = straight_shop(0)
+  shop.parrot.set_loose(true)
+  shop.set_auto_pull(true)
+  finish_within(edit shop, 15)
+  pulled = shop.job.ledger.bin.map(tile => shop.job.ledger.cells[tile])
+  expect Set.of(pulled).size == pulled.size > 19_000
+}
+
+// The switch has been on for so long that reprints are landing with smears, and being left.
+fn smearing_again() -> Shop {
+  var shop = straight_shop(0)
+  shop.set_auto_pull(true)
+  while shop.job.sheet.smeared < 100 { shop.tick() }
+  shop
+}
+
+test "when the belts are mended, the wet reprints that were on their way are pulled too" {
+  set_time_limit(2m)
+  var shop = smearing_again()
+  for _ in 0..2 { add_dryers(edit shop) }
+  left = shop.job.sheet.smeared
+  finish(edit shop)
+  expect shop.job.sheet.smeared == left
+}
+
+type Change = add_dryer | move_knob | flip_twice | resize_rack
+
+test "any change to a belt, or turning the switch off and on, lets it pull a cell again" {
+  set_time_limit(2m)
+  var shop = smearing_again()
+  change = each(Change.all)
+  match change {
+    :add_dryer => expect shop.belt(:black).add_dryer(60_000)
+    :move_knob => shop.belt(:cyan).move_roller(1, vec2(67, 30))
+    :flip_twice => for is_on in [false, true] { shop.set_auto_pull(is_on) }
+    :resize_rack => shop.resize_rack(980)
+  }
+
+  left = shop.job.sheet.smeared
+  run(edit shop, 3 * 60)
+  expect (shop.job.sheet.smeared == left) == (change != :resize_rack)
 }

@@ -5,6 +5,7 @@ import ../rules/pieces { Ink }
 import ../rules/press { RackSize }
 import ../rules/sheet { blank, has_lost_only_smears, has_smear }
 import ../rules/trip { BeltPlace, Conveyor, slowest_pace, ticks_per_second }
+import ./auto_pull { AutoPull }
 import ./belt { Belt, delay_at }
 import ./gallery { Poster }
 import ./job { Job }
@@ -37,7 +38,7 @@ pub type Shop {
   pub readonly gallery: List<Poster> = [],
   pub readonly admired: Int = 0,
   pub readonly tosses: List<Toss> = [],
-  pub readonly is_auto_pulling: Bool = false,
+  pub readonly auto_pull: AutoPull = AutoPull(false),
 }
   // The size that the viewer chose is the one that the gate goes by, from one poster to the next.
   claim @job.line.press.size == @rack_size
@@ -69,7 +70,7 @@ pub type Shop {
   // unless it's smeared and the viewer pulls it. Auto-pull takes a tile only as it lands.
   claim every method except [belt, pull, pull_all, pull_patch] {
     if @job.edition == old @job.edition {
-      (old @is_auto_pulling or @job.ledger.bin == old @job.ledger.bin)
+      (old @auto_pull.is_on or @job.ledger.bin == old @job.ledger.bin)
         and every cell, mark in old @job.sheet.marks {
           mark == blank or @job.sheet.marks[cell] == mark
         }
@@ -137,6 +138,11 @@ pub fn Shop.conveyor(self, ink: Ink) -> Conveyor {
   Conveyor { pace, dryers: @belt(ink).dryers }
 }
 
+// How the viewer has set the belts up. This leaves out the parrot, which comes and goes by itself.
+fn Shop.setup(self) -> List<Conveyor> {
+  Ink.all.map(ink => Conveyor { pace: @belt(ink).usual_pace(), dryers: @belt(ink).dryers })
+}
+
 pub fn Shop.delay(self, ink: Ink) -> F64 { delay_at(@conveyor(ink).pace) }
 
 // Whether this ink's belt takes clearly the longest, and so keeps the others waiting.
@@ -151,7 +157,7 @@ pub fn Shop.resize_rack(edit self, size: RackSize) {
   @job.resize_rack(size)
 }
 
-pub fn Shop.set_auto_pull(edit self, is_on: Bool) { @is_auto_pulling = is_on }
+pub fn Shop.set_auto_pull(edit self, is_on: Bool) { @auto_pull = AutoPull(is_on) }
 
 // Whether there's a smeared tile on the sheet, and that isn't yet being carried off.
 pub fn Shop.can_pull(self) -> Bool {
@@ -250,7 +256,7 @@ fn Shop.work(edit self, conveyors: [Conveyor; 4]) {
   sent = @job.line.released()
   smears = @job.tick(conveyors)
   if @job.line.released() > sent { @gate_opening = 1 }
-  if @is_auto_pulling { @pull(smears) }
+  if @auto_pull.is_on { @pull(@auto_pull.pick(smears, @setup())) }
 
   // The line's clock stops here, and a later pull mustn't bring the smearing back with it.
   if @job.is_done() { @job.stop_smearing() }
@@ -266,6 +272,7 @@ fn Shop.admire(edit self) {
   @gallery.push(Poster.of(@job))
   if @gallery.size > gallery.hooks { _ = @gallery.remove(0) }
   @job = Job(@job.edition + 1, @rack_size)
+  @auto_pull = AutoPull(@auto_pull.is_on)
   @tallies.clear()
   @tosses.clear()
   @admired = 0
