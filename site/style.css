@@ -32,6 +32,16 @@ main { display: grid; grid-template: auto minmax(0, 1fr) auto / minmax(0, 1fr); 
 .figures dt { font-size: 0.75rem; color: var(--muted-foreground); white-space: nowrap; }
 .figures dd { margin: 0; font-size: 1.15rem; font-weight: 600; white-space: nowrap; }
 
+/* Its words are above it, as a figure's are, since the heading has little width to spare. */
+.auto-pull {
+  display: flex;
+  flex-direction: column-reverse;
+  align-items: center;
+  gap: 0.25rem;
+  font-size: 0.75rem;
+  white-space: nowrap;
+}
+
 .stage { position: relative; overflow: hidden; border-block: 1px solid #26343e; }
 .stage canvas { position: absolute; inset: 0; width: 100%; height: 100%; touch-action: none; }
 .stage canvas:focus-visible { outline-offset: -2px; }
@@ -116,13 +126,19 @@ main { display: grid; grid-template: auto minmax(0, 1fr) auto / minmax(0, 1fr); 
 .help li + li { margin-top: 0.4rem; }
 .help .shortcuts { font-size: 0.85rem; }
 
-@media (max-width: 960px) {
+@media (max-width: 1000px) {
   .masthead { column-gap: 0.6rem; }
   .figures { gap: 0.8rem; }
 }
 
 @media (max-width: 900px) {
   .magnifier { display: none; }
+}
+
+@media (max-width: 820px) {
+  .masthead hgroup { flex-basis: 10rem; }
+  .masthead h1 { font-size: 1.2rem; }
+  .figures dd { font-size: 0.9rem; }
 }
 
 @media (max-width: 700px) {
@@ -134,11 +150,8 @@ main { display: grid; grid-template: auto minmax(0, 1fr) auto / minmax(0, 1fr); 
   .belt { padding-inline: 0; }
   .belt .icon { min-width: 0; width: 1.2rem; }
   .masthead { padding: 0.4rem 0.7rem; column-gap: 0.5rem; }
-  .masthead hgroup { flex-basis: 10rem; }
-  .masthead h1 { font-size: 1.2rem; }
   .masthead .reprint { padding-inline: 0.4rem; font-size: 0.8rem; }
   .figures { order: 1; width: 100%; gap: 0; justify-content: space-between; }
-  .figures dd { font-size: 0.9rem; }
   .sign { font-size: 0.6rem; }
 }
 
@@ -150,6 +163,7 @@ main { display: grid; grid-template: auto minmax(0, 1fr) auto / minmax(0, 1fr); 
 
 @media (max-width: 380px) {
   .belts { grid-template-columns: 1fr 1fr; row-gap: 0.6rem; }
+  .auto-pull { order: 2; flex-direction: row; gap: 0.5rem; }
 }
 
 /* A short window scrolls, so that the controls don't squeeze the shop out. */

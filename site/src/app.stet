@@ -48,6 +48,7 @@ view Page() {
     <header class="masthead">
       <readouts.Title/>
       <readouts.Figures/>
+      <controls.AutoPull/>
       <controls.Reprint/>
       <controls.Magnifier/>
       <help.Help/>

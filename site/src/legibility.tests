@@ -134,8 +134,43 @@ fn expect_whole_reprint_button(page: Visit, width: Int, height: Int) {
   expect_apart(page.tab.bounding_boxes(css(".masthead > :is(hgroup, dl, button), canvas")))
 }
 
+// A window that's too short for the bench scrolls down to it.
+fn expect_whole_controls(page: Visit, width: Int, height: Int) {
+  window = BoundingBox { x: 0.0, y: 0.0, width: F64(width), height: F64(height) }
+  whole_page = if height > 520 { window } else { page.tab.bounding_box(css("main")) }
+  switch = page.tab.bounding_box(css(".auto-pull"))
+  expect is_within(switch, window) and is_within(page.tab.bounding_box("Auto-pull"), switch)
+
+  controls = page.tab.bounding_boxes(css("h1, .figures, button, label, canvas"))
+  expect controls.size > 25 and controls.filter(box => not is_within(box, whole_page)) == []
+  expect_apart(controls)
+  expect not page.tab.overflows_horizontally(css("html, button, label"))
+  expect page.tab.bounding_box(css("h1")).height < 30.0  // It's on one line.
+}
+
+test "Auto-pull and its label are whole, and so are all the other controls" {
+  set_time_limit(8m)
+  var page = visit()
+
+  // The figures are at their widest by now.
+  page.tab.click("Straight")
+  for ink in ["cyan", "magenta", "yellow", "black"] { page.tab.click("Remove a {ink} dryer") }
+  page.tab.click("10×")
+  wait(15s)
+  page.tab.click("Pause")
+  expect page.tab.texts(css("dd"))[..2].map(figure => figure.size) == [16, 6]
+  for (width, height) in usual_windows + widths.map(width => (width, 800)) {
+    page.resize(width, height)
+    expect_whole_controls(page, width, height)
+  }
+}
+
 // These are on both sides of each size at which the style sheet changes.
-const widths = [320, 345, 380, 381, 420, 470, 471, 568, 700, 701, 900, 901, 960, 961, 1300, 2400]
+const widths = [
+  320, 345, 380, 381, 420, 470, 471, 568, 700, 701, 820, 821, 900, 901, 960, 961, 1000, 1001, 1300,
+  2400,
+]
+
 const heights = [100, 240, 320, 520, 521, 600, 740, 1000, 1400]
 
 // The cards are at their fullest, the bin has a sign, and the parrot is on the belt whose name is

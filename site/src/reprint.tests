@@ -29,12 +29,12 @@ fn wet_run() -> Visit {
 }
 
 // "Printed", "Smeared" and "Time".
-fn figures(page: Visit) -> List<Text> {
+pub fn figures(page: Visit) -> List<Text> {
   all = page.tab.texts(css("dd"))
   [all[0], all[1], all[3]]
 }
 
-fn finish(page: Visit) {
+pub fn finish(page: Visit) {
   page.tab.click("10×")
   expect becomes_true(30s, () => figures(page)[0] == "24,300 of 24,300")
   page.tab.click("Pause")
@@ -45,13 +45,14 @@ fn cell(page: Visit, column: F32, row: F32) -> Vec2 {
   page.viewpoint.poster().top_left + vec2(column + 0.5, row + 0.5) * (75.0 / 135.0)
 }
 
+// Over the sketch's darkest blue lines, the tint has only 15 more red than green.
 fn is_tinted(page: Visit, point: Vec2) -> Bool {
   color = page.color_at(point)
-  color.b > 200 and color.r > color.g + 15 and color.b > color.r
+  color.b > 200 and color.r >= color.g + 15 and color.b > color.r
 }
 
 // Looks at 20 points in the bin, about this far from its near end.
-fn scraps_seen(page: Visit, level: F32) -> Int {
+pub fn scraps_seen(page: Visit, level: F32) -> Int {
   corner = plan.bin.top_left + vec2(2, plan.bin.size.y - 2 - level)
   points = List.filled_by(20, k => corner + vec2(F32(k % 5) * 0.5, F32(k / 5) * -0.5))
   points.count(point => is_colorful(page, point))
@@ -62,7 +63,7 @@ fn is_colorful(page: Visit, point: Vec2) -> Bool {
 }
 
 // The newest comes first.
-fn announcement(page: Visit) -> Text {
+pub fn announcement(page: Visit) -> Text {
   toast = page.tab.texts(css(".toast")).first() else panic("there's no toast")
   toast.replace(" ×", "")  // That's its button.
 }
@@ -188,7 +189,7 @@ test "a click pulls a patch, with the inks hidden, in a tall window and zoomed i
 }
 
 // The first poster has been smearing for a while, and is paused. So is a shop that's just like it.
-fn smearing() -> (Visit, Shop) {
+pub fn smearing() -> (Visit, Shop) {
   var page = visit(), shop = Shop.opened()
   page.tab.click("Parrot")
   shop.parrot.set_loose(false)
@@ -207,15 +208,18 @@ fn smearing() -> (Visit, Shop) {
 
 // Every 97th cell, apart from those that a tile is flying over.
 fn cells_in_plain_view(page: Visit, shop: Shop) -> List<Cell> {
+  not_flown_over(page, shop, tiling.all_cells().filter(at => at % 97 == 0))
+}
+
+pub fn not_flown_over(page: Visit, shop: Shop, among: [Cell]) -> List<Cell> {
   (camera, poster) = (page.viewpoint.camera(), page.viewpoint.poster())
   lens = Lens { camera, pixel: 0.2, plates: vec4(1, 1, 1, 1), time: 0, poster }
   flying =
     shop.job.flights.map(flight => printing.place_of(flight, shop.job, lens) - poster.top_left)
-  sample = tiling.all_cells().filter(at => at % 97 == 0)
-  sample.filter(at => flying.all(tile => (tile - tiling.center_of(at)).length() > 1.5))
+  among.filter(at => flying.all(tile => (tile - tiling.center_of(at)).length() > 1.5))
 }
 
-fn tinted_cells(page: Visit, among: [Cell]) -> List<Cell> {
+pub fn tinted_cells(page: Visit, among: [Cell]) -> List<Cell> {
   among.filter(at => is_tinted(page, page.viewpoint.poster().top_left + tiling.center_of(at)))
 }
 

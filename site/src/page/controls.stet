@@ -109,6 +109,18 @@ view Clock() {
   </div>
 }
 
+pub view AutoPull() {
+  <label class="auto-pull" data-tip="Pull each smeared tile as it lands">
+    <input
+      type="checkbox"
+      role="switch"
+      checked={state.shop.auto_pull.is_on}
+      on.change={state.set_auto_pull(checked)}
+    />
+    "Auto-pull"
+  </label>
+}
+
 pub view Reprint() {
   <button
     class="primary small reprint"

@@ -5,11 +5,12 @@ import widgets/shortcuts { Command }
 import ../rules/pieces { Ink }
 import ./state
 
-type Action = pause | reprint | shoo | plate(Ink) | help
+type Action = pause | reprint | auto_pull | shoo | plate(Ink) | help
 
 const commands: List<Command<Action>> = [
   Command { id: Action.pause, label: "Pause or play", keys: "p" },
   Command { id: Action.reprint, label: "Reprint every smeared tile", keys: "r" },
+  Command { id: Action.auto_pull, label: "Turn Auto-pull on or off", keys: "a" },
   Command { id: Action.shoo, label: "Shoo the parrot", keys: "s" },
   Command { id: Action.plate(:cyan), label: "Hide or show cyan", keys: "c" },
   Command { id: Action.plate(:magenta), label: "Hide or show magenta", keys: "m" },
@@ -26,6 +27,7 @@ pub fn press_key(event: KeyEvent) {
   match action {
     :pause => state.toggle_pause()
     :reprint => state.pull_all()
+    :auto_pull => state.set_auto_pull(not state.shop.auto_pull.is_on)
     :shoo => _ = state.tap(:parrot)
     :plate(ink) => state.toggle_plate(ink)
     :help => @is_open = true
@@ -59,6 +61,12 @@ pub view Help() {
           "bin, and their cells are tinted until the reprints land. Those go to the front of the "
           "queue, so dry the ink first. A finished poster can be mended for 12 seconds, until "
           "it's carried off."
+        </li>
+        <li>
+          <b>"Auto-pull "</b>
+          "pulls each smeared tile as it lands, but not those that are already on the sheet. If a "
+          "cell smears again and you haven't changed a belt or a dryer since, it leaves that "
+          "smear, so that the poster still gets finished."
         </li>
         <li><b>"The parrot "</b>"slows any belt that it sits on. Click it to send it home."</li>
         <li>

@@ -77,6 +77,8 @@ pub fn pull_all() { @shop.pull_all() }
 
 pub fn pull_patch(start: Cell) { @shop.pull_patch(start) }
 
+pub fn set_auto_pull(is_on: Bool) { @shop.set_auto_pull(is_on) }
+
 pub fn look(motion: Motion) { @viewpoint.follow(motion) }
 
 // Zooms about the middle of the canvas.
