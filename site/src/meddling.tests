@@ -4,7 +4,7 @@ import shading { vec2 }
 import ./rules/pieces { Ink, Piece }
 import ./rules/press { RackSize }
 import ./rules/sheet { blank, is_smeared }
-import ./rules/trip { Conveyor, Trip }
+import ./rules/trip { BeltPlace, Conveyor, Trip }
 import ./scene/belts { Cargo }
 import ./shop/handles { Handle }
 import ./shop/layouts { Layout }
@@ -38,7 +38,8 @@ fn meddle(edit shop: Shop, meddling: Meddling) {
 // which each of those tiles should land. `allowed` is the most tiles that may be on their way, and
 // the tiles from `since_resize` on have been released since the rack's size was last changed.
 // `passed` has the cells that have passed the gate, `queue` those that should follow, of which the
-// first `reprints` are that, and `spoiled` the tiles that have been pulled.
+// first `reprints` are that, and `spoiled` the tiles that have been pulled. `auto_pulled` has the
+// cells that the switch has pulled since the belts were last different from `setup`.
 type Inspector {
   shop: Shop,
   trips: Map<Piece, Trip> = Map(),
@@ -49,6 +50,9 @@ type Inspector {
   queue: Deque<Cell> = Deque(),
   reprints: Int = 0,
   spoiled: Set<Int> = Set(),
+  is_switch_on: Bool = false,
+  auto_pulled: Set<Cell> = Set(),
+  setup: List<(Int, List<BeltPlace>)> = [],
 }
 
 fn Inspector.new(take shop: Shop) -> Inspector {
@@ -62,7 +66,7 @@ fn Inspector.new(take shop: Shop) -> Inspector {
 fn Inspector.open_books(edit self) {
   (order, sent) = (tiling.order(tiling.pattern_of(@shop.job.edition)), @shop.job.line.released())
   (@passed, @queue) = (order[..sent].list(), Deque.of(order[sent..].list()))
-  (@reprints, @spoiled) = (0, Set())
+  (@reprints, @spoiled, @auto_pulled) = (0, Set(), Set())
 }
 
 fn Inspector.adopt_tiles(edit self, from: Int = 0) {
@@ -98,17 +102,41 @@ fn Inspector.pull(edit self, click: Cell?) {
     Set.of(tiling.all_cells().filter(cell => marks[cell] != blank and marks[cell] != 0x01_01_01_01))
   var pulled = if click is some(cell) { patch_of(cell, smeared) } else { smeared }
   if admired >= 12 * 60 { pulled.clear() }
-  for tile, cell in @passed {
-    if not pulled.has(cell) or not @spoiled.add(tile) { continue }
+  for tile, cell in copy @passed {
+    if not pulled.has(cell) or @spoiled.has(tile) { continue }
     marks[cell] = blank
-    @queue.insert(@reprints, cell)
-    @reprints += 1
+    @spoil(tile)
   }
 
   if click is some(cell) { @shop.pull_patch(cell) } else { @shop.pull_all() }
   expect @shop.job.sheet.marks == marks and @shop.tiles_per_second() == rate
   expect @shop.admired == if pulled.is_empty() { admired } else { 0 }
   @audit()
+}
+
+fn Inspector.spoil(edit self, tile: Int) {
+  expect @spoiled.add(tile)
+  @queue.insert(@reprints, @passed[tile])
+  @reprints += 1
+}
+
+fn Inspector.flip_switch(edit self) {
+  @is_switch_on = not @is_switch_on
+  @auto_pulled.clear()
+  @shop.set_auto_pull(@is_switch_on)
+  @audit()
+}
+
+// These tiles have just come down, and the wet ones may have been pulled.
+fn Inspector.check_auto_pulls(edit self, landed: [Int]) {
+  setup = @shop.belts.map(belt => (Int(belt.usual_pace()), belt.dryers)).list()
+  if setup != @setup { (@setup, @auto_pulled) = (setup, Set()) }
+  for tile in landed.sorted() {
+    :printed(_, used) = @shop.job.line.press.tiles[tile] else panic("it has been printed")
+    is_wet = used.any(shelf => shelf is some(arrival) and arrival.wetness > 250)
+    if @is_switch_on and is_wet and @auto_pulled.add(@passed[tile]) { @spoil(tile) }
+    expect (@shop.job.sheet.marks[@passed[tile]] == blank) == @spoiled.has(tile)
+  }
 }
 
 fn patch_of(start: Cell, smeared: Set<Cell>) -> Set<Cell> {
@@ -136,6 +164,7 @@ fn Inspector.tick(edit self) {
   if @shop.job.is_done() { return @tick_at_table() }
 
   (sent, room) = (@shop.job.line.released(), max(@shop.rack_size - @on_their_way(), 0))
+  landing = @shop.job.flights.filter(flight => flight.left_at + 139 == @shop.job.line.now)
   @shop.settle(1.0 / 60)
   @shop.tick()
   expect @shop.job.line.released() - sent <= room
@@ -145,6 +174,7 @@ fn Inspector.tick(edit self) {
     expect @shop.job.ledger.cells[tile] == @passed[tile]
   }
 
+  @check_auto_pulls(landing.map(flight => flight.tile))
   @advance_trips()
   @adopt_tiles(from: sent)
   @check_landings()
@@ -178,11 +208,11 @@ fn Inspector.check_landings(edit self) {
   for tile, tick in copy @due {
     mark = job.sheet.marks[job.ledger.cells[tile]]
     has_landed = tick == job.line.now and Ink.all.all(ink => @trips[Piece { tile, ink }].is_over())
-    expect (mark != blank) == has_landed
+    expect (mark != blank or @spoiled.has(tile)) == has_landed
     if not has_landed { continue }
     for ink in Ink.all {
       trip = @trips.swap_remove(Piece { tile, ink }) else panic("it has four pieces")
-      expect is_smeared(mark, ink) == (trip.wetness > 250)
+      if not @spoiled.has(tile) { expect is_smeared(mark, ink) == (trip.wetness > 250) }
     }
 
     _ = @due.swap_remove(tile)
@@ -295,13 +325,14 @@ test "changes as a poster is finished, lies on the table and is replaced lose no
 }
 
 // A click is aimed at the cell of a tile that has passed the gate, since that may be smeared.
-type Pull = reprint | click(tile: u16)
+type Pull = reprint | click(tile: u16) | flip_switch
 type Pulls = List<(Pull, Meddling, u8)> where it.size <= 8
 
 fn Inspector.follow_pulls(edit self, pulls: Pulls) {
   for (pull, meddling, ticks) in pulls {
     match pull {
       :reprint => @pull(none)
+      :flip_switch => @flip_switch()
       :click(tile) => @pull(@passed.get(Int(tile) * 97 % max(@passed.size, 1)) else 0)
     }
 
@@ -319,6 +350,22 @@ test "pulls among other changes lose nothing, and reprints keep their order" (pu
 
   // This is long enough for reprints to land, and be pulled in their turn.
   for _ in 0..15 * 60 { inspector.tick() }
+  inspector.follow_pulls(pulls)
+  inspector.audit()
+}
+
+test "with the switch on, other changes lose nothing, and reprints keep their order" (
+  pulls: Pulls,
+) {
+  set_time_limit(10m)
+  var shop = Shop()
+  for ink in Ink.all { shop.belt(ink).remove_dryer(0) }
+  var inspector = Inspector(run_until(shop, smearing => smearing.job.sheet.smeared > 100))
+  inspector.flip_switch()
+  inspector.follow_pulls(pulls)
+
+  // This is long enough for the switch's reprints to land, and be left.
+  for _ in 0..20 * 60 { inspector.tick() }
   inspector.follow_pulls(pulls)
   inspector.audit()
 }
