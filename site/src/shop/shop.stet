@@ -1,11 +1,11 @@
 // The whole print shop: its four belts, its rack, and the poster that it's working on.
 import shading { saturate }
-import ../rules/line { has_become, has_kept_to_rack }
+import ../rules/line { has_become, has_kept_to_rack, has_only_more_tiles }
 import ../rules/pieces { Ink }
 import ../rules/press { RackSize }
 import ../rules/sheet { blank, has_lost_only_smears, has_smear }
 import ../rules/trip { BeltPlace, Conveyor, slowest_pace, ticks_per_second }
-import ./auto_pull { AutoPull }
+import ./auto_pull { AutoPull, Setup }
 import ./belt { Belt, delay_at }
 import ./gallery { Poster }
 import ./job { Job }
@@ -91,6 +91,14 @@ pub type Shop {
     }
   }
 
+  // Only the viewer flips the switch, so it keeps its setting from one poster to the next.
+  claim every method except [belt, set_auto_pull] { @auto_pull.is_on == old @auto_pull.is_on }
+
+  // With each new poster, it forgets which cells it has pulled.
+  claim every method except [belt] {
+    @job.edition == old @job.edition or @auto_pull.has_pulled_none()
+  }
+
   // Nothing comes off a poster that has had its 12 seconds on the table.
   claim every method except [belt] {
     if old @admired >= 12 * ticks_per_second and @job.edition == old @job.edition {
@@ -99,6 +107,8 @@ pub type Shop {
   }
 
 pub fn Shop.new() -> Shop {
+  claim not result.auto_pull.is_on
+
   belts = [
     first_belt(:cyan, 79_000), first_belt(:magenta, 17_000), first_belt(:yellow, 76_000),
     first_belt(:black, 45_000),
@@ -114,6 +124,8 @@ fn first_belt(ink: Ink, dryer: BeltPlace) -> Belt {
 
 // A shop that has been at work for a little while, so that there's something to see at once.
 pub fn Shop.opened() -> Shop {
+  claim not result.auto_pull.is_on
+
   var shop = Shop()
   for _ in 0..52 * ticks_per_second { shop.tick() }
   shop
@@ -138,10 +150,12 @@ pub fn Shop.conveyor(self, ink: Ink) -> Conveyor {
   Conveyor { pace, dryers: @belt(ink).dryers }
 }
 
-// How the viewer has set the belts up. This leaves out the parrot, which comes and goes by itself.
-fn Shop.setup(self) -> List<Conveyor> {
-  Ink.all.map(ink => Conveyor { pace: @belt(ink).usual_pace(), dryers: @belt(ink).dryers })
+// This leaves out the parrot, which comes and goes by itself.
+fn Shop.setup(self) -> Setup {
+  [as_set_up(@belts[0]), as_set_up(@belts[1]), as_set_up(@belts[2]), as_set_up(@belts[3])]
 }
+
+fn as_set_up(belt: Belt) -> Conveyor { Conveyor { pace: belt.usual_pace(), dryers: belt.dryers } }
 
 pub fn Shop.delay(self, ink: Ink) -> F64 { delay_at(@conveyor(ink).pace) }
 
@@ -157,7 +171,11 @@ pub fn Shop.resize_rack(edit self, size: RackSize) {
   @job.resize_rack(size)
 }
 
-pub fn Shop.set_auto_pull(edit self, is_on: Bool) { @auto_pull = AutoPull(is_on) }
+pub fn Shop.set_auto_pull(edit self, is_on: Bool) {
+  claim @auto_pull.is_on == is_on and @auto_pull.has_pulled_none() and identical(@job, old @job)
+
+  @auto_pull = AutoPull(is_on)
+}
 
 // Whether there's a smeared tile on the sheet, and that isn't yet being carried off.
 pub fn Shop.can_pull(self) -> Bool {
@@ -195,6 +213,21 @@ fn Shop.pull(edit self, cells: [Cell]) {
     @job.sheet.marks[cell]
       == if old @can_pull() and cells.has(cell) and has_smear(mark) { blank } else { mark }
   }
+
+  claim identical(self, Shop { ..old self, job: @job, admired: @admired, tosses: @tosses })
+  claim has_only_more_tiles(old @job.line, @job.line)
+
+  // Only their tiles go in the bin, and their reprints queue in the order of those.
+  spec first = old @job.ledger.bin.size
+  claim @job.ledger.bin.size <= first + cells.size
+  claim every cell: Cell {
+    @job.spoiled_cells(first).has(cell)
+      == (old @can_pull() and cells.has(cell) and has_smear((old @job.sheet.marks)[cell]))
+  }
+
+  claim every k in first + 1..@job.ledger.bin.size { @job.ledger.bin[k - 1] < @job.ledger.bin[k] }
+  claim @job.ledger.reprints.items()
+    == (old @job.ledger.reprints).items() + @job.spoiled_cells(first)
 
   if not @can_pull() { return }
   spoiled = @job.ledger.bin.size
@@ -234,10 +267,23 @@ pub fn Shop.tick(edit self) {
     has_become(@job.line, piece, trip.advanced(@conveyor(piece.ink)))
   }
 
+  // Left alone, a poster gets only so many tiles. Job's `gets_finished` says that they all pass.
+  claim if @job.edition == old @job.edition { @most_tiles() <= old @most_tiles() }
+  claim if @job.edition == old @job.edition { has_pulled_as_they_landed(old self, self) }
+
   @ticks += 1
   @parrot.tick(@belts)
   conveyors = [@conveyor(:cyan), @conveyor(:magenta), @conveyor(:yellow), @conveyor(:black)]
-  for k, edit belt in @belts { belt.move_slats(conveyors[k].pace) }
+  for k, edit belt in @belts {
+    invariant every other in 0..4 {
+      identical(@belts[other].route, (old @belts)[other].route)
+        and identical(@belts[other].dryers, (old @belts)[other].dryers)
+    }
+
+    belt.move_slats(conveyors[k].pace)
+  }
+
+  prove identical(@setup(), old @setup())
 
   // This closes the bays that have emptied since the rack shrank.
   @job.resize_rack(@rack_size)
@@ -250,8 +296,48 @@ pub fn Shop.tick(edit self) {
   }
 }
 
+// The most tiles that this poster can come to, if the viewer does nothing more.
+spec fn Shop.most_tiles(self) -> Int {
+  claim @job.line.tile_count <= result <= @job.line.tile_count + 24_300
+
+  @job.line.tile_count + if @auto_pull.is_on { @auto_pull.pulls_left(@setup()) } else { 0 }
+}
+
+// What the switch does in one tick.
+spec fn has_pulled_as_they_landed(before: Shop, after: Shop) -> Bool {
+  (ledger, setup) = (after.job.ledger, before.setup())
+  pulled = ledger.bin[before.job.ledger.bin.size..]
+  cells = after.job.spoiled_cells(before.job.ledger.bin.size)
+
+  // While it's on, a smear is left only in a cell that it has already pulled on these belts.
+  leaves_no_other = every cell: Cell {
+    if before.job.sheet.marks[cell] == blank and has_smear(after.job.sheet.marks[cell]) {
+      before.auto_pull.has_pulled(cell, setup)
+    }
+  }
+
+  remembers_truly = every cell: Cell {
+    after.auto_pull.has_pulled(cell, setup)
+      == (before.auto_pull.has_pulled(cell, setup) or cells.has(cell))
+  }
+
+  // Their reprints are the last of the reprints, in the order in which the tiles passed the gate.
+  are_queued = ledger.reprints.size >= cells.size
+    and ledger.reprints.items()[ledger.reprints.size - cells.size..] == cells
+    and every k in 1..pulled.size { pulled[k - 1] < pulled[k] }
+
+  if before.auto_pull.is_on { leaves_no_other and remembers_truly and are_queued }
+}
+
 fn Shop.work(edit self, conveyors: [Conveyor; 4]) {
   proved require not @job.is_done()
+  claim @most_tiles() <= old @most_tiles()
+  claim has_pulled_as_they_landed(old self, self)
+  claim @job.edition == old @job.edition and @job.line.now == old @job.line.now + 1
+  claim identical(@belts, old @belts) and identical(@parrot, old @parrot)
+  claim every piece, trip in old @job.line.riding {
+    has_become(@job.line, piece, trip.advanced(conveyors[Int(piece.ink)]))
+  }
 
   sent = @job.line.released()
   smears = @job.tick(conveyors)
@@ -265,6 +351,9 @@ fn Shop.work(edit self, conveyors: [Conveyor; 4]) {
 fn Shop.admire(edit self) {
   proved require @job.is_done()
   claim @admired == old @admired + 1 or @job.edition == old @job.edition + 1
+  claim if @job.edition == old @job.edition {
+    identical(self, Shop { ..old self, admired: @admired })
+  }
 
   @admired += 1
   if @admired < admiring_ticks + carrying_ticks { return }
