@@ -274,15 +274,7 @@ pub fn Shop.tick(edit self) {
   @ticks += 1
   @parrot.tick(@belts)
   conveyors = [@conveyor(:cyan), @conveyor(:magenta), @conveyor(:yellow), @conveyor(:black)]
-  for k, edit belt in @belts {
-    invariant every other in 0..4 {
-      identical(@belts[other].route, (old @belts)[other].route)
-        and identical(@belts[other].dryers, (old @belts)[other].dryers)
-    }
-
-    belt.move_slats(conveyors[k].pace)
-  }
-
+  for k, edit belt in @belts { belt.move_slats(conveyors[k].pace) }
   prove identical(@setup(), old @setup())
 
   // This closes the bays that have emptied since the rack shrank.
