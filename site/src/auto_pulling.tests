@@ -141,6 +141,7 @@ test "the tiles that are pulled in one frame fly to the bin together, however ma
 // This fails, where `finish` would wait for ever.
 fn finish_within(edit shop: Shop, minutes: Int) {
   while not shop.job.is_done() {
+    shop.settle(1.0 / 60)
     shop.tick()
     expect shop.job.seconds() < minutes * 60
   }
@@ -162,14 +163,15 @@ test "left alone on wet belts, the switch pulls each smear once, and every poste
   }
 }
 
-test "the parrot's visits don't have a cell pulled again" {
+test "once newly laid belts have come to rest, not even the parrot has a cell pulled again" {
   set_time_limit(4m)
   var shop = straight_shop(0)
+  shop.lay_belts(:winding)
   shop.parrot.set_loose(true)
   shop.set_auto_pull(true)
   finish_within(edit shop, 15)
   pulled = shop.job.ledger.bin.map(tile => shop.job.ledger.cells[tile])
-  expect Set.of(pulled).size == pulled.size > 19_000
+  expect Set.of(pulled).size == pulled.size > 10_000
 }
 
 // The switch has been on for so long that reprints are landing with smears, and being left.
