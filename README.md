@@ -43,7 +43,7 @@ With the whole shop in view, in any window from 320 pixels wide, no sign covers 
 - Only a pointer places a single knob or dryer, or pulls a single patch. A keyboard can lay all four belts in a ready-made way, add and remove dryers, and pull every smear.
 
 ## Its rules
-These are **proved,** for any changes to the belts, the dryers and the rack's size, and any pulls, at any moment. Times are by the shop's clock.
+These are **proved,** for any changes to the belts, the dryers and the rack's size, and any pulls or flips of Auto-pull, at any moment. Times are by the shop's clock.
 
 From the gate to the press, in site/src/rules:
 - **A tile prints only with its own four pieces,** one of each ink.
@@ -59,7 +59,7 @@ From the press to the gallery, in rules/sheet.stet, and in the shop's ledger.ste
 - **A crisp tile never comes off the sheet, and a pulled one never goes back.** Only a tile that has landed with a smear is ever in the bin, and only a pull puts it there.
 - **The counts are true.** The number behind "Printed" is that of the filled cells, and the one behind "Smeared" is that of the cells whose tile had a wet piece, as is the one that's kept with a hung poster. An ink is marked as smeared just when its own piece was too wet.
 - **A poster is done just when every cell is filled,** and then no piece or tile is still queued or on its way.
-- **A shop that's left alone finishes every poster,** as long as the clock runs. Only a pull adds to a poster's tiles, and its own clock never runs for more than 67 seconds without another of them passing the gate. That's a worst case: a poster usually takes minutes.
+- **A shop that's left alone finishes every poster,** as long as the clock runs. Only a pull adds to a poster's tiles, Auto-pull adds at most 24,300 while the belts stay as they are, and the poster's own clock never runs for more than 67 seconds without another of them passing the gate. That's a worst case: a poster usually takes minutes. That newly laid belts come to rest is only tested.
 - **Only whole posters are hung up,** as they were last finished, after 14 seconds at most. Nothing comes off one after the first 12. The next one starts with a blank sheet and an empty bin.
 - **The line gets what the viewer chose.** The gate goes by the shop's rack size, from one poster to the next, and each ink's conveyor is taken from that ink's place among the four belts.
 - **A belt takes up to two dryers,** and they're never so close that a piece could pass both at once and miss a turn.
@@ -70,11 +70,17 @@ For reprints, in those files and shop/patch.stet:
 - **Reprints queue ahead of first prints, and behind earlier reprints.** Those of one pull are in the order in which their spoiled tiles passed the gate, and the gate takes tiles in the queue's order.
 - **A reprint is a new tile,** with a number and four pieces of its own, so all the rules from the gate to the press hold for it. Its pieces start as wet as its cell's first ones did.
 
+For Auto-pull, in those files and shop/auto_pull.stet:
+- **It takes only smeared tiles, as they land,** and each is in the bin once. It never takes one that was already on the sheet.
+- **While it's on, a smear stays only in a cell that it has pulled before,** on belts with the same paces and dryers. It forgets those cells with each flip, and each new poster.
+- **The reprints of one tick go behind the others,** in the order in which their spoiled tiles passed the gate.
+- **While it's off, only the viewer's pulls add to the bin.** It starts off, and only the viewer flips it.
+
 For the pointer and the signs, in shop/belt.stet and page/board.stet:
 - **Pulling a belt picks the nearest knob,** or the earlier in a tie, given how far along the belt the knobs and the pointer are. Working those out, and moving that knob, are only tested.
 - **A place that's found for a sign is within the bounds, and covers no earlier sign.** Measuring the signs, giving the bounds, drawing each in its place, and that the four that must stay always find one, are only tested.
 
-Apart from those two, the proofs stop at the Shop. All are about calls that return. A tick of the print job is proved to end without a panic, for billions of years. The rest of the shop's tick, which moves the parrot and the belts and starts a new poster, isn't, and nor is a pull.
+Apart from those two, the proofs stop at the Shop. All are about calls that return. A tick of the print job is proved to end without a panic, for billions of years. The rest of the shop's tick, which moves the parrot and the belts and starts a new poster, isn't, and nor is a pull, whether it's the viewer's or Auto-pull's.
 
 These are **only tested:**
 - That a piece starts as wet as its ink is heavy in the drawn picture, to within 50 in 1,000. For each kind of macaw, site/src/wetness.tests checks every cell against the shapes as they're blended, and every thirteenth against each ink of the poster on the page. **A cell on the edge between two shapes may differ,** since the wetness is taken at its very middle, and the picture blends the two. The sun's rim and rays, and a feather's shaft and dark rim, count as edges too.
@@ -82,11 +88,12 @@ These are **only tested:**
 - A belt's pace, given its length and the parrot, and that the four belts are in the order of their inks.
 - That a poster stays in the gallery until four more have been hung, and the time and the smears that are written under it.
 - Which cell is under the pointer, and the cursor there. That a pull leaves "Tiles a second" alone, and that a poster which is finished again is announced again and lies for all of its 12 seconds.
+- That a tile which Auto-pull takes counts in "Tiles a second", has its card say "Smearing" and holds back the announcement, at any speed. That with the switch off, posters have the same times and smears as before it was added.
 - That the bin is clear of the rack, the perch and the poster, and that Tangled's knobs are 6 apart.
 - The parrot's comings and goings, that it's clear of the rack once it has settled at home, the controls, and that the page keeps the clock running.
 - All that's drawn or written on the page, including that it shows the counts above. Tests open it on a software GPU and look for each kind of thing in the picture. In the rules, a piece is just its tile's number, its ink and its wetness. The patch of picture that's drawn on it, and on the poster, is looked up from the artwork.
 
-site/src/meddling.tests also makes random changes to the whole shop, and checks it against separate books: while the parrot is on a belt, among a poster's last tiles, while it lies on the table, and across the change to the next. It pulls tiles at random too, and checks them against a queue and patches of its own.
+site/src/meddling.tests also makes random changes to the whole shop, and checks it against separate books: while the parrot is on a belt, among a poster's last tiles, while it lies on the table, and across the change to the next. It pulls tiles and flips Auto-pull at random too, and checks them against a queue and patches of its own.
 
 It hasn't been run on a real GPU.
 
@@ -97,7 +104,7 @@ It's in site/src. Run its tests with `stet test`, and its proofs with `stet prov
 |-|-|
 | rules | The gate, the trips, the rack, the press and the sheet, in whole numbers. Start with line.stet |
 | art | The macaws, which are painted from feathers and leaves, and their separation into inks |
-| shop | The floor plan, the belts, the print job with its ledger of tiles, and the parrot |
+| shop | The floor plan, the belts, the print job with its ledger of tiles, Auto-pull, and the parrot |
 | scene | The shaders. painter.stet draws the shop in order |
 | page | The page's state, controls, pointer and signs |
 
