@@ -48,20 +48,20 @@ These are **proved,** for any changes to the belts, the dryers and the rack's si
 From the gate to the press, in site/src/rules:
 - **A tile prints only with its own four pieces,** one of each ink.
 - **Each piece is used once.** Once its tile has passed the gate, a piece is in exactly one place: on its way, in its tile's bay, or in its printed tile. A printed tile is never changed or printed again.
-- **The gate releases a tile only with a bay reserved for it,** and a shelf there is kept empty for each of its pieces until that arrives. Shrinking the rack turns no tile out: the extra bays take no new ones.
-- **The gate is open just when a tile is left and fewer are on their way than the rack's size,** counting those in the extra bays. So only a shrinking can put their number over the size. It then never rises, and within 64 seconds it's down to the size.
+- **The gate releases a tile only with a bay reserved for it,** and a shelf there is kept empty for each of its pieces until that arrives. Shrinking the rack turns no tile out of its bay, and bays beyond the new size take no new tiles.
+- **The gate is open just when a tile is waiting and the rack has room,** which means that fewer tiles are on their way than the rack's size. Only shrinking the rack can leave more than that. The gate then waits, and within 64 seconds they're down to the new size.
 - **Nothing blocks the press.** Every tile is printed within 64 seconds of passing the gate. Until the poster is done, either the gate is open or some piece is on its way. This rests on two limits of the world: a belt can crawl but never stops, and dryers hold one piece for two turns at most.
-- **A piece goes by its own ink.** It starts with the wetness that's given for that ink, moves at the pace of that ink's conveyor, and reaches the press as wet as its trip left it. Only that conveyor's dryers take it, and only while it's wet enough to smear.
+- **A piece goes by its own ink.** It starts with the wetness that's given for that ink, moves at the pace of that ink's belt, and reaches the press as wet as its trip left it. Only that belt's dryers take it, and only while it's wet enough to smear.
 
 From the press to the gallery, in rules/sheet.stet, and in the shop's ledger.stet, job.stet and shop.stet:
 - **Each of the 24,300 cells has exactly one tile** that's still to pass the gate, on its way or on the sheet. Every other tile that has passed the gate is in the bin, once.
 - **Each printed tile is pasted once, in its own cell,** within 67 seconds of passing the gate. The cell is blank until then. Nothing is pasted over.
 - **A crisp tile never comes off the sheet, and a pulled one never goes back.** Only a tile that has landed with a smear is ever in the bin, and only a pull puts it there.
-- **The counts are true.** The number behind "Printed" is that of the filled cells, and the one behind "Smeared" is that of the cells whose tile had a wet piece, as is the one that's kept with a hung poster. An ink is marked as smeared just when its own piece was too wet.
+- **The counts are true.** "Printed" counts the filled cells. "Smeared" counts those whose tile had a piece that was too wet, and so does a hung poster's figure. An ink is marked as smeared just when its own piece was too wet.
 - **A poster is done just when every cell is filled,** and then no piece or tile is still queued or on its way.
-- **A shop that's left alone finishes every poster,** as long as the clock runs. Only a pull adds to a poster's tiles, Auto-pull adds at most 24,300 while the belts stay as they are, and the poster's own clock never runs for more than 67 seconds without another of them passing the gate. That's a worst case: a poster usually takes minutes. That newly laid belts come to rest is only tested.
-- **Only whole posters are hung up,** as they were last finished, after 14 seconds at most. Nothing comes off one after the first 12. The next one starts with a blank sheet and an empty bin.
-- **The line gets what the viewer chose.** The gate goes by the shop's rack size, from one poster to the next, and each ink's conveyor is taken from that ink's place among the four belts.
+- **A shop that's left alone finishes every poster,** as long as the clock runs. Only a pull adds to a poster's tiles, and until the poster is done, the gate never goes more than 67 seconds without letting one through. With Auto-pull on, this is only partly proved, as is said below.
+- **Only whole posters are hung up,** within 14 seconds of being finished. Nothing can be pulled from one after the first 12 of those. The next poster starts with a blank sheet and an empty bin.
+- **The rack keeps the size that you chose,** from one poster to the next, and the gate goes by it.
 - **A belt takes up to two dryers,** and they're never so close that a piece could pass both at once and miss a turn.
 - **No tile passes a gate that looks shut.** The gate is set wide open whenever one goes through. That it shuts again is only tested.
 
@@ -72,15 +72,17 @@ For reprints, in those files and shop/patch.stet:
 
 For Auto-pull, in those files and shop/auto_pull.stet:
 - **It takes only smeared tiles, as they land,** and each is in the bin once. It never takes one that was already on the sheet.
-- **While it's on, a smear stays only in a cell that it has pulled before,** on belts with the same paces and dryers. It forgets those cells with each flip, and each new poster.
-- **The reprints of one tick go behind the others,** in the order in which their spoiled tiles passed the gate.
-- **While it's off, only the viewer's pulls add to the bin.** It starts off, and only the viewer flips it.
+- **While it's on, it leaves a new smear only in a cell that it remembers pulling.** It forgets those cells with each flip, and each new poster. Until it forgets, it pulls 24,300 tiles at most.
+- **Tiles that it pulls together queue behind earlier reprints,** in the order in which they passed the gate.
+- **While it's off, only your own pulls add to the bin.** It starts off, and only you flip it.
+
+It's only tested that Auto-pull also forgets when a belt's delay or its dryers change, that it forgets at no other time, and that newly laid belts come to rest. Finishing every poster with the switch on rests on the last two.
 
 For the pointer and the signs, in shop/belt.stet and page/board.stet:
 - **Pulling a belt picks the nearest knob,** or the earlier in a tie, given how far along the belt the knobs and the pointer are. Working those out, and moving that knob, are only tested.
 - **A place that's found for a sign is within the bounds, and covers no earlier sign.** Measuring the signs, giving the bounds, drawing each in its place, and that the four that must stay always find one, are only tested.
 
-Apart from those two, the proofs stop at the Shop. All are about calls that return. A tick of the print job is proved to end without a panic, for billions of years. The rest of the shop's tick, which moves the parrot and the belts and starts a new poster, isn't, and nor is a pull, whether it's the viewer's or Auto-pull's.
+Apart from those two, the proofs stop short of the page that shows and controls the shop. They hold as long as the program doesn't crash or hang. The work from the gate to the sheet is proved to do neither, for billions of years. Moving the parrot and the belts, starting a new poster and pulling tiles have no such proof.
 
 These are **only tested:**
 - That a piece starts as wet as its ink is heavy in the drawn picture, to within 50 in 1,000. For each kind of macaw, site/src/wetness.tests checks every cell against the shapes as they're blended, and every thirteenth against each ink of the poster on the page. **A cell on the edge between two shapes may differ,** since the wetness is taken at its very middle, and the picture blends the two. The sun's rim and rays, and a feather's shaft and dark rim, count as edges too.
