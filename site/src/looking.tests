@@ -68,6 +68,17 @@ pub fn Visit.drag(self, from: Vec2, to: Vec2) {
 
 pub fn Visit.tap(self, point: Vec2) { @drag(point, point) }
 
+// The same with a finger.
+pub fn Visit.slide(self, from: Vec2, to: Vec2) {
+  (x, y) = @viewpoint.place_of(from)
+  (to_x, to_y) = @viewpoint.place_of(to)
+  @tab.finger_down(css("canvas"), x, y)
+  if to != from { @tab.finger_move(css("canvas"), to_x, to_y) }
+  @tab.finger_up()
+}
+
+pub fn Visit.touch(self, point: Vec2) { @slide(point, point) }
+
 pub fn Visit.cursor(self) -> Text {
   style = @tab.attribute(css("canvas"), "style") else panic("the canvas has a cursor")
   style.replace("cursor:", "").replace(";", "").trim()
