@@ -1,8 +1,9 @@
 // These tests send the parrot home, by a click on it or on its sign.
 import shading { Vec2, vec2 }
-import test_tabs { css, wait }
+import test_tabs { BoundingBox, becomes_true, css, wait }
 import ./looking { Visit, visit }
 import ./reprint { announcement, figures, finish }
+import ./rules/pieces { Ink }
 
 with test_tabs
 
@@ -14,13 +15,17 @@ fn await_first_visit(page: Visit) {
   expect figures(page)[2] == "1:05" and page.tab.texts(css(".magenta .delay")) == ["50.0 s"]
 }
 
-// The point of the shop that's under the parrot's sign, at this share of its width and height.
-fn under_sign(page: Visit, across: F64, down: F64) -> Vec2 {
-  (canvas, sign) = (page.tab.bounding_box(css("canvas")), page.tab.bounding_box(css(".squawk")))
+// The point of the shop that's under a sign, at this share of its width and height.
+fn under(page: Visit, sign: BoundingBox, across: F64, down: F64) -> Vec2 {
+  canvas = page.tab.bounding_box(css("canvas"))
   page.viewpoint.point_under(
     sign.x - canvas.x + sign.width * across,
     sign.y - canvas.y + sign.height * down,
   )
+}
+
+fn under_sign(page: Visit, across: F64, down: F64) -> Vec2 {
+  under(page, page.tab.bounding_box(css(".squawk")), across, down)
 }
 
 type Gesture = click | double_click | touch
@@ -44,4 +49,61 @@ test "a click on the parrot's sign sends it home, and the poster is still finish
 
   finish(page)
   expect announcement(page).ends_with("without a smear.")
+}
+
+// What the page says of the dryers, the rack and the sheet, and of the belts but the parrot's.
+fn settings(page: Visit, burdened: Ink) -> List<Text> {
+  page.tab.texts(css(".dryers, .rack b, dd, .belt:not(.{burdened.name}) .delay"))
+}
+
+fn await_next_visit(page: Visit) {
+  page.tab.click("10×")
+  expect becomes_true(10s, () => page.tab.count(css(".squawk")) == 1)
+  page.tab.click("Pause")
+}
+
+// The middle, and just inside each corner.
+const parts_of_sign = [(0.5, 0.5), (0.03, 0.1), (0.97, 0.1), (0.03, 0.9), (0.97, 0.9)]
+
+test "every part of the sign stands for the parrot, long or short and over anything" {
+  set_time_limit(15m)
+  var page = visit(), wordings = List<Text>()
+  for outing in 1..=10 {
+    (width, height) = [(1440, 900), (390, 800), (320, 521)][outing % 3]
+    page.resize(width, height)
+    page.tab.click(["Straight", "Tangled", "Winding"][outing / 4])
+    wait(2s)
+    await_next_visit(page)
+    wordings.push(page.tab.texts(css(".squawk"))[0])
+    for (across, down) in parts_of_sign {
+      page.point_at(under_sign(page, across, down))
+      expect page.cursor() == "pointer"
+    }
+
+    (ink, (across, down)) = (Ink.all[outing % 4], parts_of_sign[outing % 5])
+    before = settings(page, ink)
+    (if outing % 2 == 0 { Gesture.click } else { :touch }).make(
+      page,
+      under_sign(page, across, down),
+    )
+    expect page.tab.count(css(".squawk")) == 0 and settings(page, ink) == before
+  }
+
+  // It takes larger letters than this browser's to get down to "Shoo!".
+  expect wordings.has("Shoo the parrot!") and wordings.any(text => text.ends_with("Shoo it!"))
+}
+
+test "no other sign does, and nor does the floor beside it" {
+  set_time_limit(8m)
+  page = visit(width: 1440, height: 900)
+  await_first_visit(page)
+  for sign in page.tab.bounding_boxes(css(".sign:not(.squawk)")) {
+    page.tap(under(page, sign, 0.5, 0.5))
+  }
+
+  // This is on the yellow dryer, too.
+  page.tap(under_sign(page, 0.5, -0.2))
+  wait(100ms)
+  expect page.tab.count(css(".squawk")) == 1
+  expect page.tab.texts(css(".dryers")) == ["1 dryer", "1 dryer", "0 dryers", "1 dryer"]
 }
