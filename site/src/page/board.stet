@@ -21,7 +21,7 @@ fn Rect.is_clear_of(self, other: Rect) -> Bool {
   @right <= other.left or other.right <= @left or @bottom <= other.top or other.bottom <= @top
 }
 
-spec fn Rect.has(self, x: Int, y: Int) -> Bool { @left <= x < @right and @top <= y < @bottom }
+pub fn Rect.has(self, x: Int, y: Int) -> Bool { @left <= x < @right and @top <= y < @bottom }
 
 // `taken` has the things that no sign may cover, and then the signs that have been placed.
 pub type Board { bounds: Rect, taken: List<Rect> }

@@ -3,6 +3,7 @@ import extra/gestures { Motion, Pointers, Taps }
 import widgets/toasts
 import ../shop/handles { Handle }
 import ../shop/tiling { Cell }
+import ./signage
 import ./state
 
 var pointers = Pointers()
@@ -28,6 +29,7 @@ fn aim_at(event: PointerEvent) { (@handle, @aim) = (handle_under(event), (event.
 fn let_go() { (@handle, @aim) = (none, none) }
 
 fn handle_under(event: PointerEvent) -> Handle? {
+  if signage.is_on_parrots_sign(event.x, event.y) { return :parrot }
   point = state.viewpoint.point_under(event.x, event.y)
   slack = (state.viewpoint.point_under(event.x + 10.0, event.y) - point).length()
   handles.find(state.shop, point, if event.touch { slack } else { 0 })

@@ -37,6 +37,12 @@ fn size_of(kind: Kind, text: Str, canvas: HTMLCanvasElement) -> (Int, Int) {
   size
 }
 
+// Whether the parrot's sign is drawn at this point of the canvas.
+pub fn is_on_parrots_sign(x: F64, y: F64) -> Bool {
+  (column, row) = (x.floor().to_int_clamped(), y.floor().to_int_clamped())
+  @placed.any(sign => sign.kind == :parrot and sign.rect.has(column, row))
+}
+
 pub view Signs() {
   for sign in @placed {
     <span
