@@ -1,7 +1,7 @@
 // These tests send the parrot home, by a click on it or on its sign.
 import shading { Vec2, vec2 }
 import test_tabs { BoundingBox, becomes_true, css, wait }
-import ./looking { Visit, visit }
+import ./looking { Visit, hue, visit }
 import ./reprint { announcement, figures, finish }
 import ./rules/pieces { Ink }
 
@@ -106,4 +106,28 @@ test "no other sign does, and nor does the floor beside it" {
   wait(100ms)
   expect page.tab.count(css(".squawk")) == 1
   expect page.tab.texts(css(".dryers")) == ["1 dryer", "1 dryer", "0 dryers", "1 dryer"]
+}
+
+test "a click on the parrot's tail sends it home, and adds no dryer to a belt beneath" {
+  set_time_limit(8m)
+  (layout, point) =
+    each(("Winding", vec2(79, 70.5)), ("Winding", vec2(83, 74.5)), ("Straight", vec2(88.3, 58.3)))
+  page = visit(width: 1440, height: 900)
+  page.tab.click(layout)
+  wait(3s)
+  await_first_visit(page)
+  Gesture.click.make(page, point)
+  expect page.tab.texts(css(".dryers")) == ["1 dryer", "1 dryer", "1 dryer", "1 dryer"]
+  expect page.tab.count(css(".squawk")) == 0
+}
+
+test "a knob that's clear of the parrot can still be dragged" {
+  set_time_limit(8m)
+  page = visit(width: 1440, height: 900)
+  await_first_visit(page)
+  page.drag(vec2(89, 66), vec2(89, 60))
+  page.draw()
+  expect hue(page.color_at(vec2(89, 60))) == :yellow
+  expect page.tab.texts(css(".yellow .delay")) != ["5.6 s"]
+  expect page.tab.texts(css(".magenta .delay")) == ["50.0 s"]
 }
