@@ -85,6 +85,13 @@ pub fn Shape.may_cover(self, point: Vec2) -> Bool {
     and min(@from.x, @to.x) - @reach() < point.x < max(@from.x, @to.x) + @reach()
 }
 
+// True of every point that's within `slack` of the shape, and of some that are a little farther.
+pub fn Shape.is_near(self, point: Vec2, slack: F32) -> Bool {
+  span = @to - @from
+  t = saturate((point - @from).dot(span) / max(span.length_squared(), 1e-9))
+  (point - @from - span * t).length() < @reach() + slack
+}
+
 // `blur` is the width over which the edge fades.
 pub fn Shape.color_at(self, point: Vec2, blur: F32) -> Rgba {
   span = @to - @from

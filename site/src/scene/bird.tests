@@ -33,19 +33,21 @@ test "so is the parrot at home, wherever it has come from" (layout: Layout, seed
   var shop = Shop(), parrot = Parrot()
   shop.lay_belts(layout, seed: seed)
   shop.settle(10)
-  expect_clear(figure(parrot, 0))
+  expect_clear(figure.of(parrot, 0))
   for _ in 0..62 * 60 + Int(ticks) % (240 * 60) { parrot.tick(shop.belts) }
   parrot.set_loose(false)
   while parrot.is_out() { parrot.tick(shop.belts) }
 
   // It takes a moment to fold its wings, and then looks from side to side.
   for _ in 0..45 { parrot.tick(shop.belts) }
-  for second in 0..10 { expect_clear(figure(parrot, F32(Int(seed) * 10 + second))) }
+  for second in 0..10 {
+    expect_clear(figure.of(parrot, F32(Int(seed) * 10 + second)))
+  }
 }
 
 // Points all round the parrot, and of those the ones that the shader gives any of its color.
 fn painted(shop: Shop) -> (List<Vec2>, List<Vec2>) {
-  shapes = figure(shop.parrot, shop.seconds())
+  shapes = figure.of(shop.parrot, shop.seconds())
   grid = List.filled_by(61 * 61, k => shop.parrot.at + (vec2(F32(k % 61), F32(k / 61)) - 30) * 0.7)
   (grid, grid.filter(point => shapes.any(shape => shape.color_at(point, 0.1).a > 0)))
 }

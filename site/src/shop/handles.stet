@@ -4,6 +4,7 @@ import ../rules/pieces { Ink }
 import ../rules/press { fewest_bays, most_bays }
 import ../rules/trip { BeltPlace }
 import ./belt { Roller }
+import ./figure
 import ./plan { bay_size, bays_per_row }
 import ./shop { Shop }
 
@@ -18,7 +19,7 @@ pub type Handle =
 // A parrot that's in the way comes first, then knobs, dryers and belts. Of each kind the nearest
 // wins, or in a tie the one that's drawn on top. `slack` is for a blunt finger.
 pub fn find(shop: Shop, point: Vec2, slack: F32) -> Handle? {
-  if shop.parrot.is_out() and (shop.parrot.at - point).length() < 6 + slack { return :parrot }
+  if shop.parrot.is_out() and is_on_parrot(shop, point, slack) { return :parrot }
 
   var knobs: List<Handle> = [:rack_grip], dryers = List<Handle>()
   for belt in reverse shop.belts {
@@ -27,8 +28,17 @@ pub fn find(shop: Shop, point: Vec2, slack: F32) -> Handle? {
   }
 
   if nearest(knobs, shop, point, reach: 3 + slack) is some(knob) { return knob }
+
+  // On its perch it's no handle, but it still hides any dryer or belt that's beneath it.
+  if is_on_parrot(shop, point, 0) { return none }
   if nearest(dryers, shop, point, reach: plan.dryer_radius) is some(dryer) { return dryer }
   nearest_belt(shop, point, reach: plan.belt_width / 2 + slack / 2)
+}
+
+// That's anywhere on the bird as it's drawn, or near its middle.
+fn is_on_parrot(shop: Shop, point: Vec2, slack: F32) -> Bool {
+  (shop.parrot.at - point).length() < 6 + slack
+    or figure.of(shop.parrot, shop.seconds()).any(shape => shape.is_near(point, slack / 2))
 }
 
 fn nearest(handles: [Handle], shop: Shop, point: Vec2, reach: F32) -> Handle? {

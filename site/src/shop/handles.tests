@@ -161,6 +161,10 @@ fn Jumble.shop(self) -> Shop {
   shop
 }
 
+fn is_under_perched_parrot(shop: Shop, point: Vec2) -> Bool {
+  not shop.parrot.is_out() and is_on_parrot(shop, point, 0)
+}
+
 test "the pointer finds what it's aimed at, unless that's covered" (
   jumble: Jumble,
   is_finger: Bool,
@@ -180,6 +184,7 @@ test "the pointer finds what it's aimed at, unless that's covered" (
 
     for place in belt.dryers {
       point = belt.spot_at(place).at
+      if is_under_perched_parrot(shop, point) { continue }
       found = find(shop, point, slack) else panic("there's a dryer here")
       expect found is :parrot | :roller(_, _)
         or (found is :dryer(_, _) and found.center(shop) == point)
@@ -188,6 +193,7 @@ test "the pointer finds what it's aimed at, unless that's covered" (
     for k in 0..belt.route.spots.size by 8 {
       spot = belt.route.spots[k]
       point = spot.at + spot.heading.perpendicular() * 2.5
+      if is_under_perched_parrot(shop, point) { continue }
       found = find(shop, point, slack) else panic("there's a belt here")
       if found is :belt(ink, place, _) {
         expect (shop.belt(ink).spot_at(place).at - point).length() <= plan.belt_width / 2
