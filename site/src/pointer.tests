@@ -139,3 +139,38 @@ test "a double click on the parrot adds no dryer, though it has flown by the sec
   expect page.tab.count(css(".squawk")) == 0
   expect page.tab.texts(css(".dryers")) == ["1 dryer", "1 dryer", "1 dryer", "1 dryer"]
 }
+
+fn straightened_phone(width: Int, height: Int) -> looking.Visit {
+  page = visit(width: width, height: height, has_touch: true)
+  page.tab.click("Straight")
+  wait(3s)
+  page
+}
+
+test "on a phone, a tap on each dryer takes it away, though there's a knob close by" {
+  set_time_limit(8m)
+  (width, height) = each((320, 568), (375, 667))
+  page = straightened_phone(width, height)
+  for dryer in [vec2(79, 41.3), vec2(39.8, 55.1), vec2(77.1, 55.6), vec2(57.5, 65.8)] {
+    page.touch(dryer)
+    wait(1s)
+  }
+
+  expect page.tab.texts(css(".dryers")) == ["0 dryers", "0 dryers", "0 dryers", "0 dryers"]
+  expect page.tab.texts(css(".delay")) == ["3.9 s", "3.9 s", "3.9 s", "3.9 s"]
+}
+
+test "on a phone, a finger slides the dryer that it's on, and drags a knob that it just misses" {
+  set_time_limit(8m)
+  page = straightened_phone(375, 667)
+  page.slide(vec2(77, 55.6), vec2(52, 59.6))
+  expect page.tab.texts(css(".delay")) == ["3.9 s", "3.9 s", "3.9 s", "3.9 s"]
+
+  page.slide(vec2(67, 38), vec2(67, 20))
+  page.draw()
+  expect hue(page.color_at(vec2(67, 20))) == :cyan and page.tab.texts(css(".delay"))[0] != "3.9 s"
+
+  // The dryer is where it was slid to.
+  page.touch(vec2(52, 59.6))
+  expect page.tab.texts(css(".dryers")) == ["1 dryer", "1 dryer", "0 dryers", "1 dryer"]
+}
