@@ -1,3 +1,4 @@
+import shading { direction }
 import ../rules/trip { Trip, belt_end }
 import ./layouts { Layout }
 
@@ -186,7 +187,8 @@ test "the pointer finds what it's aimed at, unless that's covered" (
       point = belt.spot_at(place).at
       if is_under_perched_parrot(shop, point) { continue }
       found = find(shop, point, slack) else panic("there's a dryer here")
-      expect found is :parrot | :roller(_, _)
+      expect found is :parrot
+        or (found is :roller(_, _) | :rack_grip and found.distance(shop, point) < 3)
         or (found is :dryer(_, _) and found.center(shop) == point)
     }
 
@@ -200,4 +202,53 @@ test "the pointer finds what it's aimed at, unless that's covered" (
       }
     }
   }
+}
+
+// A finger's slack is 10 pixels, which is from next to nothing close up to 10 units on a phone.
+test "inside a dryer's ring, a finger takes the nearer middle, and the mouse only a knob it's on" (
+  jumble: Jumble,
+  bluntness: u8,
+) {
+  shop = jumble.shop()
+  knobs = shop.belts.flat_map(belt => belt.rollers.list()) + [plan.rack_grip(shop.rack_size)]
+  dryers = shop.belts.flat_map(belt => belt.dryers.map(place => belt.spot_at(place).at))
+  for point in dryers.flat_map(
+    at => List.filled_by(14, k => at + direction(F32(k)) * F32(k) * 0.8)
+  ) {
+    (to_knob, to_dryer) = (least_distance(knobs, point), least_distance(dryers, point))
+    for slack in [0, F32(Int(bluntness) + 1) / 25] {
+      if is_on_parrot(shop, point, slack) { continue }
+      found = find(shop, point, slack)
+      is_in_ring = to_dryer < plan.dryer_radius
+      is_knob_near = if is_in_ring {
+        slack > 0 and to_knob <= to_dryer
+      } else {
+        to_knob < 3 + slack
+      }
+
+      if to_knob < 3 or is_knob_near {
+        expect found is some(knob)
+          and knob is :roller(_, _) | :rack_grip
+          and knob.distance(shop, point) == to_knob
+      } else if is_in_ring {
+        expect found is some(dryer)
+          and dryer is :dryer(_, _)
+          and dryer.distance(shop, point) == to_dryer
+      } else {
+        expect found is none | some(:belt(_, _, _))
+      }
+    }
+  }
+}
+
+fn least_distance(middles: [Vec2], point: Vec2) -> F32 {
+  middles.map(middle => (middle - point).length()).min() else panic("there are some")
+}
+
+test "a finger that's just as near to a knob as to a dryer takes the knob" {
+  var shop = Shop()
+  dryer = Handle.dryer(:black, 0).center(shop) else panic("the belt has one")
+  shop.belt(:cyan).move_roller(0, dryer - vec2(0, 8))
+  expect find(shop, dryer - vec2(0, 4), 4) == :roller(:cyan, 0)
+  expect find(shop, dryer - vec2(0, 3.99), 4) == :dryer(:black, 0)
 }
