@@ -16,8 +16,11 @@ pub type Handle =
   | rack_grip
   | parrot
 
+const knob_reach: F32 = 3
+
 // A parrot that's in the way comes first, then knobs, dryers and belts. Of each kind the nearest
-// wins, or in a tie the one that's drawn on top. `slack` is for a blunt finger.
+// wins, or in a tie the one that's drawn on top. `slack` is for a blunt finger, and is 0 for
+// the mouse.
 pub fn find(shop: Shop, point: Vec2, slack: F32) -> Handle? {
   if shop.parrot.is_out() and is_on_parrot(shop, point, slack) { return :parrot }
 
@@ -27,11 +30,19 @@ pub fn find(shop: Shop, point: Vec2, slack: F32) -> Handle? {
     for dryer in reverse 0..belt.dryers.size { dryers.push(:dryer(belt.ink, dryer)) }
   }
 
-  if nearest(knobs, shop, point, reach: 3 + slack) is some(knob) { return knob }
+  if nearest(knobs, shop, point, reach: knob_reach) is some(knob) { return knob }
+  just_missed = nearest(knobs, shop, point, reach: knob_reach + slack)
 
-  // On its perch it's no handle, but it still hides any dryer or belt that's beneath it.
-  if is_on_parrot(shop, point, 0) { return none }
-  if nearest(dryers, shop, point, reach: plan.dryer_radius) is some(dryer) { return dryer }
+  // A perched parrot is no handle, but it still hides any dryer or belt that's beneath it.
+  if is_on_parrot(shop, point, 0) { return just_missed }
+
+  // Inside a ring, a finger takes the nearer middle. The knobs are listed first, so they win a tie.
+  if nearest(dryers, shop, point, reach: plan.dryer_radius) is some(dryer) {
+    if slack == 0 { return dryer }
+    return nearest(knobs + [dryer], shop, point, reach: plan.dryer_radius)
+  }
+
+  if just_missed is some(knob) { return knob }
   nearest_belt(shop, point, reach: plan.belt_width / 2 + slack / 2)
 }
 
