@@ -8,7 +8,7 @@ with test_tabs
 
 const usual_windows = [(320, 568), (390, 800), (844, 390), (1440, 900)]
 
-fn is_within(inner: BoundingBox, outer: BoundingBox) -> Bool {
+pub fn is_within(inner: BoundingBox, outer: BoundingBox) -> Bool {
   inner.x >= outer.x
     and inner.y >= outer.y
     and inner.x + inner.width <= outer.x + outer.width

@@ -41,7 +41,7 @@ pub fn finish(page: Visit) {
 }
 
 // The middle of a cell of the sheet that's on the table.
-fn cell(page: Visit, column: F32, row: F32) -> Vec2 {
+pub fn cell(page: Visit, column: F32, row: F32) -> Vec2 {
   page.viewpoint.poster().top_left + vec2(column + 0.5, row + 0.5) * (75.0 / 135.0)
 }
 
