@@ -47,12 +47,31 @@ main { display: grid; grid-template: auto minmax(0, 1fr) auto / minmax(0, 1fr); 
 .stage canvas:focus-visible { outline-offset: -2px; }
 .stage .alert { position: absolute; inset: 1rem 1rem auto; }
 
-.toasts { --toasts-inset: 5rem auto auto 1rem; }
-
-/* Here the poster is at the top, and its smears can be clicked while it's being announced. */
-@media (orientation: portrait) {
-  .toasts { --toasts-inset: 52dvh auto auto 1rem; }
+/* page/messages.stet measures their room. The list scrolls with that, and slides down it to stay in
+   the window. The widget sets its position and its greatest height inline. */
+.toasts {
+  --edge: min(1rem, var(--room-height) / 50);
+  --tallest: calc(var(--room-height) - 2 * var(--edge));
+  --toasts-inset: calc(var(--room-top) + var(--edge)) auto auto var(--edge);
+  position: absolute !important;
+  max-height: var(--tallest) !important;
+  width: min(var(--widest, 21rem), var(--room-width) - 2 * var(--edge));
+  overflow: hidden auto;
+  translate: 0 min(var(--scrolled), var(--tallest) - 100%);
 }
+
+/* In a small room the letters shrink, so that the longest messages fit. Three can show at once. */
+.toast {
+  gap: 0.2em;
+  margin: 0;
+  padding: calc(var(--edge) / 2) 0.2em calc(var(--edge) / 2) 0.6em;
+  font-size: clamp(0.6rem, var(--room-side) / var(--lines, 15), 1rem);
+  line-height: 1.12;
+  box-shadow: none;
+}
+.toasts:has(.toast ~ .toast ~ .toast) { --lines: 19; }
+.toast + .toast { margin-top: calc(var(--edge) / 3); }
+.toast button { flex: none; width: 2em; min-width: 0; height: 2em; min-height: 0; padding: 0; }
 
 .sign {
   position: absolute;
@@ -171,4 +190,8 @@ main { display: grid; grid-template: auto minmax(0, 1fr) auto / minmax(0, 1fr); 
   html, body { overflow: visible; }
   main { grid-template-rows: auto max(80dvh, 8rem) auto; height: auto; }
   .sign { font-size: 0.6rem; }
+  .toasts { --widest: 42rem; }
+
+  /* Here a message could lie over the help's button. */
+  :root:has(:modal) .toasts { visibility: hidden; }
 }

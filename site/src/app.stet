@@ -2,10 +2,10 @@
 import browser
 import gpu
 import extra/gestures
-import widgets/toasts
 import widgets/tooltips
 import ./page/controls
 import ./page/help
+import ./page/messages
 import ./page/pointer
 import ./page/readouts
 import ./page/signage
@@ -39,6 +39,7 @@ task play {
     last_frame = now
     lens = state.focus_on(canvas)
     signage.update(canvas)
+    messages.update(canvas)
     painter.draw(canvas, state.shop, pointer.handle, lens)
   }
 }
@@ -55,7 +56,7 @@ view Page() {
     </header>
     <Stage/>
     <controls.Bench/>
-    <toasts.ToastList/>
+    <messages.Messages/>
     <tooltips.Tooltips/>
   </main>
 }

@@ -11,7 +11,7 @@ pub const closest = 32.0
 // `width` and `height` are the canvas's, in CSS pixels.
 pub data Viewpoint { width: F64 = 1280.0, height: F64 = 640.0, zoom: Zoom = Zoom() }
 
-fn Viewpoint.is_tall(self) -> Bool { @height > @width }
+pub fn Viewpoint.is_tall(self) -> Bool { @height > @width }
 
 // The poster lies beside the floor, or in a tall window above it.
 pub fn Viewpoint.poster(self) -> Area {
