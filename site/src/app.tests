@@ -2,6 +2,7 @@
 import shading { vec2 }
 import test_tabs { becomes_true, css, open_tab, wait }
 import ./looking { hue, visit }
+import ./reprint { announcement, finish }
 import ./scene/intake
 import ./shop/shop { Shop }
 import ./shop/gallery
@@ -127,4 +128,12 @@ test "a finished poster is announced and hung up, and the next macaw is begun" {
   expect hue(page.color_at(hook.top_left + vec2(33, 56) * 0.135)) == :red
   expect hue(page.poster_at(33, 56)) == :pale
   expect hue(page.color_at(plan.original.top_left + vec2(33, 56) * 0.26)) == :yellow
+}
+
+test "a shop that nobody touches finishes its first poster at 5:31, without a smear" {
+  set_time_limit(10m)
+  page = visit(width: 1440, height: 900)
+  expect page.tab.texts(css(".delay")) == ["6.2 s", "6.0 s", "5.6 s", "8.0 s"]
+  finish(page)
+  expect announcement(page) == "Scarlet macaw printed in 5:31, without a smear."
 }

@@ -3,6 +3,7 @@ import shading { Vec2, vec2 }
 import test_tabs { becomes_true, css, wait }
 import extra/zoomable/zoom { Zoom }
 import ./looking { hue, visit }
+import ./rules/pieces { Ink }
 import ./shop/plan
 import ./shop/shop { Shop }
 
@@ -173,4 +174,22 @@ test "on a phone, a finger slides the dryer that it's on, and drags a knob that 
   // The dryer is where it was slid to.
   page.touch(vec2(52, 59.6))
   expect page.tab.texts(css(".dryers")) == ["1 dryer", "1 dryer", "0 dryers", "1 dryer"]
+}
+
+test "a belt that doubles back at the floor's edge stays in sight, and its dryer can be clicked" {
+  set_time_limit(8m)
+  (ink, edge) = each((Ink.black, F32(107)), (Ink.cyan, F32(7)))
+  var page = visit(width: 1440, height: 900), belt = copy Shop().belt(ink)
+  for knob, to in [vec2(100, edge), vec2(34, edge)] {
+    page.drag(belt.rollers[knob], to)
+    belt.move_roller(knob, to)
+  }
+
+  dryer = belt.spot_at(belt.dryers[0]).at
+  expect belt.route.spots.all(spot => 2.9 <= spot.at.y <= 111.1)
+  page.draw()
+  coil = List.filled_by(8, k => dryer.mix(vec2(dryer.x, 57), 0.085 + F32(k) * 0.004))
+  expect coil.any(point => hue(page.color_at(point)) == :red)
+  page.tap(dryer)
+  expect page.tab.texts(css(".{ink.name} .dryers")) == ["0 dryers"]
 }
