@@ -1,3 +1,6 @@
+import ../rules/trip { BeltPlace }
+import ../shop/shop { Shop }
+
 fn shows(viewpoint: Viewpoint, area: Area) -> Bool {
   (left, top) = viewpoint.place_of(area.top_left)
   (right, bottom) = viewpoint.place_of(area.top_left + area.size)
@@ -25,5 +28,31 @@ test "each cell is found under its middle, and none beside the sheet" (
   for beside in [vec2(-0.1, 50), vec2(75.1, 50), vec2(30, -0.1), vec2(30, 100.1)] {
     (across, down) = viewpoint.place_of(sheet.top_left + beside)
     expect viewpoint.cell_under(across, down) is none
+  }
+}
+
+test "with the whole shop in view, every dryer is on the canvas, and so is a parrot on a belt" (
+  wider: u8,
+  taller: u8,
+  knobs: [(u8, u8); 3],
+  place: BeltPlace,
+) {
+  viewpoint = Viewpoint { width: 320.0 + F64(wider) * 8.0, height: 120.0 + F64(taller) * 5.0 }
+  var shop = Shop(), middles = List<Vec2>()
+  for k, (x, y) in knobs {
+    shop.belt(:magenta).move_roller(k, vec2(F32(x), F32(y)) - 60)
+  }
+
+  expect shop.belt(:magenta).add_dryer(place)
+  for dryer in shop.belt(:magenta).dryers { middles.push(shop.belt(:magenta).spot_at(dryer).at) }
+  while shop.parrot.burdened() is none { shop.parrot.tick(shop.belts) }
+  while shop.parrot.burdened() is not none {
+    middles.push(shop.parrot.at)
+    shop.parrot.tick(shop.belts)
+  }
+
+  for middle in middles {
+    (x, y) = viewpoint.place_of(middle)
+    expect 0.0 < x < viewpoint.width and 0.0 < y < viewpoint.height
   }
 }

@@ -85,3 +85,48 @@ test "a rerouted belt glides to its new place, and stops there" {
   for _ in 0..30 { belt.settle(0.1) }
   expect belt.rollers == goals and belt.route == Belt(:cyan, goals).route
 }
+
+// Many of these are beyond the yard, and so put a knob on its edge or in a corner.
+fn dragged(ink: Ink, knobs: [(u8, u8); 3]) -> Belt {
+  var belt = Belt(ink, straight)
+  for k, (x, y) in knobs {
+    belt.move_roller(k, vec2(F32(x), F32(y)) * 0.6 - vec2(10, 20))
+  }
+
+  belt
+}
+
+fn expect_on_floor(belt: Belt) {
+  inside = plan.floor.grown(-plan.belt_width / 2)
+  expect belt.route.spots.all(spot => inside.nearest(spot.at) == spot.at)
+  spacing = belt.route.length / F32(route.segments)
+  for k, knob in belt.rollers {
+    expect (belt.route.at(belt.route.knot_shares[k + 1]).at - knob).length() < spacing
+  }
+}
+
+test "wherever its knobs are, a belt goes through them, and its whole width is on the floor" (
+  ink: Ink,
+  knobs: [(u8, u8); 3],
+  seed: u16,
+) {
+  var belt = dragged(ink, knobs)
+  expect_on_floor(belt)
+
+  // So it does while it glides to a tangle, and once it's there.
+  belt.reroute(layouts.Layout.tangled.rollers(ink, seed))
+  for seconds in [F32(0.02), 0.05, 0.1, 10] {
+    belt.settle(seconds)
+    expect_on_floor(belt)
+  }
+}
+
+test "so it is with each knob in any corner of the yard, or in the middle of a side" {
+  places =
+    List.filled_by(9, k => plan.yard.top_left + plan.yard.size * vec2(F32(k % 3), F32(k / 3)) / 2)
+  for ink in Ink.all {
+    for k in 0..9 * 9 * 9 {
+      expect_on_floor(Belt(ink, [places[k % 9], places[k / 9 % 9], places[k / 81]]))
+    }
+  }
+}
