@@ -188,7 +188,7 @@ test "a belt that doubles back at the floor's edge stays in sight, and its dryer
   dryer = belt.spot_at(belt.dryers[0]).at
   expect belt.route.spots.all(spot => 2.9 <= spot.at.y <= 111.1)
   page.draw()
-  coil = List.filled_by(8, k => dryer.mix(vec2(dryer.x, 57), 0.085 + F32(k) * 0.004))
+  coil = List.filled_by(12, k => dryer + shading.direction(F32(k)) * 4.5)
   expect coil.any(point => hue(page.color_at(point)) == :red)
   page.tap(dryer)
   expect page.tab.texts(css(".{ink.name} .dryers")) == ["0 dryers"]

@@ -40,7 +40,8 @@ pub fn Belt.new(ink: Ink, rollers: [Vec2; 3]) -> Belt {
 }
 
 fn route_through(ink: Ink, rollers: [Vec2; 3]) -> Route {
-  Route.through([plan.belt_start(ink), rollers[0], rollers[1], rollers[2], plan.belt_finish(ink)])
+  knots = [plan.belt_start(ink), rollers[0], rollers[1], rollers[2], plan.belt_finish(ink)]
+  Route.through(knots, plan.belt_bounds)
 }
 
 pub fn Belt.move_roller(edit self, roller: Roller, to: Vec2) {

@@ -33,6 +33,9 @@ pub const yard = Area { top_left: vec2(34, 7), size: vec2(66, 100) }
 pub const belt_width: F32 = 5.8
 pub const dryer_radius: F32 = 7
 
+// A belt's middle line stays in here, which keeps its whole width and its rails on the floor.
+pub const belt_bounds = floor.grown(-3)
+
 pub fn belt_start(ink: Ink) -> Vec2 { vec2(29, 49.5 + F32(Int(ink)) * 7) }
 pub fn belt_finish(ink: Ink) -> Vec2 { vec2(105, 37 + F32(Int(ink)) * 7) }
 

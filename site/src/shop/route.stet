@@ -1,8 +1,12 @@
 // The curve that a belt follows through its rollers.
 import shading { Vec2, saturate, vec2 }
+import ./plan { Area }
 
 pub const segments = 160
 const samples_per_leg = 40
+
+// A route that would cross its bounds turns aside within this distance of them.
+const verge: F32 = 4
 
 // A point of a route, and the way that the belt runs there.
 pub data Spot { at: Vec2, heading: Vec2 }
@@ -15,9 +19,10 @@ pub type Route {
   pub readonly knot_shares: List<F32>,
 } where spots.size == segments + 1
 
-// The route leaves its first knot, and reaches its last, running to the right.
-pub fn Route.through(knots: [Vec2; 5]) -> Route {
-  outline = trace_curve(knots)
+// The route leaves its first knot, and reaches its last, running to the right. It stays within
+// `bounds`, and so only meets a knot that's clear of their verge.
+pub fn Route.through(knots: [Vec2; 5], bounds: Area) -> Route {
+  outline = trace_curve(knots, bounds)
   var reached: List<F32> = [0]
   for k in 1..outline.size {
     reached.push(reached[k - 1] + (outline[k] - outline[k - 1]).length())
@@ -42,21 +47,41 @@ pub fn Route.through(knots: [Vec2; 5]) -> Route {
 
 fn toward(from: Vec2, to: Vec2) -> Vec2 { (to - from).normalize() else vec2(1, 0) }
 
-fn trace_curve(knots: [Vec2; 5]) -> List<Vec2> {
+fn trace_curve(knots: [Vec2; 5], bounds: Area) -> List<Vec2> {
   var points: List<Vec2> = [knots[0]]
   for k in 0..4 {
     (from, to) = (knots[k], knots[k + 1])
     (leaving, arriving) = (heading_at(knots, k), heading_at(knots, k + 1))
     (first, second) =
       (from + leaving * pull(leaving, to - from), to - arriving * pull(arriving, to - from))
-    for step in 1..=samples_per_leg {
-      t = F32(step) / F32(samples_per_leg)
+    leg = List.filled_by(samples_per_leg, step => {
+      t = F32(step + 1) / F32(samples_per_leg)
       middle = first.mix(second, t)
-      points.push(from.mix(first, t).mix(middle, t).mix(middle.mix(second.mix(to, t), t), t))
-    }
+      from.mix(first, t).mix(middle, t).mix(middle.mix(second.mix(to, t), t), t)
+    })
+
+    points += kept_within(leg, bounds)
   }
 
   points
+}
+
+// Flattens a leg's bulge just enough to fit. That sets in gradually from the verge's inner edge, so
+// it makes no corner, and a leg that fits already is left as it is.
+fn kept_within(leg: [Vec2], bounds: Area) -> List<Vec2> {
+  clear = bounds.grown(-verge)
+  var farthest = verge
+  for point in leg {
+    beyond = (point - clear.nearest(point)).abs()
+    farthest = max(farthest, max(beyond.x, beyond.y))
+  }
+
+  if farthest == verge { return leg }
+  flattening = 1 / verge - 1 / farthest
+  leg.map(point => {
+    beyond = point - clear.nearest(point)
+    clear.nearest(point) + beyond / (beyond.abs() * flattening + 1)
+  })
 }
 
 fn heading_at(knots: [Vec2; 5], k: Int) -> Vec2 {

@@ -1,7 +1,12 @@
+import ../rules/pieces { Ink }
+import ./layouts { Layout }
+
+const open_ground = plan.floor.grown(1000)
 const zigzag = [vec2(0, 0), vec2(20, -30), vec2(40, 30), vec2(60, -30), vec2(80, 0)]
 
 test "a route through knots in a row is a straight line" {
-  route = Route.through([vec2(0, 5), vec2(10, 5), vec2(50, 5), vec2(60, 5), vec2(80, 5)])
+  route =
+    Route.through([vec2(0, 5), vec2(10, 5), vec2(50, 5), vec2(60, 5), vec2(80, 5)], open_ground)
   expect (route.length - 80).abs() < 0.01
   expect (route.at(0.25).at - vec2(20, 5)).length() < 0.01
   expect route.at(0.25).heading == vec2(1, 0)
@@ -9,7 +14,7 @@ test "a route through knots in a row is a straight line" {
 }
 
 test "a route passes through each knot, and its spots are evenly spaced" {
-  route = Route.through(zigzag)
+  route = Route.through(zigzag, open_ground)
   spacing = route.length / F32(segments)
   for knot in zigzag {
     expect (route.at(route.share_nearest(knot)).at - knot).length() < spacing
@@ -22,7 +27,7 @@ test "a route passes through each knot, and its spots are evenly spaced" {
 
 test "rollers may be put anywhere, even on top of each other" (places: [(u8, u8); 3]) {
   rollers = places.map(((x, y)) => vec2(F32(x), F32(y)))
-  route = Route.through([vec2(0, 0), rollers[0], rollers[1], rollers[2], vec2(80, 0)])
+  route = Route.through([vec2(0, 0), rollers[0], rollers[1], rollers[2], vec2(80, 0)], open_ground)
   expect route.length >= 79.99
   expect route.spots.all(spot => spot.at.is_finite() and (spot.heading.length() - 1).abs() < 0.01)
   for k, roller in rollers {
@@ -31,4 +36,43 @@ test "rollers may be put anywhere, even on top of each other" (places: [(u8, u8)
   }
 
   expect (route.at(1).at - vec2(80, 0)).length() < 0.01
+}
+
+fn knots_of(ink: Ink, rollers: [Vec2; 3]) -> [Vec2; 5] {
+  [plan.belt_start(ink), rollers[0], rollers[1], rollers[2], plan.belt_finish(ink)]
+}
+
+test "the floor's edges make no difference to Winding or Straight" (ink: Ink) {
+  knots = knots_of(ink, each(Layout.winding, :straight).rollers(ink))
+  expect Route.through(knots, plan.belt_bounds) == Route.through(knots, open_ground)
+}
+
+// In degrees, from one step between spots to the next.
+fn sharpest_turn(route: Route) -> F32 {
+  steps = List.filled_by(segments, k => route.spots[k + 1].at - route.spots[k].at)
+  turns = List.filled_by(
+    segments - 1,
+    k => steps[k].cross(steps[k + 1]).atan2(steps[k].dot(steps[k + 1])).abs(),
+  )
+  (turns.max() else panic("there are some")) * 180 / 3.1416
+}
+
+// Merely cutting a bulge off at the edge would turn the belt by up to 90 degrees at one spot.
+test "nor to any route that fits, and one that doesn't is turned aside with no corner" (
+  ink: Ink,
+  places: [(u8, u8); 3],
+) {
+  rollers = places.map(((x, y)) => plan.yard.nearest(vec2(F32(x), F32(y)) * 0.6 - vec2(10, 20)))
+  knots = knots_of(ink, [rollers[0], rollers[1], rollers[2]])
+  (free, kept) = (Route.through(knots, open_ground), Route.through(knots, plan.belt_bounds))
+  if trace_curve(knots, open_ground).all(point => plan.belt_bounds.nearest(point) == point) {
+    expect kept == free
+  }
+
+  if sharpest_turn(free) < 20 { expect sharpest_turn(kept) < 60 }
+}
+
+test "even a belt that doubles back along the edge turns by under 45 degrees at any spot" {
+  knots = knots_of(:black, [vec2(100, 107), vec2(34, 107), vec2(93, 103)])
+  expect sharpest_turn(Route.through(knots, plan.belt_bounds)) < 45
 }
