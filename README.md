@@ -5,18 +5,27 @@ A print shop, seen from above and drawn by WebGPU. A macaw poster is cut into 24
     stet run    # builds it, and serves it at http://127.0.0.1:8080
 
 ## What you can do
-- **Reroute a belt** by dragging its knobs. Pulling the belt itself moves the knob that's nearest along it, or the earlier in a tie. The slowest belt sets the pace. Tangled lays all four at random, with their knobs at least 6 floor units apart.
+- **Reroute a belt** by dragging its knobs. Pulling the belt itself moves the knob that's nearest along it, or the earlier in a tie. The slowest belt sets the pace. A belt is a smooth curve through its knobs, and a bend that would leave the floor is flattened, so that its whole width stays on. Tangled lays all four at random, with their knobs at least 6 floor units apart.
 - **Add a dryer** by clicking a belt, slide it along, or click it to take it away. Heavy ink is wet, and smears the poster unless a long belt or a dryer has dried it. A dryer holds back only the wet pieces, so the others overtake them. A belt takes two at most, since two dry any piece. Each stands clear of the belt's ends and of the other, and a ring shows where.
 - **Pull smeared tiles, and print them again.** Reprint, or the key r, pulls all that are on the sheet. A click on one pulls its patch: the smeared tiles that are joined to it side to side.
 - **Have smears pulled as they land,** by the Auto-pull switch or the key a.
 - **Resize the rack,** from 20 bays to 1,000. That's how many tiles can be on their way at once. If a shrinking leaves more than that, the gate waits until there are fewer.
-- **Shoo the parrot,** which now and then sits on a belt and slows it to a crawl. A switch keeps it on its perch, which is clear of even the largest rack.
+- **Shoo the parrot,** by a click on it or on its sign. It now and then sits on a belt and slows it to a crawl. A switch keeps it on its perch, which is clear of even the largest rack.
 - **Zoom in** to see the halftone dots, or click an ink's name to see the poster without it.
 - Pause, or speed up. The `?` button lists the keys, which can also zoom and pan.
 
-Where things overlap, a click goes to the parrot, or else to the nearest knob, dryer or belt, in that order, and last to the sheet. A double click counts as one.
+Where things overlap, a click or a tap goes to the first of these. A double click counts as one.
+1. **The parrot's sign, or the parrot** while it's off its perch. That's any part of the bird as it's drawn, or within 6 floor units of its middle. Clicks go through the other signs.
+2. **The nearest knob,** if the pointer is right on it, within 3 floor units.
+3. **The nearest dryer** whose ring the pointer is in. There a finger takes whichever has the nearer middle, that dryer or a knob, and the knob in a tie.
+4. **A knob that a finger narrowly misses.**
+5. **The nearest belt,** and last the sheet.
+
+On its perch the parrot takes no clicks, but they don't reach a dryer or a belt beneath it.
 
 With the whole shop in view, in any window from 320 pixels wide, no sign covers another or is cut off, and each belt's card is whole. A sign also keeps off the gate's lamps and the poster. Where there's no room it moves a little, is shortened or is left out, but the gate's, the rack's, the bin's and the parrot's always stay. The gallery's signs give the smears only if there's room for all of them to, and otherwise just the times.
+
+Messages, such as a poster's announcement, lie over the top of the floor. In any window from 320 pixels wide, each is whole, and none covers a card or a control, nor the poster on the table while the whole shop is in view. Their letters shrink where there's little room. A window that's 520 pixels high or less scrolls, and they go with the floor. There they're also hidden while the help is open.
 
 ## Reprints
 - Pulling works in a pause, and a smear in a hidden ink counts. It never touches a crisp tile, or one that hasn't landed. Corners don't join a patch, nor do the sheet's opposite edges.
@@ -33,12 +42,12 @@ With the whole shop in view, in any window from 320 pixels wide, no sign covers 
 - Turning it on leaves the smears that are on the sheet, and turning it off leaves the reprints that are queued.
 - **It pulls each cell only once while the belts stay as they are.** If that cell smears again, the smear is left on the sheet, where Reprint or a click can pull it. Changing a belt's delay or its dryers, or turning the switch off and on, lets it pull every cell once more. The parrot's visits don't.
 
-**A question for the owner:** is that last rule the one that you want? The ticket asks for every smear to be pulled. But on belts that are left too wet, each reprint smears as the tile before it did and goes back to the head of the queue, so the poster would never be finished. A shop that's left alone has to finish every poster, and that rule was kept.
-
 ## Its limits
 - Nothing is saved, so a reload starts afresh.
 - The heap in the bin looks full at about 36,000 tiles, though its sign goes on counting. Each spoiled tile takes a little memory until its poster is hung.
 - The gallery keeps four posters, and a fifth replaces the oldest.
+- A belt may pass over the bin, and hide it.
+- A message can hide part of the floor until it goes, or is closed.
 - A ready-made layout replaces your own, with no undo.
 - Only a pointer places a single knob or dryer, or pulls a single patch. A keyboard can lay all four belts in a ready-made way, add and remove dryers, and pull every smear.
 
@@ -92,6 +101,9 @@ These are **only tested:**
 - Which cell is under the pointer, and the cursor there. That a pull leaves "Tiles a second" alone, and that a poster which is finished again is announced again and lies for all of its 12 seconds.
 - That a tile which Auto-pull takes counts in "Tiles a second", has its card say "Smearing" and holds back the announcement, at any speed. That with the switch off, posters have the same times and smears as before it was added.
 - That the bin is clear of the rack, the perch and the poster, and that Tangled's knobs are 6 apart.
+- The order for clicks, and that a click on the parrot or its sign changes no belt, dryer, rack or sheet. The sign's shortest wording, "Shoo!", doesn't come up in the tests' browser.
+- That a belt stays on the floor and has no new corner, and so that the middle of each dryer, and of a parrot on a belt, is on the canvas with the whole shop in view.
+- That messages are whole and cover nothing that they shouldn't, with up to three at once.
 - The parrot's comings and goings, that it's clear of the rack once it has settled at home, the controls, and that the page keeps the clock running.
 - All that's drawn or written on the page, including that it shows the counts above. Tests open it on a software GPU and look for each kind of thing in the picture. In the rules, a piece is just its tile's number, its ink and its wetness. The patch of picture that's drawn on it, and on the poster, is looked up from the artwork.
 
@@ -106,8 +118,8 @@ It's in site/src. Run its tests with `stet test`, and its proofs with `stet prov
 |-|-|
 | rules | The gate, the trips, the rack, the press and the sheet, in whole numbers. Start with line.stet |
 | art | The macaws, which are painted from feathers and leaves, and their separation into inks |
-| shop | The floor plan, the belts, the print job with its ledger of tiles, Auto-pull, and the parrot |
+| shop | The floor plan, the belts, the print job with its ledger of tiles, Auto-pull, the parrot with its figure, and what a pointer finds |
 | scene | The shaders. painter.stet draws the shop in order |
-| page | The page's state, controls, pointer and signs |
+| page | The page's state, controls, pointer, signs and messages |
 
 The page uses Stet's look, icons, dialog, toasts, tooltips, shortcuts and extra/gestures. From extra/zoomable it takes the zoom's rules and its buttons, but not the `Zoomable` frame, which enlarges markup. The canvas has to be drawn again at each scale to show the dots, and needs the drags for its belts.

@@ -68,7 +68,10 @@ pub view Help() {
           "cell smears again and you haven't changed a belt or a dryer since, it leaves that "
           "smear, so that the poster still gets finished."
         </li>
-        <li><b>"The parrot "</b>"slows any belt that it sits on. Click it to send it home."</li>
+        <li>
+          <b>"The parrot "</b>
+          "slows any belt that it sits on. Click it or its sign to send it home."
+        </li>
         <li>
           <b>"To see the separations, "</b>
           "zoom in, or click an ink's name to hide it from the poster."

@@ -1,5 +1,4 @@
 import shading { Vec2 }
-import ../rules/pieces { Ink }
 import ../rules/press { fewest_bays, most_bays }
 import ../shop/handles
 import ../shop/layouts { Layout }
