@@ -6,7 +6,7 @@ A print shop, seen from above and drawn by WebGPU. A macaw poster is cut into 24
 
 ## What you can do
 - **Reroute a belt** by dragging its knobs. Pulling the belt itself moves the knob that's nearest along it, or the earlier in a tie. The slowest belt sets the pace. A belt is a smooth curve through its knobs, and a bend that would leave the floor is flattened, so that its whole width stays on. Tangled lays all four at random, with their knobs at least 6 floor units apart.
-- **Add a dryer** by clicking a belt, slide it along, or click it to take it away. Heavy ink is wet, and smears the poster unless a long belt or a dryer has dried it. A dryer holds back only the wet pieces, so the others overtake them. A belt takes two at most, since two dry any piece. Each stands clear of the belt's ends and of the other, and a ring shows where.
+- **Add a dryer** by clicking a belt, slide it along, or click it to take it away. Heavy ink is wet, and smears the poster unless a long belt or a dryer has dried it. A dryer holds back only the wet pieces, so the others overtake them. A belt takes two at most, since two dry any piece. Each stands clear of the belt's ends, and at least a twentieth of the belt's length from the other, and a ring shows where.
 - **Pull smeared tiles, and print them again.** Reprint, or the key r, pulls all that are on the sheet. A click on one pulls its patch: the smeared tiles that are joined to it side to side.
 - **Have smears pulled as they land,** by the Auto-pull switch or the key a.
 - **Resize the rack,** from 20 bays to 1,000. That's how many tiles can be on their way at once. If a shrinking leaves more than that, the gate waits until there are fewer.
@@ -48,6 +48,9 @@ Messages, such as a poster's announcement, lie over the top of the floor. In any
 - The gallery keeps four posters, and a fifth replaces the oldest.
 - A belt may pass over the bin, and hide it.
 - A message can hide part of the floor until it goes, or is closed.
+- A key that's held down flips its switch at each repeat.
+- A belt's two dryers can mostly overlap.
+- In a pause, the parrot stays behind when its belt is moved.
 - A ready-made layout replaces your own, with no undo.
 - Only a pointer places a single knob or dryer, or pulls a single patch. A keyboard can lay all four belts in a ready-made way, add and remove dryers, and pull every smear.
 
