@@ -1,27 +1,19 @@
 // These tests have a whole shop pull its smears as they land.
 import shading { vec2 }
-import ./pulling { counts, finish, run, straight_shop, wet_run }
-import ./rules/pieces { Ink }
 import ./rules/sheet { blank, has_smear }
 import ./shop/shop { Shop }
-
-// This is what each card's + button does.
-fn add_dryers(edit shop: Shop) {
-  for ink in Ink.all {
-    place = shop.belt(ink).roomiest_place()
-    expect shop.belt(ink).add_dryer(place)
-  }
+import ./tests/helpers/shops {
+  add_dryers, counts, finish, is_any_ink_smearing, run_frame, run_seconds, run_ticks, straight_shop,
+  wet_run,
 }
 
 fn mended_line() -> Shop {
-  var shop = straight_shop(0)
-  run(edit shop, 60 * 60)
+  var shop = straight_shop(has_dryers: false)
+  run_seconds(edit shop, 60)
   for _ in 0..2 { add_dryers(edit shop) }
   expect counts(shop) == (6294, 5773, 0) and not shop.auto_pull.is_on
   shop
 }
-
-fn is_smearing(shop: Shop) -> Bool { Ink.all.any(ink => shop.job.is_smearing(ink)) }
 
 test "on a mended line, the switch pulls the wet tiles that were on their way, and no others" {
   set_time_limit(2m)
@@ -30,11 +22,11 @@ test "on a mended line, the switch pulls the wet tiles that were on their way, a
   shop.set_auto_pull(true)
   expect counts(shop) == (6294, 5773, 0)
 
-  run(edit shop, 60)
+  run_seconds(edit shop, 1)
   expect counts(shop) == (6294, 5773, 120) and shop.job.sheet.marks == marks
   expect shop.tiles_per_second() == rate
-  run(edit shop, 3 * 60)
-  expect is_smearing(shop)
+  run_seconds(edit shop, 3)
+  expect is_any_ink_smearing(shop)
 
   finish(edit shop)
   expect shop.job.seconds() == 3 * 60 + 37 and counts(shop) == (24_300, 5773, 564)
@@ -52,7 +44,7 @@ test "the switch and one Reprint leave the mended line's poster clean" {
 
   expect shop.job.seconds() == 4 * 60 + 25 and counts(shop) == (24_300, 0, 6337)
   expect shop.job.line.released() == 30_637
-  run(edit shop, 14 * 60)
+  run_seconds(edit shop, 14)
   expect shop.gallery[0].smeared == 0
 }
 
@@ -60,7 +52,7 @@ test "turning the switch off leaves the reprints that it has queued" {
   set_time_limit(2m)
   var shop = mended_line()
   shop.set_auto_pull(true)
-  run(edit shop, 60)
+  run_seconds(edit shop, 1)
   shop.set_auto_pull(false)
   finish(edit shop)
   expect shop.job.seconds() == 3 * 60 + 33 and counts(shop) == (24_300, 6217, 120)
@@ -68,14 +60,14 @@ test "turning the switch off leaves the reprints that it has queued" {
 
 test "a poster whose last tiles are pulled as they land isn't finished until their reprints are" {
   set_time_limit(2m)
-  var shop = straight_shop(1)
-  run(edit shop, 210 * 60)
+  var shop = straight_shop()
+  run_seconds(edit shop, 210)
   expect counts(shop) == (24_150, 4554, 0) and shop.job.ledger.queued(0) is none
   add_dryers(edit shop)
   shop.set_auto_pull(true)
   while shop.job.ledger.bin.size < 150 { shop.tick() }
   expect shop.job.seconds() == 3 * 60 + 31 and counts(shop) == (24_150, 4554, 150)
-  expect is_smearing(shop) and shop.admired == 0
+  expect is_any_ink_smearing(shop) and shop.admired == 0
 
   finish(edit shop)
   expect shop.job.seconds() == 3 * 60 + 41 and counts(shop) == (24_300, 4554, 150)
@@ -86,7 +78,7 @@ test "the switch leaves a poster that's on the table, and stays on for the next"
   var shop = wet_run()
   add_dryers(edit shop)
   shop.set_auto_pull(true)
-  run(edit shop, 14 * 60 - 1)
+  run_ticks(edit shop, 14 * 60 - 1)
   expect counts(shop) == (24_300, 4704, 0)
   shop.tick()
   expect shop.gallery[0].smeared == 4704 and shop.auto_pull.is_on
@@ -94,7 +86,7 @@ test "the switch leaves a poster that's on the table, and stays on for the next"
 
 test "with two dryers on each belt, the switch has nothing to pull" {
   set_time_limit(2m)
-  var shop = straight_shop(0)
+  var shop = straight_shop(has_dryers: false)
   for _ in 0..2 { add_dryers(edit shop) }
   shop.set_auto_pull(true)
   finish(edit shop)
@@ -131,7 +123,7 @@ test "the tiles that are pulled in one frame fly to the bin together, however ma
   shop.set_auto_pull(true)
   for _ in 0..2 {
     shop.settle(0.1)
-    run(edit shop, 60)
+    run_seconds(edit shop, 1)
   }
 
   pulled = shop.job.ledger.bin.map(tile => shop.job.ledger.cells[tile])
@@ -141,15 +133,14 @@ test "the tiles that are pulled in one frame fly to the bin together, however ma
 // This fails, where `finish` would wait for ever.
 fn finish_within(edit shop: Shop, minutes: Int) {
   while not shop.job.is_done() {
-    shop.settle(1.0 / 60)
-    shop.tick()
+    run_frame(edit shop)
     expect shop.job.seconds() < minutes * 60
   }
 }
 
 test "left alone on wet belts, the switch pulls each smear once, and every poster is finished" {
   set_time_limit(4m)
-  var shop = straight_shop(1), without = straight_shop(1)
+  var shop = straight_shop(), without = straight_shop()
   shop.set_auto_pull(true)
 
   // The fifth poster's smears are in the same cells as the first's.
@@ -158,14 +149,14 @@ test "left alone on wet belts, the switch pulls each smear once, and every poste
     finish(edit without)
     expect shop.job.sheet == without.job.sheet
     expect shop.job.ledger.bin.size == without.job.sheet.smeared > 0
-    run(edit shop, 14 * 60)
-    run(edit without, 14 * 60)
+    run_seconds(edit shop, 14)
+    run_seconds(edit without, 14)
   }
 }
 
 test "once newly laid belts have come to rest, not even the parrot has a cell pulled again" {
   set_time_limit(4m)
-  var shop = straight_shop(0)
+  var shop = straight_shop(has_dryers: false)
   shop.lay_belts(:winding)
   shop.parrot.set_loose(true)
   shop.set_auto_pull(true)
@@ -176,7 +167,7 @@ test "once newly laid belts have come to rest, not even the parrot has a cell pu
 
 // The switch has been on for so long that reprints are landing with smears, and being left.
 fn smearing_again() -> Shop {
-  var shop = straight_shop(0)
+  var shop = straight_shop(has_dryers: false)
   shop.set_auto_pull(true)
   while shop.job.sheet.smeared < 100 { shop.tick() }
   shop
@@ -205,6 +196,6 @@ test "any change to a belt, or turning the switch off and on, lets it pull a cel
   }
 
   left = shop.job.sheet.smeared
-  run(edit shop, 3 * 60)
+  run_seconds(edit shop, 3)
   expect (shop.job.sheet.smeared == left) == (change != :resize_rack)
 }

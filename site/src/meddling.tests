@@ -10,6 +10,7 @@ import ./shop/handles { Handle }
 import ./shop/layouts { Layout }
 import ./shop/shop { Shop }
 import ./shop/tiling { Cell }
+import ./tests/helpers/shops { remove_dryers, run_frame }
 
 type Meddling =
   | resize(RackSize)
@@ -165,8 +166,7 @@ fn Inspector.tick(edit self) {
 
   (sent, room) = (@shop.job.line.released(), max(@shop.rack_size - @on_their_way(), 0))
   landing = @shop.job.flights.filter(flight => flight.left_at + 139 == @shop.job.line.now)
-  @shop.settle(1.0 / 60)
-  @shop.tick()
+  run_frame(edit @shop)
   expect @shop.job.line.released() - sent <= room
   for tile in sent..@shop.job.line.released() {
     @passed.push(@queue.pop_front() else panic("no tile was left to pass"))
@@ -224,8 +224,7 @@ fn Inspector.tick_at_table(edit self) {
   expect @trips.is_empty()
   (finished, size, admired) = (copy @shop.job.sheet, @shop.rack_size, @shop.admired)
   (edition, seconds, hung) = (@shop.job.edition, @shop.job.seconds(), @shop.gallery.size)
-  @shop.settle(1.0 / 60)
-  @shop.tick()
+  run_frame(edit @shop)
   job = @shop.job
   expect job.line.press.size == size and job.line.press.bays.size == size
   if admired + 1 < 14 * 60 {
@@ -344,7 +343,7 @@ fn Inspector.follow_pulls(edit self, pulls: Pulls) {
 test "pulls among other changes lose nothing, and reprints keep their order" (pulls: Pulls) {
   set_time_limit(10m)
   var shop = Shop()
-  for ink in Ink.all { shop.belt(ink).remove_dryer(0) }
+  remove_dryers(edit shop)
   var inspector = Inspector(run_until(shop, smearing => smearing.job.sheet.smeared > 100))
   inspector.follow_pulls(pulls)
 
@@ -359,7 +358,7 @@ test "with the switch on, other changes lose nothing, and reprints keep their or
 ) {
   set_time_limit(10m)
   var shop = Shop()
-  for ink in Ink.all { shop.belt(ink).remove_dryer(0) }
+  remove_dryers(edit shop)
   var inspector = Inspector(run_until(shop, smearing => smearing.job.sheet.smeared > 100))
   inspector.flip_switch()
   inspector.follow_pulls(pulls)
@@ -375,7 +374,7 @@ test "a poster that's pulled from as it's finished or carried off is still hung 
 ) {
   set_time_limit(20m)
   var shop = run_until(Shop(), dry => dry.job.line.released() > 23_000)
-  for ink in Ink.all { shop.belt(ink).remove_dryer(0) }
+  remove_dryers(edit shop)
   shop = run_until(shop, wet => wet.job.sheet.pasted > 24_280)
   expect shop.job.sheet.smeared > 100
 

@@ -1,41 +1,7 @@
 // These tests pull smeared tiles from a whole shop's poster, and follow their reprints.
-import ./rules/pieces { Ink }
 import ./rules/sheet { blank }
-import ./shop/shop { Shop }
-
-// It hasn't started yet. Its belts lie straight, it has 1,000 bays, and its parrot stays at home.
-pub fn straight_shop(dryers: Int) -> Shop {
-  var shop = Shop()
-  shop.lay_belts(:straight)
-  shop.settle(10)
-  shop.resize_rack(1000)
-  shop.parrot.set_loose(false)
-  if dryers == 0 {
-    for ink in Ink.all { shop.belt(ink).remove_dryer(0) }
-  }
-
-  shop
-}
-
-pub fn run(edit shop: Shop, ticks: Int) {
-  for _ in 0..ticks { shop.tick() }
-}
-
-pub fn finish(edit shop: Shop) {
-  while not shop.job.is_done() { shop.tick() }
-}
-
-// The shop as the wet run finishes.
-pub fn wet_run() -> Shop {
-  var shop = straight_shop(1)
-  finish(edit shop)
-  expect shop.job.seconds() == 3 * 60 + 31 and counts(shop) == (24_300, 4704, 0)
-  shop
-}
-
-// The tiles that are printed, smeared and spoiled.
-pub fn counts(shop: Shop) -> (Int, Int, Int) {
-  (shop.job.sheet.pasted, shop.job.sheet.smeared, shop.job.ledger.bin.size)
+import ./tests/helpers/shops {
+  add_dryers, counts, finish, is_any_ink_smearing, run_seconds, run_ticks, straight_shop, wet_run,
 }
 
 const crisp: u32 = 0x01_01_01_01
@@ -43,11 +9,7 @@ const crisp: u32 = 0x01_01_01_01
 test "with a second dryer on each belt, the wet run's reprints leave it clean" {
   set_time_limit(2m)
   var shop = wet_run()
-  for ink in Ink.all {
-    place = shop.belt(ink).roomiest_place()
-    expect shop.belt(ink).add_dryer(place)
-  }
-
+  add_dryers(edit shop)
   shop.pull_all()
   expect counts(shop) == (19_596, 0, 4704) and not shop.can_pull() and shop.job.line.is_gate_open()
 
@@ -55,7 +17,7 @@ test "with a second dryer on each belt, the wet run's reprints leave it clean" {
   expect shop.job.seconds() == 4 * 60 + 20 and counts(shop) == (24_300, 0, 4704)
   expect shop.job.line.released() == 29_004
 
-  run(edit shop, 14 * 60)
+  run_seconds(edit shop, 14)
   expect shop.gallery[0].marks.all(mark => mark == crisp) and shop.gallery[0].seconds == 260
   expect shop.job.edition == 1 and counts(shop) == (0, 0, 0)
 }
@@ -68,13 +30,13 @@ test "with nothing changed, the reprints smear just as before, and can be pulled
   finish(edit shop)
   expect shop.job.seconds() == 4 * 60 + 19 and shop.job.sheet.marks == first_marks
 
-  run(edit shop, 11 * 60)
+  run_seconds(edit shop, 11)
   shop.pull_all()
   expect counts(shop) == (19_596, 0, 9408)
   finish(edit shop)
-  run(edit shop, 12 * 60)
+  run_seconds(edit shop, 12)
   expect shop.carried() == 0
-  run(edit shop, 2 * 60)
+  run_seconds(edit shop, 2)
   expect shop.gallery[0].marks == first_marks
 }
 
@@ -82,7 +44,7 @@ test "a patch is pulled by itself, and is reprinted before one that's pulled lat
   set_time_limit(2m)
   var shop = wet_run()
   (sent, marks) = (copy shop.job.ledger.cells, copy shop.job.sheet.marks)
-  run(edit shop, 60)
+  run_seconds(edit shop, 1)
   shop.pull_patch(80 * 135 + 67)
   expect counts(shop) == (24_300, 4704, 0) and shop.admired == 60
 
@@ -104,8 +66,8 @@ test "a patch is pulled by itself, and is reprinted before one that's pulled lat
 
 test "a pull in the middle of a poster leaves the tiles on their way, and holds up the rest" {
   set_time_limit(2m)
-  var shop = straight_shop(0)
-  run(edit shop, 60 * 60)
+  var shop = straight_shop(has_dryers: false)
+  run_seconds(edit shop, 60)
   expect shop.job.line.released() == 7200 and counts(shop) == (6294, 5773, 0)
   var left_alone = copy shop
   (sent, marks) = (copy shop.job.ledger.cells, copy shop.job.sheet.marks)
@@ -129,27 +91,27 @@ test "a pull in the middle of a poster leaves the tiles on their way, and holds 
 test "a poster can be pulled from until it's carried off" {
   set_time_limit(2m)
   var shop = wet_run()
-  run(edit shop, 714)
+  run_ticks(edit shop, 714)
   var in_time = copy shop
   in_time.pull_all()
   expect counts(in_time) == (19_596, 0, 4704) and in_time.job.seconds() == 3 * 60 + 31
 
-  run(edit shop, 12)
+  run_ticks(edit shop, 12)
   expect not shop.can_pull() and not shop.can_pull_at(50 * 135 + 50)
   shop.pull_all()
   shop.pull_patch(50 * 135 + 50)
-  run(edit shop, 114)
+  run_ticks(edit shop, 114)
   expect shop.gallery[0].marks.count(mark => mark != crisp) == 4704
 }
 
 test "no ink is said to be smearing just because a finished poster has been pulled from" {
   set_time_limit(2m)
-  var shop = straight_shop(0), was_smearing = false
+  var shop = straight_shop(has_dryers: false), was_smearing = false
   while not shop.job.is_done() {
-    was_smearing = Ink.all.any(ink => shop.job.is_smearing(ink))
+    was_smearing = is_any_ink_smearing(shop)
     shop.tick()
   }
 
   shop.pull_all()
-  expect was_smearing and not Ink.all.any(ink => shop.job.is_smearing(ink))
+  expect was_smearing and not is_any_ink_smearing(shop)
 }

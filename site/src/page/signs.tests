@@ -1,6 +1,7 @@
 import extra/gestures { Motion }
 import ../rules/press { RackSize }
 import ../rules/trip { Conveyor }
+import ../tests/helpers/shops { land_parrot, remove_dryers }
 
 test "the followed tile's story names the pieces that it still lacks" {
   var job = Job(0, 20), stories = List<Text>()
@@ -44,7 +45,7 @@ test "in any canvas, wherever the parrot lands, its sign stays, with the gate's 
 ) {
   var shop = Shop()
   for k, (x, y) in knobs { shop.belt(:magenta).move_roller(k, vec2(F32(x), F32(y))) }
-  while shop.parrot.burdened() is none { shop.parrot.tick(shop.belts) }
+  land_parrot(edit shop)
 
   (width, height) = (320 + Int(wider) * 6, 126 + Int(taller) * 4)
   viewpoint = Viewpoint { width: F64(width), height: F64(height) }
@@ -58,11 +59,11 @@ test "in any canvas, wherever the parrot lands, its sign stays, with the gate's 
 
 fn expect_four_stay(width: Int, height: Int, letter: LetterWidth, rack_size: RackSize) {
   var shop = Shop()
-  for ink in Ink.all { shop.belt(ink).remove_dryer(0) }
+  remove_dryers(edit shop)
   while shop.job.sheet.smeared < 1000 { shop.tick() }
   shop.pull_all()
   shop.resize_rack(rack_size)
-  while shop.parrot.burdened() is none { shop.parrot.tick(shop.belts) }
+  land_parrot(edit shop)
 
   // The parrot stays on its belt as that's dragged all over the yard.
   for spot in 0..100 {

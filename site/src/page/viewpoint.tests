@@ -1,5 +1,6 @@
 import ../rules/trip { BeltPlace }
 import ../shop/shop { Shop }
+import ../tests/helpers/shops { land_parrot }
 
 fn shows(viewpoint: Viewpoint, area: Area) -> Bool {
   (left, top) = viewpoint.place_of(area.top_left)
@@ -45,7 +46,7 @@ test "with the whole shop in view, every dryer is on the canvas, and so is a par
 
   expect shop.belt(:magenta).add_dryer(place)
   for dryer in shop.belt(:magenta).dryers { middles.push(shop.belt(:magenta).spot_at(dryer).at) }
-  while shop.parrot.burdened() is none { shop.parrot.tick(shop.belts) }
+  land_parrot(edit shop)
   while shop.parrot.burdened() is not none {
     middles.push(shop.parrot.at)
     shop.parrot.tick(shop.belts)

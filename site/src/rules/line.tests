@@ -80,7 +80,7 @@ type FewBays = Int where 20 <= it <= 40
 type Meddling = resize(FewBays) | set_pace(Ink, Pace) | add_dryer(Ink, BeltPlace) | wait(u8)
 
 // Each tile's ink differs from its neighbors', so that dryers let some pieces overtake others.
-fn run(edit line: Line, conveyors: [Conveyor; 4], edit printed: List<Int>) {
+fn release_and_tick(edit line: Line, conveyors: [Conveyor; 4], edit printed: List<Int>) {
   should_open = line.released() < 50 and line.released() - printed.size < line.press.size
   expect line.release([line.released() * 370 % 1000; 4]) == should_open
   printed.append(line.tick(conveyors))
@@ -94,11 +94,11 @@ test "every tile is printed once, whatever is done meanwhile" (meddlings: List<M
       :resize(size) => line.resize_rack(size)
       :set_pace(ink, pace) => conveyors[Int(ink)].pace = pace
       :add_dryer(ink, place) => conveyors[Int(ink)].dryers.push(place)
-      :wait(ticks) => for _ in 0..ticks { run(edit line, conveyors, edit printed) }
+      :wait(ticks) => for _ in 0..ticks { release_and_tick(edit line, conveyors, edit printed) }
     }
   }
 
   for edit conveyor in conveyors { conveyor.pace = 1000 }
-  for _ in 0..2000 { run(edit line, conveyors, edit printed) }
+  for _ in 0..2000 { release_and_tick(edit line, conveyors, edit printed) }
   expect printed.sorted() == List.filled_by(50, tile => tile)
 }

@@ -4,6 +4,7 @@ import ../shop/handles
 import ../shop/layouts { Layout }
 import ../shop/plan { Area, bays_per_row, belt_width }
 import ../shop/shop { Shop }
+import ../tests/helpers/shops { laid_shop, run_ticks }
 
 // The rack with its frame and its knob, at every size, the bin, and wherever a belt's knob can be.
 fn things_to_avoid() -> List<Area> {
@@ -29,9 +30,8 @@ test "the perch is on the floor, and clear of the bin and any rack" { expect_cle
 
 // It first takes off after 62 seconds, and is shooed at any moment of its first few outings.
 test "so is the parrot at home, wherever it has come from" (layout: Layout, seed: u8, ticks: u16) {
-  var shop = Shop(), parrot = Parrot()
-  shop.lay_belts(layout, seed: seed)
-  shop.settle(10)
+  shop = laid_shop(layout, seed: seed)
+  var parrot = Parrot()
   expect_clear(figure.of(parrot, 0))
   for _ in 0..62 * 60 + Int(ticks) % (240 * 60) { parrot.tick(shop.belts) }
   parrot.set_loose(false)
@@ -59,10 +59,8 @@ test "off its perch, the pointer finds all of the parrot that's drawn, and nothi
   is_finger: Bool,
 ) {
   set_time_limit(5m)
-  var shop = Shop()
-  shop.lay_belts(layout, seed: seed)
-  shop.settle(10)
-  for _ in 0..Int(seed) { shop.tick() }
+  var shop = laid_shop(layout, seed: seed)
+  run_ticks(edit shop, seed)
   for _ in 0..Int(ticks) % (240 * 60) { shop.parrot.tick(shop.belts) }
   while not shop.parrot.is_out() { shop.parrot.tick(shop.belts) }
   for _ in 0..Int(ticks) % 600 { shop.parrot.tick(shop.belts) }

@@ -1,7 +1,7 @@
 import shading { Camera2d, vec4 }
 import ../page/viewpoint { Viewpoint }
-import ../rules/pieces { Ink }
 import ../shop/plan { Area }
+import ../tests/helpers/shops { remove_dryers }
 
 fn are_apart(a: Area, b: Area) -> Bool {
   gap = (a.center() - b.center()).abs() - (a.size + b.size) / 2
@@ -28,7 +28,7 @@ test "a pulled tile flies from its own cell into the bin, and is then gone" (cel
 test "the heap shows a single tile once that's down, and grows with each large pull" {
   set_time_limit(2m)
   var shop = Shop()
-  for ink in Ink.all { shop.belt(ink).remove_dryer(0) }
+  remove_dryers(edit shop)
   while not shop.can_pull() { shop.tick() }
   shop.pull_all()
   expect heap(shop).is_empty()

@@ -1,5 +1,6 @@
 import shading { direction }
 import ../rules/trip { Trip, belt_end }
+import ../tests/helpers/shops { laid_shop, land_parrot, run_ticks }
 import ./layouts { Layout }
 
 test "a knob is found before the belt beneath it, and bare floor has nothing" {
@@ -23,7 +24,7 @@ test "a tap adds a dryer to a belt, and another tap takes it away" {
 }
 
 test "two taps near a belt's start add two dryers, where the ring says, and both dry the ink" {
-  var shop = laid(:straight)
+  var shop = laid_shop(:straight)
   shop.belt(:black).remove_dryer(0)
   var promised = List<Vec2?>()
   for _ in 0..2 {
@@ -63,7 +64,7 @@ test "however far a belt is pulled, only the knob that was nearest along it move
   seed: u8,
   goal: (u8, u8),
 ) {
-  shop = laid(layout, seed: seed)
+  shop = laid_shop(layout, seed: seed)
   for belt in shop.belts {
     knobs = belt.route.knot_shares[1..4].map(share => (share * 120_000).to_int_clamped())
     for place in 0..=belt_end by 3000 {
@@ -97,22 +98,15 @@ test "the rack follows its grip a row at a time, as far as its limits" {
   }
 }
 
-fn laid(layout: Layout, seed: Int = 0) -> Shop {
-  var shop = Shop()
-  shop.lay_belts(layout, seed: seed)
-  shop.settle(10)
-  shop
-}
-
 test "a tap on a dryer takes that one, and not a neighbor whose rim reaches over it" {
-  var shop = laid(:straight)
+  var shop = laid_shop(:straight)
   expect shop.belt(:magenta).add_dryer(79_000) and shop.belt(:black).add_dryer(52_000)
   expect find(shop, shop.belt(:cyan).spot_at(79_000).at + vec2(0, 1), 0) == :dryer(:cyan, 0)
   expect find(shop, shop.belt(:black).spot_at(52_000).at, 0) == :dryer(:black, 1)
 }
 
 test "a finger that's on one belt doesn't find the belt beside it" {
-  shop = laid(:straight)
+  shop = laid_shop(:straight)
   point = shop.belt(:cyan).spot_at(105_000).at + vec2(0, 2.4)
   expect find(shop, point, 4) is some(:belt(:cyan, _, _))
 }
@@ -125,10 +119,10 @@ test "of two knobs in one corner, the one that can be seen is found" {
 
 test "a parrot that's taking off is still found before the belt beneath it" {
   var shop = Shop()
-  while shop.parrot.burdened() is none { shop.parrot.tick(shop.belts) }
+  land_parrot(edit shop)
   for _ in 0..2 {
     expect find(shop, shop.parrot.at, 0) == :parrot and Handle.parrot.tap(edit shop)
-    for _ in 0..12 { shop.tick() }
+    run_ticks(edit shop, 12)
   }
 }
 
@@ -150,7 +144,7 @@ data Jumble {
 }
 
 fn Jumble.shop(self) -> Shop {
-  var shop = laid(@layout, seed: @seed)
+  var shop = laid_shop(@layout, seed: @seed)
   for k, ink in Ink.all {
     if @strays[k] is some((x, y)) { shop.belt(ink).move_roller(1, vec2(F32(x), F32(y))) }
     shop.belt(ink).remove_dryer(0)

@@ -1,12 +1,8 @@
+import ../tests/helpers/shops { laid_shop }
 import ./layouts { Layout }
 
-fn laid(layout: Layout, seed: Int) -> [Belt; 4] {
-  belts = Ink.all.map(ink => Belt(ink, layout.rollers(ink, seed)))
-  [belts[0], belts[1], belts[2], belts[3]]
-}
-
 test "it visits each belt for eight seconds, and goes home between" (layout: Layout, seed: u8) {
-  belts = laid(layout, seed)
+  belts = laid_shop(layout, seed: seed).belts
   var parrot = Parrot(), ticks_sat = [0; 4]
   for _ in 0..300 * ticks_per_second {
     parrot.tick(belts)
@@ -24,7 +20,7 @@ test "it visits each belt for eight seconds, and goes home between" (layout: Lay
 }
 
 test "it leaves a belt when it's shooed, and stays on its perch when it's told to" {
-  belts = laid(:winding, 0)
+  belts = laid_shop(:winding).belts
   var parrot = Parrot()
   while parrot.burdened() is none { parrot.tick(belts) }
   parrot.set_loose(false)

@@ -1,12 +1,11 @@
 import shading { vec2 }
 import ../rules/sheet { blank }
-
-fn run(edit shop: Shop, seconds: Int) {
-  for _ in 0..seconds * ticks_per_second { shop.tick() }
+import ../tests/helpers/shops {
+  add_dryers, is_any_ink_smearing, laid_shop, remove_dryers, run_frame, run_seconds, straight_shop,
 }
 
 fn pasted_in_half_a_minute(take shop: Shop) -> Int {
-  run(edit shop, 30)
+  run_seconds(edit shop, 30)
   shop.job.sheet.pasted
 }
 
@@ -35,18 +34,14 @@ test "the rate is the most that the gate allows once the rack is large enough" {
     }
   }
 
-  run(edit shop, 25)
+  run_seconds(edit shop, 25)
   expect 117 <= shop.tiles_per_second() <= 123
 }
 
 test "each finished poster is hung up, and the gallery keeps the last four" {
   set_time_limit(4m)
-  var shop = Shop()
-  shop.resize_rack(1000)
-  shop.lay_belts(:straight)
-  shop.settle(10)
-  shop.parrot.set_loose(false)
-  run(edit shop, 5 * 230)
+  var shop = straight_shop()
+  run_seconds(edit shop, 5 * 230)
   expect shop.job.edition == 5 and shop.job.species() == :blue_and_gold
   expect shop.gallery.map(poster => poster.edition) == [1, 2, 3, 4]
 
@@ -57,10 +52,10 @@ test "each finished poster is hung up, and the gallery keeps the last four" {
 test "on straight belts with two dryers each, no poster of any macaw has a smear" {
   set_time_limit(4m)
   var shop = Shop.opened()
-  for edit belt in shop.belts { expect belt.add_dryer(belt.roomiest_place()) }
+  add_dryers(edit shop)
   shop.lay_belts(:straight)
   shop.resize_rack(1000)
-  while shop.gallery.size < 4 { play_frame(edit shop) }
+  while shop.gallery.size < 4 { run_frame(edit shop) }
   for poster in shop.gallery {
     expect poster.marks.count(mark => mark != 0x01_01_01_01) == 0
   }
@@ -69,7 +64,7 @@ test "on straight belts with two dryers each, no poster of any macaw has a smear
 test "the parrot fills the rack with three inks and shuts the gate, but printing goes on after it" {
   var shop = Shop()
   while shop.parrot.burdened() is none { shop.tick() }
-  run(edit shop, 7)
+  run_seconds(edit shop, 7)
   expect shop.delay(:magenta) == 50.0 and not shop.job.line.is_gate_open()
   lacking_only_magenta = shop.job.line.press.bays.count(
     bay => bay is some(held)
@@ -78,26 +73,24 @@ test "the parrot fills the rack with three inks and shuts the gate, but printing
   expect lacking_only_magenta > 100
 
   sent = shop.job.line.released()
-  run(edit shop, 15)
+  run_seconds(edit shop, 15)
   expect shop.job.sheet.pasted >= sent
 }
 
 test "no ink is said to be smearing while a finished poster lies on the table" {
   set_time_limit(2m)
-  var shop = Shop()
-  shop.lay_belts(:straight)
-  shop.settle(10)
+  var shop = laid_shop(:straight)
   shop.parrot.set_loose(false)
-  for ink in Ink.all { shop.belt(ink).remove_dryer(0) }
+  remove_dryers(edit shop)
   var was_smearing = false
   while not shop.job.is_done() {
-    was_smearing = Ink.all.any(ink => shop.job.is_smearing(ink))
+    was_smearing = is_any_ink_smearing(shop)
     shop.tick()
   }
 
   expect was_smearing
-  run(edit shop, 10)
-  expect shop.job.is_done() and not Ink.all.any(ink => shop.job.is_smearing(ink))
+  run_seconds(edit shop, 10)
+  expect shop.job.is_done() and not is_any_ink_smearing(shop)
 }
 
 fn on_their_way(shop: Shop) -> List<Int> {
@@ -134,16 +127,11 @@ test "the gate opens for a small rack's second batch of tiles, and shuts behind 
   var shop = Shop(), openings = List<Bool>()
   shop.resize_rack(20)
   for sent in [20, 21] {
-    while shop.job.line.released() < sent { play_frame(edit shop) }
+    while shop.job.line.released() < sent { run_frame(edit shop) }
     openings.push(shop.gate_opening > 0.5)
-    for _ in 0..3 * ticks_per_second { play_frame(edit shop) }
+    for _ in 0..3 * ticks_per_second { run_frame(edit shop) }
     openings.push(shop.gate_opening > 0.5)
   }
 
   expect openings == [true, false, true, false]
-}
-
-fn play_frame(edit shop: Shop) {
-  shop.settle(1.0 / 60)
-  shop.tick()
 }
