@@ -1,12 +1,13 @@
 // These tests look in the picture for each kind of thing that a viewer watches.
 import shading { vec2 }
-import test_tabs { becomes_true, css, open_tab, wait }
-import ./looking { hue, visit }
-import ./reprint { announcement, finish }
+import test_tabs { css, open_tab, wait }
 import ./scene/intake
 import ./shop/shop { Shop }
 import ./shop/gallery
 import ./shop/plan
+import ./tests/helpers/looking { hue, visit }
+import ./tests/helpers/playing { play_to_finish }
+import ./tests/helpers/shops { run_seconds }
 
 with test_tabs
 
@@ -71,8 +72,7 @@ test "the parrot and its perch stand clear of the largest rack, and of its knob"
 
   // The last bays are empty, and the knob has a white rim.
   for bay in 900..1000 { expect hue(page.color_at(plan.bay_center(bay))) == :dark }
-  rim = List.filled_by(12, k => plan.rack_grip(1000) + shading.direction(F32(k)) * 1.75)
-  expect rim.all(point => hue(page.color_at(point)) == :pale)
+  expect page.hues_around(plan.rack_grip(1000), 1.75).all(seen => seen == :pale)
 }
 
 test "the figures and the signs say what the shop is doing" {
@@ -83,7 +83,7 @@ test "the figures and the signs say what the shop is doing" {
   expect page.tab.texts(css("dt")) == ["Printed", "Smeared", "Tiles a second", "Time"]
 
   var ten_seconds_ago = Shop()
-  for _ in 0..42 * 60 { ten_seconds_ago.tick() }
+  run_seconds(edit ten_seconds_ago, 42)
   rate = (pasted - ten_seconds_ago.job.sheet.pasted) / 10
   expect page.tab.texts(css("dd"))
     == ["{pasted.with_commas()} of 24,300", "{job.sheet.smeared}", "{rate}", "0:52"]
@@ -105,8 +105,7 @@ test "a finished poster is announced and hung up, and the next macaw is begun" {
   page = visit()
   page.tab.click("Straight")
   page.tab.click("Parrot")
-  page.tab.click("10×")
-  expect becomes_true(40s, () => page.tab.texts(css("dd"))[0] == "24,300 of 24,300")
+  play_to_finish(page)
   page.tab.click("1×")
   page.draw(after: 500ms)
   page.tab.click("Pause")
@@ -134,6 +133,6 @@ test "a shop that nobody touches finishes its first poster at 5:31, without a sm
   set_time_limit(10m)
   page = visit(width: 1440, height: 900)
   expect page.tab.texts(css(".delay")) == ["6.2 s", "6.0 s", "5.6 s", "8.0 s"]
-  finish(page)
-  expect announcement(page) == "Scarlet macaw printed in 5:31, without a smear."
+  play_to_finish(page)
+  expect page.newest_message() == "Scarlet macaw printed in 5:31, without a smear."
 }

@@ -1,10 +1,12 @@
 // These tests work the controls below the shop.
 import shading { vec2 }
 import test_tabs { becomes_true, css, open_tab, wait }
-import ./looking { hue, visit }
 import ./scene/intake
 import ./shop/plan
 import ./shop/shop { Shop }
+import ./tests/helpers/looking { Figures, hue, visit }
+import ./tests/helpers/playing { let_belts_rest, play_to_finish }
+import ./tests/helpers/shops
 
 with test_tabs
 
@@ -52,7 +54,7 @@ test "shrinking the rack shuts the gate, and its extra bays close as they empty"
   page.draw()
   expect page.tab.has_text(css(".stage"), "of 100 reserved")
   expect hue(page.color_at(last_bay)) == :dark
-  expect page.tab.texts(css("dd"))[3] == "1:08"
+  expect page.figures().time == "1:08"
 }
 
 test "the gate stays shut while the rack is emptying, which then keeps to its new size" {
@@ -189,30 +191,32 @@ test "what's changed while a poster lies on the table leaves it alone, and holds
   shop.lay_belts(:straight)
   shop.settle(10)
   shop.parrot.set_loose(false)
-  while not shop.job.is_done() { shop.tick() }
+  shops.finish(edit shop)
   smeared = shop.job.sheet.marks.count(mark => mark != 0x01_01_01_01).with_commas()
   time = "3:{(shop.job.line.now / 60 - 180).zero_pad(2)}"
   expect smeared != "0"
 
-  tab = visit().tab
-  tab.click("Straight")
-  tab.click("Parrot")
-  wait(3s)
-  tab.click("10×")
-  expect becomes_true(40s, () => tab.texts(css("dd"))[0] == "24,300 of 24,300")
-  tab.click("1×")
-  tab.type("Rack size", "40")
-  tab.click("Winding")
-  tab.click("Add a cyan dryer")
+  page = visit()
+  page.tab.click("Straight")
+  page.tab.click("Parrot")
+  let_belts_rest()
+  play_to_finish(page)
+  page.tab.click("1×")
+  page.tab.type("Rack size", "40")
+  page.tab.click("Winding")
+  page.tab.click("Add a cyan dryer")
   wait(1s)
-  expect tab.texts(css("dd"))[..2] == ["24,300 of 24,300", smeared]
-  expect tab.has_text(css(".toast"), "printed in {time}, with {smeared} smeared tiles.")
-  expect tab.is_visible("All sent") and tab.is_visible("Rack: 0 of 40 reserved")
+  expect page.figures().printed == "24,300 of 24,300" and page.figures().smeared == smeared
+  expect page.tab.has_text(css(".toast"), "printed in {time}, with {smeared} smeared tiles.")
+  expect page.tab.is_visible("All sent") and page.tab.is_visible("Rack: 0 of 40 reserved")
 
-  expect becomes_true(15s, () => tab.texts(css("dd"))[..2] == ["0 of 24,300", "0"])
+  expect becomes_true(
+    15s,
+    () => page.figures() is Figures { printed: "0 of 24,300", smeared: "0", .. },
+  )
   wait(2s)
-  expect tab.is_visible("Gate shut") and tab.is_visible("Rack: 40 of 40 reserved")
-  expect tab.texts(css(".sign")).last() == "{time} {smeared} smeared"
-  expect tab.texts(css(".delay")) == ["6.2 s", "6.0 s", "5.6 s", "8.0 s"]
-  expect tab.texts(css(".cyan .dryers")) == ["2 dryers"]
+  expect page.tab.is_visible("Gate shut") and page.tab.is_visible("Rack: 40 of 40 reserved")
+  expect page.tab.texts(css(".sign")).last() == "{time} {smeared} smeared"
+  expect page.tab.texts(css(".delay")) == ["6.2 s", "6.0 s", "5.6 s", "8.0 s"]
+  expect page.tab.texts(css(".cyan .dryers")) == ["2 dryers"]
 }

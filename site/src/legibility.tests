@@ -1,19 +1,13 @@
 // These tests measure the signs and the cards, as the browser lays them out.
 import shading { vec2 }
 import test_tabs { BoundingBox, becomes_true, css, wait }
-import ./looking { Visit, visit }
-import ./shop/plan
+import ./shop/plan { Area }
+import ./tests/helpers/looking { Visit, is_within, visit, window_box }
+import ./tests/helpers/playing { let_belts_rest, press_each_minus, set_up_straight_shop }
 
 with test_tabs
 
 const usual_windows = [(320, 568), (390, 800), (844, 390), (1440, 900)]
-
-pub fn is_within(inner: BoundingBox, outer: BoundingBox) -> Bool {
-  inner.x >= outer.x
-    and inner.y >= outer.y
-    and inner.x + inner.width <= outer.x + outer.width
-    and inner.y + inner.height <= outer.y + outer.height
-}
 
 fn expect_apart(boxes: [BoundingBox]) {
   for later, box in boxes {
@@ -28,15 +22,7 @@ fn expect_legible_signs(page: Visit) {
   expect page.tab.texts(css(".sign")).count(text => text.starts_with("Rack: ")) == 1
 
   // The gate's two lamps are 6 to each side of it, and 2.2 across.
-  (left, top) = page.viewpoint.place_of(plan.gate - vec2(7.1, 1.1))
-  (right, bottom) = page.viewpoint.place_of(plan.gate + vec2(7.1, 1.1))
-  lamps = BoundingBox {
-    x: canvas.x + left,
-    y: canvas.y + top,
-    width: right - left,
-    height: bottom - top,
-  }
-
+  lamps = page.box_of(Area { top_left: plan.gate - vec2(7.1, 1.1), size: vec2(14.2, 2.2) })
   expect not page.tab.bounding_box(css(".stacked")).overlaps(lamps)
 }
 
@@ -75,11 +61,9 @@ test "as the page opens, each card is whole" {
 test "the signs can be read with four posters hung, and the parrot at the top of the yard" {
   set_time_limit(20m)
   var page = visit()
-  page.tab.click("Straight")
-  page.tab.type("Rack size", "1000")
-  wait(3s)
+  set_up_straight_shop(page)
+  let_belts_rest()
   for knob in [vec2(48, 46.4), vec2(67, 43.3), vec2(86, 40.1)] { page.drag(knob, vec2(knob.x, 3)) }
-  page.tab.click("Parrot")
   page.tab.click("10×")
   wait(90s)
   expect page.tab.texts(css(".sign")).count(text => text.starts_with("3:")) == 4
@@ -97,10 +81,8 @@ test "the signs can be read with four posters hung, and the parrot at the top of
 test "the signs and Reprint can be read with a full bin, and four smeared posters hung" {
   set_time_limit(20m)
   var page = visit()
-  page.tab.click("Straight")
-  page.tab.click("Parrot")
-  page.tab.type("Rack size", "1000")
-  for ink in ["cyan", "magenta", "yellow", "black"] { page.tab.click("Remove a {ink} dryer") }
+  set_up_straight_shop(page)
+  press_each_minus(page)
   page.tab.click("10×")
   wait(90s)
 
@@ -128,7 +110,7 @@ fn spoiled(page: Visit) -> Int {
 }
 
 fn expect_whole_reprint_button(page: Visit, width: Int, height: Int) {
-  window = BoundingBox { x: 0.0, y: 0.0, width: F64(width), height: F64(height) }
+  window = window_box(width, height)
   expect is_within(page.tab.bounding_box("Reprint"), window)
   expect not page.tab.overflows_horizontally(css(".reprint, h1"))
   expect_apart(page.tab.bounding_boxes(css(".masthead > :is(hgroup, dl, button), canvas")))
@@ -136,7 +118,7 @@ fn expect_whole_reprint_button(page: Visit, width: Int, height: Int) {
 
 // A window that's too short for the bench scrolls down to it.
 fn expect_whole_controls(page: Visit, width: Int, height: Int) {
-  window = BoundingBox { x: 0.0, y: 0.0, width: F64(width), height: F64(height) }
+  window = window_box(width, height)
   whole_page = if height > 520 { window } else { page.tab.bounding_box(css("main")) }
   switch = page.tab.bounding_box(css(".auto-pull"))
   expect is_within(switch, window) and is_within(page.tab.bounding_box("Auto-pull"), switch)
@@ -154,11 +136,11 @@ test "Auto-pull and its label are whole, and so are all the other controls" {
 
   // The figures are at their widest by now.
   page.tab.click("Straight")
-  for ink in ["cyan", "magenta", "yellow", "black"] { page.tab.click("Remove a {ink} dryer") }
+  press_each_minus(page)
   page.tab.click("10×")
   wait(15s)
   page.tab.click("Pause")
-  expect page.tab.texts(css("dd"))[..2].map(figure => figure.size) == [16, 6]
+  expect page.figures().printed.size == 16 and page.figures().smeared.size == 6
   for (width, height) in usual_windows + widths.map(width => (width, 800)) {
     page.resize(width, height)
     expect_whole_controls(page, width, height)

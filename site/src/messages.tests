@@ -1,26 +1,17 @@
 // These tests measure the messages that pop up, and what they might cover.
-import test_tabs { BoundingBox, css, wait }
-import ./legibility { is_within }
-import ./looking { Visit, visit }
-import ./reprint { announcement, cell, finish }
+import test_tabs { css, wait }
 import ./scene/poster
 import ./shop/shop { Shop }
+import ./tests/helpers/looking { Visit, is_within, visit, window_box }
+import ./tests/helpers/playing { play_to_finish, press_each_minus, set_up_straight_shop }
 
 with test_tabs
 
-// The poster on the table, with its margins.
-fn sheet(page: Visit) -> BoundingBox {
-  canvas = page.tab.bounding_box(css("canvas"))
-  area = page.viewpoint.poster().grown(poster.margin)
-  (left, top) = page.viewpoint.place_of(area.top_left)
-  (right, bottom) = page.viewpoint.place_of(area.top_left + area.size)
-  BoundingBox { x: canvas.x + left, y: canvas.y + top, width: right - left, height: bottom - top }
-}
-
 fn expect_nothing_covered(page: Visit) {
   needed = page.tab.bounding_boxes(css(".belt, .masthead > *, .bench :is(button, label)"))
+  sheet = page.box_of(page.viewpoint.poster().grown(poster.margin))
   for message in page.tab.bounding_boxes(css(".toast")) {
-    expect (needed + [sheet(page)]).filter(box => box.overlaps(message)) == []
+    expect (needed + [sheet]).filter(box => box.overlaps(message)) == []
   }
 }
 
@@ -29,8 +20,8 @@ test "on a phone, a dryer can be added while the poster is being announced" {
   var page = visit(width: 320, height: 568, has_touch: true)
   page.tab.click("Straight")
   for ending in ["smeared tiles.", "tiles were spoiled."] {
-    finish(page)
-    expect announcement(page).ends_with(ending)
+    play_to_finish(page)
+    expect page.newest_message().ends_with(ending)
     for (width, height) in [(320, 568), (360, 560), (375, 553), (390, 800)] {
       page.resize(width, height)
       expect_nothing_covered(page)
@@ -56,25 +47,24 @@ fn expect_whole_messages(page: Visit, count: Int) {
 // The macaw with the longest name is finished, with as many digits as it's likely to have.
 fn longest_announcement(has_touch: Bool) -> Visit {
   page = visit(has_touch: has_touch)
-  page.tab.click("Straight")
-  page.tab.click("Parrot")
-  page.tab.type("Rack size", "1000")
-  for ink in ["cyan", "magenta", "yellow", "black"] { page.tab.click("Remove a {ink} dryer") }
-  finish(page)
+  set_up_straight_shop(page)
+  press_each_minus(page)
+  play_to_finish(page)
   page.tab.click("10×")
   wait(18s)
   page.tab.press("r")
   wait(10s)
-  finish(page)
-  expect announcement(page).starts_with("Blue-and-gold macaw") and announcement(page).size >= 90
+  play_to_finish(page)
+  expect page.newest_message().starts_with("Blue-and-gold macaw")
+    and page.newest_message().size >= 90
   page
 }
 
 // The same smears come back, and the poster is announced again.
 fn reprint_a_small_patch(edit page: Visit) {
   page.resize(1280, 800)
-  page.tap(cell(page, 61, 127))
-  finish(page)
+  page.tap(page.cell(61, 127))
+  play_to_finish(page)
 }
 
 // The messages stay for as long as one of them has the focus.
@@ -104,7 +94,7 @@ fn full_belt_tapped() -> Visit {
   page = visit()
   page.tab.click("Add a cyan dryer")
   page.tap(Shop().belt(:cyan).spot_at(108_000).at)
-  expect announcement(page) == "A belt takes two dryers at most."
+  expect page.newest_message() == "A belt takes two dryers at most."
   page
 }
 
@@ -119,7 +109,7 @@ test "as a short window scrolls, a message stays in sight, and off the bench" {
       wait(100ms)
       expect_nothing_covered(page)
       expect_whole_messages(page, 1)
-      window = BoundingBox { x: 0.0, y: 0.0, width: F64(width), height: F64(height) }
+      window = window_box(width, height)
       expect is_within(page.tab.bounding_box(css(".toast")), window)
     }
   }

@@ -1,15 +1,13 @@
 // These tests look in the picture for the pieces, at each stage of their way to the poster.
 import shading { Vec2, vec2 }
 import test_tabs
-import ./looking { hue, visit }
 import ./rules/pieces { Ink, Piece }
 import ./rules/trip { Trip }
 import ./scene/highlights
 import ./scene/journey
-
 import ./shop/plan
 import ./shop/shop { Shop }
-import ./shop/tiling
+import ./tests/helpers/looking { hue, visit }
 
 with test_tabs
 
@@ -88,8 +86,7 @@ test "the followed tile's pieces and its bay are ringed" {
   }
 
   for center in centers {
-    ring = List.filled_by(12, k => center + shading.direction(F32(k)) * highlights.followed_radius)
-    expect ring.count(point => hue(page.color_at(point)) == :pale) >= 7
+    expect page.hues_around(center, highlights.followed_radius).count(seen => seen == :pale) >= 7
   }
 }
 

@@ -2,10 +2,12 @@
 import shading { Vec2, vec2 }
 import test_tabs { becomes_true, css, wait }
 import extra/zoomable/zoom { Zoom }
-import ./looking { hue, visit }
 import ./rules/pieces { Ink }
 import ./shop/plan
 import ./shop/shop { Shop }
+import ./tests/helpers/looking { Visit, hue, visit }
+import ./tests/helpers/playing { let_belts_rest }
+import ./tests/helpers/shops { run_seconds }
 
 with test_tabs
 
@@ -31,8 +33,7 @@ test "a belt that's pulled brings its nearest knob along, and leaves the others"
   for knob in [
     vec2(41, 22), vec2(66, 25), vec2(90, 14), vec2(41, 102), vec2(66, 85), vec2(93, 98),
   ] {
-    rim = List.filled_by(6, k => knob + shading.direction(F32(k)) * 1.75)
-    expect rim.all(point => hue(page.color_at(point)) == :pale)
+    expect page.hues_around(knob, 1.75, count: 6).all(seen => seen == :pale)
   }
 }
 
@@ -69,10 +70,9 @@ test "the cursor offers a dryer only over a belt that can take one, and otherwis
 }
 
 // Whether there's a ring the size of a dryer round this point.
-fn is_ringed(page: looking.Visit, center: Vec2) -> Bool {
+fn is_ringed(page: Visit, center: Vec2) -> Bool {
   page.draw()
-  ring = List.filled_by(12, k => center + shading.direction(F32(k)) * (plan.dryer_radius + 1.3))
-  ring.count(point => hue(page.color_at(point)) == :pale) >= 6
+  page.hues_around(center, plan.dryer_radius + 1.3).count(seen => seen == :pale) >= 6
 }
 
 test "close up, the sun's even orange is magenta dots on yellow" {
@@ -96,7 +96,7 @@ test "close up, the sun's even orange is magenta dots on yellow" {
 }
 
 // Looks at a grid of points that are `step` pixels apart. Close up, the dots are 40 apart.
-fn spread_of_green(page: looking.Visit, x: F64, y: F64, step: F64) -> Int {
+fn spread_of_green(page: Visit, x: F64, y: F64, step: F64) -> Int {
   greens = List.filled_by(
     36,
     k => page.tab.color_at(css("canvas"), x + F64(k / 6) * step, y + F64(k % 6) * step).g,
@@ -108,7 +108,7 @@ test "the parrot flies from its perch to a belt, and a tap sends it off again" {
   set_time_limit(8m)
   var page = visit(), shop = Shop.opened()
   while shop.parrot.burdened() is none { shop.tick() }
-  for _ in 0..60 { shop.tick() }
+  run_seconds(edit shop, 1)
   nape = shading.direction(shop.parrot.heading) * 1.5
   expect hue(page.color_at(plan.perch)) == :red
     and hue(page.color_at(shop.parrot.at + nape)) != :red
@@ -141,10 +141,10 @@ test "a double click on the parrot adds no dryer, though it has flown by the sec
   expect page.tab.texts(css(".dryers")) == ["1 dryer", "1 dryer", "1 dryer", "1 dryer"]
 }
 
-fn straightened_phone(width: Int, height: Int) -> looking.Visit {
+fn straightened_phone(width: Int, height: Int) -> Visit {
   page = visit(width: width, height: height, has_touch: true)
   page.tab.click("Straight")
-  wait(3s)
+  let_belts_rest()
   page
 }
 
@@ -188,8 +188,7 @@ test "a belt that doubles back at the floor's edge stays in sight, and its dryer
   dryer = belt.spot_at(belt.dryers[0]).at
   expect belt.route.spots.all(spot => 2.9 <= spot.at.y <= 111.1)
   page.draw()
-  coil = List.filled_by(12, k => dryer + shading.direction(F32(k)) * 4.5)
-  expect coil.any(point => hue(page.color_at(point)) == :red)
+  expect page.hues_around(dryer, 4.5).has(:red)  // Its coil.
   page.tap(dryer)
   expect page.tab.texts(css(".{ink.name} .dryers")) == ["0 dryers"]
 }

@@ -1,9 +1,9 @@
 // These tests send the parrot home, by a click on it or on its sign.
 import shading { Vec2, vec2 }
-import test_tabs { BoundingBox, becomes_true, css, wait }
-import ./looking { Visit, hue, visit }
-import ./reprint { announcement, figures, finish }
+import test_tabs { BoundingBox, css, wait }
 import ./rules/pieces { Ink }
+import ./tests/helpers/looking { Visit, hue, visit }
+import ./tests/helpers/playing { let_belts_rest, play_to_finish, play_until_parrot_lands }
 
 with test_tabs
 
@@ -12,7 +12,7 @@ fn await_first_visit(page: Visit) {
   page.tab.click("10×")
   wait(1.3s)
   page.tab.click("Pause")
-  expect figures(page)[2] == "1:05" and page.tab.texts(css(".magenta .delay")) == ["50.0 s"]
+  expect page.figures().time == "1:05" and page.tab.texts(css(".magenta .delay")) == ["50.0 s"]
 }
 
 // The point of the shop that's under a sign, at this share of its width and height.
@@ -47,19 +47,13 @@ test "a click on the parrot's sign sends it home, and the poster is still finish
   expect page.tab.texts(css(".delay")) == ["6.2 s", "6.0 s", "5.6 s", "8.0 s"]
   expect page.tab.count(css(".squawk")) == 0
 
-  finish(page)
-  expect announcement(page).ends_with("without a smear.")
+  play_to_finish(page)
+  expect page.newest_message().ends_with("without a smear.")
 }
 
 // What the page says of the dryers, the rack and the sheet, and of the belts but the parrot's.
 fn settings(page: Visit, burdened: Ink) -> List<Text> {
   page.tab.texts(css(".dryers, .rack b, dd, .belt:not(.{burdened.name}) .delay"))
-}
-
-fn await_next_visit(page: Visit) {
-  page.tab.click("10×")
-  expect becomes_true(10s, () => page.tab.count(css(".squawk")) == 1)
-  page.tab.click("Pause")
 }
 
 // The middle, and just inside each corner.
@@ -73,7 +67,7 @@ test "every part of the sign stands for the parrot, long or short and over anyth
     page.resize(width, height)
     page.tab.click(["Straight", "Tangled", "Winding"][outing / 4])
     wait(2s)
-    await_next_visit(page)
+    play_until_parrot_lands(page)
     wordings.push(page.tab.texts(css(".squawk"))[0])
     for (across, down) in parts_of_sign {
       page.point_at(under_sign(page, across, down))
@@ -114,7 +108,7 @@ test "a click on the parrot's tail sends it home, and adds no dryer to a belt be
     each(("Winding", vec2(79, 70.5)), ("Winding", vec2(83, 74.5)), ("Straight", vec2(88.3, 58.3)))
   page = visit(width: 1440, height: 900)
   page.tab.click(layout)
-  wait(3s)
+  let_belts_rest()
   await_first_visit(page)
   Gesture.click.make(page, point)
   expect page.tab.texts(css(".dryers")) == ["1 dryer", "1 dryer", "1 dryer", "1 dryer"]

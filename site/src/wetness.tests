@@ -1,13 +1,14 @@
 // These tests hold each piece's first wetness to the weight of its ink in the drawn picture.
 import shading { Rgb, Vec2, sqrt, srgb, vec2 }
-import test_tabs { becomes_true, css, wait }
+import test_tabs { wait }
 import ./art/artwork { Artwork }
 import ./art/plumage
 import ./art/separation { Inks, only }
-import ./looking { Visit, visit }
 import ./rules/pieces { Ink, Piece }
 import ./rules/trip { Conveyor }
 import ./shop/job { Job }
+import ./tests/helpers/looking { Visit, visit }
+import ./tests/helpers/playing { play_to_finish, press_each_plus, set_up_straight_shop }
 
 // How wet each cell's pieces are as they pass the gate, from 0 to 1.
 fn first_wetness(edition: Size) -> List<Inks> {
@@ -89,16 +90,12 @@ test "in every cell of each macaw, the pieces start as wet as the shapes' blend 
 test "on each macaw's poster, each ink is as heavy as its pieces were wet" with test_tabs {
   set_time_limit(30m)
   page = visit(width: 1900, height: 1100)
-  page.tab.click("Straight")
-  page.tab.click("Parrot")
-  page.tab.type("Rack size", "1000")
-  for ink in Ink.all {
-    page.tab.click("Add a {ink.name} dryer")
-    page.tab.click(ink.label)
-  }
+  set_up_straight_shop(page)
+  press_each_plus(page)
+  for ink in Ink.all { page.tab.click(ink.label) }
 
   for edition in 0..4 {
-    finish_poster(page)
+    lay_out_clean_poster(page)
     (picture, wetness) = (Artwork(plumage.of_edition(edition)), first_wetness(edition))
     for ink in Ink.all {
       page.tab.click(ink.label)
@@ -111,10 +108,12 @@ test "on each macaw's poster, each ink is as heavy as its pieces were wet" with 
 }
 
 // Leaves the shop paused, with a poster on the table that has no smear, once the confetti has gone.
-fn finish_poster(page: Visit) {
+fn lay_out_clean_poster(page: Visit) {
   page.tab.click("10×")
   wait(15s)
-  expect becomes_true(10s, () => page.tab.texts(css("dd"))[..2] == ["24,300 of 24,300", "0"])
+  play_to_finish(page, within: 10s)
+  expect page.figures().smeared == "0"
+  page.tab.click("Play")
   wait(600ms)
   page.tab.click("Pause")
   page.repaint()
