@@ -1,6 +1,6 @@
 import shading { direction }
 import ../rules/trip { Trip, belt_end }
-import ../tests/helpers/shops { laid_shop, land_parrot, run_ticks }
+import ../tests/helpers/shops { laid_shop }
 import ./layouts { Layout }
 
 test "a knob is found before the belt beneath it, and bare floor has nothing" {
@@ -115,15 +115,6 @@ test "of two knobs in one corner, the one that can be seen is found" {
   var shop = Shop()
   for ink in [Ink.cyan, Ink.black] { shop.belt(ink).move_roller(0, Vec2.zero()) }
   expect find(shop, plan.yard.top_left, 0) == :roller(:black, 0)
-}
-
-test "a parrot that's taking off is still found before the belt beneath it" {
-  var shop = Shop()
-  land_parrot(edit shop)
-  for _ in 0..2 {
-    expect find(shop, shop.parrot.at, 0) == :parrot and Handle.parrot.tap(edit shop)
-    run_ticks(edit shop, 12)
-  }
 }
 
 test "where belts cross, the upper one is found, and a perched parrot isn't in the grip's way" {

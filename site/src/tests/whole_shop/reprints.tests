@@ -1,6 +1,6 @@
 // These tests pull smeared tiles from a whole shop's poster, and follow their reprints.
-import ./rules/sheet { blank }
-import ./tests/helpers/shops {
+import ../../rules/sheet { blank }
+import ../helpers/shops {
   add_dryers, counts, finish, is_any_ink_smearing, run_seconds, run_ticks, straight_shop, wet_run,
 }
 

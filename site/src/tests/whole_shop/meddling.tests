@@ -1,16 +1,16 @@
 // These tests do whatever a viewer can to the whole shop, at its most delicate moments, while an
 // inspector keeps separate books on it.
 import shading { vec2 }
-import ./rules/pieces { Ink, Piece }
-import ./rules/press { RackSize }
-import ./rules/sheet { blank, is_smeared }
-import ./rules/trip { BeltPlace, Conveyor, Trip }
-import ./scene/belts { Cargo }
-import ./shop/handles { Handle }
-import ./shop/layouts { Layout }
-import ./shop/shop { Shop }
-import ./shop/tiling { Cell }
-import ./tests/helpers/shops { remove_dryers, run_frame }
+import ../../rules/pieces { Ink, Piece }
+import ../../rules/press { RackSize }
+import ../../rules/sheet { blank, is_smeared }
+import ../../rules/trip { BeltPlace, Conveyor, Trip }
+import ../../scene/belts { Cargo }
+import ../../shop/handles { Handle }
+import ../../shop/layouts { Layout }
+import ../../shop/shop { Shop }
+import ../../shop/tiling { Cell }
+import ../helpers/shops { remove_dryers, run_frame }
 
 type Meddling =
   | resize(RackSize)

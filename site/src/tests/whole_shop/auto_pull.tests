@@ -1,8 +1,8 @@
 // These tests have a whole shop pull its smears as they land.
 import shading { vec2 }
-import ./rules/sheet { blank, has_smear }
-import ./shop/shop { Shop }
-import ./tests/helpers/shops {
+import ../../rules/sheet { blank, has_smear }
+import ../../shop/shop { Shop }
+import ../helpers/shops {
   add_dryers, counts, finish, is_any_ink_smearing, run_frame, run_seconds, run_ticks, straight_shop,
   wet_run,
 }
