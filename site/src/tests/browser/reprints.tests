@@ -2,13 +2,13 @@
 import shading { vec2 }
 import test_tabs { becomes_true, css, wait }
 import extra/gestures { Motion }
-import ./shop/gallery
-import ./shop/plan { Area }
-import ./shop/tiling
-import ./tests/helpers/looking { Figures, Visit, hue, visit }
-import ./tests/helpers/playing {
+import ../helpers/looking { Figures, Visit, hue, visit }
+import ../helpers/playing {
   play_to_fifth_poster, play_to_finish, play_until_smeared, press_each_plus,
 }
+import ../../shop/gallery
+import ../../shop/plan { Area }
+import ../../shop/tiling
 
 with test_tabs
 

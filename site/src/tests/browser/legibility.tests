@@ -1,9 +1,9 @@
 // These tests measure the signs and the cards, as the browser lays them out.
 import shading { vec2 }
 import test_tabs { BoundingBox, becomes_true, css, wait }
-import ./shop/plan { Area }
-import ./tests/helpers/looking { Visit, is_within, visit, window_box }
-import ./tests/helpers/playing { let_belts_rest, press_each_minus, set_up_straight_shop }
+import ../helpers/looking { Visit, is_within, visit, window_box }
+import ../helpers/playing { let_belts_rest, press_each_minus, set_up_straight_shop }
+import ../../shop/plan { Area }
 
 with test_tabs
 

@@ -1,10 +1,10 @@
 // These tests work the Auto-pull switch on the page.
 import test_tabs { becomes_true, css, open_tab, wait }
-import ./tests/helpers/looking { Figures, Visit }
-import ./tests/helpers/playing {
+import ../helpers/looking { Figures, Visit }
+import ../helpers/playing {
   play_to_fifth_poster, play_to_finish, play_until_smeared, press_each_plus,
 }
-import ./tests/helpers/shops { run_seconds }
+import ../helpers/shops { run_seconds }
 
 with test_tabs
 

@@ -1,9 +1,9 @@
 // These tests measure the messages that pop up, and what they might cover.
 import test_tabs { css, wait }
-import ./scene/poster
-import ./shop/shop { Shop }
-import ./tests/helpers/looking { Visit, is_within, visit, window_box }
-import ./tests/helpers/playing { play_to_finish, press_each_minus, set_up_straight_shop }
+import ../helpers/looking { Visit, is_within, visit, window_box }
+import ../helpers/playing { play_to_finish, press_each_minus, set_up_straight_shop }
+import ../../scene/poster
+import ../../shop/shop { Shop }
 
 with test_tabs
 

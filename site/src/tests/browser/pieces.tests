@@ -1,13 +1,13 @@
 // These tests look in the picture for the pieces, at each stage of their way to the poster.
 import shading { Vec2, vec2 }
 import test_tabs
-import ./rules/pieces { Ink, Piece }
-import ./rules/trip { Trip }
-import ./scene/highlights
-import ./scene/journey
-import ./shop/plan
-import ./shop/shop { Shop }
-import ./tests/helpers/looking { hue, visit }
+import ../helpers/looking { hue, visit }
+import ../../rules/pieces { Ink, Piece }
+import ../../rules/trip { Trip }
+import ../../scene/highlights
+import ../../scene/journey
+import ../../shop/plan
+import ../../shop/shop { Shop }
 
 with test_tabs
 
