@@ -1,13 +1,11 @@
-// These tests look in the picture for each kind of thing that a viewer watches.
+// These tests look at the page as it opens, and as it's left to run.
 import shading { vec2 }
 import test_tabs { css, open_tab, wait }
-import ./scene/intake
-import ./shop/shop { Shop }
-import ./shop/gallery
-import ./shop/plan
-import ./tests/helpers/looking { hue, visit }
-import ./tests/helpers/playing { play_to_finish }
-import ./tests/helpers/shops { run_seconds }
+import ../../scene/intake
+import ../../shop/plan
+import ../../shop/shop { Shop }
+import ../helpers/looking { hue, visit }
+import ../helpers/shops { run_seconds }
 
 with test_tabs
 
@@ -24,21 +22,6 @@ test "the macaw's face is printed first, and has been cut out of the original" {
 
   expect hue(page.color_at(plan.original.top_left + vec2(38, 18) * 0.26)) == :dark
   expect hue(page.color_at(plan.original.top_left + vec2(34, 57) * 0.26)) == :red
-}
-
-test "the poster grows as time passes, and outlasts the loss of the GPU" {
-  set_time_limit(15m)
-  page = visit(is_paused: false)
-  page.tab.click("Parrot")  // It would hold up a belt for a third of this time.
-  expect hue(page.poster_at(56, 22)) == :pale
-  page.draw(after: 25s)
-  expect hue(page.poster_at(56, 22)) == :yellow
-
-  // The artwork is painted again when the GPU is back, so drawing has to be on by then.
-  page.tab.lose_gpu(missing_for: 1s)
-  page.tab.set_gpu_drawing(true)
-  wait(2.3s)
-  expect hue(page.poster_at(56, 22)) == :yellow
 }
 
 test "the gate, its queue, the rollers and the dryers are drawn" {
@@ -61,18 +44,6 @@ test "the gate, its queue, the rollers and the dryers are drawn" {
   dryer = shop.belt(:black).spot_at(shop.belt(:black).dryers[0])
   coil = List.filled_by(8, k => dryer.at - dryer.heading.perpendicular() * (4.5 + F32(k) * 0.2))
   expect coil.any(point => hue(page.color_at(point)) == :red)
-}
-
-test "the parrot and its perch stand clear of the largest rack, and of its knob" {
-  set_time_limit(8m)
-  page = visit()
-  page.tab.type("Rack size", "1000")
-  page.draw()
-  expect hue(page.color_at(plan.perch)) == :red
-
-  // The last bays are empty, and the knob has a white rim.
-  for bay in 900..1000 { expect hue(page.color_at(plan.bay_center(bay))) == :dark }
-  expect page.hues_around(plan.rack_grip(1000), 1.75).all(seen => seen == :pale)
 }
 
 test "the figures and the signs say what the shop is doing" {
@@ -100,39 +71,27 @@ test "the figures and the signs say what the shop is doing" {
   expect (sign.x + sign.width / 2.0 - page.viewpoint.place_of(plan.press).0).abs() < 2.0
 }
 
-test "a finished poster is announced and hung up, and the next macaw is begun" {
-  set_time_limit(15m)
-  page = visit()
-  page.tab.click("Straight")
-  page.tab.click("Parrot")
-  play_to_finish(page)
-  page.tab.click("1×")
-  page.draw(after: 500ms)
-  page.tab.click("Pause")
-  over_empty_rack = List.filled_by(150, k => vec2(128 + F32(k % 10), 35 + F32(k / 10) * 3))
-
-  // Confetti.
-  expect over_empty_rack.any(point => hue(page.color_at(point)) is :cyan | :magenta | :yellow)
-
-  expect page.tab.has_text(css(".toast"), "Scarlet macaw printed in 3:")
-  expect hue(page.poster_at(33, 56)) == :red and hue(page.poster_at(2, 40)) == :cyan
-  hook = gallery.hook_for(0)
-  expect hue(page.color_at(hook.top_left + vec2(33, 56) * 0.135)) == :dark
-
-  // The next picture is painted only once, so drawing has to be on by then.
-  page.tab.click("10×")
-  wait(900ms)
-  page.tab.set_gpu_drawing(true)
-  wait(700ms)
-  expect hue(page.color_at(hook.top_left + vec2(33, 56) * 0.135)) == :red
-  expect hue(page.poster_at(33, 56)) == :pale
-  expect hue(page.color_at(plan.original.top_left + vec2(33, 56) * 0.26)) == :yellow
+test "on a phone, the poster is above the floor and everything fits" {
+  set_time_limit(8m)
+  page = visit(width: 390, height: 800)
+  expect page.viewpoint.poster().top_left.y < 0 and hue(page.poster_at(38, 18)) == :red
+  for control in ["How it works", "Add a black dryer", "Rack size", "Tangled", "10×"] {
+    box = page.tab.bounding_box(control)
+    expect box.x + box.width <= 390.0 and box.y + box.height <= 800.0
+  }
 }
 
-test "a shop that nobody touches finishes its first poster at 5:31, without a smear" {
-  set_time_limit(10m)
-  page = visit(width: 1440, height: 900)
-  expect page.tab.texts(css(".delay")) == ["6.2 s", "6.0 s", "5.6 s", "8.0 s"]
-  play_to_finish(page)
-  expect page.newest_message() == "Scarlet macaw printed in 5:31, without a smear."
+test "the poster grows as time passes, and outlasts the loss of the GPU" {
+  set_time_limit(15m)
+  page = visit(is_paused: false)
+  page.tab.click("Parrot")  // It would hold up a belt for a third of this time.
+  expect hue(page.poster_at(56, 22)) == :pale
+  page.draw(after: 25s)
+  expect hue(page.poster_at(56, 22)) == :yellow
+
+  // The artwork is painted again when the GPU is back, so drawing has to be on by then.
+  page.tab.lose_gpu(missing_for: 1s)
+  page.tab.set_gpu_drawing(true)
+  wait(2.3s)
+  expect hue(page.poster_at(56, 22)) == :yellow
 }

@@ -1,11 +1,74 @@
-// These tests send the parrot home, by a click on it or on its sign.
+// These tests watch the parrot, and send it home by a key, or by a click on it or on its sign.
 import shading { Vec2, vec2 }
-import test_tabs { BoundingBox, css, wait }
-import ./rules/pieces { Ink }
-import ./tests/helpers/looking { Visit, hue, visit }
-import ./tests/helpers/playing { let_belts_rest, play_to_finish, play_until_parrot_lands }
+import test_tabs { BoundingBox, becomes_true, css, wait }
+import ../../rules/pieces { Ink }
+import ../../shop/plan
+import ../../shop/shop { Shop }
+import ../helpers/looking { Visit, hue, visit }
+import ../helpers/playing { let_belts_rest, play_to_finish, play_until_parrot_lands }
+import ../helpers/shops { run_seconds }
 
 with test_tabs
+
+test "the parrot and its perch stand clear of the largest rack, and of its knob" {
+  set_time_limit(8m)
+  page = visit()
+  page.tab.type("Rack size", "1000")
+  page.draw()
+  expect hue(page.color_at(plan.perch)) == :red
+
+  // The last bays are empty, and the knob has a white rim.
+  for bay in 900..1000 { expect hue(page.color_at(plan.bay_center(bay))) == :dark }
+  expect page.hues_around(plan.rack_grip(1000), 1.75).all(seen => seen == :pale)
+}
+
+test "the parrot flies from its perch to a belt, and a tap sends it off again" {
+  set_time_limit(8m)
+  var page = visit(), shop = Shop.opened()
+  while shop.parrot.burdened() is none { shop.tick() }
+  run_seconds(edit shop, 1)
+  nape = shading.direction(shop.parrot.heading) * 1.5
+  expect hue(page.color_at(plan.perch)) == :red
+    and hue(page.color_at(shop.parrot.at + nape)) != :red
+
+  page.tab.click("3×")
+  warning = "The parrot is on the magenta belt. Shoo it!"
+  expect becomes_true(10s, () => page.tab.is_visible(warning))
+  page.draw(after: 500ms)
+  expect hue(page.color_at(plan.perch)) != :red
+    and hue(page.color_at(shop.parrot.at + nape)) == :red
+  expect page.tab.texts(css(".magenta .slowest")) == ["50.0 s"]
+
+  page.tap(shop.parrot.at)
+  page.draw()
+  expect not page.tab.is_visible(warning) and page.tab.texts(css(".magenta .delay")) == ["6.0 s"]
+}
+
+test "a belt's card shows its own delay again when the parrot is shooed during a pause" {
+  set_time_limit(8m)
+  tab = visit().tab
+  tab.click("10×")
+  expect becomes_true(5s, () => tab.texts(css(".magenta .slowest")) == ["50.0 s"])
+  tab.click("Pause")
+  tab.press("s")
+  expect tab.texts(css(".delay")) == ["6.2 s", "6.0 s", "5.6 s", "8.0 s"]
+  expect tab.texts(css(".slowest")) == ["8.0 s"]
+}
+
+test "a double click on the parrot adds no dryer, though it has flown by the second click" {
+  set_time_limit(8m)
+  var page = visit(), shop = Shop.opened()
+  while shop.parrot.burdened() is none { shop.tick() }
+  page.tab.click("10×")
+  expect becomes_true(5s, () => page.tab.count(css(".squawk")) == 1)
+  for _ in 0..2 {
+    page.tap(shop.parrot.at)
+    wait(150ms)
+  }
+
+  expect page.tab.count(css(".squawk")) == 0
+  expect page.tab.texts(css(".dryers")) == ["1 dryer", "1 dryer", "1 dryer", "1 dryer"]
+}
 
 // Plays up to 1:05 and pauses, with the parrot on the magenta belt.
 fn await_first_visit(page: Visit) {

@@ -1,0 +1,67 @@
+// These tests reroute the belts, by the ready-made layouts and by their knobs.
+import shading { vec2 }
+import test_tabs { css }
+import ../../rules/pieces { Ink }
+import ../../shop/plan
+import ../../shop/shop { Shop }
+import ../helpers/looking { hue, visit }
+
+with test_tabs
+
+test "straightening the belts shortens their delays, and redraws them" {
+  set_time_limit(8m)
+  page = visit()
+  expect page.tab.texts(css(".delay")) == ["6.2 s", "6.0 s", "5.6 s", "8.0 s"]
+  expect page.tab.texts(css(".black .slowest")) == ["8.0 s"]
+  expect hue(page.color_at(vec2(93, 103))) == :pale
+
+  page.tab.click("Straight")
+  page.draw(after: 3s)
+  expect page.tab.texts(css(".delay")) == ["3.9 s", "3.9 s", "3.9 s", "3.9 s"]
+  expect page.tab.count(css(".slowest")) == 0
+  expect hue(page.color_at(vec2(93, 103))) == :dark
+  expect hue(page.color_at(vec2(86, 61.1))) == :pale
+}
+
+test "dragging reroutes a belt and resizes the rack" {
+  set_time_limit(8m)
+  page = visit()
+  page.drag(vec2(66, 25), vec2(66, 9))
+  page.drag(plan.rack_grip(800), plan.rack_grip(960))
+  page.point_at(vec2(66, 9))
+  page.draw()
+  expect hue(page.color_at(vec2(66, 9))) == :cyan and hue(page.color_at(vec2(64, 25))) == :dark
+  expect hue(page.color_at(vec2(69.2, 9))) == :pale  // The ring round the knob.
+  expect page.tab.texts(css(".cyan .delay")) != ["6.2 s"]
+  expect page.tab.value("Rack size") == "960"
+}
+
+test "a belt that's pulled brings its nearest knob along, and leaves the others" {
+  set_time_limit(8m)
+  page = visit()
+  page.drag(vec2(48, 16.6), vec2(48, 21.6))
+  page.drag(vec2(88.2, 103.5), vec2(88.2, 98.5))
+  page.draw()
+  for knob in [
+    vec2(41, 22), vec2(66, 25), vec2(90, 14), vec2(41, 102), vec2(66, 85), vec2(93, 98),
+  ] {
+    expect page.hues_around(knob, 1.75, count: 6).all(seen => seen == :pale)
+  }
+}
+
+test "a belt that doubles back at the floor's edge stays in sight, and its dryer can be clicked" {
+  set_time_limit(8m)
+  (ink, edge) = each((Ink.black, F32(107)), (Ink.cyan, F32(7)))
+  var page = visit(width: 1440, height: 900), belt = copy Shop().belt(ink)
+  for knob, to in [vec2(100, edge), vec2(34, edge)] {
+    page.drag(belt.rollers[knob], to)
+    belt.move_roller(knob, to)
+  }
+
+  dryer = belt.spot_at(belt.dryers[0]).at
+  expect belt.route.spots.all(spot => 2.9 <= spot.at.y <= 111.1)
+  page.draw()
+  expect page.hues_around(dryer, 4.5).has(:red)  // Its coil.
+  page.tap(dryer)
+  expect page.tab.texts(css(".{ink.name} .dryers")) == ["0 dryers"]
+}
