@@ -1,13 +1,11 @@
 // These tests measure the signs and the cards, as the browser lays them out.
 import shading { vec2 }
 import test_tabs { BoundingBox, becomes_true, css, wait }
-import ../helpers/looking { Visit, is_within, visit, window_box }
-import ../helpers/playing { let_belts_rest, press_each_minus, set_up_straight_shop }
+import ../helpers/looking { Visit, is_within, tall_window, usual_windows, visit, window_box }
+import ../helpers/playing { let_belts_rest, play_to_finish, press_each_minus, set_up_straight_shop }
 import ../../shop/plan { Area }
 
 with test_tabs
-
-const usual_windows = [(320, 568), (390, 800), (844, 390), (1440, 900)]
 
 fn expect_apart(boxes: [BoundingBox]) {
   for later, box in boxes {
@@ -127,8 +125,10 @@ fn expect_whole_controls(page: Visit, width: Int, height: Int) {
   expect controls.size > 25 and controls.filter(box => not is_within(box, whole_page)) == []
   expect_apart(controls)
   expect not page.tab.overflows_horizontally(css("html, button, label"))
-  expect page.tab.bounding_box(css("h1")).height < 30.0  // It's on one line.
+  expect is_title_on_one_line(page)
 }
+
+fn is_title_on_one_line(page: Visit) -> Bool { page.tab.bounding_box(css("h1")).height < 30.0 }
 
 test "Auto-pull and its label are whole, and so are all the other controls" {
   set_time_limit(8m)
@@ -144,6 +144,18 @@ test "Auto-pull and its label are whole, and so are all the other controls" {
   for (width, height) in usual_windows + widths.map(width => (width, 800)) {
     page.resize(width, height)
     expect_whole_controls(page, width, height)
+  }
+}
+
+test "on a touch screen, whose buttons are larger, the title is still on one line" {
+  set_time_limit(10m)
+  var page = visit(has_touch: true)
+  page.tab.click("Straight")
+  page.tab.click("Parrot")
+  play_to_finish(page)
+  for (width, height) in usual_windows[..] + [tall_window] {
+    page.resize(width, height)
+    expect is_title_on_one_line(page)
   }
 }
 

@@ -1,6 +1,6 @@
 // These tests measure the messages that pop up, and what they might cover.
 import test_tabs { css, wait }
-import ../helpers/looking { Visit, is_within, visit, window_box }
+import ../helpers/looking { Visit, is_within, tall_window, usual_windows, visit, window_box }
 import ../helpers/playing { play_to_finish, press_each_minus, set_up_straight_shop }
 import ../../scene/poster
 import ../../shop/shop { Shop }
@@ -77,15 +77,14 @@ const heights = [100, 320, 521, 660, 800, 1400]
 test "in any window from 320 pixels wide, up to three messages are whole and cover nothing" {
   set_time_limit(30m)
   var page = longest_announcement(each(true, false))
+  tightest = widths.flat_map(width => heights.map(height => (width, height)))
   for count in 1..=3 {
     if count > 1 { reprint_a_small_patch(edit page) }
     hold_messages(page)
-    for width in widths {
-      for height in heights {
-        page.resize(width, height)
-        expect_nothing_covered(page)
-        expect_whole_messages(page, count)
-      }
+    for (width, height) in tightest + usual_windows + [tall_window] {
+      page.resize(width, height)
+      expect_nothing_covered(page)
+      expect_whole_messages(page, count)
     }
   }
 }

@@ -7,7 +7,6 @@ import ../helpers/playing {
   play_to_fifth_poster, play_to_finish, play_until_smeared, press_each_plus,
 }
 import ../../shop/gallery
-import ../../shop/plan { Area }
 import ../../shop/tiling
 
 with test_tabs
@@ -189,21 +188,14 @@ test "pulled tiles are seen to fly to the bin and fill it, even in a pause" {
   expect page.scraps_seen(11) > 10 and page.scraps_seen(22) == 0
 }
 
-test "the announcement leaves the poster clear, and a finger can pull a patch from that" {
+test "on a phone, a finger can pull a patch from a poster while that's being announced" {
   set_time_limit(10m)
-  var page = visit(width: 390, height: 800, has_touch: true)
+  page = visit(width: 390, height: 800, has_touch: true)
   page.tab.click("Straight")
   page.tab.click("Parrot")
   play_to_finish(page)
-  for (width, height) in [(320, 568), (844, 390), (1440, 900), (800, 1300), (390, 800)] {
-    page.resize(width, height)
-    toast = page.tab.bounding_box(css(".toast"))
-    sheet =
-      page.box_of(Area { top_left: page.cell(0, 0), size: page.cell(134, 179) - page.cell(0, 0) })
-    expect not toast.overlaps(sheet) and not toast.overlaps(page.tab.bounding_box("Reprint"))
-    expect page.tab.bounding_box(css("h1")).height < 30.0  // It's on one line.
-  }
-
+  wait(200ms)
+  expect page.tab.count(css(".toast")) == 1
   page.touch(page.cell(3, 158))
   wait(100ms)
   expect page.tab.is_visible("Spoiled: 2,677")

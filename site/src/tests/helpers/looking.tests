@@ -8,6 +8,9 @@ import ../../shop/plan { Area }
 import ../../shop/shop { Shop }
 import ../../shop/tiling { Cell }
 
+pub const usual_windows = [(320, 568), (390, 800), (844, 390), (1440, 900)]
+pub const tall_window = (800, 1300)
+
 // `viewpoint` is the same as the page's, so the test can find a point of the shop on the canvas.
 pub data Visit { tab: BrowserTab, viewpoint: Viewpoint }
 
