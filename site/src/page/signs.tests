@@ -77,7 +77,7 @@ fn expect_four_stay(width: Int, height: Int, letter: LetterWidth, rack_size: Rac
   }
 }
 
-test "so does the bin's, once there's a spoil" (
+test "in any canvas, once there's a spoil, the bin's sign stays with the other three that must" (
   wider: u8,
   taller: u8,
   letter: LetterWidth,
@@ -87,7 +87,7 @@ test "so does the bin's, once there's a spoil" (
   expect_four_stay(320 + Int(wider) * 6, 126 + Int(taller) * 4, letter, rack_size)
 }
 
-test "all four stay in the smallest canvas, with the largest letters" {
+test "the four signs that must stay do so in the smallest canvas, with the largest letters" {
   expect_four_stay(320, 126, 8, each(20, 1000))
 }
 

@@ -26,7 +26,11 @@ fn expect_clear(shapes: [Shape]) {
 test "the perch is on the floor, and clear of the bin and any rack" { expect_clear(perch()) }
 
 // It first takes off after 62 seconds, and is shooed at any moment of its first few outings.
-test "so is the parrot at home, wherever it has come from" (layout: Layout, seed: u8, ticks: u16) {
+test "the parrot at home is clear of the bin and any rack, wherever it has come from" (
+  layout: Layout,
+  seed: u8,
+  ticks: u16,
+) {
   shop = laid_shop(layout, seed: seed)
   var parrot = Parrot()
   expect_clear(figure.of(parrot, 0))

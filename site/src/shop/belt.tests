@@ -19,7 +19,7 @@ test "a roller can't be dragged out of the yard" {
   expect belt.rollers[0] == vec2(34, 107)
 }
 
-test "the nearest roller changes halfway from one to the next" {
+test "the nearest roller along a belt changes halfway from one to the next" {
   belt = Belt(:cyan, straight)
   (from, to) = (straight[1], straight[2])
   expect belt.roller_nearest(from.mix(to, 0.495)) == 1
@@ -121,7 +121,7 @@ test "wherever its knobs are, a belt goes through them, and its whole width is o
   }
 }
 
-test "so it is with each knob in any corner of the yard, or in the middle of a side" {
+test "a belt stays on the floor with each knob in any corner of the yard, or midway along a side" {
   places =
     List.filled_by(9, k => plan.yard.top_left + plan.yard.size * vec2(F32(k % 3), F32(k / 3)) / 2)
   for ink in Ink.all {

@@ -10,4 +10,8 @@ test "in 1,000 tangles, no two knobs are closer than 6" {
   for seed in 0..1000 { expect_apart_in_yard(seed) }
 }
 
-test "nor are they in any other tangle" (seed: Int) { expect_apart_in_yard(seed) }
+test "in a tangle from any seed, the knobs are in the yard, and no two are closer than 6" (
+  seed: Int,
+) {
+  expect_apart_in_yard(seed)
+}

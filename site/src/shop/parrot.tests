@@ -1,7 +1,10 @@
 import ../tests/helpers/shops { laid_shop }
 import ./layouts { Layout }
 
-test "it visits each belt for eight seconds, and goes home between" (layout: Layout, seed: u8) {
+test "the parrot visits each belt for eight seconds, and goes home between" (
+  layout: Layout,
+  seed: u8,
+) {
   belts = laid_shop(layout, seed: seed).belts
   var parrot = Parrot(), ticks_sat = [0; 4]
   for _ in 0..300 * ticks_per_second {
@@ -19,7 +22,7 @@ test "it visits each belt for eight seconds, and goes home between" (layout: Lay
   expect (parrot.at - plan.perch).length() < 1
 }
 
-test "it leaves a belt when it's shooed, and stays on its perch when it's told to" {
+test "the parrot leaves a belt when it's shooed, and stays on its perch when it's told to" {
   belts = laid_shop(:winding).belts
   var parrot = Parrot()
   while parrot.burdened() is none { parrot.tick(belts) }

@@ -58,7 +58,7 @@ fn sharpest_turn(route: Route) -> F32 {
 }
 
 // Merely cutting a bulge off at the edge would turn the belt by up to 90 degrees at one spot.
-test "nor to any route that fits, and one that doesn't is turned aside with no corner" (
+test "the floor's edges leave a route that fits alone, and turn any other aside with no corner" (
   ink: Ink,
   places: [(u8, u8); 3],
 ) {
@@ -72,7 +72,7 @@ test "nor to any route that fits, and one that doesn't is turned aside with no c
   if sharpest_turn(free) < 20 { expect sharpest_turn(kept) < 60 }
 }
 
-test "even a belt that doubles back along the edge turns by under 45 degrees at any spot" {
+test "a belt that doubles back along the edge turns by under 45 degrees at any spot" {
   knots = knots_of(:black, [vec2(100, 107), vec2(34, 107), vec2(93, 103)])
   expect sharpest_turn(Route.through(knots, plan.belt_bounds)) < 45
 }

@@ -24,7 +24,7 @@ test "one long belt holds up all four inks" {
   expect pasted_in_half_a_minute(detoured) == 800
 }
 
-test "the rate is the most that the gate allows once the rack is large enough" {
+test "tiles land as fast as the gate allows once the rack is large enough" {
   var shop = Shop()
   expect shop.tiles_per_second() == 0
   shop.resize_rack(1000)

@@ -27,7 +27,7 @@ fn play_mended_line() -> Visit {
   page
 }
 
-test "the switch starts off, can be flipped by keyboard, and has its key in the help" {
+test "Auto-pull starts off, can be flipped by keyboard, and has its key in the help" {
   tab = open_tab("/")
   expect not tab.is_checked("Auto-pull")
   tab.press("tab")
@@ -44,7 +44,7 @@ test "the switch starts off, can be flipped by keyboard, and has its key in the 
   expect tab.texts(css(".shortcuts dd"))[row] == "A"
 }
 
-test "the figures, the bin's sign and the cards tell what the switch pulls, at 10× too" {
+test "the figures, the bin's sign and the cards tell what Auto-pull takes, at 10× too" {
   set_time_limit(20m)
   page = play_mended_line()
   page.tab.click("Auto-pull")
@@ -66,7 +66,7 @@ test "the figures, the bin's sign and the cards tell what the switch pulls, at 1
   expect page.newest_message().ends_with("3:37, with 5,773 smeared tiles. 564 tiles were spoiled.")
 }
 
-test "a and then r leave the mended line's poster clean" {
+test "the keys for Auto-pull and Reprint leave a mended line's poster clean" {
   set_time_limit(20m)
   page = play_mended_line()
   for key in ["a", "r"] { page.tab.press(key) }
@@ -78,7 +78,7 @@ test "a and then r leave the mended line's poster clean" {
   expect page.tab.texts(css(".caption")).last() == "4:25 clean" and page.tab.is_checked("Auto-pull")
 }
 
-test "a poster whose last tiles the switch pulls is announced once, when their reprints land" {
+test "a poster whose last tiles Auto-pull takes is announced once, when their reprints land" {
   set_time_limit(20m)
   page = play_to_fifth_poster()
   pause_at(page, "3:29", "3:30")
@@ -97,7 +97,7 @@ test "a poster whose last tiles the switch pulls is announced once, when their r
   expect page.newest_message().ends_with("3:41, with 4,554 smeared tiles. 150 tiles were spoiled.")
 }
 
-test "the cells that the switch pulls from are tinted, and their tiles fill the bin" {
+test "the cells that Auto-pull takes from are tinted, and their tiles fill the bin" {
   set_time_limit(10m)
   (page, before) = play_until_smeared()
   var shop = copy before

@@ -122,7 +122,7 @@ fn settings(page: Visit, burdened: Ink) -> List<Text> {
 // The middle, and just inside each corner.
 const parts_of_sign = [(0.5, 0.5), (0.03, 0.1), (0.97, 0.1), (0.03, 0.9), (0.97, 0.9)]
 
-test "every part of the sign stands for the parrot, long or short and over anything" {
+test "every part of the parrot's sign stands for the parrot, long or short and over anything" {
   set_time_limit(15m)
   var page = visit(), wordings = List<Text>()
   for outing in 1..=10 {
@@ -150,7 +150,7 @@ test "every part of the sign stands for the parrot, long or short and over anyth
   expect wordings.has("Shoo the parrot!") and wordings.any(text => text.ends_with("Shoo it!"))
 }
 
-test "no other sign does, and nor does the floor beside it" {
+test "a click on another sign, or on the floor beside the parrot's, doesn't shoo the parrot" {
   set_time_limit(8m)
   page = visit(width: 1440, height: 900)
   await_first_visit(page)

@@ -55,7 +55,7 @@ test "Reprint pulls every smear, and with more dryers the poster is finished cle
   }
 }
 
-test "r pulls every smear, as often as it's pressed, until the poster is carried off" {
+test "the key r pulls every smear, as often as it's pressed, until the poster is carried off" {
   set_time_limit(20m)
   page = play_wet_run()
   page.tab.press("r")

@@ -15,7 +15,7 @@ fn mended_line() -> Shop {
   shop
 }
 
-test "on a mended line, the switch pulls the wet tiles that were on their way, and no others" {
+test "on a mended line, Auto-pull takes the wet tiles that were on their way, and no others" {
   set_time_limit(2m)
   var shop = mended_line()
   (marks, rate) = (copy shop.job.sheet.marks, shop.tiles_per_second())
@@ -32,7 +32,7 @@ test "on a mended line, the switch pulls the wet tiles that were on their way, a
   expect shop.job.seconds() == 3 * 60 + 37 and counts(shop) == (24_300, 5773, 564)
 }
 
-test "the switch and one Reprint leave the mended line's poster clean" {
+test "Auto-pull and one Reprint leave a mended line's poster clean" {
   set_time_limit(2m)
   var shop = mended_line()
   shop.set_auto_pull(true)
@@ -48,7 +48,7 @@ test "the switch and one Reprint leave the mended line's poster clean" {
   expect shop.gallery[0].smeared == 0
 }
 
-test "turning the switch off leaves the reprints that it has queued" {
+test "turning Auto-pull off leaves the reprints that it has queued" {
   set_time_limit(2m)
   var shop = mended_line()
   shop.set_auto_pull(true)
@@ -73,7 +73,7 @@ test "a poster whose last tiles are pulled as they land isn't finished until the
   expect shop.job.seconds() == 3 * 60 + 41 and counts(shop) == (24_300, 4554, 150)
 }
 
-test "the switch leaves a poster that's on the table, and stays on for the next" {
+test "Auto-pull leaves a poster that's on the table, and stays on for the next" {
   set_time_limit(2m)
   var shop = wet_run()
   add_dryers(edit shop)
@@ -84,7 +84,7 @@ test "the switch leaves a poster that's on the table, and stays on for the next"
   expect shop.gallery[0].smeared == 4704 and shop.auto_pull.is_on
 }
 
-test "with two dryers on each belt, the switch has nothing to pull" {
+test "with two dryers on each belt, Auto-pull has nothing to pull" {
   set_time_limit(2m)
   var shop = straight_shop(has_dryers: false)
   for _ in 0..2 { add_dryers(edit shop) }
@@ -93,7 +93,7 @@ test "with two dryers on each belt, the switch has nothing to pull" {
   expect shop.job.seconds() == 3 * 60 + 32 and counts(shop) == (24_300, 0, 0)
 }
 
-test "the switch does what pulling each tile by hand would, in the gate's order" {
+test "Auto-pull does what pulling each tile by hand would, in the gate's order" {
   set_time_limit(2m)
   var shop = mended_line()
   var by_hand = copy shop.job, was_out_of_order = false
@@ -138,7 +138,7 @@ fn finish_within(edit shop: Shop, minutes: Int) {
   }
 }
 
-test "left alone on wet belts, the switch pulls each smear once, and every poster is finished" {
+test "left alone on wet belts, Auto-pull takes each smear once, and every poster is finished" {
   set_time_limit(4m)
   var shop = straight_shop(), without = straight_shop()
   shop.set_auto_pull(true)
@@ -154,7 +154,7 @@ test "left alone on wet belts, the switch pulls each smear once, and every poste
   }
 }
 
-test "once newly laid belts have come to rest, not even the parrot has a cell pulled again" {
+test "once new belts are at rest, Auto-pull takes no cell again, even for the parrot's visits" {
   set_time_limit(4m)
   var shop = straight_shop(has_dryers: false)
   shop.lay_belts(:winding)
@@ -173,7 +173,7 @@ fn smearing_again() -> Shop {
   shop
 }
 
-test "when the belts are mended, the wet reprints that were on their way are pulled too" {
+test "when the belts are mended, Auto-pull takes the wet reprints that were on their way too" {
   set_time_limit(2m)
   var shop = smearing_again()
   for _ in 0..2 { add_dryers(edit shop) }
@@ -184,7 +184,7 @@ test "when the belts are mended, the wet reprints that were on their way are pul
 
 type Change = add_dryer | move_knob | flip_twice | resize_rack
 
-test "any change to a belt, or turning the switch off and on, lets it pull a cell again" {
+test "Auto-pull takes a cell again after any change to a belt, or being turned off and on" {
   set_time_limit(2m)
   var shop = smearing_again()
   change = each(Change.all)

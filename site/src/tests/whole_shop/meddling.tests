@@ -353,9 +353,7 @@ test "pulls among other changes lose nothing, and reprints keep their order" (pu
   inspector.audit()
 }
 
-test "with the switch on, other changes lose nothing, and reprints keep their order" (
-  pulls: Pulls,
-) {
+test "with Auto-pull on, other changes lose nothing, and reprints keep their order" (pulls: Pulls) {
   set_time_limit(10m)
   var shop = Shop()
   remove_dryers(edit shop)

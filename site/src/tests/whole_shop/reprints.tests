@@ -22,7 +22,7 @@ test "with a second dryer on each belt, the wet run's reprints leave it clean" {
   expect shop.job.edition == 1 and counts(shop) == (0, 0, 0)
 }
 
-test "with nothing changed, the reprints smear just as before, and can be pulled again" {
+test "with the belts unchanged, reprints smear just as before, and can be pulled again" {
   set_time_limit(2m)
   var shop = wet_run()
   first_marks = copy shop.job.sheet.marks
