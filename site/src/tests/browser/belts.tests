@@ -1,10 +1,10 @@
 // These tests reroute the belts, by the ready-made layouts and by their knobs.
 import shading { vec2 }
-import test_tabs { css }
+import test_tabs { css, wait }
 import ../../rules/pieces { Ink }
 import ../../shop/plan
 import ../../shop/shop { Shop }
-import ../helpers/looking { hue, visit }
+import ../helpers/looking { expect_cards_as_opened, hue, visit }
 
 with test_tabs
 
@@ -64,4 +64,25 @@ test "a belt that doubles back at the floor's edge stays in sight, and its dryer
   expect page.hues_around(dryer, 4.5).has(:red)  // Its coil.
   page.tap(dryer)
   expect page.tab.texts(css(".{ink.name} .dryers")) == ["0 dryers"]
+}
+
+test "the cursor tells what's under it, and a click on a knob changes nothing" {
+  set_time_limit(8m)
+  page = visit(width: 1440, height: 900)
+  (cyan_knob, rack_knob, magenta_dryer) = (vec2(41, 17), vec2(123.5, 86), vec2(42, 41))
+  (bare_floor, perched_parrot) = (vec2(66, 108), vec2(124, 108))
+  for (point, cursor) in [
+    (cyan_knob, "grab"), (rack_knob, "ns-resize"), (bare_floor, "default"),
+    (magenta_dryer, "pointer"), (perched_parrot, "default"),
+  ] {
+    page.point_at(point)
+    expect page.cursor() == cursor
+  }
+
+  for knob in [cyan_knob, rack_knob] {
+    page.tap(knob)
+    wait(1s)
+    expect_cards_as_opened(page)
+    expect page.tab.is_visible("800 bays")
+  }
 }

@@ -4,7 +4,7 @@ import test_tabs { BoundingBox, becomes_true, css, wait }
 import ../../rules/pieces { Ink }
 import ../../shop/plan
 import ../../shop/shop { Shop }
-import ../helpers/looking { Visit, hue, visit }
+import ../helpers/looking { Visit, expect_cards_as_opened, hue, visit }
 import ../helpers/playing { let_belts_rest, play_to_finish, play_until_parrot_lands }
 import ../helpers/shops { run_seconds }
 
@@ -106,8 +106,7 @@ test "a click on the parrot's sign sends it home, and the poster is still finish
   page = visit(width: width, height: height, has_touch: gesture == :touch)
   await_first_visit(page)
   gesture.make(page, under_sign(page, 0.5, 0.5))
-  expect page.tab.texts(css(".dryers")) == ["1 dryer", "1 dryer", "1 dryer", "1 dryer"]
-  expect page.tab.texts(css(".delay")) == ["6.2 s", "6.0 s", "5.6 s", "8.0 s"]
+  expect_cards_as_opened(page)
   expect page.tab.count(css(".squawk")) == 0
 
   play_to_finish(page)
@@ -187,4 +186,15 @@ test "a knob that's clear of the parrot can still be dragged" {
   expect hue(page.color_at(vec2(89, 60))) == :yellow
   expect page.tab.texts(css(".yellow .delay")) != ["5.6 s"]
   expect page.tab.texts(css(".magenta .delay")) == ["50.0 s"]
+}
+
+test "a drag from the parrot sends it home, and moves no belt" {
+  set_time_limit(8m)
+  page = visit(width: 1440, height: 900)
+  await_first_visit(page)
+  expect page.tab.count(css(".squawk")) == 1
+  page.drag(vec2(73.7, 66.7), vec2(60, 90))
+  wait(100ms)
+  expect page.tab.count(css(".squawk")) == 0
+  expect_cards_as_opened(page)
 }

@@ -93,3 +93,19 @@ test "hiding magenta turns the red crown yellow, and its key brings it back" {
   page.draw()
   expect hue(page.poster_at(38, 18)) == :red
 }
+
+test "a shop that nobody touches prints five clean posters, and the gallery keeps the last four" {
+  set_time_limit(20m)
+  page = visit(width: 1440, height: 900)
+  page.tab.click("10×")
+  for (macaw, time) in [
+    ("Scarlet", "5:31"), ("Blue-and-gold", "5:39"), ("Great green", "5:37"), ("Hyacinth", "5:39"),
+    ("Scarlet", "5:32"),
+  ] {
+    expect becomes_true(40s, () => page.tab.count(css(".toast")) == 1)
+    expect page.newest_message() == "{macaw} macaw printed in {time}, without a smear."
+    wait(11s)  // The message goes, and the poster is hung.
+  }
+
+  expect page.tab.texts(css(".caption")) == ["5:39 clean", "5:37 clean", "5:39 clean", "5:32 clean"]
+}

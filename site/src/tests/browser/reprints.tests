@@ -4,7 +4,7 @@ import test_tabs { becomes_true, css, wait }
 import extra/gestures { Motion }
 import ../helpers/looking { Figures, Visit, hue, visit }
 import ../helpers/playing {
-  play_to_fifth_poster, play_to_finish, play_until_smeared, press_each_plus,
+  let_belts_rest, play_to_fifth_poster, play_to_finish, play_until_smeared, press_each_plus,
 }
 import ../../shop/gallery
 import ../../shop/tiling
@@ -199,4 +199,24 @@ test "on a phone, a finger can pull a patch from a poster while that's being ann
   page.touch(page.cell(3, 158))
   wait(100ms)
   expect page.tab.is_visible("Spoiled: 2,677")
+}
+
+test "a click on a lone smear pulls just that tile, and the message says that 1 was spoiled" {
+  set_time_limit(10m)
+  page = visit(width: 1440, height: 900)
+  page.tab.click("Straight")
+  page.tab.click("Parrot")
+  let_belts_rest()
+  play_to_finish(page)
+  expect page.newest_message() == "Scarlet macaw printed in 3:46, with 4,335 smeared tiles."
+
+  press_each_plus(page)
+  page.tap(page.cell(32, 78))
+  wait(100ms)
+  expect page.figures() is Figures { printed: "24,299 of 24,300", smeared: "4,334", .. }
+  expect page.tab.texts(css(".plaque")) == ["Spoiled: 1"]
+
+  play_to_finish(page)
+  expect page.newest_message()
+    == "Scarlet macaw printed in 3:56, with 4,334 smeared tiles. 1 tile was spoiled."
 }

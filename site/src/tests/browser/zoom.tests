@@ -2,7 +2,7 @@
 import shading { vec2 }
 import test_tabs { css }
 import extra/zoomable/zoom { Zoom }
-import ../helpers/looking { Visit, hue, visit }
+import ../helpers/looking { Visit, expect_cards_as_opened, hue, visit }
 
 with test_tabs
 
@@ -50,4 +50,41 @@ test "the keyboard alone can zoom in on the poster, even in a window that has no
   page.tab.press("0")
   page.draw()
   expect hue(page.color_at(middle)) != :pale and hue(page.poster_at(38, 18)) == :red
+}
+
+test "two fingers that start on knobs zoom the view, and move no belt" {
+  set_time_limit(8m)
+  page = visit(width: 1440, height: 900, has_touch: true)
+  for finger, knob in [vec2(66, 25), vec2(66, 85)] {
+    (x, y) = page.viewpoint.place_of(knob)
+    page.tab.finger_down(css("canvas"), x, y, finger: finger + 1)
+  }
+
+  for finger, goal in [vec2(66, 10), vec2(66, 100)] {
+    (x, y) = page.viewpoint.place_of(goal)
+    page.tab.finger_move(css("canvas"), x, y, finger: finger + 1)
+  }
+
+  for finger in [1, 2] { page.tab.finger_up(finger: finger) }
+  expect page.tab.is_enabled("Zoom out")
+  expect_cards_as_opened(page)
+}
+
+fn disabled_buttons(page: Visit) -> List<Str> {
+  ["Zoom in", "Zoom out", "Show all"].filter(button => page.tab.is_disabled(button))
+}
+
+test "each zoom button is disabled at its limit, and Show all goes back to the whole shop" {
+  set_time_limit(8m)
+  page = visit(width: 1440, height: 900)
+  expect disabled_buttons(page) == ["Zoom out", "Show all"]
+  for _ in 0..4 {
+    page.tab.click("Zoom in")
+    expect disabled_buttons(page) == []
+  }
+
+  page.tab.click("Zoom in")
+  expect disabled_buttons(page) == ["Zoom in"]
+  page.tab.click("Show all")
+  expect disabled_buttons(page) == ["Zoom out", "Show all"]
 }

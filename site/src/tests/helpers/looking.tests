@@ -100,6 +100,11 @@ pub fn Visit.figures(self) -> Figures {
   Figures { printed, smeared, tiles_a_second, time }
 }
 
+pub fn expect_cards_as_opened(page: Visit) {
+  expect page.tab.texts(css(".delay")) == ["6.2 s", "6.0 s", "5.6 s", "8.0 s"]
+  expect page.tab.texts(css(".dryers")) == ["1 dryer", "1 dryer", "1 dryer", "1 dryer"]
+}
+
 pub fn Visit.newest_message(self) -> Text {
   toast = @tab.texts(css(".toast")).first() else panic("there's no message")
   toast.replace(" ×", "")  // That's its button.
