@@ -5,7 +5,7 @@ A print shop, seen from above and drawn by WebGPU. A macaw poster is cut into 24
     stet run    # builds it, and serves it at http://127.0.0.1:8080
 
 ## What you can do
-- **Reroute a belt** by dragging its knobs. Pulling the belt itself moves the knob that's nearest along it, or the earlier in a tie. The slowest belt sets the pace. A belt is a smooth curve through its knobs, and a bend that would leave the floor is flattened, so that its whole width stays on. Tangled lays all four at random, with their knobs at least 6 floor units apart.
+- **Reroute a belt** by dragging its knobs. Dragging the belt itself moves the knob that's nearest along it, or the earlier in a tie. The slowest belt sets the pace. A belt is a smooth curve through its knobs, and a bend that would leave the floor is flattened, so that its whole width stays on. Tangled lays all four at random, with their knobs at least 6 floor units apart.
 - **Add a dryer** by clicking a belt, slide it along, or click it to take it away. Heavy ink is wet, and smears the poster unless a long belt or a dryer has dried it. A dryer holds back only the wet pieces, so the others overtake them. A belt takes two at most, since two dry any piece. Each stands clear of the belt's ends, and at least a twentieth of the belt's length from the other, and a ring shows where.
 - **Pull smeared tiles, and print them again.** Reprint, or the key r, pulls all that are on the sheet. A click on one pulls its patch: the smeared tiles that are joined to it side to side.
 - **Have smears pulled as they land,** by the Auto-pull switch or the key a.
@@ -91,7 +91,7 @@ For Auto-pull, in those files and shop/auto_pull.stet:
 It's only tested that Auto-pull also forgets when a belt's delay or its dryers change, that it forgets at no other time, and that newly laid belts come to rest. Finishing every poster with the switch on rests on the last two.
 
 For the pointer and the signs, in shop/belt.stet and page/board.stet:
-- **Pulling a belt picks the nearest knob,** or the earlier in a tie, given how far along the belt the knobs and the pointer are. Working those out, and moving that knob, are only tested.
+- **Dragging a belt picks the nearest knob,** or the earlier in a tie, given how far along the belt the knobs and the pointer are. Working those out, and moving that knob, are only tested.
 - **A place that's found for a sign is within the bounds, and covers no earlier sign.** Measuring the signs, giving the bounds, drawing each in its place, and that the four that must stay always find one, are only tested.
 
 Apart from those two, the proofs stop short of the page that shows and controls the shop. They hold as long as the program doesn't crash or hang. The work from the gate to the sheet is proved to do neither, for billions of years. Moving the parrot and the belts, starting a new poster and pulling tiles have no such proof.

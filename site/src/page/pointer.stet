@@ -90,9 +90,9 @@ pub fn turn_wheel(event: PointerEvent) {
 
 pub live cursor: Literal = match @handle {
   none => if @smear is none { "default" } else { "pointer" }
-  some(:roller(_, _)) => "grab"
+  some(:knob(_, _)) => "grab"
   some(:dryer(_, _) | :parrot) => "pointer"
   some(:belt(ink, place, _)) if state.shop.belt(ink).place_for_dryer(place) is none => "grab"
   some(:belt(_, _, _)) => "copy"
-  some(:rack_grip) => "ns-resize"
+  some(:rack_knob) => "ns-resize"
 }

@@ -44,7 +44,7 @@ test "in any canvas, wherever the parrot lands, its sign stays, with the gate's 
   letter: LetterWidth,
 ) {
   var shop = Shop()
-  for k, (x, y) in knobs { shop.belt(:magenta).move_roller(k, vec2(F32(x), F32(y))) }
+  for k, (x, y) in knobs { shop.belt(:magenta).move_knob(k, vec2(F32(x), F32(y))) }
   land_parrot(edit shop)
 
   (width, height) = (320 + Int(wider) * 6, 126 + Int(taller) * 4)
@@ -68,7 +68,7 @@ fn expect_four_stay(width: Int, height: Int, letter: LetterWidth, rack_size: Rac
   // The parrot stays on its belt as that's dragged all over the yard.
   for spot in 0..100 {
     to = plan.yard.top_left + plan.yard.size * vec2(F32(spot % 10), F32(spot / 10)) / 9
-    for k in 0..3 { shop.belt(:magenta).move_roller(k, to) }
+    for k in 0..3 { shop.belt(:magenta).move_knob(k, to) }
     for _ in 0..4 { shop.parrot.tick(shop.belts) }
     viewpoint = Viewpoint { width: F64(width), height: F64(height) }
     placed = arrange(shop, viewpoint, (kind, text) => measure(kind, text, letter))

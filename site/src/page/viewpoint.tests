@@ -40,9 +40,7 @@ test "with the whole shop in view, every dryer is on the canvas, and so is a par
 ) {
   viewpoint = Viewpoint { width: 320.0 + F64(wider) * 8.0, height: 120.0 + F64(taller) * 5.0 }
   var shop = Shop(), middles = List<Vec2>()
-  for k, (x, y) in knobs {
-    shop.belt(:magenta).move_roller(k, vec2(F32(x), F32(y)) - 60)
-  }
+  for k, (x, y) in knobs { shop.belt(:magenta).move_knob(k, vec2(F32(x), F32(y)) - 60) }
 
   expect shop.belt(:magenta).add_dryer(place)
   for dryer in shop.belt(:magenta).dryers { middles.push(shop.belt(:magenta).spot_at(dryer).at) }

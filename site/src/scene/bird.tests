@@ -9,7 +9,7 @@ fn things_to_avoid() -> List<Area> {
   half_knob = vec2(belt_width / 2 + 0.55, 2)
   for size in fewest_bays..=most_bays by bays_per_row {
     areas.push(plan.rack(size).grown(1))
-    areas.push(Area { top_left: plan.rack_grip(size) - half_knob, size: half_knob * 2 })
+    areas.push(Area { top_left: plan.rack_knob(size) - half_knob, size: half_knob * 2 })
   }
 
   areas

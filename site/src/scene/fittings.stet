@@ -1,4 +1,4 @@
-// The rollers that steer the belts, the drums at their ends, and the grip that resizes the rack.
+// The knobs that steer the belts and resize the rack, and the drums at the belts' ends.
 import gpu
 import graphics { RenderPass }
 import shading { Quad, Rgb, Rgba, Vec2, abs, srgb, vec2, white }
@@ -18,14 +18,14 @@ pub fn draw(edit pass: RenderPass, shop: Shop, lens: Lens) {
       fittings.push(Fitting { at, heading: vec2(1, 0), color, has_knob: false })
     }
 
-    for at in belt.rollers {
+    for at in belt.knobs {
       heading = belt.route.at(belt.route.share_nearest(at)).heading
       fittings.push(Fitting { at, heading, color, has_knob: true })
     }
   }
 
-  grip = plan.rack_grip(shop.rack_size)
-  fittings.push(Fitting { at: grip, heading: vec2(0, 1), color: srgb(0x5c84d8), has_knob: true })
+  at = plan.rack_knob(shop.rack_size)
+  fittings.push(Fitting { at, heading: vec2(0, 1), color: srgb(0x5c84d8), has_knob: true })
   pass.draw_quads(
     gpu.Buffer.of(fittings),
     :premultiplied,

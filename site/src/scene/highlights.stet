@@ -18,7 +18,7 @@ data Ring { center: Vec2, radius: F32 }
 // Over a belt, the ring shows where a tap would put a dryer.
 pub fn draw_handle(edit pass: RenderPass, handle: Handle, shop: Shop, lens: Lens) {
   center = handle.center(shop) else return
-  radius = if handle is :roller(_, _) | :rack_grip { 3.2 } else { plan.dryer_radius + 1.3 }
+  radius = if handle is :knob(_, _) | :rack_knob { 3.2 } else { plan.dryer_radius + 1.3 }
   draw_rings(edit pass, [Ring { center, radius }], lens)
 }
 

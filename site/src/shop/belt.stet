@@ -16,13 +16,14 @@ const first_dryer_place = belt_end / 10
 const last_dryer_place = belt_end * 9 / 10
 const dryer_gap = belt_end / 20
 
-pub type Roller = Int where 0 <= it < 3
+// Which of a belt's three knobs, counting from its start.
+pub type Knob = Int where 0 <= it < 3
 
-// The rollers glide toward their `goals`. `traveled` is how far the slats have moved, and starts
+// The knobs glide toward their `goals`. `traveled` is how far the slats have moved, and starts
 // again after each whole length.
 pub type Belt {
   pub readonly ink: Ink,
-  pub readonly rollers: [Vec2; 3],
+  pub readonly knobs: [Vec2; 3],
   goals: [Vec2; 3],
   pub readonly route: Route,
   pub readonly dryers: List<BeltPlace> = [],
@@ -35,31 +36,30 @@ pub type Belt {
     every earlier in 0..later { (@dryers[earlier] - @dryers[later]).abs() >= fastest_pace }
   }
 
-pub fn Belt.new(ink: Ink, rollers: [Vec2; 3]) -> Belt {
-  Belt { ink, rollers, goals: rollers, route: route_through(ink, rollers) }
+pub fn Belt.new(ink: Ink, knobs: [Vec2; 3]) -> Belt {
+  Belt { ink, knobs, goals: knobs, route: route_through(ink, knobs) }
 }
 
-fn route_through(ink: Ink, rollers: [Vec2; 3]) -> Route {
-  knots = [plan.belt_start(ink), rollers[0], rollers[1], rollers[2], plan.belt_finish(ink)]
-  Route.through(knots, plan.belt_bounds)
+fn route_through(ink: Ink, knobs: [Vec2; 3]) -> Route {
+  Route.through(plan.belt_start(ink), knobs, plan.belt_finish(ink), plan.belt_bounds)
 }
 
-pub fn Belt.move_roller(edit self, roller: Roller, to: Vec2) {
-  @rollers[roller] = plan.yard.nearest(to)
-  @goals[roller] = @rollers[roller]
-  @route = route_through(@ink, @rollers)
+pub fn Belt.move_knob(edit self, knob: Knob, to: Vec2) {
+  @knobs[knob] = plan.yard.nearest(to)
+  @goals[knob] = @knobs[knob]
+  @route = route_through(@ink, @knobs)
 }
 
 pub fn Belt.reroute(edit self, goals: [Vec2; 3]) { @goals = goals }
 
 pub fn Belt.settle(edit self, seconds: F32) {
-  if @rollers == @goals { return }
+  if @knobs == @goals { return }
   for k, goal in @goals {
-    is_near = (goal - @rollers[k]).length() < 0.05
-    @rollers[k] = if is_near { goal } else { goal.mix(@rollers[k], (seconds * -5).exp()) }
+    is_near = (goal - @knobs[k]).length() < 0.05
+    @knobs[k] = if is_near { goal } else { goal.mix(@knobs[k], (seconds * -5).exp()) }
   }
 
-  @route = route_through(@ink, @rollers)
+  @route = route_through(@ink, @knobs)
 }
 
 // Its pace when the parrot isn't on it.
@@ -79,23 +79,23 @@ pub fn Belt.place_nearest(self, point: Vec2) -> BeltPlace { place_at(@route.shar
 
 fn place_at(share: F32) -> BeltPlace { (share * F32(belt_end)).to_int_clamped(0, belt_end) }
 
-// The roller that's nearest along the belt to a point on it.
-pub fn Belt.roller_nearest(self, point: Vec2) -> Roller {
-  shares = @route.knot_shares
-  rollers = [place_at(shares[1]), place_at(shares[2]), place_at(shares[3])]
-  first_nearest(rollers, place_at(@route.share_beside(point)))
+// The knob that's nearest along the belt to a point on it.
+pub fn Belt.knob_nearest(self, point: Vec2) -> Knob {
+  shares = @route.knob_shares
+  knobs = [place_at(shares[0]), place_at(shares[1]), place_at(shares[2])]
+  first_nearest(knobs, place_at(@route.share_beside(point)))
 }
 
-fn first_nearest(rollers: [BeltPlace; 3], place: BeltPlace) -> Roller {
-  spec least = (rollers[result] - place).abs()
+fn first_nearest(knobs: [BeltPlace; 3], place: BeltPlace) -> Knob {
+  spec least = (knobs[result] - place).abs()
 
   // None is nearer, and of two that are as near it's the earlier.
-  claim every other in 0..3 { (rollers[other] - place).abs() >= least }
-  claim every earlier in 0..result { (rollers[earlier] - place).abs() > least }
+  claim every other in 0..3 { (knobs[other] - place).abs() >= least }
+  claim every earlier in 0..result { (knobs[earlier] - place).abs() > least }
 
-  var best: Roller = 0
-  for roller in 1..3 {
-    if (rollers[roller] - place).abs() < (rollers[best] - place).abs() { best = roller }
+  var best: Knob = 0
+  for knob in 1..3 {
+    if (knobs[knob] - place).abs() < (knobs[best] - place).abs() { best = knob }
   }
 
   best

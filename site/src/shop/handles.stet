@@ -3,17 +3,17 @@ import shading { Vec2, vec2 }
 import ../rules/pieces { Ink }
 import ../rules/press { fewest_bays, most_bays }
 import ../rules/trip { BeltPlace }
-import ./belt { Roller }
+import ./belt { Knob }
 import ./figure
 import ./plan { bay_size, bays_per_row }
 import ./shop { Shop }
 
-// A belt's handle has the roller that a pull brings along, which is chosen as it's taken hold of.
+// A belt's handle has the knob that a drag brings along, which is chosen as it's taken hold of.
 pub type Handle =
-  | roller(Ink, Roller)
+  | knob(Ink, Knob)
   | dryer(Ink, Int)
-  | belt(Ink, BeltPlace, Roller)
-  | rack_grip
+  | belt(Ink, BeltPlace, Knob)
+  | rack_knob
   | parrot
 
 const knob_reach: F32 = 3
@@ -24,9 +24,9 @@ const knob_reach: F32 = 3
 pub fn find(shop: Shop, point: Vec2, slack: F32) -> Handle? {
   if shop.parrot.is_out() and is_on_parrot(shop, point, slack) { return :parrot }
 
-  var knobs: List<Handle> = [:rack_grip], dryers = List<Handle>()
+  var knobs: List<Handle> = [:rack_knob], dryers = List<Handle>()
   for belt in reverse shop.belts {
-    for roller in reverse 0..3 { knobs.push(:roller(belt.ink, roller)) }
+    for knob in reverse 0..3 { knobs.push(:knob(belt.ink, knob)) }
     for dryer in reverse 0..belt.dryers.size { dryers.push(:dryer(belt.ink, dryer)) }
   }
 
@@ -63,7 +63,7 @@ fn nearest_belt(shop: Shop, point: Vec2, reach: F32) -> Handle? {
   found = try from_top.min_by(ink => max(shop.belt(ink).distance_to(point), plan.belt_width / 2))
   belt = shop.belt(found)
   if belt.distance_to(point) >= reach { return none }
-  :belt(found, belt.place_nearest(point), belt.roller_nearest(point))
+  :belt(found, belt.place_nearest(point), belt.knob_nearest(point))
 }
 
 fn Handle.distance(self, shop: Shop, point: Vec2) -> F32 {
@@ -75,10 +75,10 @@ fn Handle.distance(self, shop: Shop, point: Vec2) -> F32 {
 // that has since been removed, and for a parrot that isn't on a belt.
 pub fn Handle.center(self, shop: Shop) -> Vec2? {
   match self {
-    :roller(ink, roller) => shop.belt(ink).rollers[roller]
+    :knob(ink, knob) => shop.belt(ink).knobs[knob]
     :dryer(ink, dryer) => shop.belt(ink).spot_at(try shop.belt(ink).dryers.get(dryer)).at
     :belt(ink, place, _) => shop.belt(ink).spot_at(try shop.belt(ink).place_for_dryer(place)).at
-    :rack_grip => plan.rack_grip(shop.rack_size)
+    :rack_knob => plan.rack_knob(shop.rack_size)
     :parrot => if shop.parrot.burdened() is none { none } else { shop.parrot.at }
   }
 }
@@ -86,18 +86,18 @@ pub fn Handle.center(self, shop: Shop) -> Vec2? {
 // The pointer has moved by `step`, and is now at `to`.
 pub fn Handle.drag(self, edit shop: Shop, to: Vec2, step: Vec2) {
   match self {
-    :roller(ink, roller) => shop.belt(ink).move_roller(roller, to)
+    :knob(ink, knob) => shop.belt(ink).move_knob(knob, to)
     :dryer(ink, dryer) => {
       place = shop.belt(ink).place_nearest(to)
       shop.belt(ink).move_dryer(dryer, place)
     }
-    :belt(ink, _, roller) => {
-      moved = shop.belt(ink).rollers[roller] + step
-      shop.belt(ink).move_roller(roller, moved)
+    :belt(ink, _, knob) => {
+      moved = shop.belt(ink).knobs[knob] + step
+      shop.belt(ink).move_knob(knob, moved)
     }
     :parrot => shop.parrot.shoo()
-    :rack_grip => {
-      rows = ((to.y - plan.rack_grip(0).y) / bay_size).round().to_int_clamped(0, most_bays)
+    :rack_knob => {
+      rows = ((to.y - plan.rack_knob(0).y) / bay_size).round().to_int_clamped(0, most_bays)
       shop.resize_rack((rows * bays_per_row).clamp(fewest_bays, most_bays))
     }
   }
@@ -109,7 +109,7 @@ pub fn Handle.tap(self, edit shop: Shop) -> Bool {
     :belt(ink, place, _) => return shop.belt(ink).add_dryer(place)
     :dryer(ink, dryer) => shop.belt(ink).remove_dryer(dryer)
     :parrot => shop.parrot.shoo()
-    :roller(_, _) | :rack_grip => {}
+    :knob(_, _) | :rack_knob => {}
   }
 
   true

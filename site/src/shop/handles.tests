@@ -5,9 +5,9 @@ import ./layouts { Layout }
 
 test "a knob is found before the belt beneath it, and bare floor has nothing" {
   shop = Shop()
-  expect find(shop, vec2(42, 18), 0) == :roller(:cyan, 0)
+  expect find(shop, vec2(42, 18), 0) == :knob(:cyan, 0)
   expect find(shop, vec2(45, 17), 0) is some(:belt(:cyan, _, _))
-  expect find(shop, vec2(45, 17), 2) == :roller(:cyan, 0)
+  expect find(shop, vec2(45, 17), 2) == :knob(:cyan, 0)
   expect find(shop, vec2(66, 108), 2) is none
 }
 
@@ -43,41 +43,41 @@ test "two taps near a belt's start add two dryers, where the ring says, and both
 }
 
 // Takes hold of whatever is at `from`, and drags it in ten steps.
-fn pull(edit shop: Shop, from: Vec2, by: Vec2) {
-  handle = find(shop, from, 0) else panic("there's something to pull")
+fn drag_from(edit shop: Shop, from: Vec2, by: Vec2) {
+  handle = find(shop, from, 0) else panic("there's something to drag")
   for step in 1..=10 {
     handle.drag(edit shop, from + by * (F32(step) / 10), by / 10)
   }
 }
 
-test "pulling a belt just past its first knob, or just before its last, moves that knob" {
+test "dragging a belt just past its first knob, or just before its last, moves that knob" {
   var shop = Shop()
-  pull(edit shop, vec2(48, 16.6), vec2(0, 5))
-  expect shop.belt(:cyan).rollers == [vec2(41, 22), vec2(66, 25), vec2(90, 14)]
-  pull(edit shop, vec2(88.2, 103.5), vec2(0, -5))
-  expect shop.belt(:black).rollers == [vec2(41, 102), vec2(66, 85), vec2(93, 98)]
+  drag_from(edit shop, vec2(48, 16.6), vec2(0, 5))
+  expect shop.belt(:cyan).knobs == [vec2(41, 22), vec2(66, 25), vec2(90, 14)]
+  drag_from(edit shop, vec2(88.2, 103.5), vec2(0, -5))
+  expect shop.belt(:black).knobs == [vec2(41, 102), vec2(66, 85), vec2(93, 98)]
 }
 
-// A long pull changes the belt's shape, and with it which knob is nearest to any place on it.
-test "however far a belt is pulled, only the knob that was nearest along it moves" (
+// A long drag changes the belt's shape, and with it which knob is nearest to any place on it.
+test "however far a belt is dragged, only the knob that was nearest along it moves" (
   layout: Layout,
   seed: u8,
   goal: (u8, u8),
 ) {
   shop = laid_shop(layout, seed: seed)
   for belt in shop.belts {
-    knobs = belt.route.knot_shares[1..4].map(share => (share * 120_000).to_int_clamped())
+    knobs = belt.route.knob_shares.map(share => (share * 120_000).to_int_clamped())
     for place in 0..=belt_end by 3000 {
       point = belt.spot_at(place).at
       if find(shop, point, 0) is not some(:belt(ink, _, _)) or ink != belt.ink { continue }
 
       nearest = [0, 1, 2].sorted_by(knob => (knobs[knob] - place).abs())[0]
-      by = plan.yard.nearest(vec2(F32(goal.0), F32(goal.1))) - belt.rollers[nearest]
-      var pulled = copy shop
-      pull(edit pulled, point, by)
-      for knob, at in pulled.belt(ink).rollers {
+      by = plan.yard.nearest(vec2(F32(goal.0), F32(goal.1))) - belt.knobs[nearest]
+      var dragged = copy shop
+      drag_from(edit dragged, point, by)
+      for knob, at in dragged.belt(ink).knobs {
         moved = if knob == nearest { by } else { Vec2.zero() }
-        expect (at - belt.rollers[knob] - moved).length() < 0.001
+        expect (at - belt.knobs[knob] - moved).length() < 0.001
       }
     }
   }
@@ -90,10 +90,10 @@ test "a dryer slides along its own belt" {
   expect (shop.belt(:black).dryers[0] - 90_000).abs() <= 750
 }
 
-test "the rack follows its grip a row at a time, as far as its limits" {
+test "the rack follows its knob a row at a time, as far as its limits" {
   var shop = Shop()
-  for (y, size) in [(plan.rack_grip(300).y + 0.5, 300), (-50, 20), (900, 1000)] {
-    Handle.rack_grip.drag(edit shop, vec2(0, y), Vec2.zero())
+  for (y, size) in [(plan.rack_knob(300).y + 0.5, 300), (-50, 20), (900, 1000)] {
+    Handle.rack_knob.drag(edit shop, vec2(0, y), Vec2.zero())
     expect shop.rack_size == size
   }
 }
@@ -113,19 +113,19 @@ test "a finger that's on one belt doesn't find the belt beside it" {
 
 test "of two knobs in one corner, the one that can be seen is found" {
   var shop = Shop()
-  for ink in [Ink.cyan, Ink.black] { shop.belt(ink).move_roller(0, Vec2.zero()) }
-  expect find(shop, plan.yard.top_left, 0) == :roller(:black, 0)
+  for ink in [Ink.cyan, Ink.black] { shop.belt(ink).move_knob(0, Vec2.zero()) }
+  expect find(shop, plan.yard.top_left, 0) == :knob(:black, 0)
 }
 
-test "where belts cross, the upper one is found, and a perched parrot isn't in the grip's way" {
+test "where belts cross, the upper one is found, and a perched parrot hides no rack knob" {
   var shop = Shop()
   shop.resize_rack(1000)
   crossing = shop.belt(:magenta).spot_at(shop.belt(:magenta).place_nearest(vec2(59.5, 52))).at
   expect find(shop, crossing, 0) is some(:belt(:yellow, _, _))
-  expect find(shop, plan.rack_grip(1000), 0) == :rack_grip
+  expect find(shop, plan.rack_knob(1000), 0) == :rack_knob
 }
 
-// A shop in which things may overlap. `strays` has a new place for each belt's middle roller.
+// A shop in which things may overlap. `strays` has a new place for each belt's middle knob.
 data Jumble {
   layout: Layout,
   seed: u8,
@@ -137,7 +137,7 @@ data Jumble {
 fn Jumble.shop(self) -> Shop {
   var shop = laid_shop(@layout, seed: @seed)
   for k, ink in Ink.all {
-    if @strays[k] is some((x, y)) { shop.belt(ink).move_roller(1, vec2(F32(x), F32(y))) }
+    if @strays[k] is some((x, y)) { shop.belt(ink).move_knob(1, vec2(F32(x), F32(y))) }
     shop.belt(ink).remove_dryer(0)
     for place in @dryers[k] { expect shop.belt(ink).add_dryer(place) }
   }
@@ -162,10 +162,10 @@ test "the pointer finds what it's aimed at, unless that's covered" (
   }
 
   for belt in shop.belts {
-    for point in belt.rollers {
+    for point in belt.knobs {
       found = find(shop, point, slack) else panic("there's a knob here")
       expect found is :parrot
-        or (found is :roller(ink, _) and Int(ink) >= Int(belt.ink) and found.center(shop) == point)
+        or (found is :knob(ink, _) and Int(ink) >= Int(belt.ink) and found.center(shop) == point)
     }
 
     for place in belt.dryers {
@@ -173,7 +173,7 @@ test "the pointer finds what it's aimed at, unless that's covered" (
       if is_under_perched_parrot(shop, point) { continue }
       found = find(shop, point, slack) else panic("there's a dryer here")
       expect found is :parrot
-        or (found is :roller(_, _) | :rack_grip and found.distance(shop, point) < 3)
+        or (found is :knob(_, _) | :rack_knob and found.distance(shop, point) < 3)
         or (found is :dryer(_, _) and found.center(shop) == point)
     }
 
@@ -195,7 +195,7 @@ test "inside a dryer's ring, a finger takes the nearer middle, and the mouse onl
   bluntness: u8,
 ) {
   shop = jumble.shop()
-  knobs = shop.belts.flat_map(belt => belt.rollers.list()) + [plan.rack_grip(shop.rack_size)]
+  knobs = shop.belts.flat_map(belt => belt.knobs.list()) + [plan.rack_knob(shop.rack_size)]
   dryers = shop.belts.flat_map(belt => belt.dryers.map(place => belt.spot_at(place).at))
   for point in dryers.flat_map(
     at => List.filled_by(14, k => at + direction(F32(k)) * F32(k) * 0.8)
@@ -213,7 +213,7 @@ test "inside a dryer's ring, a finger takes the nearer middle, and the mouse onl
 
       if to_knob < 3 or is_knob_near {
         expect found is some(knob)
-          and knob is :roller(_, _) | :rack_grip
+          and knob is :knob(_, _) | :rack_knob
           and knob.distance(shop, point) == to_knob
       } else if is_in_ring {
         expect found is some(dryer)
@@ -233,7 +233,7 @@ fn least_distance(middles: [Vec2], point: Vec2) -> F32 {
 test "a finger that's just as near to a knob as to a dryer takes the knob" {
   var shop = Shop()
   dryer = Handle.dryer(:black, 0).center(shop) else panic("the belt has one")
-  shop.belt(:cyan).move_roller(0, dryer - vec2(0, 8))
-  expect find(shop, dryer - vec2(0, 4), 4) == :roller(:cyan, 0)
+  shop.belt(:cyan).move_knob(0, dryer - vec2(0, 8))
+  expect find(shop, dryer - vec2(0, 4), 4) == :knob(:cyan, 0)
   expect find(shop, dryer - vec2(0, 3.99), 4) == :dryer(:black, 0)
 }

@@ -9,8 +9,8 @@ pub table Layout | label: Str {
   tangled        | "Tangled"
 }
 
-// Where one belt's rollers go. Each `seed` gives another tangle.
-pub fn Layout.rollers(self, ink: Ink, seed: Int = 0) -> [Vec2; 3] {
+// Where one belt's knobs go. Each `seed` gives another tangle.
+pub fn Layout.knobs(self, ink: Ink, seed: Int = 0) -> [Vec2; 3] {
   (start, finish) = (plan.belt_start(ink), plan.belt_finish(ink))
   match self {
     :winding => winding(ink)

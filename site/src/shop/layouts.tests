@@ -1,5 +1,5 @@
 fn expect_apart_in_yard(seed: Int) {
-  knobs = Ink.all.flat_map(ink => Layout.tangled.rollers(ink, seed).list())
+  knobs = Ink.all.flat_map(ink => Layout.tangled.knobs(ink, seed).list())
   for later, knob in knobs {
     expect plan.yard.nearest(knob) == knob
     expect knobs[..later].all(other => (other - knob).length() >= 6)

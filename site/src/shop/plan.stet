@@ -27,7 +27,7 @@ pub const perch = vec2(124, 108)
 // The spoils bin stands between the yard and the rack.
 pub const bin = Area { top_left: vec2(103, 68), size: vec2(6, 30) }
 
-// Rollers can be put anywhere in here.
+// Knobs can be put anywhere in here.
 pub const yard = Area { top_left: vec2(34, 7), size: vec2(66, 100) }
 
 pub const belt_width: F32 = 5.8
@@ -50,7 +50,7 @@ pub fn rack(bay_count: Size) -> Area {
 }
 
 // The knob below the rack, by which it's resized.
-pub fn rack_grip(bay_count: Size) -> Vec2 {
+pub fn rack_knob(bay_count: Size) -> Vec2 {
   area = rack(bay_count)
   area.top_left + vec2(area.size.x / 2, area.size.y + 3)
 }

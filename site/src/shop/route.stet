@@ -1,4 +1,4 @@
-// The curve that a belt follows through its rollers.
+// The curve that a belt follows through its knobs.
 import shading { Vec2, saturate, vec2 }
 import ./plan { Area }
 
@@ -11,18 +11,18 @@ const verge: F32 = 4
 // A point of a route, and the way that the belt runs there.
 pub data Spot { at: Vec2, heading: Vec2 }
 
-// The spots are evenly spaced, so that pieces move at an even speed. `knot_shares` has how far
-// along the route each knot is, as a share of its length.
+// The spots are evenly spaced, so that pieces move at an even speed. `knob_shares` has how far
+// along the route each knob is, as a share of its length.
 pub type Route {
   pub readonly spots: List<Spot>,
   pub readonly length: F32,
-  pub readonly knot_shares: List<F32>,
+  pub readonly knob_shares: List<F32>,
 } where spots.size == segments + 1
 
-// The route leaves its first knot, and reaches its last, running to the right. It stays within
-// `bounds`, and so only meets a knot that's clear of their verge.
-pub fn Route.through(knots: [Vec2; 5], bounds: Area) -> Route {
-  outline = trace_curve(knots, bounds)
+// The route leaves its start, and reaches its finish, running to the right. It stays within
+// `bounds`, and so only meets a knob that's clear of their verge.
+pub fn Route.through(start: Vec2, knobs: [Vec2; 3], finish: Vec2, bounds: Area) -> Route {
+  outline = trace_curve(start, knobs, finish, bounds)
   var reached: List<F32> = [0]
   for k in 1..outline.size {
     reached.push(reached[k - 1] + (outline[k] - outline[k - 1]).length())
@@ -41,19 +41,21 @@ pub fn Route.through(knots: [Vec2; 5], bounds: Area) -> Route {
     heading: toward(points[max(k - 1, 0)], points[min(k + 1, segments)]),
   })
 
-  knot_shares = List.filled_by(knots.size, k => reached[k * samples_per_leg] / length)
-  Route { spots, length, knot_shares }
+  knob_shares = List.filled_by(knobs.size, k => reached[(k + 1) * samples_per_leg] / length)
+  Route { spots, length, knob_shares }
 }
 
 fn toward(from: Vec2, to: Vec2) -> Vec2 { (to - from).normalize() else vec2(1, 0) }
 
-fn trace_curve(knots: [Vec2; 5], bounds: Area) -> List<Vec2> {
-  var points: List<Vec2> = [knots[0]]
+// The three knobs divide the curve into four legs.
+fn trace_curve(start: Vec2, knobs: [Vec2; 3], finish: Vec2, bounds: Area) -> List<Vec2> {
+  leg_ends = [start, knobs[0], knobs[1], knobs[2], finish]
+  var points: List<Vec2> = [start]
   for k in 0..4 {
-    (from, to) = (knots[k], knots[k + 1])
-    (leaving, arriving) = (heading_at(knots, k), heading_at(knots, k + 1))
-    (first, second) =
-      (from + leaving * pull(leaving, to - from), to - arriving * pull(arriving, to - from))
+    (from, to) = (leg_ends[k], leg_ends[k + 1])
+    (leaving, arriving) = (heading_at(leg_ends, k), heading_at(leg_ends, k + 1))
+    first = from + leaving * control_reach(leaving, to - from)
+    second = to - arriving * control_reach(arriving, to - from)
     leg = List.filled_by(samples_per_leg, step => {
       t = F32(step + 1) / F32(samples_per_leg)
       middle = first.mix(second, t)
@@ -84,14 +86,14 @@ fn kept_within(leg: [Vec2], bounds: Area) -> List<Vec2> {
   })
 }
 
-fn heading_at(knots: [Vec2; 5], k: Int) -> Vec2 {
+fn heading_at(leg_ends: [Vec2; 5], k: Int) -> Vec2 {
   if k == 0 or k == 4 { return vec2(1, 0) }
-  toward(Vec2.zero(), toward(knots[k - 1], knots[k]) + toward(knots[k], knots[k + 1]))
+  toward(Vec2.zero(), toward(leg_ends[k - 1], leg_ends[k]) + toward(leg_ends[k], leg_ends[k + 1]))
 }
 
-// How far a Bézier curve's handle has to reach for it to bend like an arc of a circle. That keeps
-// even a hairpin wide enough for a belt.
-fn pull(heading: Vec2, chord: Vec2) -> F32 {
+// How far out a Bézier curve's control point has to be for it to bend like an arc of a circle. That
+// keeps even a hairpin wide enough for a belt.
+fn control_reach(heading: Vec2, chord: Vec2) -> F32 {
   chord.length() * 0.66 / (1 + max(heading.dot(chord.normalize_or_zero()), 0))
 }
 

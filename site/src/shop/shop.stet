@@ -117,7 +117,7 @@ pub fn Shop.new() -> Shop {
 }
 
 fn first_belt(ink: Ink, dryer: BeltPlace) -> Belt {
-  var belt = Belt(ink, Layout.winding.rollers(ink))
+  var belt = Belt(ink, Layout.winding.knobs(ink))
   _ = belt.add_dryer(dryer)
   belt
 }
@@ -240,7 +240,7 @@ fn Shop.pull(edit self, cells: [Cell]) {
 
 // Each `seed` gives another tangle.
 pub fn Shop.lay_belts(edit self, layout: Layout, seed: Int = 0) {
-  for edit belt in @belts { belt.reroute(layout.rollers(belt.ink, seed)) }
+  for edit belt in @belts { belt.reroute(layout.knobs(belt.ink, seed)) }
 }
 
 // The belts, the gate and pulled tiles answer a change even while the shop is paused, so this goes

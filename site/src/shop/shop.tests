@@ -19,8 +19,8 @@ test "a smaller rack prints more slowly" {
 
 test "one long belt holds up all four inks" {
   var detoured = Shop()
-  detoured.belt(:yellow).move_roller(0, vec2(100, 107))
-  detoured.belt(:yellow).move_roller(1, vec2(34, 7))
+  detoured.belt(:yellow).move_knob(0, vec2(100, 107))
+  detoured.belt(:yellow).move_knob(1, vec2(34, 7))
   expect pasted_in_half_a_minute(detoured) == 800
 }
 
@@ -29,8 +29,8 @@ test "tiles land as fast as the gate allows once the rack is large enough" {
   expect shop.tiles_per_second() == 0
   shop.resize_rack(1000)
   for ink in Ink.all {
-    for roller in 0..3 {
-      shop.belt(ink).move_roller(roller, vec2(50 + F32(roller) * 18, 55))
+    for knob in 0..3 {
+      shop.belt(ink).move_knob(knob, vec2(50 + F32(knob) * 18, 55))
     }
   }
 

@@ -27,7 +27,7 @@ test "dragging reroutes a belt and resizes the rack" {
   set_time_limit(8m)
   page = visit()
   page.drag(vec2(66, 25), vec2(66, 9))
-  page.drag(plan.rack_grip(800), plan.rack_grip(960))
+  page.drag(plan.rack_knob(800), plan.rack_knob(960))
   page.point_at(vec2(66, 9))
   page.draw()
   expect hue(page.color_at(vec2(66, 9))) == :cyan and hue(page.color_at(vec2(64, 25))) == :dark
@@ -36,7 +36,7 @@ test "dragging reroutes a belt and resizes the rack" {
   expect page.tab.value("Rack size") == "960"
 }
 
-test "a belt that's pulled brings its nearest knob along, and leaves the others" {
+test "a belt that's dragged brings its nearest knob along, and leaves the others" {
   set_time_limit(8m)
   page = visit()
   page.drag(vec2(48, 16.6), vec2(48, 21.6))
@@ -54,8 +54,8 @@ test "a belt that doubles back at the floor's edge stays in sight, and its dryer
   (ink, edge) = each((Ink.black, F32(107)), (Ink.cyan, F32(7)))
   var page = visit(width: 1440, height: 900), belt = copy Shop().belt(ink)
   for knob, to in [vec2(100, edge), vec2(34, edge)] {
-    page.drag(belt.rollers[knob], to)
-    belt.move_roller(knob, to)
+    page.drag(belt.knobs[knob], to)
+    belt.move_knob(knob, to)
   }
 
   dryer = belt.spot_at(belt.dryers[0]).at

@@ -24,7 +24,7 @@ test "the macaw's face is printed first, and has been cut out of the original" {
   expect hue(page.color_at(plan.original.top_left + vec2(34, 57) * 0.26)) == :red
 }
 
-test "the gate, its queue, the rollers and the dryers are drawn" {
+test "the gate, its queue, the knobs and the dryers are drawn" {
   set_time_limit(8m)
   (page, shop) = (visit(), Shop.opened())
   expect page.tab.is_visible("Gate open") and hue(page.color_at(intake.lamp)) == :green
@@ -32,9 +32,9 @@ test "the gate, its queue, the rollers and the dryers are drawn" {
   expect queue.count(point => hue(page.color_at(point)) != :dark) >= 7
   expect hue(page.color_at(plan.prism)) == :pale
 
-  expect hue(page.color_at(shop.belt(:magenta).rollers[1])) == :magenta
-  expect hue(page.color_at(shop.belt(:black).rollers[2])) == :pale
-  expect hue(page.color_at(plan.rack_grip(800) + vec2(1.75, 0))) == :pale
+  expect hue(page.color_at(shop.belt(:magenta).knobs[1])) == :magenta
+  expect hue(page.color_at(shop.belt(:black).knobs[2])) == :pale
+  expect hue(page.color_at(plan.rack_knob(800) + vec2(1.75, 0))) == :pale
 
   // These are the cyan belt's rail, and the rack's frame.
   spot = shop.belt(:cyan).spot_at(25_000)

@@ -19,7 +19,7 @@ test "the parrot and its perch stand clear of the largest rack, and of its knob"
 
   // The last bays are empty, and the knob has a white rim.
   for bay in 900..1000 { expect hue(page.color_at(plan.bay_center(bay))) == :dark }
-  expect page.hues_around(plan.rack_grip(1000), 1.75).all(seen => seen == :pale)
+  expect page.hues_around(plan.rack_knob(1000), 1.75).all(seen => seen == :pale)
 }
 
 test "the parrot flies from its perch to a belt, and a tap sends it off again" {

@@ -21,11 +21,11 @@ test "each belt carries pieces of its own ink, where the line says that they are
   }
 }
 
-// These are away from the other belts, and from rollers, drums and dryers.
+// These are away from the other belts, and from knobs, drums and dryers.
 fn pieces_in_plain_view(shop: Shop, ink: Ink) -> List<Vec2> {
   belt = shop.belt(ink)
   dryers = shop.belts.flat_map(any_belt => any_belt.dryers.map(place => any_belt.spot_at(place).at))
-  var obstacles = belt.rollers.list() + [plan.belt_start(ink), plan.belt_finish(ink)]
+  var obstacles = belt.knobs.list() + [plan.belt_start(ink), plan.belt_finish(ink)]
   for other in shop.belts {
     if other.ink != ink { obstacles += other.route.spots.map(spot => spot.at) }
   }

@@ -190,7 +190,7 @@ test "Auto-pull takes a cell again after any change to a belt, or being turned o
   change = each(Change.all)
   match change {
     :add_dryer => expect shop.belt(:black).add_dryer(60_000)
-    :move_knob => shop.belt(:cyan).move_roller(1, vec2(67, 30))
+    :move_knob => shop.belt(:cyan).move_knob(1, vec2(67, 30))
     :flip_twice => for is_on in [false, true] { shop.set_auto_pull(is_on) }
     :resize_rack => shop.resize_rack(980)
   }

@@ -46,7 +46,7 @@ test "on its perch, a tap on the parrot changes nothing beneath it" {
   for _ in 0..each(80, 140, 200, 260) * 60 { shop.parrot.tick(shop.belts) }
   shop.resize_rack(1000)
   for k, knob in [vec2(100, 7), vec2(100, 107), vec2(90, 7)] {
-    shop.belt(:black).move_roller(k, knob)
+    shop.belt(:black).move_knob(k, knob)
   }
 
   if each(false, true) {
