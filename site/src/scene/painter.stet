@@ -25,20 +25,20 @@ import ./printing
 import ./rack
 import ./spoils
 
-// `tiles` has each cell's place among the first prints. `pulls` has how many of the `spoiled` tiles
-// came from each cell.
+// `cutting_ranks` has each cell's place among the first prints. `pulls` has how many of the
+// `spoiled` tiles came from each cell.
 pub type Painter {
   edition: Size,
   picture: Texture,
-  tiles: gpu.Buffer<u32>,
+  cutting_ranks: gpu.Buffer<u32>,
   spoiled: Size,
   pulls: gpu.Buffer<u32>,
   gallery: List<Hung>,
 }
 
 pub fn Painter.new(shop: Shop) -> Painter {
-  var tiles = List.filled(shop.job.ledger.first_prints.size, u32(0))
-  for tile, cell in shop.job.ledger.first_prints { tiles[cell] = u32(tile) }
+  var ranks = List.filled(shop.job.ledger.first_prints.size, u32(0))
+  for rank, cell in shop.job.ledger.first_prints { ranks[cell] = u32(rank) }
   gallery = shop.gallery.map(finished => Hung {
     edition: finished.edition,
     picture: Artwork(plumage.of_edition(finished.edition)).paint(),
@@ -48,7 +48,7 @@ pub fn Painter.new(shop: Shop) -> Painter {
   Painter {
     edition: shop.job.edition,
     picture: shop.job.artwork.paint(),
-    tiles: gpu.Buffer.of(tiles),
+    cutting_ranks: gpu.Buffer.of(ranks),
     spoiled: shop.job.ledger.bin.size,
     pulls: count_pulls(shop.job.ledger),
     gallery,
@@ -102,7 +102,7 @@ fn Painter.draw_line(self, edit pass: RenderPass, shop: Shop, lens: Lens) {
   all_dryers = dryers.all(shop, cargo.in_dryers)
   cut = u32(shop.job.ledger.first_prints_sent + intake.queue_length)
   intake.draw_chute(edit pass, shop.job, @picture, lens)
-  poster.draw_original(edit pass, @picture, @tiles, cut, lens)
+  poster.draw_original(edit pass, @picture, @cutting_ranks, cut, lens)
   dryers.draw_plates(edit pass, all_dryers, lens)
   belts.draw(edit pass, shop, cargo, @picture, lens)
   dryers.draw_rings(edit pass, all_dryers, lens)

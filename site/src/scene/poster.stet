@@ -131,11 +131,11 @@ fn seam_at(point: Vec2, lens: Lens) -> F32 {
   lens.line(min(offset.x, offset.y), 0.02) * smoothstep(0.12, 0.03, lens.pixel) * 0.4
 }
 
-// `tiles` has each cell's place among the first prints, and the first `cut` have been cut out.
+// `cutting_ranks` has each cell's place among the first prints, and the first `cut` are cut out.
 pub fn draw_original(
   edit pass: RenderPass,
   picture: Texture,
-  tiles: gpu.Buffer<u32>,
+  cutting_ranks: gpu.Buffer<u32>,
   cut: u32,
   lens: Lens,
 ) {
@@ -146,7 +146,7 @@ pub fn draw_original(
     var paint = shadow(distance_to(area.grown(1), lit(on_floor), 1))
     coat(edit paint, srgb(0x56687a), lens.inside(distance_to(area.grown(1), on_floor, 1)))
     color = overprint(inks_at(picture, point, lens.pixel / scale))
-    is_cut = tiles.items()[tiling.cell_at(point)] < cut
+    is_cut = cutting_ranks.items()[tiling.cell_at(point)] < cut
     coat(
       edit paint,
       if is_cut { srgb(0x101820) + color * 0.03 } else { color },
