@@ -90,7 +90,7 @@ For Auto-pull, in those files and shop/auto_pull.stet:
 
 It's only tested that Auto-pull also forgets when a belt's delay or its dryers change, that it forgets at no other time, and that newly laid belts come to rest. Finishing every poster with the switch on rests on the last two.
 
-For the pointer and the signs, in shop/belt.stet and page/board.stet:
+For the pointer and the signs, in shop/belt.stet and page/free_space.stet:
 - **Dragging a belt picks the nearest knob,** or the earlier in a tie, given how far along the belt the knobs and the pointer are. Working those out, and moving that knob, are only tested.
 - **A place that's found for a sign is within the bounds, and covers no earlier sign.** Measuring the signs, giving the bounds, drawing each in its place, and that the four that must stay always find one, are only tested.
 

@@ -8,7 +8,7 @@ import ./page/help
 import ./page/messages
 import ./page/pointer
 import ./page/readouts
-import ./page/signage
+import ./page/sign_display
 import ./page/state
 import ./scene/painter { Painter }
 
@@ -38,7 +38,7 @@ task play {
     state.pass_time(now - last_frame)
     last_frame = now
     lens = state.focus_on(canvas)
-    signage.update(canvas)
+    sign_display.update(canvas)
     messages.update(canvas)
     painter.draw(canvas, state.shop, pointer.handle, lens)
   }
@@ -83,7 +83,7 @@ view Stage() {
       on.wheel={pointer.turn_wheel(event)}
       on.keydown={look_by_key(event)}
     ></canvas>
-    if @has_gpu == true { <signage.Signs/> }
+    if @has_gpu == true { <sign_display.Signs/> }
     if @has_gpu == false { <p class="alert">"This page needs WebGPU."</p> }
   </div>
 }

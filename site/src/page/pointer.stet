@@ -3,7 +3,7 @@ import extra/gestures { Motion, Pointers, Taps }
 import widgets/toasts
 import ../shop/handles { Handle }
 import ../shop/tiling { Cell }
-import ./signage
+import ./sign_display
 import ./state
 
 var pointers = Pointers()
@@ -29,7 +29,7 @@ fn aim_at(event: PointerEvent) { (@handle, @aim) = (handle_under(event), (event.
 fn let_go() { (@handle, @aim) = (none, none) }
 
 fn handle_under(event: PointerEvent) -> Handle? {
-  if signage.is_on_parrots_sign(event.x, event.y) { return :parrot }
+  if sign_display.is_on_parrots_sign(event.x, event.y) { return :parrot }
   point = state.viewpoint.point_under(event.x, event.y)
   slack = (state.viewpoint.point_under(event.x + 10.0, event.y) - point).length()
   handles.find(state.shop, point, if event.touch { slack } else { 0 })

@@ -1,4 +1,4 @@
-// Finds places for signs on the canvas, in whole CSS pixels.
+// Keeps track of the space on the canvas that's free for signs, in whole CSS pixels.
 
 // A sign stays this far from the edge, and from anything else.
 const gap = 2
@@ -24,18 +24,18 @@ fn Rect.is_clear_of(self, other: Rect) -> Bool {
 pub fn Rect.has(self, x: Int, y: Int) -> Bool { @left <= x < @right and @top <= y < @bottom }
 
 // `taken` has the things that no sign may cover, and then the signs that have been placed.
-pub type Board { bounds: Rect, taken: List<Rect> }
+pub type FreeSpace { bounds: Rect, taken: List<Rect> }
   claim every method { @bounds == old @bounds and (old @taken).is_prefix_of(@taken) }
 
-pub fn Board.new(bounds: Rect, keep_clear: [Rect]) -> Board {
+pub fn FreeSpace.new(bounds: Rect, keep_clear: [Rect]) -> FreeSpace {
   claim result.bounds == bounds and result.taken == keep_clear
 
-  Board { bounds, taken: keep_clear }
+  FreeSpace { bounds, taken: keep_clear }
 }
 
 // Gives a sign the free place that's nearest to where it's wanted. It's none if that would be more
 // than `reach` away, across and down together.
-pub fn Board.place(edit self, wanted: Rect, reach: Int) -> Rect? {
+pub fn FreeSpace.place(edit self, wanted: Rect, reach: Int) -> Rect? {
   // No pixel of the sign is cut off, or covers what was there before.
   claim if result is some(sign) {
     every x: Int {
@@ -61,7 +61,7 @@ pub fn Board.place(edit self, wanted: Rect, reach: Int) -> Rect? {
 }
 
 // In each direction, the shortest move is either nothing or just enough to clear some edge.
-fn Board.shortest_move(self, rect: Rect, reach: Int) -> (Int, Int)? {
+fn FreeSpace.shortest_move(self, rect: Rect, reach: Int) -> (Int, Int)? {
   claim if result is some((across, down)) { @is_free(rect.moved(across, down)) }
 
   if @is_free(rect) { return (0, 0) }
@@ -85,6 +85,6 @@ fn Board.shortest_move(self, rect: Rect, reach: Int) -> (Int, Int)? {
   best
 }
 
-fn Board.is_free(self, rect: Rect) -> Bool {
+fn FreeSpace.is_free(self, rect: Rect) -> Bool {
   rect.is_within(@bounds) and @taken.all(other => rect.is_clear_of(other))
 }

@@ -1,7 +1,8 @@
 // Puts the signs on the page. Only the browser knows how large its letters are, so it measures
 // them.
 import browser
-import ./signs { Kind, Placed }
+import ./sign_placing { Placed }
+import ./sign_wording { Kind }
 import ./state
 
 var placed = List<Placed>()
@@ -14,7 +15,8 @@ pub fn update(canvas: HTMLCanvasElement) {
   room = (state.viewpoint.width, state.viewpoint.height)
   if room != @measured_in { @sizes.clear() }
   @measured_in = room
-  @placed = signs.arrange(state.shop, state.viewpoint, (kind, text) => size_of(kind, text, canvas))
+  @placed =
+    sign_placing.arrange(state.shop, state.viewpoint, (kind, text) => size_of(kind, text, canvas))
 }
 
 fn size_of(kind: Kind, text: Str, canvas: HTMLCanvasElement) -> (Int, Int) {

@@ -1,15 +1,11 @@
-// The signs that stand on the floor: what they say, and where there's room for them.
+// The signs that stand on the floor: what each says, and where it would like to be.
 import shading { Vec2, vec2 }
 import ../rules/pieces { Ink, Piece }
-import ../scene/intake
-import ../scene/poster
 import ../shop/gallery { Poster }
 import ../shop/job { Job }
-import ../shop/plan { Area }
+import ../shop/plan
 import ../shop/shop { Shop }
-import ./board { Board, Rect }
 import ./readouts { minutes_and_seconds }
-import ./viewpoint { Viewpoint }
 
 // Signs get their places in this order. One may stand as far as `reach` from its own spot, in the
 // floor's units. Beyond that it's shortened, and then it's left out, unless it has to stay.
@@ -24,15 +20,9 @@ pub table Kind | look: Literal | reach: F32 | must_stay: Bool {
 }
 
 // The wordings get shorter.
-data Sign { kind: Kind, at: Vec2, wordings: List<Text> }
+pub data Sign { kind: Kind, at: Vec2, wordings: List<Text> }
 
-// `number` is the sign's place in the order in which they're read.
-pub data Placed { key number: Int, kind: Kind, text: Text, rect: Rect }
-
-// A canvas that's narrower than this, in CSS pixels, is a phone's.
-const wide = 768.0
-
-fn all(shop: Shop, is_wide: Bool, gives_smears: Bool) -> List<Sign> {
+pub fn all(shop: Shop, is_wide: Bool, gives_smears: Bool) -> List<Sign> {
   var signs: List<Sign> = [
     Sign { kind: :label, at: plan.original.center() - vec2(0, 16.5), wordings: ["Original"] },
     Sign { kind: :gate, at: plan.gate + vec2(-7.6, -6.4), wordings: [state_of_gate(shop)] },
@@ -113,72 +103,3 @@ fn story_of_followed(job: Job) -> Text {
     else => "{name} has a bay, and is on its way"
   }
 }
-
-// `measure` gives the width and height that a sign would have, in CSS pixels.
-pub fn arrange(
-  shop: Shop,
-  viewpoint: Viewpoint,
-  measure: fn(Kind, Str) -> (Int, Int),
-) -> List<Placed> {
-  // The captions are shortened together, or one poster's smears could crowd out another's time.
-  is_wide = viewpoint.width >= wide
-  placed = place_all(all(shop, is_wide, true), shop, viewpoint, measure)
-  if placed.count(sign => sign.kind == :caption) == shop.gallery.size { return placed }
-  place_all(all(shop, is_wide, false), shop, viewpoint, measure)
-}
-
-fn place_all(
-  signs: [Sign],
-  shop: Shop,
-  viewpoint: Viewpoint,
-  measure: fn(Kind, Str) -> (Int, Int),
-) -> List<Placed> {
-  var board = board_for(shop, viewpoint), placed = List<Placed>()
-  for kind in Kind.all {
-    reach = whole(viewpoint.place_of(vec2(kind.reach, 0)).0 - viewpoint.place_of(Vec2.zero()).0)
-    for number, sign in signs {
-      if sign.kind != kind { continue }
-      (x, y) = viewpoint.place_of(sign.at)
-      for k, text in sign.wordings {
-        (width, height) = measure(kind, text)
-        (left, top) = (whole(x - F64(width) / 2.0), whole(y - F64(height) / 2.0))
-        wanted = Rect { left, top, right: left + width, bottom: top + height }
-        may_go_anywhere = kind.must_stay and k == sign.wordings.size - 1
-        rect = board.place(wanted, if may_go_anywhere { anywhere } else { reach }) else continue
-        placed.push(Placed { number, kind, text, rect })
-        break
-      }
-    }
-  }
-
-  placed.sorted_by(sign => sign.number)
-}
-
-const anywhere = 1_000_000
-
-// Close up, the shop runs past the canvas's edges, and its signs go with it.
-fn board_for(shop: Shop, viewpoint: Viewpoint) -> Board {
-  stage = rect_of(viewpoint.stage(), viewpoint)
-  bounds = Rect {
-    left: min(stage.left, 0),
-    top: min(stage.top, 0),
-    right: max(stage.right, whole(viewpoint.width)),
-    bottom: max(stage.bottom, whole(viewpoint.height)),
-  }
-
-  lamps = Area { top_left: intake.lamp, size: (plan.gate - intake.lamp) * 2 }
-  var keep_clear: List<Area> = [lamps.grown(2.2), viewpoint.poster().grown(poster.margin)]
-  if shop.parrot.burdened() is not none {
-    keep_clear.push(Area { top_left: shop.parrot.at, size: Vec2.zero() }.grown(4))
-  }
-
-  Board(bounds, keep_clear.map(area => rect_of(area, viewpoint)))
-}
-
-fn rect_of(area: Area, viewpoint: Viewpoint) -> Rect {
-  (left, top) = viewpoint.place_of(area.top_left)
-  (right, bottom) = viewpoint.place_of(area.top_left + area.size)
-  Rect { left: whole(left), top: whole(top), right: whole(right), bottom: whole(bottom) }
-}
-
-fn whole(pixels: F64) -> Int { pixels.round().to_int_clamped() }
