@@ -1,10 +1,33 @@
-// The messages that pop up. They lie over the floor, where they hide no card or control, and keep
-// off the poster's table.
+// The two messages that pop up. They lie over the floor, where they hide no card or control, and
+// keep off the poster's table.
 import browser
 import widgets/toasts
 import ../scene/poster
+import ./readouts { minutes_and_seconds }
 import ./state
 import ./viewpoint { Viewpoint }
+
+// Tells the viewer of each poster as it's finished.
+task announce {
+  run while state.shop.job.is_done()
+
+  job = state.shop.job
+  verdict = if job.sheet.smeared == 0 {
+    "without a smear"
+  } else {
+    "with {job.sheet.smeared.with_noun("smeared tile", "smeared tiles")}"
+  }
+
+  spoiled = job.ledger.bin.size
+  waste = if spoiled == 0 { "" } else { " {spoiled.with_noun("tile was", "tiles were")} spoiled." }
+  toasts.show(
+    "{job.species().label} printed in {minutes_and_seconds(job.seconds())}, {verdict}.{waste}",
+    kind: :success,
+    duration: 10s,
+  )
+}
+
+pub fn say_belt_is_full() { toasts.show("A belt takes two dryers at most.") }
 
 // The part of the page that they may have, in CSS pixels. `scrolled` is how far its top is above
 // the window's. A square with this `side` is as large as what shows of it without scrolling.

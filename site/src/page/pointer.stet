@@ -1,8 +1,8 @@
 // Turns the pointer's events into drags and taps on the shop, or else into panning and zooming.
 import extra/gestures { Motion, Pointers, Taps }
-import widgets/toasts
 import ../shop/handles { Handle }
 import ../shop/tiling { Cell }
+import ./messages
 import ./sign_display
 import ./state
 
@@ -68,7 +68,7 @@ pub fn lift(event: PointerEvent) {
 
 fn tap() {
   if @handle is some(held) {
-    if not state.tap(held) { toasts.show("A belt takes two dryers at most.") }
+    if not state.tap(held) { messages.say_belt_is_full() }
   } else if @smear is some(cell) {
     state.pull_patch(cell)
   }

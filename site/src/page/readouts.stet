@@ -1,5 +1,4 @@
-// What the page says about the shop, in its heading and as each poster is finished.
-import widgets/toasts
+// What the page's heading says about the shop.
 import ../shop/tiling
 import ./state
 
@@ -28,23 +27,3 @@ view Figure(label: Str, children: view()) {
 }
 
 pub fn minutes_and_seconds(seconds: Int) -> Text { "{seconds / 60}:{(seconds % 60).zero_pad(2)}" }
-
-// Tells the viewer of each poster as it's finished.
-task announce {
-  run while state.shop.job.is_done()
-
-  job = state.shop.job
-  verdict = if job.sheet.smeared == 0 {
-    "without a smear"
-  } else {
-    "with {job.sheet.smeared.with_noun("smeared tile", "smeared tiles")}"
-  }
-
-  spoiled = job.ledger.bin.size
-  waste = if spoiled == 0 { "" } else { " {spoiled.with_noun("tile was", "tiles were")} spoiled." }
-  toasts.show(
-    "{job.species().label} printed in {minutes_and_seconds(job.seconds())}, {verdict}.{waste}",
-    kind: :success,
-    duration: 10s,
-  )
-}
