@@ -1,5 +1,6 @@
 // Turns the pointer's events into drags and taps on the shop, or else into panning and zooming.
 import extra/gestures { Motion, Pointers, Taps }
+import ../shop/clicks { Pointer }
 import ../shop/handles { Handle }
 import ../shop/tiling { Cell }
 import ./messages
@@ -9,14 +10,17 @@ import ./state
 var pointers = Pointers()
 var taps = Taps()
 
+// How far a finger may miss by, in CSS pixels.
+const finger_slack = 10.0
+
 // What the pointer is holding, or else what it's over.
 pub var handle: Handle? = none
 
-// Where on the canvas a click would land. There's no such place during a drag.
-var aim: (F64, F64)? = none
+// Where on the canvas a click would go to the sheet. There's no such place during a drag.
+var on_sheet: (F64, F64)? = none
 
 // The smeared tile whose patch a click would pull. The sheet can change under a still pointer.
-live smear = smear_under(@aim)
+live smear = smear_under(@on_sheet)
 
 fn smear_under(place: (F64, F64)?) -> Cell? {
   (x, y) = try place
@@ -24,16 +28,18 @@ fn smear_under(place: (F64, F64)?) -> Cell? {
   if state.shop.can_pull_at(cell) { cell } else { none }
 }
 
-fn aim_at(event: PointerEvent) { (@handle, @aim) = (handle_under(event), (event.x, event.y)) }
-
-fn let_go() { (@handle, @aim) = (none, none) }
-
-fn handle_under(event: PointerEvent) -> Handle? {
-  if sign_display.is_on_parrots_sign(event.x, event.y) { return :parrot }
+fn aim_at(event: PointerEvent) {
   point = state.viewpoint.point_under(event.x, event.y)
-  slack = (state.viewpoint.point_under(event.x + 10.0, event.y) - point).length()
-  handles.find(state.shop, point, if event.touch { slack } else { 0 })
+  slack = (state.viewpoint.point_under(event.x + finger_slack, event.y) - point).length()
+  pointer: Pointer = if event.touch { :finger(slack) } else { :mouse }
+  is_on_sign = sign_display.is_on_parrots_sign(event.x, event.y)
+  match clicks.target_at(state.shop, point, pointer, is_on_parrots_sign: is_on_sign) {
+    :handle(found) => (@handle, @on_sheet) = (found, none)
+    :sheet => (@handle, @on_sheet) = (none, (event.x, event.y))
+  }
 }
+
+fn let_go() { (@handle, @on_sheet) = (none, none) }
 
 pub fn press(event: PointerEvent) {
   if event.button != 0 { return }
@@ -50,7 +56,7 @@ pub fn move(event: PointerEvent) {
   }
 
   motion = @pointers.move(event) else return
-  @aim = none
+  @on_sheet = none
   if @handle is some(held) { drag(held, motion) } else { state.look(motion) }
 }
 
@@ -67,11 +73,8 @@ pub fn lift(event: PointerEvent) {
 }
 
 fn tap() {
-  if @handle is some(held) {
-    if not state.tap(held) { messages.say_belt_is_full() }
-  } else if @smear is some(cell) {
-    state.pull_patch(cell)
-  }
+  if @handle is some(held) and state.tap(held) == :belt_is_full { messages.say_belt_is_full() }
+  if @smear is some(cell) { state.pull_patch(cell) }
 }
 
 pub fn cancel(event: PointerEvent) {

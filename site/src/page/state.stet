@@ -8,7 +8,7 @@ import ../rules/pieces { Ink }
 import ../rules/press { fewest_bays, most_bays }
 import ../rules/trip { BeltPlace, ticks_per_second }
 import ../scene/lens { Lens }
-import ../shop/handles { Handle }
+import ../shop/handles { Handle, Outcome }
 import ../shop/layouts { Layout }
 import ../shop/shop { Shop }
 import ../shop/tiling { Cell }
@@ -71,7 +71,7 @@ pub fn remove_dryer(ink: Ink, dryer: Int) { @shop.belt(ink).remove_dryer(dryer) 
 
 pub fn drag(handle: Handle, to: Vec2, step: Vec2) { handle.drag(edit @shop, to, step) }
 
-pub fn tap(handle: Handle) -> Bool { handle.tap(edit @shop) }
+pub fn tap(handle: Handle) -> Outcome { handle.tap(edit @shop) }
 
 pub fn pull_all() { @shop.pull_all() }
 

@@ -1,5 +1,8 @@
 // Helpers that set up a whole shop and run it, with no browser.
+import shading { Vec2 }
 import ../../rules/pieces { Ink }
+import ../../shop/clicks { Pointer }
+import ../../shop/handles { Handle }
 import ../../shop/layouts { Layout }
 import ../../shop/shop { Shop }
 
@@ -69,3 +72,8 @@ pub fn counts(shop: Shop) -> (Int, Int, Int) {
 }
 
 pub fn is_any_ink_smearing(shop: Shop) -> Bool { Ink.all.any(ink => shop.job.is_smearing(ink)) }
+
+// It's none where a click would go to the sheet.
+pub fn handle_at(shop: Shop, point: Vec2, pointer: Pointer) -> Handle? {
+  if clicks.target_at(shop, point, pointer) is :handle(handle) { handle } else { none }
+}

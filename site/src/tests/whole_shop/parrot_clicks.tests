@@ -1,11 +1,12 @@
-// These tests hold what a click on the parrot finds to the bird that the shader paints.
+// These tests click on the parrot, as the shader paints it, and on its sign.
 import shading { Vec2, vec2 }
+import ../../shop/clicks { Pointer }
 import ../../shop/figure
 import ../../shop/handles { Handle }
 import ../../shop/layouts { Layout }
 import ../../shop/plan
 import ../../shop/shop { Shop }
-import ../helpers/shops { laid_shop, land_parrot, run_ticks }
+import ../helpers/shops { handle_at, laid_shop, land_parrot, run_ticks }
 
 // Points all round the parrot, and of those the ones that the shader gives any of its color.
 fn painted(shop: Shop) -> (List<Vec2>, List<Vec2>) {
@@ -29,13 +30,13 @@ test "off its perch, the pointer finds all of the parrot that's drawn, and nothi
   for _ in 0..Int(ticks) % 600 { shop.parrot.tick(shop.belts) }
   if not shop.parrot.is_out() { return }
 
-  slack: F32 = if is_finger { 4 } else { 0 }
+  (pointer, slack) = if is_finger { (Pointer.finger(4), F32(4)) } else { (Pointer.mouse, F32(0)) }
   (grid, bird) = painted(shop)
   expect bird.size > 100
-  for point in bird { expect handles.find(shop, point, slack) == :parrot }
+  for point in bird { expect handle_at(shop, point, pointer) == :parrot }
   for k in 0..grid.size by 7 {
     if bird.all(point => (point - grid[k]).length() > 4.5 + slack) {
-      expect handles.find(shop, grid[k], slack) != :parrot
+      expect handle_at(shop, grid[k], pointer) != :parrot
     }
   }
 }
@@ -54,10 +55,10 @@ test "on its perch, a tap on the parrot changes nothing beneath it" {
   }
 
   dryers = shop.belts.map(belt => belt.dryers)
-  slack = each(F32(0), 7)
+  pointer = each(Pointer.mouse, :finger(7))
   expect not shop.parrot.is_out()
   for point in painted(shop).1 {
-    if handles.find(shop, point, slack) is some(handle) { _ = handle.tap(edit shop) }
+    if handle_at(shop, point, pointer) is some(handle) { _ = handle.tap(edit shop) }
     expect shop.belts.map(belt => belt.dryers) == dryers and shop.rack_size == 1000
   }
 }
@@ -66,7 +67,16 @@ test "a parrot that's taking off is still found before the belt beneath it" {
   var shop = Shop()
   land_parrot(edit shop)
   for _ in 0..2 {
-    expect handles.find(shop, shop.parrot.at, 0) == :parrot and Handle.parrot.tap(edit shop)
+    expect handle_at(shop, shop.parrot.at, :mouse) == :parrot
+      and Handle.parrot.tap(edit shop) == :done
     run_ticks(edit shop, 12)
   }
+}
+
+test "the parrot's sign takes a click before a knob, a belt or the sheet beneath it" {
+  var shop = Shop()
+  land_parrot(edit shop)
+  point = each(vec2(41, 17), vec2(48, 16.6), vec2(180, 50))
+  expect clicks.target_at(shop, point, :mouse) != :handle(:parrot)
+  expect clicks.target_at(shop, point, :mouse, is_on_parrots_sign: true) == :handle(:parrot)
 }
