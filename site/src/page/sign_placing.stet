@@ -22,11 +22,12 @@ pub fn arrange(
 ) -> List<Placed> {
   // The captions are shortened together, or one poster's smears could crowd out another's time.
   is_wide = viewpoint.width >= wide
-  placed = place_all(sign_wording.all(shop, is_wide, true), shop, viewpoint, measure)
+  placed = place_all(sign_wording.all(shop, :times_and_smears, is_wide), shop, viewpoint, measure)
   if placed.count(sign => sign.kind == :caption) == shop.gallery.size { return placed }
-  place_all(sign_wording.all(shop, is_wide, false), shop, viewpoint, measure)
+  place_all(sign_wording.all(shop, :times_only, is_wide), shop, viewpoint, measure)
 }
 
+// Each kind gets its places in turn. They're returned in the order in which they're read.
 fn place_all(
   signs: [Sign],
   shop: Shop,
@@ -35,18 +36,10 @@ fn place_all(
 ) -> List<Placed> {
   var space = space_for(shop, viewpoint), placed = List<Placed>()
   for kind in Kind.all {
-    reach = whole(viewpoint.place_of(vec2(kind.reach, 0)).0 - viewpoint.place_of(Vec2.zero()).0)
     for number, sign in signs {
-      if sign.kind != kind { continue }
-      (x, y) = viewpoint.place_of(sign.at)
-      for k, text in sign.wordings {
-        (width, height) = measure(kind, text)
-        (left, top) = (whole(x - F64(width) / 2.0), whole(y - F64(height) / 2.0))
-        wanted = Rect { left, top, right: left + width, bottom: top + height }
-        may_go_anywhere = kind.must_stay and k == sign.wordings.size - 1
-        rect = space.place(wanted, if may_go_anywhere { anywhere } else { reach }) else continue
+      if sign.kind == kind
+          and place_one(sign, edit space, viewpoint, measure) is some((text, rect)) {
         placed.push(Placed { number, kind, text, rect })
-        break
       }
     }
   }
@@ -54,7 +47,35 @@ fn place_all(
   placed.sorted_by(sign => sign.number)
 }
 
+// A reach that's larger than any canvas.
 const anywhere = 1_000_000
+
+// Finds the longest wording that there's room for within the sign's reach. Failing that, a sign
+// that must stay has its shortest, in the nearest free place however far off.
+fn place_one(
+  sign: Sign,
+  edit space: FreeSpace,
+  viewpoint: Viewpoint,
+  measure: fn(Kind, Str) -> (Int, Int),
+) -> (Text, Rect)? {
+  reach = whole(viewpoint.place_of(vec2(sign.kind.reach, 0)).0 - viewpoint.place_of(Vec2.zero()).0)
+  last = sign.wordings.size - 1
+  for text in sign.wordings[..last] {
+    wanted = rect_around(sign.at, measure(sign.kind, text), viewpoint)
+    if space.place(wanted, reach) is some(rect) { return (text, rect) }
+  }
+
+  shortest = sign.wordings[last]
+  wanted = rect_around(sign.at, measure(sign.kind, shortest), viewpoint)
+  (shortest, try space.place(wanted, if sign.kind.must_stay { anywhere } else { reach }))
+}
+
+fn rect_around(middle: Vec2, size: (Int, Int), viewpoint: Viewpoint) -> Rect {
+  (x, y) = viewpoint.place_of(middle)
+  (width, height) = size
+  (left, top) = (whole(x - F64(width) / 2.0), whole(y - F64(height) / 2.0))
+  Rect { left, top, right: left + width, bottom: top + height }
+}
 
 // Close up, the shop runs past the canvas's edges, and its signs go with it.
 fn space_for(shop: Shop, viewpoint: Viewpoint) -> FreeSpace {

@@ -22,7 +22,10 @@ pub table Kind | look: Literal | reach: F32 | must_stay: Bool {
 // The wordings get shorter.
 pub data Sign { kind: Kind, at: Vec2, wordings: List<Text> }
 
-pub fn all(shop: Shop, is_wide: Bool, gives_smears: Bool) -> List<Sign> {
+// What's written under each poster in the gallery.
+pub type Captions = times_and_smears | times_only
+
+pub fn all(shop: Shop, captions: Captions, is_wide: Bool) -> List<Sign> {
   var signs: List<Sign> = [
     Sign { kind: :label, at: plan.original.center() - vec2(0, 16.5), wordings: ["Original"] },
     Sign { kind: :gate, at: plan.gate + vec2(-7.6, -6.4), wordings: [state_of_gate(shop)] },
@@ -60,15 +63,15 @@ pub fn all(shop: Shop, is_wide: Bool, gives_smears: Bool) -> List<Sign> {
 
   for finished in shop.gallery {
     at = gallery.hook_for(finished.edition).center() + vec2(0, 9.3)
-    signs.push(Sign { kind: :caption, at, wordings: [caption_for(finished, gives_smears)] })
+    signs.push(Sign { kind: :caption, at, wordings: [caption_for(finished, captions)] })
   }
 
   signs
 }
 
-fn caption_for(finished: Poster, gives_smears: Bool) -> Text {
+fn caption_for(finished: Poster, captions: Captions) -> Text {
   time = minutes_and_seconds(finished.seconds)
-  if not gives_smears { return time }
+  if captions == :times_only { return time }
   if finished.smeared == 0 {
     "{time}\nclean"
   } else {
