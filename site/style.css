@@ -60,7 +60,9 @@ main { display: grid; grid-template: auto minmax(0, 1fr) auto / minmax(0, 1fr); 
   translate: 0 min(var(--scrolled), var(--tallest) - 100%);
 }
 
-/* In a small room the letters shrink, so that the longest messages fit. Three can show at once. */
+/* In a small room the letters shrink, so that the longest messages fit. --lines is how many letters
+   high the room's side must be: 15 holds two of the longest announcements, and three need 19.
+   tests/browser/messages.tests checks that they fit. */
 .toast {
   gap: 0.2em;
   margin: 0;

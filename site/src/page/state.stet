@@ -31,6 +31,9 @@ pub var hidden: List<Ink> = []
 pub var is_paused = Window.matches_media("(prefers-reduced-motion: reduce)")
 
 // Ticks are all the same length, and this is the part of one that's left over from the last frame.
+// A frame is about one tick long at 60 Hz, and half of one at 120 Hz. So from 0 or 0.5, this would
+// keep landing right by 1, and the least jitter would hold a tick over to the next frame, which
+// looks like a stutter. A quarter is as far as it can start from both.
 var unspent = 0.25
 
 // A hidden tab gets no frames, so a long gap between two is cut short.

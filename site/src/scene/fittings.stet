@@ -5,7 +5,6 @@ import shading { Quad, Rgb, Rgba, Vec2, abs, srgb, vec2, white }
 import ../shop/plan { belt_width }
 import ../shop/shop { Shop }
 import ./belts
-import ./chips
 import ./lens { Lens, box, coat, lit, shadow }
 
 data Fitting { at: Vec2, heading: Vec2, color: Rgb, has_knob: Bool }

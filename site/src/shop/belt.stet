@@ -2,7 +2,7 @@
 import shading { Vec2 }
 import ../rules/pieces { Ink }
 import ../rules/trip {
-  BeltPlace, Conveyor, Pace, belt_end, fastest_pace, most_dryers, slowest_pace, ticks_per_second,
+  BeltPlace, Pace, belt_end, fastest_pace, most_dryers, slowest_pace, ticks_per_second,
 }
 import ./plan
 import ./route { Route, Spot }
@@ -10,10 +10,12 @@ import ./route { Route, Spot }
 // Every belt covers this much floor in a second, so the longer ones take longer.
 const speed: F32 = 20
 
-// A dryer at either end would stand on the other belts, or on the rack. Two that were closer than
-// the gap would look like one.
+// A dryer at either end would stand on the other belts, or on the rack.
 const first_dryer_place = belt_end / 10
 const last_dryer_place = belt_end * 9 / 10
+
+// This is more than a piece moves in a tick, so none can pass two dryers at once. It doesn't keep
+// them from overlapping: on a straight belt it's 4 floor units, and a dryer is 14 across.
 const dryer_gap = belt_end / 20
 
 // Which of a belt's three knobs, counting from its start.
