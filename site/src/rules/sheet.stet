@@ -1,4 +1,5 @@
 // The sheet on which a poster's tiles are pasted. It has a mark for each cell of the picture.
+import shading { Rgba, Vec4, vec4 }
 import ./pieces { Ink }
 import ./press { Arrival }
 import ./trip { dry_enough }
@@ -93,3 +94,9 @@ fn byte_for(shelf: Arrival?) -> u32 {
 }
 
 pub fn is_smeared(mark: Mark, ink: Ink) -> Bool { u8.wrap(mark >> (8 * Int(ink))) > 1 }
+
+// How badly each ink is smeared, from 0 to 1. The poster's shader unpacks each mark with this.
+pub fn smear_of(mark: Mark) -> Vec4 {
+  bytes = Rgba.from_bytes(mark)
+  ((vec4(bytes.r, bytes.g, bytes.b, bytes.a) * 255 - 1) / 254).max(Vec4.zero())
+}

@@ -1,3 +1,4 @@
+import ../art/separation
 import ./pieces { Piece, Wetness }
 
 fn mark_of(wetness: [Wetness; 4]) -> Mark {
@@ -27,4 +28,13 @@ test "a sheet counts its tiles and its smeared ones, and is full with the last" 
 
   expect sheet.is_full() and (sheet.pasted, sheet.smeared) == (3, 1)
   expect sheet.marks == [0xff_ff_ff_ff, crisp, crisp]
+}
+
+test "a smear is drawn in the ink that made it" {
+  expect smear_of(0x01_01_01_01).length() < 0.001
+  for ink in Ink.all {
+    mark: Mark = 0x01_01_01_01 | (u32(0xff) << (8 * Int(ink)))
+    expect Ink.all.filter(other => is_smeared(mark, other)) == [ink]
+    expect (smear_of(mark) - separation.only(ink)).length() < 0.001
+  }
 }

@@ -5,8 +5,7 @@ import shading { Rgb, Rgba, Vec2, Vec4, fract, noise, smoothstep, srgb, vec2, wh
 import ../art/artwork
 import ../art/separation { Inks, halftone, overprint, separate }
 import ../rules/pieces { Ink }
-import ../rules/sheet { Mark, blank }
-import ../shop/job
+import ../rules/sheet { Mark, blank, smear_of }
 import ../shop/plan { Area }
 import ../shop/tiling { tile_size }
 import ./lens { Lens, coat, distance_to, draw_one, lit, shadow }
@@ -40,7 +39,7 @@ pub fn draw_sheet(
       color = if mark == blank {
         sketch_at(point, picture)
       } else {
-        print_at(point, picture, job.smear_of(mark), close_up)
+        print_at(point, picture, smear_of(mark), close_up)
       }
 
       paint = (color * (1 - seam_at(point, close_up))).opaque()

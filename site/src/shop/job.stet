@@ -1,6 +1,5 @@
 // The printing of one poster. It feeds the line with the picture's tiles, and pastes each one that
 // leaves the press onto the sheet. A smeared one can be pulled off again, and is then reprinted.
-import shading { Rgba, Vec4, vec4 }
 import ../art/artwork { Artwork }
 import ../art/plumage { Species }
 import ../art/separation
@@ -10,9 +9,10 @@ import ../rules/line {
 }
 import ../rules/pieces { Ink, Piece, Wetness, soaked }
 import ../rules/press { RackSize }
-import ../rules/sheet { Mark, Sheet, blank, has_lost_only_smears, has_smear, is_smeared, mark_for }
+import ../rules/sheet { Mark, Sheet, blank, has_lost_only_smears, has_smear, mark_for }
 import ../rules/trip { Conveyor, Trip, longest_trip, ticks_per_second }
 import ./ledger { Ledger, is_own_or_spoiled }
+import ./smear_timer { SmearTimer }
 import ./tiling { Cell }
 
 // The gate lets out a row of up to `lanes` tiles at a time.
@@ -37,7 +37,7 @@ pub type Job {
   pub readonly flights: Deque<Flight> = Deque(),
   pub readonly sheet: Sheet,
   pub readonly followed: Int = 0,
-  last_smeared_at: [Int?; 4] = [none; 4],
+  smear_timer: SmearTimer = SmearTimer(),
 }
   // The ledger's tiles are the line's, and its cells are the sheet's.
   claim @line.released() == @ledger.cells.size and @sheet.marks.size == tiling.cell_count
@@ -117,12 +117,6 @@ spec fn are_in_order(flights: [Flight]) -> Bool {
         and flights[earlier].left_at <= flights[later].left_at
     }
   }
-}
-
-// How badly each ink is smeared, from 0 to 1.
-pub fn smear_of(mark: Mark) -> Vec4 {
-  bytes = Rgba.from_bytes(mark)
-  ((vec4(bytes.r, bytes.g, bytes.b, bytes.a) * 255 - 1) / 254).max(Vec4.zero())
 }
 
 pub fn Job.new(edition: Size, rack_size: RackSize) -> Job {
@@ -323,7 +317,7 @@ pub fn Job.tick(edit self, conveyors: [Conveyor; 4]) -> List<Cell> {
     }
 
     if has_smear(mark) { smears.push(@ledger.cells[tile]) }
-    note_smears(edit @last_smeared_at, mark, @line.now)
+    @smear_timer.note(mark, @line.now)
     if tile == @followed { @followed = @line.released() }
   }
 
@@ -383,18 +377,9 @@ fn fresh_wetness(artwork: Artwork, cell: Cell) -> [Wetness; 4] {
 
 fn wetness(amount: F32) -> Wetness { (amount * F32(soaked)).to_int_clamped(0, soaked) }
 
-fn note_smears(edit last_smeared_at: [Int?; 4], mark: Mark, now: Int) {
-  for ink in Ink.all {
-    if is_smeared(mark, ink) { last_smeared_at[Int(ink)] = now }
-  }
-}
+pub fn Job.stop_smearing(edit self) { @smear_timer = SmearTimer() }
 
-pub fn Job.stop_smearing(edit self) { @last_smeared_at = [none; 4] }
-
-// Whether this ink has smeared a tile in the last three seconds.
-pub fn Job.is_smearing(self, ink: Ink) -> Bool {
-  @last_smeared_at[Int(ink)] is some(tick) and @line.now - tick < 3 * ticks_per_second
-}
+pub fn Job.is_smearing(self, ink: Ink) -> Bool { @smear_timer.is_running(ink, @line.now) }
 
 // Each cell has exactly one tile that's still to pass the gate, on its way or on the sheet. Every
 // other tile that has passed the gate is in the bin, once.

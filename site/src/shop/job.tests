@@ -1,4 +1,5 @@
 import shading
+import ../rules/sheet { smear_of }
 
 // Runs a job by itself for this many ticks, with all four belts alike.
 fn run_job(edit job: Job, conveyor: Conveyor, ticks: Int) {
@@ -32,15 +33,6 @@ test "each piece starts as wet as its own ink is heavy, in its own tile's cell" 
   for piece, trip in job.line.riding {
     inks = separation.separate(job.artwork.color_at(tiling.center_of(job.ledger.cells[piece.tile])))
     expect (F32(trip.wetness) - inks.dot(separation.only(piece.ink)) * 1000).abs() <= 1
-  }
-}
-
-test "a smear is drawn in the ink that made it" {
-  expect smear_of(0x01_01_01_01).length() < 0.001
-  for ink in Ink.all {
-    mark: Mark = 0x01_01_01_01 | (u32(0xff) << (8 * Int(ink)))
-    expect Ink.all.filter(other => is_smeared(mark, other)) == [ink]
-    expect (smear_of(mark) - separation.only(ink)).length() < 0.001
   }
 }
 
