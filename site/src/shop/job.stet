@@ -26,7 +26,7 @@ pub type Job {
   pub readonly line: Line,
   pub readonly flights: Deque<Flight> = Deque(),
   pub readonly sheet: Sheet,
-  pub readonly followed: Int = 0,
+  pub readonly followed: Size = 0,
   smear_timer: SmearTimer = SmearTimer(),
 }
   // The ledger's tiles are the line's, and its cells are the sheet's.
@@ -134,53 +134,15 @@ pub fn Job.tick(edit self, conveyors: [Conveyor; 4]) -> List<Cell> {
 
   proof is_not_idle(self)
   if @line.now % ticks_between_rows == 0 { @release_row() }
-  spec loaded = @line
-  proof is_not_overdue(loaded)
-  printed = @line.tick(conveyors)
-
-  // The new pieces are still in the chute, where nothing dries.
-  prove every tile in old @line.released()..@line.released() {
-    every ink: Ink {
-      @line.riding.get(Piece { tile, ink })?.wetness
-        == loaded.riding.get(Piece { tile, ink })?.wetness
-    }
-  }
-
-  take_off(edit @flights, printed, @line.now)
-  prove every tile in 0..@line.released() {
-    mark_due(@line, @flights.items(), tile) == mark_due(loaded, (old @flights).items(), tile)
-  }
-
-  var smears = List<Cell>()
-  while @flights.first() is some(flight) and @line.now - flight.left_at >= flight_ticks {
-    invariant @sheet.marks.size == tiling.cell_count and are_in_order(@flights.items())
-    invariant shows_own_tiles(@sheet, @ledger, @line, @flights.items())
-    invariant are_spoiled(@ledger.bin, @line, @flights.items())
-    invariant every other in @flights {
-      left_in_time(@line, other) and @line.now - other.left_at <= flight_ticks
-    }
-
-    tile = flight.tile
-    :printed(_, used) = @line.press.tiles[tile] else panic("only a printed tile leaves the press")
-    mark = mark_for(used)
-
-    // A tile in the bin has landed before, so this one is still its cell's own.
-    prove mark_due(@line, @flights.items(), tile) == blank
-    prove not @ledger.bin.has(tile)
-    proof is_own_or_spoiled(@ledger, tile)
-    spec flying = @flights.items()
-    @sheet.paste(@ledger.cells[tile], mark)
-    @flights.pop_front()
-    prove every other: Int {
-      is_flying(@flights.items(), other) == (other != tile and is_flying(flying, other))
-    }
-
-    if has_smear(mark) { smears.push(@ledger.cells[tile]) }
-    @smear_timer.note(mark, @line.now)
-    if tile == @followed { @followed = @line.released() }
-  }
-
+  move_pieces(edit @line, edit @flights, conveyors)
+  smears = land_tiles(edit @flights, edit @sheet, @ledger, @line)
+  for cell in smears { @smear_timer.note(@sheet.marks[cell], @line.now) }
+  if @has_followed_landed() { @followed = @line.released() }
   smears
+}
+
+fn Job.has_followed_landed(self) -> Bool {
+  @ledger.cells.get(@followed) is some(cell) and @sheet.marks[cell] != blank
 }
 
 pub fn Job.stop_smearing(edit self) { @smear_timer = SmearTimer() }
