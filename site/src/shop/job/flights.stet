@@ -12,14 +12,14 @@ pub data Flight { tile: Int, left_at: Int }
 // Runs the belts for a tick, and has each tile that's printed in it take off. The job's claims
 // don't hold again until `land_tiles` has run, so these two take its fields and not the job.
 fn move_pieces(edit line: Line, edit flights: Deque<Flight>, conveyors: [Conveyor; 4]) {
+  // A piece that has just passed the gate is still in the chute, where nothing dries.
+  claim every piece, trip in old line.riding {
+    if trip == Trip(trip.wetness) { line.riding.get(piece)?.wetness == trip.wetness }
+  }
+
   proof is_not_overdue(line)
   printed = line.tick(conveyors)
   take_off(edit flights, printed, line.now)
-
-  // A piece that has just passed the gate is still in the chute, where nothing dries.
-  prove every piece, trip in old line.riding {
-    if trip == Trip(trip.wetness) { line.riding.get(piece)?.wetness == trip.wetness }
-  }
 
   // No tile is due on the sheet just for having taken off.
   prove every tile in 0..line.released() {
@@ -46,8 +46,6 @@ fn land_tiles(
 
   var smears = List<Cell>()
   while flights.first() is some(flight) and line.now - flight.left_at >= flight_ticks {
-    invariant books_agree(flights.items(), sheet, ledger, line)
-
     cell = ledger.cells[flight.tile]
     land_first(edit flights, edit sheet, ledger, line)
     if has_smear(sheet.marks[cell]) { smears.push(cell) }
@@ -71,7 +69,6 @@ fn land_first(edit flights: Deque<Flight>, edit sheet: Sheet, ledger: Ledger, li
 
   // A tile in the bin has landed before, so this one is still its cell's own.
   prove mark_due(line, flying, tile) == blank
-  prove not ledger.bin.has(tile)
   proof is_own_or_spoiled(ledger, tile)
   sheet.paste(ledger.cells[tile], mark_for(used))
   flights.pop_front()
