@@ -12,6 +12,10 @@ pub data Flight { tile: Int, left_at: Int }
 // Runs the belts for a tick, and has each tile that's printed in it take off. The job's claims
 // don't hold again until `land_tiles` has run, so these two take its fields and not the job.
 fn move_pieces(edit line: Line, edit flights: Deque<Flight>, conveyors: [Conveyor; 4]) {
+  proved require are_in_order(flights.items())
+  proved require every flight in flights { left_in_time(line, flight) }
+  claim are_in_order(flights.items()) and every flight in flights { left_in_time(line, flight) }
+
   // A piece that has just passed the gate is still in the chute, where nothing dries.
   claim every piece, trip in old line.riding {
     if trip == Trip(trip.wetness) { line.riding.get(piece)?.wetness == trip.wetness }
