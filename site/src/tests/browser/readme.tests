@@ -29,10 +29,9 @@ fn follow_example(page: Visit) -> (Text, Text) {
 
 test "the README's example gives the two messages that it shows" {
   set_time_limit(15m)
-  expect follow_example(visit()) == (
-    "Scarlet macaw printed in 3:46, with 4,335 smeared tiles.",
-    "Scarlet macaw printed in 4:37, without a smear. 4,335 tiles were spoiled.",
-  )
+  (smeared, clean) = follow_example(visit())
+  expect smeared == "Scarlet macaw printed in 3:46, with 4,335 smeared tiles."
+  expect clean == "Scarlet macaw printed in 4:37, without a smear. 4,335 tiles were spoiled."
 }
 
 test "the README's example ends with a clean poster for someone who starts it late, too" {
